@@ -1,0 +1,180 @@
+// A nesting of a table's rows in which every subtotal adds up. The search only proposes one, and
+// this module decides whether it may be returned.
+
+// One line of a table. The amount is a whole number of the table's smallest unit, such as cents.
+pub data Row { label: Text = "", amount: Int }
+
+// How far a subtotal may be from the sum of its children, in the same unit as the amounts.
+pub type Allowance = Int where it >= 0
+
+// Where a row stands in a forest. Rows are named by their positions in the table, from 0.
+// `start..end` is the row itself and everything under it.
+pub data Node { parent: Int?, children: List<Int>, start: Int, end: Int }
+
+pub fn Node.is_subtotal(self) -> Bool { not @children.is_empty() }
+
+// `nodes[i]` describes `rows[i]`, and `roots` are the rows that are under no subtotal.
+pub type Forest {
+  pub readonly rows: List<Row>,
+  pub readonly nodes: List<Node>,
+  pub readonly roots: List<Int>,
+  pub readonly allowance: Allowance,
+}
+  claim is_nesting(@nodes, @roots) and @nodes.size == @rows.size
+  claim every node in @nodes {
+    every child in node.children { 0 <= child < @rows.size }
+  }
+  claim every index, node in @nodes {
+    node.children.is_empty() or adds_up(@rows, index, node.children, @allowance)
+  }
+
+// Returns the forest, or none if the nodes don't nest the rows in order or a subtotal is wrong.
+internal fn checked(
+  rows: [Row],
+  take nodes: List<Node>,
+  take roots: List<Int>,
+  allowance: Allowance,
+) -> Forest? {
+  claim if result is some(forest) {
+    forest.rows == rows and forest.nodes == old nodes and forest.allowance == allowance
+  }
+
+  if nodes.size != rows.size or not are_siblings(nodes, roots, none, 0, nodes.size) { return none }
+  for index, node in nodes {
+    invariant every done in 0..index { is_nested(nodes, done) }
+    invariant every done in 0..index {
+      nodes[done].children.is_empty() or adds_up(rows, done, nodes[done].children, allowance)
+    }
+
+    if not 0 <= node.start <= index < node.end <= nodes.size { return none }
+    is_first =
+      index == node.start and are_siblings(nodes, node.children, index, index + 1, node.end)
+    is_last = index == node.end - 1 and are_siblings(nodes, node.children, index, node.start, index)
+    if not (is_first or is_last) { return none }
+    if node.is_subtotal() and not is_total(rows, index, node.children, allowance) { return none }
+  }
+
+  Forest { rows: copy rows, nodes, roots, allowance }
+}
+
+fn are_siblings(nodes: [Node], siblings: [Int], parent: Int?, start: Int, end: Int) -> Bool {
+  claim result == tiles(nodes, siblings, parent, start, end)
+
+  var next = start
+  for at, sibling in siblings {
+    invariant tiles(nodes, siblings[..at], parent, start, next)
+
+    node = nodes.get(sibling) else return false
+    if node.parent != parent or node.start != next { return false }
+    next = node.end
+  }
+
+  next == end
+}
+
+fn is_total(rows: [Row], total: Int, parts: [Int], allowance: Allowance) -> Bool {
+  require 0 <= total < rows.size, every part in parts { 0 <= part < rows.size }
+  claim result == adds_up(rows, total, parts, allowance)
+
+  var gap = -i128(rows[total].amount)
+  for at, part in parts {
+    invariant gap == sum_of(rows, parts[..at]) - rows[total].amount
+
+    gap += i128(rows[part].amount)
+  }
+
+  -i128(allowance) <= gap <= i128(allowance)
+}
+
+// Returns the rows that total nothing, in order. These are the ones to add up.
+pub fn Forest.details(self) -> List<Int> {
+  claim every index in result {
+    0 <= index < @nodes.size and @nodes[index].children.is_empty()
+  }
+
+  claim every index, node in @nodes {
+    if node.children.is_empty() { result.has(index) }
+  }
+
+  claim every at in 1..result.size { result[at - 1] < result[at] }
+
+  var details = List<Int>()
+  for index, node in @nodes {
+    if not node.is_subtotal() { details.push(index) }
+  }
+
+  details
+}
+
+// A whole tree that `flatten` has yet to visit, or just its top row if it covers only one.
+data Pending { row: Int, start: Int, end: Int }
+
+// Walks the trees from their roots, and returns the rows that it meets. A subtotal comes before or
+// after its children, as it did in the table.
+pub fn Forest.flatten(self) -> List<Row> {
+  tested claim result == @rows
+
+  // Running totals nest as deeply as the table is long, so this doesn't recurse.
+  var flat = List<Row>(), stack = List<Pending>()
+  push_trees(edit stack, @nodes, @roots)
+  while stack.pop() is some(next) {
+    if next.end - next.start == 1 {
+      flat.push(@rows[next.row])
+      continue
+    }
+
+    alone = Pending { row: next.row, start: next.row, end: next.row + 1 }
+    if next.row != next.start { stack.push(alone) }
+    push_trees(edit stack, @nodes, @nodes[next.row].children)
+    if next.row == next.start { stack.push(alone) }
+  }
+
+  flat
+}
+
+fn push_trees(edit stack: List<Pending>, nodes: [Node], siblings: [Int]) {
+  for row in reverse siblings {
+    stack.push(Pending { row, start: nodes[row].start, end: nodes[row].end })
+  }
+}
+
+// The claims above are written in terms of these definitions, which are never compiled.
+
+pub spec fn amount_at(rows: [Row], index: Int) -> Int {
+  if 0 <= index < rows.size { rows[index].amount } else { 0 }
+}
+
+pub spec fn sum_of(rows: [Row], indexes: [Int]) -> Int {
+  indexes.sum(index => amount_at(rows, index))
+}
+
+pub spec fn adds_up(rows: [Row], total: Int, parts: [Int], allowance: Int) -> Bool {
+  -allowance <= sum_of(rows, parts) - amount_at(rows, total) <= allowance
+}
+
+// The siblings all name this parent, and their trees cover `start..end` in order, with no gap.
+pub spec fn tiles(nodes: [Node], siblings: [Int], parent: Int?, start: Int, end: Int) -> Bool {
+  (every sibling in siblings {
+    0 <= sibling < nodes.size and nodes[sibling].parent == parent
+  })
+    and (every at in 1..siblings.size { nodes[siblings[at - 1]].end == nodes[siblings[at]].start })
+    and if siblings.is_empty() {
+      start == end
+    } else {
+      nodes[siblings[0]].start == start and nodes[siblings[siblings.size - 1]].end == end
+    }
+}
+
+// The row is the first or last of its span, and its children cover the rest.
+pub spec fn is_nested(nodes: [Node], index: Int) -> Bool {
+  if not 0 <= index < nodes.size { return false }
+  node = nodes[index]
+  is_first = index == node.start and tiles(nodes, node.children, index, index + 1, node.end)
+  is_last = index == node.end - 1 and tiles(nodes, node.children, index, node.start, index)
+  0 <= node.start <= index < node.end <= nodes.size and (is_first or is_last)
+}
+
+pub spec fn is_nesting(nodes: [Node], roots: [Int]) -> Bool {
+  tiles(nodes, roots, none, 0, nodes.size)
+    and every index in 0..nodes.size { is_nested(nodes, index) }
+}
