@@ -1,0 +1,154 @@
+// Finds every tree that a stretch of the table could form, whether or not it suits its neighbors.
+//
+// This is chart parsing. For each position in turn, the search goes back up the table and works out
+// what the runs of trees that end there can add up to. A row just before or after a run, whose
+// amount matches it, makes a new tree that later runs can use.
+
+import ./forest { Allowance, Row }
+
+// One way to read the rows `start..end` as a single tree. `has_sum` is false for a lone row, and
+// for a chain of subtotals that only repeat one.
+pub data Tree { root: Int, start: Int, end: Int, amount: Int, has_sum: Bool }
+
+pub fn Tree.is_leaf(self) -> Bool { @end - @start == 1 }
+
+// The children cover `children_start()..children_end()`.
+pub fn Tree.children_start(self) -> Int {
+  if @root == @start { @start + 1 } else { @start }
+}
+
+pub fn Tree.children_end(self) -> Int {
+  if @root == @start { @end } else { @root }
+}
+
+// How many rows the tree explains. Two equal neighbors are too common to count as evidence, unless
+// they're part of a real sum.
+pub fn Tree.explained(self) -> Int {
+  if @has_sum { @end - @start } else { 0 }
+}
+
+// `trees[start]` has the trees that begin at that row, shortest first.
+pub type Chart { pub readonly trees: List<List<Tree>>, allowance: Allowance }
+
+// Stands for all the runs of adjacent trees that cover the same rows and have this sum.
+pub data Run { sum: i128 }
+
+// The runs that end at `end`. Those from each start are in order of their sums.
+pub type Column { end: Int, cells: List<List<Run>> }
+
+fn Column.new(end: Int) -> Column { Column { end, cells: [[Run { sum: 0 }]] } }
+
+pub fn Column.runs_from(self, start: Int) -> [Run] { @cells[@end - start] }
+
+// Asks for a run from `start` to the end of a column, with a sum in `low..=high`.
+pub data Goal { start: Int, low: i128, high: i128, has_sum: Bool? = none }
+
+// One way to meet a goal: `trees[start][tree]`, and then `runs_from(its end)[rest]`.
+pub data Step { tree: Int, rest: Int }
+
+pub fn Chart.new(rows: [Row], allowance: Allowance) -> Chart {
+  var chart = Chart { trees: [], allowance }
+  for root, row in rows {
+    chart.trees.push([
+      Tree { root, start: root, end: root + 1, amount: row.amount, has_sum: false },
+    ])
+  }
+
+  for end in 1..=rows.size {
+    var column = Column.new(end)
+    for start in reverse 0..end {
+      if start > 0 { chart.add_totals(column, start, start - 1) }
+      if end < rows.size { chart.add_totals(column, start, end) }
+      chart.extend(edit column)
+    }
+  }
+
+  chart
+}
+
+// Adds the trees in which `root` totals a run from `start` to the end of the column.
+fn Chart.add_totals(edit self, column: Column, start: Int, root: Int) {
+  amount = @trees[root][0].amount
+  var is_sum = false, is_repeat = false
+  @each_step(column, @goal_near(start, amount), step => {
+    if makes_sum(@trees[start][step.tree], column) { is_sum = true } else { is_repeat = true }
+  })
+
+  tree = Tree {
+    root,
+    start: min(start, root),
+    end: max(column.end, root + 1),
+    amount,
+    has_sum: true,
+  }
+
+  if is_sum { @trees[tree.start].push(tree) }
+  if is_repeat { @trees[tree.start].push(Tree { ..tree, has_sum: false }) }
+}
+
+// Whether a subtotal whose children begin with `first` has a real sum in it.
+fn makes_sum(first: Tree, column: Column) -> Bool { first.end < column.end or first.has_sum }
+
+// Adds the runs that start one row further up.
+fn Chart.extend(self, edit column: Column) {
+  var runs = List<Run>()
+  for first in @trees[column.end - column.cells.size] {
+    if first.end > column.end { break }
+    runs = merged(runs, first, column.runs_from(first.end))
+  }
+
+  column.cells.push(runs)
+}
+
+// Returns `runs`, along with those that are `first` and then one of `rests`.
+fn merged(runs: [Run], first: Tree, rests: [Run]) -> List<Run> {
+  var all = List<Run>(), next = 0
+  for rest in rests {
+    run = Run { sum: rest.sum + first.amount }
+    while next < runs.size and runs[next].sum <= run.sum {
+      if runs[next].sum < run.sum { all.push(runs[next]) }
+      next += 1
+    }
+
+    all.push(run)
+  }
+
+  all.extend(runs[next..])
+  all
+}
+
+// Works out the runs within `start..end` again, since it would take too much memory to keep them.
+pub fn Chart.column(self, start: Int, end: Int) -> Column {
+  var column = Column.new(end)
+  for _ in start..end { @extend(edit column) }
+  column
+}
+
+fn Chart.goal_near(self, start: Int, amount: Int) -> Goal {
+  Goal { start, low: i128(amount) - @allowance, high: i128(amount) + @allowance }
+}
+
+// The goal that a subtotal's children meet.
+pub fn Chart.children_goal(self, tree: Tree) -> Goal {
+  Goal { ..@goal_near(tree.children_start(), tree.amount), has_sum: tree.has_sum }
+}
+
+// The goal that's left after a step whose tree ends at `start`.
+pub fn Column.rest_goal(self, start: Int, rest: Int) -> Goal {
+  run = @runs_from(start)[rest]
+  Goal { start, low: run.sum, high: run.sum }
+}
+
+// Visits each way to meet the goal, beginning with the shortest first tree.
+pub fn Chart.each_step(self, column: Column, goal: Goal, visit: fn(Step)) {
+  for tree, first in @trees[goal.start] {
+    if first.end > column.end { break }
+    if goal.has_sum is some(has_sum) and has_sum != makes_sum(first, column) { continue }
+
+    rests = column.runs_from(first.end)
+    for rest in rests.partition_point(run => run.sum + first.amount < goal.low)..rests.size {
+      if rests[rest].sum + first.amount > goal.high { break }
+      visit(Step { tree, rest })
+    }
+  }
+}
