@@ -1,0 +1,38 @@
+import random
+import subtotals { Options, Row }
+import ./helpers { rows_of }
+import ./model
+
+fn expect_agreement(rows: [Row], options: Options) {
+  found = subtotals.recover(rows, options)
+  best = model.best_readings(rows, options)
+  expect found.forest.flatten() == rows
+  expect best.has(model.reading_of(found.forest))
+}
+
+test "every table of up to five rows from -1 to 2 agrees with the model" {
+  set_time_limit(120s)
+  for size in 0..=5 {
+    for code in 0..4.pow(size) {
+      amounts = List.filled_by(size, at => code / 4.pow(at) % 4 - 1)
+      expect_agreement(rows_of(amounts), Options {})
+    }
+  }
+}
+
+// Small amounts make chance sums and ties common.
+test "crowded tables agree with the model" (seed: Int) {
+  var rng = random.new(seed)
+  lowest = -rng.below(4)
+  rows = List.filled_by(rng.between(4, 8), _ => Row { amount: lowest + rng.below(9) })
+  expect_agreement(rows, Options { allowance: rng.below(4) / 3 })
+}
+
+type FewAmounts = List<Int> where it.size <= 6
+
+test "any amounts and allowance agree with the model" (
+  amounts: FewAmounts,
+  allowance: subtotals.Allowance,
+) {
+  expect_agreement(rows_of(amounts), Options { allowance })
+}
