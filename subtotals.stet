@@ -6,11 +6,14 @@ pub module
 import ./chart { Chart }
 import ./forest
 import ./reading
+import ./ties
 
 pub type Row = forest.Row
 pub type Allowance = forest.Allowance
 pub type Node = forest.Node
 pub type Forest = forest.Forest
+pub type Placement = ties.Placement
+pub type Tie = ties.Tie
 
 pub data Options {
   // How far a subtotal may be from the sum of its children, for tables that were rounded.
@@ -21,6 +24,13 @@ pub data Recovery {
   forest: Forest,
   // The rows that total nothing, in order. These are the ones to add up.
   details: List<Int>,
+  // One for each uncertain row, in order.
+  ties: List<Tie>,
+}
+
+// Whether an equally good reading gives this row another parent, or has other rows under it.
+pub fn Recovery.is_uncertain(self, row: Int) -> Bool {
+  @ties.get(@ties.partition_point(tie => tie.row < row))?.row == row
 }
 
 // Returns the nesting that explains the most rows. Rows are named by their positions, from 0.
@@ -29,9 +39,14 @@ pub fn recover(rows: [Row], options: Options = Options {}) -> Recovery {
   claim result.details == result.forest.details()
 
   chart = Chart.new(rows, options.allowance)
-  chosen = reading.choose(chart, reading.best_openings(chart))
+  openings = reading.best_openings(chart)
+  chosen = reading.choose(chart, openings)
   found = forest.checked(rows, chosen.nodes, chosen.roots, options.allowance)
     else panic("the search proposed a forest that doesn't add up")
 
-  Recovery { details: found.details(), forest: found }
+  Recovery {
+    details: found.details(),
+    ties: ties.find(chart, openings, found.nodes),
+    forest: found,
+  }
 }

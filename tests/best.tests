@@ -7,7 +7,17 @@ fn expect_agreement(rows: [Row], options: Options) {
   found = subtotals.recover(rows, options)
   best = model.best_readings(rows, options)
   expect found.forest.flatten() == rows
-  expect best.has(model.reading_of(found.forest))
+  chosen = model.reading_of(found.forest)
+  expect best.has(chosen)
+
+  for row, spot in chosen {
+    expect found.is_uncertain(row) == best.any(reading => reading[row] != spot)
+  }
+
+  for tie in found.ties {
+    other = model.Spot { parent: tie.other.parent, start: tie.other.start, end: tie.other.end }
+    expect other != chosen[tie.row] and best.any(reading => reading[tie.row] == other)
+  }
 }
 
 test "every table of up to five rows from -1 to 2 agrees with the model" {

@@ -1,0 +1,35 @@
+import subtotals { Options, Placement, Tie }
+import ./helpers { rows_of }
+
+fn uncertain_rows(amounts: [Int], allowance: subtotals.Allowance = 0) -> List<Int> {
+  subtotals.recover(rows_of(amounts), Options { allowance }).ties.map(tie => tie.row)
+}
+
+test "a table with one best reading has no ties" {
+  expect uncertain_rows([1, 2, 3, 40, 50, 90, 93]).is_empty()
+  expect uncertain_rows([1, 2, 3, 4, 10]).is_empty()
+}
+
+test "a zero between two sections could be in the second, or directly under the grand total" {
+  found = subtotals.recover(rows_of([1, 2, 3, 0, 40, 50, 90, 93]))
+  expect found.forest.nodes[3].parent == 7
+  expect found.ties == [
+    Tie { row: 3, other: Placement { parent: 6, start: 3, end: 4 } },
+    Tie { row: 6, other: Placement { parent: 7, start: 3, end: 7 } },
+  ]
+
+  expect found.is_uncertain(3) and not found.is_uncertain(4) and not found.is_uncertain(7)
+}
+
+test "a row that totals both the rows above and the rows below makes them all uncertain" {
+  expect uncertain_rows([1, 9, 10, 4, 6, 77]) == [0, 1, 2, 3, 4]
+}
+
+test "one of two equal neighbors might be the other's subtotal" {
+  expect uncertain_rows([8, 500, 500, 70]) == [1, 2]
+}
+
+test "a closer fit is no better, within the allowance" {
+  expect uncertain_rows([20, 80, 100, 40, 61], 0).is_empty()
+  expect uncertain_rows([20, 80, 100, 40, 61], 1) == [0, 1, 2, 3, 4]
+}
