@@ -11,3 +11,9 @@
 4. No other reading explains more of my rows than the one that I get.
 5. A row is marked as uncertain exactly when an equally good reading puts it somewhere else.
 6. Hints only settle ties.
+
+## Other rules
+- Each subtotal gets a vote from its label and one from its depth. Among the readings that explain the most, those with the most votes are best. A vote for it counts 2, and a vote against it counts -1.
+- A label votes for a subtotal if it has a total word, ignoring case and accents, with no ASCII letter on either side. Otherwise it votes against, unless no label in the table has one.
+- A depth votes against a subtotal that covers a row which isn't deeper. Otherwise it votes for one that covers a deeper row, unless the next row beyond its children is deeper too. Rows without a depth are passed over, and depths that are all the same don't vote.
+- Among equally good readings, the one that's returned has the shortest tree at each choice, going down the table, and then a total below its rows rather than above.

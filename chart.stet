@@ -5,10 +5,19 @@
 // amount matches it, makes a new tree that later runs can use.
 
 import ./forest { Allowance, Row }
+import ./hints { Hints }
 
 // One way to read the rows `start..end` as a single tree. `has_sum` is false for a lone row, and
-// for a chain of subtotals that only repeat one.
-pub data Tree { root: Int, start: Int, end: Int, amount: Int, has_sum: Bool }
+// for a chain of subtotals that only repeat one. `votes` is the most that the hints give its
+// subtotals together.
+pub data Tree {
+  root: Int,
+  start: Int,
+  end: Int,
+  amount: Int,
+  has_sum: Bool = false,
+  votes: Int = 0,
+}
 
 pub fn Tree.is_leaf(self) -> Bool { @end - @start == 1 }
 
@@ -28,30 +37,29 @@ pub fn Tree.explained(self) -> Int {
 }
 
 // `trees[start]` has the trees that begin at that row, shortest first.
-pub type Chart { pub readonly trees: List<List<Tree>>, allowance: Allowance }
+pub type Chart { pub readonly trees: List<List<Tree>>, allowance: Allowance, hints: Hints }
 
-// Stands for all the runs of adjacent trees that cover the same rows and have this sum.
-pub data Run { sum: i128 }
+// Stands for all the runs of adjacent trees that cover the same rows and have this sum. `votes`
+// is the most that any of them gets.
+pub data Run { sum: i128, votes: Int }
 
 // The runs that end at `end`. Those from each start are in order of their sums.
 pub type Column { end: Int, cells: List<List<Run>> }
 
-fn Column.new(end: Int) -> Column { Column { end, cells: [[Run { sum: 0 }]] } }
+fn Column.new(end: Int) -> Column { Column { end, cells: [[Run { sum: 0, votes: 0 }]] } }
 
 pub fn Column.runs_from(self, start: Int) -> [Run] { @cells[@end - start] }
 
 // Asks for a run from `start` to the end of a column, with a sum in `low..=high`.
-pub data Goal { start: Int, low: i128, high: i128, has_sum: Bool? = none }
+pub data Goal { start: Int, low: i128, high: i128, has_sum: Bool? = none, votes: Int? = none }
 
 // One way to meet a goal: `trees[start][tree]`, and then `runs_from(its end)[rest]`.
 pub data Step { tree: Int, rest: Int }
 
-pub fn Chart.new(rows: [Row], allowance: Allowance) -> Chart {
-  var chart = Chart { trees: [], allowance }
+pub fn Chart.new(rows: [Row], allowance: Allowance, take hints: Hints) -> Chart {
+  var chart = Chart { trees: [], allowance, hints }
   for root, row in rows {
-    chart.trees.push([
-      Tree { root, start: root, end: root + 1, amount: row.amount, has_sum: false },
-    ])
+    chart.trees.push([Tree { root, start: root, end: root + 1, amount: row.amount }])
   }
 
   for end in 1..=rows.size {
@@ -69,22 +77,25 @@ pub fn Chart.new(rows: [Row], allowance: Allowance) -> Chart {
 // Adds the trees in which `root` totals a run from `start` to the end of the column.
 fn Chart.add_totals(edit self, column: Column, start: Int, root: Int) {
   amount = @trees[root][0].amount
-  var is_sum = false, is_repeat = false
+  var best_sum: Int? = none, best_repeat: Int? = none
   @each_step(column, @goal_near(start, amount), step => {
-    if makes_sum(@trees[start][step.tree], column) { is_sum = true } else { is_repeat = true }
+    first = @trees[start][step.tree]
+    votes = first.votes + column.runs_from(first.end)[step.rest].votes
+    edit best = if makes_sum(first, column) { best_sum } else { best_repeat }
+    best = max(best else votes, votes)
   })
 
-  tree = Tree {
-    root,
-    start: min(start, root),
-    end: max(column.end, root + 1),
-    amount,
-    has_sum: true,
-  }
-
-  if is_sum { @trees[tree.start].push(tree) }
-  if is_repeat { @trees[tree.start].push(Tree { ..tree, has_sum: false }) }
+  tree = Tree { root, start: min(start, root), end: max(column.end, root + 1), amount }
+  if best_sum is some(votes) { @add(Tree { ..tree, has_sum: true }, votes) }
+  if best_repeat is some(votes) { @add(tree, votes) }
 }
+
+fn Chart.add(edit self, tree: Tree, children_votes: Int) {
+  votes = children_votes + @own_votes(tree)
+  @trees[tree.start].push(Tree { ..tree, votes })
+}
+
+fn Chart.own_votes(self, tree: Tree) -> Int { @hints.votes(tree.root, tree.start, tree.end) }
 
 // Whether a subtotal whose children begin with `first` has a real sum in it.
 fn makes_sum(first: Tree, column: Column) -> Bool { first.end < column.end or first.has_sum }
@@ -104,9 +115,14 @@ fn Chart.extend(self, edit column: Column) {
 fn merged(runs: [Run], first: Tree, rests: [Run]) -> List<Run> {
   var all = List<Run>(), next = 0
   for rest in rests {
-    run = Run { sum: rest.sum + first.amount }
+    var run = Run { sum: rest.sum + first.amount, votes: rest.votes + first.votes }
     while next < runs.size and runs[next].sum <= run.sum {
-      if runs[next].sum < run.sum { all.push(runs[next]) }
+      if runs[next].sum < run.sum {
+        all.push(runs[next])
+      } else {
+        run.votes = max(run.votes, runs[next].votes)
+      }
+
       next += 1
     }
 
@@ -130,13 +146,14 @@ fn Chart.goal_near(self, start: Int, amount: Int) -> Goal {
 
 // The goal that a subtotal's children meet.
 pub fn Chart.children_goal(self, tree: Tree) -> Goal {
-  Goal { ..@goal_near(tree.children_start(), tree.amount), has_sum: tree.has_sum }
+  near = @goal_near(tree.children_start(), tree.amount)
+  Goal { ..near, has_sum: tree.has_sum, votes: tree.votes - @own_votes(tree) }
 }
 
 // The goal that's left after a step whose tree ends at `start`.
 pub fn Column.rest_goal(self, start: Int, rest: Int) -> Goal {
   run = @runs_from(start)[rest]
-  Goal { start, low: run.sum, high: run.sum }
+  Goal { start, low: run.sum, high: run.sum, votes: run.votes }
 }
 
 // Visits each way to meet the goal, beginning with the shortest first tree.
@@ -148,6 +165,7 @@ pub fn Chart.each_step(self, column: Column, goal: Goal, visit: fn(Step)) {
     rests = column.runs_from(first.end)
     for rest in rests.partition_point(run => run.sum + first.amount < goal.low)..rests.size {
       if rests[rest].sum + first.amount > goal.high { break }
+      if goal.votes is some(votes) and votes != first.votes + rests[rest].votes { continue }
       visit(Step { tree, rest })
     }
   }

@@ -2,7 +2,8 @@
 // this module decides whether it may be returned.
 
 // One line of a table. The amount is a whole number of the table's smallest unit, such as cents.
-pub data Row { label: Text = "", amount: Int }
+// The label and the depth are only hints, and a greater depth means further in.
+pub data Row { label: Text = "", amount: Int, depth: Int? = none }
 
 // How far a subtotal may be from the sum of its children, in the same unit as the amounts.
 pub type Allowance = Int where it >= 0

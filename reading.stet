@@ -3,13 +3,21 @@
 import ./chart { Chart, Step, Tree }
 import ./forest { Node }
 
+// The fields are compared in order, so no number of votes makes up for one unexplained row.
+data Score { explained: Int = 0, votes: Int = 0 }
+Score is Ordered
+
+fn Score.plus(self, tree: Tree) -> Score {
+  Score { explained: @explained + tree.explained(), votes: @votes + tree.votes }
+}
+
 // For each row, the trees that begin a best reading of the table from that row down. They're given
 // by their positions in `chart.trees[row]`.
 pub fn best_openings(chart: Chart) -> List<List<Int>> {
   size = chart.trees.size
-  var best = List.filled(size + 1, 0), openings = List.filled(size, List<Int>())
+  var best = List.filled(size + 1, Score {}), openings = List.filled(size, List<Int>())
   for start in reverse 0..size {
-    scores = chart.trees[start].map(tree => tree.explained() + best[tree.end])
+    scores = chart.trees[start].map(tree => best[tree.end].plus(tree))
     best[start] = scores.max() else panic("a row is a tree by itself")
     for tree, score in scores {
       if score == best[start] { openings[start].push(tree) }

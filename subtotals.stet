@@ -5,6 +5,7 @@ pub module
 
 import ./chart { Chart }
 import ./forest
+import ./hints { Hints }
 import ./reading
 import ./ties
 
@@ -18,6 +19,8 @@ pub type Tie = ties.Tie
 pub data Options {
   // How far a subtotal may be from the sum of its children, for tables that were rounded.
   allowance: Allowance = 0,
+  // A label that has one of these words, in any case, hints that its row is a subtotal.
+  total_words: List<Text> = ["total", "totals", "subtotal", "subtotals"],
 }
 
 pub data Recovery {
@@ -38,7 +41,7 @@ pub fn recover(rows: [Row], options: Options = Options {}) -> Recovery {
   claim result.forest.rows == rows and result.forest.allowance == options.allowance
   claim result.details == result.forest.details()
 
-  chart = Chart.new(rows, options.allowance)
+  chart = Chart.new(rows, options.allowance, Hints.new(rows, options.total_words))
   openings = reading.best_openings(chart)
   chosen = reading.choose(chart, openings)
   found = forest.checked(rows, chosen.nodes, chosen.roots, options.allowance)

@@ -31,11 +31,32 @@ test "every table of up to five rows from -1 to 2 agrees with the model" {
 }
 
 // Small amounts make chance sums and ties common.
+fn crowded_table(edit rng: random.Rng) -> List<Row> {
+  lowest = -rng.below(4)
+  List.filled_by(rng.between(4, 8), _ => Row { amount: lowest + rng.below(9) })
+}
+
+fn with_random_hints(rows: [Row], edit rng: random.Rng) -> List<Row> {
+  rows.map(row => {
+    label = if rng.chance(0.2) { "Total" } else { "Item" }
+    Row { ..row, label, depth: if rng.chance(0.7) { rng.below(3) } else { none } }
+  })
+}
+
 test "crowded tables agree with the model" (seed: Int) {
   var rng = random.new(seed)
-  lowest = -rng.below(4)
-  rows = List.filled_by(rng.between(4, 8), _ => Row { amount: lowest + rng.below(9) })
-  expect_agreement(rows, Options { allowance: rng.below(4) / 3 })
+  rows = crowded_table(edit rng)
+  options = Options { allowance: rng.below(4) / 3 }
+  expect_agreement(rows, options)
+  expect_agreement(with_random_hints(rows, edit rng), options)
+}
+
+test "hints never change how many rows are explained" (seed: Int) {
+  var rng = random.new(seed)
+  rows = crowded_table(edit rng) + crowded_table(edit rng)
+  plain = model.reading_of(subtotals.recover(rows).forest)
+  hinted = model.reading_of(subtotals.recover(with_random_hints(rows, edit rng)).forest)
+  expect model.explained(hinted) == model.explained(plain)
 }
 
 type FewAmounts = List<Int> where it.size <= 6

@@ -12,8 +12,8 @@ pub fn reading_of(forest: Forest) -> List<Spot> {
 
 pub fn best_readings(rows: [Row], options: Options) -> List<List<Spot>> {
   all = readings(rows, options, 0, rows.size, none)
-  best = all.map(reading => explained(reading)).max() else panic("a table can be read as flat")
-  all.filter(reading => explained(reading) == best)
+  best = all.map(reading => score(rows, reading)).max() else panic("a table can be read as flat")
+  all.filter(reading => score(rows, reading) == best)
 }
 
 // Every way to read `start..end` as trees under one parent.
@@ -56,8 +56,35 @@ fn is_total(rows: [Row], options: Options, total: Int, start: Int, under: [Spot]
   (sum - rows[total].amount).abs() <= options.allowance
 }
 
+fn score(rows: [Row], reading: [Spot]) -> (Int, Int) {
+  var votes = 0
+  for row, spot in reading {
+    if spot.end - spot.start > 1 { votes += label_vote(rows, row) + depth_vote(rows, row, spot) }
+  }
+
+  (explained(reading), votes)
+}
+
+// The only label that the model knows is "Total".
+fn label_vote(rows: [Row], total: Int) -> Int {
+  if rows.all(row => row.label != "Total") { return 0 }
+  if rows[total].label == "Total" { 2 } else { -1 }
+}
+
+fn depth_vote(rows: [Row], total: Int, spot: Spot) -> Int {
+  own = rows[total].depth else return 0
+  if rows.all(row => (row.depth else own) == own) { return 0 }
+
+  is_above = total == spot.start
+  under = if is_above { rows[total + 1..spot.end] } else { rows[spot.start..total] }
+  depths = under.filter_map(row => row.depth)
+  beyond = rows.get(if is_above { spot.end } else { spot.start - 1 })?.depth else own
+  if depths.any(depth => depth <= own) { return -1 }
+  if depths.is_empty() or beyond > own { 0 } else { 2 }
+}
+
 // Counts the rows of the trees in which some subtotal has at least two children.
-fn explained(reading: [Spot]) -> Int {
+pub fn explained(reading: [Spot]) -> Int {
   var count = 0
   for top in reading.filter(spot => spot.parent is none) {
     tree = reading[top.start..top.end]

@@ -1,0 +1,77 @@
+// Turns depths and labels into votes for or against a subtotal. Votes only settle ties.
+
+import text_search
+import ./forest { Row }
+
+// A hint for a subtotal outweighs a hint against it. Many reports don't indent their "Total" rows,
+// and many others indent their subtotals but don't label them.
+const vote_for = 2
+const vote_against = -1
+
+pub type Hints {
+  depths: List<Int?>,
+  says_total: List<Bool>,
+  // A depth or a plain label only means something if other rows differ.
+  uses_depths: Bool,
+  uses_labels: Bool,
+}
+
+pub fn Hints.new(rows: [Row], total_words: [Text]) -> Hints {
+  words = total_words.map(word => text_search.fold(word))
+  says_total = rows.map(row => {
+    label = text_search.fold(row.label)
+    words.any(word => has_word(label, word))
+  })
+
+  known_depths = rows.filter_map(row => row.depth)
+  Hints {
+    depths: rows.map(row => row.depth),
+    uses_depths: known_depths.min() != known_depths.max(),
+    uses_labels: says_total.has(true),
+    says_total,
+  }
+}
+
+// Only ASCII letters continue a word, so that this also suits scripts that have no spaces.
+fn has_word(label: [u8], word: [u8]) -> Bool {
+  if word.is_empty() { return false }
+  for start in 0..=label.size - word.size {
+    is_joined = is_letter_at(label, start - 1) or is_letter_at(label, start + word.size)
+    if not is_joined and label[start..].starts_with(word) { return true }
+  }
+
+  false
+}
+
+fn is_letter_at(label: [u8], at: Int) -> Bool { label.get(at) is some(byte) and byte.is_letter() }
+
+// The votes for `root` being the subtotal of the other rows in `start..end`.
+pub fn Hints.votes(self, root: Int, start: Int, end: Int) -> Int {
+  @label_vote(root) + @depth_vote(root, start, end)
+}
+
+fn Hints.label_vote(self, root: Int) -> Int {
+  if @says_total[root] { vote_for } else if @uses_labels { vote_against } else { 0 }
+}
+
+fn Hints.depth_vote(self, root: Int, start: Int, end: Int) -> Int {
+  if not @uses_depths or @depths[root] is none { return 0 }
+
+  var covers_deeper = false
+  for row in start..end {
+    if row == root or @depths[row] is none { continue }
+    if not @is_deeper(row, root) { return vote_against }
+    covers_deeper = true
+  }
+
+  stops_short = @is_deeper(if root == start { end } else { start - 1 }, root)
+  if covers_deeper and not stops_short { vote_for } else { 0 }
+}
+
+// This is false if `row` is outside the table, or either depth is unknown.
+fn Hints.is_deeper(self, row: Int, other: Int) -> Bool {
+  0 <= row < @depths.size
+    and @depths[row] is some(depth)
+    and @depths[other] is some(other_depth)
+    and depth > other_depth
+}

@@ -1,0 +1,77 @@
+import subtotals { Options, Row }
+import ./helpers { sketch }
+
+// The nesting, with a question mark at the end if any row is uncertain.
+fn nesting(rows: [Row], options: Options = Options {}) -> Text {
+  found = subtotals.recover(rows, options)
+  if found.ties.is_empty() { sketch(found.forest) } else { "{sketch(found.forest)}?" }
+}
+
+fn with_depths(rows: [(Int, Int?)]) -> List<Row> {
+  rows.map(((amount, depth)) => Row { amount, depth })
+}
+
+fn with_labels(rows: [(Str, Int)]) -> List<Row> {
+  rows.map(((label, amount)) => Row { label, amount })
+}
+
+test "depths say whether one of two equal rows totals the other" {
+  expect nesting(with_depths([(5, 1), (5, 0)])) == "[5]=5"
+  expect nesting(with_depths([(5, 0), (5, 1)])) == "5=[5]"
+  expect nesting(with_depths([(5, 1), (5, 1), (70, 0)])) == "5 5 70"
+}
+
+test "depths say nothing if they're all the same" {
+  expect nesting(with_depths([(5, 0), (5, 0)])) == "5 5?"
+}
+
+test "a zero goes where its depth puts it" {
+  before = with_depths([(1, 2), (2, 2), (3, 1)])
+  after = with_depths([(40, 2), (50, 2), (90, 1), (93, 0)])
+  expect nesting(before + with_depths([(0, 2)]) + after) == "[[1 2]=3 [0 40 50]=90]=93"
+  expect nesting(before + with_depths([(0, 1)]) + after) == "[[1 2]=3 0 [40 50]=90]=93"
+  expect nesting(before + with_depths([(0, none)]) + after) == "[[1 2]=3 0 [40 50]=90]=93?"
+}
+
+test "a label is a hint if it has a total word of its own" {
+  for label in ["Total", "TOTAL rent", "Rent, sub-total:", "Subtotals"] {
+    expect nesting(with_labels([("Rent", 5), (label, 5)])) == "[5]=5"
+  }
+
+  for label in ["", "Totally new", "Teetotal club", "Tota"] {
+    expect nesting(with_labels([("Rent", 5), (label, 5)])) == "5 5?"
+  }
+}
+
+test "the total words can be in any language" {
+  options = Options { total_words: ["Итого", "合計", ""] }
+  expect nesting(with_labels([("Аренда", 5), ("ИТОГО:", 5)]), options) == "[5]=5"
+  expect nesting(with_labels([("売上合計", 5), ("売上", 5)]), options) == "5=[5]"
+  expect nesting(with_labels([("Rent", 5), ("Total", 5)]), options) == "5 5?"
+}
+
+test "a label counts even if its row isn't indented differently" {
+  rows = [
+    Row { label: "Rent", amount: 5, depth: 1 },
+    Row { label: "Total rent", amount: 5, depth: 1 },
+    Row { label: "Other", amount: 70, depth: 0 },
+  ]
+
+  expect nesting(rows) == "[5]=5 70"
+}
+
+test "no hint makes a subtotal of a row that doesn't add up" {
+  rows = [
+    Row { label: "Rent", amount: 10, depth: 1 },
+    Row { label: "Food", amount: 20, depth: 1 },
+    Row { label: "Total", amount: 31, depth: 0 },
+  ]
+
+  expect nesting(rows) == "10 20 31"
+}
+
+test "misleading hints don't hide a sum" {
+  expect nesting(with_depths([(1, 0), (2, 0), (3, 4)])) == "[1 2]=3"
+  expect nesting(with_labels([("a", 1), ("b", 2), ("Total", 3), ("c", 4), ("d", 10)]))
+    == "[1 2 3 4]=10"
+}
