@@ -36,8 +36,14 @@ pub fn Tree.explained(self) -> Int {
   if @has_sum { @end - @start } else { 0 }
 }
 
+// Where a subtotal may stand, in relation to its children.
+pub type Side = above | below | either
+
+// What a row has to meet to count as a subtotal.
+pub data Rules { allowance: Allowance, side: Side }
+
 // `trees[start]` has the trees that begin at that row, shortest first.
-pub type Chart { pub readonly trees: List<List<Tree>>, allowance: Allowance, hints: Hints }
+pub type Chart { pub readonly trees: List<List<Tree>>, rules: Rules, hints: Hints }
 
 // Stands for all the runs of adjacent trees that cover the same rows and have this sum. `votes`
 // is the most that any of them gets.
@@ -56,8 +62,8 @@ pub data Goal { start: Int, low: i128, high: i128, has_sum: Bool? = none, votes:
 // One way to meet a goal: `trees[start][tree]`, and then `runs_from(its end)[rest]`.
 pub data Step { tree: Int, rest: Int }
 
-pub fn Chart.new(rows: [Row], allowance: Allowance, take hints: Hints) -> Chart {
-  var chart = Chart { trees: [], allowance, hints }
+pub fn Chart.new(rows: [Row], rules: Rules, take hints: Hints) -> Chart {
+  var chart = Chart { trees: [], rules, hints }
   for root, row in rows {
     chart.trees.push([Tree { root, start: root, end: root + 1, amount: row.amount }])
   }
@@ -65,8 +71,8 @@ pub fn Chart.new(rows: [Row], allowance: Allowance, take hints: Hints) -> Chart 
   for end in 1..=rows.size {
     var column = Column.new(end)
     for start in reverse 0..end {
-      if start > 0 { chart.add_totals(column, start, start - 1) }
-      if end < rows.size { chart.add_totals(column, start, end) }
+      if start > 0 and rules.side != :below { chart.add_totals(column, start, start - 1) }
+      if end < rows.size and rules.side != :above { chart.add_totals(column, start, end) }
       chart.extend(edit column)
     }
   }
@@ -141,7 +147,7 @@ pub fn Chart.column(self, start: Int, end: Int) -> Column {
 }
 
 fn Chart.goal_near(self, start: Int, amount: Int) -> Goal {
-  Goal { start, low: i128(amount) - @allowance, high: i128(amount) + @allowance }
+  Goal { start, low: i128(amount) - @rules.allowance, high: i128(amount) + @rules.allowance }
 }
 
 // The goal that a subtotal's children meet.

@@ -3,7 +3,7 @@
 
 pub module
 
-import ./chart { Chart }
+import ./chart { Chart, Rules }
 import ./forest
 import ./hints { Hints }
 import ./reading
@@ -13,12 +13,15 @@ pub type Row = forest.Row
 pub type Allowance = forest.Allowance
 pub type Node = forest.Node
 pub type Forest = forest.Forest
+pub type Side = chart.Side
 pub type Placement = ties.Placement
 pub type Tie = ties.Tie
 
 pub data Options {
   // How far a subtotal may be from the sum of its children, for tables that were rounded.
   allowance: Allowance = 0,
+  // Where subtotals may stand, in relation to their children. With :either, each may differ.
+  side: Side = :either,
   // A label that has one of these words, in any case, hints that its row is a subtotal.
   total_words: List<Text> = ["total", "totals", "subtotal", "subtotals"],
 }
@@ -41,15 +44,16 @@ pub fn recover(rows: [Row], options: Options = Options {}) -> Recovery {
   claim result.forest.rows == rows and result.forest.allowance == options.allowance
   claim result.details == result.forest.details()
 
-  chart = Chart.new(rows, options.allowance, Hints.new(rows, options.total_words))
-  openings = reading.best_openings(chart)
-  chosen = reading.choose(chart, openings)
+  rules = Rules { allowance: options.allowance, side: options.side }
+  candidates = Chart.new(rows, rules, Hints.new(rows, options.total_words))
+  openings = reading.best_openings(candidates)
+  chosen = reading.choose(candidates, openings)
   found = forest.checked(rows, chosen.nodes, chosen.roots, options.allowance)
     else panic("the search proposed a forest that doesn't add up")
 
   Recovery {
     details: found.details(),
-    ties: ties.find(chart, openings, found.nodes),
+    ties: ties.find(candidates, openings, found.nodes),
     forest: found,
   }
 }

@@ -1,5 +1,5 @@
 import random
-import subtotals { Options, Row }
+import subtotals { Options, Row, Side }
 import ./helpers { rows_of }
 import ./model
 
@@ -47,8 +47,11 @@ test "crowded tables agree with the model" (seed: Int) {
   var rng = random.new(seed)
   rows = crowded_table(edit rng)
   options = Options { allowance: rng.below(4) / 3 }
-  expect_agreement(rows, options)
-  expect_agreement(with_random_hints(rows, edit rng), options)
+  hinted = with_random_hints(rows, edit rng)
+  for side in Side.all {
+    expect_agreement(rows, Options { ..options, side })
+    expect_agreement(hinted, Options { ..options, side })
+  }
 }
 
 test "hints never change how many rows are explained" (seed: Int) {

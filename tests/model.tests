@@ -37,10 +37,12 @@ fn trees(rows: [Row], options: Options, top: Spot) -> List<List<Spot>> {
 
   var all = List<List<Spot>>()
   for under in readings(rows, options, top.start + 1, top.end, top.start) {
+    if options.side == :below { break }
     if is_total(rows, options, top.start, top.start + 1, under) { all.push(alone + under) }
   }
 
   for under in readings(rows, options, top.start, top.end - 1, top.end - 1) {
+    if options.side == :above { break }
     if is_total(rows, options, top.end - 1, top.start, under) { all.push(under + alone) }
   }
 

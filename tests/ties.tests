@@ -1,5 +1,5 @@
 import subtotals { Options, Placement, Tie }
-import ./helpers { rows_of }
+import ./helpers { rows_of, sketch }
 
 fn uncertain_rows(amounts: [Int], allowance: subtotals.Allowance = 0) -> List<Int> {
   subtotals.recover(rows_of(amounts), Options { allowance }).ties.map(tie => tie.row)
@@ -23,6 +23,14 @@ test "a zero between two sections could be in the second, or directly under the 
 
 test "a row that totals both the rows above and the rows below makes them all uncertain" {
   expect uncertain_rows([1, 9, 10, 4, 6, 77]) == [0, 1, 2, 3, 4]
+}
+
+test "saying which side the totals are on rules the other readings out" {
+  rows = rows_of([1, 9, 10, 4, 6])
+  below = subtotals.recover(rows, Options { side: :below })
+  above = subtotals.recover(rows, Options { side: :above })
+  expect sketch(below.forest) == "[1 9]=10 4 6" and below.ties.is_empty()
+  expect sketch(above.forest) == "1 9 10=[4 6]" and above.ties.is_empty()
 }
 
 test "one of two equal neighbors might be the other's subtotal" {
