@@ -1,7 +1,7 @@
 // Turns depths and labels into votes for or against a subtotal. Votes only settle ties.
 
 import text_search
-import ./forest { Row }
+import ./forest { Node, Row }
 
 // A hint for a subtotal outweighs a hint against it. Many reports don't indent their "Total" rows,
 // and many others indent their subtotals but don't label them.
@@ -66,6 +66,34 @@ fn Hints.depth_vote(self, root: Int, start: Int, end: Int) -> Int {
 
   stops_short = @is_deeper(if root == start { end } else { start - 1 }, root)
   if covers_deeper and not stops_short { vote_for } else { 0 }
+}
+
+// `no_sum` is a detail row that looks like a subtotal, as a mistyped total does. `against_hints` is
+// a subtotal that doesn't look like one, as a chance sum does.
+pub type ConflictKind = no_sum | against_hints
+
+// A row whose hints were overruled by the amounts.
+pub data Conflict { row: Int, kind: ConflictKind }
+
+pub fn Hints.conflicts(self, nodes: [Node]) -> List<Conflict> {
+  var conflicts = List<Conflict>()
+  for row, node in nodes {
+    if node.is_subtotal() {
+      if @votes(row, node.start, node.end) < 0 {
+        conflicts.push(Conflict { row, kind: :against_hints })
+      }
+    } else if @says_total[row] or @has_deeper_sibling_beside(row, nodes) {
+      conflicts.push(Conflict { row, kind: :no_sum })
+    }
+  }
+
+  conflicts
+}
+
+fn Hints.has_deeper_sibling_beside(self, row: Int, nodes: [Node]) -> Bool {
+  [row - 1, row + 1].any(
+    other => @is_deeper(other, row) and nodes[other].parent == nodes[row].parent
+  )
 }
 
 // This is false if `row` is outside the table, or either depth is unknown.

@@ -16,6 +16,8 @@ pub type Forest = forest.Forest
 pub type Side = chart.Side
 pub type Placement = ties.Placement
 pub type Tie = ties.Tie
+pub type Conflict = hints.Conflict
+pub type ConflictKind = hints.ConflictKind
 
 pub data Options {
   // How far a subtotal may be from the sum of its children, for tables that were rounded.
@@ -32,6 +34,8 @@ pub data Recovery {
   details: List<Int>,
   // One for each uncertain row, in order.
   ties: List<Tie>,
+  // The rows whose hints were overruled by the amounts, in order.
+  conflicts: List<Conflict>,
 }
 
 // Whether an equally good reading gives this row another parent, or has other rows under it.
@@ -45,7 +49,8 @@ pub fn recover(rows: [Row], options: Options = Options {}) -> Recovery {
   claim result.details == result.forest.details()
 
   rules = Rules { allowance: options.allowance, side: options.side }
-  candidates = Chart.new(rows, rules, Hints.new(rows, options.total_words))
+  row_hints = Hints.new(rows, options.total_words)
+  candidates = Chart.new(rows, rules, row_hints)
   openings = reading.best_openings(candidates)
   chosen = reading.choose(candidates, openings)
   found = forest.checked(rows, chosen.nodes, chosen.roots, options.allowance)
@@ -54,6 +59,7 @@ pub fn recover(rows: [Row], options: Options = Options {}) -> Recovery {
   Recovery {
     details: found.details(),
     ties: ties.find(candidates, openings, found.nodes),
+    conflicts: row_hints.conflicts(found.nodes),
     forest: found,
   }
 }

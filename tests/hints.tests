@@ -1,4 +1,4 @@
-import subtotals { Options, Row }
+import subtotals { Conflict, Options, Row }
 import ./helpers { sketch }
 
 // The nesting, with a question mark at the end if any row is uncertain.
@@ -74,4 +74,23 @@ test "misleading hints don't hide a sum" {
   expect nesting(with_depths([(1, 0), (2, 0), (3, 4)])) == "[1 2]=3"
   expect nesting(with_labels([("a", 1), ("b", 2), ("Total", 3), ("c", 4), ("d", 10)]))
     == "[1 2 3 4]=10"
+}
+
+fn conflicts(rows: [Row]) -> List<Conflict> { subtotals.recover(rows).conflicts }
+
+test "a total that doesn't add up is reported, whether its label or its depth gives it away" {
+  mistyped = Conflict { row: 2, kind: :no_sum }
+  expect conflicts(with_labels([("Rent", 10), ("Food", 20), ("Total", 31)])) == [mistyped]
+  expect conflicts(with_depths([(10, 1), (20, 1), (31, 0)])) == [mistyped]
+  expect conflicts(with_depths([(31, 0), (10, 1), (20, 1)])) == [Conflict { row: 0, kind: :no_sum }]
+}
+
+test "a sum that the hints speak against is reported" {
+  rows = with_depths([(10, 1), (20, 1), (30, 1), (7, 2)])
+  expect conflicts(rows) == [Conflict { row: 2, kind: :against_hints }]
+}
+
+test "there's no conflict without hints, or for a detail that's beside a section" {
+  expect conflicts(with_depths([(1, none), (2, none), (3, none), (70, none)])).is_empty()
+  expect conflicts(with_depths([(70, 1), (1, 2), (2, 2), (3, 1), (73, 0)])).is_empty()
 }
