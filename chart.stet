@@ -4,6 +4,7 @@
 // what the runs of trees that end there can add up to. A row just before or after a run, whose
 // amount matches it, makes a new tree that later runs can use.
 
+import ./bounds { Bounds, Range }
 import ./forest { Allowance, Row }
 import ./hints { Hints }
 
@@ -42,8 +43,16 @@ pub type Side = above | below | either
 // What a row has to meet to count as a subtotal.
 pub data Rules { allowance: Allowance, side: Side }
 
-// `trees[start]` has the trees that begin at that row, shortest first.
-pub type Chart { pub readonly trees: List<List<Tree>>, rules: Rules, hints: Hints }
+pub type Chart {
+  // `trees[start]` has the trees that begin at that row, shortest first.
+  pub readonly trees: List<List<Tree>>,
+  amounts: List<Int>,
+  // These two are about the trees that end at each position.
+  bounds: List<Bounds>,
+  earliest_starts: List<Int>,
+  rules: Rules,
+  hints: Hints,
+}
 
 // Stands for all the runs of adjacent trees that cover the same rows and have this sum. `votes`
 // is the most that any of them gets.
@@ -56,33 +65,66 @@ fn Column.new(end: Int) -> Column { Column { end, cells: [[Run { sum: 0, votes: 
 
 pub fn Column.runs_from(self, start: Int) -> [Run] { @cells[@end - start] }
 
-// Asks for a run from `start` to the end of a column, with a sum in `low..=high`.
-pub data Goal { start: Int, low: i128, high: i128, has_sum: Bool? = none, votes: Int? = none }
+// Asks for a run from `start` to the end of a column, with one of these sums.
+pub data Goal { start: Int, sums: Range, has_sum: Bool? = none, votes: Int? = none }
 
 // One way to meet a goal: `trees[start][tree]`, and then `runs_from(its end)[rest]`.
 pub data Step { tree: Int, rest: Int }
 
 pub fn Chart.new(rows: [Row], rules: Rules, take hints: Hints) -> Chart {
-  var chart = Chart { trees: [], rules, hints }
+  var chart = Chart {
+    trees: List.filled(rows.size, List<Tree>()),
+    amounts: rows.map(row => row.amount),
+    bounds: List.filled(rows.size + 1, Bounds {}),
+    earliest_starts: List.filled_by(rows.size + 1, end => end),
+    rules,
+    hints,
+  }
+
   for root, row in rows {
-    chart.trees.push([Tree { root, start: root, end: root + 1, amount: row.amount }])
+    chart.trees[root].push(Tree { root, start: root, end: root + 1, amount: row.amount })
   }
 
-  for end in 1..=rows.size {
-    var column = Column.new(end)
-    for start in reverse 0..end {
-      if start > 0 and rules.side != :below { chart.add_totals(column, start, start - 1) }
-      if end < rows.size and rules.side != :above { chart.add_totals(column, start, end) }
-      chart.extend(edit column)
-    }
-  }
-
+  for end in 1..=rows.size { chart.search_column(end) }
   chart
+}
+
+// Adds the trees whose children end at `end`.
+fn Chart.search_column(edit self, end: Int) {
+  @update_bounds(@trees[end - 1][0])
+
+  // The search stops at `top`, since no tree further up leads to a run that's still of use.
+  var column = Column.new(end), top = end
+  for start in reverse 0..end {
+    if start < min(top, @earliest_starts[end]) { break }
+    if @may_total(start - 1, :above) { @add_totals(column, start, start - 1) }
+    if @may_total(end, :below) { @add_totals(column, start, end) }
+    @extend(edit column)
+    if not column.runs_from(start).is_empty() { top = min(top, @earliest_starts[start]) }
+  }
+}
+
+fn Chart.may_total(self, row: Int, side: Side) -> Bool {
+  0 <= row < @amounts.size and (@rules.side == side or @rules.side == :either)
+}
+
+// The sums that `row` would match, or none if it can't be a subtotal on that side.
+fn Chart.matching_sums(self, row: Int, side: Side) -> Range? {
+  if @may_total(row, side) { Range.around(@amounts[row], @rules.allowance) } else { none }
+}
+
+fn Chart.update_bounds(edit self, tree: Tree) {
+  @earliest_starts[tree.end] = min(@earliest_starts[tree.end], tree.start)
+  @bounds[tree.end].add_tree(
+    tree.amount,
+    @bounds[tree.start],
+    @matching_sums(tree.start - 1, :above),
+  )
 }
 
 // Adds the trees in which `root` totals a run from `start` to the end of the column.
 fn Chart.add_totals(edit self, column: Column, start: Int, root: Int) {
-  amount = @trees[root][0].amount
+  amount = @amounts[root]
   var best_sum: Int? = none, best_repeat: Int? = none
   @each_step(column, @goal_near(start, amount), step => {
     first = @trees[start][step.tree]
@@ -99,6 +141,7 @@ fn Chart.add_totals(edit self, column: Column, start: Int, root: Int) {
 fn Chart.add(edit self, tree: Tree, children_votes: Int) {
   votes = children_votes + @own_votes(tree)
   @trees[tree.start].push(Tree { ..tree, votes })
+  @update_bounds(tree)
 }
 
 fn Chart.own_votes(self, tree: Tree) -> Int { @hints.votes(tree.root, tree.start, tree.end) }
@@ -108,12 +151,15 @@ fn makes_sum(first: Tree, column: Column) -> Bool { first.end < column.end or fi
 
 // Adds the runs that start one row further up.
 fn Chart.extend(self, edit column: Column) {
+  start = column.end - column.cells.size
   var runs = List<Run>()
-  for first in @trees[column.end - column.cells.size] {
+  for first in @trees[start] {
     if first.end > column.end { break }
     runs = merged(runs, first, column.runs_from(first.end))
   }
 
+  total = @matching_sums(column.end, :below)
+  runs.retain(run => @bounds[start].might_use(run.sum, total))
   column.cells.push(runs)
 }
 
@@ -147,7 +193,7 @@ pub fn Chart.column(self, start: Int, end: Int) -> Column {
 }
 
 fn Chart.goal_near(self, start: Int, amount: Int) -> Goal {
-  Goal { start, low: i128(amount) - @rules.allowance, high: i128(amount) + @rules.allowance }
+  Goal { start, sums: Range.around(amount, @rules.allowance) }
 }
 
 // The goal that a subtotal's children meet.
@@ -159,7 +205,7 @@ pub fn Chart.children_goal(self, tree: Tree) -> Goal {
 // The goal that's left after a step whose tree ends at `start`.
 pub fn Column.rest_goal(self, start: Int, rest: Int) -> Goal {
   run = @runs_from(start)[rest]
-  Goal { start, low: run.sum, high: run.sum, votes: run.votes }
+  Goal { start, sums: Range { low: run.sum, high: run.sum }, votes: run.votes }
 }
 
 // Visits each way to meet the goal, beginning with the shortest first tree.
@@ -169,8 +215,8 @@ pub fn Chart.each_step(self, column: Column, goal: Goal, visit: fn(Step)) {
     if goal.has_sum is some(has_sum) and has_sum != makes_sum(first, column) { continue }
 
     rests = column.runs_from(first.end)
-    for rest in rests.partition_point(run => run.sum + first.amount < goal.low)..rests.size {
-      if rests[rest].sum + first.amount > goal.high { break }
+    for rest in rests.partition_point(run => run.sum + first.amount < goal.sums.low)..rests.size {
+      if rests[rest].sum + first.amount > goal.sums.high { break }
       if goal.votes is some(votes) and votes != first.votes + rests[rest].votes { continue }
       visit(Step { tree, rest })
     }

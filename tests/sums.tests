@@ -54,3 +54,15 @@ test "sums are exact at the ends of Int" {
 test "the details leave the subtotals out" {
   expect subtotals.recover(rows_of([1, 2, 3, 40, 50, 90, 93, 7])).details == [0, 1, 3, 4, 7]
 }
+
+// Each section can be counted once or twice, so without pruning there'd be 2^300 sums to try.
+test "a long table of similar sections is quick" {
+  var amounts = List<Int>()
+  for section in 0..300 {
+    first = 100_000 + section * section
+    amounts.extend([first, 50_000 + section, first + 50_000 + section])
+  }
+
+  found = subtotals.recover(rows_of(amounts))
+  expect found.forest.roots == List.filled_by(300, section => 3 * section + 2)
+}

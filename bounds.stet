@@ -1,0 +1,45 @@
+// Says which runs can't be the end of any subtotal's children, so that the search can drop them.
+// It never rules out a run that could be, whatever the signs of the amounts.
+
+// The numbers `low..=high`.
+pub data Range { low: i128, high: i128 }
+
+pub fn Range.around(amount: Int, allowance: Int) -> Range {
+  Range { low: i128(amount) - allowance, high: i128(amount) + allowance }
+}
+
+pub fn Range.has(self, number: i128) -> Bool { @low <= number <= @high }
+
+fn Range.shifted(self, amount: i128) -> Range { Range { low: @low + amount, high: @high + amount } }
+
+// The smallest range that holds both.
+fn hull(first: Range?, second: Range?) -> Range? {
+  one = first else return second
+  other = second else return first
+  Range { low: min(one.low, other.low), high: max(one.high, other.high) }
+}
+
+// Describes the runs of one or more trees that end at some position.
+pub data Bounds {
+  // What they add up to.
+  sums: Range? = none,
+  // What they still lack, to match a total just above them.
+  shortfalls: Range? = none,
+}
+
+// Takes in a tree that ends here. `before` is for the position where it starts, and `total` has the
+// sums that would match the row above it, if that may be a subtotal.
+pub fn Bounds.add_tree(edit self, amount: Int, before: Bounds, total: Range?) {
+  @sums = hull(@sums, hull(before.sums, Range.around(0, 0)).map(sums => sums.shifted(amount)))
+  @shortfalls =
+    hull(@shortfalls, hull(before.shortfalls, total).map(owed => owed.shifted(-i128(amount))))
+}
+
+// Whether a run with this sum might finish one of these runs, so as to match a total above them or
+// the `total` below.
+pub fn Bounds.might_use(self, sum: i128, total: Range?) -> Bool {
+  if @shortfalls is some(shortfalls) and shortfalls.has(sum) { return true }
+  @sums is some(sums)
+    and total is some(goal)
+    and goal.low - sums.high <= sum <= goal.high - sums.low
+}
