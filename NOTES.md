@@ -3,6 +3,7 @@
 ## Open questions
 - **What does "explains the most" count?** We count the rows that take part in a sum, as a subtotal or as one of its parts.
 - **May a hint outweigh a sum that works?** We assume not. Hints only choose among the readings that explain the most.
+- **How far should the search go?** Finding the best reading is as hard as subset sum, since each subtotal could also be a detail. So a long table gets a limited search, and the result says so in `is_exhaustive`. Rules 4 and 5 then cover only the readings that were tried. The other choice was to refuse most tables with more than a dozen sections.
 
 ## Rules that must always hold
 1. Flattening the forest gives me back my rows, each once, in my order.
@@ -17,3 +18,4 @@
 - A label votes for a subtotal if it has a total word, ignoring case and accents, with no ASCII letter on either side. Otherwise it votes against, unless no label in the table has one.
 - A depth votes against a subtotal that covers a row which isn't deeper. Otherwise it votes for one that covers a deeper row, unless the next row beyond its children is deeper too. Rows without a depth are passed over, and depths that are all the same don't vote.
 - Among equally good readings, the one that's returned has the shortest tree at each choice, going down the table, and then a total below its rows rather than above.
+- Unless the caller sets `breadth`, it's 4,000,000 over the square of the number of rows, and at least 32. Beyond it, the search still tries each stretch as all details, and as the hints would best have it.

@@ -7,6 +7,7 @@
 import ./bounds { Bounds, Range }
 import ./forest { Allowance, Row }
 import ./hints { Hints }
+import ./runs { Breadth, Run }
 
 // One way to read the rows `start..end` as a single tree. `has_sum` is false for a lone row, and
 // for a chain of subtotals that only repeat one. `votes` is the most that the hints give its
@@ -18,6 +19,7 @@ pub data Tree {
   amount: Int,
   has_sum: Bool = false,
   votes: Int = 0,
+  subtotals: Int = 0,
 }
 
 pub fn Tree.is_leaf(self) -> Bool { @end - @start == 1 }
@@ -37,15 +39,25 @@ pub fn Tree.explained(self) -> Int {
   if @has_sum { @end - @start } else { 0 }
 }
 
+// A run's merit is the rows that it explains, and this much for each subtotal. Of the weights that
+// were tried on generated reports, those from 3 to 8 best kept the true reading.
+const subtotal_merit = 4
+
+fn Tree.as_run(self) -> Run {
+  merit = @explained() + subtotal_merit * @subtotals
+  Run { sum: @amount, votes: @votes, subtotals: @subtotals, merit }
+}
+
 // Where a subtotal may stand, in relation to its children.
 pub type Side = above | below | either
 
-// What a row has to meet to count as a subtotal.
-pub data Rules { allowance: Allowance, side: Side }
+pub data Rules { allowance: Allowance, side: Side, breadth: Breadth }
 
 pub type Chart {
   // `trees[start]` has the trees that begin at that row, shortest first.
   pub readonly trees: List<List<Tree>>,
+  // False if some tree may be missing, or lack a reading, because runs were left out.
+  pub readonly is_complete: Bool = true,
   amounts: List<Int>,
   // These two are about the trees that end at each position.
   bounds: List<Bounds>,
@@ -54,14 +66,16 @@ pub type Chart {
   hints: Hints,
 }
 
-// Stands for all the runs of adjacent trees that cover the same rows and have this sum. `votes`
-// is the most that any of them gets.
-pub data Run { sum: i128, votes: Int }
-
 // The runs that end at `end`. Those from each start are in order of their sums.
-pub type Column { end: Int, cells: List<List<Run>> }
+pub type Column {
+  end: Int,
+  cells: List<List<Run>>,
+  // What all its rows so far add up to.
+  flat_sum: i128 = 0,
+  is_complete: Bool = true,
+}
 
-fn Column.new(end: Int) -> Column { Column { end, cells: [[Run { sum: 0, votes: 0 }]] } }
+fn Column.new(end: Int) -> Column { Column { end, cells: [[Run {}]] } }
 
 pub fn Column.runs_from(self, start: Int) -> [Run] { @cells[@end - start] }
 
@@ -102,6 +116,8 @@ fn Chart.search_column(edit self, end: Int) {
     @extend(edit column)
     if not column.runs_from(start).is_empty() { top = min(top, @earliest_starts[start]) }
   }
+
+  if not column.is_complete { @is_complete = false }
 }
 
 fn Chart.may_total(self, row: Int, side: Side) -> Bool {
@@ -125,22 +141,22 @@ fn Chart.update_bounds(edit self, tree: Tree) {
 // Adds the trees in which `root` totals a run from `start` to the end of the column.
 fn Chart.add_totals(edit self, column: Column, start: Int, root: Int) {
   amount = @amounts[root]
-  var best_sum: Int? = none, best_repeat: Int? = none
+  var best_sum: Run? = none, best_repeat: Run? = none
   @each_step(column, @goal_near(start, amount), step => {
     first = @trees[start][step.tree]
-    votes = first.votes + column.runs_from(first.end)[step.rest].votes
+    children = first.as_run().followed_by(column.runs_from(first.end)[step.rest])
     edit best = if makes_sum(first, column) { best_sum } else { best_repeat }
-    best = max(best else votes, votes)
+    best = children.improved_by(best else children)
   })
 
   tree = Tree { root, start: min(start, root), end: max(column.end, root + 1), amount }
-  if best_sum is some(votes) { @add(Tree { ..tree, has_sum: true }, votes) }
-  if best_repeat is some(votes) { @add(tree, votes) }
+  if best_sum is some(children) { @add(Tree { ..tree, has_sum: true }, children) }
+  if best_repeat is some(children) { @add(tree, children) }
 }
 
-fn Chart.add(edit self, tree: Tree, children_votes: Int) {
-  votes = children_votes + @own_votes(tree)
-  @trees[tree.start].push(Tree { ..tree, votes })
+fn Chart.add(edit self, tree: Tree, children: Run) {
+  votes = children.votes + @own_votes(tree)
+  @trees[tree.start].push(Tree { ..tree, votes, subtotals: children.subtotals + 1 })
   @update_bounds(tree)
 }
 
@@ -152,37 +168,19 @@ fn makes_sum(first: Tree, column: Column) -> Bool { first.end < column.end or fi
 // Adds the runs that start one row further up.
 fn Chart.extend(self, edit column: Column) {
   start = column.end - column.cells.size
-  var runs = List<Run>()
+  var found = List<Run>()
   for first in @trees[start] {
     if first.end > column.end { break }
-    runs = merged(runs, first, column.runs_from(first.end))
+    found = runs.merged(found, first.as_run(), column.runs_from(first.end))
   }
 
   total = @matching_sums(column.end, :below)
-  runs.retain(run => @bounds[start].might_use(run.sum, total))
-  column.cells.push(runs)
-}
-
-// Returns `runs`, along with those that are `first` and then one of `rests`.
-fn merged(runs: [Run], first: Tree, rests: [Run]) -> List<Run> {
-  var all = List<Run>(), next = 0
-  for rest in rests {
-    var run = Run { sum: rest.sum + first.amount, votes: rest.votes + first.votes }
-    while next < runs.size and runs[next].sum <= run.sum {
-      if runs[next].sum < run.sum {
-        all.push(runs[next])
-      } else {
-        run.votes = max(run.votes, runs[next].votes)
-      }
-
-      next += 1
-    }
-
-    all.push(run)
-  }
-
-  all.extend(runs[next..])
-  all
+  found.retain(run => @bounds[start].might_use(run.sum, total))
+  column.flat_sum += @amounts[start]
+  useful = found.size
+  runs.narrow(edit found, @rules.breadth, column.flat_sum)
+  if found.size < useful { column.is_complete = false }
+  column.cells.push(found)
 }
 
 // Works out the runs within `start..end` again, since it would take too much memory to keep them.

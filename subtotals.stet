@@ -7,6 +7,7 @@ import ./chart { Chart, Rules }
 import ./forest
 import ./hints { Hints }
 import ./reading
+import ./runs
 import ./ties
 
 pub type Row = forest.Row
@@ -14,6 +15,7 @@ pub type Allowance = forest.Allowance
 pub type Node = forest.Node
 pub type Forest = forest.Forest
 pub type Side = chart.Side
+pub type Breadth = runs.Breadth
 pub type Placement = ties.Placement
 pub type Tie = ties.Tie
 pub type Conflict = hints.Conflict
@@ -26,6 +28,9 @@ pub data Options {
   side: Side = :either,
   // A label that has one of these words, in any case, hints that its row is a subtotal.
   total_words: List<Text> = ["total", "totals", "subtotal", "subtotals"],
+  // How many different sums to try for each stretch of rows. More is slower, and lets more chance
+  // sums through. The default goes by the table's length, and is at least 32.
+  breadth: Breadth? = none,
 }
 
 pub data Recovery {
@@ -36,6 +41,9 @@ pub data Recovery {
   ties: List<Tie>,
   // The rows whose hints were overruled by the amounts, in order.
   conflicts: List<Conflict>,
+  // False if some stretch of rows had too many sums to try them all. The forest and the ties then
+  // only take account of the readings that were tried.
+  is_exhaustive: Bool,
 }
 
 // Whether an equally good reading gives this row another parent, or has other rows under it.
@@ -48,7 +56,8 @@ pub fn recover(rows: [Row], options: Options = Options {}) -> Recovery {
   claim result.forest.rows == rows and result.forest.allowance == options.allowance
   claim result.details == result.forest.details()
 
-  rules = Rules { allowance: options.allowance, side: options.side }
+  breadth = options.breadth else runs.default_breadth(rows.size)
+  rules = Rules { allowance: options.allowance, side: options.side, breadth }
   row_hints = Hints.new(rows, options.total_words)
   candidates = Chart.new(rows, rules, row_hints)
   openings = reading.best_openings(candidates)
@@ -60,6 +69,7 @@ pub fn recover(rows: [Row], options: Options = Options {}) -> Recovery {
     details: found.details(),
     ties: ties.find(candidates, openings, found.nodes),
     conflicts: row_hints.conflicts(found.nodes),
+    is_exhaustive: candidates.is_complete,
     forest: found,
   }
 }

@@ -5,6 +5,7 @@ import ./model
 
 fn expect_agreement(rows: [Row], options: Options) {
   found = subtotals.recover(rows, options)
+  expect found.is_exhaustive
   best = model.best_readings(rows, options)
   expect found.forest.flatten() == rows
   chosen = model.reading_of(found.forest)
@@ -60,6 +61,17 @@ test "hints never change how many rows are explained" (seed: Int) {
   plain = model.reading_of(subtotals.recover(rows).forest)
   hinted = model.reading_of(subtotals.recover(with_random_hints(rows, edit rng)).forest)
   expect model.explained(hinted) == model.explained(plain)
+}
+
+test "a narrow search that says it was exhaustive gives the full search's answer" (seed: Int) {
+  var rng = random.new(seed)
+  rows = with_random_hints(crowded_table(edit rng), edit rng)
+  narrow = subtotals.recover(rows, Options { breadth: rng.between(1, 4) })
+  full = subtotals.recover(rows)
+  expect narrow.forest.flatten() == rows
+  if narrow.is_exhaustive {
+    expect narrow.forest.nodes == full.forest.nodes and narrow.ties == full.ties
+  }
 }
 
 type FewAmounts = List<Int> where it.size <= 6

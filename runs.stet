@@ -1,0 +1,78 @@
+// The sums that one stretch of the table can have, depending on which of its rows are subtotals.
+//
+// Each subtotal could also be a detail, so their number can double with each one, and matching them
+// to a total is the subset sum problem. That's why only the most promising are kept.
+
+// Stands for all the runs of adjacent trees that cover the same rows and have this sum. It has the
+// most votes, subtotals and merit that any of them has. Merit says how promising a run is, and
+// leaves the votes out, so that misleading hints can't crowd out a sum.
+pub data Run { sum: i128 = 0, votes: Int = 0, subtotals: Int = 0, merit: Int = 0 }
+
+pub fn Run.followed_by(self, rest: Run) -> Run {
+  Run {
+    sum: @sum + rest.sum,
+    votes: @votes + rest.votes,
+    subtotals: @subtotals + rest.subtotals,
+    merit: @merit + rest.merit,
+  }
+}
+
+// The best of both runs, with this one's sum.
+pub fn Run.improved_by(self, other: Run) -> Run {
+  Run {
+    sum: @sum,
+    votes: max(@votes, other.votes),
+    subtotals: max(@subtotals, other.subtotals),
+    merit: max(@merit, other.merit),
+  }
+}
+
+// Returns `runs`, along with `first` followed by each of `rests`. All are in order of their sums.
+pub fn merged(runs: [Run], first: Run, rests: [Run]) -> List<Run> {
+  var all = List<Run>(), next = 0
+  all.reserve(runs.size + rests.size)
+  for rest in rests {
+    var run = first.followed_by(rest)
+    while next < runs.size and runs[next].sum <= run.sum {
+      if runs[next].sum < run.sum {
+        all.push(runs[next])
+      } else {
+        run = run.improved_by(runs[next])
+      }
+
+      next += 1
+    }
+
+    all.push(run)
+  }
+
+  all.extend(runs[next..])
+  all
+}
+
+// How many sums to keep for each stretch of rows.
+pub type Breadth = Int where it >= 1
+
+// The search's work grows with the breadth times the square of the rows, so a short table can
+// afford to try far more sums, and usually tries them all.
+pub fn default_breadth(row_count: Size) -> Breadth {
+  side = max(row_count, 1)
+  max(32, 4_000_000 / side / side)
+}
+
+// Keeps the `breadth` runs with the most merit. It also keeps the one that the hints favor, and the
+// one in which every row is a detail, which a long list with many chance sums needs.
+pub fn narrow(edit runs: List<Run>, breadth: Breadth, flat_sum: i128) {
+  if runs.size - 2 <= breadth { return }
+
+  var merits = runs.map(run => run.merit)
+  merits.sort()
+  lowest = merits[merits.size - breadth]
+  favored = runs.max_by(run => (run.votes, run.merit))?.sum
+  var room_at_lowest = breadth - merits.count(merit => merit > lowest)
+  runs.retain(run => {
+    if run.merit == lowest { room_at_lowest -= 1 }
+    is_among_best = run.merit > lowest or (run.merit == lowest and room_at_lowest >= 0)
+    is_among_best or run.sum == flat_sum or run.sum == favored
+  })
+}

@@ -1,0 +1,51 @@
+// Makes up reports whose true nesting is known.
+import random
+import subtotals { Row, Side }
+
+pub data Style {
+  // How many children a subtotal has at each level, from the top. Each section at the last level
+  // has from one detail to twice as many as that says.
+  fanouts: List<Int>,
+  side: Side = :below,
+  has_grand_total: Bool = true,
+  has_hints: Bool = false,
+  largest_amount: Int = 10_000_000,
+  negative_share: F64 = 0.0,
+  zero_share: F64 = 0.0,
+}
+
+// `spans[i]` counts row i and the rows under it.
+pub data Report { rows: List<Row> = [], spans: List<Int> = [] }
+
+pub fn generate(style: Style, seed: Int) -> Report {
+  var report = Report {}, rng = random.new(seed)
+  if style.has_grand_total {
+    _ = report.add_tree(style, 0, edit rng)
+  } else {
+    for _ in 0..style.fanouts[0] { _ = report.add_tree(style, 1, edit rng) }
+  }
+
+  report
+}
+
+// Returns the amount of the tree's top row.
+fn Report.add_tree(edit self, style: Style, depth: Int, edit rng: random.Rng) -> Int {
+  start = @rows.size
+  is_detail = depth == style.fanouts.size
+  var amount = 0
+  if is_detail {
+    amount = if rng.chance(style.zero_share) { 0 } else { rng.between(1, style.largest_amount) }
+    if rng.chance(style.negative_share) { amount = -amount }
+  } else {
+    usual = style.fanouts[depth]
+    count = if depth == style.fanouts.size - 1 { rng.between(1, 2 * usual) } else { usual }
+    for _ in 0..count { amount += @add_tree(style, depth + 1, edit rng) }
+  }
+
+  label = if is_detail { "Item" } else { "Total" }
+  row = if style.has_hints { Row { label, amount, depth } } else { Row { amount } }
+  at = if style.side == :above { start } else { @rows.size }
+  @rows.insert(at, row)
+  @spans.insert(at, @rows.size - start)
+  amount
+}

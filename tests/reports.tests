@@ -1,0 +1,63 @@
+import subtotals { Options }
+import ./helpers { rows_of }
+
+// The rows whose subtrees aren't the size that the report gave them.
+fn misread_rows(report: Report, found: subtotals.Recovery) -> List<Int> {
+  var rows = List<Int>()
+  for row, node in found.forest.nodes {
+    if node.end - node.start != report.spans[row] { rows.push(row) }
+  }
+
+  rows
+}
+
+// These have too many readings to try them all at a breadth of 32.
+fn styles(has_hints: Bool) -> List<Style> {
+  plain = Style { fanouts: [15, 3], has_hints }
+  [
+    plain,
+    Style { ..plain, side: :above },
+    Style { ..plain, largest_amount: 100 },
+    Style { ..plain, negative_share: 0.5, largest_amount: 100_000 },
+    Style { ..plain, fanouts: [3, 6, 3], negative_share: 0.1, zero_share: 0.1 },
+  ]
+}
+
+test "a report with true hints is recovered exactly, and with no doubts" (seed: Int) {
+  for style in styles(true) {
+    report = generate(style, seed)
+    found = subtotals.recover(report.rows, Options { breadth: 32 })
+    expect misread_rows(report, found).is_empty()
+    expect found.ties.is_empty() and found.conflicts.is_empty()
+  }
+}
+
+// A narrow search doesn't promise this of every report, so these are fixed samples.
+test "without hints, the rows that are misread in sample reports are marked as uncertain" {
+  report = generate(styles(false)[each(0..5)], each(0..10))
+  found = subtotals.recover(report.rows, Options { breadth: 32 })
+  expect misread_rows(report, found).all(row => found.is_uncertain(row))
+}
+
+test "a search that leaves sums out says so" {
+  rows = generate(Style { fanouts: [8, 3] }, 1).rows
+  expect not subtotals.recover(rows, Options { breadth: 4 }).is_exhaustive
+  expect subtotals.recover(rows).is_exhaustive
+}
+
+test "the narrowest search still finds the total of a list that's full of chance sums" {
+  items = List.filled_by(60, at => at % 3 + 1)
+  found = subtotals.recover(rows_of([1000, 5000, 6000] + items + [120]), Options { breadth: 1 })
+  expect not found.is_exhaustive
+  expect found.forest.roots == [2, 63] and found.details.size == 62
+}
+
+test "the narrowest search still tries the reading that the hints give" {
+  // The second section's details have chance sums, and a real subtotal among them.
+  amounts = [70_000, 800_000, 870_000, 1, 2, 3, 10, 20, 30, 100, 200, 300, 4000, 5000, 9000, 9666]
+  var rows = rows_of(amounts)
+  for total in [2, 14, 15] { rows[total].label = "Total" }
+  found = subtotals.recover(rows, Options { breadth: 1 })
+  expect not found.is_exhaustive
+  expect found.forest.roots == [2, 15] and found.details.size == 13
+}
