@@ -1,8 +1,8 @@
 # Notes
 
 ## Open questions
-- **What does "explains the most" count?** We count the rows that take part in a sum, as a subtotal or as one of its parts.
-- **May a hint outweigh a sum that works?** We assume not. Hints only choose among the readings that explain the most.
+- **What does "explains the most" count?** We count the rows that take part in a sum, as a subtotal or as one of its parts. A row that only repeats one neighbor is too common to count by itself. It counts if it's in a tree with a sum of several rows, or with a subtotal that the hints are for.
+- **May a hint outweigh a sum that works?** We assume not. So a chance sum among rows that nothing else explains is taken as a subtotal, and is listed in `conflicts` if the hints are against it.
 - **How far should the search go?** Finding the best reading is as hard as subset sum, since each subtotal could also be a detail. So a long table gets a limited search, and the result says so in `is_exhaustive`. Rules 4 and 5 then cover only the readings that were tried. The other choice was to refuse most tables with more than a dozen sections.
 
 ## Rules that must always hold
@@ -11,7 +11,7 @@
 3. Adding up the detail rows counts nothing twice, and leaves nothing out.
 4. No other reading explains more of my rows than the one that I get.
 5. A row is marked as uncertain exactly when an equally good reading puts it somewhere else.
-6. Hints only settle ties.
+6. Hints only settle ties, and say whether a row that equals its neighbor is that row's total.
 
 ## Other rules
 - Each subtotal gets a vote from its label and one from its depth. Among the readings that explain the most, those with the most votes are best. A vote for it counts 2, and a vote against it counts -1.

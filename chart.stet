@@ -9,15 +9,15 @@ import ./forest { Allowance, Row }
 import ./hints { Hints }
 import ./runs { Breadth, Run }
 
-// One way to read the rows `start..end` as a single tree. `has_sum` is false for a lone row, and
-// for a chain of subtotals that only repeat one. `votes` is the most that the hints give its
-// subtotals together.
+// One way to read the rows `start..end` as a single tree. `votes` and `subtotals` are the most that
+// any nesting of its rows has.
 pub data Tree {
   root: Int,
   start: Int,
   end: Int,
   amount: Int,
-  has_sum: Bool = false,
+  // Whether some subtotal in it has several children, or is backed by the hints.
+  has_evidence: Bool = false,
   votes: Int = 0,
   subtotals: Int = 0,
 }
@@ -33,10 +33,9 @@ pub fn Tree.children_end(self) -> Int {
   if @root == @start { @end } else { @root }
 }
 
-// How many rows the tree explains. Two equal neighbors are too common to count as evidence, unless
-// they're part of a real sum.
+// How many rows the tree explains. Two equal neighbors are too common to be evidence by themselves.
 pub fn Tree.explained(self) -> Int {
-  if @has_sum { @end - @start } else { 0 }
+  if @has_evidence { @end - @start } else { 0 }
 }
 
 // A run's merit is the rows that it explains, and this much for each subtotal. Of the weights that
@@ -80,7 +79,7 @@ fn Column.new(end: Int) -> Column { Column { end, cells: [[Run {}]] } }
 pub fn Column.runs_from(self, start: Int) -> [Run] { @cells[@end - start] }
 
 // Asks for a run from `start` to the end of a column, with one of these sums.
-pub data Goal { start: Int, sums: Range, has_sum: Bool? = none, votes: Int? = none }
+pub data Goal { start: Int, sums: Range, has_evidence: Bool? = none, votes: Int? = none }
 
 // One way to meet a goal: `trees[start][tree]`, and then `runs_from(its end)[rest]`.
 pub data Step { tree: Int, rest: Int }
@@ -141,16 +140,21 @@ fn Chart.update_bounds(edit self, tree: Tree) {
 // Adds the trees in which `root` totals a run from `start` to the end of the column.
 fn Chart.add_totals(edit self, column: Column, start: Int, root: Int) {
   amount = @amounts[root]
-  var best_sum: Run? = none, best_repeat: Run? = none
+  var best_evident: Run? = none, best_repeat: Run? = none
   @each_step(column, @goal_near(start, amount), step => {
     first = @trees[start][step.tree]
     children = first.as_run().followed_by(column.runs_from(first.end)[step.rest])
-    edit best = if makes_sum(first, column) { best_sum } else { best_repeat }
+    edit best = if is_evidence(first, column) { best_evident } else { best_repeat }
     best = children.improved_by(best else children)
   })
 
   tree = Tree { root, start: min(start, root), end: max(column.end, root + 1), amount }
-  if best_sum is some(children) { @add(Tree { ..tree, has_sum: true }, children) }
+  if best_repeat is some(children) and @is_hinted(tree) {
+    best_evident = children.improved_by(best_evident else children)
+    best_repeat = none
+  }
+
+  if best_evident is some(children) { @add(Tree { ..tree, has_evidence: true }, children) }
   if best_repeat is some(children) { @add(tree, children) }
 }
 
@@ -160,10 +164,12 @@ fn Chart.add(edit self, tree: Tree, children: Run) {
   @update_bounds(tree)
 }
 
+fn Chart.is_hinted(self, tree: Tree) -> Bool { @own_votes(tree) > 0 }
+
 fn Chart.own_votes(self, tree: Tree) -> Int { @hints.votes(tree.root, tree.start, tree.end) }
 
-// Whether a subtotal whose children begin with `first` has a real sum in it.
-fn makes_sum(first: Tree, column: Column) -> Bool { first.end < column.end or first.has_sum }
+// Whether children that begin with `first` are evidence for their subtotal, with no hint's help.
+fn is_evidence(first: Tree, column: Column) -> Bool { first.end < column.end or first.has_evidence }
 
 // Adds the runs that start one row further up.
 fn Chart.extend(self, edit column: Column) {
@@ -197,7 +203,8 @@ fn Chart.goal_near(self, start: Int, amount: Int) -> Goal {
 // The goal that a subtotal's children meet.
 pub fn Chart.children_goal(self, tree: Tree) -> Goal {
   near = @goal_near(tree.children_start(), tree.amount)
-  Goal { ..near, has_sum: tree.has_sum, votes: tree.votes - @own_votes(tree) }
+  has_evidence: Bool? = if @is_hinted(tree) { none } else { tree.has_evidence }
+  Goal { ..near, has_evidence, votes: tree.votes - @own_votes(tree) }
 }
 
 // The goal that's left after a step whose tree ends at `start`.
@@ -210,7 +217,9 @@ pub fn Column.rest_goal(self, start: Int, rest: Int) -> Goal {
 pub fn Chart.each_step(self, column: Column, goal: Goal, visit: fn(Step)) {
   for tree, first in @trees[goal.start] {
     if first.end > column.end { break }
-    if goal.has_sum is some(has_sum) and has_sum != makes_sum(first, column) { continue }
+    if goal.has_evidence is some(has_evidence) and has_evidence != is_evidence(first, column) {
+      continue
+    }
 
     rests = column.runs_from(first.end)
     for rest in rests.partition_point(run => run.sum + first.amount < goal.sums.low)..rests.size {

@@ -1,4 +1,4 @@
-// Turns depths and labels into votes for or against a subtotal. Votes only settle ties.
+// Turns depths and labels into votes for or against a subtotal. They have no say in what adds up.
 
 import text_search
 import ./forest { Node, Row }

@@ -55,12 +55,23 @@ test "crowded tables agree with the model" (seed: Int) {
   }
 }
 
-test "hints never change how many rows are explained" (seed: Int) {
+test "hints never make fewer rows explained" (seed: Int) {
   var rng = random.new(seed)
   rows = crowded_table(edit rng) + crowded_table(edit rng)
-  plain = model.reading_of(subtotals.recover(rows).forest)
-  hinted = model.reading_of(subtotals.recover(with_random_hints(rows, edit rng)).forest)
-  expect model.explained(hinted) == model.explained(plain)
+  hinted_rows = with_random_hints(rows, edit rng)
+  (plain, _) = model.score(rows, model.reading_of(subtotals.recover(rows).forest))
+  (hinted, _) = model.score(hinted_rows, model.reading_of(subtotals.recover(hinted_rows).forest))
+  expect hinted >= plain
+}
+
+test "hints don't change how many rows are explained, unless neighbors are equal" (seed: Int) {
+  var rng = random.new(seed)
+  var rows = crowded_table(edit rng) + crowded_table(edit rng)
+  rows.dedup()
+  hinted_rows = with_random_hints(rows, edit rng)
+  (plain, _) = model.score(rows, model.reading_of(subtotals.recover(rows).forest))
+  (hinted, _) = model.score(rows, model.reading_of(subtotals.recover(hinted_rows).forest))
+  expect hinted == plain
 }
 
 test "a narrow search that says it was exhaustive gives the full search's answer" (seed: Int) {

@@ -60,6 +60,12 @@ test "a label counts even if its row isn't indented differently" {
   expect nesting(rows) == "[5]=5 70"
 }
 
+test "a hinted section of one row isn't swallowed by a chance sum" {
+  // 40 - 40 + 1 + 2 is 3 as well.
+  rows = with_depths([(40, 1), (40, 0), (-40, 1), (-40, 0), (1, 1), (2, 1), (3, 0)])
+  expect nesting(rows) == "[40]=40 [-40]=-40 [1 2]=3"
+}
+
 test "no hint makes a subtotal of a row that doesn't add up" {
   rows = [
     Row { label: "Rent", amount: 10, depth: 1 },

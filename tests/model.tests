@@ -58,13 +58,14 @@ fn is_total(rows: [Row], options: Options, total: Int, start: Int, under: [Spot]
   (sum - rows[total].amount).abs() <= options.allowance
 }
 
-fn score(rows: [Row], reading: [Spot]) -> (Int, Int) {
-  var votes = 0
-  for row, spot in reading {
-    if spot.end - spot.start > 1 { votes += label_vote(rows, row) + depth_vote(rows, row, spot) }
-  }
+// The rows that are explained, and then the votes.
+pub fn score(rows: [Row], reading: [Spot]) -> (Int, Int) {
+  votes = List.filled_by(rows.size, row => {
+    spot = reading[row]
+    if spot.end - spot.start > 1 { label_vote(rows, row) + depth_vote(rows, row, spot) } else { 0 }
+  })
 
-  (explained(reading), votes)
+  (explained(reading, votes), votes.sum())
 }
 
 // The only label that the model knows is "Total".
@@ -85,13 +86,14 @@ fn depth_vote(rows: [Row], total: Int, spot: Spot) -> Int {
   if depths.is_empty() or beyond > own { 0 } else { 2 }
 }
 
-// Counts the rows of the trees in which some subtotal has at least two children.
-pub fn explained(reading: [Spot]) -> Int {
+// Counts the rows of the trees in which some subtotal has at least two children, or has the hints
+// on its side.
+fn explained(reading: [Spot], votes: [Int]) -> Int {
   var count = 0
   for top in reading.filter(spot => spot.parent is none) {
     tree = reading[top.start..top.end]
     has_siblings = tree.any(spot => tree.count(other => other.parent == spot.parent) > 1)
-    if has_siblings { count += tree.size }
+    if has_siblings or votes[top.start..top.end].any(vote => vote > 0) { count += tree.size }
   }
 
   count

@@ -23,9 +23,12 @@ fn styles(has_hints: Bool) -> List<Style> {
   ]
 }
 
-test "a report with true hints is recovered exactly, and with no doubts" (seed: Int) {
+test "a report with true hints is recovered exactly, and with no doubts" (
+  seed: Int,
+  has_grand_total: Bool,
+) {
   for style in styles(true) {
-    report = generate(style, seed)
+    report = generate(Style { ..style, has_grand_total }, seed)
     found = subtotals.recover(report.rows, Options { breadth: 32 })
     expect misread_rows(report, found).is_empty()
     expect found.ties.is_empty() and found.conflicts.is_empty()
