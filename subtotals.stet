@@ -21,6 +21,20 @@ pub type Tie = ties.Tie
 pub type Conflict = hints.Conflict
 pub type ConflictKind = hints.ConflictKind
 
+const tab_width = 8
+
+// Makes a row whose depth is the width of the space before its label, which is then left out.
+pub fn indented_row(label: Str, amount: Int) -> Row {
+  var depth = 0, start = 0
+  for char in label.chars {
+    if not char.is_space() { break }
+    depth += if char == '\t' { tab_width - depth % tab_width } else { 1 }
+    start += char.utf8_size()
+  }
+
+  Row { label: label[start..], amount, depth }
+}
+
 pub data Options {
   // How far a subtotal may be from the sum of its children, for tables that were rounded.
   allowance: Allowance = 0,

@@ -25,6 +25,13 @@ test "depths say nothing if they're all the same" {
   expect nesting(with_depths([(5, 0), (5, 0)])) == "5 5?"
 }
 
+test "indentation gives a depth" {
+  expect subtotals.indented_row("Rent ", 5) == Row { label: "Rent ", amount: 5, depth: 0 }
+  expect subtotals.indented_row(" \u{a0}Rent", 5) == Row { label: "Rent", amount: 5, depth: 2 }
+  expect subtotals.indented_row("  \t Rent", 5).depth == 9
+  expect subtotals.indented_row("  ", 5) == Row { amount: 5, depth: 2 }
+}
+
 test "a zero goes where its depth puts it" {
   before = with_depths([(1, 2), (2, 2), (3, 1)])
   after = with_depths([(40, 2), (50, 2), (90, 1), (93, 0)])

@@ -30,6 +30,9 @@ pub fn generate(style: Style, seed: Int) -> Report {
 
 // Returns the amount of the tree's top row.
 fn Report.add_tree(edit self, style: Style, depth: Int, edit rng: random.Rng) -> Int {
+  require depth <= style.fanouts.size
+  decreases style.fanouts.size - depth
+
   start = @rows.size
   is_detail = depth == style.fanouts.size
   var amount = 0
