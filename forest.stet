@@ -113,12 +113,18 @@ data Pending { row: Int, start: Int, end: Int }
 // Walks the trees from their roots, and returns the rows that it meets. A subtotal comes before or
 // after its children, as it did in the table.
 pub fn Forest.flatten(self) -> List<Row> {
-  tested claim result == @rows
+  claim result == @rows
 
   // Running totals nest as deeply as the table is long, so this doesn't recurse.
   var flat = List<Row>(), stack = List<Pending>()
   push_trees(edit stack, @nodes, @roots)
-  while stack.pop() is some(next) {
+  while not stack.is_empty() {
+    invariant flat.size <= @rows.size and flat == @rows[..flat.size]
+    invariant is_in_order(stack, @nodes) and next_start(stack, @nodes) == flat.size
+
+    next = stack.pop() else panic("the stack isn't empty")
+    prove is_in_order(stack, @nodes) and next_start(stack, @nodes) == next.end
+    prove is_nested(@nodes, next.row)
     if next.end - next.start == 1 {
       flat.push(@rows[next.row])
       continue
@@ -134,9 +140,35 @@ pub fn Forest.flatten(self) -> List<Row> {
 }
 
 fn push_trees(edit stack: List<Pending>, nodes: [Node], siblings: [Int]) {
-  for row in reverse siblings {
+  proved require every index in 0..nodes.size { is_nested(nodes, index) }
+  proved require is_in_order(stack, nodes)
+    and are_adjacent(nodes, siblings, next_start(stack, nodes))
+  claim is_in_order(stack, nodes)
+  claim next_start(stack, nodes) == start_of(nodes, siblings, next_start(old stack, nodes))
+
+  for at, row in reverse siblings {
+    invariant is_in_order(stack, nodes)
+    invariant next_start(stack, nodes)
+      == if at == siblings.size { next_start(old stack, nodes) } else { nodes[siblings[at]].start }
+
+    prove is_nested(nodes, row)
     stack.push(Pending { row, start: nodes[row].start, end: nodes[row].end })
   }
+}
+
+// From its top down, the stack covers the rest of the table with no gap.
+spec fn is_in_order(stack: [Pending], nodes: [Node]) -> Bool {
+  (every pending in stack { is_row_or_tree(nodes, pending) })
+    and (every at in 1..stack.size { stack[at].end == stack[at - 1].start })
+    and (stack.is_empty() or stack[0].end == nodes.size)
+}
+
+spec fn next_start(stack: [Pending], nodes: [Node]) -> Int { stack.last()?.start else nodes.size }
+
+spec fn is_row_or_tree(nodes: [Node], pending: Pending) -> Bool {
+  Pending { row, start, end } = pending
+  0 <= start <= row < end <= nodes.size
+    and (end - start == 1 or (start == nodes[row].start and end == nodes[row].end))
 }
 
 // The claims above are written in terms of these definitions, which are never compiled.
@@ -153,17 +185,22 @@ pub spec fn adds_up(rows: [Row], total: Int, parts: [Int], allowance: Int) -> Bo
   -allowance <= sum_of(rows, parts) - amount_at(rows, total) <= allowance
 }
 
-// The siblings all name this parent, and their trees cover `start..end` in order, with no gap.
-pub spec fn tiles(nodes: [Node], siblings: [Int], parent: Int?, start: Int, end: Int) -> Bool {
-  (every sibling in siblings {
-    0 <= sibling < nodes.size and nodes[sibling].parent == parent
-  })
+// The siblings' trees follow one another with no gap, up to `end`.
+pub spec fn are_adjacent(nodes: [Node], siblings: [Int], end: Int) -> Bool {
+  (every sibling in siblings { 0 <= sibling < nodes.size })
     and (every at in 1..siblings.size { nodes[siblings[at - 1]].end == nodes[siblings[at]].start })
-    and if siblings.is_empty() {
-      start == end
-    } else {
-      nodes[siblings[0]].start == start and nodes[siblings[siblings.size - 1]].end == end
-    }
+    and (siblings.is_empty() or nodes[siblings[siblings.size - 1]].end == end)
+}
+
+pub spec fn start_of(nodes: [Node], siblings: [Int], end: Int) -> Int {
+  if siblings.first() is some(first) and 0 <= first < nodes.size { nodes[first].start } else { end }
+}
+
+// The siblings all name this parent, and their trees cover `start..end` in order.
+pub spec fn tiles(nodes: [Node], siblings: [Int], parent: Int?, start: Int, end: Int) -> Bool {
+  are_adjacent(nodes, siblings, end)
+    and start_of(nodes, siblings, end) == start
+    and every sibling in siblings { nodes[sibling].parent == parent }
 }
 
 // The row is the first or last of its span, and its children cover the rest.

@@ -29,6 +29,7 @@ pub fn generate(style: Style, seed: Int) -> Report {
 }
 
 // Returns the amount of the tree's top row.
+// allow(deep-input): it goes one level deeper for each of the style's few fanouts.
 fn Report.add_tree(edit self, style: Style, depth: Int, edit rng: random.Rng) -> Int {
   require depth <= style.fanouts.size
   decreases style.fanouts.size - depth
