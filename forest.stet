@@ -1,6 +1,8 @@
 // A nesting of a table's rows in which every subtotal adds up. The search only proposes one, and
 // this module decides whether it may be returned.
 
+part proofs/forest
+
 // One line of a table. The amount is a whole number of the table's smallest unit, such as cents.
 // The label and the depth are only hints, and a greater depth means further in.
 pub data Row { label: Text = "", amount: Int, depth: Int? = none }
@@ -99,8 +101,18 @@ pub fn Forest.details(self) -> List<Int> {
 
   claim every at in 1..result.size { result[at - 1] < result[at] }
 
+  // Nothing is counted twice or left out, so only rounding separates the details from the roots.
+  claim is_within(
+    sum_of(@rows, @roots) - sum_of(@rows, result),
+    @allowance * (@rows.size - result.size),
+  )
+
+  proof run_matches_details(self, @roots, none, 0, @nodes.size)
   var details = List<Int>()
   for index, node in @nodes {
+    invariant sum_of(@rows, details) == details_before(self, index)
+    invariant @allowance * (index - details.size) == slack_before(self, index)
+
     if not node.is_subtotal() { details.push(index) }
   }
 
@@ -182,8 +194,10 @@ pub spec fn sum_of(rows: [Row], indexes: [Int]) -> Int {
 }
 
 pub spec fn adds_up(rows: [Row], total: Int, parts: [Int], allowance: Int) -> Bool {
-  -allowance <= sum_of(rows, parts) - amount_at(rows, total) <= allowance
+  is_within(sum_of(rows, parts) - amount_at(rows, total), allowance)
 }
+
+pub spec fn is_within(gap: Int, allowance: Int) -> Bool { -allowance <= gap <= allowance }
 
 // The siblings' trees follow one another with no gap, up to `end`.
 pub spec fn are_adjacent(nodes: [Node], siblings: [Int], end: Int) -> Bool {

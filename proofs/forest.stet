@@ -1,0 +1,62 @@
+// Shows that a forest's details add up to its roots, by induction on the rows that a run covers.
+part of forest
+
+// What the details among the first `end` rows add up to.
+spec fn details_before(forest: Forest, end: Int) -> Int {
+  if end <= 0 { return 0 }
+  details_before(forest, end - 1)
+    + if is_detail(forest, end - 1) { amount_at(forest.rows, end - 1) } else { 0 }
+}
+
+// The allowance, once for each subtotal among the first `end` rows.
+spec fn slack_before(forest: Forest, end: Int) -> Int {
+  if end <= 0 { return 0 }
+  slack_before(forest, end - 1) + if is_detail(forest, end - 1) { 0 } else { forest.allowance }
+}
+
+spec fn is_detail(forest: Forest, row: Int) -> Bool {
+  0 <= row < forest.nodes.size and forest.nodes[row].children.is_empty()
+}
+
+proof fn run_goes_down(forest: Forest, siblings: [Int], parent: Int?, start: Int, end: Int) {
+  require tiles(forest.nodes, siblings, parent, start, end)
+  decreases siblings.size
+  claim start <= end
+
+  if siblings.last() is some(last) {
+    prove is_nested(forest.nodes, last)
+    run_goes_down(forest, siblings[..siblings.size - 1], parent, start, forest.nodes[last].start)
+  }
+}
+
+proof fn run_matches_details(forest: Forest, siblings: [Int], parent: Int?, start: Int, end: Int) {
+  require tiles(forest.nodes, siblings, parent, start, end), start <= end
+  decreases end - start
+  claim is_within(
+    sum_of(forest.rows, siblings) - (details_before(forest, end) - details_before(forest, start)),
+    slack_before(forest, end) - slack_before(forest, start),
+  )
+
+  if siblings.last() is some(last) {
+    node = forest.nodes[last]
+    earlier = siblings[..siblings.size - 1]
+    prove is_nested(forest.nodes, last)
+    prove tiles(forest.nodes, earlier, parent, start, node.start)
+    run_goes_down(forest, earlier, parent, start, node.start)
+    run_matches_details(forest, earlier, parent, start, node.start)
+    prove sum_of(forest.rows, siblings)
+      == sum_of(forest.rows, earlier) + amount_at(forest.rows, last)
+
+    if last == node.start and tiles(forest.nodes, node.children, last, last + 1, end) {
+      run_matches_details(forest, node.children, last, last + 1, end)
+    } else {
+      run_matches_details(forest, node.children, last, node.start, last)
+    }
+
+    prove details_before(forest, last + 1)
+      == details_before(forest, last)
+        + if is_detail(forest, last) { amount_at(forest.rows, last) } else { 0 }
+    prove slack_before(forest, last + 1)
+      == slack_before(forest, last) + if is_detail(forest, last) { 0 } else { forest.allowance }
+  }
+}
