@@ -44,11 +44,6 @@ internal fn checked(
 
   if nodes.size != rows.size or not are_siblings(nodes, roots, none, 0, nodes.size) { return none }
   for index, node in nodes {
-    invariant every done in 0..index { is_nested(nodes, done) }
-    invariant every done in 0..index {
-      nodes[done].children.is_empty() or adds_up(rows, done, nodes[done].children, allowance)
-    }
-
     if not 0 <= node.start <= index < node.end <= nodes.size { return none }
     is_first =
       index == node.start and are_siblings(nodes, node.children, index, index + 1, node.end)
@@ -64,9 +59,7 @@ fn are_siblings(nodes: [Node], siblings: [Int], parent: Int?, start: Int, end: I
   claim result == tiles(nodes, siblings, parent, start, end)
 
   var next = start
-  for at, sibling in siblings {
-    invariant tiles(nodes, siblings[..at], parent, start, next)
-
+  for sibling in siblings {
     node = nodes.get(sibling) else return false
     if node.parent != parent or node.start != next { return false }
     next = node.end
@@ -80,11 +73,7 @@ fn is_total(rows: [Row], total: Int, parts: [Int], allowance: Allowance) -> Bool
   claim result == adds_up(rows, total, parts, allowance)
 
   var gap = -i128(rows[total].amount)
-  for at, part in parts {
-    invariant gap == sum_of(rows, parts[..at]) - rows[total].amount
-
-    gap += i128(rows[part].amount)
-  }
+  for part in parts { gap += i128(rows[part].amount) }
 
   -i128(allowance) <= gap <= i128(allowance)
 }
@@ -135,7 +124,6 @@ pub fn Forest.flatten(self) -> List<Row> {
     invariant is_in_order(stack, @nodes) and next_start(stack, @nodes) == flat.size
 
     next = stack.pop() else panic("the stack isn't empty")
-    prove is_in_order(stack, @nodes) and next_start(stack, @nodes) == next.end
     prove is_nested(@nodes, next.row)
     if next.end - next.start == 1 {
       flat.push(@rows[next.row])
@@ -159,11 +147,9 @@ fn push_trees(edit stack: List<Pending>, nodes: [Node], siblings: [Int]) {
   claim next_start(stack, nodes) == start_of(nodes, siblings, next_start(old stack, nodes))
 
   for at, row in reverse siblings {
-    invariant is_in_order(stack, nodes)
     invariant next_start(stack, nodes)
       == if at == siblings.size { next_start(old stack, nodes) } else { nodes[siblings[at]].start }
 
-    prove is_nested(nodes, row)
     stack.push(Pending { row, start: nodes[row].start, end: nodes[row].end })
   }
 }

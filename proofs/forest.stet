@@ -18,17 +18,6 @@ spec fn is_detail(forest: Forest, row: Int) -> Bool {
   0 <= row < forest.nodes.size and forest.nodes[row].children.is_empty()
 }
 
-proof fn run_goes_down(forest: Forest, siblings: [Int], parent: Int?, start: Int, end: Int) {
-  require tiles(forest.nodes, siblings, parent, start, end)
-  decreases siblings.size
-  claim start <= end
-
-  if siblings.last() is some(last) {
-    prove is_nested(forest.nodes, last)
-    run_goes_down(forest, siblings[..siblings.size - 1], parent, start, forest.nodes[last].start)
-  }
-}
-
 proof fn run_matches_details(forest: Forest, siblings: [Int], parent: Int?, start: Int, end: Int) {
   require tiles(forest.nodes, siblings, parent, start, end), start <= end
   decreases end - start
@@ -40,23 +29,12 @@ proof fn run_matches_details(forest: Forest, siblings: [Int], parent: Int?, star
   if siblings.last() is some(last) {
     node = forest.nodes[last]
     earlier = siblings[..siblings.size - 1]
-    prove is_nested(forest.nodes, last)
-    prove tiles(forest.nodes, earlier, parent, start, node.start)
-    run_goes_down(forest, earlier, parent, start, node.start)
     run_matches_details(forest, earlier, parent, start, node.start)
-    prove sum_of(forest.rows, siblings)
-      == sum_of(forest.rows, earlier) + amount_at(forest.rows, last)
 
     if last == node.start and tiles(forest.nodes, node.children, last, last + 1, end) {
       run_matches_details(forest, node.children, last, last + 1, end)
     } else {
       run_matches_details(forest, node.children, last, node.start, last)
     }
-
-    prove details_before(forest, last + 1)
-      == details_before(forest, last)
-        + if is_detail(forest, last) { amount_at(forest.rows, last) } else { 0 }
-    prove slack_before(forest, last + 1)
-      == slack_before(forest, last) + if is_detail(forest, last) { 0 } else { forest.allowance }
   }
 }
