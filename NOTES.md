@@ -19,3 +19,6 @@
 - A depth votes against a subtotal that covers a row which isn't deeper. Otherwise it votes for one that covers a deeper row, unless the next row beyond its children is deeper too. Rows without a depth are passed over, and depths that are all the same don't vote.
 - Among equally good readings, the one that's returned has the shortest tree at each choice, going down the table, and then a total below its rows rather than above.
 - Unless the caller sets `breadth`, it's 4,000,000 over the square of the number of rows, and at least 32. Beyond it, the search still tries each stretch as all details, and as the hints would best have it.
+- `indented_row` counts each Unicode space as one column, and a tab as reaching the next multiple of 8.
+- A detail is a `:no_sum` conflict if its label has a total word, or the row just above or below it is deeper and has the same parent. A subtotal is `:against_hints` if its votes add up to less than 0.
+- A zero that a neighboring sum can take in is never left outside every tree, even if its depth says so.

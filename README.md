@@ -1,3 +1,79 @@
 # subtotals
+A Stet package that rebuilds the hidden hierarchy of a flat list of figures. A table that's copied from a report loses its nesting, so summing a column counts the subtotals too. This finds the rows that total their neighbors, and returns the nesting that explains the most, the true detail rows, and the places where another reading fits equally well.
 
-A Stet package that rebuilds the hidden hierarchy of a flat list of figures, by finding which rows total their neighbors.
+Add it with `stet add PATH/TO/THIS/FOLDER reports/subtotals`.
+
+```stet
+import reports/subtotals { Options }
+
+fn main() {
+  rows = [
+    subtotals.indented_row("    Salaries", 520),
+    subtotals.indented_row("    Benefits", 131),
+    subtotals.indented_row("  People", 652),
+    subtotals.indented_row("  Rent", 90),
+    subtotals.indented_row("Total", 742),
+  ]
+
+  found = subtotals.recover(rows, Options { allowance: 1 })
+  Console.print("{found.details}")                     // [0, 1, 3]
+  Console.print("{found.forest.nodes[4].children}")    // [2, 3]
+
+  for tie in found.ties { Console.print("{rows[tie.row].label} is uncertain") }
+  for conflict in found.conflicts { Console.print("check {rows[conflict.row].label}") }
+  if not found.is_exhaustive { Console.print("not every reading was tried") }
+}
+```
+
+demo/main.stet is a longer program, with dollars and cents, no hints and a tie.
+
+## What goes in
+A `Row` has an `amount`, and may have a `label` and a `depth` as hints. `indented_row` takes the depth from the space before a label. Amounts are whole numbers of the smallest unit, so pass a Decimal's `.units`. Children are only ever added, so give a cost that's subtracted a minus sign.
+
+| Option | Default | What it says |
+|-|-|-|
+| `allowance` | 0 | How far each subtotal may be from the sum of its children |
+| `side` | `:either` | Whether subtotals stand `:above` or `:below` their rows. Set it if you know, since it rules out many ties |
+| `total_words` | total, totals, subtotal, subtotals | The words that make a label hint at a subtotal |
+| `breadth` | By the table's length | How many different sums to try for each stretch of rows |
+
+## What comes out
+Rows are named by their positions, from 0.
+
+| In the result | What it is |
+|-|-|
+| `forest` | `roots`, and in `nodes` each row's `parent`, `children` and span `start..end`, and `is_subtotal()`. `flatten()` gives the rows back |
+| `details` | The rows that total nothing. These are the ones to add up |
+| `ties`, `is_uncertain(row)` | Each row that an equally good reading gives another parent or span, with one such placement |
+| `conflicts` | Rows whose hints were overruled: `:no_sum` for a "total" that doesn't add up, and so is among the details, and `:against_hints` for a sum that may be chance |
+| `is_exhaustive` | Whether every reading was considered |
+
+## Which reading is best
+1. **The one that explains the most rows.** A tree explains all its rows if some subtotal in it has several children, or has the hints on its side. So two equal neighbors aren't a subtotal and its child on that evidence alone.
+2. **Then the one that agrees best with the hints.** NOTES.md says how they're weighed.
+
+Any readings that are left are tied, even if one is closer within the allowance.
+
+Each subtotal could also be a detail, so the sums to try can double with every section. Under a grand total of more than about ten sections, the search keeps only the most promising, and `is_exhaustive` is false. Every subtotal still adds up, but a better or equal reading could have been missed.
+
+## Speed
+| Table | Rows | Time |
+|-|-:|-:|
+| Sections, with no grand total | 110,000 | 0.15 s |
+| Three levels, with totals below | 10,000 | 1.1 s |
+| Three levels, with totals above | 2,000 | 0.7 s |
+| Three levels, with half the amounts negative | 2,000 | 1.5 s |
+| Running totals | 2,000 | 13 s |
+| All zeros | 300 | 2 s |
+
+With a grand total, time grows with the square of the rows. Where nearly every stretch adds up, as with running totals or a long run of equal amounts, it grows with the cube.
+
+## What's proved, and what's tested
+**Proved,** for every call that returns:
+- Flattening the forest gives back your rows, in order.
+- Every subtotal in a forest equals the sum of its children within your allowance, whatever the hints say.
+- `details` has exactly the rows with no children, in order. They add up to the same as the roots, to within one allowance for each subtotal.
+
+The search itself isn't proved. Its nesting and sums are **checked on every call** by a proved check, which would panic rather than return a wrong forest.
+
+**Only tested:** that the check always passes, that the reading is a best one, and that exactly the tied rows are uncertain. Those are compared with a model that lists every reading, on tables of up to eight rows. Longer ones are compared with generated reports whose nesting is known. Hints, conflicts and `is_exhaustive` are only tested too.
