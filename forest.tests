@@ -47,3 +47,13 @@ test "a row that's lost, repeated or out of order is refused" {
     expect checked(rows, nodes, [2], 0) is none
   }
 }
+
+test "a span that leaves the table, or misses its own row, is refused" {
+  var nodes = one_section()
+  nodes[0].start = each(-1, 1)
+  nodes[2].start = nodes[0].start
+  expect checked(rows_of([0, 0, 0]), nodes, [2], 0) is none
+
+  swapped: List<Node> = [leaf(1, none), leaf(0, none)]
+  expect checked(rows_of([0, 0]), swapped, [1, 0], 0) is none
+}
