@@ -1,0 +1,72 @@
+// A row that totals subtotals must not be left among the details, where it would be counted twice.
+import subtotals { Conflict, Options, Row }
+import ./helpers { rows_of, sketch }
+
+const sales: List<Int> = [110, 230, 340, 1500, 2700, 4200, 4540, 9000, 13540]
+
+fn expect_sales_nesting(found: subtotals.Recovery) {
+  expect found.forest.roots == [8] and found.details == [0, 1, 3, 4, 7]
+  expect [2, 5, 6, 8].map(row => found.forest.nodes[row].children)
+    == [[0, 1], [3, 4], [2, 5], [6, 7]]
+  expect found.ties.is_empty()
+}
+
+// Totals are labeled and stand at depth 0, and the other rows are items at depth 1.
+fn hinted_rows(amounts: [Int], totals: [Int]) -> List<Row> {
+  var rows = amounts.map(amount => Row { label: "Item", amount, depth: 1 })
+  for total in totals {
+    rows[total] = Row { label: "Total", amount: amounts[total], depth: 0 }
+  }
+
+  rows
+}
+
+test "a subtotal of subtotals is found, though only the grand total is labeled as a total" {
+  labels = ["Paris", "Lyon", "France", "Berlin", "Munich", "Germany", "Europe", "Asia", "Total"]
+  rows = List.filled_by(sales.size, at => Row { label: labels[at], amount: sales[at] })
+  expect_sales_nesting(subtotals.recover(rows))
+}
+
+test "a subtotal of subtotals is found with no hints" {
+  found = subtotals.recover(rows_of(sales))
+  expect_sales_nesting(found)
+  expect found.conflicts.is_empty()
+}
+
+test "a subtotal of subtotals that the hints are against is kept, and reported" {
+  depths = [1, 1, 0, 1, 1, 0, 0, 1, 0]
+  rows = List.filled_by(sales.size, at => Row { amount: sales[at], depth: depths[at] })
+  found = subtotals.recover(rows)
+  expect_sales_nesting(found)
+  expect found.conflicts.has(Conflict { row: 6, kind: :against_hints })
+}
+
+test "a subtotal of subtotals is found above its rows" {
+  rows = rows_of([13540, 9000, 4540, 340, 110, 230, 4200, 1500, 2700])
+  found = subtotals.recover(rows, Options { side: :above })
+  expect sketch(found.forest) == "13540=[9000 4540=[340=[110 230] 4200=[1500 2700]]]"
+  expect found.ties.is_empty()
+}
+
+test "a subtotal of subtotals gets the allowance" {
+  rows = rows_of([110, 230, 341, 1500, 2700, 4200, 4542, 9000, 13541])
+  expect_sales_nesting(subtotals.recover(rows, Options { side: :below, allowance: 1 }))
+}
+
+test "with no hints, a row that repeats a subtotal is nested over it" {
+  found = subtotals.recover(rows_of([110, 230, 340, 340, 9000, 9340]))
+  expect sketch(found.forest) == "[[[110 230]=340]=340 9000]=9340"
+  expect found.details == [0, 1, 4]
+}
+
+test "hints can say that a row which repeats a subtotal is a detail" {
+  found = subtotals.recover(hinted_rows([110, 230, 340, 340, 9000, 9340], [2, 5]))
+  expect found.forest.roots == [2, 5] and found.details == [0, 1, 3, 4]
+  expect found.ties.is_empty()
+}
+
+test "hints place the trees that come to zero" {
+  found = subtotals.recover(hinted_rows([0, 0, 0, 0, 0, 0, 0, 70, 70], [2, 5, 8]))
+  expect sketch(found.forest) == "[0 0]=0 [0 0]=0 [0 70]=70"
+  expect found.forest.roots == [2, 5, 8] and found.ties.is_empty()
+}
