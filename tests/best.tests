@@ -1,6 +1,6 @@
 import random
 import subtotals { Options, Row, Side }
-import ./helpers { rows_of }
+import ./helpers { rows_of, with_random_hints }
 import ./model
 
 fn expect_agreement(rows: [Row], options: Options) {
@@ -35,13 +35,6 @@ test "every table of up to five rows from -1 to 2 agrees with the model" {
 fn crowded_table(edit rng: random.Rng) -> List<Row> {
   lowest = -rng.below(4)
   List.filled_by(rng.between(4, 8), _ => Row { amount: lowest + rng.below(9) })
-}
-
-fn with_random_hints(rows: [Row], edit rng: random.Rng) -> List<Row> {
-  rows.map(row => {
-    label = if rng.chance(0.2) { "Total" } else { "Item" }
-    Row { ..row, label, depth: if rng.chance(0.7) { rng.below(3) } else { none } }
-  })
 }
 
 test "crowded tables agree with the model" (seed: Int) {

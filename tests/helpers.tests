@@ -1,3 +1,4 @@
+import random
 import subtotals { Forest, Row }
 
 pub fn rows_of(amounts: [Int]) -> List<Row> { amounts.map(amount => Row { amount }) }
@@ -17,4 +18,42 @@ fn sketch_tree(forest: Forest, row: Int) -> Text {
 
   children = sketch_trees(forest, node.children)
   if row == node.start { "{amount}=[{children}]" } else { "[{children}]={amount}" }
+}
+
+pub fn with_random_hints(rows: [Row], edit rng: random.Rng) -> List<Row> {
+  rows.map(row => {
+    label = if rng.chance(0.2) { "Total" } else { "Item" }
+    Row { ..row, label, depth: if rng.chance(0.7) { rng.below(3) } else { none } }
+  })
+}
+
+// Draws `size` rows, many of which total the last few trees, so that sums nest several levels deep.
+// The amounts are small, so zeros, repeats and chance sums are common too.
+pub fn nested_table(size: Int, edit rng: random.Rng) -> List<Row> {
+  var amounts = List<Int>(), loose = List<Int>()
+  lowest = -rng.below(4)
+  for _ in 0..size {
+    count = min(rng.below(4), loose.size)
+    amount = if count == 0 {
+      lowest + rng.below(12)
+    } else {
+      loose.split_off(loose.size - count).sum()
+    }
+
+    amounts.push(amount)
+    loose.push(amount)
+  }
+
+  if rng.chance(0.5) { amounts.reverse() }
+  rows_of(amounts)
+}
+
+// Whether `total` is the sum of the first two or more of the amounts that aren't zero.
+pub fn totals_several(total: Int, amounts: [Int], allowance: Int) -> Bool {
+  parts = amounts.filter(amount => amount != 0)
+  for count in 2..=parts.size {
+    if (parts[..count].sum() - total).abs() <= allowance { return true }
+  }
+
+  false
 }

@@ -1,6 +1,7 @@
 // A row that totals subtotals must not be left among the details, where it would be counted twice.
-import subtotals { Conflict, Options, Row }
-import ./helpers { rows_of, sketch }
+import random
+import subtotals { Conflict, Forest, Options, Row, Side }
+import ./helpers { nested_table, rows_of, sketch, totals_several, with_random_hints }
 
 const sales: List<Int> = [110, 230, 340, 1500, 2700, 4200, 4540, 9000, 13540]
 
@@ -69,4 +70,50 @@ test "hints place the trees that come to zero" {
   found = subtotals.recover(hinted_rows([0, 0, 0, 0, 0, 0, 0, 70, 70], [2, 5, 8]))
   expect sketch(found.forest) == "[0 0]=0 [0 0]=0 [0 70]=70"
   expect found.forest.roots == [2, 5, 8] and found.ties.is_empty()
+}
+
+// The roots on each side of a row that it may total, nearest first, if they begin right beside it.
+fn loose_neighbors(forest: Forest, row: Int, side: Side) -> List<List<Int>> {
+  before = forest.roots.filter(root => forest.nodes[root].end <= row).reversed()
+  after = forest.roots.filter(root => forest.nodes[root].start > row)
+  var sides = List<List<Int>>()
+  if side != :above and before.any(root => forest.nodes[root].end == row) { sides.push(before) }
+  if side != :below and after.any(root => forest.nodes[root].start == row + 1) { sides.push(after) }
+  sides
+}
+
+test "no detail is the sum of several loose trees beside it, whatever the hints" (seed: Int) {
+  var rng = random.new(seed)
+  for _ in 0..10 {
+    plain = nested_table(rng.between(6, 18), edit rng)
+    allowance = rng.below(4) / 3
+    for rows in [plain, with_random_hints(plain, edit rng)] {
+      for side in Side.all {
+        found = subtotals.recover(rows, Options { side, allowance })
+        expect found.is_exhaustive
+        for row in found.details {
+          for roots in loose_neighbors(found.forest, row, side) {
+            amounts = roots.map(root => rows[root].amount)
+            expect not totals_several(rows[row].amount, amounts, allowance)
+          }
+        }
+      }
+    }
+  }
+}
+
+test "with no hints, no detail repeats a loose subtotal beside it" (seed: Int) {
+  var rng = random.new(seed)
+  for _ in 0..10 {
+    rows = nested_table(rng.between(6, 18), edit rng)
+    for side in Side.all {
+      forest = subtotals.recover(rows, Options { side }).forest
+      for row in forest.details().filter(detail => rows[detail].amount != 0) {
+        for roots in loose_neighbors(forest, row, side) {
+          expect not forest.nodes[roots[0]].is_subtotal()
+            or rows[roots[0]].amount != rows[row].amount
+        }
+      }
+    }
+  }
 }

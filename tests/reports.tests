@@ -1,4 +1,4 @@
-import subtotals { Options }
+import subtotals { Options, Side }
 import ./helpers { rows_of }
 
 // The rows whose subtrees aren't the size that the report gave them.
@@ -40,6 +40,36 @@ test "without hints, the rows that are misread in sample reports are marked as u
   report = generate(styles(false)[each(0..5)], each(0..10))
   found = subtotals.recover(report.rows, Options { breadth: 32 })
   expect misread_rows(report, found).all(row => found.is_uncertain(row))
+}
+
+// A section of one row could have its total on either side, unless the side is given.
+fn expect_whole_nesting(style: Style, seed: Int, is_exhaustive: Bool) {
+  report = generate(style, seed)
+  for side in [style.side, Side.either] {
+    found = subtotals.recover(report.rows, Options { side })
+    expect found.is_exhaustive == is_exhaustive and found.forest.roots.size == 1
+    expect found.details.sum(row => report.rows[row].amount)
+      == report.rows[found.forest.roots[0]].amount
+    expect misread_rows(report, found).all(row => side == :either and found.is_uncertain(row))
+  }
+}
+
+test "without hints, the details of reports with several levels add up to the grand total" {
+  style = Style {
+    fanouts: each([2, 2, 2], [3, 3, 3], [2, 2, 2, 2]),
+    side: each(Side.below, Side.above),
+  }
+
+  for seed in 0..200 { expect_whole_nesting(style, seed, is_exhaustive: true) }
+}
+
+test "a limited search finds the whole nesting of long reports without hints" {
+  style = Style {
+    fanouts: each([6, 8, 3], [30, 2, 3], [4, 4, 4, 3]),
+    side: each(Side.below, Side.above),
+  }
+
+  for seed in 0..5 { expect_whole_nesting(style, seed, is_exhaustive: false) }
 }
 
 test "a search that leaves sums out says so" {
