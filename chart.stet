@@ -9,8 +9,8 @@ import ./forest { Allowance, Row }
 import ./hints { Hints }
 import ./runs { Breadth, Run }
 
-// One way to read the rows `start..end` as a single tree. `votes` and `subtotals` are the most that
-// any nesting of its rows has.
+// One way to read the rows `start..end` as a single tree. `votes`, `subtotals` and `sections` are
+// the most that any nesting of its rows has.
 pub data Tree {
   root: Int,
   start: Int,
@@ -19,7 +19,10 @@ pub data Tree {
   // Whether some subtotal in it has several children, or is backed by the hints.
   has_evidence: Bool = false,
   votes: Int = 0,
+  // This leaves out the subtotals that come to zero.
   subtotals: Int = 0,
+  // Its children that are subtotals other than zero. They only count if all the rest are zeros.
+  sections: Int = 0,
 }
 
 pub fn Tree.is_leaf(self) -> Bool { @end - @start == 1 }
@@ -44,7 +47,8 @@ const subtotal_merit = 4
 
 fn Tree.as_run(self) -> Run {
   merit = @explained() + subtotal_merit * @subtotals
-  Run { sum: @amount, votes: @votes, subtotals: @subtotals, merit }
+  sections: Int? = if @amount == 0 { 0 } else if @is_leaf() { none } else { 1 }
+  Run { sum: @amount, votes: @votes, subtotals: @subtotals, merit, sections }
 }
 
 // Where a subtotal may stand, in relation to its children.
@@ -160,7 +164,8 @@ fn Chart.add_totals(edit self, column: Column, start: Int, root: Int) {
 
 fn Chart.add(edit self, tree: Tree, children: Run) {
   votes = children.votes + @own_votes(tree)
-  @trees[tree.start].push(Tree { ..tree, votes, subtotals: children.subtotals + 1 })
+  subtotals = if tree.amount == 0 { children.subtotals } else { children.subtotals + 1 }
+  @trees[tree.start].push(Tree { ..tree, votes, subtotals, sections: children.sections else 0 })
   @update_bounds(tree)
 }
 

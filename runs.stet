@@ -6,7 +6,15 @@
 // Stands for all the runs of adjacent trees that cover the same rows and have this sum. It has the
 // most votes, subtotals and merit that any of them has. Merit says how promising a run is, and
 // leaves the votes out, so that misleading hints can't crowd out a sum.
-pub data Run { sum: i128 = 0, votes: Int = 0, subtotals: Int = 0, merit: Int = 0 }
+pub data Run {
+  sum: i128 = 0,
+  votes: Int = 0,
+  subtotals: Int = 0,
+  merit: Int = 0,
+  // The most trees other than zeros that any of the runs has, if those are all subtotals. This is
+  // none if every run has a detail that isn't zero.
+  sections: Int? = 0,
+}
 
 pub fn Run.followed_by(self, rest: Run) -> Run {
   Run {
@@ -14,6 +22,11 @@ pub fn Run.followed_by(self, rest: Run) -> Run {
     votes: @votes + rest.votes,
     subtotals: @subtotals + rest.subtotals,
     merit: @merit + rest.merit,
+    sections: if @sections is some(own) and rest.sections is some(more) {
+      own + more
+    } else {
+      none
+    },
   }
 }
 
@@ -24,6 +37,11 @@ pub fn Run.improved_by(self, other: Run) -> Run {
     votes: max(@votes, other.votes),
     subtotals: max(@subtotals, other.subtotals),
     merit: max(@merit, other.merit),
+    sections: if @sections is some(own) {
+      max(own, other.sections else own)
+    } else {
+      other.sections
+    },
   }
 }
 

@@ -1,6 +1,6 @@
 import random
 import subtotals { Options, Row, Side }
-import ./helpers { rows_of, with_random_hints }
+import ./helpers { nested_table, rows_of, with_random_hints }
 import ./model
 
 fn expect_agreement(rows: [Row], options: Options) {
@@ -46,6 +46,15 @@ test "crowded tables agree with the model" (seed: Int) {
     expect_agreement(rows, Options { ..options, side })
     expect_agreement(hinted, Options { ..options, side })
   }
+}
+
+test "tables with several levels agree with the model" (seed: Int) {
+  set_time_limit(120s)
+  var rng = random.new(seed)
+  rows = nested_table(rng.between(7, 9), edit rng)
+  options = Options { allowance: rng.below(8) / 7, side: Side.all[rng.below(3)] }
+  expect_agreement(rows, options)
+  expect_agreement(with_random_hints(rows, edit rng), options)
 }
 
 test "hints never make fewer rows explained" (seed: Int) {

@@ -72,6 +72,48 @@ test "hints place the trees that come to zero" {
   expect found.forest.roots == [2, 5, 8] and found.ties.is_empty()
 }
 
+test "with no hints, a row that repeats a subtotal is uncertain" {
+  found = subtotals.recover(rows_of([110, 230, 340, 340, 9000, 9340]))
+  expect found.ties.map(tie => tie.row) == [2, 3, 5]
+}
+
+test "hints decide about a repeat, though it would make its parent a subtotal of subtotals" {
+  found = subtotals.recover(hinted_rows([110, 230, 340, 0, 340, 4000, 5000, 9000, 9340], [2, 7, 8]))
+  expect sketch(found.forest) == "[110 230]=340 [0 340 [4000 5000]=9000]=9340"
+  found_above = subtotals.recover(
+    hinted_rows([9340, 9000, 5000, 4000, 340, 0, 340, 230, 110], [0, 1, 6]),
+    Options { side: :above },
+  )
+  expect found_above.forest.roots == [0, 6]
+}
+
+test "hints place a zero tree that's beside a subtotal of subtotals" {
+  amounts = [0, 0, 0] + sales
+  depths = [1, 1, 0, 3, 3, 2, 3, 3, 2, 1, 1, 0]
+  found =
+    subtotals.recover(List.filled_by(12, at => Row { amount: amounts[at], depth: depths[at] }))
+  expect found.forest.roots == [2, 11] and found.ties.is_empty()
+}
+
+test "rows that cancel out don't part a subtotal of subtotals from its trees" {
+  between = each<List<Int>>([0], [0, 0, 0], [75, -75, 0], [30, 45, 75, -50, -25, -75])
+  var rows = rows_of(sales[..6] + between + sales[6..])
+  rows[rows.size - 1].label = "Total"
+  expect subtotals.recover(rows).forest.roots == [rows.size - 1]
+}
+
+test "a subtotal of subtotals isn't taken for the total of a row that repeats it" {
+  found = subtotals.recover(rows_of(sales[..7] + sales[6..]))
+  expect found.details == [0, 1, 3, 4, 8] and not found.is_uncertain(2)
+}
+
+test "a chance sum of details doesn't overrule hints that explain as many rows" {
+  expect sketch(subtotals.recover(hinted_rows([500, 500, 1000, 300, 1300], [1, 4])).forest)
+    == "[500]=500 [1000 300]=1300"
+  expect sketch(subtotals.recover(hinted_rows([500, -500, 0, 70, 30, 100], [5])).forest)
+    == "[500 -500 0 70 30]=100"
+}
+
 // The roots on each side of a row that it may total, nearest first, if they begin right beside it.
 fn loose_neighbors(forest: Forest, row: Int, side: Side) -> List<List<Int>> {
   before = forest.roots.filter(root => forest.nodes[root].end <= row).reversed()

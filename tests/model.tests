@@ -12,8 +12,68 @@ pub fn reading_of(forest: Forest) -> List<Spot> {
 
 pub fn best_readings(rows: [Row], options: Options) -> List<List<Spot>> {
   all = readings(rows, options, 0, rows.size, none)
-  best = all.map(reading => score(rows, reading)).max() else panic("a table can be read as flat")
-  all.filter(reading => score(rows, reading) == best)
+  bad = bad_breaks(rows, options)
+  best = all.map(reading => rank(rows, reading, bad)).max()
+  all.filter(reading => rank(rows, reading, bad) == best)
+}
+
+fn rank(rows: [Row], reading: [Spot], bad: [Int]) -> (Int, Int, Int) {
+  (explained_rows, votes) = score(rows, reading)
+  (explained_rows, -reading.count(spot => spot.parent is none and bad.has(spot.end)), votes)
+}
+
+// A tree whose children are `count` subtotals that aren't zero, and any number of zeros.
+data Upper { root: Int, start: Int, end: Int, count: Int }
+
+// The positions inside a row's shortest sum of several subtotals, but for those that only part a
+// subtotal from a row that repeats it.
+fn bad_breaks(rows: [Row], options: Options) -> List<Int> {
+  uppers = upper_trees(rows, options)
+  sums = uppers.filter(upper => upper.count > 1)
+  shortest = sums.filter(sum => {
+    not sums.any(other => other.root == sum.root and is_within(other, sum))
+  })
+
+  List.filled_by(rows.size, at => at).filter(at => {
+    facing = uppers.filter(upper => faces(rows, options, upper, at)).map(upper => upper.count)
+    facing.max() != 1 and shortest.any(sum => sum.start < at < sum.end)
+  })
+}
+
+fn is_within(inner: Upper, outer: Upper) -> Bool {
+  outer.start <= inner.start
+    and inner.end <= outer.end
+    and inner.end - inner.start < outer.end - outer.start
+}
+
+fn upper_trees(rows: [Row], options: Options) -> List<Upper> {
+  var all = List<Upper>()
+  for start in 0..rows.size {
+    for end in start + 2..=rows.size {
+      for tree in trees(rows, options, Spot { parent: none, start, end }) {
+        root = if tree[0].parent is none { start } else { end - 1 }
+        var count = 0, has_detail = false
+        for offset, spot in tree {
+          if spot.parent != root or rows[start + offset].amount == 0 { continue }
+          if spot.end - spot.start > 1 { count += 1 } else { has_detail = true }
+        }
+
+        if not has_detail { all.push_unique(Upper { root, start, end, count }) }
+      }
+    }
+  }
+
+  all
+}
+
+// Whether the position is on the children's side of the root, with only zero trees between them.
+fn faces(rows: [Row], options: Options, upper: Upper, at: Int) -> Bool {
+  (start, end) = if upper.root == upper.start { (upper.root + 1, at) } else { (at, upper.root) }
+  if start > end { return false }
+  nonzero =
+    List.filled_by(end - start, offset => offset).filter(offset => rows[start + offset].amount != 0)
+  readings(rows, options, start, end, none)
+    .any(reading => nonzero.all(offset => reading[offset].parent is not none))
 }
 
 // Every way to read `start..end` as trees under one parent.

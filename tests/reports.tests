@@ -1,5 +1,5 @@
 import subtotals { Options, Side }
-import ./helpers { rows_of }
+import ./helpers { rows_of, totals_several }
 
 // The rows whose subtrees aren't the size that the report gave them.
 fn misread_rows(report: Report, found: subtotals.Recovery) -> List<Int> {
@@ -23,15 +23,47 @@ fn styles(has_hints: Bool) -> List<Style> {
   ]
 }
 
+// Returns whether a sum overruled the hints. If none did, the report must come back exactly.
+fn is_overruled(report: Report) -> Bool {
+  found = subtotals.recover(report.rows, Options { breadth: 32 })
+  if found.conflicts.any(conflict => conflict.kind == :against_hints) { return true }
+
+  expect misread_rows(report, found).is_empty()
+  expect found.ties.is_empty() and found.conflicts.is_empty()
+  false
+}
+
 test "a report with true hints is recovered exactly, and with no doubts" (
   seed: Int,
   has_grand_total: Bool,
 ) {
   for style in styles(true) {
-    report = generate(Style { ..style, has_grand_total }, seed)
-    found = subtotals.recover(report.rows, Options { breadth: 32 })
-    expect misread_rows(report, found).is_empty()
-    expect found.ties.is_empty() and found.conflicts.is_empty()
+    // With small amounts, a row can equal several loose sections by chance, as in the next test.
+    may_be_overruled = not has_grand_total and style.largest_amount <= 100_000
+    expect not is_overruled(generate(Style { ..style, has_grand_total }, seed)) or may_be_overruled
+  }
+}
+
+// Whether a section begins with a row that equals the last few sections.
+fn has_chance_total(report: Report) -> Bool {
+  var sections = List<Int>()
+  for at, row in report.rows[..report.rows.size - 1] {
+    if row.depth != 1 { continue }
+    sections.insert(0, row.amount)
+    if totals_several(report.rows[at + 1].amount, sections, 0) { return true }
+  }
+
+  false
+}
+
+// A chance sum of chance sums can do it too, in about one report in 2,000 with amounts up to 100.
+// So these are fixed samples.
+test "in sample reports, true hints are overruled just where a detail equals loose sections" {
+  set_time_limit(120s)
+  style = Style { ..styles(true)[each(2, 3)], has_grand_total: false }
+  for seed in 0..1000 {
+    report = generate(style, seed)
+    expect is_overruled(report) == has_chance_total(report)
   }
 }
 

@@ -37,6 +37,13 @@ test "one of two equal neighbors might be the other's subtotal" {
   expect uncertain_rows([8, 500, 500, 70]) == [1, 2]
 }
 
+test "of tied readings, the one that's returned has the most subtotals that aren't zero" {
+  canceling = subtotals.recover(rows_of([3, 40, 60, 100, -75, -25, -100, 4, 7]))
+  expect sketch(canceling.forest) == "[3 [40 60]=100 [-75 -25]=-100 4]=7"
+  expect canceling.is_uncertain(2)
+  expect sketch(subtotals.recover(rows_of([7, 0, 0, 8, 15])).forest) == "[7 0 0 8]=15"
+}
+
 test "a closer fit is no better, within the allowance" {
   expect uncertain_rows([20, 80, 100, 40, 61], 0).is_empty()
   expect uncertain_rows([20, 80, 100, 40, 61], 1) == [0, 1, 2, 3, 4]
