@@ -7,7 +7,7 @@
 import ./bounds { Bounds, Range }
 import ./forest { Allowance, Row }
 import ./hints { Hints }
-import ./runs { Breadth, Run }
+import ./runs { Breadth, Few, Run }
 
 // One way to read the rows `start..end` as a single tree. `votes`, `subtotals` and `sections` are
 // the most that any nesting of its rows has.
@@ -18,11 +18,11 @@ pub data Tree {
   amount: Int,
   // Whether some subtotal in it has several children, or is backed by the hints.
   has_evidence: Bool = false,
+  // Its children that are subtotals other than zero. They only count if all the rest are zeros.
+  sections: Few = 0,
   votes: Int = 0,
   // This leaves out the subtotals that come to zero.
   subtotals: Int = 0,
-  // Its children that are subtotals other than zero. They only count if all the rest are zeros.
-  sections: Int = 0,
 }
 
 pub fn Tree.is_leaf(self) -> Bool { @end - @start == 1 }
@@ -47,7 +47,7 @@ const subtotal_merit = 4
 
 fn Tree.as_run(self) -> Run {
   merit = @explained() + subtotal_merit * @subtotals
-  sections: Int? = if @amount == 0 { 0 } else if @is_leaf() { none } else { 1 }
+  sections: Few? = if @amount == 0 { 0 } else if @is_leaf() { none } else { 1 }
   Run { sum: @amount, votes: @votes, subtotals: @subtotals, merit, sections }
 }
 

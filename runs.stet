@@ -3,6 +3,9 @@
 // Each subtotal could also be a detail, so their number can double with each one, and matching them
 // to a total is the subset sum problem. That's why only the most promising are kept.
 
+// A count that stops at 2, which stands for two or more.
+pub type Few = u8 where it <= 2
+
 // Stands for all the runs of adjacent trees that cover the same rows and have this sum. It has the
 // most votes, subtotals and merit that any of them has. Merit says how promising a run is, and
 // leaves the votes out, so that misleading hints can't crowd out a sum.
@@ -13,7 +16,7 @@ pub data Run {
   merit: Int = 0,
   // The most trees other than zeros that any of the runs has, if those are all subtotals. This is
   // none if every run has a detail that isn't zero.
-  sections: Int? = 0,
+  sections: Few? = 0,
 }
 
 pub fn Run.followed_by(self, rest: Run) -> Run {
@@ -23,7 +26,7 @@ pub fn Run.followed_by(self, rest: Run) -> Run {
     subtotals: @subtotals + rest.subtotals,
     merit: @merit + rest.merit,
     sections: if @sections is some(own) and rest.sections is some(more) {
-      own + more
+      min(own + more, 2)
     } else {
       none
     },
