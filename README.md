@@ -50,9 +50,12 @@ Rows are named by their positions, from 0.
 
 ## Which reading is best
 1. **The one that explains the most rows.** A tree explains all its rows if some subtotal in it has several children, or has the hints on its side. So two equal neighbors aren't a subtotal and its child on that evidence alone.
-2. **Then the one that agrees best with the hints.** NOTES.md says how they're weighed.
+2. **Then the one that keeps subtotals of subtotals whole.** If a row equals two or more nonzero subtotals beside it, each break between roots in that stretch counts against a reading. So Europe goes over France and Germany, rather than leaving them loose and being counted again as a detail. That's no tie, and no hint reverses it. Trees that come to zero are no such evidence, and nor is a row that only repeats one subtotal.
+3. **Then the one that agrees best with the hints.** NOTES.md says how they're weighed.
 
-Any readings that are left are tied, even if one is closer within the allowance.
+Any readings that are left are tied, even if one is closer within the allowance. Of those, one with more nonzero subtotals is preferred. So with no hints, a row that repeats a subtotal is nested over it, and marked as uncertain if it could as well be a detail.
+
+With small amounts and no grand total, a detail can equal the sections before it by chance. It's then taken as their total, and is in `conflicts` if the hints are against that.
 
 Each subtotal could also be a detail, so the sums to try can double with every section. Under a grand total of more than about ten sections, the search keeps only the most promising, and `is_exhaustive` is false. Every subtotal still adds up, but a better or equal reading could have been missed.
 
@@ -60,10 +63,10 @@ Each subtotal could also be a detail, so the sums to try can double with every s
 | Table | Rows | Time |
 |-|-:|-:|
 | Sections, with no grand total | 110,000 | 0.15 s |
-| Three levels, with totals below | 10,000 | 1.1 s |
-| Three levels, with totals above | 2,000 | 0.7 s |
-| Three levels, with half the amounts negative | 2,000 | 1.5 s |
-| Running totals | 2,000 | 13 s |
+| Three levels, with totals below | 10,000 | 1.2 s |
+| Three levels, with totals above | 2,000 | 0.8 s |
+| Three levels, with half the amounts negative | 2,000 | 1.6 s |
+| Running totals | 2,000 | 15 s |
 | All zeros | 300 | 2 s |
 
 With a grand total, time grows with the square of the rows. Where nearly every stretch adds up, as with running totals or a long run of equal amounts, it grows with the cube.
@@ -76,4 +79,4 @@ With a grand total, time grows with the square of the rows. Where nearly every s
 
 The search itself isn't proved. Its nesting and sums are **checked on every call** by a proved check, which would panic rather than return a wrong forest.
 
-**Only tested:** that the check always passes, that the reading is a best one, and that exactly the tied rows are uncertain. Those are compared with a model that lists every reading, on tables of up to eight rows. Longer ones are compared with generated reports whose nesting is known. Hints, conflicts and `is_exhaustive` are only tested too.
+**Only tested:** that the check always passes, that the reading is a best one, and that exactly the tied rows are uncertain. Those are compared with a model that lists every reading, on tables of up to nine rows. That a full search leaves no detail equal to several loose, nonzero trees beside it is tested on drawn tables of up to 18 rows. Longer ones are compared with generated reports whose nesting is known, with hints and without, after full and limited searches. Hints, conflicts and `is_exhaustive` are only tested too.
