@@ -15,7 +15,7 @@
 8. A limited search says so. Rules 4 and 5 then cover only the readings that it tried.
 
 ## Other rules
-- A subtotal of subtotals may have zeros among its children. Breaks count against a reading inside the shortest one that each row could be on each side, whether or not the reading has it. A break that only parts a subtotal from a row that repeats it doesn't count, even with zero trees between them.
+- A subtotal of subtotals may have zeros among its children. The rows to keep in one tree are those of the shortest one that each row could be, on each side. They stop short of any place where a row repeats a subtotal, even with zero trees between the two.
 - Each subtotal gets a vote from its label and one from its depth. Among the readings that are otherwise equal, those with the most votes are best. A vote for it counts 2, and a vote against it counts -1.
 - A label votes for a subtotal if it has a total word, ignoring case and accents, with no ASCII letter on either side. Otherwise it votes against, unless no label in the table has one.
 - A depth votes against a subtotal that covers a row which isn't deeper. Otherwise it votes for one that covers a deeper row, unless the next row beyond its children is deeper too. Rows without a depth are passed over, and depths that are all the same don't vote.

@@ -50,12 +50,12 @@ Rows are named by their positions, from 0.
 
 ## Which reading is best
 1. **The one that explains the most rows.** A tree explains all its rows if some subtotal in it has several children, or has the hints on its side. So two equal neighbors aren't a subtotal and its child on that evidence alone.
-2. **Then the one that keeps subtotals of subtotals whole.** If a row equals two or more nonzero subtotals beside it, each break between roots in that stretch counts against a reading. So Europe goes over France and Germany, rather than leaving them loose and being counted again as a detail. That's no tie, and no hint reverses it. Trees that come to zero are no such evidence, and nor is a row that only repeats one subtotal.
+2. **Then the one that keeps the most subtotals of subtotals whole.** Wherever a row could be the sum of two or more nonzero subtotals beside it, a reading scores for having all those rows in one tree. So Europe goes over France and Germany, rather than leaving them loose and being counted again as a detail. That's no tie, and no hint reverses it. Trees that come to zero are no such evidence, and nor is a row that only repeats one subtotal.
 3. **Then the one that agrees best with the hints.** NOTES.md says how they're weighed.
 
 Any readings that are left are tied, even if one is closer within the allowance. Of those, one with more nonzero subtotals is preferred. So with no hints, a row that repeats a subtotal is nested over it, and marked as uncertain if it could as well be a detail.
 
-With small amounts and no grand total, a detail can equal the sections before it by chance. It's then taken as their total, and is in `conflicts` if the hints are against that.
+With small amounts and no grand total, a row can equal several sections beside it by chance. It's then taken as their total, and is in `conflicts` if the hints are against that.
 
 Each subtotal could also be a detail, so the sums to try can double with every section. Under a grand total of more than about ten sections, the search keeps only the most promising, and `is_exhaustive` is false. Every subtotal still adds up, but a better or equal reading could have been missed.
 

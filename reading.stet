@@ -1,19 +1,20 @@
 // Chooses the trees of a chart that cover the table and explain the most.
 
-import ./breaks
 import ./chart { Chart, Step, Tree }
 import ./forest { Node }
+import ./groups { Group }
 
 // The fields are compared in order, so no number of votes makes up for one unexplained row, or for
-// one break through a subtotal of subtotals. Each of those takes 1 from `wholeness`.
-data Score { explained: Int = 0, wholeness: Int = 0, votes: Int = 0 }
+// one subtotal of subtotals that's split.
+data Score { explained: Int = 0, whole_groups: Int = 0, votes: Int = 0 }
 Score is Ordered
 
-fn Score.plus(self, root: Tree, is_bad_break: [Bool]) -> Score {
+fn Score.plus(self, tree: Tree, all_groups: [Group]) -> Score {
+  whole_groups = if tree.has_evidence { groups.count_within(all_groups, tree) } else { 0 }
   Score {
-    explained: @explained + root.explained(),
-    wholeness: if is_bad_break[root.end] { @wholeness - 1 } else { @wholeness },
-    votes: @votes + root.votes,
+    explained: @explained + tree.explained(),
+    whole_groups: @whole_groups + whole_groups,
+    votes: @votes + tree.votes,
   }
 }
 
@@ -21,10 +22,10 @@ fn Score.plus(self, root: Tree, is_bad_break: [Bool]) -> Score {
 // by their positions in `chart.trees[row]`.
 pub fn best_openings(chart: Chart) -> List<List<Int>> {
   size = chart.trees.size
-  is_bad_break = breaks.find_bad(chart)
+  all_groups = groups.find(chart)
   var best = List.filled(size + 1, Score {}), openings = List.filled(size, List<Int>())
   for start in reverse 0..size {
-    scores = chart.trees[start].map(tree => best[tree.end].plus(tree, is_bad_break))
+    scores = chart.trees[start].map(tree => best[tree.end].plus(tree, all_groups))
     best[start] = scores.max() else panic("a row is a tree by itself")
     for tree, score in scores {
       if score == best[start] { openings[start].push(tree) }

@@ -61,8 +61,8 @@ test "hints never make fewer rows explained" (seed: Int) {
   var rng = random.new(seed)
   rows = crowded_table(edit rng) + crowded_table(edit rng)
   hinted_rows = with_random_hints(rows, edit rng)
-  (plain, _) = model.score(rows, model.reading_of(subtotals.recover(rows).forest))
-  (hinted, _) = model.score(hinted_rows, model.reading_of(subtotals.recover(hinted_rows).forest))
+  plain = model.explained(rows, model.reading_of(subtotals.recover(rows).forest))
+  hinted = model.explained(hinted_rows, model.reading_of(subtotals.recover(hinted_rows).forest))
   expect hinted >= plain
 }
 
@@ -71,8 +71,8 @@ test "hints don't change how many rows are explained, unless neighbors are equal
   var rows = crowded_table(edit rng) + crowded_table(edit rng)
   rows.dedup()
   hinted_rows = with_random_hints(rows, edit rng)
-  (plain, _) = model.score(rows, model.reading_of(subtotals.recover(rows).forest))
-  (hinted, _) = model.score(rows, model.reading_of(subtotals.recover(hinted_rows).forest))
+  plain = model.explained(rows, model.reading_of(subtotals.recover(rows).forest))
+  hinted = model.explained(rows, model.reading_of(subtotals.recover(hinted_rows).forest))
   expect hinted == plain
 }
 

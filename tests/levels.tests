@@ -114,6 +114,12 @@ test "a chance sum of details doesn't overrule hints that explain as many rows" 
     == "[500 -500 0 70 30]=100"
 }
 
+test "equal neighbors aren't nested for lying in a subtotal of subtotals that loses to another sum" {
+  rows = rows_of([5, 5, 3, 2, 2, 2, 2, -1, -1, 3, 4, 5, 5, 5, 5, 5, 5, 5])
+  forest = subtotals.recover(rows, Options { side: :below }).forest
+  expect forest.roots == [0, 1, 2, 3, 4, 5, 6, 17]
+}
+
 // The roots on each side of a row that it may total, nearest first, if they begin right beside it.
 fn loose_neighbors(forest: Forest, row: Int, side: Side) -> List<List<Int>> {
   before = forest.roots.filter(root => forest.nodes[root].end <= row).reversed()

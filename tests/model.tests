@@ -12,31 +12,40 @@ pub fn reading_of(forest: Forest) -> List<Spot> {
 
 pub fn best_readings(rows: [Row], options: Options) -> List<List<Spot>> {
   all = readings(rows, options, 0, rows.size, none)
-  bad = bad_breaks(rows, options)
-  best = all.map(reading => rank(rows, reading, bad)).max()
-  all.filter(reading => rank(rows, reading, bad) == best)
+  stretches = upper_stretches(rows, options)
+  best = all.map(reading => rank(rows, reading, stretches)).max()
+  all.filter(reading => rank(rows, reading, stretches) == best)
 }
 
-fn rank(rows: [Row], reading: [Spot], bad: [Int]) -> (Int, Int, Int) {
-  (explained_rows, votes) = score(rows, reading)
-  (explained_rows, -reading.count(spot => spot.parent is none and bad.has(spot.end)), votes)
+fn rank(rows: [Row], reading: [Spot], stretches: [(Int, Int)]) -> (Int, Int, Int) {
+  votes = own_votes(rows, reading)
+  tops = explaining_roots(reading, votes)
+  whole = stretches.count(((start, end)) => tops.any(top => top.start <= start and end <= top.end))
+  (tops.sum(top => top.end - top.start), whole, votes.sum())
 }
 
 // A tree whose children are `count` subtotals that aren't zero, and any number of zeros.
 data Upper { root: Int, start: Int, end: Int, count: Int }
 
-// The positions inside a row's shortest sum of several subtotals, but for those that only part a
-// subtotal from a row that repeats it.
-fn bad_breaks(rows: [Row], options: Options) -> List<Int> {
+// Each row's shortest sum of several subtotals, as far as any place where a row repeats a subtotal.
+fn upper_stretches(rows: [Row], options: Options) -> List<(Int, Int)> {
   uppers = upper_trees(rows, options)
   sums = uppers.filter(upper => upper.count > 1)
   shortest = sums.filter(sum => {
     not sums.any(other => other.root == sum.root and is_within(other, sum))
   })
 
-  List.filled_by(rows.size, at => at).filter(at => {
-    facing = uppers.filter(upper => faces(rows, options, upper, at)).map(upper => upper.count)
-    facing.max() != 1 and shortest.any(sum => sum.start < at < sum.end)
+  repeats = List.filled_by(rows.size, at => at).filter(at => {
+    uppers.filter(upper => faces(rows, options, upper, at)).map(upper => upper.count).max() == 1
+  })
+
+  var spans = List<(Int, Int, Int)>()
+  for sum in shortest { spans.push_unique((sum.root, sum.start, sum.end)) }
+  spans.map(((root, start, end)) => {
+    (
+      repeats.last_where(at => start < at <= root) else start,
+      repeats.first_where(at => root < at < end) else end,
+    )
   })
 }
 
@@ -118,14 +127,15 @@ fn is_total(rows: [Row], options: Options, total: Int, start: Int, under: [Spot]
   (sum - rows[total].amount).abs() <= options.allowance
 }
 
-// The rows that are explained, and then the votes.
-pub fn score(rows: [Row], reading: [Spot]) -> (Int, Int) {
-  votes = List.filled_by(rows.size, row => {
+pub fn explained(rows: [Row], reading: [Spot]) -> Int {
+  explaining_roots(reading, own_votes(rows, reading)).sum(top => top.end - top.start)
+}
+
+fn own_votes(rows: [Row], reading: [Spot]) -> List<Int> {
+  List.filled_by(rows.size, row => {
     spot = reading[row]
     if spot.end - spot.start > 1 { label_vote(rows, row) + depth_vote(rows, row, spot) } else { 0 }
   })
-
-  (explained(reading, votes), votes.sum())
 }
 
 // The only label that the model knows is "Total".
@@ -146,15 +156,12 @@ fn depth_vote(rows: [Row], total: Int, spot: Spot) -> Int {
   if depths.is_empty() or beyond > own { 0 } else { 2 }
 }
 
-// Counts the rows of the trees in which some subtotal has at least two children, or has the hints
-// on its side.
-fn explained(reading: [Spot], votes: [Int]) -> Int {
-  var count = 0
-  for top in reading.filter(spot => spot.parent is none) {
+// The roots of the trees in which some subtotal has at least two children, or has the hints on its
+// side.
+fn explaining_roots(reading: [Spot], votes: [Int]) -> List<Spot> {
+  reading.filter(spot => spot.parent is none).filter(top => {
     tree = reading[top.start..top.end]
     has_siblings = tree.any(spot => tree.count(other => other.parent == spot.parent) > 1)
-    if has_siblings or votes[top.start..top.end].any(vote => vote > 0) { count += tree.size }
-  }
-
-  count
+    has_siblings or votes[top.start..top.end].any(vote => vote > 0)
+  })
 }

@@ -56,8 +56,8 @@ fn has_chance_total(report: Report) -> Bool {
   false
 }
 
-// A chance sum of chance sums can do it too, in about one report in 2,000 with amounts up to 100.
-// So these are fixed samples.
+// Rarer chance sums of subtotals can do it too, such as a total that equals the sections after it.
+// With amounts up to 100 that's about one report in 1,500, so these are fixed samples.
 test "in sample reports, true hints are overruled just where a detail equals loose sections" {
   set_time_limit(120s)
   style = Style { ..styles(true)[each(2, 3)], has_grand_total: false }

@@ -1,23 +1,33 @@
-// Finds the places where a reading shouldn't end one root and begin the next, because that would
-// cut through a subtotal of subtotals.
+// Finds the groups of rows that belong in one tree, since they could be a subtotal of subtotals.
 //
 // Loose subtotals explain their own rows, so counting rows gives no reason to put them under their
 // total. A reading that doesn't leaves that total among the details, where it's counted twice.
-// Putting them under it removes a bad break and adds none, so such a reading is never a best one.
+// Putting them under it keeps one more group whole, so such a reading is never a best one.
 
 import ./chart { Chart, Tree }
 
-// Whether a break counts against a reading, for each position from 0 to the table's size.
-pub fn find_bad(chart: Chart) -> List<Bool> {
-  var is_bad = List.filled(chart.trees.size + 1, false)
-  for tree in upper_totals(chart) { is_bad[tree.start + 1..tree.end].fill(true) }
+pub data Group { start: Int, end: Int }
 
-  // It's for the hints to say whether a row that only repeats a subtotal is its total.
-  for position, sections in sections_across(chart) {
-    if sections == 1 { is_bad[position] = false }
-  }
+// Returns the groups in order of their starts.
+pub fn find(chart: Chart) -> List<Group> {
+  across = sections_across(chart)
+  upper_totals(chart).map(tree => group_of(tree, across)).sorted_by(group => group.start)
+}
 
-  is_bad
+// How many of the groups lie within the tree.
+pub fn count_within(groups: [Group], tree: Tree) -> Int {
+  first = groups.partition_point(group => group.start < tree.start)
+  last = groups.partition_point(group => group.start < tree.end)
+  groups[first..last].count(group => group.end <= tree.end)
+}
+
+// It's for the hints to say whether a row that only repeats a subtotal is its total. So a group
+// goes out from the tree's root, and stops where it would join two such rows.
+fn group_of(tree: Tree, across: [Int]) -> Group {
+  var start = tree.root, end = tree.root + 1
+  while start > tree.start and across[start] != 1 { start -= 1 }
+  while end < tree.end and across[end] != 1 { end += 1 }
+  Group { start, end }
 }
 
 // The shortest tree in which a row totals several subtotals, for each row and side that has one. A
