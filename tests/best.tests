@@ -1,13 +1,17 @@
 import random
 import subtotals { Options, Row, Side }
-import ./helpers { nested_table, rows_of, with_random_hints }
-import ./model
+import ./helpers { layered_listing, nested_table, rows_of, with_random_hints }
+import ./model { Listing }
 
 fn expect_agreement(rows: [Row], options: Options) {
-  found = subtotals.recover(rows, options)
+  expect_full_search_agrees(Listing.new(rows, options))
+}
+
+fn expect_full_search_agrees(listing: Listing) {
+  found = subtotals.recover(listing.rows, listing.options)
   expect found.is_exhaustive
-  best = model.best_readings(rows, options)
-  expect found.forest.flatten() == rows
+  best = listing.best_readings()
+  expect found.forest.flatten() == listing.rows
   chosen = model.reading_of(found.forest)
   expect best.has(chosen)
 
@@ -55,6 +59,12 @@ test "tables with several levels agree with the model" (seed: Int) {
   options = Options { allowance: rng.below(8) / 7, side: Side.all[rng.below(3)] }
   expect_agreement(rows, options)
   expect_agreement(with_random_hints(rows, edit rng), options)
+}
+
+test "reports with subtotals of subtotals agree with the model" (seed: Int) {
+  set_time_limit(120s)
+  var rng = random.new(seed)
+  expect_full_search_agrees(layered_listing(edit rng))
 }
 
 test "hints never make fewer rows explained" (seed: Int) {

@@ -1,5 +1,7 @@
 import random
-import subtotals { Forest, Row }
+import subtotals { Forest, Options, Row, Side }
+import ./model { Listing }
+import ./reports { Style }
 
 pub fn rows_of(amounts: [Int]) -> List<Row> { amounts.map(amount => Row { amount }) }
 
@@ -46,6 +48,42 @@ pub fn nested_table(size: Int, edit rng: random.Rng) -> List<Row> {
 
   if rng.chance(0.5) { amounts.reverse() }
   rows_of(amounts)
+}
+
+// Draws a report of 10 to 22 rows in three to five levels, which is room for several subtotals of
+// subtotals to compete. It's drawn again if it has too many readings to list quickly.
+pub fn layered_listing(edit rng: random.Rng) -> Listing {
+  shapes: List<List<Int>> = [[2, 2, 1], [2, 2, 2], [3, 2, 1], [2, 3, 1], [2, 1, 2, 1], [1, 2, 2, 1]]
+  loop {
+    style = Style {
+      fanouts: shapes[rng.below(shapes.size)],
+      side: Side.all[rng.below(3)],
+      has_grand_total: rng.chance(0.6),
+      has_hints: true,
+      largest_amount: [3, 8, 30][rng.below(3)],
+      negative_share: [0.0, 0.3][rng.below(2)],
+      zero_share: 0.1,
+      early_detail_share: 0.2,
+    }
+
+    rows = with_some_hints(reports.generate(style, rng.below(1 << 60)).rows, edit rng)
+    side = if rng.chance(0.5) { style.side } else { Side.either }
+    options = Options { side, allowance: rng.below(6) / 5 }
+    if 10 <= rows.size <= 22 and Listing.of_at_most(2000, rows, options) is some(listing) {
+      return listing
+    }
+  }
+}
+
+// Keeps all of the rows' hints, one kind or neither, or replaces them with random ones.
+fn with_some_hints(rows: [Row], edit rng: random.Rng) -> List<Row> {
+  match rng.below(6) {
+    0 => copy rows
+    1 => rows.map(row => Row { ..row, label: "" })
+    2 => rows.map(row => Row { ..row, depth: none })
+    3 => with_random_hints(rows, edit rng)
+    else => rows.map(row => Row { amount: row.amount })
+  }
 }
 
 // Whether `total` is the sum of the first two or more of the amounts that aren't zero.

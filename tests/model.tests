@@ -10,11 +10,83 @@ pub fn reading_of(forest: Forest) -> List<Spot> {
   forest.nodes.map(node => Spot { parent: node.parent, start: node.start, end: node.end })
 }
 
-pub fn best_readings(rows: [Row], options: Options) -> List<List<Spot>> {
-  all = readings(rows, options, 0, rows.size, none)
-  stretches = upper_stretches(rows, options)
-  best = all.map(reading => rank(rows, reading, stretches)).max()
-  all.filter(reading => rank(rows, reading, stretches) == best)
+// Every way to read each stretch `(start, end)` of a table. The tops of its trees have no parent.
+pub data Listing {
+  rows: List<Row>,
+  options: Options,
+  // As one tree.
+  trees: Map<(Int, Int), List<List<Spot>>> = Map(),
+  // As any number of trees.
+  readings: Map<(Int, Int), List<List<Spot>>> = Map(),
+}
+
+pub fn Listing.new(rows: [Row], options: Options) -> Listing {
+  Listing.of_at_most(Int.max_value(), rows, options) else panic("no list is that long")
+}
+
+// Returns none if some stretch has more than `limit` readings. A dozen rows can have millions.
+pub fn Listing.of_at_most(limit: Int, rows: [Row], options: Options) -> Listing? {
+  var listing = Listing { rows: copy rows, options }
+  for end in 0..=rows.size {
+    listing.readings[(end, end)] = [[]]
+    for start in reverse 0..end {
+      listing.trees[(start, end)] = listing.list_trees(start, end)
+      listing.readings[(start, end)] = listing.list_readings(start, end)
+      if listing.readings[(start, end)].size > limit { return none }
+    }
+  }
+
+  listing
+}
+
+fn Listing.list_readings(self, start: Int, end: Int) -> List<List<Spot>> {
+  var all = List<List<Spot>>()
+  for middle in start + 1..=end {
+    for tree in @trees[(start, middle)] {
+      for rest in @readings[(middle, end)] { all.push(tree + rest) }
+    }
+  }
+
+  all
+}
+
+fn Listing.list_trees(self, start: Int, end: Int) -> List<List<Spot>> {
+  top: List<Spot> = [Spot { parent: none, start, end }]
+  if end - start == 1 { return [top] }
+
+  var all = List<List<Spot>>()
+  for under in @readings[(start + 1, end)] {
+    if @options.side != :below and @is_total(start, start + 1, under) {
+      all.push(top + adopted(under, start))
+    }
+  }
+
+  for under in @readings[(start, end - 1)] {
+    if @options.side != :above and @is_total(end - 1, start, under) {
+      all.push(adopted(under, end - 1) + top)
+    }
+  }
+
+  all
+}
+
+fn adopted(reading: [Spot], total: Int) -> List<Spot> {
+  reading.map(spot => Spot { ..spot, parent: spot.parent else total })
+}
+
+fn Listing.is_total(self, total: Int, start: Int, under: [Spot]) -> Bool {
+  var sum: i128 = 0
+  for offset, spot in under {
+    if spot.parent is none { sum += @rows[start + offset].amount }
+  }
+
+  (sum - @rows[total].amount).abs() <= @options.allowance
+}
+
+pub fn Listing.best_readings(self) -> List<List<Spot>> {
+  stretches = @upper_stretches()
+  ranked = @readings[(0, @rows.size)].group_by(reading => rank(@rows, reading, stretches))
+  ranked[ranked.keys().max() else panic("any table can be read as all details")]
 }
 
 fn rank(rows: [Row], reading: [Spot], stretches: [(Int, Int)]) -> (Int, Int, Int) {
@@ -28,15 +100,15 @@ fn rank(rows: [Row], reading: [Spot], stretches: [(Int, Int)]) -> (Int, Int, Int
 data Upper { root: Int, start: Int, end: Int, count: Int }
 
 // Each row's shortest sum of several subtotals, as far as any place where a row repeats a subtotal.
-fn upper_stretches(rows: [Row], options: Options) -> List<(Int, Int)> {
-  uppers = upper_trees(rows, options)
+fn Listing.upper_stretches(self) -> List<(Int, Int)> {
+  uppers = @upper_trees()
   sums = uppers.filter(upper => upper.count > 1)
   shortest = sums.filter(sum => {
     not sums.any(other => other.root == sum.root and is_within(other, sum))
   })
 
-  repeats = List.filled_by(rows.size, at => at).filter(at => {
-    uppers.filter(upper => faces(rows, options, upper, at)).map(upper => upper.count).max() == 1
+  repeats = List.filled_by(@rows.size, at => at).filter(at => {
+    uppers.filter(upper => @faces(upper, at)).map(upper => upper.count).max() == 1
   })
 
   var spans = List<(Int, Int, Int)>()
@@ -55,20 +127,19 @@ fn is_within(inner: Upper, outer: Upper) -> Bool {
     and inner.end - inner.start < outer.end - outer.start
 }
 
-fn upper_trees(rows: [Row], options: Options) -> List<Upper> {
+fn Listing.upper_trees(self) -> List<Upper> {
   var all = List<Upper>()
-  for start in 0..rows.size {
-    for end in start + 2..=rows.size {
-      for tree in trees(rows, options, Spot { parent: none, start, end }) {
-        root = if tree[0].parent is none { start } else { end - 1 }
-        var count = 0, has_detail = false
-        for offset, spot in tree {
-          if spot.parent != root or rows[start + offset].amount == 0 { continue }
-          if spot.end - spot.start > 1 { count += 1 } else { has_detail = true }
-        }
-
-        if not has_detail { all.push_unique(Upper { root, start, end, count }) }
+  for (start, end), trees in @trees {
+    if end - start == 1 { continue }
+    for tree in trees {
+      root = if tree[0].parent is none { start } else { end - 1 }
+      var count = 0, has_detail = false
+      for offset, spot in tree {
+        if spot.parent != root or @rows[start + offset].amount == 0 { continue }
+        if spot.end - spot.start > 1 { count += 1 } else { has_detail = true }
       }
+
+      if not has_detail { all.push_unique(Upper { root, start, end, count }) }
     }
   }
 
@@ -76,55 +147,13 @@ fn upper_trees(rows: [Row], options: Options) -> List<Upper> {
 }
 
 // Whether the position is on the children's side of the root, with only zero trees between them.
-fn faces(rows: [Row], options: Options, upper: Upper, at: Int) -> Bool {
+fn Listing.faces(self, upper: Upper, at: Int) -> Bool {
   (start, end) = if upper.root == upper.start { (upper.root + 1, at) } else { (at, upper.root) }
   if start > end { return false }
-  nonzero =
-    List.filled_by(end - start, offset => offset).filter(offset => rows[start + offset].amount != 0)
-  readings(rows, options, start, end, none)
-    .any(reading => nonzero.all(offset => reading[offset].parent is not none))
-}
-
-// Every way to read `start..end` as trees under one parent.
-fn readings(rows: [Row], options: Options, start: Int, end: Int, parent: Int?) -> List<List<Spot>> {
-  if start == end { return [[]] }
-
-  var all = List<List<Spot>>()
-  for middle in start + 1..=end {
-    rests = readings(rows, options, middle, end, parent)
-    for tree in trees(rows, options, Spot { parent, start, end: middle }) {
-      for rest in rests { all.push(tree + rest) }
-    }
-  }
-
-  all
-}
-
-fn trees(rows: [Row], options: Options, top: Spot) -> List<List<Spot>> {
-  alone: List<Spot> = [top]
-  if top.end - top.start == 1 { return [alone] }
-
-  var all = List<List<Spot>>()
-  for under in readings(rows, options, top.start + 1, top.end, top.start) {
-    if options.side == :below { break }
-    if is_total(rows, options, top.start, top.start + 1, under) { all.push(alone + under) }
-  }
-
-  for under in readings(rows, options, top.start, top.end - 1, top.end - 1) {
-    if options.side == :above { break }
-    if is_total(rows, options, top.end - 1, top.start, under) { all.push(under + alone) }
-  }
-
-  all
-}
-
-fn is_total(rows: [Row], options: Options, total: Int, start: Int, under: [Spot]) -> Bool {
-  var sum: i128 = 0
-  for offset, spot in under {
-    if spot.parent == total { sum += rows[start + offset].amount }
-  }
-
-  (sum - rows[total].amount).abs() <= options.allowance
+  nonzero = List
+    .filled_by(end - start, offset => offset)
+    .filter(offset => @rows[start + offset].amount != 0)
+  @readings[(start, end)].any(reading => nonzero.all(offset => reading[offset].parent is not none))
 }
 
 pub fn explained(rows: [Row], reading: [Spot]) -> Int {

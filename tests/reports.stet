@@ -6,12 +6,15 @@ pub data Style {
   // How many children a subtotal has at each level, from the top. Each section at the last level
   // has from one detail to twice as many as that says.
   fanouts: List<Int>,
+  // With :either, each subtotal takes a side at random.
   side: Side = :below,
   has_grand_total: Bool = true,
   has_hints: Bool = false,
   largest_amount: Int = 10_000_000,
   negative_share: F64 = 0.0,
   zero_share: F64 = 0.0,
+  // How often a detail stands where a subtotal below the top would be.
+  early_detail_share: F64 = 0.0,
 }
 
 // `spans[i]` counts row i and the rows under it.
@@ -35,7 +38,8 @@ fn Report.add_tree(edit self, style: Style, depth: Int, edit rng: random.Rng) ->
   decreases style.fanouts.size - depth
 
   start = @rows.size
-  is_detail = depth == style.fanouts.size
+  may_be_early = depth > 0 and style.early_detail_share > 0.0
+  is_detail = depth == style.fanouts.size or (may_be_early and rng.chance(style.early_detail_share))
   var amount = 0
   if is_detail {
     amount = if rng.chance(style.zero_share) { 0 } else { rng.between(1, style.largest_amount) }
@@ -48,7 +52,8 @@ fn Report.add_tree(edit self, style: Style, depth: Int, edit rng: random.Rng) ->
 
   label = if is_detail { "Item" } else { "Total" }
   row = if style.has_hints { Row { label, amount, depth } } else { Row { amount } }
-  at = if style.side == :above { start } else { @rows.size }
+  is_above = style.side == :above or (style.side == :either and rng.chance(0.5))
+  at = if is_above { start } else { @rows.size }
   @rows.insert(at, row)
   @spans.insert(at, @rows.size - start)
   amount
