@@ -1,6 +1,6 @@
 // A slow, plain version that lists every reading of a small table. It shares no logic with the
 // package.
-import subtotals { Forest, Options, Row }
+import subtotals { Conflict, Forest, Options, Row }
 
 // Where a reading puts one row. `start..end` is the row and everything under it.
 pub data Spot { parent: Int?, start: Int, end: Int }
@@ -193,4 +193,28 @@ fn explaining_roots(reading: [Spot], votes: [Int]) -> List<Spot> {
     has_siblings = tree.any(spot => tree.count(other => other.parent == spot.parent) > 1)
     has_siblings or votes[top.start..top.end].any(vote => vote > 0)
   })
+}
+
+pub fn conflicts(rows: [Row], reading: [Spot]) -> List<Conflict> {
+  votes = own_votes(rows, reading)
+  List.filled_by(rows.size, row => row).filter_map(row => {
+    if votes[row] < 0 { return Conflict { row, kind: :against_hints } }
+    is_detail = reading.all(spot => spot.parent != row)
+    if is_detail and looks_like_total(rows, reading, row) {
+      Conflict { row, kind: :no_sum }
+    } else {
+      none
+    }
+  })
+}
+
+fn looks_like_total(rows: [Row], reading: [Spot], row: Int) -> Bool {
+  if rows[row].label == "Total" { return true }
+  own = rows[row].depth else return false
+  for other, spot in reading {
+    is_beside = (other - row).abs() == 1 and spot.parent == reading[row].parent
+    if is_beside and (rows[other].depth else own) > own { return true }
+  }
+
+  false
 }
