@@ -78,6 +78,13 @@ fn is_total(rows: [Row], total: Int, parts: [Int], allowance: Allowance) -> Bool
   -i128(allowance) <= gap <= i128(allowance)
 }
 
+// Whether `row` matches the children of `subtotal`, within the allowance.
+internal fn Forest.matches_children(self, row: Int, subtotal: Int) -> Bool {
+  require 0 <= row < @rows.size, 0 <= subtotal < @nodes.size
+
+  is_total(@rows, row, @nodes[subtotal].children, @allowance)
+}
+
 // Returns the rows that total nothing, in order. These are the ones to add up.
 pub fn Forest.details(self) -> List<Int> {
   claim every index in result {

@@ -1,7 +1,7 @@
 // Turns depths and labels into votes for or against a subtotal. They have no say in what adds up.
 
 import text_search
-import ./forest { Node, Row }
+import ./forest { Forest, Node, Row }
 
 // A hint for a subtotal outweighs a hint against it. Many reports don't indent their "Total" rows,
 // and many others indent their subtotals but don't label them.
@@ -75,19 +75,31 @@ pub type ConflictKind = no_sum | against_hints
 // A row whose hints were overruled by the amounts.
 pub data Conflict { row: Int, kind: ConflictKind }
 
-pub fn Hints.conflicts(self, nodes: [Node]) -> List<Conflict> {
+pub fn Hints.conflicts(self, found: Forest) -> List<Conflict> {
   var conflicts = List<Conflict>()
-  for row, node in nodes {
+  for row, node in found.nodes {
     if node.is_subtotal() {
-      if @votes(row, node.start, node.end) < 0 {
+      if @votes(row, node.start, node.end) < 0 or @displaces_total(row, found) {
         conflicts.push(Conflict { row, kind: :against_hints })
       }
-    } else if @says_total[row] or @has_deeper_sibling_beside(row, nodes) {
+    } else if @says_total[row] or @has_deeper_sibling_beside(row, found.nodes) {
       conflicts.push(Conflict { row, kind: :no_sum })
     }
   }
 
   conflicts
+}
+
+// A section's depths vote for the row at either end of it. So the votes alone would miss an item
+// that has been given the rows of the labeled total at the other end.
+fn Hints.displaces_total(self, row: Int, found: Forest) -> Bool {
+  node = found.nodes[row]
+  beyond = if row == node.start { node.end } else { node.start - 1 }
+  0 <= beyond < found.rows.size
+    and @says_total[beyond]
+    and not @says_total[row]
+    and @depths[beyond] == @depths[row]
+    and found.matches_children(beyond, row)
 }
 
 fn Hints.has_deeper_sibling_beside(self, row: Int, nodes: [Node]) -> Bool {

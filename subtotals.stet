@@ -82,7 +82,7 @@ pub fn recover(rows: [Row], options: Options = Options {}) -> Recovery {
   Recovery {
     details: found.details(),
     ties: ties.find(candidates, openings, found.nodes),
-    conflicts: row_hints.conflicts(found.nodes),
+    conflicts: row_hints.conflicts(found),
     is_exhaustive: candidates.is_complete,
     forest: found,
   }

@@ -14,7 +14,7 @@ fn expect_full_search_agrees(listing: Listing) {
   expect found.forest.flatten() == listing.rows
   chosen = model.reading_of(found.forest)
   expect best.has(chosen)
-  expect found.conflicts == model.conflicts(listing.rows, chosen)
+  expect found.conflicts == model.conflicts(listing.rows, listing.options.allowance, chosen)
 
   for row, spot in chosen {
     expect found.is_uncertain(row) == best.any(reading => reading[row] != spot)

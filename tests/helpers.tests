@@ -50,22 +50,27 @@ pub fn nested_table(size: Int, edit rng: random.Rng) -> List<Row> {
   rows_of(amounts)
 }
 
-// Draws a report of 10 to 22 rows in three to five levels, which is room for several subtotals of
-// subtotals to compete. It's drawn again if it has too many readings to list quickly.
-pub fn layered_listing(edit rng: random.Rng) -> Listing {
+// A short report in three to five levels, with true hints. Its amounts are small, so chance sums
+// are common.
+pub fn layered_style(edit rng: random.Rng) -> Style {
   shapes: List<List<Int>> = [[2, 2, 1], [2, 2, 2], [3, 2, 1], [2, 3, 1], [2, 1, 2, 1], [1, 2, 2, 1]]
-  loop {
-    style = Style {
-      fanouts: shapes[rng.below(shapes.size)],
-      side: Side.all[rng.below(3)],
-      has_grand_total: rng.chance(0.6),
-      has_hints: true,
-      largest_amount: [3, 8, 30][rng.below(3)],
-      negative_share: [0.0, 0.3][rng.below(2)],
-      zero_share: 0.1,
-      early_detail_share: 0.2,
-    }
+  Style {
+    fanouts: shapes[rng.below(shapes.size)],
+    side: Side.all[rng.below(3)],
+    has_grand_total: rng.chance(0.6),
+    has_hints: true,
+    largest_amount: [3, 8, 30][rng.below(3)],
+    negative_share: [0.0, 0.3][rng.below(2)],
+    zero_share: 0.1,
+    early_detail_share: 0.2,
+  }
+}
 
+// Draws a report of 10 to 22 rows, which is room for several subtotals of subtotals to compete.
+// It's drawn again if it has too many readings to list quickly.
+pub fn layered_listing(edit rng: random.Rng) -> Listing {
+  loop {
+    style = layered_style(edit rng)
     rows = with_some_hints(reports.generate(style, rng.below(1 << 60)).rows, edit rng)
     side = if rng.chance(0.5) { style.side } else { Side.either }
     options = Options { side, allowance: rng.below(6) / 5 }

@@ -1,5 +1,7 @@
+import random
 import subtotals { Conflict, Options, Row }
-import ./helpers { sketch }
+import ./helpers { layered_style, sketch }
+import ./reports
 
 // The nesting, with a question mark at the end if any row is uncertain.
 fn nesting(rows: [Row], options: Options = Options {}) -> Text {
@@ -106,4 +108,49 @@ test "a sum that the hints speak against is reported" {
 test "there's no conflict without hints, or for a detail that's beside a section" {
   expect conflicts(with_depths([(1, none), (2, none), (3, none), (70, none)])).is_empty()
   expect conflicts(with_depths([(70, 1), (1, 2), (2, 2), (3, 1), (73, 0)])).is_empty()
+}
+
+test "an item that's taken for the total of the section beside it is reported" {
+  var rows = [
+    subtotals.indented_row("Total travel", 70),
+    subtotals.indented_row("  Flights", 70),
+    subtotals.indented_row("Rent", 70),
+    subtotals.indented_row("Other", 0),
+  ]
+
+  // Only this reading explains the zero. It leaves the rent out of the details.
+  expect nesting(rows) == "70=[[70]=70 0]"
+  expect conflicts(rows) == [Conflict { row: 2, kind: :against_hints }]
+  rows.reverse()
+  expect conflicts(rows) == [Conflict { row: 1, kind: :against_hints }]
+}
+
+test "an indented section needs no total word, even if it ends at a grand total" {
+  rows = [
+    subtotals.indented_row("Travel", 70),
+    subtotals.indented_row("  Flights", 70),
+    subtotals.indented_row("Office", 30),
+    subtotals.indented_row("  Rent", 30),
+    subtotals.indented_row("Total", 100),
+  ]
+
+  expect nesting(rows) == "[70=[70] 30=[30]]=100" and conflicts(rows).is_empty()
+}
+
+// This is the harm that conflicts are there to prevent, whatever the rule for them says.
+test "if just the totals are labeled as totals, wrong details always come with a conflict" (
+  seed: Int,
+) {
+  var rng = random.new(seed)
+  for _ in 0..20 {
+    report = reports.generate(layered_style(edit rng), rng.below(1 << 60))
+    true_details =
+      List.filled_by(report.rows.size, row => row).filter(row => report.spans[row] == 1)
+    if true_details.size == report.rows.size { continue }
+
+    for rows in [report.rows, report.rows.map(row => Row { ..row, depth: none })] {
+      found = subtotals.recover(rows, Options { breadth: [1, 32][rng.below(2)] })
+      expect found.details == true_details or not found.conflicts.is_empty()
+    }
+  }
 }

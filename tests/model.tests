@@ -195,10 +195,13 @@ fn explaining_roots(reading: [Spot], votes: [Int]) -> List<Spot> {
   })
 }
 
-pub fn conflicts(rows: [Row], reading: [Spot]) -> List<Conflict> {
+pub fn conflicts(rows: [Row], allowance: Int, reading: [Spot]) -> List<Conflict> {
   votes = own_votes(rows, reading)
   List.filled_by(rows.size, row => row).filter_map(row => {
-    if votes[row] < 0 { return Conflict { row, kind: :against_hints } }
+    if votes[row] < 0 or has_labeled_rival(rows, allowance, reading, row) {
+      return Conflict { row, kind: :against_hints }
+    }
+
     is_detail = reading.all(spot => spot.parent != row)
     if is_detail and looks_like_total(rows, reading, row) {
       Conflict { row, kind: :no_sum }
@@ -206,6 +209,21 @@ pub fn conflicts(rows: [Row], reading: [Spot]) -> List<Conflict> {
       none
     }
   })
+}
+
+fn has_labeled_rival(rows: [Row], allowance: Int, reading: [Spot], row: Int) -> Bool {
+  children = List.filled_by(rows.size, at => at).filter(at => reading[at].parent == row)
+  first = children.first() else return false
+  rival =
+    rows.get(if row < first { reading[row].end } else { reading[row].start - 1 }) else return false
+
+  var gap = i128(rival.amount)
+  for child in children { gap -= rows[child].amount }
+
+  rows[row].label != "Total"
+    and rival.label == "Total"
+    and rival.depth == rows[row].depth
+    and gap.abs() <= allowance
 }
 
 fn looks_like_total(rows: [Row], reading: [Spot], row: Int) -> Bool {
