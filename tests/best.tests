@@ -1,6 +1,6 @@
 import random
 import subtotals { Options, Row, Side }
-import ./helpers { layered_listing, nested_table, rows_of, with_random_hints }
+import ./helpers { expect_best_of, layered_listing, nested_table, rows_of, with_random_hints }
 import ./model { Listing }
 
 fn expect_agreement(rows: [Row], options: Options) {
@@ -10,20 +10,7 @@ fn expect_agreement(rows: [Row], options: Options) {
 fn expect_full_search_agrees(listing: Listing) {
   found = subtotals.recover(listing.rows, listing.options)
   expect found.is_exhaustive
-  best = listing.best_readings()
-  expect found.forest.flatten() == listing.rows
-  chosen = model.reading_of(found.forest)
-  expect best.has(chosen)
-  expect found.conflicts == model.conflicts(listing.rows, listing.options.allowance, chosen)
-
-  for row, spot in chosen {
-    expect found.is_uncertain(row) == best.any(reading => reading[row] != spot)
-  }
-
-  for tie in found.ties {
-    other = model.Spot { parent: tie.other.parent, start: tie.other.start, end: tie.other.end }
-    expect other != chosen[tie.row] and best.any(reading => reading[tie.row] == other)
-  }
+  expect_best_of(listing, found)
 }
 
 test "every table of up to five rows from -1 to 2 agrees with the model" {

@@ -1,5 +1,5 @@
 import random
-import subtotals { Forest, Options, Row, Side }
+import subtotals { Forest, Options, Recovery, Row, Side }
 import ./model { Listing }
 import ./reports { Style }
 
@@ -99,4 +99,22 @@ pub fn totals_several(total: Int, amounts: [Int], allowance: Int) -> Bool {
   }
 
   false
+}
+
+// Expects one of the listing's best readings, with exactly its ties and conflicts.
+pub fn expect_best_of(listing: Listing, found: Recovery) {
+  best = listing.best_readings()
+  expect found.forest.flatten() == listing.rows
+  chosen = model.reading_of(found.forest)
+  expect best.has(chosen)
+  expect found.conflicts == model.conflicts(listing.rows, listing.options.allowance, chosen)
+
+  for row, spot in chosen {
+    expect found.is_uncertain(row) == best.any(reading => reading[row] != spot)
+  }
+
+  for tie in found.ties {
+    other = model.spot_of(tie.other)
+    expect other != chosen[tie.row] and best.any(reading => reading[tie.row] == other)
+  }
 }

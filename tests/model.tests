@@ -1,19 +1,28 @@
 // A slow, plain version that lists every reading of a small table. It shares no logic with the
 // package.
-import subtotals { Conflict, Forest, Options, Row }
+import subtotals { Conflict, Forest, Options, Placement, Row }
 
 // Where a reading puts one row. `start..end` is the row and everything under it.
 pub data Spot { parent: Int?, start: Int, end: Int }
+
+pub fn spot_of(placement: Placement) -> Spot {
+  Spot { parent: placement.parent, start: placement.start, end: placement.end }
+}
 
 // A reading has a spot for each row.
 pub fn reading_of(forest: Forest) -> List<Spot> {
   forest.nodes.map(node => Spot { parent: node.parent, start: node.start, end: node.end })
 }
 
+// Some trees that cover `start..end`, and what they add up to.
+pub data Run { start: Int, end: Int, sum: i128 }
+
 // Every way to read each stretch `(start, end)` of a table. The tops of its trees have no parent.
 pub data Listing {
   rows: List<Row>,
   options: Options,
+  // If this is given, a subtotal's children may only end with these runs. The first child is free.
+  tried_runs: Set<Run>? = none,
   // As one tree.
   trees: Map<(Int, Int), List<List<Spot>>> = Map(),
   // As any number of trees.
@@ -26,17 +35,26 @@ pub fn Listing.new(rows: [Row], options: Options) -> Listing {
 
 // Returns none if some stretch has more than `limit` readings. A dozen rows can have millions.
 pub fn Listing.of_at_most(limit: Int, rows: [Row], options: Options) -> Listing? {
-  var listing = Listing { rows: copy rows, options }
-  for end in 0..=rows.size {
-    listing.readings[(end, end)] = [[]]
+  Listing { rows: copy rows, options }.filled(limit)
+}
+
+// Leaves out the readings that a limited search didn't try.
+pub fn Listing.narrowed_to(self, take tried_runs: Set<Run>) -> Listing {
+  Listing { rows: @rows, options: @options, tried_runs }.filled(Int.max_value())
+    else panic("no list is that long")
+}
+
+fn Listing.filled(take self, limit: Int) -> Listing? {
+  for end in 0..=@rows.size {
+    @readings[(end, end)] = [[]]
     for start in reverse 0..end {
-      listing.trees[(start, end)] = listing.list_trees(start, end)
-      listing.readings[(start, end)] = listing.list_readings(start, end)
-      if listing.readings[(start, end)].size > limit { return none }
+      @trees[(start, end)] = @list_trees(start, end)
+      @readings[(start, end)] = @list_readings(start, end)
+      if @readings[(start, end)].size > limit { return none }
     }
   }
 
-  listing
+  self
 }
 
 fn Listing.list_readings(self, start: Int, end: Int) -> List<List<Spot>> {
@@ -76,8 +94,11 @@ fn adopted(reading: [Spot], total: Int) -> List<Spot> {
 
 fn Listing.is_total(self, total: Int, start: Int, under: [Spot]) -> Bool {
   var sum: i128 = 0
-  for offset, spot in under {
-    if spot.parent is none { sum += @rows[start + offset].amount }
+  for offset, spot in reverse under {
+    if spot.parent is not none { continue }
+    sum += @rows[start + offset].amount
+    run = Run { start: spot.start, end: start + under.size, sum }
+    if spot.start > start and @tried_runs is some(tried) and not tried.has(run) { return false }
   }
 
   (sum - @rows[total].amount).abs() <= @options.allowance
@@ -154,6 +175,11 @@ fn Listing.faces(self, upper: Upper, at: Int) -> Bool {
     .filled_by(end - start, offset => offset)
     .filter(offset => @rows[start + offset].amount != 0)
   @readings[(start, end)].any(reading => nonzero.all(offset => reading[offset].parent is not none))
+}
+
+// The parts of a reading's rank that don't depend on what other readings there are.
+pub fn explained_and_votes(rows: [Row], reading: [Spot]) -> (Int, Int) {
+  (explained(rows, reading), own_votes(rows, reading).sum())
 }
 
 pub fn explained(rows: [Row], reading: [Spot]) -> Int {
