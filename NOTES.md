@@ -4,6 +4,7 @@
 - **Is a row that repeats a subtotal uncertain, when there are no hints?** We assume so. The nested reading is returned, but nothing rules the other one out.
 - **Should a sum of details outrank hints that explain as many rows?** We assume not, and only a subtotal of subtotals does. So Rent 500, Total 500, Food 1000, Fuel 300, Total 1300 stays two sections, though 500 and 500 make 1000.
 - **Should an item that's taken for the total of a labeled section beside it be a conflict, though its depth votes for that?** We assume so, since the details are then wrong with no other warning. The price is a needless conflict where an unlabeled subtotal equals the labeled one next to its rows.
+- **Should a subtotal of subtotals count when its rows are in one tree, but nested some other way?** It does today. Rarely, a chance sum that isn't in the forest overrules true hints like that, and tests/reports.tests has an example. Any details that it gets wrong come with a conflict.
 
 ## Rules that must always hold
 1. Flattening the forest gives me back my rows, each once, in my order.

@@ -1,8 +1,9 @@
-import subtotals { Options, Side }
-import ./helpers { rows_of, totals_several }
+import subtotals { Conflict, Options, Recovery, Side }
+import ./helpers { expect_best_of, rows_of, totals_several }
+import ./model { Listing, Spot }
 
 // The rows whose subtrees aren't the size that the report gave them.
-fn misread_rows(report: Report, found: subtotals.Recovery) -> List<Int> {
+fn misread_rows(report: Report, found: Recovery) -> List<Int> {
   var rows = List<Int>()
   for row, node in found.forest.nodes {
     if node.end - node.start != report.spans[row] { rows.push(row) }
@@ -23,14 +24,63 @@ fn styles(has_hints: Bool) -> List<Style> {
   ]
 }
 
-// Returns whether a sum overruled the hints. If none did, the report must come back exactly.
-fn is_overruled(report: Report) -> Bool {
-  found = subtotals.recover(report.rows, Options { breadth: 32 })
-  if found.conflicts.any(conflict => conflict.kind == :against_hints) { return true }
+// The stretches that were misread. Each is as short as it can be without cutting a tree, in the
+// report or in the forest.
+fn misread_stretches(report: Report, found: Recovery) -> List<(Int, Int)> {
+  var true_ends = List<Int>(), end = report.rows.size
+  while end > 0 {
+    true_ends.push(end)
+    end -= report.spans[end - 1]
+  }
 
-  expect misread_rows(report, found).is_empty()
-  expect found.ties.is_empty() and found.conflicts.is_empty()
-  false
+  misread = misread_rows(report, found)
+  var stretches = List<(Int, Int)>(), start = 0
+  for root in found.forest.roots {
+    end = found.forest.nodes[root].end
+    if not true_ends.has(end) { continue }
+    if misread.any(row => start <= row < end) { stretches.push((start, end)) }
+    start = end
+  }
+
+  stretches
+}
+
+// Returns whether a sum overruled the hints. If none did, the report must come back exactly.
+fn is_overruled(report: Report, found: Recovery) -> Bool {
+  if misread_rows(report, found).is_empty() {
+    expect found.ties.is_empty() and found.conflicts.is_empty()
+    return false
+  }
+
+  // The conflicts are just the rows that were wrongly put in the details, or left out of them.
+  wrong_kinds = List
+    .filled_by(report.rows.size, row => row)
+    .filter(row => found.details.has(row) != (report.spans[row] == 1))
+  expect found.conflicts.map(conflict => conflict.row) == wrong_kinds
+  expect found.conflicts.any(conflict => conflict.kind == :against_hints)
+
+  // The true reading explains every row, and has no ties.
+  expect model.explained(report.rows, model.reading_of(found.forest)) == report.rows.size
+  stretches = misread_stretches(report, found)
+  expect found.ties.all(tie => stretches.any(((start, end)) => start <= tie.row < end))
+  true
+}
+
+// Expects that the model, given just a misread stretch, would overrule its hints in the same way.
+fn expect_best_in_each_stretch(report: Report, found: Recovery) {
+  for (start, end) in misread_stretches(report, found) {
+    within = model.reading_of(found.forest)[start..end].map(spot => Spot {
+      parent: spot.parent.map(parent => parent - start),
+      start: spot.start - start,
+      end: spot.end - start,
+    })
+
+    expect Listing.new(report.rows[start..end], Options {}).best_readings().has(within)
+  }
+}
+
+fn narrow_search(report: Report) -> Recovery {
+  subtotals.recover(report.rows, Options { breadth: 32 })
 }
 
 test "a report with true hints is recovered exactly, and with no doubts" (
@@ -38,10 +88,48 @@ test "a report with true hints is recovered exactly, and with no doubts" (
   has_grand_total: Bool,
 ) {
   for style in styles(true) {
-    // With small amounts, a row can equal several loose sections by chance, as in the next test.
+    // With small amounts, a row can equal several loose sections by chance, as in the tests below.
     may_be_overruled = not has_grand_total and style.largest_amount <= 100_000
-    expect not is_overruled(generate(Style { ..style, has_grand_total }, seed)) or may_be_overruled
+    report = generate(Style { ..style, has_grand_total }, seed)
+    expect not is_overruled(report, narrow_search(report)) or may_be_overruled
   }
+}
+
+fn short_sections(count: Int, seed: Int) -> Report {
+  style = Style { fanouts: [count, 2], has_hints: true, has_grand_total: false, largest_amount: 20 }
+  generate(style, seed)
+}
+
+test "in a short report, true hints are overruled just as the model has it" (seed: Int) {
+  set_time_limit(120s)
+  report = short_sections(4, seed)
+  expect_best_of(Listing.new(report.rows, Options {}), subtotals.recover(report.rows))
+}
+
+// A stretch can also be overruled by a sum that begins outside it, as in the next test. That's
+// rare, so these are fixed samples.
+test "in sample reports with many chance sums, each misread stretch is a best reading" {
+  set_time_limit(120s)
+  var overruled = 0
+  for seed in 0..1000 {
+    report = short_sections(8, seed)
+    found = narrow_search(report)
+    if is_overruled(report, found) { overruled += 1 }
+    expect_best_in_each_stretch(report, found)
+  }
+
+  expect overruled > 20
+}
+
+// 46 could be 15 + 15 + 16. That stops short at the second 15, which could repeat the first, and
+// what's left of it counts as whole in any tree that has those rows.
+test "a chance sum of subtotals can overrule hints without being in the forest" {
+  var rows = rows_of([8, 4, 3, 15, 1, 14, 15, 1, 1, 14, 5, 11, 16, 46])
+  for total in [3, 6, 8, 13] { rows[total].label = "Total" }
+  found = subtotals.recover(rows)
+  expect_best_of(Listing.new(rows, Options {}), found)
+  expect found.forest.roots == [3, 13]
+  expect found.conflicts == [Conflict { row: 12, kind: :against_hints }]
 }
 
 // Whether a section begins with a row that equals the last few sections.
@@ -63,14 +151,16 @@ test "in sample reports, true hints are overruled just where a detail equals loo
   style = Style { ..styles(true)[each(2, 3)], has_grand_total: false }
   for seed in 0..1000 {
     report = generate(style, seed)
-    expect is_overruled(report) == has_chance_total(report)
+    found = narrow_search(report)
+    expect is_overruled(report, found) == has_chance_total(report)
+    expect_best_in_each_stretch(report, found)
   }
 }
 
 // A narrow search doesn't promise this of every report, so these are fixed samples.
 test "without hints, the rows that are misread in sample reports are marked as uncertain" {
   report = generate(styles(false)[each(0..5)], each(0..10))
-  found = subtotals.recover(report.rows, Options { breadth: 32 })
+  found = narrow_search(report)
   expect misread_rows(report, found).all(row => found.is_uncertain(row))
 }
 
