@@ -35,12 +35,15 @@ fn expect_real_ties(listing: Listing, found: Recovery) {
 }
 
 fn expect_narrow_searches_agree(listing: Listing) {
+  all_runs = tried_runs(listing.rows, listing.options, Int.max_value())
   for breadth in [1, 2, 4] {
     found = subtotals.recover(listing.rows, Options { ..listing.options, breadth })
+    tried = tried_runs(listing.rows, listing.options, breadth)
+    expect found.is_exhaustive == (tried == all_runs)
     if found.is_exhaustive {
       expect_best_of(listing, found)
     } else {
-      expect_best_of(listing.narrowed_to(tried_runs(listing.rows, listing.options, breadth)), found)
+      expect_best_of(listing.narrowed_to(tried), found)
       expect_real_ties(listing, found)
     }
   }

@@ -1,7 +1,7 @@
 import random
 import subtotals { Options, Row, Side }
 import ./helpers { expect_best_of, layered_listing, nested_table, rows_of, with_random_hints }
-import ./model { Listing }
+import ./model { Listing, Spot }
 
 fn expect_agreement(rows: [Row], options: Options) {
   expect_full_search_agrees(Listing.new(rows, options))
@@ -53,6 +53,28 @@ test "reports with subtotals of subtotals agree with the model" (seed: Int) {
   set_time_limit(120s)
   var rng = random.new(seed)
   expect_full_search_agrees(layered_listing(edit rng))
+}
+
+// The length of each root's tree, and whether that root is above its rows.
+fn root_shapes(reading: [Spot]) -> List<(Int, Bool)> {
+  var shapes = List<(Int, Bool)>()
+  for row, spot in reading {
+    if spot.parent is none { shapes.push((spot.end - spot.start, row < spot.end - 1)) }
+  }
+
+  shapes
+}
+
+test "with no hints, a tie goes to the most subtotals, then shorter trees, then totals below" (
+  seed: Int,
+) {
+  var rng = random.new(seed)
+  rows = if rng.chance(0.5) { crowded_table(edit rng) } else { nested_table(8, edit rng) }
+  preference = Listing.new(rows, Options {})
+    .best_readings()
+    .map(reading => (-model.subtotal_count(rows, reading), root_shapes(reading)))
+  chosen = model.reading_of(subtotals.recover(rows).forest)
+  expect preference.min() == (-model.subtotal_count(rows, chosen), root_shapes(chosen))
 }
 
 test "hints never make fewer rows explained" (seed: Int) {

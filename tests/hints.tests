@@ -43,7 +43,9 @@ test "a zero goes where its depth puts it" {
 }
 
 test "a label is a hint if it has a total word of its own" {
-  for label in ["Total", "TOTAL rent", "Rent, sub-total:", "Subtotals"] {
+  for label in [
+    "Total", "TOTAL rent", "Rent, sub-total:", "Subtotals", "Subtotal", "Totals", "Tótal",
+  ] {
     expect nesting(with_labels([("Rent", 5), (label, 5)])) == "[5]=5"
   }
 

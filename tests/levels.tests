@@ -165,3 +165,16 @@ test "with no hints, no detail repeats a loose subtotal beside it" (seed: Int) {
     }
   }
 }
+
+test "a zero is never left loose beside the children of a sum, whatever the hints" (seed: Int) {
+  var rng = random.new(seed)
+  rows = with_random_hints(nested_table(rng.between(6, 18), edit rng), edit rng)
+  forest = subtotals.recover(rows).forest
+  for root in forest.roots.filter(row => forest.nodes[row].is_subtotal()) {
+    node = forest.nodes[root]
+    beyond = if root == node.start { node.end } else { node.start - 1 }
+    if forest.roots.has(beyond) and rows[beyond].amount == 0 {
+      expect forest.nodes[beyond].is_subtotal()
+    }
+  }
+}

@@ -186,6 +186,15 @@ pub fn explained(rows: [Row], reading: [Spot]) -> Int {
   explaining_roots(reading, own_votes(rows, reading)).sum(top => top.end - top.start)
 }
 
+// The nonzero subtotals in the trees that explain their rows.
+pub fn subtotal_count(rows: [Row], reading: [Spot]) -> Int {
+  tops = explaining_roots(reading, own_votes(rows, reading))
+  List.filled_by(rows.size, row => row).count(row => {
+    is_subtotal = reading[row].end - reading[row].start > 1
+    is_subtotal and rows[row].amount != 0 and tops.any(top => top.start <= row < top.end)
+  })
+}
+
 fn own_votes(rows: [Row], reading: [Spot]) -> List<Int> {
   List.filled_by(rows.size, row => {
     spot = reading[row]

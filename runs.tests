@@ -1,0 +1,24 @@
+test default_breadth {
+  0       => 4_000_000
+  10      => 40_000
+  100     => 400
+  348     => 33
+  100_000 => 32
+}
+
+test "narrowing keeps the runs with most merit, the flat one and the one that the hints favor" {
+  merits = [0, 5, 0, 9, 5, 1, 5]
+  var runs = List.filled_by(merits.size, at => Run { sum: at, merit: merits[at] })
+  runs[5].votes = 2
+  narrow(edit runs, 3, flat_sum: 2)
+  expect runs.map(run => run.sum) == [1, 2, 3, 4, 5]
+}
+
+test "runs with the same sum are merged into the best of each" {
+  known = [Run { sum: 7, votes: 2, subtotals: 0, merit: 1, sections: none }]
+  first = Run { sum: 3, votes: -1, subtotals: 1, merit: 8, sections: 1 }
+  rests = [Run { sum: 4, subtotals: 1, merit: 6, sections: 1 }]
+  best = [Run { sum: 7, votes: 2, subtotals: 2, merit: 14, sections: 2 }]
+  expect merged(known, first, rests) == best
+  expect merged(merged([], first, rests), known[0], [Run {}]) == best
+}
