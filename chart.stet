@@ -7,7 +7,7 @@
 import ./bounds { Bounds, Range }
 import ./forest { Allowance, Row }
 import ./hints { Hints }
-import ./runs { Breadth, Few, Run }
+import ./runs { Breadth, Few, Run, is_rising }
 
 // One way to read the rows `start..end` as a single tree. `votes`, `subtotals` and `sections` are
 // the most that any nesting of its rows has.
@@ -61,22 +61,39 @@ pub type Chart {
   pub readonly trees: List<List<Tree>>,
   // False if some tree may be missing, or lack a reading, because runs were left out.
   pub readonly is_complete: Bool = true,
-  amounts: List<Int>,
+  pub readonly amounts: List<Int>,
   // These two are about the trees that end at each position.
   bounds: List<Bounds>,
   earliest_starts: List<Int>,
-  rules: Rules,
+  pub readonly rules: Rules,
   hints: Hints,
+}
+  claim @trees.size == @amounts.size
+  claim every start, trees in @trees {
+    every tree in trees {
+      tree.start == start and is_in_table(tree, @amounts, @rules.side)
+    }
+  }
+
+// The root is a row of the table, at an end of the tree where a subtotal may stand.
+pub spec fn is_in_table(tree: Tree, amounts: [Int], side: Side) -> Bool {
+  is_above = tree.root == tree.start and (side != :below or tree.end == tree.start + 1)
+  is_below = tree.root == tree.end - 1 and side != :above
+  0 <= tree.start < tree.end <= amounts.size
+    and (is_above or is_below)
+    and tree.amount == amounts[tree.root]
 }
 
 // The runs that end at `end`. Those from each start are in order of their sums.
 pub type Column {
-  end: Int,
-  cells: List<List<Run>>,
+  pub readonly end: Int,
+  pub readonly cells: List<List<Run>>,
   // What all its rows so far add up to.
   flat_sum: i128 = 0,
   is_complete: Bool = true,
 }
+  claim @cells.size > 0 and @cells[0] == [Run {}]
+  claim every cell in @cells { is_rising(cell) }
 
 fn Column.new(end: Int) -> Column { Column { end, cells: [[Run {}]] } }
 
@@ -89,6 +106,8 @@ pub data Goal { start: Int, sums: Range, has_evidence: Bool? = none, votes: Int?
 pub data Step { tree: Int, rest: Int }
 
 pub fn Chart.new(rows: [Row], rules: Rules, take hints: Hints) -> Chart {
+  claim result.amounts == rows.map(row => row.amount) and result.rules == rules
+
   var chart = Chart {
     trees: List.filled(rows.size, List<Tree>()),
     amounts: rows.map(row => row.amount),
@@ -99,6 +118,8 @@ pub fn Chart.new(rows: [Row], rules: Rules, take hints: Hints) -> Chart {
   }
 
   for root, row in rows {
+    invariant chart.amounts == rows.map(each => each.amount) and chart.rules == rules
+
     chart.trees[root].push(Tree { root, start: root, end: root + 1, amount: row.amount })
   }
 
@@ -108,6 +129,8 @@ pub fn Chart.new(rows: [Row], rules: Rules, take hints: Hints) -> Chart {
 
 // Adds the trees whose children end at `end`.
 fn Chart.search_column(edit self, end: Int) {
+  proved require 0 < end <= @amounts.size
+
   @update_bounds(@trees[end - 1][0])
 
   // The search stops at `top`, since no tree further up leads to a run that's still of use.
@@ -143,14 +166,18 @@ fn Chart.update_bounds(edit self, tree: Tree) {
 
 // Adds the trees in which `root` totals a run from `start` to the end of the column.
 fn Chart.add_totals(edit self, column: Column, start: Int, root: Int) {
+  proved require 0 <= start < column.end <= @amounts.size
+  proved require (root == start - 1 and @may_total(root, :above))
+    or (root == column.end and @may_total(root, :below))
+
   amount = @amounts[root]
   var best_evident: Run? = none, best_repeat: Run? = none
-  @each_step(column, @goal_near(start, amount), step => {
+  for step in @steps(column, @goal_near(start, amount)) {
     first = @trees[start][step.tree]
     children = first.as_run().followed_by(column.runs_from(first.end)[step.rest])
     edit best = if is_evidence(first, column) { best_evident } else { best_repeat }
     best = children.improved_by(best else children)
-  })
+  }
 
   tree = Tree { root, start: min(start, root), end: max(column.end, root + 1), amount }
   if best_repeat is some(children) and @is_hinted(tree) {
@@ -163,6 +190,8 @@ fn Chart.add_totals(edit self, column: Column, start: Int, root: Int) {
 }
 
 fn Chart.add(edit self, tree: Tree, children: Run) {
+  proved require is_in_table(tree, @amounts, @rules.side)
+
   votes = children.votes + @own_votes(tree)
   subtotals = if tree.amount == 0 { children.subtotals } else { children.subtotals + 1 }
   @trees[tree.start].push(Tree { ..tree, votes, subtotals, sections: children.sections else 0 })
@@ -196,6 +225,8 @@ fn Chart.extend(self, edit column: Column) {
 
 // Works out the runs within `start..end` again, since it would take too much memory to keep them.
 pub fn Chart.column(self, start: Int, end: Int) -> Column {
+  claim result.end == end
+
   var column = Column.new(end)
   for _ in start..end { @extend(edit column) }
   column
@@ -218,19 +249,45 @@ pub fn Column.rest_goal(self, start: Int, rest: Int) -> Goal {
   Goal { start, sums: Range { low: run.sum, high: run.sum }, votes: run.votes }
 }
 
-// Visits each way to meet the goal, beginning with the shortest first tree.
-pub fn Chart.each_step(self, column: Column, goal: Goal, visit: fn(Step)) {
-  for tree, first in @trees[goal.start] {
-    if first.end > column.end { break }
+// Each way to meet the goal, beginning with the shortest first tree.
+pub fn Chart.steps(self, column: Column, goal: Goal) -> List<Step> {
+  claim every step in result { meets(@trees[goal.start], column, goal, step) }
+
+  var steps = List<Step>()
+  for tree, first in ending_by(@trees[goal.start], column.end) {
+    invariant every step in steps { meets(@trees[goal.start], column, goal, step) }
+
     if goal.has_evidence is some(has_evidence) and has_evidence != is_evidence(first, column) {
       continue
     }
 
     rests = column.runs_from(first.end)
-    for rest in rests.partition_point(run => run.sum + first.amount < goal.sums.low)..rests.size {
+    for rest in runs.count_below(rests, goal.sums.low - first.amount)..rests.size {
+      invariant every step in steps { meets(@trees[goal.start], column, goal, step) }
+
       if rests[rest].sum + first.amount > goal.sums.high { break }
       if goal.votes is some(votes) and votes != first.votes + rests[rest].votes { continue }
-      visit(Step { tree, rest })
+      prove meets(@trees[goal.start], column, goal, Step { tree, rest })
+      steps.push(Step { tree, rest })
     }
   }
+
+  steps
+}
+
+// Whether the step meets the goal, where `firsts` are the trees that begin at the goal's start.
+pub spec fn meets(firsts: [Tree], column: Column, goal: Goal, step: Step) -> Bool {
+  if not 0 <= step.tree < firsts.size { return false }
+  first = firsts[step.tree]
+  if not 0 <= column.end - first.end < column.cells.size { return false }
+  rests = column.cells[column.end - first.end]
+  0 <= step.rest < rests.size
+    and goal.sums.low <= first.amount + rests[step.rest].sum <= goal.sums.high
+    and (goal.votes is not some(votes) or votes == first.votes + rests[step.rest].votes)
+    and (goal.has_evidence is not some(wanted) or wanted == is_evidence(first, column))
+}
+
+// The trees that fit in a column, of those that begin at some row.
+fn ending_by(trees: [Tree], end: Int) -> [Tree] {
+  trees[..trees.find_where(tree => tree.end > end) else trees.size]
 }

@@ -38,6 +38,7 @@ internal fn checked(
   take roots: List<Int>,
   allowance: Allowance,
 ) -> Forest? {
+  claim (result is not none) == is_sound(rows, old nodes, old roots, allowance)
   claim if result is some(forest) {
     forest.rows == rows and forest.nodes == old nodes and forest.allowance == allowance
   }
@@ -217,6 +218,12 @@ pub spec fn is_nested(nodes: [Node], index: Int) -> Bool {
   is_first = index == node.start and tiles(nodes, node.children, index, index + 1, node.end)
   is_last = index == node.end - 1 and tiles(nodes, node.children, index, node.start, index)
   0 <= node.start <= index < node.end <= nodes.size and (is_first or is_last)
+}
+
+pub spec fn is_sound(rows: [Row], nodes: [Node], roots: [Int], allowance: Int) -> Bool {
+  nodes.size == rows.size and is_nesting(nodes, roots) and every index, node in nodes {
+    node.children.is_empty() or adds_up(rows, index, node.children, allowance)
+  }
 }
 
 pub spec fn is_nesting(nodes: [Node], roots: [Int]) -> Bool {

@@ -1,7 +1,9 @@
 // Chooses the trees of a chart that cover the table and explain the most.
 
-import ./chart { Chart, Step, Tree }
-import ./forest { Node }
+part proofs/reading
+
+import ./chart { Chart, Side, Step, Tree, is_in_table, meets }
+import ./forest { Node, is_nested, is_nesting, is_within, tiles }
 import ./groups { Group }
 
 // The fields are compared in order, so no number of votes makes up for one unexplained row, or for
@@ -41,23 +43,70 @@ pub data Reading { nodes: List<Node>, roots: List<Int> }
 // subtotals, so that a row is nested over a subtotal that it repeats. Then it takes the shortest
 // tree, so that zeros and equal neighbors tend to stay details.
 pub fn choose(chart: Chart, openings: [List<Int>]) -> Reading {
-  roots = choose_roots(chart, openings)
+  claim result.nodes.size == chart.amounts.size and is_nesting(result.nodes, result.roots)
+  claim every row in 0..result.nodes.size { is_settled(chart, result.nodes, row) }
+
   var nodes = List.filled(chart.trees.size, Node { parent: none, children: [], start: 0, end: 0 })
-  var pending = copy roots
+  var pending = choose_roots(chart, openings)
+  roots = place(edit nodes, pending, none)
+  proof run_covers(chart, pending, 0, nodes.size)
   while pending.pop() is some(tree) {
-    nodes[tree.root].start = tree.start
-    nodes[tree.root].end = tree.end
-    for child in choose_children(chart, tree) {
-      nodes[tree.root].children.push(child.root)
-      nodes[child.root].parent = tree.root
-      pending.push(child)
+    invariant nodes.size == chart.amounts.size
+    invariant tiles(nodes, roots, none, 0, nodes.size)
+    invariant every root in roots { nodes[root].end != 0 }
+    invariant are_waiting(chart, nodes, pending)
+    invariant every row in 0..nodes.size { is_settled(chart, nodes, row) or covers(pending, row) }
+
+    spec before = nodes
+    spec others = pending
+    children = choose_children(chart, tree)
+    rows = place(edit nodes, children, tree.root)
+    nodes[tree.root].children = rows
+    pending.extend(children)
+    proof becomes_settled(chart, nodes, tree, children)
+    prove is_filled_in(before, nodes, tree.root)
+    prove every row in 0..nodes.size {
+      if is_settled(chart, before, row) and row != tree.root { is_settled(chart, nodes, row) }
+    } by {
+      stays_settled(chart, before, nodes, tree.root, row)
+    }
+
+    proof run_covers(chart, children, tree.children_start(), tree.children_end())
+    prove every row in 0..nodes.size {
+      if covers(others, row) or covers(children, row) { covers(pending, row) }
     }
   }
 
-  Reading { nodes, roots: roots.map(tree => tree.root) }
+  Reading { nodes, roots }
+}
+
+// Gives each tree's root its parent and its span, and returns those roots.
+fn place(edit nodes: List<Node>, siblings: [Tree], parent: Int?) -> List<Int> {
+  proved require are_in_order(siblings)
+  proved require every tree in siblings { 0 <= tree.start <= tree.root < tree.end <= nodes.size }
+  claim result == siblings.map(tree => tree.root) and nodes.size == old nodes.size
+  claim every tree in siblings { has_span(nodes, tree) and nodes[tree.root].parent == parent }
+  claim every row, node in nodes { node == (old nodes)[row] or result.has(row) }
+
+  for at, tree in siblings {
+    invariant nodes.size == old nodes.size
+    invariant every done in 0..at {
+      has_span(nodes, siblings[done]) and nodes[siblings[done].root].parent == parent
+    }
+
+    invariant every row, node in nodes {
+      node == (old nodes)[row] or any placed in siblings { placed.root == row }
+    }
+
+    nodes[tree.root] = Node { parent, children: [], start: tree.start, end: tree.end }
+  }
+
+  siblings.map(tree => tree.root)
 }
 
 fn choose_roots(chart: Chart, openings: [List<Int>]) -> List<Tree> {
+  claim is_run(chart, result, 0, chart.amounts.size)
+
   // The most subtotals that a best reading has from each row down, and its first tree.
   var most = List.filled(openings.size + 1, 0), firsts = List.filled(openings.size, 0)
   for start in reverse 0..openings.size {
@@ -73,6 +122,8 @@ fn choose_roots(chart: Chart, openings: [List<Int>]) -> List<Tree> {
 
   var roots = List<Tree>(), start = 0
   while start < chart.trees.size {
+    invariant is_run(chart, roots, 0, start) and start <= chart.amounts.size
+
     root = chart.trees[start][firsts[start]]
     roots.push(root)
     start = root.end
@@ -82,20 +133,33 @@ fn choose_roots(chart: Chart, openings: [List<Int>]) -> List<Tree> {
 }
 
 fn choose_children(chart: Chart, parent: Tree) -> List<Tree> {
+  proved require is_charted(chart, parent)
+  claim are_children(chart, parent, result)
+
   if parent.is_leaf() { return [] }
 
   column = chart.column(parent.children_start(), parent.children_end())
   var children = List<Tree>(), goal = chart.children_goal(parent)
   while goal.start < parent.children_end() {
+    invariant is_run(chart, children, parent.children_start(), goal.start)
+    invariant goal.start <= parent.children_end()
+    invariant children.sum(child => child.amount) + goal.sums.low
+      >= parent.amount - chart.rules.allowance
+    invariant children.sum(child => child.amount) + goal.sums.high
+      <= parent.amount + chart.rules.allowance
+    invariant if goal.start == parent.children_end() { goal.sums.low == 0 and goal.sums.high == 0 }
+
     var best: Step? = none, most = -1
-    chart.each_step(column, goal, step => {
+    for step in chart.steps(column, goal) {
+      invariant if best is some(found) { meets(chart.trees[goal.start], column, goal, found) }
+
       tree = chart.trees[goal.start][step.tree]
       count = tree.subtotals + column.runs_from(tree.end)[step.rest].subtotals
       if count > most {
         best = step
         most = count
       }
-    })
+    }
 
     step = best else panic("a tree is only in the chart if it has children that add up")
     child = chart.trees[goal.start][step.tree]

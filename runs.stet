@@ -48,13 +48,37 @@ pub fn Run.improved_by(self, other: Run) -> Run {
   }
 }
 
+pub spec fn is_rising(runs: [Run]) -> Bool {
+  every later, run in runs {
+    every earlier in 0..later { runs[earlier].sum < run.sum }
+  }
+}
+
+pub fn count_below(runs: [Run], sum: i128) -> Int {
+  proved require is_rising(runs)
+  claim 0 <= result <= runs.size and every at, run in runs { (at < result) == (run.sum < sum) }
+
+  runs.partition_point(run => run.sum < sum)
+}
+
 // Returns `runs`, along with `first` followed by each of `rests`. All are in order of their sums.
 pub fn merged(runs: [Run], first: Run, rests: [Run]) -> List<Run> {
+  proved require is_rising(runs) and is_rising(rests)
+  claim is_rising(result)
+
   var all = List<Run>(), next = 0
   all.reserve(runs.size + rests.size)
-  for rest in rests {
+  for at, rest in rests {
+    invariant is_rising(all) and 0 <= next <= runs.size
+    invariant every done in all { next == runs.size or done.sum < runs[next].sum }
+    invariant every done in all { at == rests.size or done.sum < first.sum + rests[at].sum }
+
     var run = first.followed_by(rest)
     while next < runs.size and runs[next].sum <= run.sum {
+      invariant is_rising(all) and 0 <= next <= runs.size and run.sum == first.sum + rest.sum
+      invariant every done in all { next == runs.size or done.sum < runs[next].sum }
+      invariant every done in all { done.sum < run.sum }
+
       if runs[next].sum < run.sum {
         all.push(runs[next])
       } else {
@@ -84,6 +108,8 @@ pub fn default_breadth(row_count: Size) -> Breadth {
 // Keeps the `breadth` runs with the most merit. It also keeps the one that the hints favor, and the
 // one in which every row is a detail, which a long list with many chance sums needs.
 pub fn narrow(edit runs: List<Run>, breadth: Breadth, flat_sum: i128) {
+  claim if is_rising(old runs) { is_rising(runs) }
+
   if runs.size - 2 <= breadth { return }
 
   var merits = runs.map(run => run.merit)

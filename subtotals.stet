@@ -69,6 +69,11 @@ pub fn Recovery.is_uncertain(self, row: Int) -> Bool {
 pub fn recover(rows: [Row], options: Options = Options {}) -> Recovery {
   claim result.forest.rows == rows and result.forest.allowance == options.allowance
   claim result.details == result.forest.details()
+  claim every row, node in result.forest.nodes {
+    every child in node.children {
+      options.side != if child < row { Side.above } else { Side.below }
+    }
+  }
 
   breadth = options.breadth else runs.default_breadth(rows.size)
   rules = Rules { allowance: options.allowance, side: options.side, breadth }
@@ -76,6 +81,9 @@ pub fn recover(rows: [Row], options: Options = Options {}) -> Recovery {
   candidates = Chart.new(rows, rules, row_hints)
   openings = reading.best_openings(candidates)
   chosen = reading.choose(candidates, openings)
+
+  // So the check below always passes.
+  prove forest.is_sound(rows, chosen.nodes, chosen.roots, options.allowance)
   found = forest.checked(rows, chosen.nodes, chosen.roots, options.allowance)
     else panic("the search proposed a forest that doesn't add up")
 

@@ -100,12 +100,12 @@ fn Marks.mark_children(edit self, chart: Chart, end: Int) {
     }
 
     for (goal, parents) in goals {
-      chart.each_step(column, goal, step => {
+      for step in chart.steps(column, goal) {
         @mark(chart, start, step.tree, parents.first)
         if parents.second is some(second) { @mark(chart, start, step.tree, second) }
         edit next = reached[chart.trees[start][step.tree].end - top][step.rest]
         next = joined(next, parents)
-      })
+      }
     }
   }
 }

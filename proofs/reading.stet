@@ -1,0 +1,108 @@
+// Shows that the reading which is chosen nests the rows in order, and adds up.
+part of reading
+
+spec fn is_charted(chart: Chart, tree: Tree) -> Bool {
+  is_in_table(tree, chart.amounts, chart.rules.side) and chart.trees[tree.start].has(tree)
+}
+
+spec fn are_in_order(trees: [Tree]) -> Bool {
+  every later, tree in trees {
+    every earlier in 0..later { trees[earlier].end <= tree.start }
+  }
+}
+
+// The trees are the chart's, and cover `start..end` with no gap.
+spec fn is_run(chart: Chart, trees: [Tree], start: Int, end: Int) -> Bool {
+  are_in_order(trees)
+    and (every tree in trees {
+      is_charted(chart, tree) and start <= tree.start and tree.end <= end
+    })
+    and (every at in 1..trees.size { trees[at - 1].end == trees[at].start })
+    and (trees.first()?.start else end) == start
+    and (trees.last()?.end else start) == end
+}
+
+spec fn are_children(chart: Chart, parent: Tree, children: [Tree]) -> Bool {
+  gap = children.sum(child => child.amount) - parent.amount
+  is_run(chart, children, parent.children_start(), parent.children_end())
+    and (children.is_empty() or is_within(gap, chart.rules.allowance))
+}
+
+spec fn covers(trees: [Tree], row: Int) -> Bool {
+  any tree in trees { tree.start <= row < tree.end }
+}
+
+spec fn has_span(nodes: [Node], tree: Tree) -> Bool {
+  0 <= tree.root < nodes.size
+    and nodes[tree.root].start == tree.start
+    and nodes[tree.root].end == tree.end
+}
+
+// Each tree's root has been placed, but not the rows under it. Until then, a row's `end` is 0.
+spec fn are_waiting(chart: Chart, nodes: [Node], trees: [Tree]) -> Bool {
+  nodes.size == chart.amounts.size and are_in_order(trees) and every tree in trees {
+    is_charted(chart, tree)
+      and has_span(nodes, tree)
+      and every row in tree.start..tree.end { row == tree.root or nodes[row].end == 0 }
+  }
+}
+
+// The row has all its children, on a side that's allowed, and they add up.
+pub spec fn is_settled(chart: Chart, nodes: [Node], row: Int) -> Bool {
+  opaque
+  if nodes.size != chart.amounts.size or not is_nested(nodes, row) { return false }
+  node = nodes[row]
+  sum = node.children.sum(child => chart.amounts.get(child) else 0)
+  wrong_side: Side = if row == node.start { :below } else { :above }
+  (every child in node.children { nodes[child].end != 0 })
+    and (node.children.is_empty()
+      or (is_within(sum - chart.amounts[row], chart.rules.allowance)
+        and chart.rules.side != wrong_side))
+}
+
+proof fn run_covers(chart: Chart, trees: [Tree], start: Int, end: Int) {
+  require is_run(chart, trees, start, end)
+  claim every row in start..end { covers(trees, row) }
+
+  if trees.last() is some(last) {
+    run_covers(chart, trees[..trees.size - 1], start, last.start)
+  }
+}
+
+proof fn becomes_settled(chart: Chart, nodes: [Node], tree: Tree, children: [Tree]) {
+  require nodes.size == chart.amounts.size, is_charted(chart, tree), has_span(nodes, tree)
+  require are_children(chart, tree, children)
+  require nodes[tree.root].children == children.map(child => child.root)
+  require every child in children {
+    has_span(nodes, child) and nodes[child.root].parent == tree.root
+  }
+
+  claim is_settled(chart, nodes, tree.root)
+
+  rows = nodes[tree.root].children
+  prove tiles(nodes, rows, tree.root, tree.children_start(), tree.children_end())
+  prove is_nested(nodes, tree.root)
+  prove rows.sum(child => chart.amounts.get(child) else 0) == children.sum(child => child.amount)
+}
+
+// Of the rows that had been placed, only `parent` has changed, and only in its children.
+spec fn is_filled_in(before: [Node], after: [Node], parent: Int) -> Bool {
+  before.size == after.size and every row, node in before {
+    if node.end != 0 {
+      after[row].parent == node.parent
+        and after[row].start == node.start
+        and after[row].end == node.end
+        and (row == parent or after[row].children == node.children)
+    }
+  }
+}
+
+proof fn stays_settled(chart: Chart, before: [Node], after: [Node], parent: Int, row: Int) {
+  require is_filled_in(before, after, parent), is_settled(chart, before, row), row != parent
+  claim is_settled(chart, after, row)
+
+  prove is_nested(before, row)
+  prove after[row].children == before[row].children
+  prove every child in before[row].children { before[child].end != 0 }
+  prove is_nested(after, row)
+}
