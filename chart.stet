@@ -4,6 +4,8 @@
 // what the runs of trees that end there can add up to. A row just before or after a run, whose
 // amount matches it, makes a new tree that later runs can use.
 
+part proofs/chart
+
 import ./bounds { Bounds, Range }
 import ./forest { Allowance, Row }
 import ./hints { Hints }
@@ -68,7 +70,9 @@ pub type Chart {
   pub readonly rules: Rules,
   hints: Hints,
 }
-  claim @trees.size == @amounts.size
+  claim @trees.size == @amounts.size and @hints.row_count() == @amounts.size
+  claim @bounds.size == @amounts.size + 1 and @earliest_starts.size == @amounts.size + 1
+  claim every start, trees in @trees { trees.first()?.end == start + 1 }
   claim every start, trees in @trees {
     every tree in trees {
       tree.start == start and is_in_table(tree, @amounts, @rules.side)
@@ -97,6 +101,8 @@ pub type Column {
 
 fn Column.new(end: Int) -> Column { Column { end, cells: [[Run {}]] } }
 
+pub fn Column.start(self) -> Int { @end + 1 - @cells.size }
+
 pub fn Column.runs_from(self, start: Int) -> [Run] { @cells[@end - start] }
 
 // Asks for a run from `start` to the end of a column, with one of these sums.
@@ -106,10 +112,16 @@ pub data Goal { start: Int, sums: Range, has_evidence: Bool? = none, votes: Int?
 pub data Step { tree: Int, rest: Int }
 
 pub fn Chart.new(rows: [Row], rules: Rules, take hints: Hints) -> Chart {
+  proved require hints.row_count() == rows.size
   claim result.amounts == rows.map(row => row.amount) and result.rules == rules
+  claim every trees in result.trees {
+    every tree in trees { tree.is_leaf() or has_children(result, tree) }
+  }
 
   var chart = Chart {
-    trees: List.filled(rows.size, List<Tree>()),
+    trees: List.filled_by(rows.size, row => [
+      Tree { root: row, start: row, end: row + 1, amount: rows[row].amount },
+    ]),
     amounts: rows.map(row => row.amount),
     bounds: List.filled(rows.size + 1, Bounds {}),
     earliest_starts: List.filled_by(rows.size + 1, end => end),
@@ -117,33 +129,41 @@ pub fn Chart.new(rows: [Row], rules: Rules, take hints: Hints) -> Chart {
     hints,
   }
 
-  for root, row in rows {
+  for row in 0..rows.size {
     invariant chart.amounts == rows.map(each => each.amount) and chart.rules == rules
+    invariant is_searched(chart, 0, row)
 
-    chart.trees[root].push(Tree { root, start: root, end: root + 1, amount: row.amount })
+    chart.search_column(row + 1)
   }
 
-  for end in 1..=rows.size { chart.search_column(end) }
   chart
 }
 
 // Adds the trees whose children end at `end`.
 fn Chart.search_column(edit self, end: Int) {
-  proved require 0 < end <= @amounts.size
+  proved require 0 < end <= @amounts.size and is_searched(self, 0, end - 1)
+  claim is_searched(self, 0, end) and @amounts == old @amounts and @rules == old @rules
 
   @update_bounds(@trees[end - 1][0])
+  proof stays_searched(old self, self, end, end)
 
   // The search stops at `top`, since no tree further up leads to a run that's still of use.
   var column = Column.new(end), top = end
   for start in reverse 0..end {
+    invariant @amounts == old @amounts and @rules == old @rules
+    invariant column.end == end and column.start() == start
+    invariant is_searched(self, start, end) and is_column(self, start, end, column)
+
     if start < min(top, @earliest_starts[end]) { break }
     if @may_total(start - 1, :above) { @add_totals(column, start, start - 1) }
     if @may_total(end, :below) { @add_totals(column, start, end) }
-    @extend(edit column)
+    column = @extended(column)
     if not column.runs_from(start).is_empty() { top = min(top, @earliest_starts[start]) }
   }
 
+  spec before = self
   if not column.is_complete { @is_complete = false }
+  proof stays_searched(before, self, 0, end)
 }
 
 fn Chart.may_total(self, row: Int, side: Side) -> Bool {
@@ -169,10 +189,21 @@ fn Chart.add_totals(edit self, column: Column, start: Int, root: Int) {
   proved require 0 <= start < column.end <= @amounts.size
   proved require (root == start - 1 and @may_total(root, :above))
     or (root == column.end and @may_total(root, :below))
+  proved require column.start() == start + 1
+  proved require is_searched(self, start, column.end)
+    and is_column(self, start + 1, column.end, column)
+  claim is_searched(self, start, column.end) and is_column(self, start + 1, column.end, column)
+  claim @amounts == old @amounts and @rules == old @rules
 
   amount = @amounts[root]
   var best_evident: Run? = none, best_repeat: Run? = none
+  spec firsts = fitting(@trees[start], column.end)
+  spec low = amount - @rules.allowance
+  spec high = amount + @rules.allowance
   for step in @steps(column, @goal_near(start, amount)) {
+    invariant best_evident is not some(run) or has_run(firsts, column, low, high, true, run.votes)
+    invariant best_repeat is not some(run) or has_run(firsts, column, low, high, false, run.votes)
+
     first = @trees[start][step.tree]
     children = first.as_run().followed_by(column.runs_from(first.end)[step.rest])
     edit best = if is_evidence(first, column) { best_evident } else { best_repeat }
@@ -186,49 +217,113 @@ fn Chart.add_totals(edit self, column: Column, start: Int, root: Int) {
   }
 
   if best_evident is some(children) { @add(Tree { ..tree, has_evidence: true }, children) }
+  proof columns_agree(old self, self, start + 1, column.end)
+  spec between = self
   if best_repeat is some(children) { @add(tree, children) }
+  proof columns_agree(between, self, start + 1, column.end)
 }
 
 fn Chart.add(edit self, tree: Tree, children: Run) {
-  proved require is_in_table(tree, @amounts, @rules.side)
+  spec start = tree.children_start()
+  spec end = tree.children_end()
+  proved require is_in_table(tree, @amounts, @rules.side) and not tree.is_leaf()
+  proved require is_searched(self, start, end) and can_total(self, tree, children.votes)
+  claim is_searched(self, start, end) and agree_up_to(old self, self, start, end)
 
   votes = children.votes + @own_votes(tree)
   subtotals = if tree.amount == 0 { children.subtotals } else { children.subtotals + 1 }
-  @trees[tree.start].push(Tree { ..tree, votes, subtotals, sections: children.sections else 0 })
+  added = Tree { ..tree, votes, subtotals, sections: children.sections else 0 }
+  prove has_children(self, added)
+  @trees[tree.start].push(added)
   @update_bounds(tree)
+  prove every other in 0..tree.end {
+    fitting(@trees[tree.start], other) == fitting((old @trees)[tree.start], other)
+  } by {
+    later_tree_is_left_out((old @trees)[tree.start], added, other)
+  }
+
+  prove agree_up_to(old self, self, start, end)
+  proof keeps_children(old self, self, start, end, added)
+  proof stays_searched(old self, self, start, end)
 }
 
-fn Chart.is_hinted(self, tree: Tree) -> Bool { @own_votes(tree) > 0 }
+fn Chart.is_hinted(self, tree: Tree) -> Bool {
+  proved require is_in_table(tree, @amounts, @rules.side)
 
-fn Chart.own_votes(self, tree: Tree) -> Int { @hints.votes(tree.root, tree.start, tree.end) }
+  @own_votes(tree) > 0
+}
+
+fn Chart.own_votes(self, tree: Tree) -> Int {
+  proved require is_in_table(tree, @amounts, @rules.side)
+
+  @hints.votes(tree.root, tree.start, tree.end)
+}
 
 // Whether children that begin with `first` are evidence for their subtotal, with no hint's help.
 fn is_evidence(first: Tree, column: Column) -> Bool { first.end < column.end or first.has_evidence }
 
 // Adds the runs that start one row further up.
-fn Chart.extend(self, edit column: Column) {
-  start = column.end - column.cells.size
-  var found = List<Run>()
-  for first in @trees[start] {
-    if first.end > column.end { break }
-    found = runs.merged(found, first.as_run(), column.runs_from(first.end))
+fn Chart.extended(self, take column: Column) -> Column {
+  proved require column.start() > 0 and is_column(self, column.start(), column.end, column)
+  claim result.end == old column.end and is_column(self, result.start(), result.end, result)
+  claim result.cells.size == old column.cells.size + 1
+    and result.cells[..result.cells.size - 1] == old column.cells
+  claim is_grounded(self, result, result.start())
+
+  row = column.start() - 1
+  firsts = ending_by(@trees[row], column.end)
+  total = @matching_sums(column.end, :below)
+  column.extended(firsts, @amounts[row], @bounds[row], total, @rules.breadth)
+}
+
+// This is given only the parts of the chart that later columns leave alone. So a column comes out
+// the same when it's worked out again, even if it was narrowed.
+fn Column.extended(
+  take self,
+  firsts: [Tree],
+  amount: Int,
+  before: Bounds,
+  total: Range?,
+  breadth: Breadth,
+) -> Column {
+  claim result.end == old @end
+  claim result.cells.size == old @cells.size + 1
+    and result.cells[..result.cells.size - 1] == old @cells
+  claim every run in result.cells[result.cells.size - 1] {
+    has_run(firsts, old self, run.sum, run.sum, none, run.votes)
   }
 
-  total = @matching_sums(column.end, :below)
-  found.retain(run => @bounds[start].might_use(run.sum, total))
-  column.flat_sum += @amounts[start]
+  var found = List<Run>()
+  for first in firsts {
+    invariant is_rising(found)
+    invariant every run in found { has_run(firsts, self, run.sum, run.sum, none, run.votes) }
+
+    found = runs.merged(found, first.as_run(), @runs_from(first.end))
+  }
+
+  found.retain(run => before.might_use(run.sum, total))
+  @flat_sum += amount
   useful = found.size
-  runs.narrow(edit found, @rules.breadth, column.flat_sum)
-  if found.size < useful { column.is_complete = false }
-  column.cells.push(found)
+  runs.narrow(edit found, breadth, @flat_sum)
+  if found.size < useful { @is_complete = false }
+  @cells.push(found)
+  self
 }
 
 // Works out the runs within `start..end` again, since it would take too much memory to keep them.
 pub fn Chart.column(self, start: Int, end: Int) -> Column {
-  claim result.end == end
+  proved require 0 <= start <= end <= @amounts.size
+  claim result.end == end and result.start() == start and is_column(self, start, end, result)
+  claim every row in start..end { is_grounded(self, result, row) }
 
   var column = Column.new(end)
-  for _ in start..end { @extend(edit column) }
+  for row in reverse start..end {
+    invariant column.end == end and column.start() == row and is_column(self, row, end, column)
+    invariant every done in row..end { is_grounded(self, column, done) }
+
+    column = @extended(column)
+  }
+
   column
 }
 
@@ -238,8 +333,15 @@ fn Chart.goal_near(self, start: Int, amount: Int) -> Goal {
 
 // The goal that a subtotal's children meet.
 pub fn Chart.children_goal(self, tree: Tree) -> Goal {
+  proved require is_in_table(tree, @amounts, @rules.side)
+  claim if has_children(self, tree) {
+    column_of(self, tree.children_start() + 1, tree.children_end()) is some(column)
+      and can_meet(self, column, result)
+  }
+
   near = @goal_near(tree.children_start(), tree.amount)
   has_evidence: Bool? = if @is_hinted(tree) { none } else { tree.has_evidence }
+  prove if has_children(self, tree) { can_total(self, tree, tree.votes - @own_votes(tree)) }
   Goal { ..near, has_evidence, votes: tree.votes - @own_votes(tree) }
 }
 
@@ -251,11 +353,19 @@ pub fn Column.rest_goal(self, start: Int, rest: Int) -> Goal {
 
 // Each way to meet the goal, beginning with the shortest first tree.
 pub fn Chart.steps(self, column: Column, goal: Goal) -> List<Step> {
-  claim every step in result { meets(@trees[goal.start], column, goal, step) }
+  claim every step in result {
+    meets(fitting(@trees[goal.start], column.end), column, goal, step)
+  }
 
+  claim if can_meet(self, column, goal) { not result.is_empty() }
+
+  firsts = ending_by(@trees[goal.start], column.end)
   var steps = List<Step>()
-  for tree, first in ending_by(@trees[goal.start], column.end) {
-    invariant every step in steps { meets(@trees[goal.start], column, goal, step) }
+  for tree, first in firsts {
+    invariant every step in steps { meets(firsts, column, goal, step) }
+    invariant if steps.is_empty() {
+      every step: Step { step.tree >= tree or not meets(firsts, column, goal, step) }
+    }
 
     if goal.has_evidence is some(has_evidence) and has_evidence != is_evidence(first, column) {
       continue
@@ -263,13 +373,24 @@ pub fn Chart.steps(self, column: Column, goal: Goal) -> List<Step> {
 
     rests = column.runs_from(first.end)
     for rest in runs.count_below(rests, goal.sums.low - first.amount)..rests.size {
-      invariant every step in steps { meets(@trees[goal.start], column, goal, step) }
+      invariant every step in steps { meets(firsts, column, goal, step) }
+      invariant if steps.is_empty() {
+        every step: Step {
+          (step.tree, step.rest) >= (tree, rest) or not meets(firsts, column, goal, step)
+        }
+      }
 
       if rests[rest].sum + first.amount > goal.sums.high { break }
       if goal.votes is some(votes) and votes != first.votes + rests[rest].votes { continue }
-      prove meets(@trees[goal.start], column, goal, Step { tree, rest })
+      prove meets(firsts, column, goal, Step { tree, rest })
       steps.push(Step { tree, rest })
     }
+  }
+
+  prove if can_meet(self, column, goal) {
+    any step: Step { meets(firsts, column, goal, step) }
+  } by {
+    has_step(self, column, goal)
   }
 
   steps

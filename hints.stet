@@ -15,8 +15,13 @@ pub type Hints {
   uses_depths: Bool,
   uses_labels: Bool,
 }
+  claim @says_total.size == @depths.size
+
+pub fn Hints.row_count(self) -> Int { @depths.size }
 
 pub fn Hints.new(rows: [Row], total_words: [Text]) -> Hints {
+  claim result.row_count() == rows.size
+
   words = total_words.map(word => text_search.fold(word))
   says_total = rows.map(row => {
     label = text_search.fold(row.label)
@@ -47,6 +52,10 @@ fn is_letter_at(label: [u8], at: Int) -> Bool { label.get(at) is some(byte) and 
 
 // The votes for `root` being the subtotal of the other rows in `start..end`.
 pub fn Hints.votes(self, root: Int, start: Int, end: Int) -> Int {
+  proved require 0 <= start <= root < end <= @row_count()
+  claim never panics
+  claim -2 <= result <= 4
+
   @label_vote(root) + @depth_vote(root, start, end)
 }
 
@@ -76,6 +85,8 @@ pub type ConflictKind = no_sum | against_hints
 pub data Conflict { row: Int, kind: ConflictKind }
 
 pub fn Hints.conflicts(self, found: Forest) -> List<Conflict> {
+  proved require found.rows.size == @row_count()
+
   var conflicts = List<Conflict>()
   for row, node in found.nodes {
     if node.is_subtotal() {

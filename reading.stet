@@ -2,7 +2,7 @@
 
 part proofs/reading
 
-import ./chart { Chart, Side, Step, Tree, is_in_table, meets }
+import ./chart { Chart, Side, Tree, can_meet, has_children, is_in_table }
 import ./forest { Node, is_nested, is_nesting, is_within, tiles }
 import ./groups { Group }
 
@@ -43,6 +43,10 @@ pub data Reading { nodes: List<Node>, roots: List<Int> }
 // subtotals, so that a row is nested over a subtotal that it repeats. Then it takes the shortest
 // tree, so that zeros and equal neighbors tend to stay details.
 pub fn choose(chart: Chart, openings: [List<Int>]) -> Reading {
+  proved require every trees in chart.trees {
+    every tree in trees { tree.is_leaf() or has_children(chart, tree) }
+  }
+
   claim result.nodes.size == chart.amounts.size and is_nesting(result.nodes, result.roots)
   claim every row in 0..result.nodes.size { is_settled(chart, result.nodes, row) }
 
@@ -133,15 +137,16 @@ fn choose_roots(chart: Chart, openings: [List<Int>]) -> List<Tree> {
 }
 
 fn choose_children(chart: Chart, parent: Tree) -> List<Tree> {
-  proved require is_charted(chart, parent)
+  proved require is_charted(chart, parent) and (parent.is_leaf() or has_children(chart, parent))
   claim are_children(chart, parent, result)
 
   if parent.is_leaf() { return [] }
 
-  column = chart.column(parent.children_start(), parent.children_end())
+  column = chart.column(parent.children_start() + 1, parent.children_end())
   var children = List<Tree>(), goal = chart.children_goal(parent)
   while goal.start < parent.children_end() {
     invariant is_run(chart, children, parent.children_start(), goal.start)
+    invariant goal.start == parent.children_end() or can_meet(chart, column, goal)
     invariant goal.start <= parent.children_end()
     invariant children.sum(child => child.amount) + goal.sums.low
       >= parent.amount - chart.rules.allowance
@@ -149,19 +154,13 @@ fn choose_children(chart: Chart, parent: Tree) -> List<Tree> {
       <= parent.amount + chart.rules.allowance
     invariant if goal.start == parent.children_end() { goal.sums.low == 0 and goal.sums.high == 0 }
 
-    var best: Step? = none, most = -1
-    for step in chart.steps(column, goal) {
-      invariant if best is some(found) { meets(chart.trees[goal.start], column, goal, found) }
+    steps = chart.steps(column, goal)
+    prove not steps.is_empty()
+    step = steps.max_by(each => {
+      tree = chart.trees[goal.start][each.tree]
+      tree.subtotals + column.runs_from(tree.end)[each.rest].subtotals
+    }) else panic("a tree is only in the chart if it has children that add up")
 
-      tree = chart.trees[goal.start][step.tree]
-      count = tree.subtotals + column.runs_from(tree.end)[step.rest].subtotals
-      if count > most {
-        best = step
-        most = count
-      }
-    }
-
-    step = best else panic("a tree is only in the chart if it has children that add up")
     child = chart.trees[goal.start][step.tree]
     children.push(child)
     goal = column.rest_goal(child.end, step.rest)

@@ -61,21 +61,32 @@ pub fn count_below(runs: [Run], sum: i128) -> Int {
   runs.partition_point(run => run.sum < sum)
 }
 
+// The run has the sum and the votes of one of `runs`, or of `first` followed by one of `rests`.
+pub spec fn comes_from(run: Run, runs: [Run], first: Run, rests: [Run]) -> Bool {
+  (any known in runs { run.sum == known.sum and run.votes == known.votes }) or any rest in rests {
+    run.sum == first.sum + rest.sum and run.votes == first.votes + rest.votes
+  }
+}
+
 // Returns `runs`, along with `first` followed by each of `rests`. All are in order of their sums.
 pub fn merged(runs: [Run], first: Run, rests: [Run]) -> List<Run> {
   proved require is_rising(runs) and is_rising(rests)
   claim is_rising(result)
+  claim every run in result { comes_from(run, runs, first, rests) }
 
   var all = List<Run>(), next = 0
   all.reserve(runs.size + rests.size)
   for at, rest in rests {
     invariant is_rising(all) and 0 <= next <= runs.size
+    invariant every done in all { comes_from(done, runs, first, rests) }
     invariant every done in all { next == runs.size or done.sum < runs[next].sum }
     invariant every done in all { at == rests.size or done.sum < first.sum + rests[at].sum }
 
     var run = first.followed_by(rest)
     while next < runs.size and runs[next].sum <= run.sum {
       invariant is_rising(all) and 0 <= next <= runs.size and run.sum == first.sum + rest.sum
+      invariant comes_from(run, runs, first, rests)
+      invariant every done in all { comes_from(done, runs, first, rests) }
       invariant every done in all { next == runs.size or done.sum < runs[next].sum }
       invariant every done in all { done.sum < run.sum }
 
@@ -109,6 +120,7 @@ pub fn default_breadth(row_count: Size) -> Breadth {
 // one in which every row is a detail, which a long list with many chance sums needs.
 pub fn narrow(edit runs: List<Run>, breadth: Breadth, flat_sum: i128) {
   claim if is_rising(old runs) { is_rising(runs) }
+  claim every run in runs { (old runs).has(run) }
 
   if runs.size - 2 <= breadth { return }
 

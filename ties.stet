@@ -3,7 +3,7 @@
 // There can be exponentially many such readings, so they aren't listed. This goes down from their
 // roots instead, and marks each tree and run that one of them uses.
 
-import ./chart { Chart, Tree }
+import ./chart { Chart, Tree, is_in_table }
 import ./forest { Node }
 
 // Where a reading puts a row. `start..end` is the row itself and everything under it.
@@ -14,6 +14,8 @@ pub data Tie { row: Int, other: Placement }
 
 // Returns a tie for each uncertain row, in order.
 pub fn find(chart: Chart, openings: [List<Int>], chosen: [Node]) -> List<Tie> {
+  proved require chosen.size == chart.trees.size
+
   var marks = Marks {
     is_used: chart.trees.map(trees => List.filled(trees.size, false)),
     subtotals_by_end: List.filled(chosen.size + 1, List<Tree>()),
@@ -22,7 +24,11 @@ pub fn find(chart: Chart, openings: [List<Int>], chosen: [Node]) -> List<Tie> {
   }
 
   marks.mark_roots(chart, openings)
-  for end in reverse 1..chosen.size + 1 { marks.mark_children(chart, end) }
+  for end in reverse 1..chosen.size + 1 {
+    invariant is_for(marks, chart)
+
+    marks.mark_children(chart, end)
+  }
 
   var ties = List<Tie>()
   for row, placement in marks.others {
@@ -41,8 +47,34 @@ type Marks {
   others: List<Placement?>,
 }
 
+spec fn is_for(marks: Marks, chart: Chart) -> Bool {
+  size = chart.trees.size
+  marks.is_used.size == size
+    and marks.chosen.size == size
+    and marks.others.size == size
+    and marks.subtotals_by_end.size == size + 1
+    and (every start, trees in chart.trees { marks.is_used[start].size == trees.size })
+    and every end, trees in marks.subtotals_by_end {
+      every tree in trees { is_subtotal_to(chart, tree, end) }
+    }
+}
+
+spec fn is_subtotal_to(chart: Chart, tree: Tree, end: Int) -> Bool {
+  is_in_table(tree, chart.amounts, chart.rules.side)
+    and not tree.is_leaf()
+    and tree.children_end() == end
+}
+
 // Notes that a best reading has `chart.trees[start][index]` under this parent.
 fn Marks.mark(edit self, chart: Chart, start: Int, index: Int, parent: Int?) {
+  proved require is_for(self, chart)
+  claim is_for(self, chart)
+  claim every end, trees in @subtotals_by_end {
+    every tree in trees {
+      tree.start == start or (old @subtotals_by_end)[end].has(tree)
+    }
+  }
+
   tree = chart.trees[start][index]
   placement = Placement { parent, start, end: tree.end }
   if @others[tree.root] is none and placement != @chosen[tree.root] {
@@ -56,10 +88,17 @@ fn Marks.mark(edit self, chart: Chart, start: Int, index: Int, parent: Int?) {
 }
 
 fn Marks.mark_roots(edit self, chart: Chart, openings: [List<Int>]) {
+  proved require is_for(self, chart)
+  claim is_for(self, chart)
+
   var is_boundary = List.filled_by(openings.size + 1, start => start == 0)
   for start, indexes in openings {
+    invariant is_for(self, chart)
+
     if not is_boundary[start] { continue }
     for index in indexes {
+      invariant is_for(self, chart)
+
       @mark(chart, start, index, none)
       is_boundary[chart.trees[start][index].end] = true
     }
@@ -78,6 +117,9 @@ fn joined(known: Parents?, more: Parents) -> Parents {
 
 // Marks the children of all the used subtotals whose children end at `end`, in one pass.
 fn Marks.mark_children(edit self, chart: Chart, end: Int) {
+  proved require is_for(self, chart) and 0 < end <= chart.trees.size
+  claim is_for(self, chart)
+
   top = @subtotals_by_end[end].map(tree => tree.children_start()).min() else return
   column = chart.column(top, end)
 
@@ -88,11 +130,16 @@ fn Marks.mark_children(edit self, chart: Chart, end: Int) {
 
   var waiting = List.filled(end - top, List<Tree>())
   for start in top..end {
+    invariant is_for(self, chart) and are_waiting(chart, waiting, end)
+
     // A last child that has its total above it joins the list during the pass, further down.
     while @subtotals_by_end[end].pop() is some(tree) {
+      invariant is_for(self, chart) and are_waiting(chart, waiting, end)
+
       waiting[tree.children_start() - top].push(tree)
     }
 
+    prove every tree in waiting[start - top] { is_subtotal_to(chart, tree, end) }
     var goals =
       waiting[start - top].map(tree => (chart.children_goal(tree), Parents { first: tree.root }))
     for rest, known in reached[start - top] {
@@ -100,12 +147,24 @@ fn Marks.mark_children(edit self, chart: Chart, end: Int) {
     }
 
     for (goal, parents) in goals {
+      invariant is_for(self, chart)
+
       for step in chart.steps(column, goal) {
+        invariant is_for(self, chart)
+
         @mark(chart, start, step.tree, parents.first)
         if parents.second is some(second) { @mark(chart, start, step.tree, second) }
         edit next = reached[chart.trees[start][step.tree].end - top][step.rest]
         next = joined(next, parents)
       }
+    }
+  }
+}
+
+spec fn are_waiting(chart: Chart, waiting: [List<Tree>], end: Int) -> Bool {
+  every offset, trees in waiting {
+    every tree in trees {
+      is_subtotal_to(chart, tree, end) and tree.children_start() == end - waiting.size + offset
     }
   }
 }

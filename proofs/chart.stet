@@ -1,0 +1,182 @@
+// Shows that a subtotal's children can be found again, once the search has thrown its columns away.
+part of chart
+
+pub spec fn fitting(trees: [Tree], end: Int) -> [Tree] {
+  trees[..trees.find_where(tree => tree.end > end) else trees.size]
+}
+
+// The column that the chart gives for `start..end`, or none if working it out would panic.
+spec fn column_of(chart: Chart, start: Int, end: Int) -> Column? {
+  decreases end - start
+
+  claim result is not some(column) or column.end == end
+
+  if not 0 <= start <= end <= chart.amounts.size { return none }
+  if start == end { return Column { end, cells: [[Run {}]] } }
+
+  below = try column_of(chart, start + 1, end)
+  firsts = fitting(chart.trees[start], end)
+  total = chart.matching_sums(end, :below)
+  extension(below, firsts, chart.amounts[start], chart.bounds[start], total, chart.rules.breadth)
+}
+
+// To a proof, an optional result is none if the call doesn't return.
+fn extension(
+  below: Column,
+  firsts: [Tree],
+  amount: Int,
+  before: Bounds,
+  total: Range?,
+  breadth: Breadth,
+) -> Column? {
+  below.extended(firsts, amount, before, total, breadth)
+}
+
+pub spec fn is_column(chart: Chart, start: Int, end: Int, column: Column) -> Bool {
+  column_of(chart, start, end) is some(same) and identical(same, column)
+}
+
+// One of `firsts`, followed by one of the column's runs, has these votes and a sum in `low..=high`.
+spec fn has_run(
+  firsts: [Tree],
+  column: Column,
+  low: Int,
+  high: Int,
+  has_evidence: Bool?,
+  votes: Int,
+) -> Bool {
+  opaque
+  any first in firsts {
+    0 <= column.end - first.end < column.cells.size
+      and (has_evidence is not some(wanted) or wanted == is_evidence(first, column))
+      and any rest in column.cells[column.end - first.end] {
+        low <= first.amount + rest.sum <= high and votes == first.votes + rest.votes
+      }
+  }
+}
+
+pub spec fn can_meet(chart: Chart, column: Column, goal: Goal) -> Bool {
+  0 <= goal.start < chart.trees.size
+    and goal.votes is some(votes)
+    and has_run(
+      fitting(chart.trees[goal.start], column.end),
+      column,
+      goal.sums.low,
+      goal.sums.high,
+      goal.has_evidence,
+      votes,
+    )
+}
+
+proof fn has_step(chart: Chart, column: Column, goal: Goal) {
+  require can_meet(chart, column, goal)
+  claim any step: Step {
+    meets(fitting(chart.trees[goal.start], column.end), column, goal, step)
+  }
+
+  firsts = fitting(chart.trees[goal.start], column.end)
+  prove any tree, first in firsts {
+    0 <= column.end - first.end < column.cells.size
+      and any rest in 0..column.cells[column.end - first.end].size {
+        meets(firsts, column, goal, Step { tree, rest })
+      }
+  }
+}
+
+// Each of the column's runs from `start` can be taken apart.
+pub spec fn is_grounded(chart: Chart, column: Column, start: Int) -> Bool {
+  0 <= start < chart.trees.size
+    and 0 <= column.end - start < column.cells.size
+    and every run in column.cells[column.end - start] {
+      has_run(fitting(chart.trees[start], column.end), column, run.sum, run.sum, none, run.votes)
+    }
+}
+
+// The tree's column has children for it, with these votes.
+spec fn can_total(chart: Chart, tree: Tree, votes: Int) -> Bool {
+  if not is_in_table(tree, chart.amounts, chart.rules.side) { return false }
+  start = tree.children_start()
+  column = column_of(chart, start + 1, tree.children_end()) else return false
+  firsts = fitting(chart.trees[start], column.end)
+  allowance = chart.rules.allowance
+  has_evidence: Bool? = if chart.is_hinted(tree) { none } else { tree.has_evidence }
+  has_run(firsts, column, tree.amount - allowance, tree.amount + allowance, has_evidence, votes)
+}
+
+pub spec fn has_children(chart: Chart, tree: Tree) -> Bool {
+  opaque
+  is_in_table(tree, chart.amounts, chart.rules.side)
+    and can_total(chart, tree, tree.votes - chart.own_votes(tree))
+}
+
+// The search goes down the table by columns, and up each column by rows.
+spec fn comes_by(start: Int, end: Int, last_start: Int, last_end: Int) -> Bool {
+  end < last_end or (end == last_end and start >= last_start)
+}
+
+spec fn is_found_by(chart: Chart, tree: Tree, start: Int, end: Int) -> Bool {
+  tree.end == tree.start + 1
+    or (has_children(chart, tree)
+      and comes_by(tree.children_start(), tree.children_end(), start, end))
+}
+
+// Every subtotal has children, and none is from beyond the point where those cover `start..end`.
+spec fn is_searched(chart: Chart, start: Int, end: Int) -> Bool {
+  every trees in chart.trees {
+    every tree in trees { is_found_by(chart, tree, start, end) }
+  }
+}
+
+// The charts are the same in all that the search has read, up to that point.
+spec fn agree_up_to(one: Chart, other: Chart, start: Int, end: Int) -> Bool {
+  one.amounts == other.amounts
+    and one.rules == other.rules
+    and identical(one.hints, other.hints)
+    and end <= one.amounts.size
+    and (every row in 0..end { one.bounds[row] == other.bounds[row] })
+    and every row in 0..end {
+      every until in 0..=end {
+        if comes_by(row, until, start, end) {
+          fitting(one.trees[row], until) == fitting(other.trees[row], until)
+        }
+      }
+    }
+}
+
+proof fn later_tree_is_left_out(trees: [Tree], later: Tree, end: Int) {
+  require later.end > end
+  claim fitting(trees + [later], end) == fitting(trees, end)
+}
+
+proof fn columns_agree(one: Chart, other: Chart, start: Int, end: Int) {
+  require 0 <= start <= end, agree_up_to(one, other, start, end)
+  decreases end - start
+  claim identical(column_of(one, start, end), column_of(other, start, end))
+
+  if start < end { columns_agree(one, other, start + 1, end) }
+}
+
+proof fn keeps_children(one: Chart, other: Chart, start: Int, end: Int, tree: Tree) {
+  require agree_up_to(one, other, start, end), is_found_by(one, tree, start, end)
+  claim is_found_by(other, tree, start, end)
+
+  if tree.end != tree.start + 1 {
+    prove can_total(one, tree, tree.votes - one.own_votes(tree))
+    columns_agree(one, other, tree.children_start() + 1, tree.children_end())
+    prove one.own_votes(tree) == other.own_votes(tree)
+    prove can_total(other, tree, tree.votes - other.own_votes(tree))
+  }
+}
+
+proof fn stays_searched(one: Chart, other: Chart, start: Int, end: Int) {
+  require agree_up_to(one, other, start, end), is_searched(one, start, end)
+  claim every trees in one.trees {
+    every tree in trees { is_found_by(other, tree, start, end) }
+  }
+
+  prove every trees in one.trees {
+    every tree in trees { is_found_by(other, tree, start, end) }
+  } by {
+    keeps_children(one, other, start, end, tree)
+  }
+}
