@@ -27,6 +27,17 @@ pub data Bounds {
   shortfalls: Range? = none,
 }
 
+// The range is no wider than this many amounts could make it, which rules out overflow.
+pub spec fn is_reachable(range: Range?, amounts: Int) -> Bool {
+  most = (1 << 63) * amounts
+  range is not some(Range { low, high }) or (-most <= low <= most and -most <= high <= most)
+}
+
+// A shortfall also counts its total and the allowance.
+pub spec fn are_reachable(bounds: Bounds, rows: Int) -> Bool {
+  is_reachable(bounds.sums, rows) and is_reachable(bounds.shortfalls, rows + 2)
+}
+
 // Takes in a tree that ends here. `before` is for the position where it starts, and `total` has the
 // sums that would match the row above it, if that may be a subtotal.
 pub fn Bounds.add_tree(edit self, amount: Int, before: Bounds, total: Range?) {

@@ -6,26 +6,28 @@
 
 part proofs/chart
 
-import ./bounds { Bounds, Range }
+import ./bounds { Bounds, Range, are_reachable, is_reachable }
 import ./forest { Allowance, Row }
 import ./hints { Hints }
-import ./runs { Breadth, Few, Run, is_rising }
+import ./runs { Breadth, Few, Run, all_fit, fits, is_rising, most_rows }
 
 // One way to read the rows `start..end` as a single tree. `votes`, `subtotals` and `sections` are
 // the most that any nesting of its rows has.
-pub data Tree {
-  root: Int,
-  start: Int,
-  end: Int,
-  amount: Int,
+pub type Tree {
+  pub readonly root: Int,
+  pub readonly start: Int,
+  pub readonly end: Int,
+  pub readonly amount: Int,
   // Whether some subtotal in it has several children, or is backed by the hints.
-  has_evidence: Bool = false,
+  pub readonly has_evidence: Bool = false,
   // Its children that are subtotals other than zero. They only count if all the rest are zeros.
-  sections: Few = 0,
-  votes: Int = 0,
+  pub readonly sections: Few = 0,
+  pub readonly votes: Int = 0,
   // This leaves out the subtotals that come to zero.
-  subtotals: Int = 0,
+  pub readonly subtotals: Int = 0,
 }
+  claim 0 <= @start < @end <= most_rows and (@root == @start or @root == @end - 1)
+  claim -4 * (@end - @start) <= @votes <= 4 * (@end - @start) and 0 <= @subtotals <= @end - @start
 
 pub fn Tree.is_leaf(self) -> Bool { @end - @start == 1 }
 
@@ -72,6 +74,7 @@ pub type Chart {
 }
   claim @trees.size == @amounts.size and @hints.row_count() == @amounts.size
   claim @bounds.size == @amounts.size + 1 and @earliest_starts.size == @amounts.size + 1
+  claim every end, bounds in @bounds { are_reachable(bounds, end) }
   claim every start, trees in @trees { trees.first()?.end == start + 1 }
   claim every start, trees in @trees {
     every tree in trees {
@@ -97,9 +100,11 @@ pub type Column {
   is_complete: Bool = true,
 }
   claim @cells.size > 0 and @cells[0] == [Run {}]
-  claim every cell in @cells { is_rising(cell) }
+  claim @cells.size - 1 <= @end <= most_rows
+  claim every rows, cell in @cells { is_rising(cell) and all_fit(cell, rows) }
+  claim -(1 << 63) * @cells.size <= @flat_sum <= (1 << 63) * @cells.size
 
-fn Column.new(end: Int) -> Column { Column { end, cells: [[Run {}]] } }
+fn Column.new(end: Size) -> Column { Column { end, cells: [[Run {}]] } }
 
 pub fn Column.start(self) -> Int { @end + 1 - @cells.size }
 
@@ -113,15 +118,27 @@ pub data Step { tree: Int, rest: Int }
 
 pub fn Chart.new(rows: [Row], rules: Rules, take hints: Hints) -> Chart {
   proved require hints.row_count() == rows.size
+  claim never panics
   claim result.amounts == rows.map(row => row.amount) and result.rules == rules
   claim every trees in result.trees {
     every tree in trees { tree.is_leaf() or has_children(result, tree) }
   }
 
+  var leaves = List<List<Tree>>()
+  for root, row in rows {
+    invariant leaves.size == root
+    invariant every start, trees in leaves {
+      trees.size == 1
+        and trees[0].start == start
+        and trees[0].end == start + 1
+        and trees[0].amount == rows[start].amount
+    }
+
+    leaves.push([Tree { root, start: root, end: root + 1, amount: row.amount }])
+  }
+
   var chart = Chart {
-    trees: List.filled_by(rows.size, row => [
-      Tree { root: row, start: row, end: row + 1, amount: rows[row].amount },
-    ]),
+    trees: leaves,
     amounts: rows.map(row => row.amount),
     bounds: List.filled(rows.size + 1, Bounds {}),
     earliest_starts: List.filled_by(rows.size + 1, end => end),
@@ -142,6 +159,7 @@ pub fn Chart.new(rows: [Row], rules: Rules, take hints: Hints) -> Chart {
 // Adds the trees whose children end at `end`.
 fn Chart.search_column(edit self, end: Int) {
   proved require 0 < end <= @amounts.size and is_searched(self, 0, end - 1)
+  claim never panics
   claim is_searched(self, 0, end) and @amounts == old @amounts and @rules == old @rules
 
   @update_bounds(@trees[end - 1][0])
@@ -176,6 +194,9 @@ fn Chart.matching_sums(self, row: Int, side: Side) -> Range? {
 }
 
 fn Chart.update_bounds(edit self, tree: Tree) {
+  proved require tree.end <= @amounts.size
+  claim never panics
+
   @earliest_starts[tree.end] = min(@earliest_starts[tree.end], tree.start)
   @bounds[tree.end].add_tree(
     tree.amount,
@@ -192,6 +213,7 @@ fn Chart.add_totals(edit self, column: Column, start: Int, root: Int) {
   proved require column.start() == start + 1
   proved require is_searched(self, start, column.end)
     and is_column(self, start + 1, column.end, column)
+  claim never panics
   claim is_searched(self, start, column.end) and is_column(self, start + 1, column.end, column)
   claim @amounts == old @amounts and @rules == old @rules
 
@@ -203,6 +225,8 @@ fn Chart.add_totals(edit self, column: Column, start: Int, root: Int) {
   for step in @steps(column, @goal_near(start, amount)) {
     invariant best_evident is not some(run) or has_run(firsts, column, low, high, true, run.votes)
     invariant best_repeat is not some(run) or has_run(firsts, column, low, high, false, run.votes)
+    invariant best_evident is not some(run) or fits(run, column.end - start)
+    invariant best_repeat is not some(run) or fits(run, column.end - start)
 
     first = @trees[start][step.tree]
     children = first.as_run().followed_by(column.runs_from(first.end)[step.rest])
@@ -228,6 +252,8 @@ fn Chart.add(edit self, tree: Tree, children: Run) {
   spec end = tree.children_end()
   proved require is_in_table(tree, @amounts, @rules.side) and not tree.is_leaf()
   proved require is_searched(self, start, end) and can_total(self, tree, children.votes)
+  proved require fits(children, end - start)
+  claim never panics
   claim is_searched(self, start, end) and agree_up_to(old self, self, start, end)
 
   votes = children.votes + @own_votes(tree)
@@ -264,7 +290,9 @@ fn is_evidence(first: Tree, column: Column) -> Bool { first.end < column.end or 
 
 // Adds the runs that start one row further up.
 fn Chart.extended(self, take column: Column) -> Column {
+  proved require column.end <= @amounts.size
   proved require column.start() > 0 and is_column(self, column.start(), column.end, column)
+  claim never panics
   claim result.end == old column.end and is_column(self, result.start(), result.end, result)
   claim result.cells.size == old column.cells.size + 1
     and result.cells[..result.cells.size - 1] == old column.cells
@@ -286,6 +314,8 @@ fn Column.extended(
   total: Range?,
   breadth: Breadth,
 ) -> Column {
+  proved require can_extend(self, firsts, before, total)
+  claim never panics
   claim result.end == old @end
   claim result.cells.size == old @cells.size + 1
     and result.cells[..result.cells.size - 1] == old @cells
@@ -295,10 +325,10 @@ fn Column.extended(
 
   var found = List<Run>()
   for first in firsts {
-    invariant is_rising(found)
+    invariant is_rising(found) and all_fit(found, @cells.size)
     invariant every run in found { has_run(firsts, self, run.sum, run.sum, none, run.votes) }
 
-    found = runs.merged(found, first.as_run(), @runs_from(first.end))
+    found = runs.merged(found, first.as_run(), @runs_from(first.end), proof_only(@cells.size))
   }
 
   found.retain(run => before.might_use(run.sum, total))
@@ -313,6 +343,7 @@ fn Column.extended(
 // Works out the runs within `start..end` again, since it would take too much memory to keep them.
 pub fn Chart.column(self, start: Int, end: Int) -> Column {
   proved require 0 <= start <= end <= @amounts.size
+  claim never panics
   claim result.end == end and result.start() == start and is_column(self, start, end, result)
   claim every row in start..end { is_grounded(self, result, row) }
 
@@ -334,6 +365,8 @@ fn Chart.goal_near(self, start: Int, amount: Int) -> Goal {
 // The goal that a subtotal's children meet.
 pub fn Chart.children_goal(self, tree: Tree) -> Goal {
   proved require is_in_table(tree, @amounts, @rules.side)
+  claim never panics
+  claim result.start == tree.children_start() and is_reachable(result.sums, 2)
   claim if has_children(self, tree) {
     column_of(self, tree.children_start() + 1, tree.children_end()) is some(column)
       and can_meet(self, column, result)
@@ -347,12 +380,19 @@ pub fn Chart.children_goal(self, tree: Tree) -> Goal {
 
 // The goal that's left after a step whose tree ends at `start`.
 pub fn Column.rest_goal(self, start: Int, rest: Int) -> Goal {
+  proved require @start() <= start <= @end and 0 <= rest < @runs_from(start).size
+  claim never panics
+  claim is_reachable(result.sums, most_rows)
+
   run = @runs_from(start)[rest]
   Goal { start, sums: Range { low: run.sum, high: run.sum }, votes: run.votes }
 }
 
 // Each way to meet the goal, beginning with the shortest first tree.
 pub fn Chart.steps(self, column: Column, goal: Goal) -> List<Step> {
+  proved require column.start() - 1 <= goal.start and 0 <= goal.start < @trees.size
+  proved require is_reachable(goal.sums, most_rows + 2)
+  claim never panics
   claim every step in result {
     meets(fitting(@trees[goal.start], column.end), column, goal, step)
   }

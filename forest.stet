@@ -38,6 +38,7 @@ internal fn checked(
   take roots: List<Int>,
   allowance: Allowance,
 ) -> Forest? {
+  claim never panics
   claim (result is not none) == is_sound(rows, old nodes, old roots, allowance)
   claim if result is some(forest) {
     forest.rows == rows and forest.nodes == old nodes and forest.allowance == allowance
@@ -88,6 +89,7 @@ internal fn Forest.matches_children(self, row: Int, subtotal: Int) -> Bool {
 
 // Returns the rows that total nothing, in order. These are the ones to add up.
 pub fn Forest.details(self) -> List<Int> {
+  claim never panics
   claim every index in result {
     0 <= index < @nodes.size and @nodes[index].children.is_empty()
   }

@@ -20,6 +20,7 @@ pub type Hints {
 pub fn Hints.row_count(self) -> Int { @depths.size }
 
 pub fn Hints.new(rows: [Row], total_words: [Text]) -> Hints {
+  claim never panics
   claim result.row_count() == rows.size
 
   words = total_words.map(word => text_search.fold(word))
@@ -86,6 +87,7 @@ pub data Conflict { row: Int, kind: ConflictKind }
 
 pub fn Hints.conflicts(self, found: Forest) -> List<Conflict> {
   proved require found.rows.size == @row_count()
+  claim never panics
 
   var conflicts = List<Conflict>()
   for row, node in found.nodes {

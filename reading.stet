@@ -2,9 +2,11 @@
 
 part proofs/reading
 
+import ./bounds { is_reachable }
 import ./chart { Chart, Side, Tree, can_meet, has_children, is_in_table }
 import ./forest { Node, is_nested, is_nesting, is_within, tiles }
-import ./groups { Group }
+import ./groups { Group, are_by_start }
+import ./runs { most_rows }
 
 // The fields are compared in order, so no number of votes makes up for one unexplained row, or for
 // one subtotal of subtotals that's split.
@@ -12,6 +14,10 @@ data Score { explained: Int = 0, whole_groups: Int = 0, votes: Int = 0 }
 Score is Ordered
 
 fn Score.plus(self, tree: Tree, all_groups: [Group]) -> Score {
+  proved require are_by_start(all_groups) and is_possible(self, all_groups, tree.end)
+  claim never panics
+  claim is_possible(result, all_groups, tree.start)
+
   whole_groups = if tree.has_evidence { groups.count_within(all_groups, tree) } else { 0 }
   Score {
     explained: @explained + tree.explained(),
@@ -23,13 +29,32 @@ fn Score.plus(self, tree: Tree, all_groups: [Group]) -> Score {
 // For each row, the trees that begin a best reading of the table from that row down. They're given
 // by their positions in `chart.trees[row]`.
 pub fn best_openings(chart: Chart) -> List<List<Int>> {
+  claim never panics
+  claim are_openings(chart, result)
+
   size = chart.trees.size
   all_groups = groups.find(chart)
   var best = List.filled(size + 1, Score {}), openings = List.filled(size, List<Int>())
   for start in reverse 0..size {
+    invariant best.size == size + 1 and openings.size == size
+    invariant every row, score in best { is_possible(score, all_groups, row) }
+    invariant every row, indexes in openings {
+      every index in indexes { 0 <= index < chart.trees[row].size }
+    }
+
+    invariant every row in start..size { not openings[row].is_empty() }
+
     scores = chart.trees[start].map(tree => best[tree.end].plus(tree, all_groups))
     best[start] = scores.max() else panic("a row is a tree by itself")
     for tree, score in scores {
+      invariant openings.size == size
+      invariant every row, indexes in openings {
+        every index in indexes { 0 <= index < chart.trees[row].size }
+      }
+
+      invariant every row in start + 1..size { not openings[row].is_empty() }
+      invariant not openings[start].is_empty() or not scores[..tree].has(best[start])
+
       if score == best[start] { openings[start].push(tree) }
     }
   }
@@ -43,10 +68,13 @@ pub data Reading { nodes: List<Node>, roots: List<Int> }
 // subtotals, so that a row is nested over a subtotal that it repeats. Then it takes the shortest
 // tree, so that zeros and equal neighbors tend to stay details.
 pub fn choose(chart: Chart, openings: [List<Int>]) -> Reading {
+  proved require are_openings(chart, openings)
   proved require every trees in chart.trees {
     every tree in trees { tree.is_leaf() or has_children(chart, tree) }
   }
 
+  claim never panics
+  claim terminates
   claim result.nodes.size == chart.amounts.size and is_nesting(result.nodes, result.roots)
   claim every row in 0..result.nodes.size { is_settled(chart, result.nodes, row) }
 
@@ -54,12 +82,15 @@ pub fn choose(chart: Chart, openings: [List<Int>]) -> Reading {
   var pending = choose_roots(chart, openings)
   roots = place(edit nodes, pending, none)
   proof run_covers(chart, pending, 0, nodes.size)
+  spec var unvisited = nodes.size
   while pending.pop() is some(tree) {
     invariant nodes.size == chart.amounts.size
     invariant tiles(nodes, roots, none, 0, nodes.size)
     invariant every root in roots { nodes[root].end != 0 }
     invariant are_waiting(chart, nodes, pending)
     invariant every row in 0..nodes.size { is_settled(chart, nodes, row) or covers(pending, row) }
+    invariant unvisited == pending.sum(each => each.end - each.start) and unvisited >= 0
+    decreases unvisited
 
     spec before = nodes
     spec others = pending
@@ -76,6 +107,7 @@ pub fn choose(chart: Chart, openings: [List<Int>]) -> Reading {
     }
 
     proof run_covers(chart, children, tree.children_start(), tree.children_end())
+    spec unvisited -= 1
     prove every row in 0..nodes.size {
       if covers(others, row) or covers(children, row) { covers(pending, row) }
     }
@@ -88,6 +120,7 @@ pub fn choose(chart: Chart, openings: [List<Int>]) -> Reading {
 fn place(edit nodes: List<Node>, siblings: [Tree], parent: Int?) -> List<Int> {
   proved require are_in_order(siblings)
   proved require every tree in siblings { 0 <= tree.start <= tree.root < tree.end <= nodes.size }
+  claim never panics
   claim result == siblings.map(tree => tree.root) and nodes.size == old nodes.size
   claim every tree in siblings { has_span(nodes, tree) and nodes[tree.root].parent == parent }
   claim every row, node in nodes { node == (old nodes)[row] or result.has(row) }
@@ -109,11 +142,17 @@ fn place(edit nodes: List<Node>, siblings: [Tree], parent: Int?) -> List<Int> {
 }
 
 fn choose_roots(chart: Chart, openings: [List<Int>]) -> List<Tree> {
+  proved require are_openings(chart, openings)
+  claim never panics
   claim is_run(chart, result, 0, chart.amounts.size)
 
   // The most subtotals that a best reading has from each row down, and its first tree.
   var most = List.filled(openings.size + 1, 0), firsts = List.filled(openings.size, 0)
   for start in reverse 0..openings.size {
+    invariant most.size == openings.size + 1 and firsts.size == openings.size
+    invariant every row, count in most { 0 <= count <= openings.size - row }
+    invariant every row, first in firsts { 0 <= first < chart.trees[row].size }
+
     counts = openings[start].map(index => {
       tree = chart.trees[start][index]
       if tree.has_evidence { most[tree.end] + tree.subtotals } else { most[tree.end] }
@@ -138,6 +177,7 @@ fn choose_roots(chart: Chart, openings: [List<Int>]) -> List<Tree> {
 
 fn choose_children(chart: Chart, parent: Tree) -> List<Tree> {
   proved require is_charted(chart, parent) and (parent.is_leaf() or has_children(chart, parent))
+  claim never panics
   claim are_children(chart, parent, result)
 
   if parent.is_leaf() { return [] }
@@ -147,7 +187,7 @@ fn choose_children(chart: Chart, parent: Tree) -> List<Tree> {
   while goal.start < parent.children_end() {
     invariant is_run(chart, children, parent.children_start(), goal.start)
     invariant goal.start == parent.children_end() or can_meet(chart, column, goal)
-    invariant goal.start <= parent.children_end()
+    invariant goal.start <= parent.children_end() and is_reachable(goal.sums, most_rows)
     invariant children.sum(child => child.amount) + goal.sums.low
       >= parent.amount - chart.rules.allowance
     invariant children.sum(child => child.amount) + goal.sums.high

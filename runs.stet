@@ -19,6 +19,21 @@ pub data Run {
   sections: Few? = 0,
 }
 
+// No list is longer than this.
+pub const most_rows = 1 << 56
+
+// The run's numbers are no larger than this many rows could make them, which rules out overflow.
+pub spec fn fits(run: Run, rows: Int) -> Bool {
+  -(1 << 63) * rows <= run.sum <= (1 << 63) * rows
+    and -4 * rows <= run.votes <= 4 * rows
+    and 0 <= run.subtotals <= rows
+    and 0 <= run.merit <= 5 * rows
+}
+
+pub spec fn all_fit(runs: [Run], rows: Int) -> Bool {
+  every run in runs { fits(run, rows) }
+}
+
 pub fn Run.followed_by(self, rest: Run) -> Run {
   Run {
     sum: @sum + rest.sum,
@@ -69,23 +84,30 @@ pub spec fn comes_from(run: Run, runs: [Run], first: Run, rests: [Run]) -> Bool 
 }
 
 // Returns `runs`, along with `first` followed by each of `rests`. All are in order of their sums.
-pub fn merged(runs: [Run], first: Run, rests: [Run]) -> List<Run> {
+pub fn merged(runs: [Run], first: Run, rests: [Run], rows: ProofOnly<Int>) -> List<Run> {
   proved require is_rising(runs) and is_rising(rests)
-  claim is_rising(result)
+  proved require rows <= most_rows and all_fit(runs, rows)
+  proved require fits(first, most_rows) and all_fit(rests, most_rows)
+  proved require every rest in rests { fits(first.followed_by(rest), rows) }
+  claim never panics
+  claim is_rising(result) and all_fit(result, rows)
   claim every run in result { comes_from(run, runs, first, rests) }
 
   var all = List<Run>(), next = 0
   all.reserve(runs.size + rests.size)
   for at, rest in rests {
-    invariant is_rising(all) and 0 <= next <= runs.size
+    invariant is_rising(all) and all_fit(all, rows) and 0 <= next <= runs.size
     invariant every done in all { comes_from(done, runs, first, rests) }
     invariant every done in all { next == runs.size or done.sum < runs[next].sum }
     invariant every done in all { at == rests.size or done.sum < first.sum + rests[at].sum }
 
     var run = first.followed_by(rest)
     while next < runs.size and runs[next].sum <= run.sum {
-      invariant is_rising(all) and 0 <= next <= runs.size and run.sum == first.sum + rest.sum
-      invariant comes_from(run, runs, first, rests)
+      invariant is_rising(all)
+        and all_fit(all, rows)
+        and 0 <= next <= runs.size
+        and run.sum == first.sum + rest.sum
+      invariant comes_from(run, runs, first, rests) and fits(run, rows)
       invariant every done in all { comes_from(done, runs, first, rests) }
       invariant every done in all { next == runs.size or done.sum < runs[next].sum }
       invariant every done in all { done.sum < run.sum }
@@ -119,6 +141,7 @@ pub fn default_breadth(row_count: Size) -> Breadth {
 // Keeps the `breadth` runs with the most merit. It also keeps the one that the hints favor, and the
 // one in which every row is a detail, which a long list with many chance sums needs.
 pub fn narrow(edit runs: List<Run>, breadth: Breadth, flat_sum: i128) {
+  claim never panics
   claim if is_rising(old runs) { is_rising(runs) }
   claim every run in runs { (old runs).has(run) }
 

@@ -19,6 +19,6 @@ test "runs with the same sum are merged into the best of each" {
   first = Run { sum: 3, votes: -1, subtotals: 1, merit: 8, sections: 1 }
   rests = [Run { sum: 4, subtotals: 1, merit: 6, sections: 1 }]
   best = [Run { sum: 7, votes: 2, subtotals: 2, merit: 14, sections: 2 }]
-  expect merged(known, first, rests) == best
-  expect merged(merged([], first, rests), known[0], [Run {}]) == best
+  expect merged(known, first, rests, proof_only(3)) == best
+  expect merged(merged([], first, rests, proof_only(3)), known[0], [Run {}], proof_only(3)) == best
 }

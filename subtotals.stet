@@ -67,6 +67,8 @@ pub fn Recovery.is_uncertain(self, row: Int) -> Bool {
 
 // Returns the nesting that explains the most rows. Rows are named by their positions, from 0.
 pub fn recover(rows: [Row], options: Options = Options {}) -> Recovery {
+  claim never panics
+  claim terminates
   claim result.forest.rows == rows and result.forest.allowance == options.allowance
   claim result.details == result.forest.details()
   claim every row, node in result.forest.nodes {

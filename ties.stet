@@ -3,8 +3,11 @@
 // There can be exponentially many such readings, so they aren't listed. This goes down from their
 // roots instead, and marks each tree and run that one of them uses.
 
-import ./chart { Chart, Tree, is_in_table }
+import ./bounds { is_reachable }
+import ./chart { Chart, Column, Tree, is_in_table }
 import ./forest { Node }
+import ./reading { are_openings }
+import ./runs { most_rows }
 
 // Where a reading puts a row. `start..end` is the row itself and everything under it.
 pub data Placement { parent: Int?, start: Int, end: Int }
@@ -14,7 +17,8 @@ pub data Tie { row: Int, other: Placement }
 
 // Returns a tie for each uncertain row, in order.
 pub fn find(chart: Chart, openings: [List<Int>], chosen: [Node]) -> List<Tie> {
-  proved require chosen.size == chart.trees.size
+  proved require chosen.size == chart.trees.size and are_openings(chart, openings)
+  claim never panics
 
   var marks = Marks {
     is_used: chart.trees.map(trees => List.filled(trees.size, false)),
@@ -68,6 +72,8 @@ spec fn is_subtotal_to(chart: Chart, tree: Tree, end: Int) -> Bool {
 // Notes that a best reading has `chart.trees[start][index]` under this parent.
 fn Marks.mark(edit self, chart: Chart, start: Int, index: Int, parent: Int?) {
   proved require is_for(self, chart)
+  proved require 0 <= start < chart.trees.size and 0 <= index < chart.trees[start].size
+  claim never panics
   claim is_for(self, chart)
   claim every end, trees in @subtotals_by_end {
     every tree in trees {
@@ -88,7 +94,8 @@ fn Marks.mark(edit self, chart: Chart, start: Int, index: Int, parent: Int?) {
 }
 
 fn Marks.mark_roots(edit self, chart: Chart, openings: [List<Int>]) {
-  proved require is_for(self, chart)
+  proved require is_for(self, chart) and are_openings(chart, openings)
+  claim never panics
   claim is_for(self, chart)
 
   var is_boundary = List.filled_by(openings.size + 1, start => start == 0)
@@ -118,23 +125,31 @@ fn joined(known: Parents?, more: Parents) -> Parents {
 // Marks the children of all the used subtotals whose children end at `end`, in one pass.
 fn Marks.mark_children(edit self, chart: Chart, end: Int) {
   proved require is_for(self, chart) and 0 < end <= chart.trees.size
+  claim never panics
   claim is_for(self, chart)
 
   top = @subtotals_by_end[end].map(tree => tree.children_start()).min() else return
   column = chart.column(top, end)
 
   // `reached[start - top]` has the parents of each run from `start`, if it has any.
-  var reached = List.filled_by(end - top + 1, offset => {
-    List<Parents?>.filled(column.runs_from(top + offset).size, none)
-  })
+  var reached = List<List<Parents?>>()
+  for start in top..=end {
+    reached.push(List.filled(column.runs_from(start).size, none))
+  }
 
   var waiting = List.filled(end - top, List<Tree>())
   for start in top..end {
-    invariant is_for(self, chart) and are_waiting(chart, waiting, end)
+    invariant is_for(self, chart) and are_waiting(chart, waiting, end) and waiting.size == end - top
+    invariant every tree in @subtotals_by_end[end] { tree.children_start() >= top }
+    invariant has_shape(reached, column)
 
     // A last child that has its total above it joins the list during the pass, further down.
     while @subtotals_by_end[end].pop() is some(tree) {
-      invariant is_for(self, chart) and are_waiting(chart, waiting, end)
+      invariant is_for(self, chart)
+        and are_waiting(chart, waiting, end)
+        and waiting.size == end - top
+      invariant every tree in @subtotals_by_end[end] { tree.children_start() >= top }
+      invariant has_shape(reached, column)
 
       waiting[tree.children_start() - top].push(tree)
     }
@@ -143,14 +158,20 @@ fn Marks.mark_children(edit self, chart: Chart, end: Int) {
     var goals =
       waiting[start - top].map(tree => (chart.children_goal(tree), Parents { first: tree.root }))
     for rest, known in reached[start - top] {
+      invariant every (goal, _) in goals {
+        goal.start == start and is_reachable(goal.sums, most_rows)
+      }
+
       if known is some(parents) { goals.push((column.rest_goal(start, rest), parents)) }
     }
 
     for (goal, parents) in goals {
-      invariant is_for(self, chart)
+      invariant is_for(self, chart) and has_shape(reached, column)
+      invariant every tree in @subtotals_by_end[end] { tree.children_start() >= top }
 
       for step in chart.steps(column, goal) {
-        invariant is_for(self, chart)
+        invariant is_for(self, chart) and has_shape(reached, column)
+        invariant every tree in @subtotals_by_end[end] { tree.children_start() >= top }
 
         @mark(chart, start, step.tree, parents.first)
         if parents.second is some(second) { @mark(chart, start, step.tree, second) }
@@ -166,5 +187,11 @@ spec fn are_waiting(chart: Chart, waiting: [List<Tree>], end: Int) -> Bool {
     every tree in trees {
       is_subtotal_to(chart, tree, end) and tree.children_start() == end - waiting.size + offset
     }
+  }
+}
+
+spec fn has_shape(reached: [List<Parents?>], column: Column) -> Bool {
+  reached.size == column.cells.size and every offset, parents in reached {
+    parents.size == column.cells[reached.size - 1 - offset].size
   }
 }

@@ -9,7 +9,7 @@ pub spec fn fitting(trees: [Tree], end: Int) -> [Tree] {
 spec fn column_of(chart: Chart, start: Int, end: Int) -> Column? {
   decreases end - start
 
-  claim result is not some(column) or column.end == end
+  claim result is not some(column) or (column.end == end and column.start() == start)
 
   if not 0 <= start <= end <= chart.amounts.size { return none }
   if start == end { return Column { end, cells: [[Run {}]] } }
@@ -18,6 +18,15 @@ spec fn column_of(chart: Chart, start: Int, end: Int) -> Column? {
   firsts = fitting(chart.trees[start], end)
   total = chart.matching_sums(end, :below)
   extension(below, firsts, chart.amounts[start], chart.bounds[start], total, chart.rules.breadth)
+}
+
+spec fn can_extend(column: Column, firsts: [Tree], before: Bounds, total: Range?) -> Bool {
+  column.start() > 0
+    and are_reachable(before, most_rows)
+    and is_reachable(total, 2)
+    and every first in firsts {
+      first.start == column.start() - 1 and first.end <= column.end
+    }
 }
 
 // To a proof, an optional result is none if the call doesn't return.
@@ -29,6 +38,8 @@ fn extension(
   total: Range?,
   breadth: Breadth,
 ) -> Column? {
+  proved require can_extend(below, firsts, before, total)
+
   below.extended(firsts, amount, before, total, breadth)
 }
 

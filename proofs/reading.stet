@@ -1,6 +1,21 @@
 // Shows that the reading which is chosen nests the rows in order, and adds up.
 part of reading
 
+// Each row has some openings, and they're all trees that begin there.
+pub spec fn are_openings(chart: Chart, openings: [List<Int>]) -> Bool {
+  openings.size == chart.trees.size and every start, indexes in openings {
+    not indexes.is_empty() and every index in indexes { 0 <= index < chart.trees[start].size }
+  }
+}
+
+// The score is no larger than the rows from `start` down could make it, which rules out overflow.
+spec fn is_possible(score: Score, all_groups: [Group], start: Int) -> Bool {
+  are_by_start(all_groups)
+    and 0 <= score.explained <= most_rows - start
+    and -4 * (most_rows - start) <= score.votes <= 4 * (most_rows - start)
+    and 0 <= score.whole_groups <= all_groups.size - groups.count_before(all_groups, start)
+}
+
 spec fn is_charted(chart: Chart, tree: Tree) -> Bool {
   is_in_table(tree, chart.amounts, chart.rules.side) and chart.trees[tree.start].has(tree)
 }
@@ -63,6 +78,7 @@ pub spec fn is_settled(chart: Chart, nodes: [Node], row: Int) -> Bool {
 proof fn run_covers(chart: Chart, trees: [Tree], start: Int, end: Int) {
   require is_run(chart, trees, start, end)
   claim every row in start..end { covers(trees, row) }
+  claim trees.sum(tree => tree.end - tree.start) == end - start
 
   if trees.last() is some(last) {
     run_covers(chart, trees[..trees.size - 1], start, last.start)
