@@ -124,6 +124,7 @@ data Pending { row: Int, start: Int, end: Int }
 // Walks the trees from their roots, and returns the rows that it meets. A subtotal comes before or
 // after its children, as it did in the table.
 pub fn Forest.flatten(self) -> List<Row> {
+  claim never panics
   claim result == @rows
 
   // Running totals nest as deeply as the table is long, so this doesn't recurse.

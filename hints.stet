@@ -10,7 +10,7 @@ const vote_against = -1
 
 pub type Hints {
   depths: List<Int?>,
-  says_total: List<Bool>,
+  pub readonly says_total: List<Bool>,
   // A depth or a plain label only means something if other rows differ.
   uses_depths: Bool,
   uses_labels: Bool,
@@ -22,12 +22,12 @@ pub fn Hints.row_count(self) -> Int { @depths.size }
 pub fn Hints.new(rows: [Row], total_words: [Text]) -> Hints {
   claim never panics
   claim result.row_count() == rows.size
+  claim every at, row in rows {
+    result.says_total[at] == has_total_word(row.label, total_words)
+  }
 
-  words = total_words.map(word => text_search.fold(word))
-  says_total = rows.map(row => {
-    label = text_search.fold(row.label)
-    words.any(word => has_word(label, word))
-  })
+  words = folded(total_words)
+  says_total = rows.map(row => has_any_word(row.label, words))
 
   known_depths = rows.filter_map(row => row.depth)
   Hints {
@@ -36,6 +36,18 @@ pub fn Hints.new(rows: [Row], total_words: [Text]) -> Hints {
     uses_labels: says_total.has(true),
     says_total,
   }
+}
+
+// This is for claims. `Hints.new` only folds the words once.
+pub fn has_total_word(label: Str, total_words: [Text]) -> Bool {
+  has_any_word(label, folded(total_words))
+}
+
+fn folded(words: [Text]) -> List<Text> { words.map(word => text_search.fold(word)) }
+
+fn has_any_word(label: Str, folded_words: [Text]) -> Bool {
+  folded_label = text_search.fold(label)
+  folded_words.any(word => has_word(folded_label, word))
 }
 
 // Only ASCII letters continue a word, so that this also suits scripts that have no spaces.
@@ -88,9 +100,18 @@ pub data Conflict { row: Int, kind: ConflictKind }
 pub fn Hints.conflicts(self, found: Forest) -> List<Conflict> {
   proved require found.rows.size == @row_count()
   claim never panics
+  claim every row, node in found.nodes {
+    if @says_total[row] and not node.is_subtotal() { result.has(Conflict { row, kind: :no_sum }) }
+  }
 
   var conflicts = List<Conflict>()
   for row, node in found.nodes {
+    invariant every done in 0..row {
+      if @says_total[done] and not found.nodes[done].is_subtotal() {
+        conflicts.has(Conflict { row: done, kind: :no_sum })
+      }
+    }
+
     if node.is_subtotal() {
       if @votes(row, node.start, node.end) < 0 or @displaces_total(row, found) {
         conflicts.push(Conflict { row, kind: :against_hints })

@@ -5,10 +5,10 @@ pub module
 
 import ./chart { Chart, Rules }
 import ./forest
-import ./hints { Hints }
+import ./hints { Hints, has_total_word }
 import ./reading
 import ./runs
-import ./ties
+import ./ties { are_in_order, differs }
 
 pub type Row = forest.Row
 pub type Allowance = forest.Allowance
@@ -25,8 +25,14 @@ const tab_width = 8
 
 // Makes a row whose depth is the width of the space before its label, which is then left out.
 pub fn indented_row(label: Str, amount: Int) -> Row {
+  claim never panics
+
   var depth = 0, start = 0
   for char in label.chars {
+    invariant 0 <= start <= label.size
+      and label.bytes[start..] == _rest.bytes
+      and 0 <= depth <= tab_width * start
+
     if not char.is_space() { break }
     depth += if char == '\t' { tab_width - depth % tab_width } else { 1 }
     start += char.utf8_size()
@@ -62,6 +68,9 @@ pub data Recovery {
 
 // Whether an equally good reading gives this row another parent, or has other rows under it.
 pub fn Recovery.is_uncertain(self, row: Int) -> Bool {
+  claim never panics
+  claim if are_in_order(@ties) { result == @ties.any(tie => tie.row == row) }
+
   @ties.get(@ties.partition_point(tie => tie.row < row))?.row == row
 }
 
@@ -75,6 +84,19 @@ pub fn recover(rows: [Row], options: Options = Options {}) -> Recovery {
     every child in node.children {
       options.side != if child < row { Side.above } else { Side.below }
     }
+  }
+
+  // A row that's labeled as a total is never added up with the details without a warning.
+  claim every row in result.details {
+    if has_total_word(rows[row].label, options.total_words) {
+      result.conflicts.has(Conflict { row, kind: :no_sum })
+    }
+  }
+
+  claim every tie in result.ties { differs(tie, result.forest.nodes) }
+  claim are_in_order(result.ties)
+  claim every row: Int {
+    result.is_uncertain(row) == result.ties.any(tie => tie.row == row)
   }
 
   breadth = options.breadth else runs.default_breadth(rows.size)

@@ -15,10 +15,22 @@ pub data Placement { parent: Int?, start: Int, end: Int }
 // A row that another reading, as good as the chosen one, places differently.
 pub data Tie { row: Int, other: Placement }
 
+pub spec fn are_in_order(ties: [Tie]) -> Bool {
+  every later, tie in ties {
+    every earlier in 0..later { ties[earlier].row < tie.row }
+  }
+}
+
+pub spec fn differs(tie: Tie, chosen: [Node]) -> Bool {
+  chosen.get(tie.row) is some(node)
+    and tie.other != Placement { parent: node.parent, start: node.start, end: node.end }
+}
+
 // Returns a tie for each uncertain row, in order.
 pub fn find(chart: Chart, openings: [List<Int>], chosen: [Node]) -> List<Tie> {
   proved require chosen.size == chart.trees.size and are_openings(chart, openings)
   claim never panics
+  claim are_in_order(result) and every tie in result { differs(tie, chosen) }
 
   var marks = Marks {
     is_used: chart.trees.map(trees => List.filled(trees.size, false)),
@@ -36,6 +48,8 @@ pub fn find(chart: Chart, openings: [List<Int>], chosen: [Node]) -> List<Tie> {
 
   var ties = List<Tie>()
   for row, placement in marks.others {
+    invariant are_in_order(ties) and every tie in ties { tie.row < row and differs(tie, chosen) }
+
     if placement is some(other) { ties.push(Tie { row, other }) }
   }
 
@@ -57,6 +71,7 @@ spec fn is_for(marks: Marks, chart: Chart) -> Bool {
     and marks.chosen.size == size
     and marks.others.size == size
     and marks.subtotals_by_end.size == size + 1
+    and (every row, other in marks.others { other != marks.chosen[row] })
     and (every start, trees in chart.trees { marks.is_used[start].size == trees.size })
     and every end, trees in marks.subtotals_by_end {
       every tree in trees { is_subtotal_to(chart, tree, end) }
