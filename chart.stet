@@ -328,7 +328,9 @@ fn Column.extended(
     invariant is_rising(found) and all_fit(found, @cells.size)
     invariant every run in found { has_run(firsts, self, run.sum, run.sum, none, run.votes) }
 
-    found = runs.merged(found, first.as_run(), @runs_from(first.end), proof_only(@cells.size))
+    rests = @runs_from(first.end)
+    if rests.is_empty() { continue }
+    found = runs.merged(found, first.as_run(), rests, proof_only(@cells.size))
   }
 
   found.retain(run => before.might_use(run.sum, total))
@@ -399,14 +401,16 @@ pub fn Chart.steps(self, column: Column, goal: Goal) -> List<Step> {
 
   claim if can_meet(self, column, goal) { not result.is_empty() }
 
-  firsts = ending_by(@trees[goal.start], column.end)
+  spec firsts = fitting(@trees[goal.start], column.end)
   var steps = List<Step>()
-  for tree, first in firsts {
+  for tree, first in @trees[goal.start] {
+    invariant tree <= firsts.size
     invariant every step in steps { meets(firsts, column, goal, step) }
     invariant if steps.is_empty() {
       every step: Step { step.tree >= tree or not meets(firsts, column, goal, step) }
     }
 
+    if first.end > column.end { break }
     if goal.has_evidence is some(has_evidence) and has_evidence != is_evidence(first, column) {
       continue
     }
