@@ -164,7 +164,15 @@ proof fn columns_agree(one: Chart, other: Chart, start: Int, end: Int) {
   decreases end - start
   claim identical(column_of(one, start, end), column_of(other, start, end))
 
-  if start < end { columns_agree(one, other, start + 1, end) }
+  if start < end {
+    columns_agree(one, other, start + 1, end)
+
+    // The prover needs to see that `extension` is given the same arguments.
+    prove identical(fitting(one.trees[start], end), fitting(other.trees[start], end))
+    prove identical(one.bounds[start], other.bounds[start])
+    prove identical(one.matching_sums(end, :below), other.matching_sums(end, :below))
+    prove one.amounts[start] == other.amounts[start] and one.rules.breadth == other.rules.breadth
+  }
 }
 
 proof fn keeps_children(one: Chart, other: Chart, start: Int, end: Int, tree: Tree) {
