@@ -147,7 +147,7 @@ pub fn Chart.new(rows: [Row], rules: Rules, take hints: Hints) -> Chart {
   }
 
   for row in 0..rows.size {
-    invariant chart.amounts == rows.map(each => each.amount) and chart.rules == rules
+    // Every subtotal so far has children, and comes from a column that's finished.
     invariant is_searched(chart, 0, row)
 
     chart.search_column(row + 1)
@@ -168,7 +168,6 @@ fn Chart.search_column(edit self, end: Int) {
   // The search stops at `top`, since no tree further up leads to a run that's still of use.
   var column = Column.new(end), top = end
   for start in reverse 0..end {
-    invariant @amounts == old @amounts and @rules == old @rules
     invariant column.end == end and column.start() == start
     invariant is_searched(self, start, end) and is_column(self, start, end, column)
 
@@ -259,17 +258,13 @@ fn Chart.add(edit self, tree: Tree, children: Run) {
   votes = children.votes + @own_votes(tree)
   subtotals = if tree.amount == 0 { children.subtotals } else { children.subtotals + 1 }
   added = Tree { ..tree, votes, subtotals, sections: children.sections else 0 }
-  prove has_children(self, added)
   @trees[tree.start].push(added)
   @update_bounds(tree)
-  prove every other in 0..tree.end {
-    fitting(@trees[tree.start], other) == fitting((old @trees)[tree.start], other)
-  } by {
-    later_tree_is_left_out((old @trees)[tree.start], added, other)
-  }
 
-  prove agree_up_to(old self, self, start, end)
+  // The new tree is beyond all that has been read, so every subtotal's column stays as it was.
   proof keeps_children(old self, self, start, end, added)
+
+  // That goes for the older subtotals too.
   proof stays_searched(old self, self, start, end)
 }
 
@@ -376,7 +371,6 @@ pub fn Chart.children_goal(self, tree: Tree) -> Goal {
 
   near = @goal_near(tree.children_start(), tree.amount)
   has_evidence: Bool? = if @is_hinted(tree) { none } else { tree.has_evidence }
-  prove if has_children(self, tree) { can_total(self, tree, tree.votes - @own_votes(tree)) }
   Goal { ..near, has_evidence, votes: tree.votes - @own_votes(tree) }
 }
 
@@ -406,9 +400,6 @@ pub fn Chart.steps(self, column: Column, goal: Goal) -> List<Step> {
   for tree, first in @trees[goal.start] {
     invariant tree <= firsts.size
     invariant every step in steps { meets(firsts, column, goal, step) }
-    invariant if steps.is_empty() {
-      every step: Step { step.tree >= tree or not meets(firsts, column, goal, step) }
-    }
 
     if first.end > column.end { break }
     if goal.has_evidence is some(has_evidence) and has_evidence != is_evidence(first, column) {
@@ -417,7 +408,6 @@ pub fn Chart.steps(self, column: Column, goal: Goal) -> List<Step> {
 
     rests = column.runs_from(first.end)
     for rest in runs.count_below(rests, goal.sums.low - first.amount)..rests.size {
-      invariant every step in steps { meets(firsts, column, goal, step) }
       invariant if steps.is_empty() {
         every step: Step {
           (step.tree, step.rest) >= (tree, rest) or not meets(firsts, column, goal, step)
@@ -426,7 +416,6 @@ pub fn Chart.steps(self, column: Column, goal: Goal) -> List<Step> {
 
       if rests[rest].sum + first.amount > goal.sums.high { break }
       if goal.votes is some(votes) and votes != first.votes + rests[rest].votes { continue }
-      prove meets(firsts, column, goal, Step { tree, rest })
       steps.push(Step { tree, rest })
     }
   }

@@ -66,8 +66,6 @@ fn upper_totals(chart: Chart) -> List<Tree> {
     invariant every _, known in shortest { known.end <= chart.trees.size }
 
     for tree in trees {
-      invariant every _, known in shortest { known.end <= chart.trees.size }
-
       if tree.sections < 2 { continue }
       edit known = shortest.get_or_insert((tree.root, tree.root == tree.start), tree)
       if tree.end - tree.start < known.end - known.start { known = tree }

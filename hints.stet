@@ -106,12 +106,6 @@ pub fn Hints.conflicts(self, found: Forest) -> List<Conflict> {
 
   var conflicts = List<Conflict>()
   for row, node in found.nodes {
-    invariant every done in 0..row {
-      if @says_total[done] and not found.nodes[done].is_subtotal() {
-        conflicts.has(Conflict { row: done, kind: :no_sum })
-      }
-    }
-
     if node.is_subtotal() {
       if @votes(row, node.start, node.end) < 0 or @displaces_total(row, found) {
         conflicts.push(Conflict { row, kind: :against_hints })

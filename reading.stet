@@ -36,23 +36,14 @@ pub fn best_openings(chart: Chart) -> List<List<Int>> {
   all_groups = groups.find(chart)
   var best = List.filled(size + 1, Score {}), openings = List.filled(size, List<Int>())
   for start in reverse 0..size {
-    invariant best.size == size + 1 and openings.size == size
     invariant every row, score in best { is_possible(score, all_groups, row) }
     invariant every row, indexes in openings {
       every index in indexes { 0 <= index < chart.trees[row].size }
     }
 
-    invariant every row in start..size { not openings[row].is_empty() }
-
     scores = chart.trees[start].map(tree => best[tree.end].plus(tree, all_groups))
     best[start] = scores.max() else panic("a row is a tree by itself")
     for tree, score in scores {
-      invariant openings.size == size
-      invariant every row, indexes in openings {
-        every index in indexes { 0 <= index < chart.trees[row].size }
-      }
-
-      invariant every row in start + 1..size { not openings[row].is_empty() }
       invariant not openings[start].is_empty() or not scores[..tree].has(best[start])
 
       if score == best[start] { openings[start].push(tree) }
@@ -125,16 +116,7 @@ fn place(edit nodes: List<Node>, siblings: [Tree], parent: Int?) -> List<Int> {
   claim every tree in siblings { has_span(nodes, tree) and nodes[tree.root].parent == parent }
   claim every row, node in nodes { node == (old nodes)[row] or result.has(row) }
 
-  for at, tree in siblings {
-    invariant nodes.size == old nodes.size
-    invariant every done in 0..at {
-      has_span(nodes, siblings[done]) and nodes[siblings[done].root].parent == parent
-    }
-
-    invariant every row, node in nodes {
-      node == (old nodes)[row] or any placed in siblings { placed.root == row }
-    }
-
+  for tree in siblings {
     nodes[tree.root] = Node { parent, children: [], start: tree.start, end: tree.end }
   }
 
@@ -149,9 +131,7 @@ fn choose_roots(chart: Chart, openings: [List<Int>]) -> List<Tree> {
   // The most subtotals that a best reading has from each row down, and its first tree.
   var most = List.filled(openings.size + 1, 0), firsts = List.filled(openings.size, 0)
   for start in reverse 0..openings.size {
-    invariant most.size == openings.size + 1 and firsts.size == openings.size
     invariant every row, count in most { 0 <= count <= openings.size - row }
-    invariant every row, first in firsts { 0 <= first < chart.trees[row].size }
 
     counts = openings[start].map(index => {
       tree = chart.trees[start][index]

@@ -95,11 +95,10 @@ pub fn merged(runs: [Run], first: Run, rests: [Run], rows: ProofOnly<Int>) -> Li
 
   var all = List<Run>(), next = 0
   all.reserve(runs.size + rests.size)
-  for at, rest in rests {
+  for rest in rests {
+    // Each run is added after all those with smaller sums.
     invariant is_rising(all) and all_fit(all, rows) and 0 <= next <= runs.size
-    invariant every done in all { comes_from(done, runs, first, rests) }
     invariant every done in all { next == runs.size or done.sum < runs[next].sum }
-    invariant every done in all { at == rests.size or done.sum < first.sum + rests[at].sum }
 
     var run = first.followed_by(rest)
     while next < runs.size and runs[next].sum <= run.sum {

@@ -108,6 +108,10 @@ pub fn recover(rows: [Row], options: Options = Options {}) -> Recovery {
 
   // So the check below always passes.
   prove forest.is_sound(rows, chosen.nodes, chosen.roots, options.allowance)
+  prove every row in 0..rows.size { reading.is_on_side(chosen.nodes, row, options.side) } by {
+    reading.keeps_to_side(candidates, chosen.nodes, row)
+  }
+
   found = forest.checked(rows, chosen.nodes, chosen.roots, options.allowance)
     else panic("the search proposed a forest that doesn't add up")
 

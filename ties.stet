@@ -40,11 +40,7 @@ pub fn find(chart: Chart, openings: [List<Int>], chosen: [Node]) -> List<Tie> {
   }
 
   marks.mark_roots(chart, openings)
-  for end in reverse 1..chosen.size + 1 {
-    invariant is_for(marks, chart)
-
-    marks.mark_children(chart, end)
-  }
+  for end in reverse 1..chosen.size + 1 { marks.mark_children(chart, end) }
 
   var ties = List<Tie>()
   for row, placement in marks.others {
@@ -115,12 +111,8 @@ fn Marks.mark_roots(edit self, chart: Chart, openings: [List<Int>]) {
 
   var is_boundary = List.filled_by(openings.size + 1, start => start == 0)
   for start, indexes in openings {
-    invariant is_for(self, chart)
-
     if not is_boundary[start] { continue }
     for index in indexes {
-      invariant is_for(self, chart)
-
       @mark(chart, start, index, none)
       is_boundary[chart.trees[start][index].end] = true
     }

@@ -154,11 +154,6 @@ spec fn agree_up_to(one: Chart, other: Chart, start: Int, end: Int) -> Bool {
     }
 }
 
-proof fn later_tree_is_left_out(trees: [Tree], later: Tree, end: Int) {
-  require later.end > end
-  claim fitting(trees + [later], end) == fitting(trees, end)
-}
-
 proof fn columns_agree(one: Chart, other: Chart, start: Int, end: Int) {
   require 0 <= start <= end, agree_up_to(one, other, start, end)
   decreases end - start
@@ -169,9 +164,7 @@ proof fn columns_agree(one: Chart, other: Chart, start: Int, end: Int) {
 
     // The prover needs to see that `extension` is given the same arguments.
     prove identical(fitting(one.trees[start], end), fitting(other.trees[start], end))
-    prove identical(one.bounds[start], other.bounds[start])
     prove identical(one.matching_sums(end, :below), other.matching_sums(end, :below))
-    prove one.amounts[start] == other.amounts[start] and one.rules.breadth == other.rules.breadth
   }
 }
 
@@ -181,9 +174,9 @@ proof fn keeps_children(one: Chart, other: Chart, start: Int, end: Int, tree: Tr
 
   if tree.end != tree.start + 1 {
     prove can_total(one, tree, tree.votes - one.own_votes(tree))
+
+    // The children are in a column that both charts work out the same.
     columns_agree(one, other, tree.children_start() + 1, tree.children_end())
-    prove one.own_votes(tree) == other.own_votes(tree)
-    prove can_total(other, tree, tree.votes - other.own_votes(tree))
   }
 }
 

@@ -96,7 +96,6 @@ proof fn becomes_settled(chart: Chart, nodes: [Node], tree: Tree, children: [Tre
   claim is_settled(chart, nodes, tree.root)
 
   rows = nodes[tree.root].children
-  prove tiles(nodes, rows, tree.root, tree.children_start(), tree.children_end())
   prove is_nested(nodes, tree.root)
   prove rows.sum(child => chart.amounts.get(child) else 0) == children.sum(child => child.amount)
 }
@@ -116,9 +115,15 @@ spec fn is_filled_in(before: [Node], after: [Node], parent: Int) -> Bool {
 proof fn stays_settled(chart: Chart, before: [Node], after: [Node], parent: Int, row: Int) {
   require is_filled_in(before, after, parent), is_settled(chart, before, row), row != parent
   claim is_settled(chart, after, row)
+}
 
-  prove is_nested(before, row)
-  prove after[row].children == before[row].children
-  prove every child in before[row].children { before[child].end != 0 }
-  prove is_nested(after, row)
+pub spec fn is_on_side(nodes: [Node], row: Int, side: Side) -> Bool {
+  0 <= row < nodes.size and every child in nodes[row].children {
+    side != if child < row { Side.above } else { Side.below }
+  }
+}
+
+pub proof fn keeps_to_side(chart: Chart, nodes: [Node], row: Int) {
+  require is_settled(chart, nodes, row), every index in 0..nodes.size { is_nested(nodes, index) }
+  claim is_on_side(nodes, row, chart.rules.side)
 }
