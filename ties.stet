@@ -3,6 +3,8 @@
 // There can be exponentially many such readings, so they aren't listed. This goes down from their
 // roots instead, and marks each tree and run that one of them uses.
 
+part proofs/ties
+
 import ./bounds { is_reachable }
 import ./chart { Chart, Column, Tree, is_in_table }
 import ./forest { Node }
@@ -59,25 +61,6 @@ type Marks {
   subtotals_by_end: List<List<Tree>>,
   chosen: List<Placement>,
   others: List<Placement?>,
-}
-
-spec fn is_for(marks: Marks, chart: Chart) -> Bool {
-  size = chart.trees.size
-  marks.is_used.size == size
-    and marks.chosen.size == size
-    and marks.others.size == size
-    and marks.subtotals_by_end.size == size + 1
-    and (every row, other in marks.others { other != marks.chosen[row] })
-    and (every start, trees in chart.trees { marks.is_used[start].size == trees.size })
-    and every end, trees in marks.subtotals_by_end {
-      every tree in trees { is_subtotal_to(chart, tree, end) }
-    }
-}
-
-spec fn is_subtotal_to(chart: Chart, tree: Tree, end: Int) -> Bool {
-  is_in_table(tree, chart.amounts, chart.rules.side)
-    and not tree.is_leaf()
-    and tree.children_end() == end
 }
 
 // Notes that a best reading has `chart.trees[start][index]` under this parent.
@@ -186,19 +169,5 @@ fn Marks.mark_children(edit self, chart: Chart, end: Int) {
         next = joined(next, parents)
       }
     }
-  }
-}
-
-spec fn are_waiting(chart: Chart, waiting: [List<Tree>], end: Int) -> Bool {
-  every offset, trees in waiting {
-    every tree in trees {
-      is_subtotal_to(chart, tree, end) and tree.children_start() == end - waiting.size + offset
-    }
-  }
-}
-
-spec fn has_shape(reached: [List<Parents?>], column: Column) -> Bool {
-  reached.size == column.cells.size and every offset, parents in reached {
-    parents.size == column.cells[reached.size - 1 - offset].size
   }
 }

@@ -1,0 +1,38 @@
+// What the search for ties keeps true, so that none of its indexes is out of range.
+part of ties
+
+// The marks have the chart's shape, and hold only its subtotals.
+spec fn is_for(marks: Marks, chart: Chart) -> Bool {
+  size = chart.trees.size
+  marks.is_used.size == size
+    and marks.chosen.size == size
+    and marks.others.size == size
+    and marks.subtotals_by_end.size == size + 1
+    and (every row, other in marks.others { other != marks.chosen[row] })
+    and (every start, trees in chart.trees { marks.is_used[start].size == trees.size })
+    and every end, trees in marks.subtotals_by_end {
+      every tree in trees { is_subtotal_to(chart, tree, end) }
+    }
+}
+
+spec fn is_subtotal_to(chart: Chart, tree: Tree, end: Int) -> Bool {
+  is_in_table(tree, chart.amounts, chart.rules.side)
+    and not tree.is_leaf()
+    and tree.children_end() == end
+}
+
+// Each subtotal waits at the row where its children start.
+spec fn are_waiting(chart: Chart, waiting: [List<Tree>], end: Int) -> Bool {
+  every offset, trees in waiting {
+    every tree in trees {
+      is_subtotal_to(chart, tree, end) and tree.children_start() == end - waiting.size + offset
+    }
+  }
+}
+
+// There's an entry for each of the column's runs, from its top row down.
+spec fn has_shape(reached: [List<Parents?>], column: Column) -> Bool {
+  reached.size == column.cells.size and every offset, parents in reached {
+    parents.size == column.cells[reached.size - 1 - offset].size
+  }
+}
