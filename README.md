@@ -55,7 +55,7 @@ Rows are named by their positions, from 0.
 
 Any readings that are left are tied, even if one is closer within the allowance. Of those, one with more nonzero subtotals is preferred. So with no hints, a row that repeats a subtotal is nested over it, and marked as uncertain if it could as well be a detail.
 
-With small amounts and no grand total, a row can equal several sections beside it by chance. It's then taken as their total, and is in `conflicts` if the hints are against that.
+With small amounts and no grand total, a row can equal several sections beside it by chance. It's then taken as their total, and is in `conflicts` if the hints are against that. If all your totals are labeled as totals, no other row is, and the amounts and any depths are exact, wrong details always come with a conflict. With depths alone they may not.
 
 Each subtotal could also be a detail, so the sums to try can double with every section. Under a grand total of more than about ten sections, the search keeps only the most promising, and `is_exhaustive` is false. Every subtotal still adds up, but a better or equal reading could have been missed.
 
@@ -66,17 +66,29 @@ Each subtotal could also be a detail, so the sums to try can double with every s
 | Three levels, with totals below | 10,000 | 1.2 s |
 | Three levels, with totals above | 2,000 | 0.8 s |
 | Three levels, with half the amounts negative | 2,000 | 1.6 s |
-| Running totals | 2,000 | 15 s |
+| Running totals | 2,000 | 8 s |
 | All zeros | 300 | 2 s |
 
 With a grand total, time grows with the square of the rows. Where nearly every stretch adds up, as with running totals or a long run of equal amounts, it grows with the cube.
 
 ## What's proved, and what's tested
-**Proved,** for every call that returns:
+**Proved,** for any rows and options, after a full search or a limited one:
+- `recover` never panics, and it returns unless memory runs out. There's no bound on how long that takes. `flatten`, `details`, `is_uncertain` and `indented_row` never panic either.
 - Flattening the forest gives back your rows, in order.
-- Every subtotal in a forest equals the sum of its children within your allowance, whatever the hints say.
+- Every subtotal equals the sum of its children within your allowance, whatever the hints say, and stands on a side that you allowed.
 - `details` has exactly the rows with no children, in order. They add up to the same as the roots, to within one allowance for each subtotal.
+- A detail whose label has a total word is always a `:no_sum` conflict. Which labels have one is only tested.
+- `ties` is in order, with at most one for each row, and each gives a placement other than the chosen one. `is_uncertain` is true of exactly those rows.
 
-The search itself isn't proved. Its nesting and sums are **checked on every call** by a proved check, which would panic rather than return a wrong forest.
+The forest is still checked on every call, and that check is proved to pass.
 
-**Only tested:** that the check always passes, that the reading is a best one, and that exactly the tied rows are uncertain. Those are compared with a model that lists every reading, on tables of up to nine rows. That a full search leaves no detail equal to several loose, nonzero trees beside it is tested on drawn tables of up to 18 rows. Longer ones are compared with generated reports whose nesting is known, with hints and without, after full and limited searches. Hints, conflicts and `is_exhaustive` are only tested too.
+**The proofs stop at which reading is chosen.** A search that found no subtotals and no ties would satisfy them all. So the rest is **only tested:**
+
+| What | How |
+|-|-|
+| The reading is a best one, exactly the tied rows are uncertain, each tie's other placement is in a best reading, and the conflicts are exactly those in NOTES.md | Against a model that lists every reading, on drawn tables of up to nine rows, and on reports of up to 22 rows in up to five levels that have at most 2,000 readings |
+| The same after a limited search, among the readings that it tried, and that `is_exhaustive` is false just when a sum was dropped | Against that model, which is told only which sums were kept, on the same reports and on drawn tables of up to 12 rows. A tie's other reading is checked to explain as many rows with as many votes, but may keep fewer of the subtotals of subtotals that the search missed |
+| Which of several tied readings is returned | Against the model, for the count of subtotals and the roots, on tables of up to eight rows with no hints |
+| A full search leaves no detail equal to several loose, nonzero trees beside it | On drawn tables of up to 18 rows |
+| With true labels, wrong details come with a conflict | On short generated reports with small amounts |
+| Long reports come back with their known nesting and ties | On generated reports, with hints and without, after full and limited searches. Where a chance sum overrules true hints, the conflicts have to be exactly the misjudged rows, and in fixed samples each misread stretch is compared with the model |
