@@ -4,7 +4,7 @@
 - **Is a row that repeats a subtotal uncertain, when there are no hints?** We assume so. The nested reading is returned, but nothing rules the other one out.
 - **Should a sum of details outrank hints that explain as many rows?** We assume not, and only a subtotal of subtotals does. So Rent 500, Total 500, Food 1000, Fuel 300, Total 1300 stays two sections, though 500 and 500 make 1000.
 - **Should an item that's taken for the total of a labeled section beside it be a conflict, though its depth votes for that?** We assume so, since the details are then wrong with no other warning. The price is a needless conflict where an unlabeled subtotal equals the labeled one next to its rows.
-- **Should a subtotal of subtotals count when its rows are in one tree, but nested some other way?** It does today. Rarely, a chance sum that isn't in the forest overrules true hints like that, and tests/reports.tests has an example. Any details that it gets wrong come with a conflict.
+- **Should a subtotal of subtotals count when its rows are in one tree, but nested some other way?** It does today. Rarely, a chance sum that isn't in the forest overrules true hints like that, and tests/reports.tests has an example. Rule 6 still holds there.
 
 ## Rules that must always hold
 1. Flattening the forest gives me back my rows, each once, in my order.
@@ -12,7 +12,7 @@
 3. Adding up the detail rows counts nothing twice, and leaves nothing out.
 4. No other reading explains more of my rows than the one that I get.
 5. A row is marked as uncertain exactly when an equally good reading puts it somewhere else.
-6. Hints only settle ties, and say whether a row that equals its neighbor is that row's total. A sum that they're against is kept, and listed as a conflict. If all my totals are labeled as totals, no other row is, and my amounts and any depths are exact, wrong details always come with a conflict.
+6. Hints only settle ties, and say whether a row that equals its neighbor is that row's total. A sum that they're against is kept, and listed as a conflict. If my table has totals, all of them and no other rows are labeled as such, and my amounts and any depths are exact, wrong details always come with a conflict.
 7. After a full search, no detail row is the sum of two or more loose, nonzero trees right beside it, on a side that I allowed.
 8. A limited search says so. Rules 4 and 5 then cover only the readings that it tried.
 

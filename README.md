@@ -55,7 +55,7 @@ Rows are named by their positions, from 0.
 
 Any readings that are left are tied, even if one is closer within the allowance. Of those, one with more nonzero subtotals is preferred. So with no hints, a row that repeats a subtotal is nested over it, and marked as uncertain if it could as well be a detail.
 
-With small amounts and no grand total, a row can equal several sections beside it by chance. It's then taken as their total, and is in `conflicts` if the hints are against that. If all your totals are labeled as totals, no other row is, and the amounts and any depths are exact, wrong details always come with a conflict. With depths alone they may not.
+With small amounts and no grand total, a row can equal several sections beside it by chance. It's then taken as their total, and is in `conflicts` if the hints are against that. If your table has totals, all of them and no other rows are labeled as such, and the amounts and any depths are exact, wrong details always come with a conflict. With depths alone they may not.
 
 Each subtotal could also be a detail, so the sums to try can double with every section. Under a grand total of more than about ten sections, the search keeps only the most promising, and `is_exhaustive` is false. Every subtotal still adds up, but a better or equal reading could have been missed.
 
