@@ -127,6 +127,35 @@ test "an item that's taken for the total of the section beside it is reported" {
   expect conflicts(rows) == [Conflict { row: 1, kind: :against_hints }]
 }
 
+test "an item that's taken for the total of a section is reported, though a depth is missing" {
+  var rows = [
+    subtotals.indented_row("Rent", 70),
+    subtotals.indented_row("  Flights", 70),
+    Row { label: "Hotels", amount: 40 },
+    subtotals.indented_row("Total travel", 110),
+  ]
+
+  // Only this reading explains the rent, and it leaves the rent out of the details.
+  expect nesting(rows) == "[70=[70] 40]=110"
+  expect conflicts(rows) == [Conflict { row: 0, kind: :against_hints }]
+  rows.reverse()
+  expect conflicts(rows) == [Conflict { row: 3, kind: :against_hints }]
+}
+
+test "an item that's put over a section whose total is indented like its rows is reported" {
+  var rows = [
+    subtotals.indented_row("Rent", 70),
+    subtotals.indented_row("  Flights", 30),
+    subtotals.indented_row("  Hotels", 40),
+    subtotals.indented_row("  Total travel", 70),
+  ]
+
+  expect nesting(rows) == "70=[[30 40]=70]"
+  expect conflicts(rows) == [Conflict { row: 0, kind: :against_hints }]
+  rows.reverse()
+  expect conflicts(rows) == [Conflict { row: 3, kind: :against_hints }]
+}
+
 test "an indented section needs no total word, even if it ends at a grand total" {
   rows = [
     subtotals.indented_row("Travel", 70),
