@@ -168,10 +168,34 @@ test "an indented section needs no total word, even if it ends at a grand total"
   expect nesting(rows) == "[70=[70] 30=[30]]=100" and conflicts(rows).is_empty()
 }
 
+// The report's rows, as they might have been printed and copied. No depth is misleading, but some
+// are lost, and some totals are indented as far as their items, or further.
+fn layouts(rows: [Row], edit rng: random.Rng) -> List<List<Row>> {
+  [
+    copy rows,
+    rows.map(row => Row { ..row, depth: none }),
+    with_lost_depths(rows, edit rng),
+    with_totals_moved_in(rows, edit rng),
+    with_lost_depths(with_totals_moved_in(rows, edit rng), edit rng),
+  ]
+}
+
+fn with_lost_depths(rows: [Row], edit rng: random.Rng) -> List<Row> {
+  rows.map(row => Row { ..row, depth: if rng.chance(0.2) { none } else { row.depth } })
+}
+
+fn with_totals_moved_in(rows: [Row], edit rng: random.Rng) -> List<Row> {
+  rows.map(row => {
+    extra = if row.label == "Total" { rng.below(3) } else { 0 }
+    Row { ..row, depth: row.depth.map(depth => depth + extra) }
+  })
+}
+
 // This is the harm that conflicts are there to prevent, whatever the rule for them says.
 test "if just the totals are labeled as totals, wrong details always come with a conflict" (
   seed: Int,
 ) {
+  set_time_limit(120s)
   var rng = random.new(seed)
   for _ in 0..20 {
     report = reports.generate(layered_style(edit rng), rng.below(1 << 60))
@@ -179,7 +203,7 @@ test "if just the totals are labeled as totals, wrong details always come with a
       List.filled_by(report.rows.size, row => row).filter(row => report.spans[row] == 1)
     if true_details.size == report.rows.size { continue }
 
-    for rows in [report.rows, report.rows.map(row => Row { ..row, depth: none })] {
+    for rows in layouts(report.rows, edit rng) {
       found = subtotals.recover(rows, Options { breadth: [1, 32][rng.below(2)] })
       expect found.details == true_details or not found.conflicts.is_empty()
     }
