@@ -3,7 +3,7 @@
 ## Open questions
 - **Is a row that repeats a subtotal uncertain, when there are no hints?** We assume so. The nested reading is returned, but nothing rules the other one out.
 - **Should a sum of details outrank hints that explain as many rows?** We assume not, and only a subtotal of subtotals does. So Rent 500, Total 500, Food 1000, Fuel 300, Total 1300 stays two sections, though 500 and 500 make 1000.
-- **Should an item that's taken for the total of a labeled section beside it be a conflict, though its depth votes for that?** We assume so, since the details are then wrong with no other warning. The price is a needless conflict where an unlabeled subtotal equals the labeled one next to its rows.
+- **Should an item that's taken for the total of a labeled section beside it be a conflict, though its depth votes for that?** We assume so, since the details are then wrong with no other warning. The price is a needless conflict where an unlabeled subtotal equals the labeled one next to its rows, is over a labeled one that's indented like its own rows, or is near a row with no depth.
 - **Should a subtotal of subtotals count when its rows are in one tree, but nested some other way?** It does today. Rarely, a chance sum that isn't in the forest overrules true hints like that, and tests/reports.tests has an example. Rule 6 still holds there.
 
 ## Rules that must always hold
@@ -12,7 +12,7 @@
 3. Adding up the detail rows counts nothing twice, and leaves nothing out.
 4. No other reading explains more of my rows than the one that I get.
 5. A row is marked as uncertain exactly when an equally good reading puts it somewhere else.
-6. Hints only settle ties, and say whether a row that equals its neighbor is that row's total. A sum that they're against is kept, and listed as a conflict. If my table has totals, all of them and no other rows are labeled as such, and my amounts and any depths are exact, wrong details always come with a conflict.
+6. Hints only settle ties, and say whether a row that equals its neighbor is that row's total. A sum that they're against is kept, and listed as a conflict. If my table has totals, all of them and no other rows are labeled as such, and my amounts and any depths are exact, wrong details always come with a conflict. That holds even if some rows have no depth, or a total is indented too far.
 7. After a full search, no detail row is the sum of two or more loose, nonzero trees right beside it, on a side that I allowed.
 8. A limited search says so. Rules 4 and 5 then cover only the readings that it tried.
 
@@ -24,5 +24,6 @@
 - Among equally good readings, the one that's returned has the most nonzero subtotals in trees that explain their rows. Where hints are given, that count may include nestings that they rule out. Then it has the shortest tree at each choice, going down the table, and then a total below its rows rather than above.
 - Unless the caller sets `breadth`, it's 4,000,000 over the square of the number of rows, and at least 32. Beyond it, the search still tries each stretch as all details, and as the hints would best have it.
 - `indented_row` counts each Unicode space as one column, and a tab as reaching the next multiple of 8.
-- A detail is a `:no_sum` conflict if its label has a total word, or the row just above or below it is deeper and has the same parent. A subtotal is `:against_hints` if its votes add up to less than 0. So is one with no total word, if the row just beyond its children has one, has the same depth, and matches those children too.
+- A detail is a `:no_sum` conflict if its label has a total word, or the row just above or below it is deeper and has the same parent. A subtotal is `:against_hints` if its votes add up to less than 0.
+- Where some label has a total word, a subtotal with none is also `:against_hints` in three cases. The row just beyond its children has a total word and the same depth, and matches those children too. Or that row, or any row under the subtotal, has no depth. Or there's a labeled subtotal anywhere under it whose depth doesn't vote for it.
 - A zero that a neighboring sum can take in is never left outside every tree, even if its depth says so.

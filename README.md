@@ -55,7 +55,7 @@ Rows are named by their positions, from 0.
 
 Any readings that are left are tied, even if one is closer within the allowance. Of those, one with more nonzero subtotals is preferred. So with no hints, a row that repeats a subtotal is nested over it, and marked as uncertain if it could as well be a detail.
 
-With small amounts and no grand total, a row can equal several sections beside it by chance. It's then taken as their total, and is in `conflicts` if the hints are against that. If your table has totals, all of them and no other rows are labeled as such, and the amounts and any depths are exact, wrong details always come with a conflict. With depths alone they may not.
+With small amounts and no grand total, a row can equal several sections beside it by chance. It's then taken as their total, and is in `conflicts` if the hints are against that. If your table has totals, all of them and no other rows are labeled as such, and the amounts and any depths are exact, wrong details always come with a conflict. That holds even if some rows have no depth, or a total is indented too far. With depths alone, or a total that stands further out than its level, there may be no conflict.
 
 Each subtotal could also be a detail, so the sums to try can double with every section. Under a grand total of more than about ten sections, the search keeps only the most promising, and `is_exhaustive` is false. Every subtotal still adds up, but a better or equal reading could have been missed.
 
@@ -90,5 +90,5 @@ The forest is still checked on every call, and that check is proved to pass.
 | The same after a limited search, among the readings that it tried, and that `is_exhaustive` is false just when a sum was dropped | Against that model, which is told only which sums were kept, on the same reports and on drawn tables of up to 12 rows. A tie's other reading is checked to explain as many rows with as many votes, but may keep fewer of the subtotals of subtotals that the search missed |
 | Which of several tied readings is returned | Against the model, for the count of subtotals and the roots, on tables of up to eight rows with no hints |
 | A full search leaves no detail equal to several loose, nonzero trees beside it | On drawn tables of up to 18 rows |
-| With true labels, wrong details come with a conflict | On short generated reports with small amounts |
+| With true labels, wrong details come with a conflict | On short generated reports with small amounts, with all, some or none of their depths, and with totals indented too far |
 | Long reports come back with their known nesting and ties | On generated reports, with hints and without, after full and limited searches. Where a chance sum overrules true hints, the conflicts have to be exactly the misjudged rows, and in fixed samples each misread stretch is compared with the model |

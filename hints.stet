@@ -104,10 +104,11 @@ pub fn Hints.conflicts(self, found: Forest) -> List<Conflict> {
     if @says_total[row] and not node.is_subtotal() { result.has(Conflict { row, kind: :no_sum }) }
   }
 
+  is_unclear = List.filled_by(found.nodes.size, row => @has_unclear_depth(row, found.nodes[row]))
   var conflicts = List<Conflict>()
   for row, node in found.nodes {
     if node.is_subtotal() {
-      if @votes(row, node.start, node.end) < 0 or @displaces_total(row, found) {
+      if @votes(row, node.start, node.end) < 0 or @may_be_item(row, found, is_unclear) {
         conflicts.push(Conflict { row, kind: :against_hints })
       }
     } else if @says_total[row] or @has_deeper_sibling_beside(row, found.nodes) {
@@ -118,16 +119,26 @@ pub fn Hints.conflicts(self, found: Forest) -> List<Conflict> {
   conflicts
 }
 
-// A section's depths vote for the row at either end of it. So the votes alone would miss an item
-// that has been given the rows of the labeled total at the other end.
-fn Hints.displaces_total(self, row: Int, found: Forest) -> Bool {
+// Whether a subtotal with no total word could be an item that has been given the rows of a labeled
+// total. Its votes wouldn't show that, since depths vote for any row at the end of a section. The
+// labeled total could be the row at the other end, or anywhere if the depths are unclear.
+fn Hints.may_be_item(self, row: Int, found: Forest, is_unclear: [Bool]) -> Bool {
+  if not @uses_labels or @says_total[row] { return false }
+
   node = found.nodes[row]
+  if is_unclear[node.start..node.end].has(true) { return true }
+
   beyond = if row == node.start { node.end } else { node.start - 1 }
-  0 <= beyond < found.rows.size
-    and @says_total[beyond]
-    and not @says_total[row]
-    and @depths[beyond] == @depths[row]
-    and found.matches_children(beyond, row)
+  if not 0 <= beyond < found.rows.size { return false }
+
+  depth = @depths[beyond] else return true
+  @says_total[beyond] and depth == @depths[row] and found.matches_children(beyond, row)
+}
+
+// The row has no depth, or is a labeled subtotal whose depth doesn't vote for it.
+fn Hints.has_unclear_depth(self, row: Int, node: Node) -> Bool {
+  @depths[row] is none
+    or (@says_total[row] and node.is_subtotal() and @depth_vote(row, node.start, node.end) <= 0)
 }
 
 fn Hints.has_deeper_sibling_beside(self, row: Int, nodes: [Node]) -> Bool {

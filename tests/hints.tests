@@ -168,6 +168,31 @@ test "an indented section needs no total word, even if it ends at a grand total"
   expect nesting(rows) == "[70=[70] 30=[30]]=100" and conflicts(rows).is_empty()
 }
 
+test "an indented section needs no total word, even if it has a labeled section inside" {
+  rows = [
+    subtotals.indented_row("Costs", 75),
+    subtotals.indented_row("    Flights", 30),
+    subtotals.indented_row("    Hotels", 40),
+    subtotals.indented_row("  Total travel", 70),
+    subtotals.indented_row("  Fees", 5),
+  ]
+
+  expect nesting(rows) == "75=[[30 40]=70 5]" and conflicts(rows).is_empty()
+}
+
+test "an unlabeled subtotal is reported if a labeled one under it stops short of its indented rows" {
+  rows = [
+    subtotals.indented_row("Rent", 75),
+    subtotals.indented_row("    Fees", 5),
+    subtotals.indented_row("    Flights", 30),
+    subtotals.indented_row("    Hotels", 40),
+    subtotals.indented_row("  Total travel", 70),
+  ]
+
+  expect nesting(rows) == "75=[5 [30 40]=70]"
+  expect conflicts(rows) == [Conflict { row: 0, kind: :against_hints }]
+}
+
 // The report's rows, as they might have been printed and copied. No depth is misleading, but some
 // are lost, and some totals are indented as far as their items, or further.
 fn layouts(rows: [Row], edit rng: random.Rng) -> List<List<Row>> {

@@ -233,7 +233,9 @@ fn explaining_roots(reading: [Spot], votes: [Int]) -> List<Spot> {
 pub fn conflicts(rows: [Row], allowance: Int, reading: [Spot]) -> List<Conflict> {
   votes = own_votes(rows, reading)
   List.filled_by(rows.size, row => row).filter_map(row => {
-    if votes[row] < 0 or has_labeled_rival(rows, allowance, reading, row) {
+    if votes[row] < 0
+        or has_labeled_rival(rows, allowance, reading, row)
+        or rests_on_unclear_depths(rows, reading, row) {
       return Conflict { row, kind: :against_hints }
     }
 
@@ -259,6 +261,22 @@ fn has_labeled_rival(rows: [Row], allowance: Int, reading: [Spot], row: Int) -> 
     and rival.label == "Total"
     and rival.depth == rows[row].depth
     and gap.abs() <= allowance
+}
+
+fn rests_on_unclear_depths(rows: [Row], reading: [Spot], row: Int) -> Bool {
+  spot = reading[row]
+  if spot.end - spot.start == 1 or label_vote(rows, row) >= 0 { return false }
+
+  beyond = if row == spot.start { spot.end } else { spot.start - 1 }
+  for other, placed in reading {
+    is_inside = spot.start <= other < spot.end
+    if (is_inside or other == beyond) and rows[other].depth is none { return true }
+
+    is_labeled_subtotal = rows[other].label == "Total" and placed.end - placed.start > 1
+    if is_inside and is_labeled_subtotal and depth_vote(rows, other, placed) < 2 { return true }
+  }
+
+  false
 }
 
 fn looks_like_total(rows: [Row], reading: [Spot], row: Int) -> Bool {
