@@ -5,6 +5,8 @@
 - **Should a sum of details outrank hints that explain as many rows?** We assume not, and only a subtotal of subtotals does. So Rent 500, Total 500, Food 1000, Fuel 300, Total 1300 stays two sections, though 500 and 500 make 1000.
 - **Should an item that's taken for the total of a labeled section beside it be a conflict, though its depth votes for that?** We assume so, since the details are then wrong with no other warning. The price is a needless conflict where an unlabeled subtotal equals the labeled one next to its rows, is over a labeled one that's indented like its own rows, or is near a row with no depth.
 - **Should a subtotal of subtotals count when its rows are in one tree, but nested some other way?** It does today. Rarely, a chance sum that isn't in the forest overrules true hints like that, and tests/reports.tests has an example. Rule 6 still holds there.
+- **Should the default breadth drop when a table is full of chance sums?** It doesn't today, so 550 rows of amounts from -100 to 100 take 24 s, and 1,100 take over six minutes. Starting again at a lower breadth would take seconds, and gave the true reading when the hints were true. With no hints, it left misread rows unmarked that are marked today.
+- **Should a labeled total that stands further out than a lone section be a conflict?** It isn't today. Rent 70, then Flights 30 and Hotels 40 further in, then Total 70 at the margin, is read as a heading under a grand total. If Rent is an item, it's dropped with no warning. Warning of it would also flag each report that has just one section.
 
 ## Rules that must always hold
 1. Flattening the forest gives me back my rows, each once, in my order.

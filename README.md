@@ -66,10 +66,14 @@ Each subtotal could also be a detail, so the sums to try can double with every s
 | Three levels, with totals below | 10,000 | 1.2 s |
 | Three levels, with totals above | 2,000 | 0.8 s |
 | Three levels, with half the amounts negative | 2,000 | 1.6 s |
+| Sections, with no grand total and half the amounts negative | 11,000 | 27 s |
+| Three levels, with amounts from -100 to 100 | 550 | 24 s |
 | Running totals | 2,000 | 8 s |
 | All zeros | 300 | 2 s |
 
-With a grand total, time grows with the square of the rows. Where nearly every stretch adds up, as with running totals or a long run of equal amounts, it grows with the cube.
+Time grows with the square of the rows if there's a grand total, one very large amount near the top, or a mix of signs that cancels out. Where nearly every stretch adds up, it grows with the cube or faster. That happens with running totals, with a long run of equal amounts, and with small amounts of both signs, as in a column of variances.
+
+**A thousand rows of small amounts with both signs can take many minutes.** If such a table has good hints, set `side`, and a `breadth` of 2. The 550 rows above then take 0.07 s. Without hints, so low a breadth can misread rows and not mark them as uncertain.
 
 ## What's proved, and what's tested
 **Proved,** for any rows and options, after a full search or a limited one:
