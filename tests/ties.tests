@@ -48,3 +48,40 @@ test "a closer fit is no better, within the allowance" {
   expect uncertain_rows([20, 80, 100, 40, 61], 0).is_empty()
   expect uncertain_rows([20, 80, 100, 40, 61], 1) == [0, 1, 2, 3, 4]
 }
+
+test "a tie goes to one tree that ends in a grand total" {
+  found = subtotals.recover(rows_of([2, 7, 9, 18, 8, 7, 15, 4, 4, 4, 12, 45]))
+  expect found.forest.roots == [11] and found.forest.nodes[11].children == [3, 6, 10]
+  expect found.details == [0, 1, 2, 4, 5, 7, 8, 9]
+  expect found.ties.map(tie => tie.row) == [0, 1, 2, 3, 11]
+  expect found.is_exhaustive
+}
+
+test "a tie goes to one tree that begins with a grand total" {
+  found = subtotals.recover(rows_of([41, 27, 9, 9, 9, 14, 7, 1, 6]))
+  expect found.forest.roots == [0] and found.forest.nodes[0].children == [1, 5]
+  expect found.details == [2, 3, 4, 6, 7, 8]
+  expect found.ties.map(tie => tie.row) == [0, 5, 6, 7, 8]
+  expect found.is_exhaustive
+}
+
+test "a table can be given a grand total by chance, unless its labels settle the tie" {
+  var rows = rows_of([2, 2, 4, 8, 7, 15])
+  plain = subtotals.recover(rows)
+  expect sketch(plain.forest) == "[[2 2 4]=8 7]=15"
+  expect plain.ties.map(tie => tie.row) == [0, 1, 2, 3, 5]
+
+  for row in 0..rows.size {
+    rows[row].label = if row == 2 or row == 5 { "Total" } else { "Item" }
+  }
+
+  labeled = subtotals.recover(rows)
+  expect labeled.forest.roots == [2, 5] and labeled.ties.is_empty()
+  expect plain.is_exhaustive and labeled.is_exhaustive
+}
+
+test "a tie doesn't go to one tree that explains nothing" {
+  found = subtotals.recover(rows_of([5, 5]))
+  expect found.details == [0, 1] and found.ties.map(tie => tie.row) == [0, 1]
+  expect found.is_exhaustive
+}
