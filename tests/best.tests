@@ -65,16 +65,20 @@ fn root_shapes(reading: [Spot]) -> List<(Int, Bool)> {
   shapes
 }
 
-test "with no hints, a tie goes to the most subtotals, then shorter trees, then totals below" (
+// The reading with the least of this is preferred.
+fn preference(rows: [Row], reading: [Spot]) -> (Bool, Int, List<(Int, Bool)>) {
+  is_in_pieces = not model.is_one_explaining_tree(rows, reading)
+  (is_in_pieces, -model.subtotal_count(rows, reading), root_shapes(reading))
+}
+
+test "with no hints, a tie goes to one tree, the most subtotals, shorter trees, then totals below" (
   seed: Int,
 ) {
   var rng = random.new(seed)
   rows = if rng.chance(0.5) { crowded_table(edit rng) } else { nested_table(8, edit rng) }
-  preference = Listing.new(rows, Options {})
-    .best_readings()
-    .map(reading => (-model.subtotal_count(rows, reading), root_shapes(reading)))
+  best = Listing.new(rows, Options {}).best_readings()
   chosen = model.reading_of(subtotals.recover(rows).forest)
-  expect preference.min() == (-model.subtotal_count(rows, chosen), root_shapes(chosen))
+  expect best.map(reading => preference(rows, reading)).min() == preference(rows, chosen)
 }
 
 test "hints never make fewer rows explained" (seed: Int) {

@@ -101,12 +101,15 @@ pub fn totals_several(total: Int, amounts: [Int], allowance: Int) -> Bool {
   false
 }
 
-// Expects one of the listing's best readings, with exactly its ties and conflicts.
+// Expects one of the listing's best readings, with exactly its ties and conflicts. If one tree that
+// explains every row is among them, it has to be such a one.
 pub fn expect_best_of(listing: Listing, found: Recovery) {
   best = listing.best_readings()
   expect found.forest.flatten() == listing.rows
   chosen = model.reading_of(found.forest)
   expect best.has(chosen)
+  expect model.is_one_explaining_tree(listing.rows, chosen)
+    == best.any(reading => model.is_one_explaining_tree(listing.rows, reading))
   expect found.conflicts == model.conflicts(listing.rows, listing.options.allowance, chosen)
 
   for row, spot in chosen {

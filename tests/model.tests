@@ -186,6 +186,10 @@ pub fn explained(rows: [Row], reading: [Spot]) -> Int {
   explaining_roots(reading, own_votes(rows, reading)).sum(top => top.end - top.start)
 }
 
+pub fn is_one_explaining_tree(rows: [Row], reading: [Spot]) -> Bool {
+  reading.count(spot => spot.parent is none) == 1 and explained(rows, reading) == rows.size
+}
+
 // The nonzero subtotals in the trees that explain their rows.
 pub fn subtotal_count(rows: [Row], reading: [Spot]) -> Int {
   tops = explaining_roots(reading, own_votes(rows, reading))

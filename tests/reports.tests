@@ -185,6 +185,19 @@ test "without hints, the details of reports with several levels add up to the gr
   for seed in 0..200 { expect_whole_nesting(style, seed, is_exhaustive: true) }
 }
 
+// Chance sums may be nested in place of the true ones, but the column still has to add up.
+test "without hints, the details add up to the grand total, however small the amounts" (seed: Int) {
+  for side in Side.all {
+    for largest_amount in [3, 10, 30] {
+      report = generate(Style { fanouts: [6, 2], side, largest_amount }, seed)
+      found = subtotals.recover(report.rows)
+      expect found.is_exhaustive
+      expect found.details.sum(row => report.rows[row].amount)
+        == report.rows.map(row => row.amount).max()
+    }
+  }
+}
+
 test "a limited search finds the whole nesting of long reports without hints" {
   style = Style {
     fanouts: each([6, 8, 3], [30, 2, 3], [4, 4, 4, 3]),
