@@ -17,13 +17,14 @@
 6. Hints only settle ties, and say whether a row that equals its neighbor is that row's total. A sum that they're against is kept, and listed as a conflict. If my table has totals, all of them and no other rows are labeled as such, and my amounts and any depths are exact, wrong details always come with a conflict. That holds even if some rows have no depth, or a total is indented too far.
 7. After a full search, no detail row is the sum of two or more loose, nonzero trees right beside it, on a side that I allowed.
 8. A limited search says so. Rules 4 and 5 then cover only the readings that it tried.
+9. Preferring a single tree never gives me a worse reading, and never hides a tie.
 
 ## Other rules
 - A subtotal of subtotals may have zeros among its children. The rows to keep in one tree are those of the shortest one that each row could be, on each side. They stop short of any place where a row repeats a subtotal, even with zero trees between the two.
 - Each subtotal gets a vote from its label and one from its depth. Among the readings that are otherwise equal, those with the most votes are best. A vote for it counts 2, and a vote against it counts -1.
 - A label votes for a subtotal if it has a total word, ignoring case and accents, with no ASCII letter on either side. Otherwise it votes against, unless no label in the table has one.
 - A depth votes against a subtotal that covers a row which isn't deeper. Otherwise it votes for one that covers a deeper row, unless the next row beyond its children is deeper too. Rows without a depth are passed over, and depths that are all the same don't vote.
-- Among equally good readings, the one that's returned has the most nonzero subtotals in trees that explain their rows. Where hints are given, that count may include nestings that they rule out. Then it has the shortest tree at each choice, going down the table, and then a total below its rows rather than above.
+- Among equally good readings, a single tree that explains every row is preferred. Next, the one that's returned has the most nonzero subtotals in trees that explain their rows. Where hints are given, that count may include nestings that they rule out. Then it has the shortest tree at each choice, going down the table, and then a total below its rows rather than above.
 - Unless the caller sets `breadth`, it's 4,000,000 over the square of the number of rows, and at least 32. Beyond it, the search still tries each stretch as all details, and as the hints would best have it.
 - `indented_row` counts each Unicode space as one column, and a tab as reaching the next multiple of 8.
 - A detail is a `:no_sum` conflict if its label has a total word, or the row just above or below it is deeper and has the same parent. A subtotal is `:against_hints` if its votes add up to less than 0.

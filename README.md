@@ -53,7 +53,9 @@ Rows are named by their positions, from 0.
 2. **Then the one that keeps the most subtotals of subtotals whole.** Wherever a row could be the sum of two or more nonzero subtotals beside it, a reading scores for having all those rows in one tree. So Europe goes over France and Germany, rather than leaving them loose and being counted again as a detail. That's no tie, and no hint reverses it. Trees that come to zero are no such evidence, and nor is a row that only repeats one subtotal.
 3. **Then the one that agrees best with the hints.** NOTES.md says how they're weighed.
 
-Any readings that are left are tied, even if one is closer within the allowance. Of those, one with more nonzero subtotals is preferred. So with no hints, a row that repeats a subtotal is nested over it, and marked as uncertain if it could as well be a detail.
+Any readings that are left are tied, even if one is closer within the allowance. If one of them is a single tree that explains every row, such a one is returned. **So a table with no grand total can be given one by chance.** With no hints, 2, 2, 4, 8, 7, 15 comes back as one tree under 15, though it could as well be two sections. The rows that differ are marked as uncertain, and labels would settle it.
+
+After that, a reading with more nonzero subtotals is preferred. So with no hints, a row that repeats a subtotal is nested over it, and marked as uncertain if it could as well be a detail.
 
 With small amounts and no grand total, a row can equal several sections beside it by chance. It's then taken as their total, and is in `conflicts` if the hints are against that. If your table has totals, all of them and no other rows are labeled as such, and the amounts and any depths are exact, wrong details always come with a conflict. That holds even if some rows have no depth, or a total is indented too far. With depths alone, or a total that stands further out than its level, there may be no conflict.
 
@@ -92,7 +94,7 @@ The forest is still checked on every call, and that check is proved to pass.
 |-|-|
 | The reading is a best one, exactly the tied rows are uncertain, each tie's other placement is in a best reading, and the conflicts are exactly those in NOTES.md | Against a model that lists every reading, on drawn tables of up to nine rows, and on reports of up to 22 rows in up to five levels that have at most 2,000 readings |
 | The same after a limited search, among the readings that it tried, and that `is_exhaustive` is false just when a sum was dropped | Against that model, which is told only which sums were kept, on the same reports and on drawn tables of up to 12 rows. A tie's other reading is checked to explain as many rows with as many votes, but may keep fewer of the subtotals of subtotals that the search missed |
-| Which of several tied readings is returned | Against the model, for the count of subtotals and the roots, on tables of up to eight rows with no hints |
+| Which of several tied readings is returned | Against the model. That a single tree is preferred is checked on all the tables above. The count of subtotals and the roots are checked on tables of up to eight rows with no hints |
 | A full search leaves no detail equal to several loose, nonzero trees beside it | On drawn tables of up to 18 rows |
 | With true labels, wrong details come with a conflict | On short generated reports with small amounts, with all, some or none of their depths, and with totals indented too far |
 | Long reports come back with their known nesting and ties | On generated reports, with hints and without, after full and limited searches. Where a chance sum overrules true hints, the conflicts have to be exactly the misjudged rows, and in fixed samples each misread stretch is compared with the model |

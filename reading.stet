@@ -55,9 +55,10 @@ pub fn best_openings(chart: Chart) -> List<List<Int>> {
 
 pub data Reading { nodes: List<Node>, roots: List<Int> }
 
-// Returns one of the best readings. Where there's a choice it takes the one with the most
-// subtotals, so that a row is nested over a subtotal that it repeats. Then it takes the shortest
-// tree, so that zeros and equal neighbors tend to stay details.
+// Returns one of the best readings. Where there's a choice it takes one tree that explains every
+// row, so that a grand total is kept. Then it takes the most subtotals, so that a row is nested
+// over a subtotal that it repeats. Then it takes the shortest tree, so that zeros and equal
+// neighbors tend to stay details.
 pub fn choose(chart: Chart, openings: [List<Int>]) -> Reading {
   proved require are_openings(chart, openings)
   proved require every trees in chart.trees {
@@ -123,23 +124,28 @@ fn place(edit nodes: List<Node>, siblings: [Tree], parent: Int?) -> List<Int> {
   siblings.map(tree => tree.root)
 }
 
+// Chooses among equally good readings, by their first trees. The fields are compared in order.
+data Preference { explains_all: Bool, subtotals: Int }
+Preference is Ordered
+
 fn choose_roots(chart: Chart, openings: [List<Int>]) -> List<Tree> {
   proved require are_openings(chart, openings)
   claim never panics
   claim is_run(chart, result, 0, chart.amounts.size)
 
-  // The most subtotals that a best reading has from each row down, and its first tree.
+  // How many subtotals the preferred reading has from each row down, and its first tree.
   var most = List.filled(openings.size + 1, 0), firsts = List.filled(openings.size, 0)
   for start in reverse 0..openings.size {
     invariant every row, count in most { 0 <= count <= openings.size - row }
 
-    counts = openings[start].map(index => {
+    preferences = openings[start].map(index => {
       tree = chart.trees[start][index]
-      if tree.has_evidence { most[tree.end] + tree.subtotals } else { most[tree.end] }
+      subtotals = if tree.has_evidence { most[tree.end] + tree.subtotals } else { most[tree.end] }
+      Preference { explains_all: tree.explained() == openings.size, subtotals }
     })
 
-    best = counts.find_max_by(count => count) else panic("some reading is best")
-    most[start] = counts[best]
+    best = preferences.find_max_by(preference => preference) else panic("some reading is best")
+    most[start] = preferences[best].subtotals
     firsts[start] = openings[start][best]
   }
 
