@@ -1,0 +1,51 @@
+// Runs columns of variances, which are full of chance sums, and prints how long each took.
+import subtotals { Options, Recovery, Row }
+import ../tests/timing { check, promptly }
+
+// Amounts from -100 to 100.
+fn variances(count: Size) -> List<Int> {
+  var amounts = List<Int>(), state = 1
+  for _ in 0..count {
+    state = state * 48271 % 2147483647
+    amounts.push(state % 201 - 100)
+  }
+
+  amounts
+}
+
+// Each division has ten sections of nine items.
+fn report_of(divisions: Size) -> List<Row> {
+  items = variances(90 * divisions)
+  var rows = List<Row>()
+  for division in items.chunks(90) {
+    for section in division.chunks(9) {
+      for amount in section { rows.push(Row { label: "Item", amount, depth: 3 }) }
+      rows.push(Row { label: "Total", amount: section.sum(), depth: 2 })
+    }
+
+    rows.push(Row { label: "Total", amount: division.sum(), depth: 1 })
+  }
+
+  rows.push(Row { label: "Total", amount: items.sum(), depth: 0 })
+  rows
+}
+
+fn check_report(rows: [Row], sum: Int, options: Options = Options {}) -> Recovery {
+  found = promptly("a report of variances", rows, options)
+  items = List.filled_by(rows.size, row => row).filter(row => rows[row].label == "Item")
+  check(found.forest.roots == [rows.size - 1], "it's one tree")
+  check(found.details == items, "the details are the items")
+  check(found.details.sum(row => rows[row].amount) == sum, "the details add up to {sum}")
+  check(found.conflicts.is_empty(), "there's no conflict")
+  found
+}
+
+fn main() {
+  check(variances(4) == [-69, 8, -64, -36], "the amounts are the intended ones")
+  _ = check_report(report_of(10), -2951)
+  _ = check_report(report_of(20), -1879)
+  _ = promptly("a list of variances", variances(1000).map(amount => Row { amount }))
+
+  narrow = check_report(report_of(10), -2951, Options { breadth: 2 })
+  check(not narrow.is_exhaustive, "a narrow search isn't exhaustive")
+}
