@@ -224,8 +224,7 @@ test "if just the totals are labeled as totals, wrong details always come with a
   var rng = random.new(seed)
   for _ in 0..20 {
     report = reports.generate(layered_style(edit rng), rng.below(1 << 60))
-    true_details =
-      List.filled_by(report.rows.size, row => row).filter(row => report.spans[row] == 1)
+    true_details = report.details()
     if true_details.size == report.rows.size { continue }
 
     for rows in layouts(report.rows, edit rng) {

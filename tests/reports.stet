@@ -20,6 +20,10 @@ pub data Style {
 // `spans[i]` counts row i and the rows under it.
 pub data Report { rows: List<Row> = [], spans: List<Int> = [] }
 
+pub fn Report.details(self) -> List<Int> {
+  List.filled_by(@spans.size, row => row).filter(row => @spans[row] == 1)
+}
+
 pub fn generate(style: Style, seed: Int) -> Report {
   var report = Report {}, rng = random.new(seed)
   if style.has_grand_total {
