@@ -58,12 +58,27 @@ fn Tree.as_run(self) -> Run {
 // Where a subtotal may stand, in relation to its children.
 pub type Side = above | below | either
 
-pub data Rules { allowance: Allowance, side: Side, breadth: Breadth }
+pub data Rules {
+  allowance: Allowance,
+  side: Side,
+  breadth: Breadth,
+  // Whether to leave out most of the trees, where many begin at the same row.
+  is_cut_short: Bool = false,
+}
+
+// These two bound the work for each stretch of rows, in a search that's cut short. On generated
+// reports with small amounts, larger values were slower and misread about as many rows.
+const cut_short_breadth = 2
+const cut_short_subtotals_per_start = 4
+
+pub fn Rules.cut_short(self) -> Rules {
+  Rules { ..self, breadth: cut_short_breadth, is_cut_short: true }
+}
 
 pub type Chart {
   // `trees[start]` has the trees that begin at that row, shortest first.
   pub readonly trees: List<List<Tree>>,
-  // False if some tree may be missing, or lack a reading, because runs were left out.
+  // False if some tree may be missing, or lack a reading, because runs or trees were left out.
   pub readonly is_complete: Bool = true,
   pub readonly amounts: List<Int>,
   // These two are about the trees that end at each position.
@@ -142,6 +157,7 @@ pub fn Chart.new(rows: [Row], rules: Rules, take hints: Hints) -> Chart {
     amounts: rows.map(row => row.amount),
     bounds: List.filled(rows.size + 1, Bounds {}),
     earliest_starts: List.filled_by(rows.size + 1, end => end),
+    is_complete: not rules.is_cut_short,
     rules,
     hints,
   }
@@ -239,11 +255,42 @@ fn Chart.add_totals(edit self, column: Column, start: Int, root: Int) {
     best_repeat = none
   }
 
+  if (best_evident else best_repeat) is some(children) and not @keeps(tree, children, column) {
+    return
+  }
+
   if best_evident is some(children) { @add(Tree { ..tree, has_evidence: true }, children) }
   proof columns_agree(old self, self, start + 1, column.end)
   spec between = self
   if best_repeat is some(children) { @add(tree, children) }
   proof columns_agree(between, self, start + 1, column.end)
+}
+
+// Each tree makes new sums, which make more trees, so a low breadth isn't enough to stop chance
+// sums from multiplying. A search that's cut short keeps only the shortest few from each row, any
+// grand total, and those that the hints back.
+fn Chart.keeps(self, tree: Tree, children: Run, column: Column) -> Bool {
+  proved require is_in_table(tree, @amounts, @rules.side) and not tree.is_leaf()
+  proved require column.start() == tree.children_start() + 1
+  claim never panics
+
+  if not @rules.is_cut_short { return true }
+
+  subtotals_so_far = @trees[tree.start].size - 1
+  subtotals_so_far < cut_short_subtotals_per_start
+    or tree.end - tree.start == @amounts.size
+    or (@is_hinted(tree) and @has_most_votes(children, tree.children_start(), column))
+}
+
+// Whether no run from `start` to the end of the column has more votes. A labeled total matches many
+// runs by chance, so its own votes say little.
+fn Chart.has_most_votes(self, run: Run, start: Int, column: Column) -> Bool {
+  proved require 0 <= start < @trees.size and column.start() == start + 1
+  claim never panics
+
+  ending_by(@trees[start], column.end).all(first => {
+    column.runs_from(first.end).all(rest => first.votes + rest.votes <= run.votes)
+  })
 }
 
 fn Chart.add(edit self, tree: Tree, children: Run) {

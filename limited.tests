@@ -1,19 +1,28 @@
 // What a search still promises when it has left some sums out.
 // These are beside the private modules, since they ask the chart which sums those were.
 import random
-import ./subtotals { Breadth, Options, Placement, Recovery, Row, Tie }
+import ./subtotals { Breadth, Options, Placement, Recovery, Row, Side, Tie }
 import ./chart { Chart, Rules }
 import ./hints { Hints }
-import ./tests/helpers { expect_best_of, layered_listing, nested_table, with_random_hints }
-import ./tests/model { Listing, Run }
+import ./tests/helpers {
+  expect_best_of, layered_listing, layered_style, layouts, nested_table, rows_of, with_random_hints,
+}
+import ./tests/model { Listing, Run, Span }
 import ./tests/reports { Style }
 
-// This is all that the model takes from the search. It finds the trees and ranks them by itself.
-fn tried_runs(rows: [Row], options: Options, breadth: Breadth) -> Set<Run> {
-  rules = Rules { allowance: options.allowance, side: options.side, breadth }
-  searched = Chart.new(rows, rules, Hints.new(rows, options.total_words))
+fn rules_of(options: Options, breadth: Breadth) -> Rules {
+  Rules { allowance: options.allowance, side: options.side, breadth }
+}
+
+fn chart_of(listing: Listing, rules: Rules) -> Chart {
+  Chart.new(listing.rows, rules, Hints.new(listing.rows, listing.options.total_words))
+}
+
+// This is all that the model takes from a narrow search. It finds the trees and ranks them by
+// itself.
+fn tried_runs(searched: Chart) -> Set<Run> {
   var tried = Set<Run>()
-  for end in 0..=rows.size {
+  for end in 0..=searched.amounts.size {
     column = searched.column(0, end)
     for start in 0..end {
       for run in column.runs_from(start) { tried.add(Run { start, end, sum: run.sum }) }
@@ -21,6 +30,13 @@ fn tried_runs(rows: [Row], options: Options, breadth: Breadth) -> Set<Run> {
   }
 
   tried
+}
+
+// The model also takes this from a search that's cut short.
+fn tried_spans(searched: Chart) -> Set<Span> {
+  Set.of(searched.trees.flat_map(trees => {
+    trees.map(tree => Span { root: tree.root, start: tree.start, end: tree.end })
+  }))
 }
 
 // A tie has to come from a reading that adds up, whether or not the search could have tried it.
@@ -35,11 +51,11 @@ fn expect_real_ties(listing: Listing, found: Recovery) {
 }
 
 fn expect_narrow_searches_agree(listing: Listing) {
-  all_runs = tried_runs(listing.rows, listing.options, Int.max_value())
+  all_runs = tried_runs(chart_of(listing, rules_of(listing.options, Int.max_value())))
   for breadth in [1, 2, 4] {
     found = subtotals.recover(listing.rows, Options { ..listing.options, breadth })
-    tried = tried_runs(listing.rows, listing.options, breadth)
-    expect found.is_exhaustive == (tried == all_runs)
+    tried = tried_runs(chart_of(listing, rules_of(listing.options, breadth)))
+    expect found.is_exhaustive == (tried == all_runs) and not found.is_cut_short
     if found.is_exhaustive {
       expect_best_of(listing, found)
     } else {
@@ -47,6 +63,21 @@ fn expect_narrow_searches_agree(listing: Listing) {
       expect_real_ties(listing, found)
     }
   }
+
+  expect_cut_short_search_agrees(listing)
+}
+
+fn cut_short_search(rows: [Row], options: Options = Options {}) -> Recovery {
+  subtotals.search(rows, rules_of(options, 1).cut_short(), Hints.new(rows, options.total_words))
+}
+
+fn expect_cut_short_search_agrees(listing: Listing) {
+  found = cut_short_search(listing.rows, listing.options)
+  expect found.is_cut_short and not found.is_exhaustive
+
+  searched = chart_of(listing, rules_of(listing.options, 1).cut_short())
+  expect_best_of(listing.narrowed_to(tried_runs(searched), tried_spans(searched)), found)
+  expect_real_ties(listing, found)
 }
 
 test "a narrow search of a report agrees with the model, on the readings that it tried" (
@@ -93,4 +124,58 @@ test "a limited search of a long report marks just the zeros between sections, a
     Tie { row: zero, other: Placement { parent: total, start: zero, end: zero + 1 } },
     Tie { row: total, other: Placement { parent: grand_total, start: zero, end: total + 1 } },
   ])
+}
+
+// A report of about 100 rows, in which most rows begin more trees than a cut-short search keeps.
+fn variance_style(edit rng: random.Rng) -> Style {
+  Style {
+    fanouts: [4, 5, 3],
+    side: Side.all[rng.below(3)],
+    has_hints: true,
+    largest_amount: [1, 3, 10][rng.below(3)],
+    negative_share: 0.5,
+    zero_share: [0.0, 0.5][rng.below(2)],
+  }
+}
+
+test "a search that's cut short finds the details of a labeled report with a grand total" (
+  seed: Int,
+) {
+  set_time_limit(120s)
+  var rng = random.new(seed)
+  style = variance_style(edit rng)
+  report = reports.generate(style, seed)
+  for has_depths in [true, false] {
+    rows = if has_depths { report.rows } else { report.rows.map(row => Row { ..row, depth: none }) }
+    found = cut_short_search(rows)
+    expect found.forest.roots.size == 1
+    expect (found.details == report.details()) == found.conflicts.is_empty()
+
+    // Where a total of zero is above its rows and the next total is below its own, depths vote as
+    // much for one section as for two. That's a tie after a full search too.
+    expect found.conflicts.is_empty() or (has_depths and style.side == :either)
+  }
+}
+
+test "a search that's cut short keeps the grand total of a list with no hints" (seed: Int) {
+  var rng = random.new(seed)
+  amounts = List.filled_by(80, _ => rng.between(-10, 10))
+  found = cut_short_search(rows_of(amounts + [amounts.sum()]))
+  expect found.forest.roots.size == 1
+}
+
+test "however short the search is cut, wrong details come with a conflict if the labels are true" (
+  seed: Int,
+) {
+  set_time_limit(120s)
+  var rng = random.new(seed)
+  style = if rng.chance(0.5) { variance_style(edit rng) } else { layered_style(edit rng) }
+  report = reports.generate(Style { ..style, has_grand_total: rng.chance(0.3) }, seed)
+  if report.details().size == report.rows.size { return }
+
+  for rows in layouts(report.rows, edit rng) {
+    found = cut_short_search(rows)
+    expect found.forest.flatten() == rows
+    expect found.details == report.details() or not found.conflicts.is_empty()
+  }
 }

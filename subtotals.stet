@@ -64,6 +64,9 @@ pub data Recovery {
   // False if some stretch of rows had too many sums to try them all. The forest and the ties then
   // only take account of the readings that were tried.
   is_exhaustive: Bool,
+  // True if there were so many chance sums that the search saved time by trying far fewer readings.
+  // The forest is then a guess unless the hints back it, and some ties may be missing.
+  is_cut_short: Bool,
 }
 
 // Whether an equally good reading gives this row another parent, or has other rows under it.
@@ -101,18 +104,23 @@ pub fn recover(rows: [Row], options: Options = Options {}) -> Recovery {
 
   breadth = options.breadth else runs.default_breadth(rows.size)
   rules = Rules { allowance: options.allowance, side: options.side, breadth }
-  row_hints = Hints.new(rows, options.total_words)
+  search(rows, rules, Hints.new(rows, options.total_words))
+}
+
+internal fn search(rows: [Row], rules: Rules, row_hints: Hints) -> Recovery {
+  proved require row_hints.row_count() == rows.size
+
   candidates = Chart.new(rows, rules, row_hints)
   openings = reading.best_openings(candidates)
   chosen = reading.choose(candidates, openings)
 
   // So the check below always passes.
-  prove forest.is_sound(rows, chosen.nodes, chosen.roots, options.allowance)
-  prove every row in 0..rows.size { reading.is_on_side(chosen.nodes, row, options.side) } by {
+  prove forest.is_sound(rows, chosen.nodes, chosen.roots, rules.allowance)
+  prove every row in 0..rows.size { reading.is_on_side(chosen.nodes, row, rules.side) } by {
     reading.keeps_to_side(candidates, chosen.nodes, row)
   }
 
-  found = forest.checked(rows, chosen.nodes, chosen.roots, options.allowance)
+  found = forest.checked(rows, chosen.nodes, chosen.roots, rules.allowance)
     else panic("the search proposed a forest that doesn't add up")
 
   Recovery {
@@ -120,6 +128,7 @@ pub fn recover(rows: [Row], options: Options = Options {}) -> Recovery {
     ties: ties.find(candidates, openings, found.nodes),
     conflicts: row_hints.conflicts(found),
     is_exhaustive: candidates.is_complete,
+    is_cut_short: rules.is_cut_short,
     forest: found,
   }
 }

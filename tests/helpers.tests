@@ -91,6 +91,29 @@ fn with_some_hints(rows: [Row], edit rng: random.Rng) -> List<Row> {
   }
 }
 
+// The report's rows, as they might have been printed and copied. No depth is misleading, but some
+// are lost, and some totals are indented as far as their items, or further.
+pub fn layouts(rows: [Row], edit rng: random.Rng) -> List<List<Row>> {
+  [
+    copy rows,
+    rows.map(row => Row { ..row, depth: none }),
+    with_lost_depths(rows, edit rng),
+    with_totals_moved_in(rows, edit rng),
+    with_lost_depths(with_totals_moved_in(rows, edit rng), edit rng),
+  ]
+}
+
+fn with_lost_depths(rows: [Row], edit rng: random.Rng) -> List<Row> {
+  rows.map(row => Row { ..row, depth: if rng.chance(0.2) { none } else { row.depth } })
+}
+
+fn with_totals_moved_in(rows: [Row], edit rng: random.Rng) -> List<Row> {
+  rows.map(row => {
+    extra = if row.label == "Total" { rng.below(3) } else { 0 }
+    Row { ..row, depth: row.depth.map(depth => depth + extra) }
+  })
+}
+
 // Whether `total` is the sum of the first two or more of the amounts that aren't zero.
 pub fn totals_several(total: Int, amounts: [Int], allowance: Int) -> Bool {
   parts = amounts.filter(amount => amount != 0)

@@ -1,6 +1,6 @@
 import random
 import subtotals { Conflict, Options, Row }
-import ./helpers { layered_style, sketch }
+import ./helpers { layered_style, layouts, sketch }
 import ./reports
 
 // The nesting, with a question mark at the end if any row is uncertain.
@@ -191,29 +191,6 @@ test "an unlabeled subtotal is reported if a labeled one under it stops short of
 
   expect nesting(rows) == "75=[5 [30 40]=70]"
   expect conflicts(rows) == [Conflict { row: 0, kind: :against_hints }]
-}
-
-// The report's rows, as they might have been printed and copied. No depth is misleading, but some
-// are lost, and some totals are indented as far as their items, or further.
-fn layouts(rows: [Row], edit rng: random.Rng) -> List<List<Row>> {
-  [
-    copy rows,
-    rows.map(row => Row { ..row, depth: none }),
-    with_lost_depths(rows, edit rng),
-    with_totals_moved_in(rows, edit rng),
-    with_lost_depths(with_totals_moved_in(rows, edit rng), edit rng),
-  ]
-}
-
-fn with_lost_depths(rows: [Row], edit rng: random.Rng) -> List<Row> {
-  rows.map(row => Row { ..row, depth: if rng.chance(0.2) { none } else { row.depth } })
-}
-
-fn with_totals_moved_in(rows: [Row], edit rng: random.Rng) -> List<Row> {
-  rows.map(row => {
-    extra = if row.label == "Total" { rng.below(3) } else { 0 }
-    Row { ..row, depth: row.depth.map(depth => depth + extra) }
-  })
 }
 
 // This is the harm that conflicts are there to prevent, whatever the rule for them says.

@@ -17,12 +17,17 @@ pub fn reading_of(forest: Forest) -> List<Spot> {
 // Some trees that cover `start..end`, and what they add up to.
 pub data Run { start: Int, end: Int, sum: i128 }
 
+// A subtotal, and the rows `start..end` that it covers.
+pub data Span { root: Int, start: Int, end: Int }
+
 // Every way to read each stretch `(start, end)` of a table. The tops of its trees have no parent.
 pub data Listing {
   rows: List<Row>,
   options: Options,
   // If this is given, a subtotal's children may only end with these runs. The first child is free.
   tried_runs: Set<Run>? = none,
+  // If this is given, there are no other subtotals.
+  tried_spans: Set<Span>? = none,
   // As one tree.
   trees: Map<(Int, Int), List<List<Spot>>> = Map(),
   // As any number of trees.
@@ -39,8 +44,12 @@ pub fn Listing.of_at_most(limit: Int, rows: [Row], options: Options) -> Listing?
 }
 
 // Leaves out the readings that a limited search didn't try.
-pub fn Listing.narrowed_to(self, take tried_runs: Set<Run>) -> Listing {
-  Listing { rows: @rows, options: @options, tried_runs }.filled(Int.max_value())
+pub fn Listing.narrowed_to(
+  self,
+  take tried_runs: Set<Run>,
+  take tried_spans: Set<Span>? = none,
+) -> Listing {
+  Listing { rows: @rows, options: @options, tried_runs, tried_spans }.filled(Int.max_value())
     else panic("no list is that long")
 }
 
@@ -93,6 +102,9 @@ fn adopted(reading: [Spot], total: Int) -> List<Spot> {
 }
 
 fn Listing.is_total(self, total: Int, start: Int, under: [Spot]) -> Bool {
+  span = Span { root: total, start: min(total, start), end: max(total + 1, start + under.size) }
+  if @tried_spans is some(spans) and not spans.has(span) { return false }
+
   var sum: i128 = 0
   for offset, spot in reverse under {
     if spot.parent is not none { continue }

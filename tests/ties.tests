@@ -54,7 +54,7 @@ test "a tie goes to one tree that ends in a grand total" {
   expect found.forest.roots == [11] and found.forest.nodes[11].children == [3, 6, 10]
   expect found.details == [0, 1, 2, 4, 5, 7, 8, 9]
   expect found.ties.map(tie => tie.row) == [0, 1, 2, 3, 11]
-  expect found.is_exhaustive
+  expect found.is_exhaustive and not found.is_cut_short
 }
 
 test "a tie goes to one tree that begins with a grand total" {
@@ -62,7 +62,7 @@ test "a tie goes to one tree that begins with a grand total" {
   expect found.forest.roots == [0] and found.forest.nodes[0].children == [1, 5]
   expect found.details == [2, 3, 4, 6, 7, 8]
   expect found.ties.map(tie => tie.row) == [0, 5, 6, 7, 8]
-  expect found.is_exhaustive
+  expect found.is_exhaustive and not found.is_cut_short
 }
 
 test "a table can be given a grand total by chance, unless its labels settle the tie" {
@@ -78,10 +78,11 @@ test "a table can be given a grand total by chance, unless its labels settle the
   labeled = subtotals.recover(rows)
   expect labeled.forest.roots == [2, 5] and labeled.ties.is_empty()
   expect plain.is_exhaustive and labeled.is_exhaustive
+  expect not plain.is_cut_short and not labeled.is_cut_short
 }
 
 test "a tie doesn't go to one tree that explains nothing" {
   found = subtotals.recover(rows_of([5, 5]))
   expect found.details == [0, 1] and found.ties.map(tie => tie.row) == [0, 1]
-  expect found.is_exhaustive
+  expect found.is_exhaustive and not found.is_cut_short
 }
