@@ -5,7 +5,6 @@
 - **Should a sum of details outrank hints that explain as many rows?** We assume not, and only a subtotal of subtotals does. So Rent 500, Total 500, Food 1000, Fuel 300, Total 1300 stays two sections, though 500 and 500 make 1000.
 - **Should an item that's taken for the total of a labeled section beside it be a conflict, though its depth votes for that?** We assume so, since the details are then wrong with no other warning. The price is a needless conflict where an unlabeled subtotal equals the labeled one next to its rows, is over a labeled one that's indented like its own rows, or is near a row with no depth.
 - **Should a subtotal of subtotals count when its rows are in one tree, but nested some other way?** It does today. Rarely, a chance sum that isn't in the forest overrules true hints like that, and tests/reports.tests has an example. Rule 6 still holds there.
-- **Should the default breadth drop when a table is full of chance sums?** It doesn't today, so 550 rows of amounts from -100 to 100 take 24 s, and 1,100 take over six minutes. Starting again at a lower breadth would take seconds, and gave the true reading when the hints were true. With no hints, it left misread rows unmarked that are marked today.
 - **Should a labeled total that stands further out than a lone section be a conflict?** It isn't today. Rent 70, then Flights 30 and Hotels 40 further in, then Total 70 at the margin, is read as a heading under a grand total. If Rent is an item, it's dropped with no warning. Warning of it would also flag each report that has just one section.
 
 ## Rules that must always hold
@@ -18,6 +17,10 @@
 7. After a full search, no detail row is the sum of two or more loose, nonzero trees right beside it, on a side that I allowed.
 8. A limited search says so. Rules 4 and 5 then cover only the readings that it tried.
 9. Preferring a single tree never gives me a worse reading, and never hides a tie.
+10. However short the search is cut, rules 1, 2 and 6 hold.
+11. A search that was cut short always says so, separately from rule 8.
+12. A table that a search with no budget reads in under a second is never cut short. Nor are the first four in README.md's table of speeds, or any call that sets `breadth`.
+13. The answer never depends on the clock or the machine.
 
 ## Other rules
 - A subtotal of subtotals may have zeros among its children. The rows to keep in one tree are those of the shortest one that each row could be, on each side. They stop short of any place where a row repeats a subtotal, even with zero trees between the two.
@@ -26,6 +29,8 @@
 - A depth votes against a subtotal that covers a row which isn't deeper. Otherwise it votes for one that covers a deeper row, unless the next row beyond its children is deeper too. Rows without a depth are passed over, and depths that are all the same don't vote.
 - Among equally good readings, a single tree that explains every row is preferred. Next, the one that's returned has the most nonzero subtotals in trees that explain their rows. Where hints are given, that count may include nestings that they rule out. Then it has the shortest tree at each choice, going down the table, and then a total below its rows rather than above.
 - Unless the caller sets `breadth`, it's 4,000,000 over the square of the number of rows, and at least 32. Beyond it, the search still tries each stretch as all details, and as the hints would best have it.
+- The budget of work is 1,500,000,000 units, or 500 times the square of the number of rows if that's more. It covers finding the ties too. work.stet says what a unit is.
+- A search that's cut short has a breadth of 2, over the whole table. Of the subtotals whose spans begin at the same row, it keeps the shortest, until it has four. It also keeps any that covers the whole table, and any whose own votes add up to more than 0 and whose children have as many votes as any reading that it tried of those rows.
 - `indented_row` counts each Unicode space as one column, and a tab as reaching the next multiple of 8.
 - A detail is a `:no_sum` conflict if its label has a total word, or the row just above or below it is deeper and has the same parent. A subtotal is `:against_hints` if its votes add up to less than 0.
 - Where some label has a total word, a subtotal with none is also `:against_hints` in three cases. The row just beyond its children has a total word and the same depth, and matches those children too. Or that row, or any row under the subtotal, has no depth. Or there's a labeled subtotal anywhere under it whose depth doesn't vote for it.

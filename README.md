@@ -22,6 +22,7 @@ fn main() {
   for tie in found.ties { Console.print("{rows[tie.row].label} is uncertain") }
   for conflict in found.conflicts { Console.print("check {rows[conflict.row].label}") }
   if not found.is_exhaustive { Console.print("not every reading was tried") }
+  if found.is_cut_short { Console.print("too many chance sums, so this may be a guess") }
 }
 ```
 
@@ -35,7 +36,7 @@ A `Row` has an `amount`, and may have a `label` and a `depth` as hints. `indente
 | `allowance` | 0 | How far each subtotal may be from the sum of its children |
 | `side` | `:either` | Whether subtotals stand `:above` or `:below` their rows. Set it if you know, since it rules out many ties |
 | `total_words` | total, totals, subtotal, subtotals | The words that make a label hint at a subtotal |
-| `breadth` | By the table's length | How many different sums to try for each stretch of rows |
+| `breadth` | By the table's length | How many different sums to try for each stretch of rows. If you set it, the search is never cut short |
 
 ## What comes out
 Rows are named by their positions, from 0.
@@ -46,7 +47,8 @@ Rows are named by their positions, from 0.
 | `details` | The rows that total nothing. These are the ones to add up |
 | `ties`, `is_uncertain(row)` | Each row that an equally good reading gives another parent or span, with one such placement |
 | `conflicts` | Rows whose hints were overruled: `:no_sum` for a "total" that doesn't add up, and so is among the details, and `:against_hints` for a sum that may be chance |
-| `is_exhaustive` | Whether every reading was considered |
+| `is_exhaustive` | Whether every reading was considered. It's false for most long reports |
+| `is_cut_short` | Whether there were so many chance sums that far fewer readings were tried, to save time. `is_exhaustive` is then false too |
 
 ## Which reading is best
 1. **The one that explains the most rows.** A tree explains all its rows if some subtotal in it has several children, or has the hints on its side. So two equal neighbors aren't a subtotal and its child on that evidence alone.
@@ -61,6 +63,11 @@ With small amounts and no grand total, a row can equal several sections beside i
 
 Each subtotal could also be a detail, so the sums to try can double with every section. Under a grand total of more than about ten sections, the search keeps only the most promising, and `is_exhaustive` is false. Every subtotal still adds up, but a better or equal reading could have been missed.
 
+## When the search is cut short
+Small amounts of both signs, as in a column of variances, add up by chance almost everywhere, and trying those sums would take minutes. So unless you set `breadth`, a search that has done about two seconds' work starts again and tries far fewer readings. A table of more than about 1,700 rows gets longer. The work is counted and not timed, so the answer is the same on every machine.
+
+**A result with `is_cut_short` is a guess unless hints back it, and its uncertain rows may not all be marked.** You still get your rows back in order, and every subtotal still adds up within your allowance. With true labels, wrong details still come with a conflict. The search keeps the subtotals that the hints back, so a fully labeled report with a grand total usually comes back whole.
+
 ## Speed
 | Table | Rows | Time |
 |-|-:|-:|
@@ -69,22 +76,26 @@ Each subtotal could also be a detail, so the sums to try can double with every s
 | Three levels, with totals above | 2,000 | 0.8 s |
 | Three levels, with half the amounts negative | 2,000 | 1.6 s |
 | Sections, with no grand total and half the amounts negative | 11,000 | 27 s |
-| Three levels, with amounts from -100 to 100 | 550 | 24 s |
+| Three levels or a flat list, with amounts from -100 to 100, cut short | 1,000 | 2.1 s |
+| The same | 2,000 | 3.7 s |
+| Three levels, with amounts from -100 to 100, cut short | 5,000 | 25 s |
 | Running totals | 2,000 | 8 s |
 | All zeros | 300 | 2 s |
 
-Time grows with the square of the rows if there's a grand total, one very large amount near the top, or a mix of signs that cancels out. Where nearly every stretch adds up, it grows with the cube or faster. That happens with running totals, with a long run of equal amounts, and with small amounts of both signs, as in a column of variances.
-
-**A thousand rows of small amounts with both signs can take many minutes.** If such a table has good hints, set `side`, and a `breadth` of 2. The 550 rows above then take 0.07 s. Without hints, so low a breadth can misread rows and not mark them as uncertain.
+Time grows with the square of the rows if there's a grand total, one very large amount near the top, or a mix of signs that cancels out. That holds for a search that's cut short too. It can still grow with the cube or faster in these cases:
+- **Running totals, and long runs of equal amounts.** A thousand ones take 5 s.
+- **A labeled report in which nearly every stretch matches every total,** since the labels then back all those sums. That takes amounts that are nearly all zero, or about as small as the allowance. With amounts from -3 to 3 and an allowance of 20, 1,000 rows take from 15 to 90 s.
+- **Any table that's full of chance sums, if you set `breadth`.** A thousand variances can then take minutes, and a low breadth isn't always enough to prevent that.
 
 ## What's proved, and what's tested
-**Proved,** for any rows and options, after a full search or a limited one:
+**Proved,** for any rows and options, after a full search, a limited one or one that's cut short:
 - `recover` never panics, and it returns unless memory runs out. There's no bound on how long that takes. `flatten`, `details`, `is_uncertain` and `indented_row` never panic either.
 - Flattening the forest gives back your rows, in order.
 - Every subtotal equals the sum of its children within your allowance, whatever the hints say, and stands on a side that you allowed.
 - `details` has exactly the rows with no children, in order. They add up to the same as the roots, to within one allowance for each subtotal.
 - A detail whose label has a total word is always a `:no_sum` conflict. Which labels have one is only tested.
 - `ties` is in order, with at most one for each row, and each gives a placement other than the chosen one. `is_uncertain` is true of exactly those rows.
+- `is_cut_short` is never true along with `is_exhaustive`, or if you set `breadth`.
 
 The forest is still checked on every call, and that check is proved to pass.
 
@@ -94,7 +105,10 @@ The forest is still checked on every call, and that check is proved to pass.
 |-|-|
 | The reading is a best one, exactly the tied rows are uncertain, each tie's other placement is in a best reading, and the conflicts are exactly those in NOTES.md | Against a model that lists every reading, on drawn tables of up to nine rows, and on reports of up to 22 rows in up to five levels that have at most 2,000 readings |
 | The same after a limited search, among the readings that it tried, and that `is_exhaustive` is false just when a sum was dropped | Against that model, which is told only which sums were kept, on the same reports and on drawn tables of up to 12 rows. A tie's other reading is checked to explain as many rows with as many votes, but may keep fewer of the subtotals of subtotals that the search missed |
+| The same after a search that's cut short, among the readings that it tried | Against that model on the same tables, which is then told which subtotals were kept too |
+| A search that was cut short says so | On drawn tables of up to 18 rows, a search with a small budget of work gives the whole answer or is given up. Long columns of variances have to come back with `is_cut_short` |
+| Columns of variances take seconds, and quick tables aren't cut short | By the scripts in test/, on fixed samples. They allow five times the aim, which is 5 s for 1,000 rows and 15 s for 2,000 |
 | Which of several tied readings is returned | Against the model. That a single tree is preferred is checked on all the tables above. The count of subtotals and the roots are checked on tables of up to eight rows with no hints |
 | A full search leaves no detail equal to several loose, nonzero trees beside it | On drawn tables of up to 18 rows |
-| With true labels, wrong details come with a conflict | On short generated reports with small amounts, with all, some or none of their depths, and with totals indented too far |
+| With true labels, wrong details come with a conflict | On short generated reports with small amounts, with all, some or none of their depths, and with totals indented too far. For a search that's cut short, also on reports of about 100 rows with both signs |
 | Long reports come back with their known nesting and ties | On generated reports, with hints and without, after full and limited searches. Where a chance sum overrules true hints, the conflicts have to be exactly the misjudged rows, and in fixed samples each misread stretch is compared with the model |

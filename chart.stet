@@ -10,6 +10,7 @@ import ./bounds { Bounds, Range, are_reachable, is_reachable }
 import ./forest { Allowance, Row }
 import ./hints { Hints }
 import ./runs { Breadth, Few, Run, all_fit, fits, is_rising, most_rows }
+import ./work { Work }
 
 // One way to read the rows `start..end` as a single tree. `votes`, `subtotals` and `sections` are
 // the most that any nesting of its rows has.
@@ -64,7 +65,11 @@ pub data Rules {
   breadth: Breadth,
   // Whether to leave out most of the trees, where many begin at the same row.
   is_cut_short: Bool = false,
+  // The search is given up if it takes more work than this.
+  budget: Work? = none,
 }
+
+pub fn Rules.can_afford(self, spent: Work) -> Bool { @budget is not some(most) or spent <= most }
 
 // These two bound the work for each stretch of rows, in a search that's cut short. On generated
 // reports with small amounts, larger values were slower and misread about as many rows.
@@ -72,7 +77,7 @@ const cut_short_breadth = 2
 const cut_short_subtotals_per_start = 4
 
 pub fn Rules.cut_short(self) -> Rules {
-  Rules { ..self, breadth: cut_short_breadth, is_cut_short: true }
+  Rules { ..self, breadth: cut_short_breadth, is_cut_short: true, budget: none }
 }
 
 pub type Chart {
@@ -80,6 +85,7 @@ pub type Chart {
   pub readonly trees: List<List<Tree>>,
   // False if some tree may be missing, or lack a reading, because runs or trees were left out.
   pub readonly is_complete: Bool = true,
+  pub readonly spent: Work = 0,
   pub readonly amounts: List<Int>,
   // These two are about the trees that end at each position.
   bounds: List<Bounds>,
@@ -87,6 +93,7 @@ pub type Chart {
   pub readonly rules: Rules,
   hints: Hints,
 }
+  claim if @rules.is_cut_short { not @is_complete }
   claim @trees.size == @amounts.size and @hints.row_count() == @amounts.size
   claim @bounds.size == @amounts.size + 1 and @earliest_starts.size == @amounts.size + 1
   claim every end, bounds in @bounds { are_reachable(bounds, end) }
@@ -113,6 +120,7 @@ pub type Column {
   // What all its rows so far add up to.
   flat_sum: i128 = 0,
   is_complete: Bool = true,
+  pub readonly spent: Work = 0,
 }
   claim @cells.size > 0 and @cells[0] == [Run {}]
   claim @cells.size - 1 <= @end <= most_rows
@@ -131,12 +139,19 @@ pub data Goal { start: Int, sums: Range, has_evidence: Bool? = none, votes: Int?
 // One way to meet a goal: `trees[start][tree]`, and then `runs_from(its end)[rest]`.
 pub data Step { tree: Int, rest: Int }
 
-pub fn Chart.new(rows: [Row], rules: Rules, take hints: Hints) -> Chart {
+// Returns none if the budget runs out.
+pub fn Chart.of(rows: [Row], rules: Rules, take hints: Hints) -> Chart? {
   proved require hints.row_count() == rows.size
   claim never panics
-  claim result.amounts == rows.map(row => row.amount) and result.rules == rules
-  claim every trees in result.trees {
-    every tree in trees { tree.is_leaf() or has_children(result, tree) }
+  claim result is not none or rules.budget is not none
+  claim if result is some(found) {
+    found.amounts == rows.map(row => row.amount) and found.rules == rules
+  }
+
+  claim if result is some(found) {
+    every trees in found.trees {
+      every tree in trees { tree.is_leaf() or has_children(found, tree) }
+    }
   }
 
   var leaves = List<List<Tree>>()
@@ -167,6 +182,7 @@ pub fn Chart.new(rows: [Row], rules: Rules, take hints: Hints) -> Chart {
     invariant is_searched(chart, 0, row)
 
     chart.search_column(row + 1)
+    if not rules.can_afford(chart.spent) { return none }
   }
 
   chart
@@ -196,6 +212,7 @@ fn Chart.search_column(edit self, end: Int) {
 
   spec before = self
   if not column.is_complete { @is_complete = false }
+  @spent = @spent.saturating_add(column.spent)
   proof stays_searched(before, self, 0, end)
 }
 
@@ -373,13 +390,18 @@ fn Column.extended(
     rests = @runs_from(first.end)
     if rests.is_empty() { continue }
     found = runs.merged(found, first.as_run(), rests, proof_only(@cells.size))
+    @spent = @spent.saturating_add(work.of_merging(rests.size, found.size))
   }
 
   found.retain(run => before.might_use(run.sum, total))
   @flat_sum += amount
   useful = found.size
   runs.narrow(edit found, breadth, @flat_sum)
-  if found.size < useful { @is_complete = false }
+  if found.size < useful {
+    @is_complete = false
+    @spent = @spent.saturating_add(work.of_narrowing(useful))
+  }
+
   @cells.push(found)
   self
 }
@@ -474,6 +496,14 @@ pub fn Chart.steps(self, column: Column, goal: Goal) -> List<Step> {
   }
 
   steps
+}
+
+// How many trees from `start` have a run after them. `steps` passes over the others at little cost.
+pub fn Chart.count_firsts(self, column: Column, start: Int) -> Size {
+  proved require column.start() - 1 <= start and 0 <= start < @trees.size
+  claim never panics
+
+  ending_by(@trees[start], column.end).count(first => not column.runs_from(first.end).is_empty())
 }
 
 // Whether the step meets the goal, where `firsts` are the trees that begin at the goal's start.

@@ -15,7 +15,8 @@ fn rules_of(options: Options, breadth: Breadth) -> Rules {
 }
 
 fn chart_of(listing: Listing, rules: Rules) -> Chart {
-  Chart.new(listing.rows, rules, Hints.new(listing.rows, listing.options.total_words))
+  Chart.of(listing.rows, rules, Hints.new(listing.rows, listing.options.total_words))
+    else panic("these rules have no budget")
 }
 
 // This is all that the model takes from a narrow search. It finds the trees and ranks them by
@@ -69,6 +70,7 @@ fn expect_narrow_searches_agree(listing: Listing) {
 
 fn cut_short_search(rows: [Row], options: Options = Options {}) -> Recovery {
   subtotals.search(rows, rules_of(options, 1).cut_short(), Hints.new(rows, options.total_words))
+    else panic("these rules have no budget")
 }
 
 fn expect_cut_short_search_agrees(listing: Listing) {
@@ -178,4 +180,33 @@ test "however short the search is cut, wrong details come with a conflict if the
     expect found.forest.flatten() == rows
     expect found.details == report.details() or not found.conflicts.is_empty()
   }
+}
+
+test "a search with a budget gives the whole answer or none, so it's never cut short silently" (
+  seed: Int,
+) {
+  var rng = random.new(seed)
+  plain = nested_table(rng.between(8, 18), edit rng)
+  rows = if rng.chance(0.5) { plain } else { with_random_hints(plain, edit rng) }
+  options = Options { breadth: 4 }
+  hints = Hints.new(rows, options.total_words)
+  whole = subtotals.recover(rows, options)
+  for budget in List.filled_by(20, power => 1 << power) {
+    found = subtotals.search(rows, Rules { ..rules_of(options, 4), budget }, hints) else continue
+    expect found.forest.nodes == whole.forest.nodes and found.ties == whole.ties
+    expect found.is_exhaustive == whole.is_exhaustive and not found.is_cut_short
+    return
+  }
+
+  panic("no budget was enough")
+}
+
+test "finding the ties counts against the budget" {
+  rows = rows_of(List.filled(10, 0))
+  hints = Hints.new(rows, [])
+  rules = rules_of(Options {}, 32)
+  searched = Chart.of(rows, rules, hints) else panic("these rules have no budget")
+  expect Chart.of(rows, Rules { ..rules, budget: searched.spent - 1 }, hints) is none
+  expect Chart.of(rows, Rules { ..rules, budget: searched.spent }, hints) is not none
+  expect subtotals.search(rows, Rules { ..rules, budget: searched.spent }, hints) is none
 }

@@ -9,6 +9,7 @@ import ./hints { Hints, has_total_word }
 import ./reading
 import ./runs
 import ./ties { are_in_order, differs }
+import ./work
 
 pub type Row = forest.Row
 pub type Allowance = forest.Allowance
@@ -49,7 +50,8 @@ pub data Options {
   // A label that has one of these words, in any case, hints that its row is a subtotal.
   total_words: List<Text> = ["total", "totals", "subtotal", "subtotals"],
   // How many different sums to try for each stretch of rows. More is slower, and lets more chance
-  // sums through. The default goes by the table's length, and is at least 32.
+  // sums through. The default goes by the table's length, and is at least 32. If this is set, the
+  // search is never cut short, however long it takes.
   breadth: Breadth? = none,
 }
 
@@ -102,15 +104,25 @@ pub fn recover(rows: [Row], options: Options = Options {}) -> Recovery {
     result.is_uncertain(row) == result.ties.any(tie => tie.row == row)
   }
 
+  claim if result.is_cut_short { options.breadth is none and not result.is_exhaustive }
+
   breadth = options.breadth else runs.default_breadth(rows.size)
-  rules = Rules { allowance: options.allowance, side: options.side, breadth }
-  search(rows, rules, Hints.new(rows, options.total_words))
+  budget: work.Work? = if options.breadth is none { work.default_budget(rows.size) } else { none }
+  rules = Rules { allowance: options.allowance, side: options.side, breadth, budget }
+  row_hints = Hints.new(rows, options.total_words)
+  if search(rows, rules, row_hints) is some(found) { return found }
+
+  // This starts again, since the chance trees that were found would slow every later column.
+  search(rows, rules.cut_short(), row_hints) else panic("a search with no budget isn't given up")
 }
 
-internal fn search(rows: [Row], rules: Rules, row_hints: Hints) -> Recovery {
+// Returns none if the budget runs out.
+internal fn search(rows: [Row], rules: Rules, row_hints: Hints) -> Recovery? {
   proved require row_hints.row_count() == rows.size
+  claim never panics
+  claim result is not none or rules.budget is not none
 
-  candidates = Chart.new(rows, rules, row_hints)
+  candidates = try Chart.of(rows, rules, row_hints)
   openings = reading.best_openings(candidates)
   chosen = reading.choose(candidates, openings)
 
@@ -125,7 +137,7 @@ internal fn search(rows: [Row], rules: Rules, row_hints: Hints) -> Recovery {
 
   Recovery {
     details: found.details(),
-    ties: ties.find(candidates, openings, found.nodes),
+    ties: try ties.find(candidates, openings, found.nodes),
     conflicts: row_hints.conflicts(found),
     is_exhaustive: candidates.is_complete,
     is_cut_short: rules.is_cut_short,

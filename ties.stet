@@ -10,6 +10,7 @@ import ./chart { Chart, Column, Tree, is_in_table }
 import ./forest { Node }
 import ./reading { are_openings }
 import ./runs { most_rows }
+import ./work { Work }
 
 // Where a reading puts a row. `start..end` is the row itself and everything under it.
 pub data Placement { parent: Int?, start: Int, end: Int }
@@ -28,11 +29,15 @@ pub spec fn differs(tie: Tie, chosen: [Node]) -> Bool {
     and tie.other != Placement { parent: node.parent, start: node.start, end: node.end }
 }
 
-// Returns a tie for each uncertain row, in order.
-pub fn find(chart: Chart, openings: [List<Int>], chosen: [Node]) -> List<Tie> {
+// Returns a tie for each uncertain row, in order, or none if the rest of the budget runs out.
+// Where most readings tie, this takes several times as long as the chart did.
+pub fn find(chart: Chart, openings: [List<Int>], chosen: [Node]) -> List<Tie>? {
   proved require chosen.size == chart.trees.size and are_openings(chart, openings)
   claim never panics
-  claim are_in_order(result) and every tie in result { differs(tie, chosen) }
+  claim result is not none or chart.rules.budget is not none
+  claim if result is some(found) {
+    are_in_order(found) and every tie in found { differs(tie, chosen) }
+  }
 
   var marks = Marks {
     is_used: chart.trees.map(trees => List.filled(trees.size, false)),
@@ -42,7 +47,11 @@ pub fn find(chart: Chart, openings: [List<Int>], chosen: [Node]) -> List<Tie> {
   }
 
   marks.mark_roots(chart, openings)
-  for end in reverse 1..chosen.size + 1 { marks.mark_children(chart, end) }
+  var spent = chart.spent
+  for end in reverse 1..chosen.size + 1 {
+    spent = spent.saturating_add(marks.mark_children(chart, end))
+    if not chart.rules.can_afford(spent) { return none }
+  }
 
   var ties = List<Tie>()
   for row, placement in marks.others {
@@ -112,14 +121,16 @@ fn joined(known: Parents?, more: Parents) -> Parents {
   Parents { ..parents, second: if more.first != parents.first { more.first } else { more.second } }
 }
 
-// Marks the children of all the used subtotals whose children end at `end`, in one pass.
-fn Marks.mark_children(edit self, chart: Chart, end: Int) {
+// Marks the children of all the used subtotals whose children end at `end`, in one pass. Returns
+// the work that it took.
+fn Marks.mark_children(edit self, chart: Chart, end: Int) -> Work {
   proved require is_for(self, chart) and 0 < end <= chart.trees.size
   claim never panics
   claim is_for(self, chart)
 
-  top = @subtotals_by_end[end].map(tree => tree.children_start()).min() else return
+  top = @subtotals_by_end[end].map(tree => tree.children_start()).min() else return 0
   column = chart.column(top, end)
+  var spent: Work = column.spent
 
   // `reached[start - top]` has the parents of each run from `start`, if it has any.
   var reached = List<List<Parents?>>()
@@ -155,6 +166,7 @@ fn Marks.mark_children(edit self, chart: Chart, end: Int) {
       if known is some(parents) { goals.push((column.rest_goal(start, rest), parents)) }
     }
 
+    spent = spent.saturating_add(work.of_steps(goals.size, chart.count_firsts(column, start)))
     for (goal, parents) in goals {
       invariant is_for(self, chart) and has_shape(reached, column)
       invariant every tree in @subtotals_by_end[end] { tree.children_start() >= top }
@@ -170,4 +182,6 @@ fn Marks.mark_children(edit self, chart: Chart, end: Int) {
       }
     }
   }
+
+  spent
 }

@@ -45,7 +45,9 @@ fn main() {
     }
   }
 
-  if not found.is_exhaustive {
+  if found.is_cut_short {
+    Console.print("There were too many chance sums, so this is a guess.")
+  } else if not found.is_exhaustive {
     Console.print("There were too many readings to try them all.")
   }
 }

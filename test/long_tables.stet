@@ -1,4 +1,4 @@
-// Runs long tables, and prints how long each took.
+// Runs long tables, and prints how long each took. None has enough chance sums to be cut short.
 import subtotals { Options, Recovery, Row }
 import ../tests/reports { Report, Style }
 
@@ -8,7 +8,7 @@ fn timed(name: Str, rows: [Row], options: Options = Options {}) -> Recovery {
   start = Clock.monotonic()
   found = subtotals.recover(rows, options)
   Console.print("{name}, {rows.size} rows: {Clock.monotonic() - start}")
-  if found.forest.flatten() != rows { fail Misread { what: name } }
+  if found.forest.flatten() != rows or found.is_cut_short { fail Misread { what: name } }
   found
 }
 

@@ -40,12 +40,26 @@ fn check_report(rows: [Row], sum: Int, options: Options = Options {}) -> Recover
   found
 }
 
+fn list_of(count: Size) -> List<Row> { variances(count).map(amount => Row { amount }) }
+
 fn main() {
   check(variances(4) == [-69, 8, -64, -36], "the amounts are the intended ones")
-  _ = check_report(report_of(10), -2951)
-  _ = check_report(report_of(20), -1879)
-  _ = promptly("a list of variances", variances(1000).map(amount => Row { amount }))
+  for found in [
+    check_report(report_of(10), -2951),
+    check_report(report_of(20), -1879),
+    promptly("a list of variances", list_of(1000)),
+  ] {
+    check(found.is_cut_short and not found.is_exhaustive, "it says that it was cut short")
+  }
 
   narrow = check_report(report_of(10), -2951, Options { breadth: 2 })
   check(not narrow.is_exhaustive, "a narrow search isn't exhaustive")
+  check(not narrow.is_cut_short, "a call that sets the breadth isn't cut short")
+
+  // Each of these takes about a second.
+  zeros = List.filled(260, Row { amount: 0 })
+  ones = List.filled(640, Row { amount: 1 })
+  for rows in [report_of(3), list_of(300), zeros, ones] {
+    check(not promptly("a short table", rows).is_cut_short, "a quick table isn't cut short")
+  }
 }

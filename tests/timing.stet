@@ -7,15 +7,15 @@ pub fn check(holds: Bool, expectation: Str) {
   if not holds { fail Unmet { expectation } }
 }
 
-// The aim is 5 s for 1,000 rows and 15 s for 2,000. This allows three times that, since the scripts
-// run side by side, and maybe on a slow machine.
+// The aim is 5 s for 1,000 rows and 15 s for 2,000. This allows five times that, since the gate
+// runs a script at about half the speed of `stet build`'s program, and maybe on a slow machine.
 pub fn promptly(name: Str, rows: [Row], options: Options = Options {}) -> Recovery {
   start = Clock.monotonic()
   found = subtotals.recover(rows, options)
   time = Clock.monotonic() - start
   Console.print("{name}, {rows.size} rows: {time}")
 
-  limit = if rows.size < 1500 { 15s } else { 45s }
+  limit = if rows.size < 1500 { 25s } else { 75s }
   check(time < limit, "it takes under {limit}")
   check(found.forest.flatten() == rows, "it flattens to its rows")
   found
