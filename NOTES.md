@@ -1,11 +1,7 @@
 # Notes
 
 ## Open questions
-- **Is a row that repeats a subtotal uncertain, when there are no hints?** We assume so. The nested reading is returned, but nothing rules the other one out.
-- **Should a sum of details outrank hints that explain as many rows?** We assume not, and only a subtotal of subtotals does. So Rent 500, Total 500, Food 1000, Fuel 300, Total 1300 stays two sections, though 500 and 500 make 1000.
-- **Should an item that's taken for the total of a labeled section beside it be a conflict, though its depth votes for that?** We assume so, since the details are then wrong with no other warning. The price is a needless conflict where an unlabeled subtotal equals the labeled one next to its rows, is over a labeled one that's indented like its own rows, or is near a row with no depth.
-- **Should a subtotal of subtotals count when its rows are in one tree, but nested some other way?** It does today. Rarely, a chance sum that isn't in the forest overrules true hints like that, and tests/reports.tests has an example. Rule 6 still holds there.
-- **Should a labeled total that stands further out than a lone section be a conflict?** It isn't today. Rent 70, then Flights 30 and Hotels 40 further in, then Total 70 at the margin, is read as a heading under a grand total. If Rent is an item, it's dropped with no warning. Warning of it would also flag each report that has just one section.
+There are none.
 
 ## Rules that must always hold
 1. Flattening the forest gives me back my rows, each once, in my order.
@@ -24,6 +20,8 @@
 
 ## Other rules
 - A subtotal of subtotals may have zeros among its children. The rows to keep in one tree are those of the shortest one that each row could be, on each side. They stop short of any place where a row repeats a subtotal, even with zero trees between the two.
+- A subtotal of subtotals counts when its rows are in one tree, even if they're nested another way. So, rarely, a chance sum that isn't in the forest overrules true hints. tests/reports.tests has an example, and rule 6 still holds there.
+- A sum of details doesn't outrank hints that explain as many rows. So Rent 500, Total 500, Food 1000, Fuel 300, Total 1300 stays two sections, though 500 and 500 make 1000.
 - Each subtotal gets a vote from its label and one from its depth. Among the readings that are otherwise equal, those with the most votes are best. A vote for it counts 2, and a vote against it counts -1.
 - A label votes for a subtotal if it has a total word, ignoring case and accents, with no ASCII letter on either side. Otherwise it votes against, unless no label in the table has one.
 - A depth votes against a subtotal that covers a row which isn't deeper. Otherwise it votes for one that covers a deeper row, unless the next row beyond its children is deeper too. Rows without a depth are passed over, and depths that are all the same don't vote.
@@ -34,4 +32,6 @@
 - `indented_row` counts each Unicode space as one column, and a tab as reaching the next multiple of 8.
 - A detail is a `:no_sum` conflict if its label has a total word, or the row just above or below it is deeper and has the same parent. A subtotal is `:against_hints` if its votes add up to less than 0.
 - Where some label has a total word, a subtotal with none is also `:against_hints` in three cases. The row just beyond its children has a total word and the same depth, and matches those children too. Or that row, or any row under the subtotal, has no depth. Or there's a labeled subtotal anywhere under it whose depth doesn't vote for it.
+- So an item that's taken for the total of a labeled section beside it is a conflict, though its depth votes for that. The price is a needless conflict where an unlabeled subtotal equals the labeled one next to its rows, is over a labeled one that's indented like its own rows, or is near a row with no depth.
+- A labeled total that stands further out than a lone section is no conflict. Rent 70, then Flights 30 and Hotels 40 further in, then Total 70 at the margin, is read as a heading under a grand total, even if Rent is an item.
 - A zero that a neighboring sum can take in is never left outside every tree, even if its depth says so.
