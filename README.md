@@ -66,7 +66,7 @@ Each subtotal could also be a detail, so the sums to try can double with every s
 ## When the search is cut short
 Small amounts of both signs, as in a column of variances, add up by chance almost everywhere, and trying those sums would take minutes. So unless you set `breadth`, a search that has done about two seconds' work starts again and tries far fewer readings. A table of more than about 1,700 rows gets longer. The work is counted and not timed, so the answer is the same on every machine.
 
-**A result with `is_cut_short` is a guess unless hints back it, and its uncertain rows may not all be marked.** You still get your rows back in order, and every subtotal still adds up within your allowance. With true labels, wrong details still come with a conflict. The search keeps the subtotals that the hints back, so a fully labeled report with a grand total usually comes back whole.
+**A result with `is_cut_short` is a guess unless hints back it, and its uncertain rows may not all be marked.** You still get your rows back in order, and every subtotal still adds up within your allowance. With true labels, wrong details still come with a conflict, on the terms above. The search keeps the subtotals that the hints back, so a fully labeled report with a grand total usually comes back whole.
 
 ## Speed
 | Table | Rows | Time |
@@ -85,7 +85,7 @@ Small amounts of both signs, as in a column of variances, add up by chance almos
 Time grows with the square of the rows if there's a grand total, one very large amount near the top, or a mix of signs that cancels out. That holds for a search that's cut short too. It can still grow with the cube or faster in these cases:
 - **Running totals, and long runs of equal amounts.** A thousand ones take 5 s.
 - **A labeled report in which nearly every stretch matches every total,** since the labels then back all those sums. That takes amounts that are nearly all zero, or about as small as the allowance. With amounts from -3 to 3 and an allowance of 20, 1,000 rows take from 15 to 90 s.
-- **Any table that's full of chance sums, if you set `breadth`.** A thousand variances can then take minutes, and a low breadth isn't always enough to prevent that.
+- **Any table that's full of chance sums, if you set `breadth`.** A thousand variances can then take minutes, and a low breadth isn't always enough: a flat list of 2,000 takes over a minute at a breadth of 2.
 
 ## What's proved, and what's tested
 **Proved,** for any rows and options, after a full search, a limited one or one that's cut short:
