@@ -1,37 +1,42 @@
 # Notes
 
 ## Open questions
-There are none.
+- Should the promise that wrong details come with a conflict cover a table whose subtotals are marked only by net words (net, gross, profit and so on)? It can't, while a detail with such a word is no conflict in a single tree. So rule 6 is read as asking for a word from `total_words` on every sum and difference.
 
 ## Rules that must always hold
 1. Flattening the forest gives me back my rows, each once, in my order.
-2. Every subtotal equals the sum of its children within my allowance, whatever the hints say.
-3. Adding up the detail rows counts nothing twice, and leaves nothing out.
+2. Every subtotal equals its children, each added or subtracted as the result says, within my allowance, whatever the hints say.
+3. The detail rows, each with its overall sign, add up to the roots, within one allowance for each subtotal. Nothing is counted twice, or left out.
 4. No other reading explains more of my rows than the one that I get.
-5. A row is marked as uncertain exactly when an equally good reading puts it somewhere else.
-6. Hints only settle ties, and say whether a row that equals its neighbor is that row's total. A sum that they're against is kept, and listed as a conflict. If my table has totals, all of them and no other rows are labeled as such, and my amounts and any depths are exact, wrong details always come with a conflict. That holds even if some rows have no depth, or a total is indented too far.
-7. After a full search, no detail row is the sum of two or more loose, nonzero trees right beside it, on a side that I allowed.
+5. A row is marked as uncertain exactly when an equally good reading puts it somewhere else, or differs on whether its parent subtracts it.
+6. Hints only settle ties, and say whether a row that equals its neighbor is that row's total. A sum that they're against is kept, and listed as a conflict. If my table has totals, all of them and no other rows are labeled as such, and my amounts and any depths are exact, wrong details always come with a conflict. That holds even if some rows have no depth, or a total is indented too far. With differences allowed, it holds if a total word is on every sum and difference, and no other row has a total word or a net word.
+7. After a full search, no detail row is the sum, or an allowed difference, of two or more loose, nonzero trees right beside it, on a side that I allowed.
 8. A limited search says so. Rules 4 and 5 then cover only the readings that it tried.
 9. Preferring a single tree never gives me a worse reading, and never hides a tie.
 10. However short the search is cut, rules 1, 2 and 6 hold.
 11. A search that was cut short always says so, separately from rule 8.
 12. A table that a search with no budget reads in under a second is never cut short. Nor are the first four in README.md's table of speeds, or any call that sets `breadth`.
 13. The answer never depends on the clock or the machine.
+14. Unless I allow differences, nothing is subtracted, net words mean nothing, and the search does no work for them.
+15. A difference stands below its children. It adds the first, subtracts at least one, and never subtracts a zero. Children whose plain sum matches the row are never a difference.
+16. A difference that also adds a later nonzero child is a mix. It has at most six children, and no three or more neighbors among its nonzero children cancel out within my allowance, unless they're all of those.
 
 ## Other rules
+- A difference counts as a subtotal in every rule here. With differences allowed, a net word counts as a total word in every rule but two: rule 6, and that a detail is no conflict for a net word if the forest has one root.
 - A subtotal of subtotals may have zeros among its children. The rows to keep in one tree are those of the shortest one that each row could be, on each side. They stop short of any place where a row repeats a subtotal, even with zero trees between the two.
 - A subtotal of subtotals counts when its rows are in one tree, even if they're nested another way. So, rarely, a chance sum that isn't in the forest overrules true hints. tests/reports.tests has an example, and rule 6 still holds there.
 - A sum of details doesn't outrank hints that explain as many rows. So Rent 500, Total 500, Food 1000, Fuel 300, Total 1300 stays two sections, though 500 and 500 make 1000.
 - Each subtotal gets a vote from its label and one from its depth. Among the readings that are otherwise equal, those with the most votes are best. A vote for it counts 2, and a vote against it counts -1.
 - A label votes for a subtotal if it has a total word, ignoring case and accents, with no ASCII letter on either side. Otherwise it votes against, unless no label in the table has one.
 - A depth votes against a subtotal that covers a row which isn't deeper. Otherwise it votes for one that covers a deeper row, unless the next row beyond its children is deeper too. Rows without a depth are passed over, and depths that are all the same don't vote.
-- Among equally good readings, a single tree that explains every row is preferred. Next, the one that's returned has the most nonzero subtotals in trees that explain their rows. Where hints are given, that count may include nestings that they rule out. Then it has the shortest tree at each choice, going down the table, and then a total below its rows rather than above.
+- Among equally good readings, a single tree that explains every row is preferred. Next, the one that's returned has the most nonzero subtotals in trees that explain their rows. Where hints are given, that count may include nestings that they rule out. Then it has the shortest tree at each choice, going down the table, and then a total below its rows rather than above. Of readings that differ only in signs, it's the one that adds the earliest row that they differ on.
 - Unless the caller sets `breadth`, it's 4,000,000 over the square of the number of rows, and at least 32. Beyond it, the search still tries each stretch as all details, and as the hints would best have it.
 - The budget of work is 1,500,000,000 units, or 500 times the square of the number of rows if that's more. It covers finding the ties too. work.stet says what a unit is.
 - A search that's cut short has a breadth of 2, over the whole table. Of the subtotals whose spans begin at the same row, it keeps the shortest, until it has four. It also keeps any that covers the whole table, and any whose own votes add up to more than 0 and whose children have as many votes as any reading that it tried of those rows.
 - `indented_row` counts each Unicode space as one column, and a tab as reaching the next multiple of 8.
 - A detail is a `:no_sum` conflict if its label has a total word, or the row just above or below it is deeper and has the same parent. A subtotal is `:against_hints` if its votes add up to less than 0.
-- Where some label has a total word, a subtotal with none is also `:against_hints` in three cases. The row just beyond its children has a total word and the same depth, and matches those children too. Or that row, or any row under the subtotal, has no depth. Or there's a labeled subtotal anywhere under it whose depth doesn't vote for it.
+- Where some label has a total word, a subtotal with none is also `:against_hints` in three cases. The row just beyond its children has a total word and the same depth, and matches those children too, as their sum or as a difference that's allowed. Or that row, or any row under the subtotal, has no depth. Or there's a labeled subtotal anywhere under it whose depth doesn't vote for it.
+- Where some label has a total word, a difference with none is always `:against_hints`.
 - So an item that's taken for the total of a labeled section beside it is a conflict, though its depth votes for that. The price is a needless conflict where an unlabeled subtotal equals the labeled one next to its rows, is over a labeled one that's indented like its own rows, or is near a row with no depth.
 - A labeled total that stands further out than a lone section is no conflict. Rent 70, then Flights 30 and Hotels 40 further in, then Total 70 at the margin, is read as a heading under a grand total, even if Rent is an item.
 - A zero that a neighboring sum can take in is never left outside every tree, even if its depth says so.
