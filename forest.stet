@@ -10,9 +10,25 @@ pub data Row { label: Text = "", amount: Int, depth: Int? = none }
 // How far a subtotal may be from the sum of its children, in the same unit as the amounts.
 pub type Allowance = Int where it >= 0
 
+pub type Sign = plus | minus
+
+// The overall sign of a row whose parent has this one.
+internal fn Sign.of_child(self, is_subtracted: Bool) -> Sign {
+  if is_subtracted == (self == :plus) { :minus } else { :plus }
+}
+
 // Where a row stands in a forest. Rows are named by their positions in the table, from 0.
-// `start..end` is the row itself and everything under it.
-pub data Node { parent: Int?, children: List<Int>, start: Int, end: Int }
+pub data Node {
+  parent: Int?,
+  children: List<Int>,
+  // `start..end` is the row itself and everything under it.
+  start: Int,
+  end: Int,
+  // Whether its parent subtracts it.
+  is_subtracted: Bool = false,
+  // This is minus if it's subtracted an odd number of times on the way to its root.
+  sign: Sign = :plus,
+}
 
 pub fn Node.is_subtotal(self) -> Bool { not @children.is_empty() }
 
@@ -24,14 +40,16 @@ pub type Forest {
   pub readonly allowance: Allowance,
 }
   claim is_nesting(@nodes, @roots) and @nodes.size == @rows.size
+  claim is_signed(@nodes, @roots)
   claim every node in @nodes {
     every child in node.children { 0 <= child < @rows.size }
   }
   claim every index, node in @nodes {
-    node.children.is_empty() or adds_up(@rows, index, node.children, @allowance)
+    node.children.is_empty() or adds_up(@rows, @nodes, index, @allowance)
   }
 
-// Returns the forest, or none if the nodes don't nest the rows in order or a subtotal is wrong.
+// Returns the forest, or none if the nodes don't nest the rows in order, or a subtotal or a sign is
+// wrong.
 internal fn checked(
   rows: [Row],
   take nodes: List<Node>,
@@ -45,13 +63,15 @@ internal fn checked(
   }
 
   if nodes.size != rows.size or not are_siblings(nodes, roots, none, 0, nodes.size) { return none }
+  if roots.any(root => nodes[root].is_subtracted or nodes[root].sign == :minus) { return none }
   for index, node in nodes {
     if not 0 <= node.start <= index < node.end <= nodes.size { return none }
     is_first =
       index == node.start and are_siblings(nodes, node.children, index, index + 1, node.end)
     is_last = index == node.end - 1 and are_siblings(nodes, node.children, index, node.start, index)
     if not (is_first or is_last) { return none }
-    if node.is_subtotal() and not is_total(rows, index, node.children, allowance) { return none }
+    if not node.is_subtotal() { continue }
+    if not is_total(rows, nodes, index, allowance) or not passes_sign(nodes, node) { return none }
   }
 
   Forest { rows: copy rows, nodes, roots, allowance }
@@ -70,24 +90,43 @@ fn are_siblings(nodes: [Node], siblings: [Int], parent: Int?, start: Int, end: I
   next == end
 }
 
-fn is_total(rows: [Row], total: Int, parts: [Int], allowance: Allowance) -> Bool {
-  require 0 <= total < rows.size, every part in parts { 0 <= part < rows.size }
-  claim result == adds_up(rows, total, parts, allowance)
+fn is_total(rows: [Row], nodes: [Node], total: Int, allowance: Allowance) -> Bool {
+  require 0 <= total < rows.size, nodes.size == rows.size
+  require every child in nodes[total].children { 0 <= child < rows.size }
+  claim result == adds_up(rows, nodes, total, allowance)
 
   var gap = -i128(rows[total].amount)
-  for part in parts { gap += i128(rows[part].amount) }
+  for child in nodes[total].children {
+    gap += signed(rows[child].amount, nodes[child].is_subtracted)
+  }
 
   -i128(allowance) <= gap <= i128(allowance)
+}
+
+fn passes_sign(nodes: [Node], parent: Node) -> Bool {
+  require every child in parent.children { 0 <= child < nodes.size }
+  claim result == follow_sign(nodes, parent.children, parent.sign)
+
+  parent.children.all(
+    child => nodes[child].sign == parent.sign.of_child(nodes[child].is_subtracted)
+  )
+}
+
+fn signed(amount: Int, is_negated: Bool) -> i128 {
+  if is_negated { -i128(amount) } else { amount }
 }
 
 // Whether `row` matches the children of `subtotal`, within the allowance.
 internal fn Forest.matches_children(self, row: Int, subtotal: Int) -> Bool {
   require 0 <= row < @rows.size, 0 <= subtotal < @nodes.size
 
-  is_total(@rows, row, @nodes[subtotal].children, @allowance)
+  var gap = -i128(@rows[row].amount)
+  for child in @nodes[subtotal].children { gap += @rows[child].amount }
+
+  -i128(@allowance) <= gap <= i128(@allowance)
 }
 
-// Returns the rows that total nothing, in order. These are the ones to add up.
+// Returns the rows that total nothing, in order. These are the ones to add up, each with its sign.
 pub fn Forest.details(self) -> List<Int> {
   claim never panics
   claim every index in result {
@@ -102,20 +141,34 @@ pub fn Forest.details(self) -> List<Int> {
 
   // Nothing is counted twice or left out, so only rounding separates the details from the roots.
   claim is_within(
-    sum_of(@rows, @roots) - sum_of(@rows, result),
+    sum_of(@rows, @roots) - signed_sum_of(@rows, @nodes, result),
     @allowance * (@rows.size - result.size),
   )
 
   proof run_matches_details(self, @roots, none, 0, @nodes.size)
   var details = List<Int>()
   for index, node in @nodes {
-    invariant sum_of(@rows, details) == details_before(self, index)
+    invariant signed_sum_of(@rows, @nodes, details) == details_before(self, index)
     invariant @allowance * (index - details.size) == slack_before(self, index)
 
     if not node.is_subtotal() { details.push(index) }
   }
 
   details
+}
+
+// What the details add up to, each with its overall sign. That may not fit in an Int.
+pub fn Forest.signed_total(self) -> i128 {
+  claim never panics
+  claim result == signed_sum_of(@rows, @nodes, @details())
+  claim is_within(sum_of(@rows, @roots) - result, @allowance * (@rows.size - @details().size))
+
+  var total: i128 = 0
+  for row in @details() {
+    total += signed(@rows[row].amount, @nodes[row].sign == :minus)
+  }
+
+  total
 }
 
 // A whole tree that `flatten` has yet to visit, or just its top row if it covers only one.
@@ -190,8 +243,41 @@ pub spec fn sum_of(rows: [Row], indexes: [Int]) -> Int {
   indexes.sum(index => amount_at(rows, index))
 }
 
-pub spec fn adds_up(rows: [Row], total: Int, parts: [Int], allowance: Int) -> Bool {
-  is_within(sum_of(rows, parts) - amount_at(rows, total), allowance)
+// The row's amount, with its overall sign.
+pub spec fn signed_at(rows: [Row], nodes: [Node], index: Int) -> Int {
+  is_minus = nodes.get(index) is some(node) and node.sign == :minus
+  if is_minus { -amount_at(rows, index) } else { amount_at(rows, index) }
+}
+
+pub spec fn signed_sum_of(rows: [Row], nodes: [Node], indexes: [Int]) -> Int {
+  indexes.sum(index => signed_at(rows, nodes, index))
+}
+
+// What the row gives to its parent.
+pub spec fn share_at(rows: [Row], nodes: [Node], index: Int) -> Int {
+  is_subtracted = nodes.get(index) is some(node) and node.is_subtracted
+  if is_subtracted { -amount_at(rows, index) } else { amount_at(rows, index) }
+}
+
+pub spec fn adds_up(rows: [Row], nodes: [Node], total: Int, allowance: Int) -> Bool {
+  nodes.get(total) is some(node)
+    and is_within(
+      node.children.sum(child => share_at(rows, nodes, child)) - amount_at(rows, total),
+      allowance,
+    )
+}
+
+// Each sibling has the other sign from its parent's just if it's subtracted.
+pub spec fn follow_sign(nodes: [Node], siblings: [Int], sign: Sign) -> Bool {
+  every sibling in siblings {
+    0 <= sibling < nodes.size and (nodes[sibling].sign != sign) == nodes[sibling].is_subtracted
+  }
+}
+
+pub spec fn is_signed(nodes: [Node], roots: [Int]) -> Bool {
+  follow_sign(nodes, roots, :plus)
+    and (every root in roots { nodes[root].sign == :plus })
+    and every node in nodes { follow_sign(nodes, node.children, node.sign) }
 }
 
 pub spec fn is_within(gap: Int, allowance: Int) -> Bool { -allowance <= gap <= allowance }
@@ -224,9 +310,12 @@ pub spec fn is_nested(nodes: [Node], index: Int) -> Bool {
 }
 
 pub spec fn is_sound(rows: [Row], nodes: [Node], roots: [Int], allowance: Int) -> Bool {
-  nodes.size == rows.size and is_nesting(nodes, roots) and every index, node in nodes {
-    node.children.is_empty() or adds_up(rows, index, node.children, allowance)
-  }
+  nodes.size == rows.size
+    and is_nesting(nodes, roots)
+    and is_signed(nodes, roots)
+    and every index, node in nodes {
+      node.children.is_empty() or adds_up(rows, nodes, index, allowance)
+    }
 }
 
 pub spec fn is_nesting(nodes: [Node], roots: [Int]) -> Bool {

@@ -57,3 +57,43 @@ test "a span that leaves the table, or misses its own row, is refused" {
   swapped: List<Node> = [leaf(1, none), leaf(0, none)]
   expect checked(rows_of([0, 0]), swapped, [1, 0], 0) is none
 }
+
+// The last row is the first less the fourth, which is the second less the third.
+fn two_differences() -> List<Node> {
+  [
+    leaf(0, 4),
+    Node { ..leaf(1, 3), sign: :minus },
+    Node { ..leaf(2, 3), is_subtracted: true },
+    Node { parent: 4, children: [1, 2], start: 1, end: 4, is_subtracted: true, sign: :minus },
+    Node { parent: none, children: [0, 3], start: 0, end: 5 },
+  ]
+}
+
+test "a row that's subtracted twice counts as plus in the signed total" {
+  rows = rows_of([9000, 700, 150, 550, 8450])
+  forest = checked(rows, two_differences(), [4], 0) else panic("this forest is sound")
+  expect forest.signed_total() == 8450
+  expect forest.flatten() == rows
+}
+
+test "a row with the wrong sign is refused, and so is a root that's subtracted" {
+  rows = rows_of([0, 0, 0, 0, 0])
+  row = each(0..5)
+  var nodes = two_differences()
+  nodes[row].is_subtracted = not nodes[row].is_subtracted
+  expect checked(rows, nodes, [4], 0) is none
+
+  nodes = two_differences()
+  nodes[row].sign = nodes[row].sign.of_child(true)
+  expect checked(rows, nodes, [4], 0) is none
+}
+
+test "a subtotal has to match its children as they're added and subtracted" {
+  expect checked(rows_of([9000, 700, 150, 850, 8150]), two_differences(), [4], 0) is none
+}
+
+test "a signed total may be larger than any Int" {
+  rows = rows_of([Int.max_value(), Int.max_value()])
+  forest = checked(rows, [leaf(0, none), leaf(1, none)], [0, 1], 0) else panic("these are details")
+  expect forest.signed_total() == 2 * i128(Int.max_value())
+}

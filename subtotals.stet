@@ -13,6 +13,7 @@ import ./work
 
 pub type Row = forest.Row
 pub type Allowance = forest.Allowance
+pub type Sign = forest.Sign
 pub type Node = forest.Node
 pub type Forest = forest.Forest
 pub type Side = chart.Side

@@ -1,11 +1,11 @@
 // Shows that a forest's details add up to its roots, by induction on the rows that a run covers.
 part of forest
 
-// What the details among the first `end` rows add up to.
+// What the details among the first `end` rows add up to, each with its sign.
 spec fn details_before(forest: Forest, end: Int) -> Int {
   if end <= 0 { return 0 }
   details_before(forest, end - 1)
-    + if is_detail(forest, end - 1) { amount_at(forest.rows, end - 1) } else { 0 }
+    + if is_detail(forest, end - 1) { signed_at(forest.rows, forest.nodes, end - 1) } else { 0 }
 }
 
 // The allowance, once for each subtotal among the first `end` rows.
@@ -22,7 +22,8 @@ proof fn run_matches_details(forest: Forest, siblings: [Int], parent: Int?, star
   require tiles(forest.nodes, siblings, parent, start, end), start <= end
   decreases end - start
   claim is_within(
-    sum_of(forest.rows, siblings) - (details_before(forest, end) - details_before(forest, start)),
+    signed_sum_of(forest.rows, forest.nodes, siblings)
+      - (details_before(forest, end) - details_before(forest, start)),
     slack_before(forest, end) - slack_before(forest, start),
   )
 
