@@ -25,6 +25,8 @@ pub data Bounds {
   sums: Range? = none,
   // What they still lack, to match a total just above them.
   shortfalls: Range? = none,
+  // What's left of their first tree, less all the others. This is none unless totals may subtract.
+  remainders: Range? = none,
 }
 
 // The range is no wider than this many amounts could make it, which rules out overflow.
@@ -35,7 +37,9 @@ pub spec fn is_reachable(range: Range?, amounts: Int) -> Bool {
 
 // A shortfall also counts its total and the allowance.
 pub spec fn are_reachable(bounds: Bounds, rows: Int) -> Bool {
-  is_reachable(bounds.sums, rows) and is_reachable(bounds.shortfalls, rows + 2)
+  is_reachable(bounds.sums, rows)
+    and is_reachable(bounds.shortfalls, rows + 2)
+    and is_reachable(bounds.remainders, rows)
 }
 
 // Takes in a tree that ends here. `before` is for the position where it starts, and `total` has the
@@ -46,11 +50,18 @@ pub fn Bounds.add_tree(edit self, amount: Int, before: Bounds, total: Range?) {
     hull(@shortfalls, hull(before.shortfalls, total).map(owed => owed.shifted(-i128(amount))))
 }
 
+// Takes in the same tree as a child of a difference, either the first or one that's subtracted.
+pub fn Bounds.add_to_remainders(edit self, amount: Int, before: Bounds) {
+  subtracted = before.remainders.map(left => left.shifted(-i128(amount)))
+  @remainders = hull(@remainders, hull(Range.around(amount, 0), subtracted))
+}
+
 // Whether a run with this sum might finish one of these runs, so as to match a total above them or
 // the `total` below.
 pub fn Bounds.might_use(self, sum: i128, total: Range?) -> Bool {
   if @shortfalls is some(shortfalls) and shortfalls.has(sum) { return true }
-  @sums is some(sums)
-    and total is some(goal)
-    and goal.low - sums.high <= sum <= goal.high - sums.low
+
+  goal = total else return false
+  (@sums is some(sums) and goal.low - sums.high <= sum <= goal.high - sums.low)
+    or (@remainders is some(left) and left.low - goal.high <= sum <= left.high - goal.low)
 }

@@ -7,6 +7,7 @@
 part proofs/chart
 
 import ./bounds { Bounds, Range, are_reachable, is_reachable }
+import ./differences { Difference }
 import ./forest { Allowance, Row }
 import ./hints { Hints }
 import ./runs { Breadth, Few, Run, all_fit, fits, is_rising, most_rows }
@@ -50,7 +51,7 @@ pub fn Tree.explained(self) -> Int {
 // were tried on generated reports, those from 3 to 8 best kept the true reading.
 const subtotal_merit = 4
 
-fn Tree.as_run(self) -> Run {
+pub fn Tree.as_run(self) -> Run {
   merit = @explained() + subtotal_merit * @subtotals
   sections: Few? = if @amount == 0 { 0 } else if @is_leaf() { none } else { 1 }
   Run { sum: @amount, votes: @votes, subtotals: @subtotals, merit, sections }
@@ -63,11 +64,15 @@ pub data Rules {
   allowance: Allowance,
   side: Side,
   breadth: Breadth,
+  allows_differences: Bool = false,
   // Whether to leave out most of the trees, where many begin at the same row.
   is_cut_short: Bool = false,
   // The search is given up if it takes more work than this.
   budget: Work? = none,
 }
+
+// A difference stands below its children.
+pub fn Rules.may_subtract(self) -> Bool { @allows_differences and @side != :above }
 
 pub fn Rules.can_afford(self, spent: Work) -> Bool { @budget is not some(most) or spent <= most }
 
@@ -235,6 +240,10 @@ fn Chart.update_bounds(edit self, tree: Tree) {
     @bounds[tree.start],
     @matching_sums(tree.start - 1, :above),
   )
+
+  if @rules.may_subtract() {
+    @bounds[tree.end].add_to_remainders(tree.amount, @bounds[tree.start])
+  }
 }
 
 // Adds the trees in which `root` totals a run from `start` to the end of the column.
@@ -266,6 +275,12 @@ fn Chart.add_totals(edit self, column: Column, start: Int, root: Int) {
     best = children.improved_by(best else children)
   }
 
+  if root == column.end and @rules.may_subtract() {
+    for difference in @differences(column, start) {
+      best_evident = difference.children.improved_by(best_evident else difference.children)
+    }
+  }
+
   tree = Tree { root, start: min(start, root), end: max(column.end, root + 1), amount }
   if best_repeat is some(children) and @is_hinted(tree) {
     best_evident = children.improved_by(best_evident else children)
@@ -281,6 +296,12 @@ fn Chart.add_totals(edit self, column: Column, start: Int, root: Int) {
   spec between = self
   if best_repeat is some(children) { @add(tree, children) }
   proof columns_agree(between, self, start + 1, column.end)
+}
+
+// Each way in which the row just below the column is a difference of trees from `start`.
+fn Chart.differences(self, column: Column, start: Int) -> List<Difference> {
+  firsts = ending_by(@trees[start], column.end)
+  differences.find(firsts, column, @amounts[column.end], @rules.allowance)
 }
 
 // Each tree makes new sums, which make more trees, so a low breadth isn't enough to stop chance
@@ -428,7 +449,17 @@ fn Chart.goal_near(self, start: Int, amount: Int) -> Goal {
   Goal { start, sums: Range.around(amount, @rules.allowance) }
 }
 
-// The goal that a subtotal's children meet.
+// The differences that give a subtotal its votes. The column is the one where its children end.
+pub fn Chart.best_differences(self, column: Column, tree: Tree) -> List<Difference> {
+  if not @rules.may_subtract() or tree.root != column.end or not tree.has_evidence { return [] }
+
+  votes = tree.votes - @own_votes(tree)
+  var found = @differences(column, tree.start)
+  found.retain(difference => difference.children.votes == votes)
+  found
+}
+
+// The goal that a subtotal's children meet, if it's their sum.
 pub fn Chart.children_goal(self, tree: Tree) -> Goal {
   proved require is_in_table(tree, @amounts, @rules.side)
   claim never panics

@@ -3,8 +3,9 @@
 part proofs/reading
 
 import ./bounds { is_reachable }
-import ./chart { Chart, Side, Tree, can_meet, has_children, is_in_table }
-import ./forest { Node, is_nested, is_nesting, is_within, tiles }
+import ./chart { Chart, Column, Goal, Side, Tree, can_meet, has_children, is_in_table }
+import ./differences { Difference }
+import ./forest { Node, Sign, is_nested, is_nesting, is_within, tiles }
 import ./groups { Group, are_by_start }
 import ./runs { most_rows }
 
@@ -72,7 +73,7 @@ pub fn choose(chart: Chart, openings: [List<Int>]) -> Reading {
 
   var nodes = List.filled(chart.trees.size, Node { parent: none, children: [], start: 0, end: 0 })
   var pending = choose_roots(chart, openings)
-  roots = place(edit nodes, pending, none)
+  roots = place(edit nodes, pending.map(tree => Child { tree }), none, :plus)
   proof run_covers(chart, pending, 0, nodes.size)
   spec var unvisited = nodes.size
   while pending.pop() is some(tree) {
@@ -86,8 +87,9 @@ pub fn choose(chart: Chart, openings: [List<Int>]) -> Reading {
 
     spec before = nodes
     spec others = pending
-    children = choose_children(chart, tree)
-    rows = place(edit nodes, children, tree.root)
+    chosen = choose_children(chart, tree)
+    children = chosen.map(child => child.tree)
+    rows = place(edit nodes, chosen, tree.root, nodes[tree.root].sign)
     nodes[tree.root].children = rows
     pending.extend(children)
     proof becomes_settled(chart, nodes, tree, children)
@@ -108,8 +110,11 @@ pub fn choose(chart: Chart, openings: [List<Int>]) -> Reading {
   Reading { nodes, roots }
 }
 
-// Gives each tree's root its parent and its span, and returns those roots.
-fn place(edit nodes: List<Node>, siblings: [Tree], parent: Int?) -> List<Int> {
+data Child { tree: Tree, is_subtracted: Bool = false }
+
+// Gives each tree's root its parent, its span and its sign, and returns those roots.
+fn place(edit nodes: List<Node>, children: [Child], parent: Int?, parent_sign: Sign) -> List<Int> {
+  spec siblings = children.map(child => child.tree)
   proved require are_in_order(siblings)
   proved require every tree in siblings { 0 <= tree.start <= tree.root < tree.end <= nodes.size }
   claim never panics
@@ -117,11 +122,19 @@ fn place(edit nodes: List<Node>, siblings: [Tree], parent: Int?) -> List<Int> {
   claim every tree in siblings { has_span(nodes, tree) and nodes[tree.root].parent == parent }
   claim every row, node in nodes { node == (old nodes)[row] or result.has(row) }
 
-  for tree in siblings {
-    nodes[tree.root] = Node { parent, children: [], start: tree.start, end: tree.end }
+  for Child { tree, is_subtracted } in children {
+    sign = parent_sign.of_child(is_subtracted)
+    nodes[tree.root] = Node {
+      parent,
+      children: [],
+      start: tree.start,
+      end: tree.end,
+      is_subtracted,
+      sign,
+    }
   }
 
-  siblings.map(tree => tree.root)
+  children.map(child => child.tree.root)
 }
 
 // Chooses among equally good readings, by their first trees. The fields are compared in order.
@@ -161,24 +174,53 @@ fn choose_roots(chart: Chart, openings: [List<Int>]) -> List<Tree> {
   roots
 }
 
-fn choose_children(chart: Chart, parent: Tree) -> List<Tree> {
+fn choose_children(chart: Chart, parent: Tree) -> List<Child> {
   proved require is_charted(chart, parent) and (parent.is_leaf() or has_children(chart, parent))
   claim never panics
-  claim are_children(chart, parent, result)
+  claim are_children(chart, parent, result.map(child => child.tree))
 
   if parent.is_leaf() { return [] }
 
   column = chart.column(parent.children_start() + 1, parent.children_end())
-  var children = List<Tree>(), goal = chart.children_goal(parent)
-  while goal.start < parent.children_end() {
-    invariant is_run(chart, children, parent.children_start(), goal.start)
-    invariant goal.start == parent.children_end() or can_meet(chart, column, goal)
-    invariant goal.start <= parent.children_end() and is_reachable(goal.sums, most_rows)
-    invariant children.sum(child => child.amount) + goal.sums.low
-      >= parent.amount - chart.rules.allowance
-    invariant children.sum(child => child.amount) + goal.sums.high
-      <= parent.amount + chart.rules.allowance
-    invariant if goal.start == parent.children_end() { goal.sums.low == 0 and goal.sums.high == 0 }
+  goal = chart.children_goal(parent)
+  differences = chart.best_differences(column, parent)
+  var choices = differences.map(difference => children_of(chart, column, goal.start, difference))
+  if choices.is_empty() or not chart.steps(column, goal).is_empty() {
+    choices.push(choose_run(chart, column, goal).map(tree => Child { tree }))
+  }
+
+  if choices.size > 1 { choices.sort_by(choice => order_of(choice)) }
+  choices.swap_remove(0)
+}
+
+// The most subtotals come first, then the shortest trees, those with their totals below, and last
+// the earliest rows that are added.
+fn order_of(children: [Child]) -> (Int, List<(Int, Int)>, List<Bool>) {
+  (
+    -children.sum(child => child.tree.subtotals),
+    children.map(child => (child.tree.end, -child.tree.root)),
+    children.map(child => child.is_subtracted),
+  )
+}
+
+fn children_of(chart: Chart, column: Column, start: Int, difference: Difference) -> List<Child> {
+  first = chart.trees[start][difference.step.tree]
+  others = choose_run(chart, column, column.rest_goal(first.end, difference.step.rest))
+  [Child { tree: first }] + others.map(tree => Child { tree, is_subtracted: tree.amount != 0 })
+}
+
+// Returns trees that meet the goal.
+fn choose_run(chart: Chart, column: Column, whole: Goal) -> List<Tree> {
+  claim never panics
+
+  var trees = List<Tree>(), goal = whole
+  while goal.start < column.end {
+    invariant is_run(chart, trees, whole.start, goal.start)
+    invariant goal.start == column.end or can_meet(chart, column, goal)
+    invariant goal.start <= column.end and is_reachable(goal.sums, most_rows)
+    invariant trees.sum(tree => tree.amount) + goal.sums.low >= whole.sums.low
+    invariant trees.sum(tree => tree.amount) + goal.sums.high <= whole.sums.high
+    invariant if goal.start == column.end { goal.sums.low == 0 and goal.sums.high == 0 }
 
     steps = chart.steps(column, goal)
     prove not steps.is_empty()
@@ -187,10 +229,10 @@ fn choose_children(chart: Chart, parent: Tree) -> List<Tree> {
       tree.subtotals + column.runs_from(tree.end)[each.rest].subtotals
     }) else panic("a tree is only in the chart if it has children that add up")
 
-    child = chart.trees[goal.start][step.tree]
-    children.push(child)
-    goal = column.rest_goal(child.end, step.rest)
+    next = chart.trees[goal.start][step.tree]
+    trees.push(next)
+    goal = column.rest_goal(next.end, step.rest)
   }
 
-  children
+  trees
 }

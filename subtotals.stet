@@ -54,11 +54,13 @@ pub data Options {
   // sums through. The default goes by the table's length, and is at least 32. If this is set, the
   // search is never cut short, however long it takes.
   breadth: Breadth? = none,
+  // Whether a subtotal below its children may subtract some of them, as in an income statement.
+  allows_differences: Bool = false,
 }
 
 pub data Recovery {
   forest: Forest,
-  // The rows that total nothing, in order. These are the ones to add up.
+  // The rows that total nothing, in order. These are the ones to add up, each with its sign.
   details: List<Int>,
   // One for each uncertain row, in order.
   ties: List<Tie>,
@@ -72,7 +74,8 @@ pub data Recovery {
   is_cut_short: Bool,
 }
 
-// Whether an equally good reading gives this row another parent, or has other rows under it.
+// Whether an equally good reading gives this row another parent, has other rows under it, or
+// differs on whether its parent subtracts it.
 pub fn Recovery.is_uncertain(self, row: Int) -> Bool {
   claim never panics
   claim if are_in_order(@ties) { result == @ties.any(tie => tie.row == row) }
@@ -109,7 +112,14 @@ pub fn recover(rows: [Row], options: Options = Options {}) -> Recovery {
 
   breadth = options.breadth else runs.default_breadth(rows.size)
   budget: work.Work? = if options.breadth is none { work.default_budget(rows.size) } else { none }
-  rules = Rules { allowance: options.allowance, side: options.side, breadth, budget }
+  rules = Rules {
+    allowance: options.allowance,
+    side: options.side,
+    breadth,
+    allows_differences: options.allows_differences,
+    budget,
+  }
+
   row_hints = Hints.new(rows, options.total_words)
   if search(rows, rules, row_hints) is some(found) { return found }
 

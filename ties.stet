@@ -13,7 +13,16 @@ import ./runs { most_rows }
 import ./work { Work }
 
 // Where a reading puts a row. `start..end` is the row itself and everything under it.
-pub data Placement { parent: Int?, start: Int, end: Int }
+pub data Placement { parent: Int?, start: Int, end: Int, is_subtracted: Bool = false }
+
+fn placement_of(node: Node) -> Placement {
+  Placement {
+    parent: node.parent,
+    start: node.start,
+    end: node.end,
+    is_subtracted: node.is_subtracted,
+  }
+}
 
 // A row that another reading, as good as the chosen one, places differently.
 pub data Tie { row: Int, other: Placement }
@@ -26,7 +35,12 @@ pub spec fn are_in_order(ties: [Tie]) -> Bool {
 
 pub spec fn differs(tie: Tie, chosen: [Node]) -> Bool {
   chosen.get(tie.row) is some(node)
-    and tie.other != Placement { parent: node.parent, start: node.start, end: node.end }
+    and tie.other != Placement {
+      parent: node.parent,
+      start: node.start,
+      end: node.end,
+      is_subtracted: node.is_subtracted,
+    }
 }
 
 // Returns a tie for each uncertain row, in order, or none if the rest of the budget runs out.
@@ -42,7 +56,7 @@ pub fn find(chart: Chart, openings: [List<Int>], chosen: [Node]) -> List<Tie>? {
   var marks = Marks {
     is_used: chart.trees.map(trees => List.filled(trees.size, false)),
     subtotals_by_end: List.filled(chosen.size + 1, List<Tree>()),
-    chosen: chosen.map(node => Placement { parent: node.parent, start: node.start, end: node.end }),
+    chosen: chosen.map(placement_of),
     others: List.filled(chosen.size, none),
   }
 
@@ -73,7 +87,14 @@ type Marks {
 }
 
 // Notes that a best reading has `chart.trees[start][index]` under this parent.
-fn Marks.mark(edit self, chart: Chart, start: Int, index: Int, parent: Int?) {
+fn Marks.mark(
+  edit self,
+  chart: Chart,
+  start: Int,
+  index: Int,
+  parent: Int?,
+  is_subtracted: Bool = false,
+) {
   proved require is_for(self, chart)
   proved require 0 <= start < chart.trees.size and 0 <= index < chart.trees[start].size
   claim never panics
@@ -85,7 +106,7 @@ fn Marks.mark(edit self, chart: Chart, start: Int, index: Int, parent: Int?) {
   }
 
   tree = chart.trees[start][index]
-  placement = Placement { parent, start, end: tree.end }
+  placement = Placement { parent, start, end: tree.end, is_subtracted }
   if @others[tree.root] is none and placement != @chosen[tree.root] {
     @others[tree.root] = placement
   }
@@ -131,6 +152,9 @@ fn Marks.mark_children(edit self, chart: Chart, end: Int) -> Work {
   top = @subtotals_by_end[end].map(tree => tree.children_start()).min() else return 0
   column = chart.column(top, end)
   var spent: Work = column.spent
+  if chart.rules.may_subtract() {
+    spent = spent.saturating_add(@mark_differences(chart, column))
+  }
 
   // `reached[start - top]` has the parents of each run from `start`, if it has any.
   var reached = List<List<Parents?>>()
@@ -179,6 +203,38 @@ fn Marks.mark_children(edit self, chart: Chart, end: Int) -> Work {
         if parents.second is some(second) { @mark(chart, start, step.tree, second) }
         edit next = reached[chart.trees[start][step.tree].end - top][step.rest]
         next = joined(next, parents)
+      }
+    }
+  }
+
+  spent
+}
+
+// Marks the children of all the used differences that the row just below the column can be. Returns
+// the work that it took.
+fn Marks.mark_differences(edit self, chart: Chart, column: Column) -> Work {
+  parent = column.end
+  top = column.start()
+  var spent: Work = 0
+
+  // `subtracted[start - top]` has the runs from `start` that one of the differences subtracts.
+  var subtracted = List.filled(column.cells.size, Set<Int>())
+  for tree in @subtotals_by_end[parent].filter(subtotal => subtotal.root == parent) {
+    for difference in chart.best_differences(column, tree) {
+      step = difference.step
+      @mark(chart, tree.start, step.tree, parent)
+      subtracted[chart.trees[tree.start][step.tree].end - top].add(step.rest)
+    }
+  }
+
+  for start in top..column.end {
+    rests = subtracted[start - top].keys()
+    spent = spent.saturating_add(work.of_steps(rests.size, chart.count_firsts(column, start)))
+    for rest in rests {
+      for step in chart.steps(column, column.rest_goal(start, rest)) {
+        tree = chart.trees[start][step.tree]
+        @mark(chart, start, step.tree, parent, is_subtracted: tree.amount != 0)
+        subtracted[tree.end - top].add(step.rest)
       }
     }
   }

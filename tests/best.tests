@@ -1,6 +1,8 @@
 import random
 import subtotals { Options, Row, Side }
-import ./helpers { expect_best_of, layered_listing, nested_table, rows_of, with_random_hints }
+import ./helpers {
+  expect_best_of, layered_listing, nested_table, rows_of, signed_table, with_random_hints,
+}
 import ./model { Listing, Spot }
 
 fn expect_agreement(rows: [Row], options: Options) {
@@ -118,4 +120,32 @@ test "any amounts and allowance agree with the model" (
   allowance: subtotals.Allowance,
 ) {
   expect_agreement(rows_of(amounts), Options { allowance })
+}
+
+test "with differences, every table of up to five rows from -1 to 2 agrees with the model" {
+  set_time_limit(120s)
+  for size in 0..=5 {
+    for code in 0..4.pow(size) {
+      amounts = List.filled_by(size, at => code / 4.pow(at) % 4 - 1)
+      expect_agreement(rows_of(amounts), Options { allows_differences: true })
+    }
+  }
+}
+
+test "tables with differences agree with the model" (seed: Int) {
+  set_time_limit(120s)
+  var rng = random.new(seed)
+  plain = signed_table(rng.between(5, 12), edit rng)
+  side = Side.all[rng.below(3)]
+  options = Options { allowance: rng.below(4) / 3, side, allows_differences: true }
+  listing = Listing.of_at_most(3000, plain, options) else return
+  expect_full_search_agrees(listing)
+  expect_agreement(with_random_hints(plain, edit rng), options)
+}
+
+test "with differences, any amounts and allowance agree with the model" (
+  amounts: FewAmounts,
+  allowance: subtotals.Allowance,
+) {
+  expect_agreement(rows_of(amounts), Options { allowance, allows_differences: true })
 }

@@ -1,16 +1,24 @@
 import random
 import subtotals { Forest, Options, Recovery, Row, Side }
-import ./model { Listing }
+import ./model { Listing, Spot }
 import ./reports { Style }
 
 pub fn rows_of(amounts: [Int]) -> List<Row> { amounts.map(amount => Row { amount }) }
 
 // Writes the amounts in the table's order, with each subtotal's children in brackets beside it, as
-// in "[1 2]=3 9=[4 5]".
+// in "[1 2]=3 9=[4 5]". A child that's subtracted comes after "less".
 pub fn sketch(forest: Forest) -> Text { sketch_trees(forest, forest.roots) }
 
 fn sketch_trees(forest: Forest, siblings: [Int]) -> Text {
-  siblings.map(row => sketch_tree(forest, row)).join(" ")
+  siblings
+    .map(row => {
+      if forest.nodes[row].is_subtracted {
+        "less {sketch_tree(forest, row)}"
+      } else {
+        sketch_tree(forest, row)
+      }
+    })
+    .join(" ")
 }
 
 fn sketch_tree(forest: Forest, row: Int) -> Text {
@@ -47,6 +55,25 @@ pub fn nested_table(size: Int, edit rng: random.Rng) -> List<Row> {
   }
 
   if rng.chance(0.5) { amounts.reverse() }
+  rows_of(amounts)
+}
+
+// The same, but a total may subtract any of its trees after the first, and is always below them.
+pub fn signed_table(size: Int, edit rng: random.Rng) -> List<Row> {
+  var amounts = List<Int>(), loose = List<Int>()
+  lowest = -rng.below(4)
+  range = [6, 12, 60][rng.below(3)]
+  for _ in 0..size {
+    count = if rng.chance(0.6) { 0 } else { min(rng.between(1, 7), loose.size) }
+    var amount = if count == 0 { lowest + rng.below(range) } else { 0 }
+    for at, child in loose.split_off(loose.size - count) {
+      amount += if at > 0 and rng.chance(0.7) { -child } else { child }
+    }
+
+    amounts.push(amount)
+    loose.push(amount)
+  }
+
   rows_of(amounts)
 }
 
@@ -135,6 +162,12 @@ pub fn expect_best_of(listing: Listing, found: Recovery) {
     == best.any(reading => model.is_one_explaining_tree(listing.rows, reading))
   expect found.conflicts == model.conflicts(listing.rows, listing.options.allowance, chosen)
 
+  expect_signs_add_up(found)
+
+  // Of readings that differ only in signs, it's the one that adds the earliest row.
+  same_nesting = best.filter(reading => without_signs(reading) == without_signs(chosen))
+  expect same_nesting.min_by(reading => reading.map(spot => spot.is_subtracted)) == chosen
+
   for row, spot in chosen {
     expect found.is_uncertain(row) == best.any(reading => reading[row] != spot)
   }
@@ -143,4 +176,28 @@ pub fn expect_best_of(listing: Listing, found: Recovery) {
     other = model.spot_of(tie.other)
     expect other != chosen[tie.row] and best.any(reading => reading[tie.row] == other)
   }
+}
+
+fn without_signs(reading: [Spot]) -> List<Spot> {
+  reading.map(spot => Spot { ..spot, is_subtracted: false })
+}
+
+// Works out each detail's sign by walking to its root.
+pub fn expect_signs_add_up(found: Recovery) {
+  forest = found.forest
+  var total: i128 = 0
+  for detail in found.details {
+    var row = detail, factor = 1
+    while forest.nodes[row].parent is some(parent) {
+      if forest.nodes[row].is_subtracted { factor = -factor }
+      row = parent
+    }
+
+    expect (forest.nodes[detail].sign == :plus) == (factor == 1)
+    total += i128(forest.rows[detail].amount) * factor
+  }
+
+  expect forest.signed_total() == total
+  gap = forest.roots.sum(root => i128(forest.rows[root].amount)) - total
+  expect gap.abs() <= i128(forest.allowance) * (forest.rows.size - found.details.size)
 }

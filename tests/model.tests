@@ -3,15 +3,25 @@
 import subtotals { Conflict, Forest, Options, Placement, Row }
 
 // Where a reading puts one row. `start..end` is the row and everything under it.
-pub data Spot { parent: Int?, start: Int, end: Int }
+pub data Spot { parent: Int?, start: Int, end: Int, is_subtracted: Bool = false }
 
 pub fn spot_of(placement: Placement) -> Spot {
-  Spot { parent: placement.parent, start: placement.start, end: placement.end }
+  Spot {
+    parent: placement.parent,
+    start: placement.start,
+    end: placement.end,
+    is_subtracted: placement.is_subtracted,
+  }
 }
 
 // A reading has a spot for each row.
 pub fn reading_of(forest: Forest) -> List<Spot> {
-  forest.nodes.map(node => Spot { parent: node.parent, start: node.start, end: node.end })
+  forest.nodes.map(node => Spot {
+    parent: node.parent,
+    start: node.start,
+    end: node.end,
+    is_subtracted: node.is_subtracted,
+  })
 }
 
 // Some trees that cover `start..end`, and what they add up to.
@@ -92,6 +102,10 @@ fn Listing.list_trees(self, start: Int, end: Int) -> List<List<Spot>> {
     if @options.side != :above and @is_total(end - 1, start, under) {
       all.push(adopted(under, end - 1) + top)
     }
+
+    if @options.side != :above and @options.allows_differences {
+      for signed in @list_differences(start, under) { all.push(adopted(signed, end - 1) + top) }
+    }
   }
 
   all
@@ -102,9 +116,22 @@ fn adopted(reading: [Spot], total: Int) -> List<Spot> {
 }
 
 fn Listing.is_total(self, total: Int, start: Int, under: [Spot]) -> Bool {
-  span = Span { root: total, start: min(total, start), end: max(total + 1, start + under.size) }
-  if @tried_spans is some(spans) and not spans.has(span) { return false }
+  var sum: i128 = 0
+  for offset, spot in under {
+    if spot.parent is none { sum += @rows[start + offset].amount }
+  }
 
+  (sum - @rows[total].amount).abs() <= @options.allowance
+    and @tried_span(total, start, under)
+    and @tried_run(start, under)
+}
+
+fn Listing.tried_span(self, total: Int, start: Int, under: [Spot]) -> Bool {
+  span = Span { root: total, start: min(total, start), end: max(total + 1, start + under.size) }
+  @tried_spans is not some(spans) or spans.has(span)
+}
+
+fn Listing.tried_run(self, start: Int, under: [Spot]) -> Bool {
   var sum: i128 = 0
   for offset, spot in reverse under {
     if spot.parent is not none { continue }
@@ -113,7 +140,33 @@ fn Listing.is_total(self, total: Int, start: Int, under: [Spot]) -> Bool {
     if spot.start > start and @tried_runs is some(tried) and not tried.has(run) { return false }
   }
 
-  (sum - @rows[total].amount).abs() <= @options.allowance
+  true
+}
+
+// The reading with each choice of signs that makes the next row a difference of its trees.
+fn Listing.list_differences(self, start: Int, under: [Spot]) -> List<List<Spot>> {
+  total = start + under.size
+  if not @tried_span(total, start, under) or not @tried_run(start, under) { return [] }
+
+  tops = List.filled_by(under.size, offset => offset).filter(offset => under[offset].parent is none)
+  amounts = tops.map(offset => @rows[start + offset].amount)
+  differences(amounts, @rows[total].amount, @options.allowance).map(subtracted => {
+    var signed = copy under
+    for at, offset in tops { signed[offset].is_subtracted = subtracted[at] }
+    signed
+  })
+}
+
+// For each way in which the total is a difference of the amounts, which of them it subtracts.
+pub fn differences(amounts: [Int], total: Int, allowance: Int) -> List<List<Bool>> {
+  if (amounts.sum(amount => i128(amount)) - total).abs() <= allowance { return [] }
+
+  less_all = List.filled_by(amounts.size, at => at > 0 and amounts[at] != 0)
+  [less_all].filter(subtracted => {
+    terms =
+      List.filled_by(amounts.size, at => i128(amounts[at]) * if subtracted[at] { -1 } else { 1 })
+    subtracted.has(true) and (terms.sum() - total).abs() <= allowance
+  })
 }
 
 pub fn Listing.best_readings(self) -> List<List<Spot>> {

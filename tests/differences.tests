@@ -1,0 +1,55 @@
+import subtotals { Options, Recovery, Side }
+import ./helpers { rows_of, sketch }
+
+fn recovered(amounts: [Int], side: Side = :either, allowance: subtotals.Allowance = 0) -> Recovery {
+  subtotals.recover(rows_of(amounts), Options { allowance, side, allows_differences: true })
+}
+
+// The nesting, with a question mark at the end if any row is uncertain.
+fn nesting(amounts: [Int], side: Side = :either, allowance: subtotals.Allowance = 0) -> Text {
+  found = recovered(amounts, side, allowance)
+  if found.ties.is_empty() { sketch(found.forest) } else { "{sketch(found.forest)}?" }
+}
+
+test "a difference below its rows ties with a total above them, unless the side is set" {
+  amounts = [100, 60, 40]
+  expect sketch(recovered(amounts).forest) == "[100 less 60]=40"
+  expect recovered(amounts).ties.map(tie => tie.row) == [0, 1, 2]
+  expect nesting(amounts, :below) == "[100 less 60]=40"
+  expect nesting(amounts, :above) == "100=[60 40]"
+}
+
+test "nothing is subtracted unless differences are allowed" {
+  expect sketch(subtotals.recover(rows_of([100, 60, 40])).forest) == "100=[60 40]"
+  expect subtotals.recover(rows_of([100, 60, 40]), Options { side: :below }).details == [0, 1, 2]
+}
+
+test "a difference may subtract another, whose own costs then count as plus" {
+  found = recovered([9000, 700, 150, 550, 8450], :below)
+  expect sketch(found.forest) == "[9000 less [700 less 150]=550]=8450"
+  expect found.details.map(row => found.forest.nodes[row].sign) == [:plus, :minus, :plus]
+  expect found.forest.signed_total() == 8450
+}
+
+test "the first child may have any number subtracted from it, but never a zero" {
+  expect nesting([90000, 1013, 2207, 0, 4421, 8849, 17713, 55797], :below)
+    == "[90000 less 1013 less 2207 0 less 4421 less 8849 less 17713]=55797"
+}
+
+test "children whose plain sum matches are never a difference" {
+  expect nesting([900, 40, -40, 900], :below) == "[900 40 -40]=900"
+  expect nesting([900, 1, 900], :below, allowance: 1) == "[900 1]=900"
+}
+
+test "a difference of subtotals is kept whole" {
+  found = recovered([110, 530, 640, 15, 27, 42, 598, 9000, 9598], :below)
+  expect sketch(found.forest) == "[[[110 530]=640 less [15 27]=42]=598 9000]=9598"
+  expect found.ties.is_empty()
+}
+
+test "differences are exact at the ends of Int" {
+  high = Int.max_value()
+  low = Int.min_value()
+  expect nesting([-1, low, high], :below) == "[-1 less {low}]={high}"
+  expect nesting([low, 1, high], :below) == "{low} 1 {high}"
+}
