@@ -7,7 +7,7 @@
 part proofs/chart
 
 import ./bounds { Bounds, Range, are_reachable, is_reachable }
-import ./differences { Difference }
+import ./differences { Difference, Tail }
 import ./forest { Allowance, Row }
 import ./hints { Hints }
 import ./runs { Breadth, Few, Run, all_fit, fits, is_rising, most_rows }
@@ -122,6 +122,8 @@ pub spec fn is_in_table(tree: Tree, amounts: [Int], side: Side) -> Bool {
 pub type Column {
   pub readonly end: Int,
   pub readonly cells: List<List<Run>>,
+  // These are laid out like the cells. The list is empty unless the row at `end` may be a mix.
+  tails: List<List<Tail>> = [],
   // What all its rows so far add up to.
   flat_sum: i128 = 0,
   is_complete: Bool = true,
@@ -132,11 +134,20 @@ pub type Column {
   claim every rows, cell in @cells { is_rising(cell) and all_fit(cell, rows) }
   claim -(1 << 63) * @cells.size <= @flat_sum <= (1 << 63) * @cells.size
 
-fn Column.new(end: Size) -> Column { Column { end, cells: [[Run {}]] } }
+fn Column.new(end: Size, may_mix: Bool) -> Column {
+  Column { end, cells: [[Run {}]], tails: if may_mix { [[Tail.empty()]] } else { [] } }
+}
 
 pub fn Column.start(self) -> Int { @end + 1 - @cells.size }
 
 pub fn Column.runs_from(self, start: Int) -> [Run] { @cells[@end - start] }
+
+pub fn Column.tails_from(self, start: Int) -> [Tail] { @tails[@end - start] }
+
+// Whether a tree that ends at `start` could go on with a run or a tail.
+fn Column.goes_on_from(self, start: Int) -> Bool {
+  not @runs_from(start).is_empty() or not (@tails.is_empty() or @tails_from(start).is_empty())
+}
 
 // Asks for a run from `start` to the end of a column, with one of these sums.
 pub data Goal { start: Int, sums: Range, has_evidence: Bool? = none, votes: Int? = none }
@@ -203,7 +214,7 @@ fn Chart.search_column(edit self, end: Int) {
   proof stays_searched(old self, self, end, end)
 
   // The search stops at `top`, since no tree further up leads to a run that's still of use.
-  var column = Column.new(end), top = end
+  var column = Column.new(end, @may_be_difference(end)), top = end
   for start in reverse 0..end {
     invariant column.end == end and column.start() == start
     invariant is_searched(self, start, end) and is_column(self, start, end, column)
@@ -212,7 +223,7 @@ fn Chart.search_column(edit self, end: Int) {
     if @may_total(start - 1, :above) { @add_totals(column, start, start - 1) }
     if @may_total(end, :below) { @add_totals(column, start, end) }
     column = @extended(column)
-    if not column.runs_from(start).is_empty() { top = min(top, @earliest_starts[start]) }
+    if column.goes_on_from(start) { top = min(top, @earliest_starts[start]) }
   }
 
   spec before = self
@@ -224,6 +235,8 @@ fn Chart.search_column(edit self, end: Int) {
 fn Chart.may_total(self, row: Int, side: Side) -> Bool {
   0 <= row < @amounts.size and (@rules.side == side or @rules.side == :either)
 }
+
+fn Chart.may_be_difference(self, row: Int) -> Bool { row < @amounts.size and @rules.may_subtract() }
 
 // The sums that `row` would match, or none if it can't be a subtotal on that side.
 fn Chart.matching_sums(self, row: Int, side: Side) -> Range? {
@@ -423,6 +436,14 @@ fn Column.extended(
     @spent = @spent.saturating_add(work.of_narrowing(useful))
   }
 
+  if not @tails.is_empty() {
+    var leads = differences.leads(firsts, self)
+    possible = leads.size
+    differences.narrow(edit leads, breadth, @cells.size)
+    if leads.size < possible { @is_complete = false }
+    @tails.push(leads.map(lead => differences.tail_of(firsts, self, lead.step)))
+  }
+
   @cells.push(found)
   self
 }
@@ -434,7 +455,7 @@ pub fn Chart.column(self, start: Int, end: Int) -> Column {
   claim result.end == end and result.start() == start and is_column(self, start, end, result)
   claim every row in start..end { is_grounded(self, result, row) }
 
-  var column = Column.new(end)
+  var column = Column.new(end, @may_be_difference(end))
   for row in reverse start..end {
     invariant column.end == end and column.start() == row and is_column(self, row, end, column)
     invariant every done in row..end { is_grounded(self, column, done) }
@@ -456,6 +477,21 @@ pub fn Chart.best_differences(self, column: Column, tree: Tree) -> List<Differen
   votes = tree.votes - @own_votes(tree)
   var found = @differences(column, tree.start)
   found.retain(difference => difference.children.votes == votes)
+  found
+}
+
+// Names `trees[start][index]` in a chart.
+pub data TreeId { start: Int, index: Int }
+
+// The children of a mix, which begin at `start` with this step.
+pub fn Chart.mixed_trees(self, column: Column, start: Int, first_step: Step) -> List<TreeId> {
+  var found = List<TreeId>(), row = start, step = first_step
+  while row < column.end {
+    found.push(TreeId { start: row, index: step.tree })
+    row = @trees[row][step.tree].end
+    step = column.tails_from(row)[step.rest].step
+  }
+
   found
 }
 

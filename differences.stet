@@ -1,15 +1,76 @@
 // Finds the ways in which a row is a difference of the trees just above it.
+//
+// To subtract all but the first tree, it's enough to know what the others add up to, so that uses
+// the column's runs. A mix depends on each amount, so a column also lists its tails.
 
 import ./bounds { Range }
 import ./chart { Column, Step, Tree }
 import ./forest { Allowance }
-import ./runs { Run }
+import ./mixes { Signs }
+import ./runs { Breadth, Run }
 
-// The step's tree, less every tree of its run that isn't zero.
-pub data Difference { step: Step, children: Run }
+// Adjacent trees that go on to the end of a column, and are few enough to follow a mix's first
+// child. They're the step's tree, and then those of the tail that the step names.
+pub data Tail { step: Step, amounts: List<Int>, run: Run }
+
+// This is the only tail at the end of a column. Its step is never taken.
+pub fn Tail.empty() -> Tail {
+  Tail { step: Step { tree: 0, rest: 0 }, amounts: [], run: Run {} }
+}
+
+// A step that would make a tail of `size` trees. Most are dropped where chance sums are common.
+pub data Lead { step: Step, size: Int, votes: Int, merit: Int }
+
+// Each way to make a tail that begins with one of `firsts`.
+pub fn leads(firsts: [Tree], column: Column) -> List<Lead> {
+  var found = List<Lead>()
+  for tree, first in firsts {
+    own = first.as_run()
+    for rest, tail in column.tails_from(first.end) {
+      size = tail.amounts.size + 1
+      if size >= mixes.most_children { continue }
+      run = own.followed_by(tail.run)
+      found.push(Lead { step: Step { tree, rest }, size, votes: run.votes, merit: run.merit })
+    }
+  }
+
+  found
+}
+
+// Keeps the same kinds as `runs.narrow` does: the `breadth` with the most merit, the one that the
+// hints favor, and the one in which each of the rows is a detail.
+pub fn narrow(edit all: List<Lead>, breadth: Breadth, rows: Int) {
+  if all.size - 2 <= breadth { return }
+
+  all.sort_by_int(lead => lead.merit)
+  favored = all.max_by(lead => (lead.votes, lead.merit))?.step
+  best = all.split_off(all.size - breadth)
+  all.retain(lead => lead.size == rows or lead.step == favored)
+  all.append(best)
+}
+
+// The tail that a lead's step makes.
+pub fn tail_of(firsts: [Tree], column: Column, step: Step) -> Tail {
+  first = firsts[step.tree]
+  rest = column.tails_from(first.end)[step.rest]
+  Tail { step, amounts: [first.amount] + rest.amounts, run: first.as_run().followed_by(rest.run) }
+}
+
+// A mix has signs, and its step names a tail. Any other difference subtracts every nonzero tree of
+// the run that its step names.
+pub data Difference { step: Step, children: Run, signs: Signs? = none }
 
 // Each difference of trees that begin with one of `firsts`, and go on to the end of the column.
 pub fn find(firsts: [Tree], column: Column, total: Int, allowance: Allowance) -> List<Difference> {
+  find_remainders(firsts, column, total, allowance) + find_mixes(firsts, column, total, allowance)
+}
+
+fn find_remainders(
+  firsts: [Tree],
+  column: Column,
+  total: Int,
+  allowance: Allowance,
+) -> List<Difference> {
   sums = Range.around(total, allowance)
   var found = List<Difference>()
   for tree, first in firsts {
@@ -21,6 +82,28 @@ pub fn find(firsts: [Tree], column: Column, total: Int, allowance: Allowance) ->
       if sums.has(first.amount + rests[rest].sum) { continue }
       children = first.as_run().followed_by(rests[rest])
       found.push(Difference { step: Step { tree, rest }, children })
+    }
+  }
+
+  found
+}
+
+fn find_mixes(
+  firsts: [Tree],
+  column: Column,
+  total: Int,
+  allowance: Allowance,
+) -> List<Difference> {
+  var found = List<Difference>(), amounts = List<Int>()
+  for tree, first in firsts {
+    for rest, tail in column.tails_from(first.end) {
+      amounts.clear()
+      amounts.push(first.amount)
+      amounts.extend(tail.amounts)
+      for signs in mixes.find(amounts, total, allowance) {
+        children = first.as_run().followed_by(tail.run)
+        found.push(Difference { step: Step { tree, rest }, children, signs })
+      }
     }
   }
 

@@ -112,7 +112,7 @@ fn passes_sign(nodes: [Node], parent: Node) -> Bool {
   )
 }
 
-fn signed(amount: Int, is_negated: Bool) -> i128 {
+internal fn signed(amount: Int, is_negated: Bool) -> i128 {
   if is_negated { -i128(amount) } else { amount }
 }
 

@@ -7,6 +7,7 @@ import ./chart { Chart, Column, Goal, Side, Tree, can_meet, has_children, is_in_
 import ./differences { Difference }
 import ./forest { Node, Sign, is_nested, is_nesting, is_within, tiles }
 import ./groups { Group, are_by_start }
+import ./mixes
 import ./runs { most_rows }
 
 // The fields are compared in order, so no number of votes makes up for one unexplained row, or for
@@ -204,6 +205,14 @@ fn order_of(children: [Child]) -> (Int, List<(Int, Int)>, List<Bool>) {
 }
 
 fn children_of(chart: Chart, column: Column, start: Int, difference: Difference) -> List<Child> {
+  if difference.signs is some(signs) {
+    ids = chart.mixed_trees(column, start, difference.step)
+    return List.filled_by(ids.size, at => Child {
+      tree: chart.trees[ids[at].start][ids[at].index],
+      is_subtracted: mixes.subtracts(signs, at),
+    })
+  }
+
   first = chart.trees[start][difference.step.tree]
   others = choose_run(chart, column, column.rest_goal(first.end, difference.step.rest))
   [Child { tree: first }] + others.map(tree => Child { tree, is_subtracted: tree.amount != 0 })

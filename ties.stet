@@ -8,6 +8,7 @@ part proofs/ties
 import ./bounds { is_reachable }
 import ./chart { Chart, Column, Tree, is_in_table }
 import ./forest { Node }
+import ./mixes
 import ./reading { are_openings }
 import ./runs { most_rows }
 import ./work { Work }
@@ -222,8 +223,14 @@ fn Marks.mark_differences(edit self, chart: Chart, column: Column) -> Work {
   for tree in @subtotals_by_end[parent].filter(subtotal => subtotal.root == parent) {
     for difference in chart.best_differences(column, tree) {
       step = difference.step
-      @mark(chart, tree.start, step.tree, parent)
-      subtracted[chart.trees[tree.start][step.tree].end - top].add(step.rest)
+      if difference.signs is some(signs) {
+        for at, child in chart.mixed_trees(column, tree.start, step) {
+          @mark(chart, child.start, child.index, parent, mixes.subtracts(signs, at))
+        }
+      } else {
+        @mark(chart, tree.start, step.tree, parent)
+        subtracted[chart.trees[tree.start][step.tree].end - top].add(step.rest)
+      }
     }
   }
 

@@ -1,4 +1,4 @@
-import subtotals { Options, Recovery, Side }
+import subtotals { Options, Placement, Recovery, Side, Tie }
 import ./helpers { rows_of, sketch }
 
 fn recovered(amounts: [Int], side: Side = :either, allowance: subtotals.Allowance = 0) -> Recovery {
@@ -52,4 +52,38 @@ test "differences are exact at the ends of Int" {
   low = Int.min_value()
   expect nesting([-1, low, high], :below) == "[-1 less {low}]={high}"
   expect nesting([low, 1, high], :below) == "{low} 1 {high}"
+}
+
+test "a mix adds some of its later children, within the allowance" {
+  amounts = [8891, 1066, 156, 172, 9974]
+  expect nesting(amounts, allowance: 1) == "[8891 1066 less 156 172]=9974"
+  expect recovered(amounts, allowance: 1).forest.signed_total() == 9973
+  expect nesting(amounts) == "8891 1066 156 172 9974"
+}
+
+test "a tie between signs adds the earlier row, and gives each row's other sign" {
+  found = recovered([900, 40, 40, 900], :below)
+  expect sketch(found.forest) == "[900 40 less 40]=900"
+  expect found.ties == [
+    Tie { row: 1, other: Placement { parent: 3, start: 1, end: 2, is_subtracted: true } },
+    Tie { row: 2, other: Placement { parent: 3, start: 2, end: 3, is_subtracted: false } },
+  ]
+}
+
+test "a mix has at most six children, zeros included" {
+  expect recovered([90000, 1013, 2207, 0, 4421, 8849, 17713, 57823], :below).details.size == 8
+  expect nesting([90000, 1013, 2207, 4421, 8849, 17713, 57823], :below)
+    == "[90000 1013 less 2207 less 4421 less 8849 less 17713]=57823"
+}
+
+test "a mix doesn't swallow a section along with its total, even across a zero" {
+  expect nesting([9000, 110, 0, 230, 340, 9000], :below) == "9000 [110 0 230]=340 9000"
+  expect nesting([9000, 110, 230, 341, 9000], :below, allowance: 1) == "9000 [110 230]=341 9000"
+}
+
+test "children may cancel out if they're all of a mix, or if it's no mix" {
+  expect nesting([700, 20, 310, 410, 0], :below) == "[700 20 less 310 less 410]=0"
+  expect nesting([700, 20, 0, 310, 410, 0], :below) == "[700 20 0 less 310 less 410]=0"
+  expect nesting([9000, 110, 230, -340, 7, 8993], :below)
+    == "[9000 less 110 less 230 less -340 less 7]=8993"
 }

@@ -161,12 +161,39 @@ fn Listing.list_differences(self, start: Int, under: [Spot]) -> List<List<Spot>>
 pub fn differences(amounts: [Int], total: Int, allowance: Int) -> List<List<Bool>> {
   if (amounts.sum(amount => i128(amount)) - total).abs() <= allowance { return [] }
 
-  less_all = List.filled_by(amounts.size, at => at > 0 and amounts[at] != 0)
-  [less_all].filter(subtracted => {
+  // With more than six children, the only choice is to subtract all that can be.
+  var choices: List<List<Bool>> = [[false]]
+  for amount in amounts[1..] {
+    added = choices.map(choice => choice + [false])
+    subtracted = choices.map(choice => choice + [true])
+    choices = if amount == 0 {
+      added
+    } else if amounts.size > 6 {
+      subtracted
+    } else {
+      added + subtracted
+    }
+  }
+
+  choices.filter(subtracted => {
     terms =
       List.filled_by(amounts.size, at => i128(amounts[at]) * if subtracted[at] { -1 } else { 1 })
-    subtracted.has(true) and (terms.sum() - total).abs() <= allowance
+    if not subtracted.has(true) or (terms.sum() - total).abs() > allowance { return false }
+
+    is_mix = subtracted.count(each => each) < amounts[1..].count(amount => amount != 0)
+    not (is_mix and some_cancel(terms.filter(term => term != 0), allowance))
   })
+}
+
+// Whether three or more neighbors, but not all the terms, cancel out.
+fn some_cancel(terms: [i128], allowance: Int) -> Bool {
+  for size in 3..terms.size {
+    for start in 0..=terms.size - size {
+      if terms[start..start + size].sum().abs() <= allowance { return true }
+    }
+  }
+
+  false
 }
 
 pub fn Listing.best_readings(self) -> List<List<Spot>> {
