@@ -109,3 +109,12 @@ fn find_mixes(
 
   found
 }
+
+// Whether `total` is a difference of children with these amounts.
+pub fn matches(amounts: [Int], total: Int, allowance: Allowance) -> Bool {
+  first = amounts.first() else return false
+  others = amounts[1..].sum(amount => i128(amount))
+  sums = Range.around(total, allowance)
+  (sums.has(first - others) and not sums.has(first + others))
+    or not mixes.find(amounts, total, allowance).is_empty()
+}

@@ -1,6 +1,7 @@
 // Turns depths and labels into votes for or against a subtotal. They have no say in what adds up.
 
 import text_search
+import ./differences
 import ./forest { Forest, Node, Row }
 
 // A hint for a subtotal outweighs a hint against it. Many reports don't indent their "Total" rows,
@@ -10,35 +11,49 @@ const vote_against = -1
 
 pub type Hints {
   depths: List<Int?>,
+  // Whether each label has a total word, and whether it has a net word.
   pub readonly says_total: List<Bool>,
+  pub readonly says_net: List<Bool>,
   // A depth or a plain label only means something if other rows differ.
   uses_depths: Bool,
   uses_labels: Bool,
 }
-  claim @says_total.size == @depths.size
+  claim @says_total.size == @depths.size and @says_net.size == @depths.size
 
 pub fn Hints.row_count(self) -> Int { @depths.size }
 
-pub fn Hints.new(rows: [Row], total_words: [Text]) -> Hints {
+pub fn Hints.new(rows: [Row], total_words: [Text], net_words: [Text] = []) -> Hints {
   claim never panics
   claim result.row_count() == rows.size
   claim every at, row in rows {
     result.says_total[at] == has_total_word(row.label, total_words)
+      and result.says_net[at] == has_total_word(row.label, net_words)
   }
 
-  words = folded(total_words)
-  says_total = rows.map(row => has_any_word(row.label, words))
-
+  says_total = labels_with(rows, total_words)
+  says_net = labels_with(rows, net_words)
   known_depths = rows.filter_map(row => row.depth)
   Hints {
     depths: rows.map(row => row.depth),
     uses_depths: known_depths.min() != known_depths.max(),
-    uses_labels: says_total.has(true),
+    uses_labels: says_total.has(true) or says_net.has(true),
     says_total,
+    says_net,
   }
 }
 
-// This is for claims. `Hints.new` only folds the words once.
+fn Hints.is_labeled(self, row: Int) -> Bool { @says_total[row] or @says_net[row] }
+
+// Whether each row's label has one of the words.
+fn labels_with(rows: [Row], words: [Text]) -> List<Bool> {
+  claim result.size == rows.size
+  claim every at, row in rows { result[at] == has_total_word(row.label, words) }
+
+  folded_words = folded(words)
+  rows.map(row => has_any_word(row.label, folded_words))
+}
+
+// This is for claims. `labels_with` only folds the words once.
 pub fn has_total_word(label: Str, total_words: [Text]) -> Bool {
   has_any_word(label, folded(total_words))
 }
@@ -46,6 +61,8 @@ pub fn has_total_word(label: Str, total_words: [Text]) -> Bool {
 fn folded(words: [Text]) -> List<Text> { words.map(word => text_search.fold(word)) }
 
 fn has_any_word(label: Str, folded_words: [Text]) -> Bool {
+  if folded_words.is_empty() { return false }
+
   folded_label = text_search.fold(label)
   folded_words.any(word => has_word(folded_label, word))
 }
@@ -73,7 +90,7 @@ pub fn Hints.votes(self, root: Int, start: Int, end: Int) -> Int {
 }
 
 fn Hints.label_vote(self, root: Int) -> Int {
-  if @says_total[root] { vote_for } else if @uses_labels { vote_against } else { 0 }
+  if @is_labeled(root) { vote_for } else if @uses_labels { vote_against } else { 0 }
 }
 
 fn Hints.depth_vote(self, root: Int, start: Int, end: Int) -> Int {
@@ -97,21 +114,24 @@ pub type ConflictKind = no_sum | against_hints
 // A row whose hints were overruled by the amounts.
 pub data Conflict { row: Int, kind: ConflictKind }
 
-pub fn Hints.conflicts(self, found: Forest) -> List<Conflict> {
+pub fn Hints.conflicts(self, found: Forest, may_subtract: Bool) -> List<Conflict> {
   proved require found.rows.size == @row_count()
   claim never panics
   claim every row, node in found.nodes {
-    if @says_total[row] and not node.is_subtotal() { result.has(Conflict { row, kind: :no_sum }) }
+    if @says_total[row] or (@says_net[row] and found.roots.size > 1) {
+      node.is_subtotal() or result.has(Conflict { row, kind: :no_sum })
+    }
   }
 
   is_unclear = List.filled_by(found.nodes.size, row => @has_unclear_depth(row, found.nodes[row]))
   var conflicts = List<Conflict>()
   for row, node in found.nodes {
     if node.is_subtotal() {
-      if @votes(row, node.start, node.end) < 0 or @may_be_item(row, found, is_unclear) {
+      if @votes(row, node.start, node.end) < 0
+          or @may_be_item(row, found, is_unclear, may_subtract) {
         conflicts.push(Conflict { row, kind: :against_hints })
       }
-    } else if @says_total[row] or @has_deeper_sibling_beside(row, found.nodes) {
+    } else if @must_be_total(row, found) or @has_deeper_sibling_beside(row, found.nodes) {
       conflicts.push(Conflict { row, kind: :no_sum })
     }
   }
@@ -119,26 +139,48 @@ pub fn Hints.conflicts(self, found: Forest) -> List<Conflict> {
   conflicts
 }
 
+// A row such as "Other income" is often a detail, so a net word is let off in a single tree.
+fn Hints.must_be_total(self, row: Int, found: Forest) -> Bool {
+  @says_total[row] or (@says_net[row] and found.roots.size > 1)
+}
+
 // Whether a subtotal with no total word could be an item that has been given the rows of a labeled
 // total. Its votes wouldn't show that, since depths vote for any row at the end of a section. The
 // labeled total could be the row at the other end, or anywhere if the depths are unclear.
-fn Hints.may_be_item(self, row: Int, found: Forest, is_unclear: [Bool]) -> Bool {
-  if not @uses_labels or @says_total[row] { return false }
+fn Hints.may_be_item(
+  self,
+  row: Int,
+  found: Forest,
+  is_unclear: [Bool],
+  may_subtract: Bool,
+) -> Bool {
+  if not @uses_labels or @is_labeled(row) { return false }
 
+  // The last item of any section with its total above is that total less the other items.
   node = found.nodes[row]
+  if node.children.any(child => found.nodes[child].is_subtracted) { return true }
   if is_unclear[node.start..node.end].has(true) { return true }
 
   beyond = if row == node.start { node.end } else { node.start - 1 }
   if not 0 <= beyond < found.rows.size { return false }
 
   depth = @depths[beyond] else return true
-  @says_total[beyond] and depth == @depths[row] and found.matches_children(beyond, row)
+  if not @is_labeled(beyond) or depth != @depths[row] { return false }
+  if found.matches_children(beyond, row) { return true }
+
+  may_subtract
+    and beyond > row
+    and differences.matches(
+      node.children.map(child => found.rows[child].amount),
+      found.rows[beyond].amount,
+      found.allowance,
+    )
 }
 
 // The row has no depth, or is a labeled subtotal whose depth doesn't vote for it.
 fn Hints.has_unclear_depth(self, row: Int, node: Node) -> Bool {
   @depths[row] is none
-    or (@says_total[row] and node.is_subtotal() and @depth_vote(row, node.start, node.end) <= 0)
+    or (@is_labeled(row) and node.is_subtotal() and @depth_vote(row, node.start, node.end) <= 0)
 }
 
 fn Hints.has_deeper_sibling_beside(self, row: Int, nodes: [Node]) -> Bool {

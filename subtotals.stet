@@ -56,6 +56,19 @@ pub data Options {
   breadth: Breadth? = none,
   // Whether a subtotal below its children may subtract some of them, as in an income statement.
   allows_differences: Bool = false,
+  // With differences allowed, these count as total words too. But a detail that has one is no
+  // conflict, if the whole table is one tree.
+  net_words: List<Text> = [
+    "net", "gross", "profit", "loss", "income", "earnings", "margin", "surplus", "deficit",
+  ],
+}
+
+internal fn Options.hints_of(self, rows: [Row]) -> Hints {
+  if @allows_differences {
+    Hints.new(rows, @total_words, @net_words)
+  } else {
+    Hints.new(rows, @total_words)
+  }
 }
 
 pub data Recovery {
@@ -120,7 +133,7 @@ pub fn recover(rows: [Row], options: Options = Options {}) -> Recovery {
     budget,
   }
 
-  row_hints = Hints.new(rows, options.total_words)
+  row_hints = options.hints_of(rows)
   if search(rows, rules, row_hints) is some(found) { return found }
 
   // This starts again, since the chance trees that were found would slow every later column.
@@ -149,7 +162,7 @@ internal fn search(rows: [Row], rules: Rules, row_hints: Hints) -> Recovery? {
   Recovery {
     details: found.details(),
     ties: try ties.find(candidates, openings, found.nodes),
-    conflicts: row_hints.conflicts(found),
+    conflicts: row_hints.conflicts(found, rules.may_subtract()),
     is_exhaustive: candidates.is_complete,
     is_cut_short: rules.is_cut_short,
     forest: found,

@@ -2,6 +2,7 @@ import random
 import subtotals { Options, Row, Side }
 import ./helpers {
   expect_best_of, layered_listing, nested_table, rows_of, signed_table, with_random_hints,
+  with_random_net_hints,
 }
 import ./model { Listing, Spot }
 
@@ -140,7 +141,7 @@ test "tables with differences agree with the model" (seed: Int) {
   options = Options { allowance: rng.below(4) / 3, side, allows_differences: true }
   listing = Listing.of_at_most(3000, plain, options) else return
   expect_full_search_agrees(listing)
-  expect_agreement(with_random_hints(plain, edit rng), options)
+  expect_agreement(with_random_net_hints(plain, edit rng), options)
 }
 
 test "with differences, any amounts and allowance agree with the model" (

@@ -37,6 +37,13 @@ pub fn with_random_hints(rows: [Row], edit rng: random.Rng) -> List<Row> {
   })
 }
 
+// The same, with net words too.
+pub fn with_random_net_hints(rows: [Row], edit rng: random.Rng) -> List<Row> {
+  with_random_hints(rows, edit rng).map(row => {
+    if rng.chance(0.2) { Row { ..row, label: "Net" } } else { row }
+  })
+}
+
 // Draws `size` rows, many of which total the last few trees, so that sums nest several levels deep.
 // The amounts are small, so zeros, repeats and chance sums are common too.
 pub fn nested_table(size: Int, edit rng: random.Rng) -> List<Row> {
@@ -160,7 +167,7 @@ pub fn expect_best_of(listing: Listing, found: Recovery) {
   expect best.has(chosen)
   expect model.is_one_explaining_tree(listing.rows, chosen)
     == best.any(reading => model.is_one_explaining_tree(listing.rows, reading))
-  expect found.conflicts == model.conflicts(listing.rows, listing.options.allowance, chosen)
+  expect found.conflicts == model.conflicts(listing.rows, listing.options, chosen)
 
   expect_signs_add_up(found)
 

@@ -298,10 +298,12 @@ fn own_votes(rows: [Row], reading: [Spot]) -> List<Int> {
   })
 }
 
-// The only label that the model knows is "Total".
+// The only labels that the model knows are "Total" and "Net", which is for tables with differences.
+fn is_labeled(row: Row) -> Bool { row.label == "Total" or row.label == "Net" }
+
 fn label_vote(rows: [Row], total: Int) -> Int {
-  if rows.all(row => row.label != "Total") { return 0 }
-  if rows[total].label == "Total" { 2 } else { -1 }
+  if not rows.any(is_labeled) { return 0 }
+  if is_labeled(rows[total]) { 2 } else { -1 }
 }
 
 fn depth_vote(rows: [Row], total: Int, spot: Spot) -> Int {
@@ -326,11 +328,12 @@ fn explaining_roots(reading: [Spot], votes: [Int]) -> List<Spot> {
   })
 }
 
-pub fn conflicts(rows: [Row], allowance: Int, reading: [Spot]) -> List<Conflict> {
+pub fn conflicts(rows: [Row], options: Options, reading: [Spot]) -> List<Conflict> {
   votes = own_votes(rows, reading)
   List.filled_by(rows.size, row => row).filter_map(row => {
     if votes[row] < 0
-        or has_labeled_rival(rows, allowance, reading, row)
+        or is_unlabeled_difference(rows, reading, row)
+        or has_labeled_rival(rows, options, reading, row)
         or rests_on_unclear_depths(rows, reading, row) {
       return Conflict { row, kind: :against_hints }
     }
@@ -344,7 +347,11 @@ pub fn conflicts(rows: [Row], allowance: Int, reading: [Spot]) -> List<Conflict>
   })
 }
 
-fn has_labeled_rival(rows: [Row], allowance: Int, reading: [Spot], row: Int) -> Bool {
+fn is_unlabeled_difference(rows: [Row], reading: [Spot], row: Int) -> Bool {
+  label_vote(rows, row) < 0 and reading.any(spot => spot.parent == row and spot.is_subtracted)
+}
+
+fn has_labeled_rival(rows: [Row], options: Options, reading: [Spot], row: Int) -> Bool {
   children = List.filled_by(rows.size, at => at).filter(at => reading[at].parent == row)
   first = children.first() else return false
   rival =
@@ -353,10 +360,15 @@ fn has_labeled_rival(rows: [Row], allowance: Int, reading: [Spot], row: Int) -> 
   var gap = i128(rival.amount)
   for child in children { gap -= rows[child].amount }
 
-  rows[row].label != "Total"
-    and rival.label == "Total"
+  amounts = children.map(child => rows[child].amount)
+  may_subtract = options.allows_differences and options.side != :above and row < first
+  is_difference =
+    may_subtract and not differences(amounts, rival.amount, options.allowance).is_empty()
+
+  not is_labeled(rows[row])
+    and is_labeled(rival)
     and rival.depth == rows[row].depth
-    and gap.abs() <= allowance
+    and (gap.abs() <= options.allowance or is_difference)
 }
 
 fn rests_on_unclear_depths(rows: [Row], reading: [Spot], row: Int) -> Bool {
@@ -368,7 +380,7 @@ fn rests_on_unclear_depths(rows: [Row], reading: [Spot], row: Int) -> Bool {
     is_inside = spot.start <= other < spot.end
     if (is_inside or other == beyond) and rows[other].depth is none { return true }
 
-    is_labeled_subtotal = rows[other].label == "Total" and placed.end - placed.start > 1
+    is_labeled_subtotal = is_labeled(rows[other]) and placed.end - placed.start > 1
     if is_inside and is_labeled_subtotal and depth_vote(rows, other, placed) < 2 { return true }
   }
 
@@ -377,6 +389,7 @@ fn rests_on_unclear_depths(rows: [Row], reading: [Spot], row: Int) -> Bool {
 
 fn looks_like_total(rows: [Row], reading: [Spot], row: Int) -> Bool {
   if rows[row].label == "Total" { return true }
+  if rows[row].label == "Net" and reading.count(spot => spot.parent is none) != 1 { return true }
   own = rows[row].depth else return false
   for other, spot in reading {
     is_beside = (other - row).abs() == 1 and spot.parent == reading[row].parent
