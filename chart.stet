@@ -65,6 +65,8 @@ pub data Rules {
   side: Side,
   breadth: Breadth,
   allows_differences: Bool = false,
+  // How many tails to keep for each stretch of rows, if a row may be a mix.
+  tail_breadth: Breadth,
   // Whether to leave out most of the trees, where many begin at the same row.
   is_cut_short: Bool = false,
   // The search is given up if it takes more work than this.
@@ -82,7 +84,13 @@ const cut_short_breadth = 2
 const cut_short_subtotals_per_start = 4
 
 pub fn Rules.cut_short(self) -> Rules {
-  Rules { ..self, breadth: cut_short_breadth, is_cut_short: true, budget: none }
+  Rules {
+    ..self,
+    breadth: cut_short_breadth,
+    tail_breadth: cut_short_breadth,
+    is_cut_short: true,
+    budget: none,
+  }
 }
 
 pub type Chart {
@@ -236,7 +244,9 @@ fn Chart.may_total(self, row: Int, side: Side) -> Bool {
   0 <= row < @amounts.size and (@rules.side == side or @rules.side == :either)
 }
 
-fn Chart.may_be_difference(self, row: Int) -> Bool { row < @amounts.size and @rules.may_subtract() }
+pub fn Chart.may_be_difference(self, row: Int) -> Bool {
+  row < @amounts.size and @rules.may_subtract()
+}
 
 // The sums that `row` would match, or none if it can't be a subtotal on that side.
 fn Chart.matching_sums(self, row: Int, side: Side) -> Range? {
@@ -317,6 +327,10 @@ fn Chart.differences(self, column: Column, start: Int) -> List<Difference> {
   differences.find(firsts, column, @amounts[column.end], @rules.allowance)
 }
 
+pub fn Chart.work_of_differences(self, column: Column, start: Int) -> Work {
+  differences.work_of_finding(ending_by(@trees[start], column.end), column)
+}
+
 // Each tree makes new sums, which make more trees, so a low breadth isn't enough to stop chance
 // sums from multiplying. A search that's cut short keeps only the shortest few from each row, any
 // grand total, and those that the hints back.
@@ -394,7 +408,7 @@ fn Chart.extended(self, take column: Column) -> Column {
   row = column.start() - 1
   firsts = ending_by(@trees[row], column.end)
   total = @matching_sums(column.end, :below)
-  column.extended(firsts, @amounts[row], @bounds[row], total, @rules.breadth)
+  column.extended(firsts, @amounts[row], @bounds[row], total, @rules)
 }
 
 // This is given only the parts of the chart that later columns leave alone. So a column comes out
@@ -405,7 +419,7 @@ fn Column.extended(
   amount: Int,
   before: Bounds,
   total: Range?,
-  breadth: Breadth,
+  rules: Rules,
 ) -> Column {
   proved require can_extend(self, firsts, before, total)
   claim never panics
@@ -430,17 +444,19 @@ fn Column.extended(
   found.retain(run => before.might_use(run.sum, total))
   @flat_sum += amount
   useful = found.size
-  runs.narrow(edit found, breadth, @flat_sum)
+  runs.narrow(edit found, rules.breadth, @flat_sum)
   if found.size < useful {
     @is_complete = false
     @spent = @spent.saturating_add(work.of_narrowing(useful))
   }
 
   if not @tails.is_empty() {
+    @spent = @spent.saturating_add(differences.work_of_finding(firsts, self))
     var leads = differences.leads(firsts, self)
     possible = leads.size
-    differences.narrow(edit leads, breadth, @cells.size)
+    differences.narrow(edit leads, rules.tail_breadth, @cells.size)
     if leads.size < possible { @is_complete = false }
+    @spent = @spent.saturating_add(work.of_tails(possible, leads.size))
     @tails.push(leads.map(lead => differences.tail_of(firsts, self, lead.step)))
   }
 

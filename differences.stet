@@ -8,6 +8,7 @@ import ./chart { Column, Step, Tree }
 import ./forest { Allowance }
 import ./mixes { Signs }
 import ./runs { Breadth, Run }
+import ./work { Work }
 
 // Adjacent trees that go on to the end of a column, and are few enough to follow a mix's first
 // child. They're the step's tree, and then those of the tail that the step names.
@@ -37,6 +38,13 @@ pub fn leads(firsts: [Tree], column: Column) -> List<Lead> {
   found
 }
 
+// Where chance sums are common, the work grows with this times the cube of the rows. A tail costs
+// far more than a run, so this falls faster than the runs' breadth, to keep 60 rows under a second.
+pub fn default_tail_breadth(row_count: Size) -> Breadth {
+  side = max(row_count, 1)
+  max(16, 300_000_000 / side / side / side / side)
+}
+
 // Keeps the same kinds as `runs.narrow` does: the `breadth` with the most merit, the one that the
 // hints favor, and the one in which each of the rows is a detail.
 pub fn narrow(edit all: List<Lead>, breadth: Breadth, rows: Int) {
@@ -63,6 +71,16 @@ pub data Difference { step: Step, children: Run, signs: Signs? = none }
 // Each difference of trees that begin with one of `firsts`, and go on to the end of the column.
 pub fn find(firsts: [Tree], column: Column, total: Int, allowance: Allowance) -> List<Difference> {
   find_remainders(firsts, column, total, allowance) + find_mixes(firsts, column, total, allowance)
+}
+
+// The work that `find` takes.
+pub fn work_of_finding(firsts: [Tree], column: Column) -> Work {
+  var spent: Work = 0
+  for first in firsts {
+    spent = spent.saturating_add(work.of_mixing(column.tails_from(first.end).size))
+  }
+
+  spent
 }
 
 fn find_remainders(

@@ -2,20 +2,27 @@
 // These are beside the private modules, since they ask the chart which sums those were.
 import random
 import ./subtotals { Breadth, Options, Placement, Recovery, Row, Side, Tie }
-import ./chart { Chart, Rules }
+import ./chart { Chart, Rules, Tree }
 import ./hints { Hints }
 import ./tests/helpers {
-  expect_best_of, layered_listing, layered_style, layouts, nested_table, rows_of, with_random_hints,
+  expect_best_of, layered_listing, layered_style, layouts, nested_table, rows_of, signed_table,
+  with_random_hints, with_random_net_hints,
 }
 import ./tests/model { Listing, Run, Span }
 import ./tests/reports { Style }
 
 fn rules_of(options: Options, breadth: Breadth) -> Rules {
-  Rules { allowance: options.allowance, side: options.side, breadth }
+  Rules {
+    allowance: options.allowance,
+    side: options.side,
+    breadth,
+    allows_differences: options.allows_differences,
+    tail_breadth: breadth,
+  }
 }
 
 fn chart_of(listing: Listing, rules: Rules) -> Chart {
-  Chart.of(listing.rows, rules, Hints.new(listing.rows, listing.options.total_words))
+  Chart.of(listing.rows, rules, listing.options.hints_of(listing.rows))
     else panic("these rules have no budget")
 }
 
@@ -27,17 +34,28 @@ fn tried_runs(searched: Chart) -> Set<Run> {
     column = searched.column(0, end)
     for start in 0..end {
       for run in column.runs_from(start) { tried.add(Run { start, end, sum: run.sum }) }
+      if not searched.may_be_difference(end) { continue }
+      for tail in column.tails_from(start) {
+        trees = searched.mixed_trees(column, start, tail.step)
+          .map(id => searched.trees[id.start][id.index])
+        tried.add(Run {
+          start,
+          end,
+          sum: tail.run.sum,
+          trees: trees.map(tree => (span_of(tree), tree.has_evidence)),
+        })
+      }
     }
   }
 
   tried
 }
 
+fn span_of(tree: Tree) -> Span { Span { root: tree.root, start: tree.start, end: tree.end } }
+
 // The model also takes this from a search that's cut short.
 fn tried_spans(searched: Chart) -> Set<Span> {
-  Set.of(searched.trees.flat_map(trees => {
-    trees.map(tree => Span { root: tree.root, start: tree.start, end: tree.end })
-  }))
+  Set.of(searched.trees.flat_map(trees => trees.map(span_of)))
 }
 
 // A tie has to come from a reading that adds up, whether or not the search could have tried it.
@@ -69,7 +87,7 @@ fn expect_narrow_searches_agree(listing: Listing) {
 }
 
 fn cut_short_search(rows: [Row], options: Options = Options {}) -> Recovery {
-  subtotals.search(rows, rules_of(options, 1).cut_short(), Hints.new(rows, options.total_words))
+  subtotals.search(rows, rules_of(options, 1).cut_short(), options.hints_of(rows))
     else panic("these rules have no budget")
 }
 
@@ -98,6 +116,19 @@ test "a narrow search of a crowded table agrees with the model, on the readings 
   plain = nested_table(rng.between(8, 12), edit rng)
   rows = if rng.chance(0.5) { plain } else { with_random_hints(plain, edit rng) }
   if Listing.of_at_most(3000, rows, Options { allowance: rng.below(3) / 2 }) is some(listing) {
+    expect_narrow_searches_agree(listing)
+  }
+}
+
+test "a narrow search for differences agrees with the model, on the readings that it tried" (
+  seed: Int,
+) {
+  set_time_limit(120s)
+  var rng = random.new(seed)
+  plain = signed_table(rng.between(7, 12), edit rng)
+  rows = if rng.chance(0.5) { plain } else { with_random_net_hints(plain, edit rng) }
+  options = Options { allowance: rng.below(3) / 2, allows_differences: true }
+  if Listing.of_at_most(2000, rows, options) is some(listing) {
     expect_narrow_searches_agree(listing)
   }
 }

@@ -4,6 +4,7 @@
 pub module
 
 import ./chart { Chart, Rules }
+import ./differences
 import ./forest
 import ./hints { Hints, has_total_word }
 import ./reading
@@ -130,6 +131,7 @@ pub fn recover(rows: [Row], options: Options = Options {}) -> Recovery {
     side: options.side,
     breadth,
     allows_differences: options.allows_differences,
+    tail_breadth: options.breadth else differences.default_tail_breadth(rows.size),
     budget,
   }
 

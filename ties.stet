@@ -221,6 +221,7 @@ fn Marks.mark_differences(edit self, chart: Chart, column: Column) -> Work {
   // `subtracted[start - top]` has the runs from `start` that one of the differences subtracts.
   var subtracted = List.filled(column.cells.size, Set<Int>())
   for tree in @subtotals_by_end[parent].filter(subtotal => subtotal.root == parent) {
+    spent = spent.saturating_add(chart.work_of_differences(column, tree.start))
     for difference in chart.best_differences(column, tree) {
       step = difference.step
       if difference.signs is some(signs) {

@@ -20,3 +20,8 @@ pub fn of_narrowing(runs: Size) -> Work { 15 * runs }
 
 // The work of finding the steps that meet some goals, when each may begin with any of the trees.
 pub fn of_steps(goals: Size, trees: Size) -> Work { (10 * goals).saturating_mul(trees) }
+
+// The work of trying a tree as the first child of a difference, with each of `tails` after it.
+pub fn of_mixing(tails: Size) -> Work { 30 + 100 * tails }
+
+pub fn of_tails(possible: Size, kept: Size) -> Work { 40 * possible + 80 * kept }

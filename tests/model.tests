@@ -24,8 +24,9 @@ pub fn reading_of(forest: Forest) -> List<Spot> {
   })
 }
 
-// Some trees that cover `start..end`, and what they add up to.
-pub data Run { start: Int, end: Int, sum: i128 }
+// Some trees that cover `start..end`, and what they add up to. For the end of a mix, it also has
+// each tree, and whether that explains its rows.
+pub data Run { start: Int, end: Int, sum: i128, trees: List<(Span, Bool)>? = none }
 
 // A subtotal, and the rows `start..end` that it covers.
 pub data Span { root: Int, start: Int, end: Int }
@@ -146,15 +147,42 @@ fn Listing.tried_run(self, start: Int, under: [Spot]) -> Bool {
 // The reading with each choice of signs that makes the next row a difference of its trees.
 fn Listing.list_differences(self, start: Int, under: [Spot]) -> List<List<Spot>> {
   total = start + under.size
-  if not @tried_span(total, start, under) or not @tried_run(start, under) { return [] }
+  if not @tried_span(total, start, under) { return [] }
 
   tops = List.filled_by(under.size, offset => offset).filter(offset => under[offset].parent is none)
   amounts = tops.map(offset => @rows[start + offset].amount)
-  differences(amounts, @rows[total].amount, @options.allowance).map(subtracted => {
+  tried = differences(amounts, @rows[total].amount, @options.allowance).filter(subtracted => {
+    if is_mix(amounts, subtracted) {
+      @tried_mix(start, under, tops[1..])
+    } else {
+      @tried_run(start, under)
+    }
+  })
+
+  tried.map(subtracted => {
     var signed = copy under
     for at, offset in tops { signed[offset].is_subtracted = subtracted[at] }
     signed
   })
+}
+
+// `later` has the positions in `under` of the children after the first.
+fn Listing.tried_mix(self, start: Int, under: [Spot], later: [Int]) -> Bool {
+  tried = @tried_runs else return true
+  whole = List.filled_by(@rows.size, row => under.get(row - start)
+    else Spot { parent: none, start: row, end: row + 1 })
+  explaining = explaining_roots(whole, own_votes(@rows, whole))
+  trees = later.map(offset => {
+    spot = under[offset]
+    (Span { root: start + offset, start: spot.start, end: spot.end }, explaining.has(spot))
+  })
+
+  sum = later.sum(offset => i128(@rows[start + offset].amount))
+  tried.has(Run { start: under[later[0]].start, end: start + under.size, sum, trees })
+}
+
+fn is_mix(amounts: [Int], subtracted: [Bool]) -> Bool {
+  subtracted.count(each => each) < amounts[1..].count(amount => amount != 0)
 }
 
 // For each way in which the total is a difference of the amounts, which of them it subtracts.
@@ -180,8 +208,7 @@ pub fn differences(amounts: [Int], total: Int, allowance: Int) -> List<List<Bool
       List.filled_by(amounts.size, at => i128(amounts[at]) * if subtracted[at] { -1 } else { 1 })
     if not subtracted.has(true) or (terms.sum() - total).abs() > allowance { return false }
 
-    is_mix = subtracted.count(each => each) < amounts[1..].count(amount => amount != 0)
-    not (is_mix and some_cancel(terms.filter(term => term != 0), allowance))
+    not (is_mix(amounts, subtracted) and some_cancel(terms.filter(term => term != 0), allowance))
   })
 }
 
