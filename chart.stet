@@ -83,6 +83,9 @@ pub fn Rules.can_afford(self, spent: Work) -> Bool { @budget is not some(most) o
 const cut_short_breadth = 2
 const cut_short_subtotals_per_start = 4
 
+// A result has a tree from each earlier result of its statement, and this leaves room for those.
+const cut_short_trees_per_difference = 12
+
 pub fn Rules.cut_short(self) -> Rules {
   Rules {
     ..self,
@@ -100,15 +103,17 @@ pub type Chart {
   pub readonly is_complete: Bool = true,
   pub readonly spent: Work = 0,
   pub readonly amounts: List<Int>,
-  // These two are about the trees that end at each position.
+  // These three are about the trees that end at each position.
   bounds: List<Bounds>,
   earliest_starts: List<Int>,
+  tree_counts: List<Int>,
   pub readonly rules: Rules,
   hints: Hints,
 }
   claim if @rules.is_cut_short { not @is_complete }
   claim @trees.size == @amounts.size and @hints.row_count() == @amounts.size
   claim @bounds.size == @amounts.size + 1 and @earliest_starts.size == @amounts.size + 1
+  claim @tree_counts.size == @amounts.size + 1
   claim every end, bounds in @bounds { are_reachable(bounds, end) }
   claim every start, trees in @trees { trees.first()?.end == start + 1 }
   claim every start, trees in @trees {
@@ -196,6 +201,7 @@ pub fn Chart.of(rows: [Row], rules: Rules, take hints: Hints) -> Chart? {
     amounts: rows.map(row => row.amount),
     bounds: List.filled(rows.size + 1, Bounds {}),
     earliest_starts: List.filled_by(rows.size + 1, end => end),
+    tree_counts: List.filled(rows.size + 1, 0),
     is_complete: not rules.is_cut_short,
     rules,
     hints,
@@ -258,6 +264,7 @@ fn Chart.update_bounds(edit self, tree: Tree) {
   claim never panics
 
   @earliest_starts[tree.end] = min(@earliest_starts[tree.end], tree.start)
+  @tree_counts[tree.end] = @tree_counts[tree.end].saturating_add(1)
   @bounds[tree.end].add_tree(
     tree.amount,
     @bounds[tree.start],
@@ -298,6 +305,7 @@ fn Chart.add_totals(edit self, column: Column, start: Int, root: Int) {
     best = children.improved_by(best else children)
   }
 
+  sum_votes = (best_evident else best_repeat)?.votes
   if root == column.end and @rules.may_subtract() {
     for difference in @differences(column, start) {
       best_evident = difference.children.improved_by(best_evident else difference.children)
@@ -310,7 +318,8 @@ fn Chart.add_totals(edit self, column: Column, start: Int, root: Int) {
     best_repeat = none
   }
 
-  if (best_evident else best_repeat) is some(children) and not @keeps(tree, children, column) {
+  if (best_evident else best_repeat) is some(children)
+      and not @keeps(tree, children, column, is_sum: sum_votes == children.votes) {
     return
   }
 
@@ -334,7 +343,7 @@ pub fn Chart.work_of_differences(self, column: Column, start: Int) -> Work {
 // Each tree makes new sums, which make more trees, so a low breadth isn't enough to stop chance
 // sums from multiplying. A search that's cut short keeps only the shortest few from each row, any
 // grand total, and those that the hints back.
-fn Chart.keeps(self, tree: Tree, children: Run, column: Column) -> Bool {
+fn Chart.keeps(self, tree: Tree, children: Run, column: Column, is_sum: Bool) -> Bool {
   proved require is_in_table(tree, @amounts, @rules.side) and not tree.is_leaf()
   proved require column.start() == tree.children_start() + 1
   claim never panics
@@ -344,7 +353,19 @@ fn Chart.keeps(self, tree: Tree, children: Run, column: Column) -> Bool {
   subtotals_so_far = @trees[tree.start].size - 1
   subtotals_so_far < cut_short_subtotals_per_start
     or tree.end - tree.start == @amounts.size
-    or (@is_hinted(tree) and @has_most_votes(children, tree.children_start(), column))
+    or (@is_hinted(tree)
+      and (is_sum or @has_room_for_difference(tree))
+      and @has_most_votes(children, tree.children_start(), column))
+}
+
+// With small amounts, a labeled row is a difference of nearly any stretch above it. So a label
+// alone only backs the row's shortest trees, and the one from the top of the table.
+fn Chart.has_room_for_difference(self, tree: Tree) -> Bool {
+  proved require is_in_table(tree, @amounts, @rules.side)
+
+  @tree_counts[tree.end] < cut_short_trees_per_difference
+    or tree.start == 0
+    or @hints.depth_vote(tree.root, tree.start, tree.end) > 0
 }
 
 // Whether no run from `start` to the end of the column has more votes. A labeled total matches many

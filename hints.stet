@@ -93,7 +93,7 @@ fn Hints.label_vote(self, root: Int) -> Int {
   if @is_labeled(root) { vote_for } else if @uses_labels { vote_against } else { 0 }
 }
 
-fn Hints.depth_vote(self, root: Int, start: Int, end: Int) -> Int {
+pub fn Hints.depth_vote(self, root: Int, start: Int, end: Int) -> Int {
   if not @uses_depths or @depths[root] is none { return 0 }
 
   var covers_deeper = false

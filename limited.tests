@@ -5,11 +5,12 @@ import ./subtotals { Breadth, Options, Placement, Recovery, Row, Side, Tie }
 import ./chart { Chart, Rules, Tree }
 import ./hints { Hints }
 import ./tests/helpers {
-  expect_best_of, layered_listing, layered_style, layouts, nested_table, rows_of, signed_table,
-  with_random_hints, with_random_net_hints,
+  expect_best_of, expect_signs_add_up, layered_listing, layered_style, layouts, nested_table,
+  rows_of, signed_table, with_random_hints, with_random_net_hints,
 }
 import ./tests/model { Listing, Run, Span }
 import ./tests/reports { Style }
+import ./tests/statements { Plan }
 
 fn rules_of(options: Options, breadth: Breadth) -> Rules {
   Rules {
@@ -187,6 +188,41 @@ test "a search that's cut short finds the details of a labeled report with a gra
     // Where a total of zero is above its rows and the next total is below its own, depths vote as
     // much for one section as for two. That's a tie after a full search too.
     expect found.conflicts.is_empty() or (has_depths and style.side == :either)
+  }
+}
+
+test "a search that's cut short keeps a long labeled statement whole" {
+  report = statements.generate(Plan { results: 30 }, each(0..5))
+  rows = report.rows.map(row => Row { ..row, depth: none })
+  found = cut_short_search(rows, Options { allows_differences: true })
+  expect found.forest.nodes.map(node => node.end - node.start) == report.spans
+}
+
+test "after any search of a statement with true total words, wrong details come with a conflict" (
+  seed: Int,
+) {
+  set_time_limit(120s)
+  var rng = random.new(seed)
+  plan = Plan {
+    results: rng.between(1, 2),
+    shops: rng.between(1, 2),
+    has_grand_total: rng.chance(0.3),
+    result_label: "Total",
+    largest_amount: [3, 8, 30][rng.below(3)],
+    zero_share: 0.1,
+  }
+
+  report = statements.generate(plan, seed)
+  options = Options { allows_differences: true }
+  for rows in layouts(report.rows, edit rng) {
+    for found in [
+      subtotals.recover(rows, options),
+      subtotals.recover(rows, Options { ..options, breadth: 1 }),
+      cut_short_search(rows, options),
+    ] {
+      expect_signs_add_up(found)
+      expect found.details == report.details() or not found.conflicts.is_empty()
+    }
   }
 }
 

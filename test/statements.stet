@@ -90,4 +90,9 @@ fn main() {
     plan = Plan { results: 3, shops: 43, has_grand_total: true, largest_amount }
     check_long("shops with amounts up to {largest_amount}", plan)
   }
+
+  // Here a label would back a difference of nearly any stretch.
+  crowded = statements.generate(Plan { results: 3, shops: 43, largest_amount: 10 }, 1).rows
+  found = promptly("labels alone", crowded.map(row => Row { ..row, depth: none }), subtracting)
+  check(found.is_cut_short, "it says that it was cut short")
 }

@@ -210,3 +210,18 @@ test "if just the totals are labeled as totals, wrong details always come with a
     }
   }
 }
+
+test "chance differences in a report of sums don't give wrong details with no conflict" (
+  seed: Int,
+) {
+  set_time_limit(120s)
+  var rng = random.new(seed)
+  report = reports.generate(layered_style(edit rng), seed)
+  if report.details().size == report.rows.size { return }
+
+  for rows in layouts(report.rows, edit rng) {
+    found =
+      subtotals.recover(rows, Options { breadth: [1, 32][rng.below(2)], allows_differences: true })
+    expect found.details == report.details() or not found.conflicts.is_empty()
+  }
+}
