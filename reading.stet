@@ -185,13 +185,11 @@ fn choose_children(chart: Chart, parent: Tree) -> List<Child> {
   column = chart.column(parent.children_start() + 1, parent.children_end())
   goal = chart.children_goal(parent)
   differences = chart.best_differences(column, parent)
-  var choices = differences.map(difference => children_of(chart, column, goal.start, difference))
-  if choices.is_empty() or not chart.steps(column, goal).is_empty() {
-    choices.push(choose_run(chart, column, goal).map(tree => Child { tree }))
-  }
+  if differences.is_empty() { return choose_run(chart, column, goal) }
 
-  if choices.size > 1 { choices.sort_by(choice => order_of(choice)) }
-  choices.swap_remove(0)
+  var choices = differences.map(difference => children_of(chart, column, goal.start, difference))
+  if not chart.steps(column, goal).is_empty() { choices.push(choose_run(chart, column, goal)) }
+  choices.min_by(order_of) else panic("there's a difference")
 }
 
 // The most subtotals come first, then the shortest trees, those with their totals below, and last
@@ -215,20 +213,21 @@ fn children_of(chart: Chart, column: Column, start: Int, difference: Difference)
 
   first = chart.trees[start][difference.step.tree]
   others = choose_run(chart, column, column.rest_goal(first.end, difference.step.rest))
-  [Child { tree: first }] + others.map(tree => Child { tree, is_subtracted: tree.amount != 0 })
+  [Child { tree: first }]
+    + others.map(child => Child { ..child, is_subtracted: child.tree.amount != 0 })
 }
 
-// Returns trees that meet the goal.
-fn choose_run(chart: Chart, column: Column, whole: Goal) -> List<Tree> {
+// Returns children that add up to the goal.
+fn choose_run(chart: Chart, column: Column, whole: Goal) -> List<Child> {
   claim never panics
 
-  var trees = List<Tree>(), goal = whole
+  var children = List<Child>(), goal = whole
   while goal.start < column.end {
-    invariant is_run(chart, trees, whole.start, goal.start)
+    invariant is_run(chart, children.map(child => child.tree), whole.start, goal.start)
     invariant goal.start == column.end or can_meet(chart, column, goal)
     invariant goal.start <= column.end and is_reachable(goal.sums, most_rows)
-    invariant trees.sum(tree => tree.amount) + goal.sums.low >= whole.sums.low
-    invariant trees.sum(tree => tree.amount) + goal.sums.high <= whole.sums.high
+    invariant children.sum(child => child.tree.amount) + goal.sums.low >= whole.sums.low
+    invariant children.sum(child => child.tree.amount) + goal.sums.high <= whole.sums.high
     invariant if goal.start == column.end { goal.sums.low == 0 and goal.sums.high == 0 }
 
     steps = chart.steps(column, goal)
@@ -239,9 +238,9 @@ fn choose_run(chart: Chart, column: Column, whole: Goal) -> List<Tree> {
     }) else panic("a tree is only in the chart if it has children that add up")
 
     next = chart.trees[goal.start][step.tree]
-    trees.push(next)
+    children.push(Child { tree: next })
     goal = column.rest_goal(next.end, step.rest)
   }
 
-  trees
+  children
 }

@@ -84,6 +84,15 @@ test "with no hints, a tie goes to one tree, the most subtotals, shorter trees, 
   expect best.map(reading => preference(rows, reading)).min() == preference(rows, chosen)
 }
 
+test "with differences, a tie is settled by the same preferences" (seed: Int) {
+  var rng = random.new(seed)
+  rows = signed_table(7, edit rng)
+  options = Options { allows_differences: true }
+  best = Listing.new(rows, options).best_readings()
+  chosen = model.reading_of(subtotals.recover(rows, options).forest)
+  expect best.map(reading => preference(rows, reading)).min() == preference(rows, chosen)
+}
+
 test "hints never make fewer rows explained" (seed: Int) {
   var rng = random.new(seed)
   rows = crowded_table(edit rng) + crowded_table(edit rng)

@@ -1,7 +1,11 @@
 // A row that totals subtotals must not be left among the details, where it would be counted twice.
 import random
 import subtotals { Conflict, Forest, Options, Row, Side }
-import ./helpers { nested_table, rows_of, sketch, totals_several, with_random_hints }
+import ./helpers {
+  nested_table, rows_of, signed_table, sketch, totals_several, with_random_hints,
+  with_random_net_hints,
+}
+import ./model
 
 const sales: List<Int> = [110, 230, 340, 1500, 2700, 4200, 4540, 9000, 13540]
 
@@ -143,6 +147,28 @@ test "no detail is the sum of several loose trees beside it, whatever the hints"
           for roots in loose_neighbors(found.forest, row, side) {
             amounts = roots.map(root => rows[root].amount)
             expect not totals_several(rows[row].amount, amounts, allowance)
+          }
+        }
+      }
+    }
+  }
+}
+
+test "no detail is a difference of several loose trees above it, whatever the hints" (seed: Int) {
+  set_time_limit(120s)
+  var rng = random.new(seed)
+  plain = signed_table(rng.between(6, 14), edit rng)
+  options = Options { allowance: rng.below(4) / 3, allows_differences: true }
+  for rows in [plain, with_random_net_hints(plain, edit rng)] {
+    for side in [Side.below, Side.either] {
+      found = subtotals.recover(rows, Options { ..options, side })
+      expect found.is_exhaustive
+      for row in found.details {
+        for roots in loose_neighbors(found.forest, row, :below) {
+          for count in 2..=roots.size {
+            amounts = roots[..count].reversed().map(root => rows[root].amount)
+            expect amounts.count(amount => amount != 0) < 2
+              or model.differences(amounts, rows[row].amount, options.allowance).is_empty()
           }
         }
       }
