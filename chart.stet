@@ -136,7 +136,7 @@ pub type Column {
   pub readonly end: Int,
   pub readonly cells: List<List<Run>>,
   // These are laid out like the cells. The list is empty unless the row at `end` may be a mix.
-  tails: List<List<Tail>> = [],
+  pub readonly tails: List<List<Tail>> = [],
   // What all its rows so far add up to.
   flat_sum: i128 = 0,
   is_complete: Bool = true,
@@ -146,6 +146,12 @@ pub type Column {
   claim @cells.size - 1 <= @end <= most_rows
   claim every rows, cell in @cells { is_rising(cell) and all_fit(cell, rows) }
   claim -(1 << 63) * @cells.size <= @flat_sum <= (1 << 63) * @cells.size
+  claim @tails.is_empty() or @tails.size == @cells.size
+  claim every rows, cell in @tails {
+    every tail in cell {
+      fits(tail.run, rows) and (rows > 0 or tail.amounts.is_empty())
+    }
+  }
 
 fn Column.new(end: Size, may_mix: Bool) -> Column {
   Column { end, cells: [[Run {}]], tails: if may_mix { [[Tail.empty()]] } else { [] } }
@@ -155,11 +161,13 @@ pub fn Column.start(self) -> Int { @end + 1 - @cells.size }
 
 pub fn Column.runs_from(self, start: Int) -> [Run] { @cells[@end - start] }
 
-pub fn Column.tails_from(self, start: Int) -> [Tail] { @tails[@end - start] }
+pub fn Column.tails_from(self, start: Int) -> [Tail] {
+  if @tails.is_empty() { [] } else { @tails[@end - start] }
+}
 
 // Whether a tree that ends at `start` could go on with a run or a tail.
 fn Column.goes_on_from(self, start: Int) -> Bool {
-  not @runs_from(start).is_empty() or not (@tails.is_empty() or @tails_from(start).is_empty())
+  not @runs_from(start).is_empty() or not @tails_from(start).is_empty()
 }
 
 // Asks for a run from `start` to the end of a column, with one of these sums.
@@ -308,6 +316,11 @@ fn Chart.add_totals(edit self, column: Column, start: Int, root: Int) {
   sum_votes = (best_evident else best_repeat)?.votes
   if root == column.end and @rules.may_subtract() {
     for difference in @differences(column, start) {
+      invariant best_evident is not some(run) or fits(run, column.end - start)
+      invariant best_evident is not some(run)
+        or has_run(firsts, column, low, high, true, run.votes)
+        or has_difference(self, column, start, run.votes)
+
       best_evident = difference.children.improved_by(best_evident else difference.children)
     }
   }
@@ -332,11 +345,22 @@ fn Chart.add_totals(edit self, column: Column, start: Int, root: Int) {
 
 // Each way in which the row just below the column is a difference of trees from `start`.
 fn Chart.differences(self, column: Column, start: Int) -> List<Difference> {
+  proved require 0 <= start < column.end
+    and column.start() - 1 <= start
+    and column.end < @amounts.size
+  claim never panics
+  claim differences_of(self, column, start) is some(same) and same == result
+  claim every difference in result { is_difference(self, column, start, difference) }
+  claim every difference in result { fits(difference.children, column.end - start) }
+
   firsts = ending_by(@trees[start], column.end)
   differences.find(firsts, column, @amounts[column.end], @rules.allowance)
 }
 
 pub fn Chart.work_of_differences(self, column: Column, start: Int) -> Work {
+  proved require 0 <= start < @trees.size and column.start() - 1 <= start
+  claim never panics
+
   differences.work_of_finding(ending_by(@trees[start], column.end), column)
 }
 
@@ -424,7 +448,9 @@ fn Chart.extended(self, take column: Column) -> Column {
   claim result.end == old column.end and is_column(self, result.start(), result.end, result)
   claim result.cells.size == old column.cells.size + 1
     and result.cells[..result.cells.size - 1] == old column.cells
-  claim is_grounded(self, result, result.start())
+  claim result.tails.is_empty() == old column.tails.is_empty()
+  claim result.tails.is_empty() or result.tails[..result.tails.size - 1] == old column.tails
+  claim is_grounded(self, result, result.start()) and has_linked_tails(self, result, result.start())
 
   row = column.start() - 1
   firsts = ending_by(@trees[row], column.end)
@@ -451,6 +477,13 @@ fn Column.extended(
     has_run(firsts, old self, run.sum, run.sum, none, run.votes)
   }
 
+  claim result.tails.is_empty() == old @tails.is_empty()
+  claim if result.tails.last() is some(tails) {
+    result.tails[..result.tails.size - 1] == old @tails and every tail in tails {
+      differences.has_amounts(firsts, old self, tail.step, tail.amounts)
+    }
+  }
+
   var found = List<Run>()
   for first in firsts {
     invariant is_rising(found) and all_fit(found, @cells.size)
@@ -463,9 +496,9 @@ fn Column.extended(
   }
 
   found.retain(run => before.might_use(run.sum, total))
-  @flat_sum += amount
+  flat_sum = @flat_sum + amount
   useful = found.size
-  runs.narrow(edit found, rules.breadth, @flat_sum)
+  runs.narrow(edit found, rules.breadth, flat_sum)
   if found.size < useful {
     @is_complete = false
     @spent = @spent.saturating_add(work.of_narrowing(useful))
@@ -478,9 +511,10 @@ fn Column.extended(
     differences.narrow(edit leads, rules.tail_breadth, @cells.size)
     if leads.size < possible { @is_complete = false }
     @spent = @spent.saturating_add(work.of_tails(possible, leads.size))
-    @tails.push(leads.map(lead => differences.tail_of(firsts, self, lead.step)))
+    @tails.push(differences.tails_of(firsts, self, leads))
   }
 
+  @flat_sum = flat_sum
   @cells.push(found)
   self
 }
@@ -491,11 +525,13 @@ pub fn Chart.column(self, start: Int, end: Int) -> Column {
   claim never panics
   claim result.end == end and result.start() == start and is_column(self, start, end, result)
   claim every row in start..end { is_grounded(self, result, row) }
+  claim every row in start..end { has_linked_tails(self, result, row) }
 
   var column = Column.new(end, @may_be_difference(end))
   for row in reverse start..end {
     invariant column.end == end and column.start() == row and is_column(self, row, end, column)
     invariant every done in row..end { is_grounded(self, column, done) }
+    invariant every done in row..end { has_linked_tails(self, column, done) }
 
     column = @extended(column)
   }
@@ -509,6 +545,13 @@ fn Chart.goal_near(self, start: Int, amount: Int) -> Goal {
 
 // The differences that give a subtotal its votes. The column is the one where its children end.
 pub fn Chart.best_differences(self, column: Column, tree: Tree) -> List<Difference> {
+  proved require is_in_table(tree, @amounts, @rules.side) and not tree.is_leaf()
+  proved require column.end == tree.children_end() and column.start() - 1 <= tree.children_start()
+  claim never panics
+  claim result.is_empty() or (@rules.may_subtract() and tree.root == column.end)
+  claim every difference in result { is_difference(self, column, tree.start, difference) }
+  claim if can_subtract(self, column, tree, tree.votes - @own_votes(tree)) { not result.is_empty() }
+
   if not @rules.may_subtract() or tree.root != column.end or not tree.has_evidence { return [] }
 
   votes = tree.votes - @own_votes(tree)
@@ -522,8 +565,22 @@ pub data TreeId { start: Int, index: Int }
 
 // The children of a mix, which begin at `start` with this step.
 pub fn Chart.mixed_trees(self, column: Column, start: Int, first_step: Step) -> List<TreeId> {
+  proved require 0 <= start < column.end <= @trees.size
+    and can_take(self, column, start, first_step)
+  proved require every row in start + 1..column.end { has_linked_tails(self, column, row) }
+  claim never panics
+  claim terminates
+  claim are_adjacent(self, result, start, column.end)
+  claim result.map(id => amount_of(self, id)) == amounts_from(self, column, start, first_step)
+
   var found = List<TreeId>(), row = start, step = first_step
   while row < column.end {
+    invariant start <= row <= column.end and are_adjacent(self, found, start, row)
+    invariant row == column.end or can_take(self, column, row, step)
+    invariant found.map(id => amount_of(self, id)) + amounts_from(self, column, row, step)
+      == amounts_from(self, column, start, first_step)
+    decreases column.end - row
+
     found.push(TreeId { start: row, index: step.tree })
     row = @trees[row][step.tree].end
     step = column.tails_from(row)[step.rest].step
@@ -539,7 +596,8 @@ pub fn Chart.children_goal(self, tree: Tree) -> Goal {
   claim result.start == tree.children_start() and is_reachable(result.sums, 2)
   claim if has_children(self, tree) {
     column_of(self, tree.children_start() + 1, tree.children_end()) is some(column)
-      and can_meet(self, column, result)
+      and (can_meet(self, column, result)
+        or can_subtract(self, column, tree, tree.votes - @own_votes(tree)))
   }
 
   near = @goal_near(tree.children_start(), tree.amount)
@@ -567,6 +625,7 @@ pub fn Chart.steps(self, column: Column, goal: Goal) -> List<Step> {
   }
 
   claim if can_meet(self, column, goal) { not result.is_empty() }
+  claim result.is_empty() or goal.votes is none or can_meet(self, column, goal)
 
   spec firsts = fitting(@trees[goal.start], column.end)
   var steps = List<Step>()

@@ -3,11 +3,13 @@
 // To subtract all but the first tree, it's enough to know what the others add up to, so that uses
 // the column's runs. A mix depends on each amount, so a column also lists its tails.
 
+part proofs/differences
+
 import ./bounds { Range }
 import ./chart { Column, Step, Tree }
-import ./forest { Allowance }
+import ./forest { Allowance, is_within }
 import ./mixes { Signs }
-import ./runs { Breadth, Run }
+import ./runs { Breadth, Run, fits }
 import ./work { Work }
 
 // Adjacent trees that go on to the end of a column, and are few enough to follow a mix's first
@@ -24,6 +26,10 @@ pub data Lead { step: Step, size: Int, votes: Int, merit: Int }
 
 // Each way to make a tail that begins with one of `firsts`.
 pub fn leads(firsts: [Tree], column: Column) -> List<Lead> {
+  proved require are_firsts(firsts, column)
+  claim never panics
+  claim every lead in result { tail_after(firsts, column, lead.step) is not none }
+
   var found = List<Lead>()
   for tree, first in firsts {
     own = first.as_run()
@@ -48,6 +54,9 @@ pub fn default_tail_breadth(row_count: Size) -> Breadth {
 // Keeps the same kinds as `runs.narrow` does: the `breadth` with the most merit, the one that the
 // hints favor, and the one in which each of the rows is a detail.
 pub fn narrow(edit all: List<Lead>, breadth: Breadth, rows: Int) {
+  claim never panics
+  claim every lead in all { (old all).has(lead) }
+
   if all.size - 2 <= breadth { return }
 
   all.sort_by_int(lead => lead.merit)
@@ -57,11 +66,24 @@ pub fn narrow(edit all: List<Lead>, breadth: Breadth, rows: Int) {
   all.append(best)
 }
 
-// The tail that a lead's step makes.
-pub fn tail_of(firsts: [Tree], column: Column, step: Step) -> Tail {
-  first = firsts[step.tree]
-  rest = column.tails_from(first.end)[step.rest]
-  Tail { step, amounts: [first.amount] + rest.amounts, run: first.as_run().followed_by(rest.run) }
+// The tails that the leads' steps make.
+pub fn tails_of(firsts: [Tree], column: Column, kept: [Lead]) -> List<Tail> {
+  proved require every first in firsts { first.start == column.start() - 1 }
+  proved require every lead in kept { tail_after(firsts, column, lead.step) is not none }
+  claim never panics
+  claim every tail in result {
+    has_amounts(firsts, column, tail.step, tail.amounts) and fits(tail.run, column.cells.size)
+  }
+
+  var tails = List<Tail>()
+  for Lead { step, .. } in kept {
+    first = firsts[step.tree]
+    rest = column.tails_from(first.end)[step.rest]
+    run = first.as_run().followed_by(rest.run)
+    tails.push(Tail { step, amounts: [first.amount] + rest.amounts, run })
+  }
+
+  tails
 }
 
 // A mix has signs, and its step names a tail. Any other difference subtracts every nonzero tree of
@@ -70,11 +92,18 @@ pub data Difference { step: Step, children: Run, signs: Signs? = none }
 
 // Each difference of trees that begin with one of `firsts`, and go on to the end of the column.
 pub fn find(firsts: [Tree], column: Column, total: Int, allowance: Allowance) -> List<Difference> {
+  proved require are_firsts(firsts, column)
+  claim never panics
+  claim every difference in result { is_sound(difference, firsts, column, total, allowance) }
+
   find_remainders(firsts, column, total, allowance) + find_mixes(firsts, column, total, allowance)
 }
 
 // The work that `find` takes.
 pub fn work_of_finding(firsts: [Tree], column: Column) -> Work {
+  proved require are_firsts(firsts, column)
+  claim never panics
+
   var spent: Work = 0
   for first in firsts {
     spent = spent.saturating_add(work.of_mixing(column.tails_from(first.end).size))
@@ -89,6 +118,10 @@ fn find_remainders(
   total: Int,
   allowance: Allowance,
 ) -> List<Difference> {
+  proved require are_firsts(firsts, column)
+  claim never panics
+  claim every difference in result { is_sound(difference, firsts, column, total, allowance) }
+
   sums = Range.around(total, allowance)
   var found = List<Difference>()
   for tree, first in firsts {
@@ -112,6 +145,10 @@ fn find_mixes(
   total: Int,
   allowance: Allowance,
 ) -> List<Difference> {
+  proved require are_firsts(firsts, column)
+  claim never panics
+  claim every difference in result { is_sound(difference, firsts, column, total, allowance) }
+
   var found = List<Difference>(), amounts = List<Int>()
   for tree, first in firsts {
     for rest, tail in column.tails_from(first.end) {
@@ -130,6 +167,8 @@ fn find_mixes(
 
 // Whether `total` is a difference of children with these amounts.
 pub fn matches(amounts: [Int], total: Int, allowance: Allowance) -> Bool {
+  claim never panics
+
   first = amounts.first() else return false
   others = amounts[1..].sum(amount => i128(amount))
   sums = Range.around(total, allowance)

@@ -3,11 +3,14 @@
 part proofs/reading
 
 import ./bounds { is_reachable }
-import ./chart { Chart, Column, Goal, Side, Tree, can_meet, has_children, is_in_table }
+import ./chart {
+  Chart, Column, Goal, Side, Tree, TreeId, amount_of, are_adjacent, can_meet, end_of, has_children,
+  has_linked_tails, is_difference, is_grounded, is_in_table,
+}
 import ./differences { Difference }
-import ./forest { Node, Sign, is_nested, is_nesting, is_within, tiles }
+import ./forest { Node, Sign, follow_sign, is_nested, is_nesting, is_within, tiles }
 import ./groups { Group, are_by_start }
-import ./mixes
+import ./mixes { Signs }
 import ./runs { most_rows }
 
 // The fields are compared in order, so no number of votes makes up for one unexplained row, or for
@@ -71,6 +74,8 @@ pub fn choose(chart: Chart, openings: [List<Int>]) -> Reading {
   claim terminates
   claim result.nodes.size == chart.amounts.size and is_nesting(result.nodes, result.roots)
   claim every row in 0..result.nodes.size { is_settled(chart, result.nodes, row) }
+  claim every root in result.roots { is_plain(result.nodes[root]) }
+  claim chart.rules.may_subtract() or every node in result.nodes { is_plain(node) }
 
   var nodes = List.filled(chart.trees.size, Node { parent: none, children: [], start: 0, end: 0 })
   var pending = choose_roots(chart, openings)
@@ -80,7 +85,8 @@ pub fn choose(chart: Chart, openings: [List<Int>]) -> Reading {
   while pending.pop() is some(tree) {
     invariant nodes.size == chart.amounts.size
     invariant tiles(nodes, roots, none, 0, nodes.size)
-    invariant every root in roots { nodes[root].end != 0 }
+    invariant every root in roots { nodes[root].end != 0 and is_plain(nodes[root]) }
+    invariant chart.rules.may_subtract() or every node in nodes { is_plain(node) }
     invariant are_waiting(chart, nodes, pending)
     invariant every row in 0..nodes.size { is_settled(chart, nodes, row) or covers(pending, row) }
     invariant unvisited == pending.sum(each => each.end - each.start) and unvisited >= 0
@@ -93,7 +99,7 @@ pub fn choose(chart: Chart, openings: [List<Int>]) -> Reading {
     rows = place(edit nodes, chosen, tree.root, nodes[tree.root].sign)
     nodes[tree.root].children = rows
     pending.extend(children)
-    proof becomes_settled(chart, nodes, tree, children)
+    proof becomes_settled(chart, nodes, tree, chosen)
     prove is_filled_in(before, nodes, tree.root)
     prove every row in 0..nodes.size {
       if is_settled(chart, before, row) and row != tree.root { is_settled(chart, nodes, row) }
@@ -121,6 +127,7 @@ fn place(edit nodes: List<Node>, children: [Child], parent: Int?, parent_sign: S
   claim never panics
   claim result == siblings.map(tree => tree.root) and nodes.size == old nodes.size
   claim every tree in siblings { has_span(nodes, tree) and nodes[tree.root].parent == parent }
+  claim every child in children { has_sign(nodes, child, parent_sign) }
   claim every row, node in nodes { node == (old nodes)[row] or result.has(row) }
 
   for Child { tree, is_subtracted } in children {
@@ -178,7 +185,7 @@ fn choose_roots(chart: Chart, openings: [List<Int>]) -> List<Tree> {
 fn choose_children(chart: Chart, parent: Tree) -> List<Child> {
   proved require is_charted(chart, parent) and (parent.is_leaf() or has_children(chart, parent))
   claim never panics
-  claim are_children(chart, parent, result.map(child => child.tree))
+  claim are_children(chart, parent, result)
 
   if parent.is_leaf() { return [] }
 
@@ -187,28 +194,43 @@ fn choose_children(chart: Chart, parent: Tree) -> List<Child> {
   differences = chart.best_differences(column, parent)
   if differences.is_empty() { return choose_run(chart, column, goal) }
 
-  var choices = differences.map(difference => children_of(chart, column, goal.start, difference))
+  var choices = List<List<Child>>()
+  for difference in differences {
+    invariant every choice in choices { are_children(chart, parent, choice) }
+
+    choices.push(children_of(chart, column, goal.start, difference))
+  }
+
   if not chart.steps(column, goal).is_empty() { choices.push(choose_run(chart, column, goal)) }
   choices.min_by(order_of) else panic("there's a difference")
 }
 
 // The most subtotals come first, then the shortest trees, those with their totals below, and last
 // the earliest rows that are added.
-fn order_of(children: [Child]) -> (Int, List<(Int, Int)>, List<Bool>) {
+fn order_of(children: [Child]) -> (i128, List<(Int, Int)>, List<Bool>) {
   (
-    -children.sum(child => child.tree.subtotals),
+    -children.sum(child => i128(child.tree.subtotals)),
     children.map(child => (child.tree.end, -child.tree.root)),
     children.map(child => child.is_subtracted),
   )
 }
 
 fn children_of(chart: Chart, column: Column, start: Int, difference: Difference) -> List<Child> {
+  proved require is_difference(chart, column, start, difference) and column.start() == start + 1
+  proved require every row in start + 1..column.end {
+    is_grounded(chart, column, row) and has_linked_tails(chart, column, row)
+  }
+
+  claim never panics
+  claim is_run(chart, result.map(child => child.tree), start, column.end)
+    and are_well_signed(result)
+  claim is_within(
+    result.sum(child => share(child)) - chart.amounts[column.end],
+    chart.rules.allowance,
+  )
+
   if difference.signs is some(signs) {
-    ids = chart.mixed_trees(column, start, difference.step)
-    return List.filled_by(ids.size, at => Child {
-      tree: chart.trees[ids[at].start][ids[at].index],
-      is_subtracted: mixes.subtracts(signs, at),
-    })
+    return with_signs(chart, chart.mixed_trees(column, start, difference.step), signs)
   }
 
   first = chart.trees[start][difference.step.tree]
@@ -217,9 +239,50 @@ fn children_of(chart: Chart, column: Column, start: Int, difference: Difference)
     + others.map(child => Child { ..child, is_subtracted: child.tree.amount != 0 })
 }
 
+fn with_signs(chart: Chart, ids: [TreeId], signs: Signs) -> List<Child> {
+  proved require 0 < ids.size <= mixes.most_children
+  spec start = ids[0].start
+  spec end = end_of(chart, ids[ids.size - 1])
+  spec amounts = ids.map(id => amount_of(chart, id))
+  proved require are_adjacent(chart, ids, start, end)
+  claim never panics
+  claim result.size == ids.size and is_run(chart, result.map(child => child.tree), start, end)
+  claim result.sum(child => share(child)) == mixes.outcome(signs, amounts, ids.size)
+  claim every at, child in result {
+    child.tree.amount == amounts[at] and child.is_subtracted == mixes.subtracts(signs, at)
+  }
+
+  var children = List<Child>()
+  for at, id in ids {
+    invariant children.size == at
+    invariant is_run(chart, children.map(child => child.tree), start, ids.get(at)?.start else end)
+    invariant children.sum(child => share(child)) == mixes.outcome(signs, amounts, at)
+    invariant every done, child in children {
+      child.tree.amount == amounts[done] and child.is_subtracted == mixes.subtracts(signs, done)
+    }
+
+    tree = chart.trees[id.start][id.index]
+    children.push(Child { tree, is_subtracted: mixes.subtracts(signs, at) })
+  }
+
+  children
+}
+
 // Returns children that add up to the goal.
 fn choose_run(chart: Chart, column: Column, whole: Goal) -> List<Child> {
+  proved require column.start() - 1 <= whole.start <= column.end
+    and is_reachable(whole.sums, most_rows)
+  proved require if whole.start == column.end {
+    whole.sums.low == 0 and whole.sums.high == 0
+  } else {
+    can_meet(chart, column, whole)
+  }
+
+  proved require every row in whole.start + 1..column.end { is_grounded(chart, column, row) }
   claim never panics
+  claim is_run(chart, result.map(child => child.tree), whole.start, column.end)
+  claim whole.sums.low <= result.sum(child => child.tree.amount) <= whole.sums.high
+  claim every child in result { not child.is_subtracted }
 
   var children = List<Child>(), goal = whole
   while goal.start < column.end {

@@ -109,10 +109,31 @@ pub fn recover(rows: [Row], options: Options = Options {}) -> Recovery {
     }
   }
 
+  // Unless differences are allowed, adding up the details as they stand is still right.
+  claim options.allows_differences
+    or every node in result.forest.nodes { not node.is_subtracted and node.sign == :plus }
+
+  // A difference stands below its children, and subtracts neither the first one nor a zero.
+  claim every row, node in result.forest.nodes {
+    every at, child in node.children {
+      if result.forest.nodes[child].is_subtracted {
+        row != node.start and at > 0 and rows[child].amount != 0
+      }
+    }
+  }
+
   // A row that's labeled as a total is never added up with the details without a warning.
   claim every row in result.details {
     if has_total_word(rows[row].label, options.total_words) {
       result.conflicts.has(Conflict { row, kind: :no_sum })
+    }
+  }
+
+  claim if options.allows_differences and result.forest.roots.size > 1 {
+    every row in result.details {
+      if has_total_word(rows[row].label, options.net_words) {
+        result.conflicts.has(Conflict { row, kind: :no_sum })
+      }
     }
   }
 

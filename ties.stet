@@ -6,7 +6,7 @@
 part proofs/ties
 
 import ./bounds { is_reachable }
-import ./chart { Chart, Column, Tree, is_in_table }
+import ./chart { Chart, Column, Tree, has_linked_tails, is_in_table }
 import ./forest { Node }
 import ./mixes
 import ./reading { are_openings }
@@ -214,6 +214,12 @@ fn Marks.mark_children(edit self, chart: Chart, end: Int) -> Work {
 // Marks the children of all the used differences that the row just below the column can be. Returns
 // the work that it took.
 fn Marks.mark_differences(edit self, chart: Chart, column: Column) -> Work {
+  proved require is_for(self, chart) and column.end <= chart.trees.size
+  proved require every row in column.start()..column.end { has_linked_tails(chart, column, row) }
+  proved require are_within(self, column)
+  claim never panics
+  claim is_for(self, chart) and are_within(self, column)
+
   parent = column.end
   top = column.start()
   var spent: Work = 0
@@ -221,11 +227,19 @@ fn Marks.mark_differences(edit self, chart: Chart, column: Column) -> Work {
   // `subtracted[start - top]` has the runs from `start` that one of the differences subtracts.
   var subtracted = List.filled(column.cells.size, Set<Int>())
   for tree in @subtotals_by_end[parent].filter(subtotal => subtotal.root == parent) {
+    invariant is_for(self, chart) and are_within(self, column)
+    invariant are_runs(subtracted, column)
+
     spent = spent.saturating_add(chart.work_of_differences(column, tree.start))
     for difference in chart.best_differences(column, tree) {
+      invariant is_for(self, chart) and are_within(self, column)
+      invariant are_runs(subtracted, column)
+
       step = difference.step
       if difference.signs is some(signs) {
         for at, child in chart.mixed_trees(column, tree.start, step) {
+          invariant is_for(self, chart) and are_within(self, column)
+
           @mark(chart, child.start, child.index, parent, mixes.subtracts(signs, at))
         }
       } else {
@@ -236,10 +250,19 @@ fn Marks.mark_differences(edit self, chart: Chart, column: Column) -> Work {
   }
 
   for start in top..column.end {
+    invariant is_for(self, chart) and are_within(self, column)
+    invariant are_runs(subtracted, column)
+
     rests = subtracted[start - top].keys()
     spent = spent.saturating_add(work.of_steps(rests.size, chart.count_firsts(column, start)))
     for rest in rests {
+      invariant is_for(self, chart) and are_within(self, column)
+      invariant are_runs(subtracted, column)
+
       for step in chart.steps(column, column.rest_goal(start, rest)) {
+        invariant is_for(self, chart) and are_within(self, column)
+        invariant are_runs(subtracted, column)
+
         tree = chart.trees[start][step.tree]
         @mark(chart, start, step.tree, parent, is_subtracted: tree.amount != 0)
         subtracted[tree.end - top].add(step.rest)

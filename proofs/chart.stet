@@ -12,7 +12,7 @@ spec fn column_of(chart: Chart, start: Int, end: Int) -> Column? {
   claim result is not some(column) or (column.end == end and column.start() == start)
 
   if not 0 <= start <= end <= chart.amounts.size { return none }
-  if start == end { return Column { end, cells: [[Run {}]] } }
+  if start == end { return Column.new(end, chart.may_be_difference(end)) }
 
   below = try column_of(chart, start + 1, end)
   firsts = fitting(chart.trees[start], end)
@@ -103,6 +103,109 @@ pub spec fn is_grounded(chart: Chart, column: Column, start: Int) -> Bool {
     }
 }
 
+// Each of the column's tails from `start` can be taken apart too.
+pub spec fn has_linked_tails(chart: Chart, column: Column, start: Int) -> Bool {
+  0 <= start < chart.trees.size
+    and if 0 <= column.end - start < column.tails.size {
+      every tail in column.tails[column.end - start] {
+        differences.has_amounts(
+          fitting(chart.trees[start], column.end),
+          column,
+          tail.step,
+          tail.amounts,
+        )
+      }
+    } else {
+      true
+    }
+}
+
+// The step names a tree from `start`, and a tail after it.
+pub spec fn can_take(chart: Chart, column: Column, start: Int, step: Step) -> Bool {
+  0 <= start < chart.trees.size
+    and differences.tail_after(fitting(chart.trees[start], column.end), column, step) is not none
+}
+
+// The amounts of the step's tree and its tail. There are none at the end of the column.
+pub spec fn amounts_from(chart: Chart, column: Column, start: Int, step: Step) -> [Int] {
+  if not 0 <= start < min(chart.trees.size, column.end) { return [] }
+  firsts = fitting(chart.trees[start], column.end)
+  tail = differences.tail_after(firsts, column, step) else return []
+  [firsts[step.tree].amount] + tail.amounts
+}
+
+pub spec fn is_tree(chart: Chart, id: TreeId) -> Bool {
+  0 <= id.start < chart.trees.size and 0 <= id.index < chart.trees[id.start].size
+}
+
+pub spec fn amount_of(chart: Chart, id: TreeId) -> Int {
+  if is_tree(chart, id) { chart.trees[id.start][id.index].amount } else { 0 }
+}
+
+pub spec fn end_of(chart: Chart, id: TreeId) -> Int {
+  if is_tree(chart, id) { chart.trees[id.start][id.index].end } else { 0 }
+}
+
+// The trees cover `start..end` with no gap.
+pub spec fn are_adjacent(chart: Chart, ids: [TreeId], start: Int, end: Int) -> Bool {
+  (every id in ids { is_tree(chart, id) and start <= id.start })
+    and (every at in 1..ids.size { end_of(chart, ids[at - 1]) == ids[at].start })
+    and if ids.is_empty() {
+      start == end
+    } else {
+      ids[0].start == start and end_of(chart, ids[ids.size - 1]) == end
+    }
+}
+
+// To a proof, an optional result is none if the call doesn't return.
+fn found_differences(
+  firsts: [Tree],
+  column: Column,
+  total: Int,
+  allowance: Allowance,
+) -> List<Difference>? {
+  proved require differences.are_firsts(firsts, column)
+
+  differences.find(firsts, column, total, allowance)
+}
+
+spec fn differences_of(chart: Chart, column: Column, start: Int) -> List<Difference>? {
+  if not 0 <= start < column.end < chart.amounts.size { return none }
+  firsts = fitting(chart.trees[start], column.end)
+  if not differences.are_firsts(firsts, column) { return none }
+  found_differences(firsts, column, chart.amounts[column.end], chart.rules.allowance)
+}
+
+spec fn has_difference(chart: Chart, column: Column, start: Int, votes: Int) -> Bool {
+  differences_of(chart, column, start) is some(found)
+    and any difference in found { difference.children.votes == votes }
+}
+
+// The column has a difference for the tree, with these votes.
+pub spec fn can_subtract(chart: Chart, column: Column, tree: Tree, votes: Int) -> Bool {
+  chart.rules.may_subtract()
+    and tree.root == column.end
+    and tree.has_evidence
+    and has_difference(chart, column, tree.start, votes)
+}
+
+// The difference's children begin at `start`, and come to the row just below the column.
+pub spec fn is_difference(
+  chart: Chart,
+  column: Column,
+  start: Int,
+  difference: Difference,
+) -> Bool {
+  0 <= start < column.end < chart.amounts.size
+    and differences.is_sound(
+      difference,
+      fitting(chart.trees[start], column.end),
+      column,
+      chart.amounts[column.end],
+      chart.rules.allowance,
+    )
+}
+
 // The tree's column has children for it, with these votes.
 spec fn can_total(chart: Chart, tree: Tree, votes: Int) -> Bool {
   if not is_in_table(tree, chart.amounts, chart.rules.side) { return false }
@@ -112,6 +215,7 @@ spec fn can_total(chart: Chart, tree: Tree, votes: Int) -> Bool {
   allowance = chart.rules.allowance
   has_evidence: Bool? = if chart.is_hinted(tree) { none } else { tree.has_evidence }
   has_run(firsts, column, tree.amount - allowance, tree.amount + allowance, has_evidence, votes)
+    or can_subtract(chart, column, tree, votes)
 }
 
 pub spec fn has_children(chart: Chart, tree: Tree) -> Bool {

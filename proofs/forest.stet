@@ -18,6 +18,19 @@ spec fn is_detail(forest: Forest, row: Int) -> Bool {
   0 <= row < forest.nodes.size and forest.nodes[row].children.is_empty()
 }
 
+// With their overall signs, children come to what they give their parent, with its sign.
+proof fn shares_match_signs(forest: Forest, children: [Int], sign: Sign) {
+  require follow_sign(forest.nodes, children, sign)
+
+  spec shares = children.sum(child => share_at(forest.rows, forest.nodes, child))
+  claim signed_sum_of(forest.rows, forest.nodes, children)
+    == if sign == :plus { shares } else { -shares }
+
+  if not children.is_empty() {
+    shares_match_signs(forest, children[..children.size - 1], sign)
+  }
+}
+
 proof fn run_matches_details(forest: Forest, siblings: [Int], parent: Int?, start: Int, end: Int) {
   require tiles(forest.nodes, siblings, parent, start, end), start <= end
   decreases end - start
@@ -31,6 +44,7 @@ proof fn run_matches_details(forest: Forest, siblings: [Int], parent: Int?, star
     node = forest.nodes[last]
     earlier = siblings[..siblings.size - 1]
     run_matches_details(forest, earlier, parent, start, node.start)
+    shares_match_signs(forest, node.children, node.sign)
 
     if last == node.start and tiles(forest.nodes, node.children, last, last + 1, end) {
       run_matches_details(forest, node.children, last, last + 1, end)

@@ -37,9 +37,23 @@ spec fn is_run(chart: Chart, trees: [Tree], start: Int, end: Int) -> Bool {
     and (trees.last()?.end else start) == end
 }
 
-spec fn are_children(chart: Chart, parent: Tree, children: [Tree]) -> Bool {
-  gap = children.sum(child => child.amount) - parent.amount
-  is_run(chart, children, parent.children_start(), parent.children_end())
+// What the child gives to its parent.
+spec fn share(child: Child) -> Int {
+  if child.is_subtracted { -child.tree.amount } else { child.tree.amount }
+}
+
+spec fn are_well_signed(children: [Child]) -> Bool {
+  every at, child in children {
+    if child.is_subtracted { at > 0 and child.tree.amount != 0 }
+  }
+}
+
+spec fn are_children(chart: Chart, parent: Tree, children: [Child]) -> Bool {
+  gap = children.sum(child => share(child)) - parent.amount
+  may_subtract = chart.rules.may_subtract() and parent.root != parent.start
+  is_run(chart, children.map(child => child.tree), parent.children_start(), parent.children_end())
+    and are_well_signed(children)
+    and (every child in children { may_subtract or not child.is_subtracted })
     and (children.is_empty() or is_within(gap, chart.rules.allowance))
 }
 
@@ -51,6 +65,19 @@ spec fn has_span(nodes: [Node], tree: Tree) -> Bool {
   0 <= tree.root < nodes.size
     and nodes[tree.root].start == tree.start
     and nodes[tree.root].end == tree.end
+}
+
+spec fn has_sign(nodes: [Node], child: Child, parent_sign: Sign) -> Bool {
+  0 <= child.tree.root < nodes.size
+    and nodes[child.tree.root].is_subtracted == child.is_subtracted
+    and (nodes[child.tree.root].sign != parent_sign) == child.is_subtracted
+}
+
+pub spec fn is_plain(node: Node) -> Bool { not node.is_subtracted and node.sign == :plus }
+
+spec fn share_at(chart: Chart, nodes: [Node], row: Int) -> Int {
+  if not 0 <= row < min(nodes.size, chart.amounts.size) { return 0 }
+  if nodes[row].is_subtracted { -chart.amounts[row] } else { chart.amounts[row] }
 }
 
 // Each tree's root has been placed, but not the rows under it. Until then, a row's `end` is 0.
@@ -67,9 +94,13 @@ pub spec fn is_settled(chart: Chart, nodes: [Node], row: Int) -> Bool {
   opaque
   if nodes.size != chart.amounts.size or not is_nested(nodes, row) { return false }
   node = nodes[row]
-  sum = node.children.sum(child => chart.amounts.get(child) else 0)
+  sum = node.children.sum(child => share_at(chart, nodes, child))
   wrong_side: Side = if row == node.start { :below } else { :above }
   (every child in node.children { nodes[child].end != 0 })
+    and follow_sign(nodes, node.children, node.sign)
+    and (every at, child in node.children {
+      if nodes[child].is_subtracted { at > 0 and row != node.start and chart.amounts[child] != 0 }
+    })
     and (node.children.is_empty()
       or (is_within(sum - chart.amounts[row], chart.rules.allowance)
         and chart.rules.side != wrong_side))
@@ -85,19 +116,21 @@ proof fn run_covers(chart: Chart, trees: [Tree], start: Int, end: Int) {
   }
 }
 
-proof fn becomes_settled(chart: Chart, nodes: [Node], tree: Tree, children: [Tree]) {
+proof fn becomes_settled(chart: Chart, nodes: [Node], tree: Tree, children: [Child]) {
   require nodes.size == chart.amounts.size, is_charted(chart, tree), has_span(nodes, tree)
   require are_children(chart, tree, children)
-  require nodes[tree.root].children == children.map(child => child.root)
+  require nodes[tree.root].children == children.map(child => child.tree.root)
   require every child in children {
-    has_span(nodes, child) and nodes[child.root].parent == tree.root
+    has_span(nodes, child.tree)
+      and nodes[child.tree.root].parent == tree.root
+      and has_sign(nodes, child, nodes[tree.root].sign)
   }
 
   claim is_settled(chart, nodes, tree.root)
 
   rows = nodes[tree.root].children
   prove is_nested(nodes, tree.root)
-  prove rows.sum(child => chart.amounts.get(child) else 0) == children.sum(child => child.amount)
+  prove rows.sum(child => share_at(chart, nodes, child)) == children.sum(child => share(child))
 }
 
 // Of the rows that had been placed, only `parent` has changed, and only in its children.
@@ -107,6 +140,8 @@ spec fn is_filled_in(before: [Node], after: [Node], parent: Int) -> Bool {
       after[row].parent == node.parent
         and after[row].start == node.start
         and after[row].end == node.end
+        and after[row].is_subtracted == node.is_subtracted
+        and after[row].sign == node.sign
         and (row == parent or after[row].children == node.children)
     }
   }

@@ -36,3 +36,16 @@ spec fn has_shape(reached: [List<Parents?>], column: Column) -> Bool {
     parents.size == column.cells[reached.size - 1 - offset].size
   }
 }
+
+// The column reaches up to the first child of each subtotal that's waiting for it.
+spec fn are_within(marks: Marks, column: Column) -> Bool {
+  column.end < marks.subtotals_by_end.size
+    and every tree in marks.subtotals_by_end[column.end] { tree.children_start() >= column.start() }
+}
+
+// Each set names some of the column's runs, from its top row down.
+spec fn are_runs(sets: [Set<Int>], column: Column) -> Bool {
+  sets.size == column.cells.size and every offset, rests in sets {
+    every rest in rests { 0 <= rest < column.cells[sets.size - 1 - offset].size }
+  }
+}
