@@ -10,6 +10,8 @@ pub fn Range.around(amount: Int, allowance: Int) -> Range {
 
 pub fn Range.has(self, number: i128) -> Bool { @low <= number <= @high }
 
+fn Range.meets(self, other: Range) -> Bool { @low <= other.high and other.low <= @high }
+
 fn Range.shifted(self, amount: i128) -> Range { Range { low: @low + amount, high: @high + amount } }
 
 // The smallest range that holds both.
@@ -62,6 +64,6 @@ pub fn Bounds.might_use(self, sum: i128, total: Range?) -> Bool {
   if @shortfalls is some(shortfalls) and shortfalls.has(sum) { return true }
 
   goal = total else return false
-  (@sums is some(sums) and goal.low - sums.high <= sum <= goal.high - sums.low)
-    or (@remainders is some(left) and left.low - goal.high <= sum <= left.high - goal.low)
+  (@sums is some(sums) and sums.shifted(sum).meets(goal))
+    or (@remainders is some(left) and left.shifted(-sum).meets(goal))
 }

@@ -154,7 +154,11 @@ pub type Column {
   }
 
 fn Column.new(end: Size, may_mix: Bool) -> Column {
-  Column { end, cells: [[Run {}]], tails: if may_mix { [[Tail.empty()]] } else { [] } }
+  // Most columns of a report with no grand total fit in this, and so never have to grow.
+  var cells = List<List<Run>>()
+  cells.reserve(16)
+  cells.push([Run {}])
+  Column { end, cells, tails: if may_mix { [[Tail.empty()]] } else { [] } }
 }
 
 pub fn Column.start(self) -> Int { @end + 1 - @cells.size }
@@ -324,6 +328,8 @@ fn Chart.add_totals(edit self, column: Column, start: Int, root: Int) {
       best_evident = difference.children.improved_by(best_evident else difference.children)
     }
   }
+
+  if best_evident is none and best_repeat is none { return }
 
   tree = Tree { root, start: min(start, root), end: max(column.end, root + 1), amount }
   if best_repeat is some(children) and @is_hinted(tree) {
@@ -498,7 +504,7 @@ fn Column.extended(
   found.retain(run => before.might_use(run.sum, total))
   flat_sum = @flat_sum + amount
   useful = found.size
-  runs.narrow(edit found, rules.breadth, flat_sum)
+  if useful > rules.breadth { runs.narrow(edit found, rules.breadth, flat_sum) }
   if found.size < useful {
     @is_complete = false
     @spent = @spent.saturating_add(work.of_narrowing(useful))
@@ -639,6 +645,7 @@ pub fn Chart.steps(self, column: Column, goal: Goal) -> List<Step> {
     }
 
     rests = column.runs_from(first.end)
+    if rests.is_empty() { continue }
     for rest in runs.count_below(rests, goal.sums.low - first.amount)..rests.size {
       invariant if steps.is_empty() {
         every step: Step {

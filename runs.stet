@@ -3,6 +3,8 @@
 // Each subtotal could also be a detail, so their number can double with each one, and matching them
 // to a total is the subset sum problem. That's why only the most promising are kept.
 
+import sorted
+
 // A count that stops at 2, which stands for two or more.
 pub type Few = u8 where it <= 2
 
@@ -147,7 +149,7 @@ pub fn narrow(edit runs: List<Run>, breadth: Breadth, flat_sum: i128) {
   if runs.size - 2 <= breadth { return }
 
   var merits = runs.map(run => run.merit)
-  merits.sort()
+  sorted.select_nth(edit merits, merits.size - breadth, (a, b) => a < b)
   lowest = merits[merits.size - breadth]
   favored = runs.max_by(run => (run.votes, run.merit))?.sum
   var room_at_lowest = breadth - merits.count(merit => merit > lowest)
