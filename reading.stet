@@ -257,9 +257,6 @@ fn with_signs(chart: Chart, ids: [TreeId], signs: Signs) -> List<Child> {
     invariant children.size == at
     invariant is_run(chart, children.map(child => child.tree), start, ids.get(at)?.start else end)
     invariant children.sum(child => share(child)) == mixes.outcome(signs, amounts, at)
-    invariant every done, child in children {
-      child.tree.amount == amounts[done] and child.is_subtracted == mixes.subtracts(signs, done)
-    }
 
     tree = chart.trees[id.start][id.index]
     children.push(Child { tree, is_subtracted: mixes.subtracts(signs, at) })

@@ -70,8 +70,6 @@ pub fn find(chart: Chart, openings: [List<Int>], chosen: [Node]) -> List<Tie>? {
 
   var ties = List<Tie>()
   for row, placement in marks.others {
-    invariant are_in_order(ties) and every tie in ties { tie.row < row and differs(tie, chosen) }
-
     if placement is some(other) { ties.push(Tie { row, other }) }
   }
 

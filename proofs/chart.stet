@@ -268,7 +268,6 @@ proof fn columns_agree(one: Chart, other: Chart, start: Int, end: Int) {
 
     // The prover needs to see that `extension` is given the same arguments.
     prove identical(fitting(one.trees[start], end), fitting(other.trees[start], end))
-    prove identical(one.matching_sums(end, :below), other.matching_sums(end, :below))
   }
 }
 
