@@ -367,7 +367,8 @@ pub fn Chart.work_of_differences(self, column: Column, start: Int) -> Work {
   proved require 0 <= start < @trees.size and column.start() - 1 <= start
   claim never panics
 
-  differences.work_of_finding(ending_by(@trees[start], column.end), column)
+  firsts = ending_by(@trees[start], column.end)
+  differences.work_of_finding(firsts, column, @matching_sums(column.end, :below))
 }
 
 // Each tree makes new sums, which make more trees, so a low breadth isn't enough to stop chance
@@ -511,7 +512,7 @@ fn Column.extended(
   }
 
   if not @tails.is_empty() {
-    @spent = @spent.saturating_add(differences.work_of_finding(firsts, self))
+    @spent = @spent.saturating_add(differences.work_of_finding(firsts, self, total))
     var leads = differences.leads(firsts, self)
     possible = leads.size
     differences.narrow(edit leads, rules.tail_breadth, @cells.size)

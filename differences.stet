@@ -99,14 +99,17 @@ pub fn find(firsts: [Tree], column: Column, total: Int, allowance: Allowance) ->
   find_remainders(firsts, column, total, allowance) + find_mixes(firsts, column, total, allowance)
 }
 
-// The work that `find` takes.
-pub fn work_of_finding(firsts: [Tree], column: Column) -> Work {
+// The work that `find` takes, given the sums that match the row below the column.
+pub fn work_of_finding(firsts: [Tree], column: Column, total: Range?) -> Work {
   proved require are_firsts(firsts, column)
   claim never panics
 
+  sums = total else return 0
   var spent: Work = 0
   for first in firsts {
-    spent = spent.saturating_add(work.of_mixing(column.tails_from(first.end).size))
+    tails = column.tails_from(first.end)
+    misses = tails.count(tail => not sums.has(first.amount + tail.run.sum))
+    spent = spent.saturating_add(work.of_mixing(tails.size, misses))
   }
 
   spent

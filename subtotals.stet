@@ -146,7 +146,12 @@ pub fn recover(rows: [Row], options: Options = Options {}) -> Recovery {
   claim if result.is_cut_short { options.breadth is none and not result.is_exhaustive }
 
   breadth = options.breadth else runs.default_breadth(rows.size)
-  budget: work.Work? = if options.breadth is none { work.default_budget(rows.size) } else { none }
+  budget: work.Work? = if options.breadth is none {
+    work.default_budget(rows.size, options.allows_differences)
+  } else {
+    none
+  }
+
   rules = Rules {
     allowance: options.allowance,
     side: options.side,

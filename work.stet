@@ -9,8 +9,10 @@ pub type Work = Int where it >= 0
 
 // This is over a second. A long table gets more, since the rows alone make quadratic work. That
 // comes to about 200 for each row squared, in a report with large amounts of both signs.
-pub fn default_budget(row_count: Size) -> Work {
-  max(1_500_000_000, row_count.saturating_mul(row_count).saturating_mul(500))
+pub fn default_budget(row_count: Size, allows_differences: Bool) -> Work {
+  // With differences, the search that follows takes longer, so this one leaves it more time.
+  least = if allows_differences { 1_000_000_000 } else { 1_500_000_000 }
+  max(least, row_count.saturating_mul(row_count).saturating_mul(500))
 }
 
 // The work of putting a tree before each of `rests` runs, which left `merged` runs in all.
@@ -22,6 +24,7 @@ pub fn of_narrowing(runs: Size) -> Work { 15 * runs }
 pub fn of_steps(goals: Size, trees: Size) -> Work { (10 * goals).saturating_mul(trees) }
 
 // The work of trying a tree as the first child of a difference, with each of `tails` after it.
-pub fn of_mixing(tails: Size) -> Work { 30 + 100 * tails }
+// Signs are only tried for those whose plain sum `misses` the total.
+pub fn of_mixing(tails: Size, misses: Size) -> Work { 15 + 8 * tails + 60 * misses }
 
-pub fn of_tails(possible: Size, kept: Size) -> Work { 40 * possible + 80 * kept }
+pub fn of_tails(possible: Size, kept: Size) -> Work { 12 * possible + 70 * kept }

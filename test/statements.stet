@@ -95,4 +95,8 @@ fn main() {
   crowded = statements.generate(Plan { results: 3, shops: 43, largest_amount: 10 }, 1).rows
   found = promptly("labels alone", crowded.map(row => Row { ..row, depth: none }), subtracting)
   check(found.is_cut_short, "it says that it was cut short")
+
+  // No signs are tried where the plain sum matches, so these take little time for their number.
+  zeros = promptly("zeros", List.filled(90, Row { amount: 0 }), subtracting)
+  check(not zeros.is_cut_short, "a quick table isn't cut short")
 }
