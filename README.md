@@ -29,26 +29,68 @@ fn main() {
 demo/main.stet is a longer program, with dollars and cents, no hints and a tie.
 
 ## What goes in
-A `Row` has an `amount`, and may have a `label` and a `depth` as hints. `indented_row` takes the depth from the space before a label. Amounts are whole numbers of the smallest unit, so pass a Decimal's `.units`. Children are only ever added, so give a cost that's subtracted a minus sign.
+A `Row` has an `amount`, and may have a `label` and a `depth` as hints. `indented_row` takes the depth from the space before a label. Amounts are whole numbers of the smallest unit, so pass a Decimal's `.units`. Unless you allow differences, children are only ever added, so give a cost that's subtracted a minus sign.
 
 | Option | Default | What it says |
 |-|-|-|
-| `allowance` | 0 | How far each subtotal may be from the sum of its children |
+| `allowance` | 0 | How far each subtotal may be from what its children come to |
 | `side` | `:either` | Whether subtotals stand `:above` or `:below` their rows. Set it if you know, since it rules out many ties |
 | `total_words` | total, totals, subtotal, subtotals | The words that make a label hint at a subtotal |
 | `breadth` | By the table's length | How many different sums to try for each stretch of rows. If you set it, the search is never cut short |
+| `allows_differences` | false | Whether a subtotal may subtract some of its children. See "Income statements" |
+| `net_words` | net, gross, profit, loss, income, earnings, margin, surplus, deficit | More words that hint at a subtotal, if differences are allowed |
 
 ## What comes out
 Rows are named by their positions, from 0.
 
 | In the result | What it is |
 |-|-|
-| `forest` | `roots`, and in `nodes` each row's `parent`, `children` and span `start..end`, and `is_subtotal()`. `flatten()` gives the rows back |
-| `details` | The rows that total nothing. These are the ones to add up |
-| `ties`, `is_uncertain(row)` | Each row that an equally good reading gives another parent or span, with one such placement |
+| `forest` | `roots`, and in `nodes` each row's `parent`, `children`, span `start..end`, `is_subtracted`, overall `sign` and `is_subtotal()`. `flatten()` gives the rows back, and `signed_total()` adds up the details |
+| `details` | The rows that total nothing. These are the ones to add up, each with its `sign` |
+| `ties`, `is_uncertain(row)` | Each row that an equally good reading gives another parent, span or `is_subtracted`, with one such placement |
 | `conflicts` | Rows whose hints were overruled: `:no_sum` for a "total" that doesn't add up, and so is among the details, and `:against_hints` for a sum that may be chance |
 | `is_exhaustive` | Whether every reading was considered. It's false for most long reports |
 | `is_cut_short` | Whether there were so many chance sums that far fewer readings were tried, to save time. `is_exhaustive` is then false too |
+
+## Income statements
+An income statement prints its costs without a sign. Set `allows_differences`, and a subtotal may subtract them.
+
+```stet
+import reports/subtotals { Options, Row }
+
+fn main() {
+  rows = [
+    Row { label: "Sales", amount: 9000 },
+    Row { label: "Materials", amount: 3100 },
+    Row { label: "Labor", amount: 2200 },
+    Row { label: "Total cost", amount: 5300 },
+    Row { label: "Gross profit", amount: 3700 },
+    Row { label: "Other income", amount: 150 },
+    Row { label: "Taxes", amount: 820 },
+    Row { label: "Net income", amount: 3030 },
+  ]
+
+  found = subtotals.recover(rows, Options { allows_differences: true, side: :below })
+  Console.print("{found.details}")                          // [0, 1, 2, 5, 6]
+  Console.print("{found.forest.nodes[3].is_subtracted}")    // true
+  Console.print("{found.forest.nodes[1].sign}")             // minus
+  Console.print("{found.forest.signed_total()}")            // 3030
+}
+```
+
+`is_subtracted` says whether a row's parent subtracts it. Its `sign` is `:minus` if it's subtracted an odd number of times on the way to its root. The amounts themselves are never changed.
+
+A *difference* stands directly below two or more children, so there's none with `side: :above`. It adds the first, subtracts at least one, and never subtracts a zero. Children whose plain sum matches the row are always that sum. There are two forms:
+- **The first child less all the others,** however many.
+- **A mix,** which adds some later nonzero child too. It has at most six children, zeros included. Passing over zeros, no three or more neighboring children may cancel out within the allowance, unless they're all of its children.
+
+A difference counts as a subtotal, and a net word as a total word, in all that follows. But "Other income" is often a detail, so a net word doesn't make a detail a conflict if the whole table is one tree. If any label has a word from either list, a difference with none is always an `:against_hints` conflict.
+
+**Its limits:**
+- **Small amounts make chance differences common,** and so does an allowance. With amounts under about 100 and no hints, expect most rows to be uncertain.
+- **Without hints, a total above its rows ties with a difference below them.** 100, 60, 40 comes back as 40 = 100 - 60, with all three rows uncertain. So set the `side` if you know it.
+- **Net words alone don't guarantee a conflict for wrong details.** That promise needs a word from `total_words` on every sum and difference, and no word from either list on any other row.
+- **Fewer mixes are tried than sums,** unless you set `breadth`, which then applies to both. `is_exhaustive` is false if any were left out. A high breadth is slow with small amounts: at 1,000, 60 rows can take 10 s.
 
 ## Which reading is best
 1. **The one that explains the most rows.** A tree explains all its rows if some subtotal in it has several children, or has the hints on its side. So two equal neighbors aren't a subtotal and its child on that evidence alone.
@@ -57,7 +99,7 @@ Rows are named by their positions, from 0.
 
 Any readings that are left are tied, even if one is closer within the allowance. If one of them is a single tree that explains every row, such a one is returned. **So a table with no grand total can be given one by chance.** With no hints, 2, 2, 4, 8, 7, 15 comes back as one tree under 15, though it could as well be two sections. The rows that differ are marked as uncertain, and labels would settle it.
 
-After that, a reading with more nonzero subtotals is preferred. So with no hints, a row that repeats a subtotal is nested over it, and marked as uncertain if it could as well be a detail.
+After that, a reading with more nonzero subtotals is preferred. So with no hints, a row that repeats a subtotal is nested over it, and marked as uncertain if it could as well be a detail. Of readings that differ only in signs, the one that adds the earliest such row is returned.
 
 With small amounts and no grand total, a row can equal several sections beside it by chance. It's then taken as their total, and is in `conflicts` if the hints are against that. If your table has totals, all of them and no other rows are labeled as such, and the amounts and any depths are exact, wrong details always come with a conflict. That holds even if some rows have no depth, or a total is indented too far. With depths alone, or a total that stands further out than its level, there may be no conflict.
 
@@ -82,18 +124,31 @@ Small amounts of both signs, as in a column of variances, add up by chance almos
 | Running totals | 2,000 | 8 s |
 | All zeros | 300 | 2 s |
 
+| With differences allowed | Rows | Time |
+|-|-:|-:|
+| A statement, with amounts up to 10,000 | 60 | 0.003 s |
+| The same, with amounts up to 10, an allowance of 2 and no hints | 60 | 0.5 s |
+| Statements for 150 shops, under a grand total | 901 | 0.07 s |
+| One statement with 150 results, each built on the last | 1,000 | 2 s |
+| Statements for 43 shops, with amounts up to 100, cut short | 1,000 | 3.6 s |
+| The same, with amounts up to 10 and no depths | 1,000 | 6 s |
+| Statements for 215 shops, many at a loss | 5,000 | 17 s |
+| Sections, with no grand total | 110,000 | 1 s |
+
 Time grows with the square of the rows if there's a grand total, one very large amount near the top, or a mix of signs that cancels out. That holds for a search that's cut short too. It can still grow with the cube or faster in these cases:
 - **Running totals, and long runs of equal amounts.** A thousand ones take 5 s.
-- **A labeled report in which nearly every stretch matches every total,** since the labels then back all those sums. That takes amounts that are nearly all zero, or about as small as the allowance. With amounts from -3 to 3 and an allowance of 20, 1,000 rows take from 15 to 90 s.
+- **A labeled report in which nearly every stretch matches every total,** since the labels then back all those sums. That takes amounts that are nearly all zero, or about as small as the allowance. With amounts from -3 to 3 and an allowance of 20, 1,000 rows take from 15 to 90 s. Differences match more stretches, so with them, amounts up to 10 and an allowance of 1 take 12 s.
 - **Any table that's full of chance sums, if you set `breadth`.** A thousand variances can then take minutes, and a low breadth isn't always enough: a flat list of 2,000 takes over a minute at a breadth of 2.
 
 ## What's proved, and what's tested
 **Proved,** for any rows and options, after a full search, a limited one or one that's cut short:
-- `recover` never panics, and it returns unless memory runs out. There's no bound on how long that takes. `flatten`, `details`, `is_uncertain` and `indented_row` never panic either.
+- `recover` never panics, and it returns unless memory runs out. There's no bound on how long that takes. `flatten`, `details`, `signed_total`, `is_uncertain` and `indented_row` never panic either.
 - Flattening the forest gives back your rows, in order.
-- Every subtotal equals the sum of its children within your allowance, whatever the hints say, and stands on a side that you allowed.
-- `details` has exactly the rows with no children, in order. They add up to the same as the roots, to within one allowance for each subtotal.
-- A detail whose label has a total word is always a `:no_sum` conflict. Which labels have one is only tested.
+- Every subtotal equals its children, each added or subtracted as the result says, within your allowance, whatever the hints say. It stands on a side that you allowed.
+- A subtotal that subtracts stands below its children, and subtracts neither the first one nor a zero. Unless you allow differences, nothing is subtracted and every sign is plus.
+- A root's sign is plus, and a child's differs from its parent's just if it's subtracted.
+- `details` has exactly the rows with no children, in order. `signed_total` is their sum, each with its sign. It's the same as the roots' sum, to within one allowance for each subtotal.
+- A detail whose label has a total word is always a `:no_sum` conflict. With differences allowed, so is one with a net word, if there's more than one root. Which labels have such a word is only tested.
 - `ties` is in order, with at most one for each row, and each gives a placement other than the chosen one. `is_uncertain` is true of exactly those rows.
 - `is_cut_short` is never true along with `is_exhaustive`, or if you set `breadth`.
 
@@ -104,11 +159,13 @@ The forest is still checked on every call, and that check is proved to pass.
 | What | How |
 |-|-|
 | The reading is a best one, exactly the tied rows are uncertain, each tie's other placement is in a best reading, and the conflicts are exactly those in NOTES.md | Against a model that lists every reading, on drawn tables of up to nine rows, and on reports of up to 22 rows in up to five levels that have at most 2,000 readings |
+| All of that with differences, including the limits on a mix, that a plain sum comes first, and which signs win a tie | Against that model on drawn tables of up to 12 rows, after full, limited and cut-short searches |
 | The same after a limited search, among the readings that it tried, and that `is_exhaustive` is false just when a sum was dropped | Against that model, which is told only which sums were kept, on the same reports and on drawn tables of up to 12 rows. A tie's other reading is checked to explain as many rows with as many votes, but may keep fewer of the subtotals of subtotals that the search missed |
 | The same after a search that's cut short, among the readings that it tried | Against that model on the same tables, which is then told which subtotals were kept too |
 | A search that was cut short says so | On drawn tables of up to 18 rows, a search with a small budget of work gives the whole answer or is given up. Long columns of variances have to come back with `is_cut_short` |
 | Columns of variances take seconds, and quick tables aren't cut short | By the scripts in test/, on fixed samples. They allow five times the aim, which is 5 s for 1,000 rows and 15 s for 2,000 |
+| Statements take seconds, and long labeled ones come back with the right details | By test/statements.stet, on fixed samples. It allows 3 s for 60 rows, and 25 s for 1,000 |
 | Which of several tied readings is returned | Against the model. That a single tree is preferred is checked on all the tables above. The count of subtotals and the roots are checked on tables of up to eight rows with no hints |
-| A full search leaves no detail equal to several loose, nonzero trees beside it | On drawn tables of up to 18 rows |
-| With true labels, wrong details come with a conflict | On short generated reports with small amounts, with all, some or none of their depths, and with totals indented too far. For a search that's cut short, also on reports of about 100 rows with both signs |
+| A full search leaves no detail equal to several loose, nonzero trees beside it, or to a difference of them | On drawn tables of up to 18 rows, or 14 with differences |
+| With true labels, wrong details come with a conflict | On short generated reports and statements with small amounts, with all, some or none of their depths, and with totals indented too far. For a search that's cut short, also on reports of about 100 rows with both signs |
 | Long reports come back with their known nesting and ties | On generated reports, with hints and without, after full and limited searches. Where a chance sum overrules true hints, the conflicts have to be exactly the misjudged rows, and in fixed samples each misread stretch is compared with the model |

@@ -45,7 +45,7 @@ pub fn indented_row(label: Str, amount: Int) -> Row {
 }
 
 pub data Options {
-  // How far a subtotal may be from the sum of its children, for tables that were rounded.
+  // How far a subtotal may be from what its children come to, for tables that were rounded.
   allowance: Allowance = 0,
   // Where subtotals may stand, in relation to their children. With :either, each may differ.
   side: Side = :either,
@@ -53,7 +53,7 @@ pub data Options {
   total_words: List<Text> = ["total", "totals", "subtotal", "subtotals"],
   // How many different sums to try for each stretch of rows. More is slower, and lets more chance
   // sums through. The default goes by the table's length, and is at least 32. If this is set, the
-  // search is never cut short, however long it takes.
+  // search is never cut short, however long it takes, and it applies to mixes too.
   breadth: Breadth? = none,
   // Whether a subtotal below its children may subtract some of them, as in an income statement.
   allows_differences: Bool = false,
