@@ -1,27 +1,35 @@
 # Notes
 
 ## Open questions
-- Should the promise that wrong details come with a conflict cover a table whose subtotals are marked only by net words (net, gross, profit and so on)? It can't, while a detail with such a word is no conflict in a single tree. So rule 6 is read as asking for a word from `total_words` on every sum and difference.
+- What should happen to a row that's marked as a subtotal, but totals nothing or loses to other marks? Rule 2 outranks the mark, so it comes back as a detail. It's then a `:no_sum` conflict, whatever its label, so that it isn't added up without a warning.
+- Does a row that's marked as a detail still count as the labeled row "just beyond its children", which makes an unlabeled subtotal a conflict (see below)? It's no possible subtotal, but marks change nothing about how labels count for other rows. So it still counts, since that errs toward a warning. Marking the subtotal clears it.
 
 ## Rules that must always hold
 1. Flattening the forest gives me back my rows, each once, in my order.
-2. Every subtotal equals its children, each added or subtracted as the result says, within my allowance, whatever the hints say.
+2. Every subtotal equals its children, each added or subtracted as the result says, within my allowance, whatever the hints and marks say.
 3. The detail rows, each with its overall sign, add up to the roots, within one allowance for each subtotal. Nothing is counted twice, or left out.
-4. No other reading explains more of my rows than the one that I get.
-5. A row is marked as uncertain exactly when an equally good reading puts it somewhere else, or differs on whether its parent subtracts it.
-6. Hints only settle ties, and say whether a row that equals its neighbor is that row's total. A sum that they're against is kept, and listed as a conflict. If my table has totals, all of them and no other rows are labeled as such, and my amounts and any depths are exact, wrong details always come with a conflict. That holds even if some rows have no depth, or a total is indented too far. With differences allowed, it holds if a total word is on every sum and difference, and no other row has a total word or a net word.
-7. After a full search, no detail row is the sum, or an allowed difference, of two or more loose, nonzero trees right beside it, on a side that I allowed.
+4. No other reading makes subtotals of more of the rows that I marked as such. Of those that make as many, none explains more of my rows than the one that I get.
+5. A row is uncertain exactly when an equally good reading puts it somewhere else, or differs on whether its parent subtracts it. That goes for a row that I marked too.
+6. Hints only settle ties, and say whether a row that equals its neighbor is that row's total. A sum that they're against is kept, and listed as a conflict unless I marked it as a subtotal. If my table has totals, all of them and no other rows are labeled as such, and my amounts and any depths and marks are exact, wrong details always come with a conflict. That holds even if some rows have no depth, or a total is indented too far. With differences allowed, it holds if a total word is on every sum and difference, and no other row has a total word or a net word. Net words alone don't give that promise.
+7. After a full search, no detail row is the sum, or an allowed difference, of two or more loose, nonzero trees right beside it, on a side that I allowed, unless I marked it as a detail.
 8. A limited search says so. Rules 4 and 5 then cover only the readings that it tried.
 9. Preferring a single tree never gives me a worse reading, and never hides a tie.
-10. However short the search is cut, rules 1, 2 and 6 hold.
+10. However short the search is cut, rules 1, 2, 6, 17 and 18 hold.
 11. A search that was cut short always says so, separately from rule 8.
 12. A table that a search with no budget reads in under a second is never cut short. Nor are the first four in README.md's table of speeds, or any call that sets `breadth`.
 13. The answer never depends on the clock or the machine.
 14. Unless I allow differences, nothing is subtracted, net words mean nothing, and the search does no work for them.
 15. A difference stands below its children. It adds the first, subtracts at least one, and never subtracts a zero. Children whose plain sum matches the row are never a difference.
 16. A difference that also adds a later nonzero child is a mix. It has at most six children, and no three or more neighbors among its nonzero children cancel out within my allowance, unless they're all of those.
+17. A row that I mark as a detail never comes back as a subtotal.
+18. A row that comes back as I marked it is never a conflict. One that doesn't always is.
+19. Marks cast no votes, and change nothing about how labels and depths count for other rows.
+20. A table with no marks gets the same answer as if there were no such thing, and as quickly.
 
 ## Other rules
+- A row that's marked as a detail is no possible subtotal. So it's never a subtotal of subtotals, one of their sections, or a repeat of one.
+- Where marks can't all be met, each counts the same, and the other rules choose among the readings that meet the most.
+- A mark is no evidence. A marked subtotal with one child explains its rows only if it would without the mark.
 - A difference counts as a subtotal in every rule here. With differences allowed, a net word counts as a total word in every rule but two: rule 6, and that a detail is no conflict for a net word if the forest has one root.
 - A subtotal of subtotals may have zeros among its children. The rows to keep in one tree are those of the shortest one that each row could be, on each side. They stop short of any place where a row repeats a subtotal, even with zero trees between the two.
 - A subtotal of subtotals counts when its rows are in one tree, even if they're nested another way. So, rarely, a chance sum that isn't in the forest overrules true hints. tests/reports.tests has an example, and rule 6 still holds there.
