@@ -8,7 +8,7 @@ part proofs/chart
 
 import ./bounds { Bounds, Range, are_reachable, is_reachable }
 import ./differences { Difference, Tail }
-import ./forest { Allowance, Row }
+import ./forest { Allowance, Mark, Row }
 import ./hints { Hints }
 import ./runs { Breadth, Few, Run, all_fit, fits, is_rising, most_rows }
 import ./work { Work }
@@ -103,6 +103,7 @@ pub type Chart {
   pub readonly is_complete: Bool = true,
   pub readonly spent: Work = 0,
   pub readonly amounts: List<Int>,
+  pub readonly marks: List<Mark?>,
   // These three are about the trees that end at each position.
   bounds: List<Bounds>,
   earliest_starts: List<Int>,
@@ -113,7 +114,7 @@ pub type Chart {
   claim if @rules.is_cut_short { not @is_complete }
   claim @trees.size == @amounts.size and @hints.row_count() == @amounts.size
   claim @bounds.size == @amounts.size + 1 and @earliest_starts.size == @amounts.size + 1
-  claim @tree_counts.size == @amounts.size + 1
+  claim @tree_counts.size == @amounts.size + 1 and @marks.size == @amounts.size
   claim every end, bounds in @bounds { are_reachable(bounds, end) }
   claim every start, trees in @trees { trees.first()?.end == start + 1 }
   claim every start, trees in @trees {
@@ -211,6 +212,7 @@ pub fn Chart.of(rows: [Row], rules: Rules, take hints: Hints) -> Chart? {
   var chart = Chart {
     trees: leaves,
     amounts: rows.map(row => row.amount),
+    marks: rows.map(row => row.mark),
     bounds: List.filled(rows.size + 1, Bounds {}),
     earliest_starts: List.filled_by(rows.size + 1, end => end),
     tree_counts: List.filled(rows.size + 1, 0),
@@ -259,11 +261,13 @@ fn Chart.search_column(edit self, end: Int) {
 }
 
 fn Chart.may_total(self, row: Int, side: Side) -> Bool {
-  0 <= row < @amounts.size and (@rules.side == side or @rules.side == :either)
+  0 <= row < @amounts.size
+    and (@rules.side == side or @rules.side == :either)
+    and @marks[row] != :detail
 }
 
 pub fn Chart.may_be_difference(self, row: Int) -> Bool {
-  row < @amounts.size and @rules.may_subtract()
+  @rules.may_subtract() and @may_total(row, :below)
 }
 
 // The sums that `row` would match, or none if it can't be a subtotal on that side.

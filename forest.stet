@@ -3,9 +3,13 @@
 
 part proofs/forest
 
+// What the caller has found a row to be. Unlike a hint, it outranks the sums that a reading
+// explains.
+pub type Mark = | detail
+
 // One line of a table. The amount is a whole number of the table's smallest unit, such as cents.
 // The label and the depth are only hints, and a greater depth means further in.
-pub data Row { label: Text = "", amount: Int, depth: Int? = none }
+pub data Row { label: Text = "", amount: Int, depth: Int? = none, mark: Mark? = none }
 
 // How far a subtotal may be from the sum of its children, in the same unit as the amounts.
 pub type Allowance = Int where it >= 0

@@ -119,13 +119,16 @@ pub fn Hints.conflicts(self, found: Forest, may_subtract: Bool) -> List<Conflict
   claim never panics
   claim every row, node in found.nodes {
     if @says_total[row] or (@says_net[row] and found.roots.size > 1) {
-      node.is_subtotal() or result.has(Conflict { row, kind: :no_sum })
+      node.is_subtotal()
+        or found.rows[row].mark == :detail
+        or result.has(Conflict { row, kind: :no_sum })
     }
   }
 
   is_unclear = List.filled_by(found.nodes.size, row => @has_unclear_depth(row, found.nodes[row]))
   var conflicts = List<Conflict>()
   for row, node in found.nodes {
+    if found.rows[row].mark == :detail { continue }
     if node.is_subtotal() {
       if @votes(row, node.start, node.end) < 0
           or @may_be_item(row, found, is_unclear, may_subtract) {

@@ -13,6 +13,7 @@ import ./ties { are_in_order, differs }
 import ./work
 
 pub type Row = forest.Row
+pub type Mark = forest.Mark
 pub type Allowance = forest.Allowance
 pub type Sign = forest.Sign
 pub type Node = forest.Node
@@ -122,16 +123,17 @@ pub fn recover(rows: [Row], options: Options = Options {}) -> Recovery {
     }
   }
 
-  // A row that's labeled as a total is never added up with the details without a warning.
+  // A row that's labeled as a total is never added up with the details without a warning, unless
+  // it's marked as one of them.
   claim every row in result.details {
-    if has_total_word(rows[row].label, options.total_words) {
+    if has_total_word(rows[row].label, options.total_words) and rows[row].mark != :detail {
       result.conflicts.has(Conflict { row, kind: :no_sum })
     }
   }
 
   claim if options.allows_differences and result.forest.roots.size > 1 {
     every row in result.details {
-      if has_total_word(rows[row].label, options.net_words) {
+      if has_total_word(rows[row].label, options.net_words) and rows[row].mark != :detail {
         result.conflicts.has(Conflict { row, kind: :no_sum })
       }
     }

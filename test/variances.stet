@@ -42,6 +42,16 @@ fn check_report(rows: [Row], sum: Int, options: Options = Options {}) -> Recover
 
 fn list_of(count: Size) -> List<Row> { variances(count).map(amount => Row { amount }) }
 
+fn check_marked_details() {
+  rows = list_of(1000).map(row => Row { ..row, mark: :detail })
+  found = promptly("a list that's marked as details", rows)
+  all = List.filled_by(1000, row => row)
+  check(found.forest.roots == all and found.details == all, "every row is a root and a detail")
+  check(found.forest.signed_total() == -3322, "the details add up to -3322")
+  check(found.ties.is_empty() and found.conflicts.is_empty(), "nothing is in doubt")
+  check(found.is_exhaustive, "there's no other reading to try")
+}
+
 fn main() {
   check(variances(4) == [-69, 8, -64, -36], "the amounts are the intended ones")
   for found in [
@@ -55,6 +65,8 @@ fn main() {
   narrow = check_report(report_of(10), -2951, Options { breadth: 2 })
   check(not narrow.is_exhaustive, "a narrow search isn't exhaustive")
   check(not narrow.is_cut_short, "a call that sets the breadth isn't cut short")
+
+  check_marked_details()
 
   // Each of these takes about a second.
   zeros = List.filled(260, Row { amount: 0 })

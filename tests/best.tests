@@ -2,7 +2,7 @@ import random
 import subtotals { Options, Row, Side }
 import ./helpers {
   expect_best_of, layered_listing, nested_table, rows_of, signed_table, with_random_hints,
-  with_random_net_hints,
+  with_random_marks, with_random_net_hints,
 }
 import ./model { Listing, Spot }
 
@@ -158,4 +158,31 @@ test "with differences, any amounts and allowance agree with the model" (
   allowance: subtotals.Allowance,
 ) {
   expect_agreement(rows_of(amounts), Options { allowance, allows_differences: true })
+}
+
+test "marked tables agree with the model" (seed: Int) {
+  set_time_limit(120s)
+  var rng = random.new(seed)
+  plain = if rng.chance(0.5) { crowded_table(edit rng) } else { nested_table(8, edit rng) }
+  options = Options { allowance: rng.below(4) / 3, side: Side.all[rng.below(3)] }
+  rows = with_random_marks(plain, edit rng)
+  expect_agreement(rows, options)
+  expect_agreement(with_random_hints(rows, edit rng), options)
+}
+
+test "marked reports agree with the model" (seed: Int) {
+  set_time_limit(120s)
+  var rng = random.new(seed)
+  listing = layered_listing(edit rng)
+  expect_agreement(with_random_marks(listing.rows, edit rng), listing.options)
+}
+
+test "marked tables with differences agree with the model" (seed: Int) {
+  set_time_limit(120s)
+  var rng = random.new(seed)
+  rows = with_random_marks(signed_table(rng.between(5, 12), edit rng), edit rng)
+  options = Options { allowance: rng.below(4) / 3, allows_differences: true }
+  listing = Listing.of_at_most(3000, rows, options) else return
+  expect_full_search_agrees(listing)
+  expect_agreement(with_random_net_hints(rows, edit rng), options)
 }

@@ -1,5 +1,5 @@
 import random
-import subtotals { Forest, Options, Recovery, Row, Side }
+import subtotals { Forest, Mark, Options, Recovery, Row, Side }
 import ./model { Listing, Spot }
 import ./reports { Style }
 
@@ -42,6 +42,12 @@ pub fn with_random_net_hints(rows: [Row], edit rng: random.Rng) -> List<Row> {
   with_random_hints(rows, edit rng).map(row => {
     if rng.chance(0.2) { Row { ..row, label: "Net" } } else { row }
   })
+}
+
+// Marks a few of the rows or most of them, whatever they are.
+pub fn with_random_marks(rows: [Row], edit rng: random.Rng) -> List<Row> {
+  share = [0.15, 0.3, 0.7][rng.below(3)]
+  rows.map(row => if rng.chance(share) { Row { ..row, mark: rng.choice(Mark.all) } } else { row })
 }
 
 // Draws `size` rows, many of which total the last few trees, so that sums nest several levels deep.

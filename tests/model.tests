@@ -123,6 +123,7 @@ fn Listing.is_total(self, total: Int, start: Int, under: [Spot]) -> Bool {
   }
 
   (sum - @rows[total].amount).abs() <= @options.allowance
+    and @rows[total].mark != :detail
     and @tried_span(total, start, under)
     and @tried_run(start, under)
 }
@@ -147,7 +148,7 @@ fn Listing.tried_run(self, start: Int, under: [Spot]) -> Bool {
 // The reading with each choice of signs that makes the next row a difference of its trees.
 fn Listing.list_differences(self, start: Int, under: [Spot]) -> List<List<Spot>> {
   total = start + under.size
-  if not @tried_span(total, start, under) { return [] }
+  if @rows[total].mark == :detail or not @tried_span(total, start, under) { return [] }
 
   tops = List.filled_by(under.size, offset => offset).filter(offset => under[offset].parent is none)
   amounts = tops.map(offset => @rows[start + offset].amount)
@@ -358,6 +359,9 @@ fn explaining_roots(reading: [Spot], votes: [Int]) -> List<Spot> {
 pub fn conflicts(rows: [Row], options: Options, reading: [Spot]) -> List<Conflict> {
   votes = own_votes(rows, reading)
   List.filled_by(rows.size, row => row).filter_map(row => {
+    is_detail = reading.all(spot => spot.parent != row)
+    if is_detail and rows[row].mark == :detail { return none }
+
     if votes[row] < 0
         or is_unlabeled_difference(rows, reading, row)
         or has_labeled_rival(rows, options, reading, row)
@@ -365,7 +369,6 @@ pub fn conflicts(rows: [Row], options: Options, reading: [Spot]) -> List<Conflic
       return Conflict { row, kind: :against_hints }
     }
 
-    is_detail = reading.all(spot => spot.parent != row)
     if is_detail and looks_like_total(rows, reading, row) {
       Conflict { row, kind: :no_sum }
     } else {

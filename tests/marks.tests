@@ -1,0 +1,79 @@
+import subtotals { Conflict, Mark, Options, Recovery, Row }
+import ./helpers { rows_of, sketch }
+
+const subtracting = Options { allows_differences: true }
+
+fn marked(take rows: List<Row>, row: Int, mark: Mark) -> List<Row> {
+  rows[row].mark = mark
+  rows
+}
+
+// The nesting, then a question mark if any row is uncertain, and "!" with each row that's a
+// conflict.
+fn outcome(rows: [Row], options: Options = Options {}) -> Text {
+  found = subtotals.recover(rows, options)
+  doubt = if found.ties.is_empty() { "" } else { "?" }
+  warnings = found.conflicts.map(conflict => " !{conflict.row}").join("")
+  "{sketch(found.forest)}{doubt}{warnings}"
+}
+
+fn with_labels(rows: [(Str, Int)]) -> List<Row> {
+  rows.map(((label, amount)) => Row { label, amount })
+}
+
+test "marking an item as a detail corrects a chance sum that overruled the labels" {
+  var rows = [600, 600, 300, 700, 1000, 500, 100, 2600, 3200].map(amount => Row {
+    label: "Item",
+    amount,
+    depth: 1,
+  })
+
+  for total in [1, 4, 8] {
+    rows[total] = Row { ..rows[total], label: "Total", depth: 0 }
+  }
+
+  expect outcome(rows) == "[[600]=600 [300 700 1000 500 100]=2600]=3200 !4 !7"
+  expect subtotals.recover(rows).forest.signed_total() == 3200
+
+  rows[7].mark = :detail
+  expect outcome(rows) == "[600]=600 [300 700]=1000 [500 100 2600]=3200"
+  expect subtotals.recover(rows).forest.signed_total() == 4800
+}
+
+test "marking a row as a detail settles a tie" {
+  expect outcome(marked(rows_of([2, 2, 4, 8, 7, 15]), 3, :detail)) == "[2 2]=4 [8 7]=15"
+}
+
+test "a row that's marked as a detail is no section of a subtotal of subtotals" {
+  rows = rows_of([11, 23, 34, 47, 58, 105, 139])
+  expect outcome(marked(rows, 2, :detail)) == "11 23 [34 [47 58]=105]=139"
+}
+
+test "a row that's marked as a detail is neither a sum nor a difference" {
+  rows = rows_of([100, 60, 40])
+  expect outcome(marked(rows, 0, :detail), subtracting) == "[100 less 60]=40"
+  expect outcome(marked(rows, 2, :detail), subtracting) == "100=[60 40]"
+}
+
+test "a row that's marked as a detail is no conflict, whatever its label or depth" {
+  rows = with_labels([("Total Care plan", 80), ("Phone", 45), ("Total", 125)])
+  expect outcome(rows) == "[80 45]=125 !0"
+  expect outcome(marked(rows, 0, :detail)) == "[80 45]=125"
+
+  indented = [subtotals.indented_row("Rent", 80), subtotals.indented_row("  Phone", 45)]
+  expect outcome(indented) == "80 45 !0"
+  expect outcome(marked(copy indented[..], 0, :detail)) == "80 45"
+}
+
+test "the label of a row that's marked as a detail still counts for other rows" {
+  rows = with_labels([("Total Care plan", 80), ("Phone", 45), ("Bill", 125)])
+  expect outcome(marked(rows, 0, :detail)) == "[80 45]=125 !2"
+
+  rivals: List<Row> = [
+    subtotals.indented_row("Total Care plan", 70),
+    subtotals.indented_row("  Flights", 70),
+    subtotals.indented_row("Travel", 70),
+  ]
+
+  expect outcome(marked(rivals, 0, :detail)) == "70 [70]=70 !2"
+}
