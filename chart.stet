@@ -10,11 +10,11 @@ import ./bounds { Bounds, Range, are_reachable, is_reachable }
 import ./differences { Difference, Tail }
 import ./forest { Allowance, Mark, Row }
 import ./hints { Hints }
-import ./runs { Breadth, Few, Run, all_fit, fits, is_rising, most_rows }
+import ./runs { Backing, Breadth, Few, Run, all_fit, fits, is_rising, most_rows }
 import ./work { Work }
 
-// One way to read the rows `start..end` as a single tree. `votes`, `subtotals` and `sections` are
-// the most that any nesting of its rows has.
+// One way to read the rows `start..end` as a single tree. `backing` and `sections` are the most
+// that any nesting of its rows has, and `subtotals` is the most of those that meet the most marks.
 pub type Tree {
   pub readonly root: Int,
   pub readonly start: Int,
@@ -24,12 +24,13 @@ pub type Tree {
   pub readonly has_evidence: Bool = false,
   // Its children that are subtotals other than zero. They only count if all the rest are zeros.
   pub readonly sections: Few = 0,
-  pub readonly votes: Int = 0,
+  pub readonly backing: Backing = Backing {},
   // This leaves out the subtotals that come to zero.
   pub readonly subtotals: Int = 0,
 }
   claim 0 <= @start < @end <= most_rows and (@root == @start or @root == @end - 1)
-  claim -4 * (@end - @start) <= @votes <= 4 * (@end - @start) and 0 <= @subtotals <= @end - @start
+  claim -4 * (@end - @start) <= @backing.votes <= 4 * (@end - @start)
+  claim 0 <= @backing.marks <= @end - @start and 0 <= @subtotals <= @end - @start
 
 pub fn Tree.is_leaf(self) -> Bool { @end - @start == 1 }
 
@@ -54,7 +55,7 @@ const subtotal_merit = 4
 pub fn Tree.as_run(self) -> Run {
   merit = @explained() + subtotal_merit * @subtotals
   sections: Few? = if @amount == 0 { 0 } else if @is_leaf() { none } else { 1 }
-  Run { sum: @amount, votes: @votes, subtotals: @subtotals, merit, sections }
+  Run { sum: @amount, backing: @backing, subtotals: @subtotals, merit, sections }
 }
 
 // Where a subtotal may stand, in relation to its children.
@@ -176,7 +177,7 @@ fn Column.goes_on_from(self, start: Int) -> Bool {
 }
 
 // Asks for a run from `start` to the end of a column, with one of these sums.
-pub data Goal { start: Int, sums: Range, has_evidence: Bool? = none, votes: Int? = none }
+pub data Goal { start: Int, sums: Range, has_evidence: Bool? = none, backing: Backing? = none }
 
 // One way to meet a goal: `trees[start][tree]`, and then `runs_from(its end)[rest]`.
 pub data Step { tree: Int, rest: Int }
@@ -310,8 +311,8 @@ fn Chart.add_totals(edit self, column: Column, start: Int, root: Int) {
   spec low = amount - @rules.allowance
   spec high = amount + @rules.allowance
   for step in @steps(column, @goal_near(start, amount)) {
-    invariant best_evident is not some(run) or has_run(firsts, column, low, high, true, run.votes)
-    invariant best_repeat is not some(run) or has_run(firsts, column, low, high, false, run.votes)
+    invariant best_evident is not some(run) or has_run(firsts, column, low, high, true, run.backing)
+    invariant best_repeat is not some(run) or has_run(firsts, column, low, high, false, run.backing)
     invariant best_evident is not some(run) or fits(run, column.end - start)
     invariant best_repeat is not some(run) or fits(run, column.end - start)
 
@@ -321,13 +322,13 @@ fn Chart.add_totals(edit self, column: Column, start: Int, root: Int) {
     best = children.improved_by(best else children)
   }
 
-  sum_votes = (best_evident else best_repeat)?.votes
+  sum_backing = (best_evident else best_repeat)?.backing
   if root == column.end and @rules.may_subtract() {
     for difference in @differences(column, start) {
       invariant best_evident is not some(run) or fits(run, column.end - start)
       invariant best_evident is not some(run)
-        or has_run(firsts, column, low, high, true, run.votes)
-        or has_difference(self, column, start, run.votes)
+        or has_run(firsts, column, low, high, true, run.backing)
+        or has_difference(self, column, start, run.backing)
 
       best_evident = difference.children.improved_by(best_evident else difference.children)
     }
@@ -342,7 +343,7 @@ fn Chart.add_totals(edit self, column: Column, start: Int, root: Int) {
   }
 
   if (best_evident else best_repeat) is some(children)
-      and not @keeps(tree, children, column, is_sum: sum_votes == children.votes) {
+      and not @keeps(tree, children, column, is_sum: sum_backing == children.backing) {
     return
   }
 
@@ -390,7 +391,7 @@ fn Chart.keeps(self, tree: Tree, children: Run, column: Column, is_sum: Bool) ->
     or tree.end - tree.start == @amounts.size
     or (@is_hinted(tree)
       and (is_sum or @has_room_for_difference(tree))
-      and @has_most_votes(children, tree.children_start(), column))
+      and @has_most_backing(children, tree.children_start(), column))
 }
 
 // With small amounts, a labeled row is a difference of nearly any stretch above it. So a label
@@ -403,14 +404,14 @@ fn Chart.has_room_for_difference(self, tree: Tree) -> Bool {
     or @hints.depth_vote(tree.root, tree.start, tree.end) > 0
 }
 
-// Whether no run from `start` to the end of the column has more votes. A labeled total matches many
-// runs by chance, so its own votes say little.
-fn Chart.has_most_votes(self, run: Run, start: Int, column: Column) -> Bool {
+// Whether no run from `start` to the end of the column has more backing. A labeled total matches
+// many runs by chance, so its own votes say little.
+fn Chart.has_most_backing(self, run: Run, start: Int, column: Column) -> Bool {
   proved require 0 <= start < @trees.size and column.start() == start + 1
   claim never panics
 
   ending_by(@trees[start], column.end).all(first => {
-    column.runs_from(first.end).all(rest => first.votes + rest.votes <= run.votes)
+    column.runs_from(first.end).all(rest => first.backing.plus(rest.backing) <= run.backing)
   })
 }
 
@@ -418,14 +419,14 @@ fn Chart.add(edit self, tree: Tree, children: Run) {
   spec start = tree.children_start()
   spec end = tree.children_end()
   proved require is_in_table(tree, @amounts, @rules.side) and not tree.is_leaf()
-  proved require is_searched(self, start, end) and can_total(self, tree, children.votes)
+  proved require is_searched(self, start, end) and can_total(self, tree, children.backing)
   proved require fits(children, end - start)
   claim never panics
   claim is_searched(self, start, end) and agree_up_to(old self, self, start, end)
 
-  votes = children.votes + @own_votes(tree)
+  backing = children.backing.plus(@own_backing(tree))
   subtotals = if tree.amount == 0 { children.subtotals } else { children.subtotals + 1 }
-  added = Tree { ..tree, votes, subtotals, sections: children.sections else 0 }
+  added = Tree { ..tree, backing, subtotals, sections: children.sections else 0 }
   @trees[tree.start].push(added)
   @update_bounds(tree)
 
@@ -439,13 +440,22 @@ fn Chart.add(edit self, tree: Tree, children: Run) {
 fn Chart.is_hinted(self, tree: Tree) -> Bool {
   proved require is_in_table(tree, @amounts, @rules.side)
 
-  @own_votes(tree) > 0
+  @own_backing(tree).votes > 0
 }
 
-fn Chart.own_votes(self, tree: Tree) -> Int {
+fn Chart.own_backing(self, tree: Tree) -> Backing {
   proved require is_in_table(tree, @amounts, @rules.side)
 
-  @hints.votes(tree.root, tree.start, tree.end)
+  Backing {
+    marks: Int(@marks[tree.root] == :subtotal),
+    votes: @hints.votes(tree.root, tree.start, tree.end),
+  }
+}
+
+fn Chart.children_backing(self, tree: Tree) -> Backing {
+  proved require is_in_table(tree, @amounts, @rules.side)
+
+  tree.backing.minus(@own_backing(tree))
 }
 
 // Whether children that begin with `first` are evidence for their subtotal, with no hint's help.
@@ -485,7 +495,7 @@ fn Column.extended(
   claim result.cells.size == old @cells.size + 1
     and result.cells[..result.cells.size - 1] == old @cells
   claim every run in result.cells[result.cells.size - 1] {
-    has_run(firsts, old self, run.sum, run.sum, none, run.votes)
+    has_run(firsts, old self, run.sum, run.sum, none, run.backing)
   }
 
   claim result.tails.is_empty() == old @tails.is_empty()
@@ -498,7 +508,7 @@ fn Column.extended(
   var found = List<Run>()
   for first in firsts {
     invariant is_rising(found) and all_fit(found, @cells.size)
-    invariant every run in found { has_run(firsts, self, run.sum, run.sum, none, run.votes) }
+    invariant every run in found { has_run(firsts, self, run.sum, run.sum, none, run.backing) }
 
     rests = @runs_from(first.end)
     if rests.is_empty() { continue }
@@ -554,20 +564,20 @@ fn Chart.goal_near(self, start: Int, amount: Int) -> Goal {
   Goal { start, sums: Range.around(amount, @rules.allowance) }
 }
 
-// The differences that give a subtotal its votes. The column is the one where its children end.
+// The differences that give a subtotal its backing. The column is the one where its children end.
 pub fn Chart.best_differences(self, column: Column, tree: Tree) -> List<Difference> {
   proved require is_in_table(tree, @amounts, @rules.side) and not tree.is_leaf()
   proved require column.end == tree.children_end() and column.start() - 1 <= tree.children_start()
   claim never panics
   claim result.is_empty() or (@rules.may_subtract() and tree.root == column.end)
   claim every difference in result { is_difference(self, column, tree.start, difference) }
-  claim if can_subtract(self, column, tree, tree.votes - @own_votes(tree)) { not result.is_empty() }
+  claim if can_subtract(self, column, tree, @children_backing(tree)) { not result.is_empty() }
 
   if not @rules.may_subtract() or tree.root != column.end or not tree.has_evidence { return [] }
 
-  votes = tree.votes - @own_votes(tree)
+  backing = @children_backing(tree)
   var found = @differences(column, tree.start)
-  found.retain(difference => difference.children.votes == votes)
+  found.retain(difference => difference.children.backing == backing)
   found
 }
 
@@ -608,12 +618,12 @@ pub fn Chart.children_goal(self, tree: Tree) -> Goal {
   claim if has_children(self, tree) {
     column_of(self, tree.children_start() + 1, tree.children_end()) is some(column)
       and (can_meet(self, column, result)
-        or can_subtract(self, column, tree, tree.votes - @own_votes(tree)))
+        or can_subtract(self, column, tree, @children_backing(tree)))
   }
 
   near = @goal_near(tree.children_start(), tree.amount)
   has_evidence: Bool? = if @is_hinted(tree) { none } else { tree.has_evidence }
-  Goal { ..near, has_evidence, votes: tree.votes - @own_votes(tree) }
+  Goal { ..near, has_evidence, backing: @children_backing(tree) }
 }
 
 // The goal that's left after a step whose tree ends at `start`.
@@ -623,7 +633,7 @@ pub fn Column.rest_goal(self, start: Int, rest: Int) -> Goal {
   claim is_reachable(result.sums, most_rows)
 
   run = @runs_from(start)[rest]
-  Goal { start, sums: Range { low: run.sum, high: run.sum }, votes: run.votes }
+  Goal { start, sums: Range { low: run.sum, high: run.sum }, backing: run.backing }
 }
 
 // Each way to meet the goal, beginning with the shortest first tree.
@@ -636,7 +646,7 @@ pub fn Chart.steps(self, column: Column, goal: Goal) -> List<Step> {
   }
 
   claim if can_meet(self, column, goal) { not result.is_empty() }
-  claim result.is_empty() or goal.votes is none or can_meet(self, column, goal)
+  claim result.is_empty() or goal.backing is none or can_meet(self, column, goal)
 
   spec firsts = fitting(@trees[goal.start], column.end)
   var steps = List<Step>()
@@ -659,7 +669,10 @@ pub fn Chart.steps(self, column: Column, goal: Goal) -> List<Step> {
       }
 
       if rests[rest].sum + first.amount > goal.sums.high { break }
-      if goal.votes is some(votes) and votes != first.votes + rests[rest].votes { continue }
+      if goal.backing is some(backing) and backing != first.backing.plus(rests[rest].backing) {
+        continue
+      }
+
       steps.push(Step { tree, rest })
     }
   }
@@ -689,7 +702,8 @@ pub spec fn meets(firsts: [Tree], column: Column, goal: Goal, step: Step) -> Boo
   rests = column.cells[column.end - first.end]
   0 <= step.rest < rests.size
     and goal.sums.low <= first.amount + rests[step.rest].sum <= goal.sums.high
-    and (goal.votes is not some(votes) or votes == first.votes + rests[step.rest].votes)
+    and (goal.backing is not some(backing)
+      or backing == first.backing.plus(rests[step.rest].backing))
     and (goal.has_evidence is not some(wanted) or wanted == is_evidence(first, column))
 }
 

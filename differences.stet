@@ -9,7 +9,7 @@ import ./bounds { Range }
 import ./chart { Column, Step, Tree }
 import ./forest { Allowance, is_within }
 import ./mixes { Signs }
-import ./runs { Breadth, Run, fits }
+import ./runs { Backing, Breadth, Run, fits }
 import ./work { Work }
 
 // Adjacent trees that go on to the end of a column, and are few enough to follow a mix's first
@@ -22,7 +22,7 @@ pub fn Tail.empty() -> Tail {
 }
 
 // A step that would make a tail of `size` trees. Most are dropped where chance sums are common.
-pub data Lead { step: Step, size: Int, votes: Int, merit: Int }
+pub data Lead { step: Step, size: Int, backing: Backing, merit: Int }
 
 // Each way to make a tail that begins with one of `firsts`.
 pub fn leads(firsts: [Tree], column: Column) -> List<Lead> {
@@ -37,7 +37,7 @@ pub fn leads(firsts: [Tree], column: Column) -> List<Lead> {
       size = tail.amounts.size + 1
       if size >= mixes.most_children { continue }
       run = own.followed_by(tail.run)
-      found.push(Lead { step: Step { tree, rest }, size, votes: run.votes, merit: run.merit })
+      found.push(Lead { step: Step { tree, rest }, size, backing: run.backing, merit: run.merit })
     }
   }
 
@@ -60,7 +60,7 @@ pub fn narrow(edit all: List<Lead>, breadth: Breadth, rows: Int) {
   if all.size - 2 <= breadth { return }
 
   all.sort_by_int(lead => lead.merit)
-  favored = all.max_by(lead => (lead.votes, lead.merit))?.step
+  favored = all.max_by(lead => (lead.backing, lead.merit))?.step
   best = all.split_off(all.size - breadth)
   all.retain(lead => lead.size == rows or lead.step == favored)
   all.append(best)

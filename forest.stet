@@ -5,7 +5,7 @@ part proofs/forest
 
 // What the caller has found a row to be. Unlike a hint, it outranks the sums that a reading
 // explains.
-pub type Mark = | detail
+pub type Mark = detail | subtotal
 
 // One line of a table. The amount is a whole number of the table's smallest unit, such as cents.
 // The label and the depth are only hints, and a greater depth means further in.

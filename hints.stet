@@ -111,7 +111,7 @@ pub fn Hints.depth_vote(self, root: Int, start: Int, end: Int) -> Int {
 // a subtotal that doesn't look like one, as a chance sum does.
 pub type ConflictKind = no_sum | against_hints
 
-// A row whose hints were overruled by the amounts.
+// A row whose hints or mark were overruled by the amounts.
 pub data Conflict { row: Int, kind: ConflictKind }
 
 pub fn Hints.conflicts(self, found: Forest, may_subtract: Bool) -> List<Conflict> {
@@ -128,8 +128,11 @@ pub fn Hints.conflicts(self, found: Forest, may_subtract: Bool) -> List<Conflict
   is_unclear = List.filled_by(found.nodes.size, row => @has_unclear_depth(row, found.nodes[row]))
   var conflicts = List<Conflict>()
   for row, node in found.nodes {
-    if found.rows[row].mark == :detail { continue }
-    if node.is_subtotal() {
+    if found.rows[row].mark is some(mark) {
+      if mark == :subtotal and not node.is_subtotal() {
+        conflicts.push(Conflict { row, kind: :no_sum })
+      }
+    } else if node.is_subtotal() {
       if @votes(row, node.start, node.end) < 0
           or @may_be_item(row, found, is_unclear, may_subtract) {
         conflicts.push(Conflict { row, kind: :against_hints })

@@ -61,11 +61,10 @@ fn tried_spans(searched: Chart) -> Set<Span> {
 
 // A tie has to come from a reading that adds up, whether or not the search could have tried it.
 fn expect_real_ties(listing: Listing, found: Recovery) {
-  rank = model.explained_and_votes(listing.rows, model.reading_of(found.forest))
+  rank = model.own_rank(listing.rows, model.reading_of(found.forest))
   for tie in found.ties {
     expect listing.readings[(0, listing.rows.size)].any(reading => {
-      reading[tie.row] == model.spot_of(tie.other)
-        and model.explained_and_votes(listing.rows, reading) == rank
+      reading[tie.row] == model.spot_of(tie.other) and model.own_rank(listing.rows, reading) == rank
     })
   }
 }

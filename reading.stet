@@ -13,9 +13,9 @@ import ./groups { Group, are_by_start }
 import ./mixes { Signs }
 import ./runs { most_rows }
 
-// The fields are compared in order, so no number of votes makes up for one unexplained row, or for
-// one subtotal of subtotals that's split.
-data Score { explained: Int = 0, whole_groups: Int = 0, votes: Int = 0 }
+// The fields are compared in order, so nothing makes up for a mark that isn't met. Nor does any
+// number of votes make up for one unexplained row, or for one subtotal of subtotals that's split.
+data Score { marks: Int = 0, explained: Int = 0, whole_groups: Int = 0, votes: Int = 0 }
 Score is Ordered
 
 fn Score.plus(self, tree: Tree, all_groups: [Group]) -> Score {
@@ -25,9 +25,10 @@ fn Score.plus(self, tree: Tree, all_groups: [Group]) -> Score {
 
   whole_groups = if tree.has_evidence { groups.count_within(all_groups, tree) } else { 0 }
   Score {
+    marks: @marks + tree.backing.marks,
     explained: @explained + tree.explained(),
     whole_groups: @whole_groups + whole_groups,
-    votes: @votes + tree.votes,
+    votes: @votes + tree.backing.votes,
   }
 }
 

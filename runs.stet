@@ -8,12 +8,25 @@ import sorted
 // A count that stops at 2, which stands for two or more.
 pub type Few = u8 where it <= 2
 
+// What the caller has said for some subtotals: how many are marked as such, and the hints' votes.
+// The fields are compared in order, so no number of votes makes up for one mark.
+pub data Backing { marks: Int = 0, votes: Int = 0 }
+pub Backing is Ordered
+
+pub fn Backing.plus(self, other: Backing) -> Backing {
+  Backing { marks: @marks + other.marks, votes: @votes + other.votes }
+}
+
+pub fn Backing.minus(self, other: Backing) -> Backing {
+  Backing { marks: @marks - other.marks, votes: @votes - other.votes }
+}
+
 // Stands for all the runs of adjacent trees that cover the same rows and have this sum. It has the
-// most votes, subtotals and merit that any of them has. Merit says how promising a run is, and
-// leaves the votes out, so that misleading hints can't crowd out a sum.
+// most backing, subtotals and merit of those that meet the most marks. Merit says how promising a
+// run is, and leaves the votes out, so that misleading hints can't crowd out a sum.
 pub data Run {
   sum: i128 = 0,
-  votes: Int = 0,
+  backing: Backing = Backing {},
   subtotals: Int = 0,
   merit: Int = 0,
   // The most trees other than zeros that any of the runs has, if those are all subtotals. This is
@@ -27,7 +40,8 @@ pub const most_rows = 1 << 56
 // The run's numbers are no larger than this many rows could make them, which rules out overflow.
 pub spec fn fits(run: Run, rows: Int) -> Bool {
   -(1 << 63) * rows <= run.sum <= (1 << 63) * rows
-    and -4 * rows <= run.votes <= 4 * rows
+    and 0 <= run.backing.marks <= rows
+    and -4 * rows <= run.backing.votes <= 4 * rows
     and 0 <= run.subtotals <= rows
     and 0 <= run.merit <= 5 * rows
 }
@@ -39,7 +53,7 @@ pub spec fn all_fit(runs: [Run], rows: Int) -> Bool {
 pub fn Run.followed_by(self, rest: Run) -> Run {
   Run {
     sum: @sum + rest.sum,
-    votes: @votes + rest.votes,
+    backing: @backing.plus(rest.backing),
     subtotals: @subtotals + rest.subtotals,
     merit: @merit + rest.merit,
     sections: if @sections is some(own) and rest.sections is some(more) {
@@ -52,16 +66,16 @@ pub fn Run.followed_by(self, rest: Run) -> Run {
 
 // The best of both runs, with this one's sum.
 pub fn Run.improved_by(self, other: Run) -> Run {
+  sections = if @sections is some(own) { max(own, other.sections else own) } else { other.sections }
+  if @backing.marks > other.backing.marks { return Run { ..self, sections } }
+  if @backing.marks < other.backing.marks { return Run { ..other, sum: @sum, sections } }
+
   Run {
     sum: @sum,
-    votes: max(@votes, other.votes),
+    backing: Backing { ..@backing, votes: max(@backing.votes, other.backing.votes) },
     subtotals: max(@subtotals, other.subtotals),
     merit: max(@merit, other.merit),
-    sections: if @sections is some(own) {
-      max(own, other.sections else own)
-    } else {
-      other.sections
-    },
+    sections,
   }
 }
 
@@ -78,11 +92,12 @@ pub fn count_below(runs: [Run], sum: i128) -> Int {
   runs.partition_point(run => run.sum < sum)
 }
 
-// The run has the sum and the votes of one of `runs`, or of `first` followed by one of `rests`.
+// The run has the sum and the backing of one of `runs`, or of `first` followed by one of `rests`.
 pub spec fn comes_from(run: Run, runs: [Run], first: Run, rests: [Run]) -> Bool {
-  (any known in runs { run.sum == known.sum and run.votes == known.votes }) or any rest in rests {
-    run.sum == first.sum + rest.sum and run.votes == first.votes + rest.votes
-  }
+  (any known in runs { run.sum == known.sum and run.backing == known.backing })
+    or any rest in rests {
+      run.sum == first.sum + rest.sum and run.backing == first.backing.plus(rest.backing)
+    }
 }
 
 // Returns `runs`, along with `first` followed by each of `rests`. All are in order of their sums.
@@ -151,7 +166,7 @@ pub fn narrow(edit runs: List<Run>, breadth: Breadth, flat_sum: i128) {
   var merits = runs.map(run => run.merit)
   sorted.select_nth(edit merits, merits.size - breadth, (a, b) => a < b)
   lowest = merits[merits.size - breadth]
-  favored = runs.max_by(run => (run.votes, run.merit))?.sum
+  favored = runs.max_by(run => (run.backing, run.merit))?.sum
   var room_at_lowest = breadth - merits.count(merit => merit > lowest)
   runs.retain(run => {
     if run.merit == lowest { room_at_lowest -= 1 }

@@ -9,16 +9,16 @@ test default_breadth {
 test "narrowing keeps the runs with most merit, the flat one and the one that the hints favor" {
   merits = [0, 5, 0, 9, 5, 1, 5]
   var runs = List.filled_by(merits.size, at => Run { sum: at, merit: merits[at] })
-  runs[5].votes = 2
+  runs[5].backing.votes = 2
   narrow(edit runs, 3, flat_sum: 2)
   expect runs.map(run => run.sum) == [1, 2, 3, 4, 5]
 }
 
 test "runs with the same sum are merged into the best of each" {
-  known = [Run { sum: 7, votes: 2, subtotals: 0, merit: 1, sections: none }]
-  first = Run { sum: 3, votes: -1, subtotals: 1, merit: 8, sections: 1 }
+  known = [Run { sum: 7, backing: Backing { votes: 2 }, subtotals: 0, merit: 1, sections: none }]
+  first = Run { sum: 3, backing: Backing { votes: -1 }, subtotals: 1, merit: 8, sections: 1 }
   rests = [Run { sum: 4, subtotals: 1, merit: 6, sections: 1 }]
-  best = [Run { sum: 7, votes: 2, subtotals: 2, merit: 14, sections: 2 }]
+  best = [Run { sum: 7, backing: Backing { votes: 2 }, subtotals: 2, merit: 14, sections: 2 }]
   expect merged(known, first, rests, proof_only(3)) == best
   expect merged(merged([], first, rests, proof_only(3)), known[0], [Run {}], proof_only(3)) == best
 }

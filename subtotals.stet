@@ -79,7 +79,7 @@ pub data Recovery {
   details: List<Int>,
   // One for each uncertain row, in order.
   ties: List<Tie>,
-  // The rows whose hints were overruled by the amounts, in order.
+  // The rows whose hints or marks were overruled by the amounts, in order.
   conflicts: List<Conflict>,
   // False if some stretch of rows had too many sums to try them all. The forest and the ties then
   // only take account of the readings that were tried.
@@ -98,7 +98,8 @@ pub fn Recovery.is_uncertain(self, row: Int) -> Bool {
   @ties.get(@ties.partition_point(tie => tie.row < row))?.row == row
 }
 
-// Returns the nesting that explains the most rows. Rows are named by their positions, from 0.
+// Returns the nesting that meets the most marks, and then explains the most rows. Rows are named by
+// their positions, from 0.
 pub fn recover(rows: [Row], options: Options = Options {}) -> Recovery {
   claim never panics
   claim terminates

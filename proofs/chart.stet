@@ -47,35 +47,36 @@ pub spec fn is_column(chart: Chart, start: Int, end: Int, column: Column) -> Boo
   column_of(chart, start, end) is some(same) and identical(same, column)
 }
 
-// One of `firsts`, followed by one of the column's runs, has these votes and a sum in `low..=high`.
+// One of `firsts`, followed by one of the column's runs, has this backing and a sum in
+// `low..=high`.
 spec fn has_run(
   firsts: [Tree],
   column: Column,
   low: Int,
   high: Int,
   has_evidence: Bool?,
-  votes: Int,
+  backing: Backing,
 ) -> Bool {
   opaque
   any first in firsts {
     0 <= column.end - first.end < column.cells.size
       and (has_evidence is not some(wanted) or wanted == is_evidence(first, column))
       and any rest in column.cells[column.end - first.end] {
-        low <= first.amount + rest.sum <= high and votes == first.votes + rest.votes
+        low <= first.amount + rest.sum <= high and backing == first.backing.plus(rest.backing)
       }
   }
 }
 
 pub spec fn can_meet(chart: Chart, column: Column, goal: Goal) -> Bool {
   0 <= goal.start < chart.trees.size
-    and goal.votes is some(votes)
+    and goal.backing is some(backing)
     and has_run(
       fitting(chart.trees[goal.start], column.end),
       column,
       goal.sums.low,
       goal.sums.high,
       goal.has_evidence,
-      votes,
+      backing,
     )
 }
 
@@ -99,7 +100,7 @@ pub spec fn is_grounded(chart: Chart, column: Column, start: Int) -> Bool {
   0 <= start < chart.trees.size
     and 0 <= column.end - start < column.cells.size
     and every run in column.cells[column.end - start] {
-      has_run(fitting(chart.trees[start], column.end), column, run.sum, run.sum, none, run.votes)
+      has_run(fitting(chart.trees[start], column.end), column, run.sum, run.sum, none, run.backing)
     }
 }
 
@@ -176,17 +177,17 @@ spec fn differences_of(chart: Chart, column: Column, start: Int) -> List<Differe
   found_differences(firsts, column, chart.amounts[column.end], chart.rules.allowance)
 }
 
-spec fn has_difference(chart: Chart, column: Column, start: Int, votes: Int) -> Bool {
+spec fn has_difference(chart: Chart, column: Column, start: Int, backing: Backing) -> Bool {
   differences_of(chart, column, start) is some(found)
-    and any difference in found { difference.children.votes == votes }
+    and any difference in found { difference.children.backing == backing }
 }
 
-// The column has a difference for the tree, with these votes.
-pub spec fn can_subtract(chart: Chart, column: Column, tree: Tree, votes: Int) -> Bool {
+// The column has a difference for the tree, with this backing.
+pub spec fn can_subtract(chart: Chart, column: Column, tree: Tree, backing: Backing) -> Bool {
   chart.rules.may_subtract()
     and tree.root == column.end
     and tree.has_evidence
-    and has_difference(chart, column, tree.start, votes)
+    and has_difference(chart, column, tree.start, backing)
 }
 
 // The difference's children begin at `start`, and come to the row just below the column.
@@ -206,22 +207,22 @@ pub spec fn is_difference(
     )
 }
 
-// The tree's column has children for it, with these votes.
-spec fn can_total(chart: Chart, tree: Tree, votes: Int) -> Bool {
+// The tree's column has children for it, with this backing.
+spec fn can_total(chart: Chart, tree: Tree, backing: Backing) -> Bool {
   if not is_in_table(tree, chart.amounts, chart.rules.side) { return false }
   start = tree.children_start()
   column = column_of(chart, start + 1, tree.children_end()) else return false
   firsts = fitting(chart.trees[start], column.end)
   allowance = chart.rules.allowance
   has_evidence: Bool? = if chart.is_hinted(tree) { none } else { tree.has_evidence }
-  has_run(firsts, column, tree.amount - allowance, tree.amount + allowance, has_evidence, votes)
-    or can_subtract(chart, column, tree, votes)
+  has_run(firsts, column, tree.amount - allowance, tree.amount + allowance, has_evidence, backing)
+    or can_subtract(chart, column, tree, backing)
 }
 
 pub spec fn has_children(chart: Chart, tree: Tree) -> Bool {
   opaque
   is_in_table(tree, chart.amounts, chart.rules.side)
-    and can_total(chart, tree, tree.votes - chart.own_votes(tree))
+    and can_total(chart, tree, chart.children_backing(tree))
 }
 
 // The search goes down the table by columns, and up each column by rows.
@@ -245,6 +246,7 @@ spec fn is_searched(chart: Chart, start: Int, end: Int) -> Bool {
 // The charts are the same in all that the search has read, up to that point.
 spec fn agree_up_to(one: Chart, other: Chart, start: Int, end: Int) -> Bool {
   one.amounts == other.amounts
+    and one.marks == other.marks
     and one.rules == other.rules
     and identical(one.hints, other.hints)
     and end <= one.amounts.size
@@ -276,7 +278,7 @@ proof fn keeps_children(one: Chart, other: Chart, start: Int, end: Int, tree: Tr
   claim is_found_by(other, tree, start, end)
 
   if tree.end != tree.start + 1 {
-    prove can_total(one, tree, tree.votes - one.own_votes(tree))
+    prove can_total(one, tree, one.children_backing(tree))
 
     // The children are in a column that both charts work out the same.
     columns_agree(one, other, tree.children_start() + 1, tree.children_end())

@@ -11,6 +11,7 @@ pub spec fn are_openings(chart: Chart, openings: [List<Int>]) -> Bool {
 // The score is no larger than the rows from `start` down could make it, which rules out overflow.
 spec fn is_possible(score: Score, all_groups: [Group], start: Int) -> Bool {
   are_by_start(all_groups)
+    and 0 <= score.marks <= most_rows - start
     and 0 <= score.explained <= most_rows - start
     and -4 * (most_rows - start) <= score.votes <= 4 * (most_rows - start)
     and 0 <= score.whole_groups <= all_groups.size - groups.count_before(all_groups, start)

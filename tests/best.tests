@@ -93,6 +93,15 @@ test "with differences, a tie is settled by the same preferences" (seed: Int) {
   expect best.map(reading => preference(rows, reading)).min() == preference(rows, chosen)
 }
 
+test "with marks, a tie is settled by the same preferences" (seed: Int) {
+  var rng = random.new(seed)
+  plain = if rng.chance(0.5) { crowded_table(edit rng) } else { nested_table(8, edit rng) }
+  rows = with_random_marks(plain, edit rng)
+  best = Listing.new(rows, Options {}).best_readings()
+  chosen = model.reading_of(subtotals.recover(rows).forest)
+  expect best.map(reading => preference(rows, reading)).min() == preference(rows, chosen)
+}
+
 test "hints never make fewer rows explained" (seed: Int) {
   var rng = random.new(seed)
   rows = crowded_table(edit rng) + crowded_table(edit rng)

@@ -1,4 +1,4 @@
-import subtotals { Conflict, Mark, Options, Recovery, Row }
+import subtotals { Conflict, Mark, Options, Placement, Row, Tie }
 import ./helpers { rows_of, sketch }
 
 const subtracting = Options { allows_differences: true }
@@ -47,6 +47,7 @@ test "marking a row as a detail settles a tie" {
 test "a row that's marked as a detail is no section of a subtotal of subtotals" {
   rows = rows_of([11, 23, 34, 47, 58, 105, 139])
   expect outcome(marked(rows, 2, :detail)) == "11 23 [34 [47 58]=105]=139"
+  expect outcome(marked(rows, 2, :subtotal)) == "[[11 23]=34 [47 58]=105]=139"
 }
 
 test "a row that's marked as a detail is neither a sum nor a difference" {
@@ -76,4 +77,52 @@ test "the label of a row that's marked as a detail still counts for other rows" 
   ]
 
   expect outcome(marked(rivals, 0, :detail)) == "70 [70]=70 !2"
+}
+
+test "a row that's marked as a subtotal comes ahead of a sum that explains more" {
+  rows = rows_of([5, 3, 2, 10])
+  expect outcome(rows) == "[5 3 2]=10"
+  expect outcome(marked(rows, 0, :subtotal)) == "5=[3 2] 10"
+}
+
+test "one child is enough for a row that's marked as a subtotal" {
+  rows = rows_of([500, 500])
+  expect outcome(marked(rows, 1, :subtotal)) == "[500]=500"
+  expect outcome(marked(rows, 0, :subtotal)) == "500=[500]"
+}
+
+test "marking a row as a subtotal settles a tie between a sum and a difference" {
+  rows = rows_of([100, 60, 40])
+  expect outcome(marked(rows, 0, :subtotal), subtracting) == "100=[60 40]"
+  expect outcome(marked(rows, 2, :subtotal), subtracting) == "[100 less 60]=40"
+}
+
+test "marked rows can still be uncertain about their signs" {
+  rows = marked(marked(marked(rows_of([900, 40, 40, 900]), 1, :detail), 2, :detail), 3, :subtotal)
+  options = Options { ..subtracting, side: :below }
+  expect outcome(rows, options) == "[900 40 less 40]=900?"
+  expect subtotals.recover(rows, options).ties == [
+    Tie { row: 1, other: Placement { parent: 3, start: 1, end: 2, is_subtracted: true } },
+    Tie { row: 2, other: Placement { parent: 3, start: 2, end: 3, is_subtracted: false } },
+  ]
+}
+
+test "a subtotal that's marked as one is no conflict, whatever its label" {
+  rows = with_labels([("Net sales", 100), ("Cost", 60), ("EBITDA", 40)])
+  options = Options { ..subtracting, side: :below }
+  expect outcome(rows, options) == "[100 less 60]=40 !2"
+  expect outcome(marked(rows, 2, :subtotal), options) == "[100 less 60]=40"
+}
+
+test "no mark makes a subtotal of a row that doesn't add up, and that row is reported" {
+  rows = marked(rows_of([10, 20, 31]), 2, :subtotal)
+  expect outcome(rows) == "10 20 31 !2"
+  expect subtotals.recover(rows).conflicts == [Conflict { row: 2, kind: :no_sum }]
+  expect outcome(marked(rows_of([0]), 0, :subtotal)) == "0 !0"
+}
+
+test "where marks clash, the other rules choose, and the one that loses is reported" {
+  expect outcome(marked(marked(rows_of([5, 5]), 0, :subtotal), 1, :subtotal)) == "[5]=5? !0"
+  rows = marked(marked(rows_of([5, 3, 2, 10]), 0, :subtotal), 3, :subtotal)
+  expect outcome(rows) == "[5 3 2]=10 !0"
 }

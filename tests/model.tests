@@ -1,6 +1,6 @@
 // A slow, plain version that lists every reading of a small table. It shares no logic with the
 // package.
-import subtotals { Conflict, Forest, Options, Placement, Row }
+import subtotals { Conflict, Forest, Mark, Options, Placement, Row }
 
 // Where a reading puts one row. `start..end` is the row and everything under it.
 pub data Spot { parent: Int?, start: Int, end: Int, is_subtracted: Bool = false }
@@ -230,11 +230,16 @@ pub fn Listing.best_readings(self) -> List<List<Spot>> {
   ranked[ranked.keys().max() else panic("any table can be read as all details")]
 }
 
-fn rank(rows: [Row], reading: [Spot], stretches: [(Int, Int)]) -> (Int, Int, Int) {
+fn rank(rows: [Row], reading: [Spot], stretches: [(Int, Int)]) -> (Int, Int, Int, Int) {
   votes = own_votes(rows, reading)
   tops = explaining_roots(reading, votes)
   whole = stretches.count(((start, end)) => tops.any(top => top.start <= start and end <= top.end))
-  (tops.sum(top => top.end - top.start), whole, votes.sum())
+  (marks_met(rows, reading), tops.sum(top => top.end - top.start), whole, votes.sum())
+}
+
+// How many of the rows that are marked as subtotals have children.
+fn marks_met(rows: [Row], reading: [Spot]) -> Int {
+  Set.of(reading.filter_map(spot => spot.parent)).count(row => rows[row].mark == :subtotal)
 }
 
 // A tree whose children are `count` subtotals that aren't zero, and any number of zeros.
@@ -298,8 +303,8 @@ fn Listing.faces(self, upper: Upper, at: Int) -> Bool {
 }
 
 // The parts of a reading's rank that don't depend on what other readings there are.
-pub fn explained_and_votes(rows: [Row], reading: [Spot]) -> (Int, Int) {
-  (explained(rows, reading), own_votes(rows, reading).sum())
+pub fn own_rank(rows: [Row], reading: [Spot]) -> (Int, Int, Int) {
+  (marks_met(rows, reading), explained(rows, reading), own_votes(rows, reading).sum())
 }
 
 pub fn explained(rows: [Row], reading: [Spot]) -> Int {
@@ -360,7 +365,7 @@ pub fn conflicts(rows: [Row], options: Options, reading: [Spot]) -> List<Conflic
   votes = own_votes(rows, reading)
   List.filled_by(rows.size, row => row).filter_map(row => {
     is_detail = reading.all(spot => spot.parent != row)
-    if is_detail and rows[row].mark == :detail { return none }
+    if rows[row].mark == if is_detail { Mark.detail } else { Mark.subtotal } { return none }
 
     if votes[row] < 0
         or is_unlabeled_difference(rows, reading, row)
@@ -418,7 +423,7 @@ fn rests_on_unclear_depths(rows: [Row], reading: [Spot], row: Int) -> Bool {
 }
 
 fn looks_like_total(rows: [Row], reading: [Spot], row: Int) -> Bool {
-  if rows[row].label == "Total" { return true }
+  if rows[row].label == "Total" or rows[row].mark == :subtotal { return true }
   if rows[row].label == "Net" and reading.count(spot => spot.parent is none) != 1 { return true }
   own = rows[row].depth else return false
   for other, spot in reading {
