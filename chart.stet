@@ -139,8 +139,9 @@ pub type Column {
   pub readonly cells: List<List<Run>>,
   // These are laid out like the cells. The list is empty unless the row at `end` may be a mix.
   pub readonly tails: List<List<Tail>> = [],
-  // What all its rows so far add up to.
+  // What all its rows so far add up to, and the same without those that are marked as subtotals.
   flat_sum: i128 = 0,
+  marked_sum: i128 = 0,
   is_complete: Bool = true,
   pub readonly spent: Work = 0,
 }
@@ -148,6 +149,7 @@ pub type Column {
   claim @cells.size - 1 <= @end <= most_rows
   claim every rows, cell in @cells { is_rising(cell) and all_fit(cell, rows) }
   claim -(1 << 63) * @cells.size <= @flat_sum <= (1 << 63) * @cells.size
+  claim -(1 << 63) * @cells.size <= @marked_sum <= (1 << 63) * @cells.size
   claim @tails.is_empty() or @tails.size == @cells.size
   claim every rows, cell in @tails {
     every tail in cell {
@@ -342,10 +344,11 @@ fn Chart.add_totals(edit self, column: Column, start: Int, root: Int) {
     best_repeat = none
   }
 
-  if (best_evident else best_repeat) is some(children)
-      and not @keeps(tree, children, column, is_sum: sum_backing == children.backing) {
-    return
-  }
+  // The two are kept or left out together, and either may be the one that meets more marks.
+  is_kept = (best_evident is some(evident)
+      and @keeps(tree, evident, column, is_sum: sum_backing == evident.backing))
+    or (best_repeat is some(repeat) and @keeps(tree, repeat, column, is_sum: true))
+  if not is_kept { return }
 
   if best_evident is some(children) { @add(Tree { ..tree, has_evidence: true }, children) }
   proof columns_agree(old self, self, start + 1, column.end)
@@ -378,7 +381,7 @@ pub fn Chart.work_of_differences(self, column: Column, start: Int) -> Work {
 
 // Each tree makes new sums, which make more trees, so a low breadth isn't enough to stop chance
 // sums from multiplying. A search that's cut short keeps only the shortest few from each row, any
-// grand total, and those that the hints back.
+// grand total, and those that the hints or a mark back.
 fn Chart.keeps(self, tree: Tree, children: Run, column: Column, is_sum: Bool) -> Bool {
   proved require is_in_table(tree, @amounts, @rules.side) and not tree.is_leaf()
   proved require column.start() == tree.children_start() + 1
@@ -389,9 +392,25 @@ fn Chart.keeps(self, tree: Tree, children: Run, column: Column, is_sum: Bool) ->
   subtotals_so_far = @trees[tree.start].size - 1
   subtotals_so_far < cut_short_subtotals_per_start
     or tree.end - tree.start == @amounts.size
-    or (@is_hinted(tree)
-      and (is_sum or @has_room_for_difference(tree))
-      and @has_most_backing(children, tree.children_start(), column))
+    or ((is_sum or @has_room_for_difference(tree)) and @is_backed(tree, children, column))
+}
+
+// A labeled or marked total matches many runs by chance, so its own backing says little. No other
+// run of the same rows may have more marks, nor more votes unless the total is marked.
+fn Chart.is_backed(self, tree: Tree, children: Run, column: Column) -> Bool {
+  proved require is_in_table(tree, @amounts, @rules.side) and not tree.is_leaf()
+  proved require column.start() == tree.children_start() + 1
+  claim never panics
+
+  is_marked = @marks[tree.root] == :subtotal
+  if not is_marked and not @is_hinted(tree) { return false }
+
+  ending_by(@trees[tree.children_start()], column.end).all(first => {
+    column.runs_from(first.end).all(rest => {
+      other = first.backing.plus(rest.backing)
+      if is_marked { other.marks <= children.backing.marks } else { other <= children.backing }
+    })
+  })
 }
 
 // With small amounts, a labeled row is a difference of nearly any stretch above it. So a label
@@ -402,17 +421,6 @@ fn Chart.has_room_for_difference(self, tree: Tree) -> Bool {
   @tree_counts[tree.end] < cut_short_trees_per_difference
     or tree.start == 0
     or @hints.depth_vote(tree.root, tree.start, tree.end) > 0
-}
-
-// Whether no run from `start` to the end of the column has more backing. A labeled total matches
-// many runs by chance, so its own votes say little.
-fn Chart.has_most_backing(self, run: Run, start: Int, column: Column) -> Bool {
-  proved require 0 <= start < @trees.size and column.start() == start + 1
-  claim never panics
-
-  ending_by(@trees[start], column.end).all(first => {
-    column.runs_from(first.end).all(rest => first.backing.plus(rest.backing) <= run.backing)
-  })
 }
 
 fn Chart.add(edit self, tree: Tree, children: Run) {
@@ -476,7 +484,7 @@ fn Chart.extended(self, take column: Column) -> Column {
   row = column.start() - 1
   firsts = ending_by(@trees[row], column.end)
   total = @matching_sums(column.end, :below)
-  column.extended(firsts, @amounts[row], @bounds[row], total, @rules)
+  column.extended(firsts, @amounts[row], @marks[row], @bounds[row], total, @rules)
 }
 
 // This is given only the parts of the chart that later columns leave alone. So a column comes out
@@ -485,6 +493,7 @@ fn Column.extended(
   take self,
   firsts: [Tree],
   amount: Int,
+  mark: Mark?,
   before: Bounds,
   total: Range?,
   rules: Rules,
@@ -518,8 +527,9 @@ fn Column.extended(
 
   found.retain(run => before.might_use(run.sum, total))
   flat_sum = @flat_sum + amount
+  marked_sum = if mark == :subtotal { @marked_sum } else { @marked_sum + amount }
   useful = found.size
-  if useful > rules.breadth { runs.narrow(edit found, rules.breadth, flat_sum) }
+  if useful > rules.breadth { runs.narrow(edit found, rules.breadth, flat_sum, marked_sum) }
   if found.size < useful {
     @is_complete = false
     @spent = @spent.saturating_add(work.of_narrowing(useful))
@@ -536,6 +546,7 @@ fn Column.extended(
   }
 
   @flat_sum = flat_sum
+  @marked_sum = marked_sum
   @cells.push(found)
   self
 }

@@ -51,8 +51,8 @@ pub fn default_tail_breadth(row_count: Size) -> Breadth {
   max(16, 300_000_000 / side / side / side / side)
 }
 
-// Keeps the same kinds as `runs.narrow` does: the `breadth` with the most merit, the one that the
-// hints favor, and the one in which each of the rows is a detail.
+// Keeps the same kinds as `runs.narrow` does: the `breadth` with the most marks and then merit, the
+// one that the hints favor, and the one in which each of the rows is a detail.
 pub fn narrow(edit all: List<Lead>, breadth: Breadth, rows: Int) {
   claim never panics
   claim every lead in all { (old all).has(lead) }
@@ -60,6 +60,7 @@ pub fn narrow(edit all: List<Lead>, breadth: Breadth, rows: Int) {
   if all.size - 2 <= breadth { return }
 
   all.sort_by_int(lead => lead.merit)
+  if all.any(lead => lead.backing.marks > 0) { all.sort_by_int(lead => lead.backing.marks) }
   favored = all.max_by(lead => (lead.backing, lead.merit))?.step
   best = all.split_off(all.size - breadth)
   all.retain(lead => lead.size == rows or lead.step == favored)

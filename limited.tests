@@ -6,7 +6,7 @@ import ./chart { Chart, Rules, Tree }
 import ./hints { Hints }
 import ./tests/helpers {
   expect_best_of, expect_signs_add_up, layered_listing, layered_style, layouts, nested_table,
-  rows_of, signed_table, with_random_hints, with_random_net_hints,
+  rows_of, signed_table, with_random_hints, with_random_marks, with_random_net_hints,
 }
 import ./tests/model { Listing, Run, Span }
 import ./tests/reports { Style }
@@ -133,6 +133,26 @@ test "a narrow search for differences agrees with the model, on the readings tha
   }
 }
 
+test "a narrow search of a marked table agrees with the model, on the readings that it tried" (
+  seed: Int,
+) {
+  set_time_limit(120s)
+  var rng = random.new(seed)
+  allows_differences = rng.chance(0.5)
+  size = rng.between(7, 12)
+  plain = if allows_differences {
+    signed_table(size, edit rng)
+  } else {
+    nested_table(size, edit rng)
+  }
+
+  rows = if rng.chance(0.5) { plain } else { with_random_hints(plain, edit rng) }
+  options = Options { allowance: rng.below(3) / 2, allows_differences }
+  if Listing.of_at_most(2000, with_random_marks(rows, edit rng), options) is some(listing) {
+    expect_narrow_searches_agree(listing)
+  }
+}
+
 // A zero between two sections could be in the second, or directly under the grand total. A limited
 // search doesn't promise to try both in every report, so these are fixed samples.
 test "a limited search of a long report marks just the zeros between sections, and their totals" {
@@ -188,6 +208,55 @@ test "a search that's cut short finds the details of a labeled report with a gra
     // much for one section as for two. That's a tie after a full search too.
     expect found.conflicts.is_empty() or (has_depths and style.side == :either)
   }
+}
+
+test "however narrow the search, a report's subtotals are all found if they're all marked" (
+  seed: Int,
+) {
+  set_time_limit(120s)
+  var rng = random.new(seed)
+  style = Style {
+    ..variance_style(edit rng),
+    has_hints: false,
+    has_grand_total: rng.chance(0.7),
+    largest_amount: [3, 100, 10_000][rng.below(3)],
+  }
+
+  report = reports.generate(style, seed)
+  all_marked = report.marked_rows()
+  totals_marked =
+    all_marked.map(row => if row.mark == :detail { Row { ..row, mark: none } } else { row })
+  for plain in [all_marked, totals_marked] {
+    rows = if rng.chance(0.5) { plain } else { with_random_hints(plain, edit rng) }
+    for found in [subtotals.recover(rows, Options { breadth: 1 }), cut_short_search(rows)] {
+      expect found.details.all(row => rows[row].mark != :subtotal)
+      expect report.details().all(row => rows[row].mark is none or found.details.has(row))
+    }
+  }
+}
+
+test "a search that's cut short keeps a marked total of a long list, wherever it stands" (
+  seed: Int,
+) {
+  var rng = random.new(seed)
+  amounts = List.filled_by(80, _ => rng.between(1, 10))
+  (start, end) = (rng.between(1, 20), rng.between(60, 79))
+  total = if rng.chance(0.5) { start } else { end }
+  var rows = rows_of(amounts)
+  rows.insert(total, Row { amount: amounts[start..end].sum(), mark: :subtotal })
+  expect cut_short_search(rows).forest.nodes[total].is_subtotal()
+}
+
+test "a search that's cut short keeps a chain of marked subtotals that each have one child" {
+  chain = rows_of([0]) + List.filled(8, Row { amount: 0, mark: :subtotal })
+  expect cut_short_search(chain + rows_of([77]), Options { side: :below }).details == [0, 9]
+}
+
+test "a search that's cut short keeps a long marked statement whole" {
+  report = statements.generate(Plan { results: 30 }, each(0..5))
+  rows = report.marked_rows().map(row => Row { amount: row.amount, mark: row.mark })
+  found = cut_short_search(rows, Options { allows_differences: true })
+  expect found.forest.nodes.map(node => node.end - node.start) == report.spans
 }
 
 test "a search that's cut short keeps a long labeled statement whole" {

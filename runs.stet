@@ -154,23 +154,26 @@ pub fn default_breadth(row_count: Size) -> Breadth {
   max(32, 4_000_000 / side / side)
 }
 
-// Keeps the `breadth` runs with the most merit. It also keeps the one that the hints favor, and the
-// one in which every row is a detail, which a long list with many chance sums needs.
-pub fn narrow(edit runs: List<Run>, breadth: Breadth, flat_sum: i128) {
+// Keeps the `breadth` runs with the most marks, and then the most merit. It also keeps the one that
+// the hints favor, and the one in which every row is a detail, which a long list with many chance
+// sums needs. The one with `marked_sum` is the same, but for the rows that are marked as subtotals.
+pub fn narrow(edit runs: List<Run>, breadth: Breadth, flat_sum: i128, marked_sum: i128) {
   claim never panics
   claim if is_rising(old runs) { is_rising(runs) }
   claim every run in runs { (old runs).has(run) }
 
   if runs.size - 2 <= breadth { return }
 
-  var merits = runs.map(run => run.merit)
-  sorted.select_nth(edit merits, merits.size - breadth, (a, b) => a < b)
-  lowest = merits[merits.size - breadth]
+  var ranks = runs.map(run => run.rank())
+  sorted.select_nth(edit ranks, ranks.size - breadth, (a, b) => a < b)
+  lowest = ranks[ranks.size - breadth]
   favored = runs.max_by(run => (run.backing, run.merit))?.sum
-  var room_at_lowest = breadth - merits.count(merit => merit > lowest)
+  var room_at_lowest = breadth - ranks.count(rank => rank > lowest)
   runs.retain(run => {
-    if run.merit == lowest { room_at_lowest -= 1 }
-    is_among_best = run.merit > lowest or (run.merit == lowest and room_at_lowest >= 0)
-    is_among_best or run.sum == flat_sum or run.sum == favored
+    if run.rank() == lowest { room_at_lowest -= 1 }
+    is_among_best = run.rank() > lowest or (run.rank() == lowest and room_at_lowest >= 0)
+    is_among_best or run.sum == flat_sum or run.sum == marked_sum or run.sum == favored
   })
 }
+
+fn Run.rank(self) -> (Int, Int) { (@backing.marks, @merit) }

@@ -17,7 +17,15 @@ spec fn column_of(chart: Chart, start: Int, end: Int) -> Column? {
   below = try column_of(chart, start + 1, end)
   firsts = fitting(chart.trees[start], end)
   total = chart.matching_sums(end, :below)
-  extension(below, firsts, chart.amounts[start], chart.bounds[start], total, chart.rules)
+  extension(
+    below,
+    firsts,
+    chart.amounts[start],
+    chart.marks[start],
+    chart.bounds[start],
+    total,
+    chart.rules,
+  )
 }
 
 spec fn can_extend(column: Column, firsts: [Tree], before: Bounds, total: Range?) -> Bool {
@@ -34,13 +42,14 @@ fn extension(
   below: Column,
   firsts: [Tree],
   amount: Int,
+  mark: Mark?,
   before: Bounds,
   total: Range?,
   rules: Rules,
 ) -> Column? {
   proved require can_extend(below, firsts, before, total)
 
-  below.extended(firsts, amount, before, total, rules)
+  below.extended(firsts, amount, mark, before, total, rules)
 }
 
 pub spec fn is_column(chart: Chart, start: Int, end: Int, column: Column) -> Bool {

@@ -24,6 +24,14 @@ pub fn Report.details(self) -> List<Int> {
   List.filled_by(@spans.size, row => row).filter(row => @spans[row] == 1)
 }
 
+// The rows, each marked as what it really is.
+pub fn Report.marked_rows(self) -> List<Row> {
+  List.filled_by(@rows.size, row => Row {
+    ..@rows[row],
+    mark: if @spans[row] == 1 { :detail } else { :subtotal },
+  })
+}
+
 pub fn generate(style: Style, seed: Int) -> Report {
   var report = Report {}, rng = random.new(seed)
   if style.has_grand_total {
