@@ -317,6 +317,43 @@ test "however short the search is cut, wrong details come with a conflict if the
   }
 }
 
+// A mark clears its own row's conflict, which must not have been the only warning.
+test "after any search with true labels and some true marks, wrong details come with a conflict" (
+  seed: Int,
+) {
+  set_time_limit(120s)
+  var rng = random.new(seed)
+  options = Options { allows_differences: rng.chance(0.3) }
+  report = if options.allows_differences {
+    plan = Plan {
+      results: 2,
+      shops: rng.between(1, 2),
+      result_label: "Total",
+      largest_amount: 8,
+      zero_share: 0.1,
+    }
+
+    statements.generate(plan, seed)
+  } else {
+    reports.generate(layered_style(edit rng), seed)
+  }
+
+  if report.details().size == report.rows.size { return }
+
+  share = [0.2, 0.8][rng.below(2)]
+  marked =
+    report.marked_rows().map(row => if rng.chance(share) { row } else { Row { ..row, mark: none } })
+  for rows in layouts(marked, edit rng) {
+    for found in [
+      subtotals.recover(rows, options),
+      subtotals.recover(rows, Options { ..options, breadth: 1 }),
+      cut_short_search(rows, options),
+    ] {
+      expect found.details == report.details() or not found.conflicts.is_empty()
+    }
+  }
+}
+
 test "a search with a budget gives the whole answer or none, so it's never cut short silently" (
   seed: Int,
 ) {

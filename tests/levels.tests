@@ -2,7 +2,7 @@
 import random
 import subtotals { Conflict, Forest, Options, Row, Side }
 import ./helpers {
-  nested_table, rows_of, signed_table, sketch, totals_several, with_random_hints,
+  nested_table, rows_of, signed_table, sketch, totals_several, with_random_hints, with_random_marks,
   with_random_net_hints,
 }
 import ./model
@@ -149,6 +149,23 @@ test "no detail is the sum of several loose trees beside it, whatever the hints"
             expect not totals_several(rows[row].amount, amounts, allowance)
           }
         }
+      }
+    }
+  }
+}
+
+test "no detail is the sum of several loose trees beside it, unless it's marked as a detail" (
+  seed: Int,
+) {
+  var rng = random.new(seed)
+  for _ in 0..10 {
+    rows = with_random_marks(nested_table(rng.between(6, 18), edit rng), edit rng)
+    side = Side.all[rng.below(3)]
+    found = subtotals.recover(with_random_hints(rows, edit rng), Options { side })
+    expect found.is_exhaustive
+    for row in found.details.filter(detail => rows[detail].mark != :detail) {
+      for roots in loose_neighbors(found.forest, row, side) {
+        expect not totals_several(rows[row].amount, roots.map(root => rows[root].amount), 0)
       }
     }
   }

@@ -1,5 +1,7 @@
+import random
 import subtotals { Conflict, Mark, Options, Placement, Row, Tie }
-import ./helpers { rows_of, sketch }
+import ./helpers { layered_style, rows_of, sketch }
+import ./reports
 
 const subtracting = Options { allows_differences: true }
 
@@ -125,4 +127,22 @@ test "where marks clash, the other rules choose, and the one that loses is repor
   expect outcome(marked(marked(rows_of([5, 5]), 0, :subtotal), 1, :subtotal)) == "[5]=5? !0"
   rows = marked(marked(rows_of([5, 3, 2, 10]), 0, :subtotal), 3, :subtotal)
   expect outcome(rows) == "[5 3 2]=10 !0"
+}
+
+test "checking each conflict against a labeled report and marking it ends in the true details" (
+  seed: Int,
+) {
+  var rng = random.new(seed)
+  report = reports.generate(layered_style(edit rng), seed)
+  if report.details().size == report.rows.size { return }
+
+  truth = report.marked_rows()
+  var rows = copy report.rows, found = subtotals.recover(report.rows)
+  while found.conflicts.first() is some(conflict) {
+    expect rows[conflict.row].mark is none
+    rows[conflict.row].mark = truth[conflict.row].mark
+    found = subtotals.recover(rows)
+  }
+
+  expect found.details == report.details()
 }
