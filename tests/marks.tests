@@ -1,7 +1,7 @@
 import random
 import subtotals { Conflict, Mark, Options, Placement, Row, Tie }
 import ./helpers { layered_style, rows_of, sketch }
-import ./reports
+import ./reports { Report, Style }
 
 const subtracting = Options { allows_differences: true }
 
@@ -132,10 +132,17 @@ test "where marks clash, the other rules choose, and the one that loses is repor
 test "checking each conflict against a labeled report and marking it ends in the true details" (
   seed: Int,
 ) {
+  set_time_limit(120s)
   var rng = random.new(seed)
-  report = reports.generate(layered_style(edit rng), seed)
-  if report.details().size == report.rows.size { return }
+  for _ in 0..20 {
+    // Chance sums overrule the labels most often where the amounts are tiny.
+    style = Style { ..layered_style(edit rng), has_grand_total: rng.chance(0.2), largest_amount: 3 }
+    report = reports.generate(style, rng.below(1 << 60))
+    if report.details().size < report.rows.size { expect_correctable(report) }
+  }
+}
 
+fn expect_correctable(report: Report) {
   truth = report.marked_rows()
   var rows = copy report.rows, found = subtotals.recover(report.rows)
   while found.conflicts.first() is some(conflict) {
