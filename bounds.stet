@@ -67,3 +67,14 @@ pub fn Bounds.might_use(self, sum: i128, total: Range?) -> Bool {
   (@sums is some(sums) and sums.shifted(sum).meets(goal))
     or (@remainders is some(left) and left.shifted(-sum).meets(goal))
 }
+
+// A quick way to see that `might_use` holds for all of `low..=high`. It doesn't see every such
+// case.
+pub fn Bounds.might_use_all(self, low: i128, high: i128, total: Range?) -> Bool {
+  if @shortfalls is some(shortfalls) and shortfalls.has(low) and shortfalls.has(high) {
+    return true
+  }
+
+  goal = total else return false
+  @sums is some(sums) and sums.shifted(low).meets(goal) and sums.shifted(high).meets(goal)
+}

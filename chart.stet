@@ -139,6 +139,8 @@ pub type Column {
   pub readonly cells: List<List<Run>>,
   // These are laid out like the cells. The list is empty unless the row at `end` may be a mix.
   pub readonly tails: List<List<Tail>> = [],
+  // No run starts further up than this.
+  top_run: Int,
   // What all its rows so far add up to, and the same without those that are marked as subtotals.
   flat_sum: i128 = 0,
   marked_sum: i128 = 0,
@@ -162,7 +164,7 @@ fn Column.new(end: Size, may_mix: Bool) -> Column {
   var cells = List<List<Run>>()
   cells.reserve(16)
   cells.push([Run {}])
-  Column { end, cells, tails: if may_mix { [[Tail.empty()]] } else { [] } }
+  Column { end, cells, top_run: end, tails: if may_mix { [[Tail.empty()]] } else { [] } }
 }
 
 pub fn Column.start(self) -> Int { @end + 1 - @cells.size }
@@ -253,7 +255,7 @@ fn Chart.search_column(edit self, end: Int) {
     if start < min(top, @earliest_starts[end]) { break }
     if @may_total(start - 1, :above) { @add_totals(column, start, start - 1) }
     if @may_total(end, :below) { @add_totals(column, start, end) }
-    column = @extended(column)
+    @extend(edit column)
     if column.goes_on_from(start) { top = min(top, @earliest_starts[start]) }
   }
 
@@ -470,62 +472,64 @@ fn Chart.children_backing(self, tree: Tree) -> Backing {
 fn is_evidence(first: Tree, column: Column) -> Bool { first.end < column.end or first.has_evidence }
 
 // Adds the runs that start one row further up.
-fn Chart.extended(self, take column: Column) -> Column {
+fn Chart.extend(self, edit column: Column) {
   proved require column.end <= @amounts.size
   proved require column.start() > 0 and is_column(self, column.start(), column.end, column)
   claim never panics
-  claim result.end == old column.end and is_column(self, result.start(), result.end, result)
-  claim result.cells.size == old column.cells.size + 1
-    and result.cells[..result.cells.size - 1] == old column.cells
-  claim result.tails.is_empty() == old column.tails.is_empty()
-  claim result.tails.is_empty() or result.tails[..result.tails.size - 1] == old column.tails
-  claim is_grounded(self, result, result.start()) and has_linked_tails(self, result, result.start())
+  claim column.end == old column.end and is_column(self, column.start(), column.end, column)
+  claim column.cells.size == old column.cells.size + 1
+    and column.cells[..column.cells.size - 1] == old column.cells
+  claim column.tails.is_empty() == old column.tails.is_empty()
+  claim column.tails.is_empty() or column.tails[..column.tails.size - 1] == old column.tails
+  claim is_grounded(self, column, column.start()) and has_linked_tails(self, column, column.start())
 
   row = column.start() - 1
   firsts = ending_by(@trees[row], column.end)
   total = @matching_sums(column.end, :below)
-  column.extended(firsts, @amounts[row], @marks[row], @bounds[row], total, @rules)
+  column.extend(firsts, @amounts[row], @marks[row], @bounds[row], total, @rules)
 }
 
 // This is given only the parts of the chart that later columns leave alone. So a column comes out
 // the same when it's worked out again, even if it was narrowed.
-fn Column.extended(
-  take self,
+fn Column.extend(
+  edit self,
   firsts: [Tree],
   amount: Int,
   mark: Mark?,
   before: Bounds,
   total: Range?,
   rules: Rules,
-) -> Column {
+) {
   proved require can_extend(self, firsts, before, total)
   claim never panics
-  claim result.end == old @end
-  claim result.cells.size == old @cells.size + 1
-    and result.cells[..result.cells.size - 1] == old @cells
-  claim every run in result.cells[result.cells.size - 1] {
+  claim @end == old @end
+  claim @cells.size == old @cells.size + 1 and @cells[..@cells.size - 1] == old @cells
+  claim every run in @cells[@cells.size - 1] {
     has_run(firsts, old self, run.sum, run.sum, none, run.backing)
   }
 
-  claim result.tails.is_empty() == old @tails.is_empty()
-  claim if result.tails.last() is some(tails) {
-    result.tails[..result.tails.size - 1] == old @tails and every tail in tails {
+  claim @tails.is_empty() == old @tails.is_empty()
+  claim if @tails.last() is some(tails) {
+    @tails[..@tails.size - 1] == old @tails and every tail in tails {
       differences.has_amounts(firsts, old self, tail.step, tail.amounts)
     }
   }
 
   var found = List<Run>()
-  for first in firsts {
+  for first in firsts[firsts.partition_point(tree => tree.end < @top_run)..] {
     invariant is_rising(found) and all_fit(found, @cells.size)
     invariant every run in found { has_run(firsts, self, run.sum, run.sum, none, run.backing) }
 
     rests = @runs_from(first.end)
     if rests.is_empty() { continue }
-    found = runs.merged(found, first.as_run(), rests, proof_only(@cells.size))
+    runs.merge(edit found, first.as_run(), rests, proof_only(@cells.size))
     @spent = @spent.saturating_add(work.of_merging(rests.size, found.size))
   }
 
-  found.retain(run => before.might_use(run.sum, total))
+  is_all_useful =
+    found.size > 1 and before.might_use_all(found[0].sum, found[found.size - 1].sum, total)
+  if not is_all_useful { found.retain(run => before.might_use(run.sum, total)) }
+
   flat_sum = @flat_sum + amount
   marked_sum = if mark == :subtotal { @marked_sum } else { @marked_sum + amount }
   useful = found.size
@@ -545,10 +549,10 @@ fn Column.extended(
     @tails.push(differences.tails_of(firsts, self, leads))
   }
 
+  if not found.is_empty() { @top_run = @start() - 1 }
   @flat_sum = flat_sum
   @marked_sum = marked_sum
   @cells.push(found)
-  self
 }
 
 // Works out the runs within `start..end` again, since it would take too much memory to keep them.
@@ -565,7 +569,7 @@ pub fn Chart.column(self, start: Int, end: Int) -> Column {
     invariant every done in row..end { is_grounded(self, column, done) }
     invariant every done in row..end { has_linked_tails(self, column, done) }
 
-    column = @extended(column)
+    @extend(edit column)
   }
 
   column
@@ -666,12 +670,12 @@ pub fn Chart.steps(self, column: Column, goal: Goal) -> List<Step> {
     invariant every step in steps { meets(firsts, column, goal, step) }
 
     if first.end > column.end { break }
+    rests = column.runs_from(first.end)
+    if rests.is_empty() { continue }
     if goal.has_evidence is some(has_evidence) and has_evidence != is_evidence(first, column) {
       continue
     }
 
-    rests = column.runs_from(first.end)
-    if rests.is_empty() { continue }
     for rest in runs.count_below(rests, goal.sums.low - first.amount)..rests.size {
       invariant if steps.is_empty() {
         every step: Step {

@@ -89,6 +89,10 @@ pub fn count_below(runs: [Run], sum: i128) -> Int {
   proved require is_rising(runs)
   claim 0 <= result <= runs.size and every at, run in runs { (at < result) == (run.sum < sum) }
 
+  // Most rows are nowhere near what a long stretch adds up to.
+  if runs.is_empty() or sum <= runs[0].sum { return 0 }
+  if sum > runs[runs.size - 1].sum { return runs.size }
+
   runs.partition_point(run => run.sum < sum)
 }
 
@@ -100,48 +104,58 @@ pub spec fn comes_from(run: Run, runs: [Run], first: Run, rests: [Run]) -> Bool 
     }
 }
 
-// Returns `runs`, along with `first` followed by each of `rests`. All are in order of their sums.
-pub fn merged(runs: [Run], first: Run, rests: [Run], rows: ProofOnly<Int>) -> List<Run> {
+// Adds `first` followed by each of `rests`. All are in order of their sums. There can be far more
+// runs than rests, so this moves them only to make room, and then in blocks.
+pub fn merge(edit runs: List<Run>, first: Run, rests: [Run], rows: ProofOnly<Int>) {
   proved require is_rising(runs) and is_rising(rests)
   proved require rows <= most_rows and all_fit(runs, rows)
   proved require fits(first, most_rows) and all_fit(rests, most_rows)
   proved require every rest in rests { fits(first.followed_by(rest), rows) }
   claim never panics
-  claim is_rising(result) and all_fit(result, rows)
-  claim every run in result { comes_from(run, runs, first, rests) }
+  claim is_rising(runs) and all_fit(runs, rows)
+  claim every run in runs { comes_from(run, old runs, first, rests) }
 
-  var all = List<Run>(), next = 0
-  all.reserve(runs.size + rests.size)
-  for rest in rests {
-    // Each run is added after all those with smaller sums.
-    invariant is_rising(all) and all_fit(all, rows) and 0 <= next <= runs.size
-    invariant every done in all { next == runs.size or done.sum < runs[next].sum }
-
-    var run = first.followed_by(rest)
-    while next < runs.size and runs[next].sum <= run.sum {
-      invariant is_rising(all)
-        and all_fit(all, rows)
-        and 0 <= next <= runs.size
-        and run.sum == first.sum + rest.sum
-      invariant comes_from(run, runs, first, rests) and fits(run, rows)
-      invariant every done in all { comes_from(done, runs, first, rests) }
-      invariant every done in all { next == runs.size or done.sum < runs[next].sum }
-      invariant every done in all { done.sum < run.sum }
-
-      if runs[next].sum < run.sum {
-        all.push(runs[next])
-      } else {
-        run = run.improved_by(runs[next])
-      }
-
-      next += 1
+  if runs.is_empty() {
+    // Most trees are single details, which change nothing else.
+    runs = if first == Run { sum: first.sum, sections: none } {
+      rests.map(rest => Run { ..rest, sum: first.sum + rest.sum, sections: none })
+    } else {
+      rests.map(rest => first.followed_by(rest))
     }
 
-    all.push(run)
+    return
   }
 
-  all.extend(runs[next..])
-  all
+  var insertions = List<Insertion>(), next = 0
+  insertions.reserve(rests.size)
+  for rest in rests {
+    run = first.followed_by(rest)
+    while next + stride < runs.size and runs[next + stride].sum <= run.sum { next += stride }
+    while next < runs.size and runs[next].sum < run.sum { next += 1 }
+    if next < runs.size and runs[next].sum == run.sum {
+      runs[next] = runs[next].improved_by(run)
+    } else {
+      insertions.push(Insertion { at: next, run })
+    }
+  }
+
+  insert_all(edit runs, insertions)
+}
+
+// How many runs to pass over at a time, in looking for a sum.
+const stride = 8
+
+// A run that belongs just before the one that's now at this position.
+data Insertion { at: Int, run: Run }
+
+fn insert_all(edit runs: List<Run>, insertions: [Insertion]) {
+  var end = runs.size
+  runs.grow_by(insertions.size, Run {})
+  for earlier, Insertion { at, run } in reverse insertions {
+    if at < end { runs.copy_items(at, at + earlier + 1, end - at) }
+    runs[at + earlier] = run
+    end = at
+  }
 }
 
 // How many sums to keep for each stretch of rows.
@@ -154,26 +168,34 @@ pub fn default_breadth(row_count: Size) -> Breadth {
   max(32, 4_000_000 / side / side)
 }
 
-// Keeps the `breadth` runs with the most marks, and then the most merit. It also keeps the one that
-// the hints favor, and the one in which every row is a detail, which a long list with many chance
-// sums needs. The one with `marked_sum` is the same, but for the rows that are marked as subtotals.
+// Keeps the `breadth` runs with the most merit, taking first those that meet the most marks. It
+// also keeps the one that the hints favor, and the one in which every row is a detail, which a long
+// list with many chance sums needs. The one with `marked_sum` is the same, but for the rows that
+// are marked as subtotals.
 pub fn narrow(edit runs: List<Run>, breadth: Breadth, flat_sum: i128, marked_sum: i128) {
+  proved require all_fit(runs, most_rows)
   claim never panics
   claim if is_rising(old runs) { is_rising(runs) }
   claim every run in runs { (old runs).has(run) }
 
   if runs.size - 2 <= breadth { return }
 
-  var ranks = runs.map(run => run.rank())
+  favored = runs.max_by(run => (run.backing.marks, run.backing.votes, run.merit))
+    else panic("there are more runs than the breadth")
+  (most_marks, favored_sum) = (favored.backing.marks, favored.sum)
+  var ranks = runs.map(run => run.rank(most_marks))
   sorted.select_nth(edit ranks, ranks.size - breadth, (a, b) => a < b)
   lowest = ranks[ranks.size - breadth]
-  favored = runs.max_by(run => (run.backing, run.merit))?.sum
   var room_at_lowest = breadth - ranks.count(rank => rank > lowest)
   runs.retain(run => {
-    if run.rank() == lowest { room_at_lowest -= 1 }
-    is_among_best = run.rank() > lowest or (run.rank() == lowest and room_at_lowest >= 0)
-    is_among_best or run.sum == flat_sum or run.sum == marked_sum or run.sum == favored
+    rank = run.rank(most_marks)
+    if rank == lowest { room_at_lowest -= 1 }
+    is_among_best = rank > lowest or (rank == lowest and room_at_lowest >= 0)
+    is_among_best or run.sum == flat_sum or run.sum == marked_sum or run.sum == favored_sum
   })
 }
 
-fn Run.rank(self) -> (Int, Int) { (@backing.marks, @merit) }
+// No merit makes up for meeting fewer marks. One number is quicker to compare than a pair.
+fn Run.rank(self, most_marks: Int) -> Int {
+  if @backing.marks == most_marks { @merit } else { @merit - 6 * most_rows }
+}

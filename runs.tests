@@ -26,6 +26,18 @@ test "runs with the same sum are merged into the best of each" {
   first = Run { sum: 3, backing: Backing { votes: -1 }, subtotals: 1, merit: 8, sections: 1 }
   rests = [Run { sum: 4, subtotals: 1, merit: 6, sections: 1 }]
   best = [Run { sum: 7, backing: Backing { votes: 2 }, subtotals: 2, merit: 14, sections: 2 }]
-  expect merged(known, first, rests, proof_only(3)) == best
-  expect merged(merged([], first, rests, proof_only(3)), known[0], [Run {}], proof_only(3)) == best
+  expect merged(known, first, rests) == best
+  expect merged(merged([], first, rests), known[0], [Run {}]) == best
+}
+
+fn merged(runs: [Run], first: Run, rests: [Run]) -> List<Run> {
+  var all = copy runs
+  merge(edit all, first, rests, proof_only(3))
+  all
+}
+
+fn runs_of(sums: [u8]) -> List<Run> { Set.of(sums).keys().sorted().map(sum => Run { sum }) }
+
+test "merging keeps each sum once, in order" (known: List<u8>, more: List<u8>) {
+  expect merged(runs_of(known), Run {}, runs_of(more)) == runs_of(known + more)
 }

@@ -49,7 +49,9 @@ fn extension(
 ) -> Column? {
   proved require can_extend(below, firsts, before, total)
 
-  below.extended(firsts, amount, mark, before, total, rules)
+  var column = below
+  column.extend(firsts, amount, mark, before, total, rules)
+  column
 }
 
 pub spec fn is_column(chart: Chart, start: Int, end: Int, column: Column) -> Bool {
