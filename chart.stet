@@ -120,7 +120,9 @@ pub type Chart {
   claim every start, trees in @trees { trees.first()?.end == start + 1 }
   claim every start, trees in @trees {
     every tree in trees {
-      tree.start == start and is_in_table(tree, @amounts, @rules.side)
+      tree.start == start
+        and is_in_table(tree, @amounts, @rules.side)
+        and (tree.is_leaf() or @marks[tree.root] != :detail)
     }
   }
 
@@ -192,7 +194,9 @@ pub fn Chart.of(rows: [Row], rules: Rules, take hints: Hints) -> Chart? {
   claim never panics
   claim result is not none or rules.budget is not none
   claim if result is some(found) {
-    found.amounts == rows.map(row => row.amount) and found.rules == rules
+    found.amounts == rows.map(row => row.amount)
+      and found.marks == rows.map(row => row.mark)
+      and found.rules == rules
   }
 
   claim if result is some(found) {
@@ -241,7 +245,10 @@ pub fn Chart.of(rows: [Row], rules: Rules, take hints: Hints) -> Chart? {
 fn Chart.search_column(edit self, end: Int) {
   proved require 0 < end <= @amounts.size and is_searched(self, 0, end - 1)
   claim never panics
-  claim is_searched(self, 0, end) and @amounts == old @amounts and @rules == old @rules
+  claim is_searched(self, 0, end)
+    and @amounts == old @amounts
+    and @marks == old @marks
+    and @rules == old @rules
 
   @update_bounds(@trees[end - 1][0])
   proof stays_searched(old self, self, end, end)
@@ -307,7 +314,7 @@ fn Chart.add_totals(edit self, column: Column, start: Int, root: Int) {
     and is_column(self, start + 1, column.end, column)
   claim never panics
   claim is_searched(self, start, column.end) and is_column(self, start + 1, column.end, column)
-  claim @amounts == old @amounts and @rules == old @rules
+  claim @amounts == old @amounts and @marks == old @marks and @rules == old @rules
 
   amount = @amounts[root]
   var best_evident: Run? = none, best_repeat: Run? = none
@@ -430,7 +437,7 @@ fn Chart.add(edit self, tree: Tree, children: Run) {
   spec end = tree.children_end()
   proved require is_in_table(tree, @amounts, @rules.side) and not tree.is_leaf()
   proved require is_searched(self, start, end) and can_total(self, tree, children.backing)
-  proved require fits(children, end - start)
+  proved require fits(children, end - start) and @marks[tree.root] != :detail
   claim never panics
   claim is_searched(self, start, end) and agree_up_to(old self, self, start, end)
 
@@ -549,7 +556,7 @@ fn Column.extend(
     @tails.push(differences.tails_of(firsts, self, leads))
   }
 
-  if not found.is_empty() { @top_run = @start() - 1 }
+  if not found.is_empty() { @top_run = @end - @cells.size }
   @flat_sum = flat_sum
   @marked_sum = marked_sum
   @cells.push(found)

@@ -125,6 +125,18 @@ pub fn Hints.conflicts(self, found: Forest, may_subtract: Bool) -> List<Conflict
     }
   }
 
+  claim every conflict in result {
+    found.rows.get(conflict.row) is some(row)
+      and (row.mark is none
+        or (row.mark == :subtotal and not found.nodes[conflict.row].is_subtotal()))
+  }
+
+  claim every row, node in found.nodes {
+    if found.rows[row].mark == :subtotal {
+      node.is_subtotal() or result.has(Conflict { row, kind: :no_sum })
+    }
+  }
+
   is_unclear = List.filled_by(found.nodes.size, row => @has_unclear_depth(row, found.nodes[row]))
   var conflicts = List<Conflict>()
   for row, node in found.nodes {

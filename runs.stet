@@ -128,9 +128,22 @@ pub fn merge(edit runs: List<Run>, first: Run, rests: [Run], rows: ProofOnly<Int
 
   var insertions = List<Insertion>(), next = 0
   insertions.reserve(rests.size)
-  for rest in rests {
+  for done, rest in rests {
+    invariant 0 <= next <= runs.size and runs.size == old runs.size
+    invariant every at, known in runs { known.sum == (old runs)[at].sum }
+    invariant all_fit(runs, rows) and are_in_place(runs, insertions)
+    invariant every known in runs { comes_from(known, old runs, first, rests) }
+    invariant every fresh in insertions {
+      fresh.at <= next
+        and fits(fresh.run, rows)
+        and comes_from(fresh.run, old runs, first, rests)
+        and (done == rests.size or fresh.run.sum < first.sum + rests[done].sum)
+    }
+
+    invariant next == 0 or done == rests.size or runs[next - 1].sum < first.sum + rests[done].sum
+
     run = first.followed_by(rest)
-    while next + stride < runs.size and runs[next + stride].sum <= run.sum { next += stride }
+    while next + stride < runs.size and runs[next + stride].sum < run.sum { next += stride }
     while next < runs.size and runs[next].sum < run.sum { next += 1 }
     if next < runs.size and runs[next].sum == run.sum {
       runs[next] = runs[next].improved_by(run)
@@ -148,10 +161,41 @@ const stride = 8
 // A run that belongs just before the one that's now at this position.
 data Insertion { at: Int, run: Run }
 
+// The insertions are in order, and each one's sum lies between those of its neighbors.
+spec fn are_in_place(runs: [Run], insertions: [Insertion]) -> Bool {
+  every later, insertion in insertions {
+    Insertion { at, run } = insertion
+    0 <= at <= runs.size
+      and (every index, known in runs {
+        if index < at { known.sum < run.sum } else { known.sum > run.sum }
+      })
+      and every earlier in 0..later {
+        insertions[earlier].at <= at and insertions[earlier].run.sum < run.sum
+      }
+  }
+}
+
 fn insert_all(edit runs: List<Run>, insertions: [Insertion]) {
+  proved require is_rising(runs) and are_in_place(runs, insertions)
+  claim never panics
+  claim is_rising(runs)
+  claim every run in runs {
+    (old runs).has(run) or any insertion in insertions { insertion.run == run }
+  }
+
   var end = runs.size
   runs.grow_by(insertions.size, Run {})
   for earlier, Insertion { at, run } in reverse insertions {
+    invariant runs.size == old runs.size + insertions.size and 0 <= end <= old runs.size
+    invariant end == (insertions.get(earlier)?.at else old runs.size)
+    invariant every index in 0..end { runs[index] == (old runs)[index] }
+    invariant every index in end + earlier..runs.size {
+      ((old runs).has(runs[index]) or any insertion in insertions { insertion.run == runs[index] })
+        and (end == 0 or (old runs)[end - 1].sum < runs[index].sum)
+        and (earlier == 0 or insertions[earlier - 1].run.sum < runs[index].sum)
+        and every before in end + earlier..index { runs[before].sum < runs[index].sum }
+    }
+
     if at < end { runs.copy_items(at, at + earlier + 1, end - at) }
     runs[at + earlier] = run
     end = at

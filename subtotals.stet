@@ -111,6 +111,21 @@ pub fn recover(rows: [Row], options: Options = Options {}) -> Recovery {
     }
   }
 
+  // A row that's marked as a detail never comes back as a subtotal.
+  claim every at, row in rows {
+    if row.mark == :detail {
+      result.forest.nodes[at].children.is_empty() and result.details.has(at)
+    }
+  }
+
+  // A marked row is a conflict just if it doesn't come back as it was marked.
+  claim every at, row in rows {
+    if row.mark is some(mark) {
+      result.conflicts.any(conflict => conflict.row == at)
+        == (result.details.has(at) != (mark == :detail))
+    }
+  }
+
   // Unless differences are allowed, adding up the details as they stand is still right.
   claim options.allows_differences
     or every node in result.forest.nodes { not node.is_subtracted and node.sign == :plus }
@@ -185,6 +200,10 @@ internal fn search(rows: [Row], rules: Rules, row_hints: Hints) -> Recovery? {
   prove forest.is_sound(rows, chosen.nodes, chosen.roots, rules.allowance)
   prove every row in 0..rows.size { reading.is_on_side(chosen.nodes, row, rules.side) } by {
     reading.keeps_to_side(candidates, chosen.nodes, row)
+  }
+
+  prove every at, row in rows { chosen.nodes[at].children.is_empty() or row.mark != :detail } by {
+    reading.keeps_to_mark(candidates, chosen.nodes, at)
   }
 
   found = forest.checked(rows, chosen.nodes, chosen.roots, rules.allowance)

@@ -104,7 +104,8 @@ pub spec fn is_settled(chart: Chart, nodes: [Node], row: Int) -> Bool {
     })
     and (node.children.is_empty()
       or (is_within(sum - chart.amounts[row], chart.rules.allowance)
-        and chart.rules.side != wrong_side))
+        and chart.rules.side != wrong_side
+        and chart.marks[row] != :detail))
 }
 
 proof fn run_covers(chart: Chart, trees: [Tree], start: Int, end: Int) {
@@ -162,4 +163,9 @@ pub spec fn is_on_side(nodes: [Node], row: Int, side: Side) -> Bool {
 pub proof fn keeps_to_side(chart: Chart, nodes: [Node], row: Int) {
   require is_settled(chart, nodes, row), every index in 0..nodes.size { is_nested(nodes, index) }
   claim is_on_side(nodes, row, chart.rules.side)
+}
+
+pub proof fn keeps_to_mark(chart: Chart, nodes: [Node], row: Int) {
+  require is_settled(chart, nodes, row)
+  claim nodes[row].children.is_empty() or chart.marks[row] != :detail
 }
