@@ -186,7 +186,6 @@ fn insert_all(edit runs: List<Run>, insertions: [Insertion]) {
   var end = runs.size
   runs.grow_by(insertions.size, Run {})
   for earlier, Insertion { at, run } in reverse insertions {
-    invariant runs.size == old runs.size + insertions.size and 0 <= end <= old runs.size
     invariant end == (insertions.get(earlier)?.at else old runs.size)
     invariant every index in 0..end { runs[index] == (old runs)[index] }
     invariant every index in end + earlier..runs.size {
