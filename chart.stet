@@ -479,7 +479,7 @@ fn Chart.children_backing(self, tree: Tree) -> Backing {
 fn is_evidence(first: Tree, column: Column) -> Bool { first.end < column.end or first.has_evidence }
 
 // Adds the runs that start one row further up.
-fn Chart.extend(self, edit column: Column) {
+inline fn Chart.extend(self, edit column: Column) {
   proved require column.end <= @amounts.size
   proved require column.start() > 0 and is_column(self, column.start(), column.end, column)
   claim never panics

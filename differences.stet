@@ -155,9 +155,12 @@ fn find_mixes(
 
   var found = List<Difference>(), amounts = List<Int>()
   for tree, first in firsts {
+    amounts.clear()
+    amounts.push(first.amount)
     for rest, tail in column.tails_from(first.end) {
-      amounts.clear()
-      amounts.push(first.amount)
+      invariant amounts.first() == first.amount
+
+      amounts.truncate(1)
       amounts.extend(tail.amounts)
       for signs in mixes.find(amounts, total, allowance) {
         children = first.as_run().followed_by(tail.run)

@@ -44,8 +44,9 @@ pub fn find(amounts: [Int], total: Int, allowance: Allowance) -> List<Signs> {
   var outcomes = [plain_sum; 1 << (most_children - 1)], found = List<Signs>()
   for child in 1..amounts.size {
     count = 1 << (child - 1)
+    change = 2 * i128(amounts[child])
     for choice in count..2 * count {
-      outcomes[choice] = outcomes[choice - count] - 2 * i128(amounts[child])
+      outcomes[choice] = outcomes[choice - count] - change
       if not sums.has(outcomes[choice]) { continue }
 
       signs = u8(2 * choice)
