@@ -43,6 +43,7 @@
 - The budget of work is 1,500,000,000 units (1,000,000,000 with differences allowed), or 500 times the square of the number of rows if that's more. It covers finding the ties too. work.stet says what a unit is.
 - A search that's cut short has a breadth of 2, over the whole table. Of the subtotals whose spans begin at the same row, it keeps the shortest, until it has four. It also keeps any that covers the whole table, and any that's marked as a subtotal, if its children meet as many marks as any reading that it tried of those rows. One whose own votes add up to more than 0 is kept too, if its children have as many marks and then votes. Once a row has 12 trees, it only keeps a difference for its mark or its votes if its depth votes for it, or it begins at the top of the table.
 - `indented_row` counts each Unicode space as one column, and a tab as reaching the next multiple of 8.
+- The rules for conflicts that follow are about rows with no mark. Rule 18 covers the others.
 - A detail is a `:no_sum` conflict if its label has a total word, or the row just above or below it is deeper and has the same parent. A subtotal is `:against_hints` if its votes add up to less than 0.
 - Where some label has a total word, a subtotal with none is also `:against_hints` in three cases. The row just beyond its children has a total word and the same depth, and matches those children too, as their sum or as a difference that's allowed. Or that row, or any row under the subtotal, has no depth. Or there's a labeled subtotal anywhere under it whose depth doesn't vote for it.
 - Where some label has a total word, a difference with none is always `:against_hints`.

@@ -29,7 +29,7 @@ fn main() {
 demo/main.stet is a longer program, with dollars and cents, no hints and a tie.
 
 ## What goes in
-A `Row` has an `amount`, and may have a `label` and a `depth` as hints. `indented_row` takes the depth from the space before a label. Amounts are whole numbers of the smallest unit, so pass a Decimal's `.units`. Unless you allow differences, children are only ever added, so give a cost that's subtracted a minus sign.
+A `Row` has an `amount`, and may have a `label` and a `depth` as hints. `indented_row` takes the depth from the space before a label. A row may also have a `mark`, which is `:detail` or `:subtotal`. See "Correcting a conflict". Amounts are whole numbers of the smallest unit, so pass a Decimal's `.units`. Unless you allow differences, children are only ever added, so give a cost that's subtracted a minus sign.
 
 | Option | Default | What it says |
 |-|-|-|
@@ -48,9 +48,48 @@ Rows are named by their positions, from 0.
 | `forest` | `roots`, and in `nodes` each row's `parent`, `children`, span `start..end`, `is_subtracted`, overall `sign` and `is_subtotal()`. `flatten()` gives the rows back, and `signed_total()` adds up the details |
 | `details` | The rows that total nothing. These are the ones to add up, each with its `sign` |
 | `ties`, `is_uncertain(row)` | Each row that an equally good reading gives another parent, span or `is_subtracted`, with one such placement |
-| `conflicts` | Rows whose hints were overruled: `:no_sum` for a "total" that doesn't add up, and so is among the details, and `:against_hints` for a sum that may be chance |
+| `conflicts` | Rows whose hints or marks were overruled: `:no_sum` for a "total" that doesn't add up, and so is among the details, and `:against_hints` for a sum that may be chance |
 | `is_exhaustive` | Whether every reading was considered. It's false for most long reports |
 | `is_cut_short` | Whether there were so many chance sums that far fewer readings were tried, to save time. `is_exhaustive` is then false too |
+
+## Correcting a conflict
+A chance sum can overrule your labels. Check the conflicts against the report, mark a row as what it really is, and run the table again.
+
+```stet
+import reports/subtotals { Row }
+
+fn main() {
+  var rows: List<Row> = [
+    subtotals.indented_row("  Rent", 600),
+    subtotals.indented_row("Total office", 600),
+    subtotals.indented_row("  Flights", 300),
+    subtotals.indented_row("  Hotels", 700),
+    subtotals.indented_row("Total travel", 1000),
+    subtotals.indented_row("  Benefits", 500),
+    subtotals.indented_row("  Training", 100),
+    subtotals.indented_row("  Salaries", 2600),
+    subtotals.indented_row("Total people", 3200),
+  ]
+
+  // The salaries happen to equal the five rows above them.
+  first = subtotals.recover(rows)
+  Console.print("{first.conflicts.map(conflict => conflict.row)}")    // [4, 7]
+  Console.print("{first.forest.signed_total()}")                      // 3200
+
+  rows[7].mark = :detail
+  second = subtotals.recover(rows)
+  Console.print("{second.conflicts.size}")                            // 0
+  Console.print("{second.forest.signed_total()}")                     // 4800
+}
+```
+
+- **A row that's marked `:detail`** totals nothing, whatever it equals.
+- **A row that's marked `:subtotal`** is made one if it can be, even if fewer rows are then explained. One child is enough, and so is a difference, if you allow those. It still has to add up. If it can't, or it loses to other marks, it comes back as a detail with a `:no_sum` conflict.
+- **A row that comes back as you marked it is never a conflict,** whatever its label or depth. It can still be uncertain about its parent, span or sign.
+
+Marks aren't hints. They cast no votes, and a marked row's label and depth count for other rows as they did before.
+
+Marks apply in limited and cut-short searches too, where the sums that meet them are tried first. Those searches can still miss a marked subtotal's children, and you then get a conflict. Without differences, every mark is met if the sums are exact, every subtotal is marked and no mark is wrong.
 
 ## Income statements
 An income statement prints its costs without a sign. Set `allows_differences`, and a subtotal may subtract them.
@@ -84,7 +123,7 @@ A *difference* stands directly below two or more children, so there's none with 
 - **The first child less all the others,** however many.
 - **A mix,** which adds some later nonzero child too. It has at most six children, zeros included. Passing over zeros, no three or more neighboring children may cancel out within the allowance, unless they're all of its children.
 
-A difference counts as a subtotal, and a net word as a total word, in all that follows. But "Other income" is often a detail, so a net word doesn't make a detail a conflict if the whole table is one tree. If any label has a word from either list, a difference with none is always an `:against_hints` conflict.
+A difference counts as a subtotal, and a net word as a total word, in all that follows. But "Other income" is often a detail, so a net word doesn't make a detail a conflict if the whole table is one tree. If any label has a word from either list, a difference with none is an `:against_hints` conflict, unless you mark it as a subtotal.
 
 **Its limits:**
 - **Small amounts make chance differences common,** and so does an allowance. With amounts under about 100 and no hints, expect most rows to be uncertain.
@@ -93,22 +132,23 @@ A difference counts as a subtotal, and a net word as a total word, in all that f
 - **Fewer mixes are tried than sums,** unless you set `breadth`, which then applies to both. `is_exhaustive` is false if any were left out. A high breadth is slow with small amounts: at 1,000, 60 rows can take 10 s.
 
 ## Which reading is best
-1. **The one that explains the most rows.** A tree explains all its rows if some subtotal in it has several children, or has the hints on its side. So two equal neighbors aren't a subtotal and its child on that evidence alone.
-2. **Then the one that keeps the most subtotals of subtotals whole.** Wherever a row could be the sum of two or more nonzero subtotals beside it, a reading scores for having all those rows in one tree. So Europe goes over France and Germany, rather than leaving them loose and being counted again as a detail. That's no tie, and no hint reverses it. Trees that come to zero are no such evidence, and nor is a row that only repeats one subtotal.
-3. **Then the one that agrees best with the hints.** NOTES.md says how they're weighed.
+1. **The one that makes subtotals of the most rows that are marked so.** No reading makes a subtotal of a row that's marked as a detail, and such a row never counts as a possible one below.
+2. **Then the one that explains the most rows.** A tree explains all its rows if some subtotal in it has several children, or has the hints on its side. So two equal neighbors aren't a subtotal and its child on that evidence alone.
+3. **Then the one that keeps the most subtotals of subtotals whole.** Wherever a row could be the sum of two or more nonzero subtotals beside it, a reading scores for having all those rows in one tree. So Europe goes over France and Germany, rather than leaving them loose and being counted again as a detail. That's no tie, and no hint reverses it. Trees that come to zero are no such evidence, and nor is a row that only repeats one subtotal.
+4. **Then the one that agrees best with the hints.** NOTES.md says how they're weighed.
 
 Any readings that are left are tied, even if one is closer within the allowance. If one of them is a single tree that explains every row, such a one is returned. **So a table with no grand total can be given one by chance.** With no hints, 2, 2, 4, 8, 7, 15 comes back as one tree under 15, though it could as well be two sections. The rows that differ are marked as uncertain, and labels would settle it.
 
 After that, a reading with more nonzero subtotals is preferred. So with no hints, a row that repeats a subtotal is nested over it, and marked as uncertain if it could as well be a detail. Of readings that differ only in signs, the one that adds the earliest such row is returned.
 
-With small amounts and no grand total, a row can equal several sections beside it by chance. It's then taken as their total, and is in `conflicts` if the hints are against that. If your table has totals, all of them and no other rows are labeled as such, and the amounts and any depths are exact, wrong details always come with a conflict. That holds even if some rows have no depth, or a total is indented too far. With depths alone, or a total that stands further out than its level, there may be no conflict.
+With small amounts and no grand total, a row can equal several sections beside it by chance. It's then taken as their total, and is in `conflicts` if the hints are against that. If your table has totals, all of them and no other rows are labeled as such, and the amounts and any depths and marks are exact, wrong details always come with a conflict. That holds even if some rows have no depth, or a total is indented too far. With depths alone, or a total that stands further out than its level, there may be no conflict.
 
 Each subtotal could also be a detail, so the sums to try can double with every section. Under a grand total of more than about ten sections, the search keeps only the most promising, and `is_exhaustive` is false. Every subtotal still adds up, but a better or equal reading could have been missed.
 
 ## When the search is cut short
 Small amounts of both signs, as in a column of variances, add up by chance almost everywhere, and trying those sums would take minutes. So unless you set `breadth`, a search that has done about two seconds' work starts again and tries far fewer readings. A table of more than about 1,700 rows gets longer. The work is counted and not timed, so the answer is the same on every machine.
 
-**A result with `is_cut_short` is a guess unless hints back it, and its uncertain rows may not all be marked.** You still get your rows back in order, and every subtotal still adds up within your allowance. With true labels, wrong details still come with a conflict, on the terms above. The search keeps the subtotals that the hints back, so a fully labeled report with a grand total usually comes back whole.
+**A result with `is_cut_short` is a guess unless hints or marks back it, and its uncertain rows may not all be found.** You still get your rows back in order, and every subtotal still adds up within your allowance. With true labels and marks, wrong details still come with a conflict, on the terms above. The search keeps the subtotals that the hints back, so a fully labeled report with a grand total usually comes back whole.
 
 ## Speed
 | Table | Rows | Time |
@@ -121,6 +161,8 @@ Small amounts of both signs, as in a column of variances, add up by chance almos
 | Three levels or a flat list, with amounts from -100 to 100, cut short | 1,000 | 2.1 s |
 | The same | 2,000 | 3.7 s |
 | Three levels, with amounts from -100 to 100, cut short | 5,000 | 25 s |
+| Three levels, with amounts from -100 to 100 and every total marked, cut short | 1,000 | 2.5 s |
+| A flat list with amounts from -100 to 100, all marked as details | 1,000 | 0.001 s |
 | Running totals | 2,000 | 8 s |
 | All zeros | 300 | 2 s |
 
@@ -138,6 +180,7 @@ Small amounts of both signs, as in a column of variances, add up by chance almos
 Time grows with the square of the rows if there's a grand total, one very large amount near the top, or a mix of signs that cancels out. That holds for a search that's cut short too. It can still grow with the cube or faster in these cases:
 - **Running totals, and long runs of equal amounts.** A thousand ones take 5 s.
 - **A labeled report in which nearly every stretch matches every total,** since the labels then back all those sums. That takes amounts that are nearly all zero, or about as small as the allowance. With amounts from -3 to 3 and an allowance of 20, 1,000 rows take from 15 to 90 s. Differences match more stretches, so with them, amounts up to 10 and an allowance of 1 take 12 s.
+- **Many subtotal marks among very small amounts,** for the same reason. With amounts from -10 to 10 and every row marked as a subtotal, 1,000 rows take 9 s, or 26 s with differences.
 - **Any table that's full of chance sums, if you set `breadth`.** A thousand variances can then take minutes, and a low breadth isn't always enough: a flat list of 2,000 takes over a minute at a breadth of 2.
 
 ## What's proved, and what's tested
@@ -148,18 +191,21 @@ Time grows with the square of the rows if there's a grand total, one very large 
 - A subtotal that subtracts stands below its children, and subtracts neither the first one nor a zero. Unless you allow differences, nothing is subtracted and every sign is plus.
 - A root's sign is plus, and a child's differs from its parent's just if it's subtracted.
 - `details` has exactly the rows with no children, in order. `signed_total` is their sum, each with its sign. It's the same as the roots' sum, to within one allowance for each subtotal.
-- A detail whose label has a total word is always a `:no_sum` conflict. With differences allowed, so is one with a net word, if there's more than one root. Which labels have such a word is only tested.
+- A row that's marked as a detail never comes back as a subtotal.
+- A marked row is a conflict just if it doesn't come back as it was marked.
+- A detail whose label has a total word is always a `:no_sum` conflict, unless it's marked as a detail. With differences allowed, so is one with a net word, if there's more than one root. Which labels have such a word is only tested.
 - `ties` is in order, with at most one for each row, and each gives a placement other than the chosen one. `is_uncertain` is true of exactly those rows.
 - `is_cut_short` is never true along with `is_exhaustive`, or if you set `breadth`.
 
 The forest is still checked on every call, and that check is proved to pass.
 
-**The proofs stop at which reading is chosen.** A search that found no subtotals and no ties would satisfy them all. So the rest is **only tested:**
+**The proofs stop at which reading is chosen.** A search that found no subtotals and no ties would satisfy them all, even if rows were marked as subtotals. So the rest is **only tested:**
 
 | What | How |
 |-|-|
 | The reading is a best one, exactly the tied rows are uncertain, each tie's other placement is in a best reading, and the conflicts are exactly those in NOTES.md | Against a model that lists every reading, on drawn tables of up to nine rows, and on reports of up to 22 rows in up to five levels that have at most 2,000 readings |
 | All of that with differences, including the limits on a mix, that a plain sum comes first, and which signs win a tie | Against that model on drawn tables of up to 12 rows, after full, limited and cut-short searches |
+| All of that with marks, including that the most subtotal marks are met | Against that model, with random marks, on drawn tables of up to 12 rows after full, limited and cut-short searches, and on those reports after full ones |
 | The same after a limited search, among the readings that it tried, and that `is_exhaustive` is false just when a sum was dropped | Against that model, which is told only which sums were kept, on the same reports and on drawn tables of up to 12 rows. A tie's other reading is checked to explain as many rows with as many votes, but may keep fewer of the subtotals of subtotals that the search missed |
 | The same after a search that's cut short, among the readings that it tried | Against that model on the same tables, which is then told which subtotals were kept too |
 | A search that was cut short says so | On drawn tables of up to 18 rows, a search with a small budget of work gives the whole answer or is given up. Long columns of variances have to come back with `is_cut_short` |
@@ -168,4 +214,6 @@ The forest is still checked on every call, and that check is proved to pass.
 | Which of several tied readings is returned | Against the model. That a single tree is preferred is checked on all the tables above. The count of subtotals and the roots are checked on tables of up to eight rows with no hints |
 | A full search leaves no detail equal to several loose, nonzero trees beside it, or to a difference of them | On drawn tables of up to 18 rows, or 14 with differences |
 | With true labels, wrong details come with a conflict | On short generated reports and statements with small amounts, with all, some or none of their depths, and with totals indented too far. For a search that's cut short, also on reports of about 100 rows with both signs |
+| True marks hide no wrong details, and marking each conflict in turn ends in the right ones | On short generated reports with true labels. The first is also checked on statements, and after limited and cut-short searches |
+| If every subtotal is marked, a limited or cut-short search meets every mark | On generated reports of about 100 rows with exact sums, and by test/marked_tables.stet on fixed samples of about 1,000 |
 | Long reports come back with their known nesting and ties | On generated reports, with hints and without, after full and limited searches. Where a chance sum overrules true hints, the conflicts have to be exactly the misjudged rows, and in fixed samples each misread stretch is compared with the model |

@@ -85,7 +85,7 @@ pub data Recovery {
   // only take account of the readings that were tried.
   is_exhaustive: Bool,
   // True if there were so many chance sums that the search saved time by trying far fewer readings.
-  // The forest is then a guess unless the hints back it, and some ties may be missing.
+  // The forest is then a guess unless hints or marks back it, and some ties may be missing.
   is_cut_short: Bool,
 }
 
