@@ -184,22 +184,24 @@ Time grows with the square of the rows if there's a grand total, one very large 
 - **Any table that's full of chance sums, if you set `breadth`.** A thousand variances can then take minutes, and a low breadth isn't always enough: a flat list of 2,000 takes over a minute at a breadth of 2.
 
 ## What's proved, and what's tested
-**Proved,** for any rows and options, after a full search, a limited one or one that's cut short:
+A search is *full* if `is_exhaustive` is true, *cut short* if `is_cut_short` is, and otherwise *limited*.
+
+**Proved,** for any rows and options, after any of the three:
 - `recover` never panics, and it returns unless memory runs out. There's no bound on how long that takes. `flatten`, `details`, `signed_total`, `is_uncertain` and `indented_row` never panic either.
 - Flattening the forest gives back your rows, in order.
 - Every subtotal equals its children, each added or subtracted as the result says, within your allowance, whatever the hints say. It stands on a side that you allowed.
 - A subtotal that subtracts stands below its children, and subtracts neither the first one nor a zero. Unless you allow differences, nothing is subtracted and every sign is plus.
-- A root's sign is plus, and a child's differs from its parent's just if it's subtracted.
+- A root's sign is plus. A child that's added has its parent's sign, and one that's subtracted has the other.
 - `details` has exactly the rows with no children, in order. `signed_total` is their sum, each with its sign. It's the same as the roots' sum, to within one allowance for each subtotal.
-- A row that's marked as a detail never comes back as a subtotal.
-- A marked row is a conflict just if it doesn't come back as it was marked.
+- A row that's marked as a detail never comes back as a subtotal, and is never a conflict.
+- A row that's marked as a subtotal is a conflict if it comes back with no children, and never if it has some, even the wrong ones.
 - A detail whose label has a total word is always a `:no_sum` conflict, unless it's marked as a detail. With differences allowed, so is one with a net word, if there's more than one root. Which labels have such a word is only tested.
-- `ties` is in order, with at most one for each row, and each gives a placement other than the chosen one. `is_uncertain` is true of exactly those rows.
+- `ties` is in row order, with at most one for each row, and each gives a placement other than the chosen one. `is_uncertain` is true of exactly the rows in `ties`.
 - `is_cut_short` is never true along with `is_exhaustive`, or if you set `breadth`.
 
 The forest is still checked on every call, and that check is proved to pass.
 
-**The proofs stop at which reading is chosen.** A search that found no subtotals and no ties would satisfy them all, even if rows were marked as subtotals. So the rest is **only tested:**
+**It isn't proved that the reading is the best one, or that `signed_total` is your report's true total.** A subtotal that the search misses is added up with the details, and one that it finds may have the wrong children. A search that found no subtotals and no ties would satisfy all the proofs, even if rows were marked as subtotals. So the rest is **only tested:**
 
 | What | How |
 |-|-|
@@ -216,4 +218,4 @@ The forest is still checked on every call, and that check is proved to pass.
 | With true labels, wrong details come with a conflict | On short generated reports and statements with small amounts, with all, some or none of their depths, and with totals indented too far. For a search that's cut short, also on reports of about 100 rows with both signs |
 | True marks hide no wrong details, and marking each conflict in turn ends in the right ones | On short generated reports with true labels. The first is also checked on statements, and after limited and cut-short searches |
 | If every subtotal is marked, a limited or cut-short search meets every mark | On generated reports of about 100 rows with exact sums, and by test/marked_tables.stet on fixed samples of about 1,000 |
-| Long reports come back with their known nesting and ties | On generated reports, with hints and without, after full and limited searches. Where a chance sum overrules true hints, the conflicts have to be exactly the misjudged rows, and in fixed samples each misread stretch is compared with the model |
+| Long reports come back with their known nesting and ties | On generated reports, with hints and without, after full and limited searches. With no hints, a limited search is only checked to find the whole nesting where amounts are large and varied. It can miss it where they're round or repeated, as REVIEWS.md shows. Where a chance sum overrules true hints, the conflicts have to be exactly the misjudged rows, and in fixed samples each misread stretch is compared with the model |
