@@ -1,6 +1,8 @@
 // A search that can't try every reading must still not lose a report's grand total.
-import subtotals { Options, Row }
-import ./helpers { rows_of }
+import random
+import subtotals { Options, Row, Side }
+import ./helpers { layered_style, rows_of }
+import ./reports { Style }
 import ./samples { draws }
 
 const subtracting = Options { allows_differences: true }
@@ -34,4 +36,38 @@ test "with differences, marking a grand total above its rows gives it all of the
   var rows = headed_report(12)
   rows[0].mark = :subtotal
   expect_one_tree(rows, subtracting, 0, 24_447_236)
+}
+
+fn expect_differences_keep_the_tree(rows: [Row], options: Options) {
+  [root] = subtotals.recover(rows, options).forest.roots else return
+  with_differences = Options { ..options, allows_differences: true }
+  found = subtotals.recover(rows, with_differences)
+  if found.is_cut_short { return }
+
+  expect found.forest.roots.size == 1
+  expect found.forest.roots == [root] or found.is_uncertain(root)
+
+  var marked = copy rows
+  marked[root].mark = :subtotal
+  settled = subtotals.recover(marked, with_differences)
+  expect settled.forest.roots == [root] or settled.is_cut_short
+}
+
+test "a table that's one tree stays one with differences, and its root is kept or uncertain" (
+  seed: Int,
+) {
+  set_time_limit(120s)
+  var rng = random.new(seed)
+  short = Style { ..layered_style(edit rng), has_hints: false, has_grand_total: true }
+  shapes: List<List<Int>> = [[14, 2], [4, 4, 2]]
+  long = Style { ..short, fanouts: shapes[rng.below(2)], largest_amount: 1_000_000 }
+  for style in [short, long] {
+    // One row may be out by the allowance.
+    var rows = reports.generate(style, seed).rows
+    allowance = rng.below(2)
+    rows[rng.below(rows.size)].amount += allowance
+    options = Options { allowance, side: if rng.chance(0.3) { style.side } else { Side.either } }
+    expect_differences_keep_the_tree(rows, options)
+    expect_differences_keep_the_tree(rows, Options { ..options, breadth: rng.between(1, 8) })
+  }
 }
