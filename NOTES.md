@@ -25,6 +25,7 @@
 18. A row that comes back as I marked it is never a conflict. One that doesn't always is.
 19. Marks cast no votes, and change nothing about how labels and depths count for other rows.
 20. A table with no marks gets the same answer as if there were no such thing, and as quickly.
+21. With no hints or marks, a table that comes back as one tree without differences does with them too, and the first tree's root is either still the root or uncertain. Only a search that's cut short is excused.
 
 ## Other rules
 - A row that's marked as a detail is no possible subtotal. So it's never a subtotal of subtotals, one of their sections, or a repeat of one.
@@ -40,6 +41,7 @@
 - Among equally good readings, a single tree that explains every row is preferred. Next, the one that's returned has the most nonzero subtotals in trees that explain their rows. Where hints are given, that count may include nestings that they rule out. Then it has the shortest tree at each choice, going down the table, and then a total below its rows rather than above. Of readings that differ only in signs, it's the one that adds the earliest row that they differ on.
 - Unless the caller sets `breadth`, it's 4,000,000 over the square of the number of rows, and at least 32. The sums that meet the most marks are kept ahead of all others. Beyond it, the search still tries each stretch as all details, with just its marked subtotals, and as the marks and then the hints would best have it.
 - For a mix, the search keeps as many ways to split each stretch into trees as the caller's `breadth`, and beyond it the one with all details and the one that the marks and hints favor. By default that's 300,000,000 over the fourth power of the number of rows, and at least 16.
+- After a limited search with differences, the table is read again without them. If that gives one tree, and the first answer isn't one tree in which that root is the root or uncertain, the first search is repeated with that tree among its readings, and is then never cut short.
 - The budget of work is 1,500,000,000 units (1,000,000,000 with differences allowed), or 500 times the square of the number of rows if that's more. It covers finding the ties too. work.stet says what a unit is.
 - A search that's cut short has a breadth of 2, over the whole table. Of the subtotals whose spans begin at the same row, it keeps the shortest, until it has four. It also keeps any that covers the whole table, and any that's marked as a subtotal, if its children meet as many marks as any reading that it tried of those rows. One whose own votes add up to more than 0 is kept too, if its children have as many marks and then votes. Once a row has 12 trees, it only keeps a difference for its mark or its votes if its depth votes for it, or it begins at the top of the table.
 - `indented_row` counts each Unicode space as one column, and a tab as reaching the next multiple of 8.

@@ -8,7 +8,7 @@ part proofs/chart
 
 import ./bounds { Bounds, Range, are_reachable, is_reachable }
 import ./differences { Difference, Tail }
-import ./forest { Allowance, Mark, Row }
+import ./forest { Allowance, Forest, Mark, Row }
 import ./hints { Hints }
 import ./runs { Backing, Breadth, Few, Run, all_fit, fits, is_rising, most_rows }
 import ./work { Work }
@@ -72,6 +72,8 @@ pub data Rules {
   is_cut_short: Bool = false,
   // The search is given up if it takes more work than this.
   budget: Work? = none,
+  // A forest's `contributions`. However low the breadth, the search then tries that reading.
+  guide: List<Int> = [],
 }
 
 // A difference stands below its children.
@@ -95,6 +97,11 @@ pub fn Rules.cut_short(self) -> Rules {
     is_cut_short: true,
     budget: none,
   }
+}
+
+// A guide is only one more sum for each stretch, so a search that was afforded needs no new budget.
+pub fn Rules.guided_by(self, known: Forest) -> Rules {
+  Rules { ..self, guide: known.contributions(), budget: none }
 }
 
 pub type Chart {
@@ -146,6 +153,8 @@ pub type Column {
   // What all its rows so far add up to, and the same without those that are marked as subtotals.
   flat_sum: i128 = 0,
   marked_sum: i128 = 0,
+  // What those rows contribute in the guide. Without one, it's the same as `flat_sum`.
+  guided_sum: i128 = 0,
   is_complete: Bool = true,
   pub readonly spent: Work = 0,
 }
@@ -154,6 +163,7 @@ pub type Column {
   claim every rows, cell in @cells { is_rising(cell) and all_fit(cell, rows) }
   claim -(1 << 63) * @cells.size <= @flat_sum <= (1 << 63) * @cells.size
   claim -(1 << 63) * @cells.size <= @marked_sum <= (1 << 63) * @cells.size
+  claim -(1 << 63) * @cells.size <= @guided_sum <= (1 << 63) * @cells.size
   claim @tails.is_empty() or @tails.size == @cells.size
   claim every rows, cell in @tails {
     every tail in cell {
@@ -539,8 +549,12 @@ fn Column.extend(
 
   flat_sum = @flat_sum + amount
   marked_sum = if mark == :subtotal { @marked_sum } else { @marked_sum + amount }
+  guided_sum = @guided_sum + (rules.guide.get(@start() - 1) else amount)
   useful = found.size
-  if useful > rules.breadth { runs.narrow(edit found, rules.breadth, flat_sum, marked_sum) }
+  if useful > rules.breadth {
+    runs.narrow(edit found, rules.breadth, flat_sum, marked_sum, guided_sum)
+  }
+
   if found.size < useful {
     @is_complete = false
     @spent = @spent.saturating_add(work.of_narrowing(useful))
@@ -559,6 +573,7 @@ fn Column.extend(
   if not found.is_empty() { @top_run = @end - @cells.size }
   @flat_sum = flat_sum
   @marked_sum = marked_sum
+  @guided_sum = guided_sum
   @cells.push(found)
 }
 

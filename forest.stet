@@ -99,12 +99,21 @@ fn is_total(rows: [Row], nodes: [Node], total: Int, allowance: Allowance) -> Boo
   require every child in nodes[total].children { 0 <= child < rows.size }
   claim result == adds_up(rows, nodes, total, allowance)
 
-  var gap = -i128(rows[total].amount)
-  for child in nodes[total].children {
-    gap += signed(rows[child].amount, nodes[child].is_subtracted)
+  -i128(allowance) <= excess(rows, nodes, total) <= i128(allowance)
+}
+
+// How much more the row is than its children come to.
+fn excess(rows: [Row], nodes: [Node], row: Int) -> i128 {
+  require 0 <= row < rows.size, nodes.size == rows.size
+  require every child in nodes[row].children { 0 <= child < rows.size }
+  claim result == rows[row].amount - nodes[row].children.sum(child => share_at(rows, nodes, child))
+
+  var left = i128(rows[row].amount)
+  for child in nodes[row].children {
+    left -= signed(rows[child].amount, nodes[child].is_subtracted)
   }
 
-  -i128(allowance) <= gap <= i128(allowance)
+  left
 }
 
 fn passes_sign(nodes: [Node], parent: Node) -> Bool {
@@ -128,6 +137,14 @@ internal fn Forest.matches_children(self, row: Int, subtotal: Int) -> Bool {
   for child in @nodes[subtotal].children { gap += @rows[child].amount }
 
   -i128(@allowance) <= gap <= i128(@allowance)
+}
+
+// Each row's amount, less its children's. That's the rounding for a subtotal. If nothing is
+// subtracted, these add up over any whole trees to what their top rows do.
+internal fn Forest.contributions(self) -> List<Int> {
+  claim never panics
+
+  List.filled_by(@rows.size, row => Int(excess(@rows, @nodes, row)))
 }
 
 // Returns the rows that total nothing, in order. These are the ones to add up, each with its sign.

@@ -69,11 +69,22 @@ fn expect_real_ties(listing: Listing, found: Recovery) {
   }
 }
 
+// The rules of the search whose answer is returned, which has a guide if the first missed a tree.
+fn last_rules(listing: Listing, breadth: Breadth) -> Rules {
+  options = Options { ..listing.options, breadth }
+  rules = rules_of(options, breadth)
+  first = subtotals.search(listing.rows, rules, options.hints_of(listing.rows))
+    else panic("these rules have no budget")
+  if first.is_exhaustive { return rules }
+
+  rules.guided_by(subtotals.missed_tree(listing.rows, options, first) else return rules)
+}
+
 fn expect_narrow_searches_agree(listing: Listing) {
   all_runs = tried_runs(chart_of(listing, rules_of(listing.options, Int.max_value())))
   for breadth in [1, 2, 4] {
     found = subtotals.recover(listing.rows, Options { ..listing.options, breadth })
-    tried = tried_runs(chart_of(listing, rules_of(listing.options, breadth)))
+    tried = tried_runs(chart_of(listing, last_rules(listing, breadth)))
     expect found.is_exhaustive == (tried == all_runs) and not found.is_cut_short
     if found.is_exhaustive {
       expect_best_of(listing, found)

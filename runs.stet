@@ -214,8 +214,14 @@ pub fn default_breadth(row_count: Size) -> Breadth {
 // Keeps the `breadth` runs with the most merit, taking first those that meet the most marks. It
 // also keeps the one that the hints favor, and the one in which every row is a detail, which a long
 // list with many chance sums needs. The one with `marked_sum` is the same, but for the rows that
-// are marked as subtotals.
-pub fn narrow(edit runs: List<Run>, breadth: Breadth, flat_sum: i128, marked_sum: i128) {
+// are marked as subtotals, and the one with `guided_sum` is for a reading that's already known.
+pub fn narrow(
+  edit runs: List<Run>,
+  breadth: Breadth,
+  flat_sum: i128,
+  marked_sum: i128,
+  guided_sum: i128,
+) {
   proved require all_fit(runs, most_rows)
   claim never panics
   claim if is_rising(old runs) { is_rising(runs) }
@@ -234,7 +240,11 @@ pub fn narrow(edit runs: List<Run>, breadth: Breadth, flat_sum: i128, marked_sum
     rank = run.rank(most_marks)
     if rank == lowest { room_at_lowest -= 1 }
     is_among_best = rank > lowest or (rank == lowest and room_at_lowest >= 0)
-    is_among_best or run.sum == flat_sum or run.sum == marked_sum or run.sum == favored_sum
+    is_among_best
+      or run.sum == flat_sum
+      or run.sum == marked_sum
+      or run.sum == guided_sum
+      or run.sum == favored_sum
   })
 }
 

@@ -10,14 +10,14 @@ test "narrowing keeps the runs with most merit, the flat one and the one that th
   merits = [0, 5, 0, 9, 5, 1, 5]
   var runs = List.filled_by(merits.size, at => Run { sum: at, merit: merits[at] })
   runs[5].backing.votes = 2
-  narrow(edit runs, 3, flat_sum: 2, marked_sum: 2)
+  narrow(edit runs, 3, flat_sum: 2, marked_sum: 2, guided_sum: 2)
   expect runs.map(run => run.sum) == [1, 2, 3, 4, 5]
 }
 
 test "narrowing puts marks ahead of merit, and keeps the run that has just the marked subtotals" {
   var runs = List.filled_by(7, at => Run { sum: at, merit: at })
   for at in 0..3 { runs[at].backing.marks = 1 }
-  narrow(edit runs, 1, flat_sum: 4, marked_sum: 0)
+  narrow(edit runs, 1, flat_sum: 4, marked_sum: 0, guided_sum: 4)
   expect runs.map(run => run.sum) == [0, 2, 4]
 }
 

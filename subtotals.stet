@@ -73,6 +73,21 @@ internal fn Options.hints_of(self, rows: [Row]) -> Hints {
   }
 }
 
+fn Options.rules_for(self, row_count: Size) -> Rules {
+  Rules {
+    allowance: @allowance,
+    side: @side,
+    breadth: @breadth else runs.default_breadth(row_count),
+    allows_differences: @allows_differences,
+    tail_breadth: @breadth else differences.default_tail_breadth(row_count),
+    budget: if @breadth is none {
+      work.default_budget(row_count, @allows_differences)
+    } else {
+      none
+    },
+  }
+}
+
 pub data Recovery {
   forest: Forest,
   // The rows that total nothing, in order. These are the ones to add up, each with its sign.
@@ -163,27 +178,36 @@ pub fn recover(rows: [Row], options: Options = Options {}) -> Recovery {
 
   claim if result.is_cut_short { options.breadth is none and not result.is_exhaustive }
 
-  breadth = options.breadth else runs.default_breadth(rows.size)
-  budget: work.Work? = if options.breadth is none {
-    work.default_budget(rows.size, options.allows_differences)
-  } else {
-    none
-  }
+  settle(rows, options, found => missed_tree(rows, options, found))
+}
 
-  rules = Rules {
-    allowance: options.allowance,
-    side: options.side,
-    breadth,
-    allows_differences: options.allows_differences,
-    tail_breadth: options.breadth else differences.default_tail_breadth(rows.size),
-    budget,
-  }
-
+// Searches once, and then again if that ran out of budget, or was limited and missed a single tree.
+fn settle(rows: [Row], options: Options, find_missed: pure fn(Recovery) -> Forest?) -> Recovery {
+  rules = options.rules_for(rows.size)
   row_hints = options.hints_of(rows)
-  if search(rows, rules, row_hints) is some(found) { return found }
+  second_rules = if search(rows, rules, row_hints) is some(found) {
+    if found.is_exhaustive { return found }
+    rules.guided_by(find_missed(found) else return found)
+  } else {
+    // This starts again, since the chance trees that were found would slow every later column.
+    rules.cut_short()
+  }
 
-  // This starts again, since the chance trees that were found would slow every later column.
-  search(rows, rules.cut_short(), row_hints) else panic("a search with no budget isn't given up")
+  search(rows, second_rules, row_hints) else panic("a search with no budget isn't given up")
+}
+
+// A reading of the whole table as one tree of sums, of which `found` shows no sign. Chance
+// differences can crowd out its runs, so this looks for it without them.
+internal fn missed_tree(rows: [Row], options: Options, found: Recovery) -> Forest? {
+  claim never panics
+
+  if not options.allows_differences { return none }
+
+  adding = Options { ..options, allows_differences: false }
+  plain = settle(rows, adding, _ => none).forest
+  [root] = plain.roots else return none
+  is_known = found.forest.roots is [own] and (own == root or found.is_uncertain(root))
+  if is_known { none } else { plain }
 }
 
 // Returns none if the budget runs out.

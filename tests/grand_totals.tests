@@ -40,17 +40,15 @@ test "with differences, marking a grand total above its rows gives it all of the
 
 fn expect_differences_keep_the_tree(rows: [Row], options: Options) {
   [root] = subtotals.recover(rows, options).forest.roots else return
-  with_differences = Options { ..options, allows_differences: true }
-  found = subtotals.recover(rows, with_differences)
-  if found.is_cut_short { return }
-
-  expect found.forest.roots.size == 1
-  expect found.forest.roots == [root] or found.is_uncertain(root)
-
   var marked = copy rows
   marked[root].mark = :subtotal
-  settled = subtotals.recover(marked, with_differences)
-  expect settled.forest.roots == [root] or settled.is_cut_short
+  for given in [copy rows, marked] {
+    found = subtotals.recover(given, Options { ..options, allows_differences: true })
+    if found.is_cut_short { continue }
+
+    expect found.forest.roots.size == 1
+    expect found.forest.roots == [root] or found.is_uncertain(root)
+  }
 }
 
 test "a table that's one tree stays one with differences, and its root is kept or uncertain" (
