@@ -1,6 +1,6 @@
 // A search that can't try every reading must still not lose a report's grand total.
 import random
-import subtotals { Options, Row, Side }
+import subtotals { Mark, Options, Row, Side }
 import ./helpers { layered_style, rows_of }
 import ./reports { Style }
 import ./samples { draws }
@@ -67,5 +67,27 @@ test "a table that's one tree stays one with differences, and its root is kept o
     options = Options { allowance, side: if rng.chance(0.3) { style.side } else { Side.either } }
     expect_differences_keep_the_tree(rows, options)
     expect_differences_keep_the_tree(rows, Options { ..options, breadth: rng.between(1, 8) })
+  }
+}
+
+// Each nine items are followed by their total, and the last section by the grand total.
+fn report_of(items: [Int]) -> List<Row> {
+  var amounts = List<Int>()
+  for section in items.chunks(9) { amounts += section + [section.sum()] }
+  rows_of(amounts + [items.sum()])
+}
+
+test "a report of repeated or round amounts is one tree, with its grand total marked or not" {
+  set_time_limit(120s)
+  prices = draws(900).map(draw => [999, 1999, 4999][draw % 3])
+  round = draws(360).map(draw => 500 * (1 + draw % 10))
+  expect prices[..4] == [1999, 999, 999, 1999] and round[..4] == [1000, 2500, 3500, 4000]
+
+  options = Options { side: each(Side.either, Side.below) }
+  mark = each<Mark?>(none, :subtotal)
+  for (items, root, total) in [(prices, 1000, 2_329_100), (round, 400, 1_004_000)] {
+    var rows = report_of(items)
+    rows[root].mark = mark
+    expect_one_tree(rows, options, root, total)
   }
 }
