@@ -393,3 +393,31 @@ test "finding the ties counts against the budget" {
   expect Chart.of(rows, Rules { ..rules, budget: searched.spent }, hints) is not none
   expect subtotals.search(rows, Rules { ..rules, budget: searched.spent }, hints) is none
 }
+
+test "however narrow the search, positive items in levels under a grand total are one tree" (
+  seed: Int,
+) {
+  set_time_limit(120s)
+  var rng = random.new(seed)
+  shapes: List<List<Int>> = [
+    [30, 1],
+    [16, 4],
+    [4, 20],
+    [3, 5, 4],
+    [2, 1, 12],
+    [2, 2, 3, 4],
+    [2, 2, 2, 2, 2, 1],
+  ]
+  style = Style {
+    fanouts: shapes[rng.below(shapes.size)],
+    side: Side.all[rng.below(3)],
+    prices: reports.price_lists[rng.below(reports.price_lists.size)],
+  }
+
+  report = reports.generate(style, seed)
+  total = report.details().sum(row => report.rows[row].amount)
+  options = Options { side: if rng.chance(0.5) { style.side } else { Side.either }, breadth: 1 }
+  for found in [subtotals.recover(report.rows, options), cut_short_search(report.rows, options)] {
+    expect found.forest.roots.size == 1 and found.forest.signed_total() == total
+  }
+}

@@ -11,11 +11,27 @@ pub data Style {
   has_grand_total: Bool = true,
   has_hints: Bool = false,
   largest_amount: Int = 10_000_000,
+  // If there are any of these, each item is one of them, and `largest_amount` isn't used.
+  prices: List<Int> = [],
   negative_share: F64 = 0.0,
   zero_share: F64 = 0.0,
   // How often a detail stands where a subtotal below the top would be.
   early_detail_share: F64 = 0.0,
 }
+
+fn Style.draw_amount(self, edit rng: random.Rng) -> Int {
+  if @prices.is_empty() { rng.between(1, @largest_amount) } else { @prices[rng.below(@prices.size)] }
+}
+
+// Repeated and round amounts, whose chance sums far outnumber a report's true ones.
+pub const price_lists: List<List<Int>> = [
+  [500],
+  [1299, 2450],
+  [999, 1999, 4999],
+  [500, 1000, 1500],
+  [125, 350, 999, 1299, 2450, 4999, 7800, 15000],
+  [500, 1000, 1500, 2000, 2500, 3000, 3500, 4000, 4500, 5000],
+]
 
 // `spans[i]` counts row i and the rows under it.
 pub data Report { rows: List<Row> = [], spans: List<Int> = [] }
@@ -54,7 +70,7 @@ fn Report.add_tree(edit self, style: Style, depth: Int, edit rng: random.Rng) ->
   is_detail = depth == style.fanouts.size or (may_be_early and rng.chance(style.early_detail_share))
   var amount = 0
   if is_detail {
-    amount = if rng.chance(style.zero_share) { 0 } else { rng.between(1, style.largest_amount) }
+    amount = if rng.chance(style.zero_share) { 0 } else { style.draw_amount(edit rng) }
     if rng.chance(style.negative_share) { amount = -amount }
   } else {
     usual = style.fanouts[depth]
