@@ -26,6 +26,7 @@
 19. Marks cast no votes, and change nothing about how labels and depths count for other rows.
 20. A table with no marks gets the same answer as if there were no such thing, and as quickly.
 21. With no hints or marks, a table that comes back as one tree without differences does with them too, and the first tree's root is either still the root or uncertain. Only a search that's cut short is excused.
+22. With no hints or marks, positive items in exact sections under a grand total come back as one tree after any search, if they're all equally far under it, and by at most six levels.
 
 ## Other rules
 - A row that's marked as a detail is no possible subtotal. So it's never a subtotal of subtotals, one of their sections, or a repeat of one.
@@ -39,11 +40,11 @@
 - A label votes for a subtotal if it has a total word, ignoring case and accents, with no ASCII letter on either side. Otherwise it votes against, unless no label in the table has one.
 - A depth votes against a subtotal that covers a row which isn't deeper. Otherwise it votes for one that covers a deeper row, unless the next row beyond its children is deeper too. Rows without a depth are passed over, and depths that are all the same don't vote.
 - Among equally good readings, a single tree that explains every row is preferred. Next, the one that's returned has the most nonzero subtotals in trees that explain their rows. Where hints are given, that count may include nestings that they rule out. Then it has the shortest tree at each choice, going down the table, and then a total below its rows rather than above. Of readings that differ only in signs, it's the one that adds the earliest row that they differ on.
-- Unless the caller sets `breadth`, it's 4,000,000 over the square of the number of rows, and at least 32. The sums that meet the most marks are kept ahead of all others. Beyond it, the search still tries each stretch as all details, with just its marked subtotals, and as the marks and then the hints would best have it.
+- Unless the caller sets `breadth`, it's 4,000,000 over the square of the number of rows, and at least 32. The sums that meet the most marks are kept ahead of all others. Beyond it, the search still tries each stretch as all details, as exact trees that all have their details at the same level, down to the sixth, with just its marked subtotals, and as the marks and then the hints would best have it.
 - For a mix, the search keeps as many ways to split each stretch into trees as the caller's `breadth`, and beyond it the one with all details and the one that the marks and hints favor. By default that's 300,000,000 over the fourth power of the number of rows, and at least 16.
 - After a limited search with differences, the table is read again without them. If that gives one tree, and the first answer isn't one tree in which that root is the root or uncertain, the first search is repeated with that tree among its readings, and is then never cut short.
 - The budget of work is 1,500,000,000 units (1,000,000,000 with differences allowed), or 500 times the square of the number of rows if that's more. It covers finding the ties too. work.stet says what a unit is.
-- A search that's cut short has a breadth of 2, over the whole table. Of the subtotals whose spans begin at the same row, it keeps the shortest, until it has four. It also keeps any that covers the whole table, and any that's marked as a subtotal, if its children meet as many marks as any reading that it tried of those rows. One whose own votes add up to more than 0 is kept too, if its children have as many marks and then votes. Once a row has 12 trees, it only keeps a difference for its mark or its votes if its depth votes for it, or it begins at the top of the table.
+- A search that's cut short has a breadth of 2, over the whole table. Of the subtotals whose spans begin at the same row, it keeps the shortest, until it has four. It also keeps any that covers the whole table, any whose rows are positive and add up to one to six times as much as it, and any that's marked as a subtotal, if its children meet as many marks as any reading that it tried of those rows. One whose own votes add up to more than 0 is kept too, if its children have as many marks and then votes. Once a row has 12 trees, it only keeps a difference for its mark or its votes if its depth votes for it, or it begins at the top of the table.
 - `indented_row` counts each Unicode space as one column, and a tab as reaching the next multiple of 8.
 - The rules for conflicts that follow are about rows with no mark. Rule 18 covers the others.
 - A detail is a `:no_sum` conflict if its label has a total word, or the row just above or below it is deeper and has the same parent. A subtotal is `:against_hints` if its votes add up to less than 0.

@@ -400,7 +400,7 @@ pub fn Chart.work_of_differences(self, column: Column, start: Int) -> Work {
 
 // Each tree makes new sums, which make more trees, so a low breadth isn't enough to stop chance
 // sums from multiplying. A search that's cut short keeps only the shortest few from each row, any
-// grand total, and those that the hints or a mark back.
+// grand total, the sections of a plain report, and those that the hints or a mark back.
 fn Chart.keeps(self, tree: Tree, children: Run, column: Column, is_sum: Bool) -> Bool {
   proved require is_in_table(tree, @amounts, @rules.side) and not tree.is_leaf()
   proved require column.start() == tree.children_start() + 1
@@ -411,7 +411,18 @@ fn Chart.keeps(self, tree: Tree, children: Run, column: Column, is_sum: Bool) ->
   subtotals_so_far = @trees[tree.start].size - 1
   subtotals_so_far < cut_short_subtotals_per_start
     or tree.end - tree.start == @amounts.size
+    or @is_plain_section(tree, column)
     or ((is_sum or @has_room_for_difference(tree)) and @is_backed(tree, children, column))
+}
+
+// Whether the tree could total positive items in even levels. A row has only a few such trees,
+// since the rows beside it add up to more with each one.
+fn Chart.is_plain_section(self, tree: Tree, column: Column) -> Bool {
+  proved require is_in_table(tree, @amounts, @rules.side) and not tree.is_leaf()
+  claim never panics
+
+  runs.has_even_levels(tree.amount, column.flat_sum + @amounts[tree.children_start()])
+    and @amounts[tree.start..tree.end].all(amount => amount > 0)
 }
 
 // A labeled or marked total matches many runs by chance, so its own backing says little. No other

@@ -211,10 +211,26 @@ pub fn default_breadth(row_count: Size) -> Breadth {
   max(32, 4_000_000 / side / side)
 }
 
-// Keeps the `breadth` runs with the most merit, taking first those that meet the most marks. It
-// also keeps the one that the hints favor, and the one in which every row is a detail, which a long
-// list with many chance sums needs. The one with `marked_sum` is the same, but for the rows that
-// are marked as subtotals, and the one with `guided_sum` is for a reading that's already known.
+// Each level can be one more run to keep for a stretch, and few reports have more under one total.
+const most_even_levels = 6
+
+// Whether exact trees with all their details at the same level could have this sum, if their rows
+// add up to `flat_sum`. The rows then count each detail once for each level.
+pub fn has_even_levels(sum: i128, flat_sum: i128) -> Bool {
+  proved require -(1 << 63) * most_rows <= sum <= (1 << 63) * most_rows
+  claim never panics
+
+  for levels in 1..=most_even_levels {
+    if sum * levels == flat_sum { return true }
+  }
+
+  false
+}
+
+// Keeps the `breadth` runs with the most merit, taking first those that meet the most marks. Where
+// amounts repeat, chance sums have more merit than true ones, so it also keeps the runs with even
+// levels, and the one that the hints favor. The one with `marked_sum` has just the subtotals that
+// are marked, and the one with `guided_sum` is for a reading that's already known.
 pub fn narrow(
   edit runs: List<Run>,
   breadth: Breadth,
@@ -241,7 +257,7 @@ pub fn narrow(
     if rank == lowest { room_at_lowest -= 1 }
     is_among_best = rank > lowest or (rank == lowest and room_at_lowest >= 0)
     is_among_best
-      or run.sum == flat_sum
+      or has_even_levels(run.sum, flat_sum)
       or run.sum == marked_sum
       or run.sum == guided_sum
       or run.sum == favored_sum

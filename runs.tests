@@ -15,10 +15,16 @@ test "narrowing keeps the runs with most merit, the flat one and the one that th
 }
 
 test "narrowing puts marks ahead of merit, and keeps the run that has just the marked subtotals" {
-  var runs = List.filled_by(7, at => Run { sum: at, merit: at })
+  var runs = List.filled_by(7, at => Run { sum: 10 + at, merit: at })
   for at in 0..3 { runs[at].backing.marks = 1 }
-  narrow(edit runs, 1, flat_sum: 4, marked_sum: 0, guided_sum: 4)
-  expect runs.map(run => run.sum) == [0, 2, 4]
+  narrow(edit runs, 1, flat_sum: 14, marked_sum: 10, guided_sum: 14)
+  expect runs.map(run => run.sum) == [10, 12, 14]
+}
+
+test "narrowing keeps the runs whose rows count each detail from one to six times" {
+  var runs = List.filled_by(61, at => Run { sum: at })
+  narrow(edit runs, 1, flat_sum: 60, marked_sum: 60, guided_sum: 41)
+  expect runs.map(run => run.sum) == [0, 10, 12, 15, 20, 30, 41, 60]
 }
 
 test "runs with the same sum are merged into the best of each" {

@@ -7,7 +7,7 @@ import ../tests/timing { check, promptly }
 fn check_reports(name: Str, fanouts: [Int]) {
   for seed, prices in price_lists {
     for side in [Side.below, Side.above] {
-      report = reports.generate(Style { fanouts, prices, side }, seed)
+      report = reports.generate(Style { fanouts: copy fanouts, prices, side }, seed)
       found = promptly("{name}, {prices.size} prices, totals {side}", report.rows)
       total = report.details().sum(row => report.rows[row].amount)
       check(found.forest.roots.size == 1, "it's one tree")

@@ -20,7 +20,11 @@ pub data Style {
 }
 
 fn Style.draw_amount(self, edit rng: random.Rng) -> Int {
-  if @prices.is_empty() { rng.between(1, @largest_amount) } else { @prices[rng.below(@prices.size)] }
+  if @prices.is_empty() {
+    rng.between(1, @largest_amount)
+  } else {
+    @prices[rng.below(@prices.size)]
+  }
 }
 
 // Repeated and round amounts, whose chance sums far outnumber a report's true ones.
