@@ -91,3 +91,13 @@ test "a report of repeated or round amounts is one tree, with its grand total ma
     expect_one_tree(rows, options, root, total)
   }
 }
+
+// A limited search doesn't promise this of every such report, so these are fixed samples.
+test "sample reports of repeated amounts are one tree, though their items are at uneven levels" {
+  set_time_limit(120s)
+  prices = reports.price_lists[each(0..reports.price_lists.size)]
+  style = Style { fanouts: [5, 10, 4], early_detail_share: 0.2, prices, fewest_items: each(1, 2) }
+  report = reports.generate(style, each(0..4))
+  root = report.rows.size - 1
+  expect_one_tree(report.rows, Options {}, root, report.rows[root].amount)
+}

@@ -4,8 +4,9 @@ import subtotals { Row, Side }
 
 pub data Style {
   // How many children a subtotal has at each level, from the top. Each section at the last level
-  // has from one detail to twice as many as that says.
+  // has from `fewest_items` details to twice as many as that says.
   fanouts: List<Int>,
+  fewest_items: Int = 1,
   // With :either, each subtotal takes a side at random.
   side: Side = :below,
   has_grand_total: Bool = true,
@@ -78,7 +79,12 @@ fn Report.add_tree(edit self, style: Style, depth: Int, edit rng: random.Rng) ->
     if rng.chance(style.negative_share) { amount = -amount }
   } else {
     usual = style.fanouts[depth]
-    count = if depth == style.fanouts.size - 1 { rng.between(1, 2 * usual) } else { usual }
+    count = if depth == style.fanouts.size - 1 {
+      rng.between(style.fewest_items, 2 * usual)
+    } else {
+      usual
+    }
+
     for _ in 0..count { amount += @add_tree(style, depth + 1, edit rng) }
   }
 
