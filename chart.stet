@@ -74,6 +74,10 @@ pub data Rules {
   budget: Work? = none,
   // A forest's `contributions`. However low the breadth, the search then tries that reading.
   guide: List<Int> = [],
+  // These two are false only in a search for a guide. Chance sums of repeated amounts have many
+  // subtotals, most of them rows that only equal a neighbor.
+  counts_subtotals: Bool = true,
+  allows_repeats: Bool = true,
 }
 
 // A difference stands below its children.
@@ -355,6 +359,7 @@ fn Chart.add_totals(edit self, column: Column, start: Int, root: Int) {
     }
   }
 
+  if not @rules.allows_repeats { best_repeat = none }
   if best_evident is none and best_repeat is none { return }
 
   tree = Tree { root, start: min(start, root), end: max(column.end, root + 1), amount }
@@ -463,7 +468,7 @@ fn Chart.add(edit self, tree: Tree, children: Run) {
   claim is_searched(self, start, end) and agree_up_to(old self, self, start, end)
 
   backing = children.backing.plus(@own_backing(tree))
-  subtotals = if tree.amount == 0 { children.subtotals } else { children.subtotals + 1 }
+  subtotals = children.subtotals + Int(tree.amount != 0 and @rules.counts_subtotals)
   added = Tree { ..tree, backing, subtotals, sections: children.sections else 0 }
   @trees[tree.start].push(added)
   @update_bounds(tree)

@@ -201,13 +201,52 @@ fn settle(rows: [Row], options: Options, find_missed: pure fn(Recovery) -> Fores
 internal fn missed_tree(rows: [Row], options: Options, found: Recovery) -> Forest? {
   claim never panics
 
-  if not options.allows_differences { return none }
+  if not options.allows_differences { return missed_grand_total(rows, options, found) }
 
   adding = Options { ..options, allows_differences: false }
-  plain = settle(rows, adding, _ => none).forest
+  plain = settle(rows, adding, first => missed_grand_total(rows, adding, first)).forest
   [root] = plain.roots else return none
   is_known = found.forest.roots is [own] and (own == root or found.is_uncertain(root))
   if is_known { none } else { plain }
+}
+
+// If the table is in pieces and its largest row is at one end, this looks for a tree under that
+// row. It does so with far fewer chance sums, first with no sections of one row, and then with
+// them.
+fn missed_grand_total(rows: [Row], options: Options, found: Recovery) -> Forest? {
+  claim never panics
+
+  if found.forest.roots.size == 1 { return none }
+
+  // The hints already point at the trouble, as they do in a mistyped report.
+  if found.conflicts.any(conflict => rows.get(conflict.row)?.mark is none) { return none }
+
+  side = try end_with_largest(rows)
+  if options.side != :either and options.side != side { return none }
+
+  var rules = Rules {
+    ..options.rules_for(rows.size),
+    side,
+    counts_subtotals: false,
+    budget: work.guide_budget,
+  }
+
+  row_hints = options.hints_of(rows)
+  for allows_repeats in [false, true] {
+    rules.allows_repeats = allows_repeats
+    simpler = try search(rows, rules, row_hints)
+    if simpler.forest.roots.size == 1 { return simpler.forest }
+  }
+
+  none
+}
+
+// Which end of the table, if either, has a row that's further from zero than any other.
+fn end_with_largest(rows: [Row]) -> Side? {
+  sizes = rows.map(row => i128(row.amount).abs())
+  largest = try sizes.max()
+  if sizes.find_last_where(size => size == largest) == 0 { return :above }
+  if sizes.find(largest) == rows.size - 1 { :below } else { none }
 }
 
 // Returns none if the budget runs out.
