@@ -148,3 +148,38 @@ test "a balance sheet is read the same with differences allowed" {
   expect found.ties.is_empty() and found.conflicts.is_empty()
   expect found.forest.nodes == subtotals.recover(rows).forest.nodes
 }
+
+fn two_shops() -> List<Row> {
+  labels = ["Sales", "Cost", "Total margin", "Wages", "Total result"]
+  amounts = [900, 1900, -1000, 1000, -2000, 1200, 1000, 200, 600, -400]
+  List.filled_by(amounts.size, at => Row { label: labels[at % 5], amount: amounts[at] })
+}
+
+test "a subtotal that swallows the statement before it is reported, unless it's marked" {
+  below = Options { ..subtracting, side: :below }
+  var rows = two_shops()
+  found = subtotals.recover(rows, below)
+  expect equations(found) == ["2 = +0 -1", "4 = +2 -3", "7 = +4 +5 +6", "9 = +7 -8"]
+  expect found.conflicts == [Conflict { row: 7, kind: :against_hints }]
+
+  rows[7].mark = :subtotal
+  expect subtotals.recover(rows, below).conflicts.is_empty()
+}
+
+test "a grand total keeps two statements apart" {
+  rows = two_shops() + labeled([("Total", -2400)])
+  found = subtotals.recover(rows, Options { ..subtracting, side: :below })
+  expect equations(found) == ["2 = +0 -1", "4 = +2 -3", "7 = +5 -6", "9 = +7 -8", "10 = +4 +9"]
+  expect found.conflicts.is_empty()
+}
+
+test "a mix that swallows the statement before it is reported" {
+  amounts = [5, 3, 6, 2, 6, 2, 8, 10, 8, 1, -9]
+  depths = [2, 2, 2, 1, 3, 3, 2, 2, 2, 2, 1]
+  var rows = List.filled_by(11, at => Row { label: "Item", amount: amounts[at], depth: depths[at] })
+  for total in [3, 6, 10] { rows[total].label = "Total" }
+
+  found = subtotals.recover(rows, Options { ..subtracting, side: :below })
+  expect equations(found).last() == "10 = +3 -6 -7 +8 -9"
+  expect found.conflicts == [Conflict { row: 10, kind: :against_hints }]
+}
