@@ -370,6 +370,7 @@ pub fn conflicts(rows: [Row], options: Options, reading: [Spot]) -> List<Conflic
     if votes[row] < 0
         or is_unlabeled_difference(rows, reading, row)
         or has_labeled_rival(rows, options, reading, row)
+        or swallows_statement(rows, options, reading, row)
         or rests_on_unclear_depths(rows, reading, row) {
       return Conflict { row, kind: :against_hints }
     }
@@ -404,6 +405,22 @@ fn has_labeled_rival(rows: [Row], options: Options, reading: [Spot], row: Int) -
     and is_labeled(rival)
     and rival.depth == rows[row].depth
     and (gap.abs() <= options.allowance or is_difference)
+}
+
+fn swallows_statement(rows: [Row], options: Options, reading: [Spot], row: Int) -> Bool {
+  if not options.allows_differences { return false }
+
+  children_above = List.filled_by(row, at => at).filter(at => reading[at].parent == row)
+  children_above.any(child => {
+    later = children_above.filter(at => at > child).map(at => rows[at].amount)
+    gap = later.sum(amount => i128(amount)) - rows[row].amount
+    is_labeled(rows[child])
+      and rows[child].amount != 0
+      and reading.any(spot => spot.parent == child)
+      and later.size >= 2
+      and (gap.abs() <= options.allowance
+        or not differences(later, rows[row].amount, options.allowance).is_empty())
+  })
 }
 
 fn rests_on_unclear_depths(rows: [Row], reading: [Spot], row: Int) -> Bool {

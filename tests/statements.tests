@@ -1,6 +1,8 @@
 // Whole statements, and what their labels say when differences are allowed.
-import subtotals { Conflict, Options, Recovery, Row, indented_row }
-import ./helpers { rows_of, sketch }
+import random
+import subtotals { Conflict, Options, Recovery, Row, Side, indented_row }
+import ./helpers { rows_of, sketch, with_random_marks, with_random_net_hints }
+import ./model
 
 const subtracting = Options { allows_differences: true }
 
@@ -182,4 +184,28 @@ test "a mix that swallows the statement before it is reported" {
   found = subtotals.recover(rows, Options { ..subtracting, side: :below })
   expect equations(found).last() == "10 = +3 -6 -7 +8 -9"
   expect found.conflicts == [Conflict { row: 10, kind: :against_hints }]
+}
+
+test "statements that follow one another have just the conflicts that the model gives" (seed: Int) {
+  set_time_limit(120s)
+  var rng = random.new(seed)
+  for _ in 0..10 {
+    plan = Plan { results: 1, shops: rng.between(2, 3), largest_amount: 10, zero_share: 0.1 }
+    plain = generate(plan, rng.below(1 << 60)).rows
+    options = Options {
+      ..subtracting,
+      allowance: rng.below(3) / 2,
+      side: Side.all[rng.below(3)],
+      breadth: 8,
+    }
+
+    for rows in [
+      with_random_net_hints(plain, edit rng),
+      with_random_marks(plain, edit rng),
+      plain,
+    ] {
+      found = subtotals.recover(rows, options)
+      expect found.conflicts == model.conflicts(rows, options, model.reading_of(found.forest))
+    }
+  }
 }
