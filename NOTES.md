@@ -52,5 +52,6 @@
 - Where some label has a total word, a subtotal with none is also `:against_hints` in three cases. The row just beyond its children has a total word and the same depth, and matches those children too, as their sum or as a difference that's allowed. Or that row, or any row under the subtotal, has no depth. Or there's a labeled subtotal anywhere under it whose depth doesn't vote for it.
 - Where some label has a total word, a difference with none is always `:against_hints`.
 - So an item that's taken for the total of a labeled section beside it is a conflict, though its depth votes for that. The price is a needless conflict where an unlabeled subtotal equals the labeled one next to its rows, is over a labeled one that's indented like its own rows, or is near a row with no depth.
+- With differences allowed, a subtotal below its rows is `:against_hints` if one of its children is a nonzero subtotal with a total word or a net word, and it also matches just the two or more children after that one, as their sum or an allowed difference, within the allowance. Zeros count among those two. The reading is kept.
 - A labeled total that stands further out than a lone section is no conflict. Rent 70, then Flights 30 and Hotels 40 further in, then Total 70 at the margin, is read as a heading under a grand total, even if Rent is an item.
 - A zero that a neighboring sum can take in is never left outside every tree, even if its depth says so.

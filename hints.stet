@@ -1,6 +1,7 @@
 // Turns depths and labels into votes for or against a subtotal. They have no say in what adds up.
 
 import text_search
+import ./bounds { Range }
 import ./differences
 import ./forest { Forest, Node, Row }
 
@@ -146,7 +147,8 @@ pub fn Hints.conflicts(self, found: Forest, may_subtract: Bool) -> List<Conflict
       }
     } else if node.is_subtotal() {
       if @votes(row, node.start, node.end) < 0
-          or @may_be_item(row, found, is_unclear, may_subtract) {
+          or @may_be_item(row, found, is_unclear, may_subtract)
+          or (may_subtract and @may_swallow_statement(row, found)) {
         conflicts.push(Conflict { row, kind: :against_hints })
       }
     } else if @must_be_total(row, found) or @has_deeper_sibling_beside(row, found.nodes) {
@@ -193,6 +195,29 @@ fn Hints.may_be_item(
       found.rows[beyond].amount,
       found.allowance,
     )
+}
+
+// Whether a subtotal below its rows would still add up without a labeled subtotal among its
+// children, and those before it. They could then be a statement of their own.
+fn Hints.may_swallow_statement(self, row: Int, found: Forest) -> Bool {
+  proved require 0 <= row < found.rows.size and found.rows.size == @row_count()
+  claim never panics
+
+  node = found.nodes[row]
+  if row == node.start { return false }
+
+  total = found.rows[row].amount
+  amounts = node.children.map(child => found.rows[child].amount)
+  for at, child in node.children {
+    later = amounts[at + 1..]
+    may_be_result = @is_labeled(child) and found.nodes[child].is_subtotal() and amounts[at] != 0
+    if not may_be_result or later.size < 2 { continue }
+
+    is_sum = Range.around(total, found.allowance).has(later.sum(amount => i128(amount)))
+    if is_sum or differences.matches(later, total, found.allowance) { return true }
+  }
+
+  false
 }
 
 // The row has no depth, or is a labeled subtotal whose depth doesn't vote for it.
