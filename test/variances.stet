@@ -1,17 +1,7 @@
 // Runs columns of variances, which are full of chance sums, and prints how long each took.
 import subtotals { Options, Recovery, Row }
+import ../tests/samples { variances }
 import ../tests/timing { check, promptly }
-
-// Amounts from -100 to 100.
-fn variances(count: Size) -> List<Int> {
-  var amounts = List<Int>(), state = 1
-  for _ in 0..count {
-    state = state * 48271 % 2147483647
-    amounts.push(state % 201 - 100)
-  }
-
-  amounts
-}
 
 // Each division has ten sections of nine items.
 fn report_of(divisions: Size) -> List<Row> {

@@ -9,3 +9,6 @@ pub fn draws(count: Size) -> List<Int> {
 
   all
 }
+
+// Amounts from -100 to 100.
+pub fn variances(count: Size) -> List<Int> { draws(count).map(draw => draw % 201 - 100) }

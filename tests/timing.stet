@@ -20,3 +20,17 @@ pub fn promptly(name: Str, rows: [Row], options: Options = Options {}) -> Recove
   check(found.forest.flatten() == rows, "it flattens to its rows")
   found
 }
+
+// Each of the tables has the first one's amounts, with other labels. The aim is about twice the
+// first one's time, and this allows for some noise.
+pub fn check_cost_of_labels(tables: [List<Row>], options: Options) {
+  times = tables.map(rows => {
+    start = Clock.monotonic()
+    _ = subtotals.recover(rows, options)
+    time = Clock.monotonic() - start
+    Console.print("{rows[0].label}, {rows.size} rows: {time}")
+    time
+  })
+
+  check(times.all(time => time < times[0] * 5 / 2), "labels at most about double the time")
+}

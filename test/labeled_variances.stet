@@ -1,0 +1,12 @@
+// Times a column of variances with a plain label, a net word and a total word on every row.
+import subtotals { Options, Row }
+import ../tests/samples { variances }
+import ../tests/timing { check_cost_of_labels }
+
+fn main() {
+  tables = ["Change", "Net change", "Total change"].map(label => {
+    variances(2000).map(amount => Row { label, amount })
+  })
+
+  check_cost_of_labels(tables, Options { allows_differences: true })
+}
