@@ -45,7 +45,7 @@
 - If a limited search without differences leaves the table in pieces, with no conflict on an unmarked row, and the first or last row is further from zero than any other, up to two simpler searches look for one tree. They take totals only on that side, and don't favor subtotals for their number. The first also leaves out one-row sections that no hint backs. Each is given up after 500,000,000 units of work. If one finds a tree, the first search is repeated with that tree among its readings, and is then never cut short.
 - After a limited search with differences, the table is read again without them. If that gives one tree, and the first answer isn't one tree in which that root is the root or uncertain, the first search is repeated in the same way.
 - The budget of work is 1,500,000,000 units (1,000,000,000 with differences allowed), or 500 times the square of the number of rows if that's more. It covers finding the ties too. work.stet says what a unit is.
-- A search that's cut short has a breadth of 2, over the whole table. Of the subtotals whose spans begin at the same row, it keeps the shortest, until it has four. It also keeps any that covers the whole table, any whose rows are positive and add up to one to six times as much as it, and any that's marked as a subtotal, if its children meet as many marks as any reading that it tried of those rows. One whose own votes add up to more than 0 is kept too, if its children have as many marks and then votes. Once a row has 12 trees, it only keeps a difference for its mark or its votes if its depth votes for it, or it begins at the top of the table.
+- A search that's cut short has a breadth of 2, over the whole table. Of the subtotals whose spans begin at the same row, it keeps the shortest, until it has four. It also keeps any that covers the whole table, any whose rows are positive and add up to one to six times as much as it, and any that's marked as a subtotal, if its children meet as many marks as any reading that it tried of those rows. One whose own votes add up to more than 0 is kept too, if its children have as many marks and then votes. Once a row has 12 trees, it only keeps a difference for its mark or its votes if its depth votes for it, or it begins at the top of the table. If over three quarters of the rows have a total word, it only keeps any subtotal for its votes on those terms, however few trees the row has.
 - `indented_row` counts each Unicode space as one column, and a tab as reaching the next multiple of 8.
 - The rules for conflicts that follow are about rows with no mark. Rule 18 covers the others.
 - A detail is a `:no_sum` conflict if its label has a total word, or the row just above or below it is deeper and has the same parent. A subtotal is `:against_hints` if its votes add up to less than 0.

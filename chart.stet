@@ -417,7 +417,7 @@ fn Chart.keeps(self, tree: Tree, children: Run, column: Column, is_sum: Bool) ->
   subtotals_so_far < cut_short_subtotals_per_start
     or tree.end - tree.start == @amounts.size
     or @is_plain_section(tree, column)
-    or ((is_sum or @has_room_for_difference(tree)) and @is_backed(tree, children, column))
+    or (@has_room(tree, is_sum) and @is_backed(tree, children, column))
 }
 
 // Whether the tree could total positive items in even levels. A row has only a few such trees,
@@ -449,11 +449,13 @@ fn Chart.is_backed(self, tree: Tree, children: Run, column: Column) -> Bool {
 }
 
 // With small amounts, a labeled row is a difference of nearly any stretch above it. So a label
-// alone only backs the row's shortest trees, and the one from the top of the table.
-fn Chart.has_room_for_difference(self, tree: Tree) -> Bool {
+// alone only backs the row's shortest differences, and the one from the top of the table. Where
+// most rows are labeled, it would back chance sums everywhere, and so backs just that last tree.
+fn Chart.has_room(self, tree: Tree, is_sum: Bool) -> Bool {
   proved require is_in_table(tree, @amounts, @rules.side)
 
-  @tree_counts[tree.end] < cut_short_trees_per_difference
+  stands_out = not @hints.is_mostly_labeled or @marks[tree.root] == :subtotal
+  (stands_out and (is_sum or @tree_counts[tree.end] < cut_short_trees_per_difference))
     or tree.start == 0
     or @hints.depth_vote(tree.root, tree.start, tree.end) > 0
 }

@@ -18,6 +18,9 @@ pub type Hints {
   // A depth or a plain label only means something if other rows differ.
   uses_depths: Bool,
   uses_labels: Bool,
+  // Over three quarters of the rows have a word, which is too many for them to be a report's
+  // totals.
+  pub readonly is_mostly_labeled: Bool,
 }
   claim @says_total.size == @depths.size and @says_net.size == @depths.size
 
@@ -34,10 +37,12 @@ pub fn Hints.new(rows: [Row], total_words: [Text], net_words: [Text] = []) -> Hi
   says_total = labels_with(rows, total_words)
   says_net = labels_with(rows, net_words)
   known_depths = rows.filter_map(row => row.depth)
+  labeled = List.filled_by(rows.size, row => says_total[row] or says_net[row]).count(says => says)
   Hints {
     depths: rows.map(row => row.depth),
     uses_depths: known_depths.min() != known_depths.max(),
-    uses_labels: says_total.has(true) or says_net.has(true),
+    uses_labels: labeled > 0,
+    is_mostly_labeled: 4 * labeled > 3 * rows.size,
     says_total,
     says_net,
   }

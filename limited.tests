@@ -421,3 +421,18 @@ test "however narrow the search, positive items in levels under a grand total ar
     expect found.forest.roots.size == 1 and found.forest.signed_total() == total
   }
 }
+
+test "with a word on every row, a search that's cut short still follows the depths or the marks" (
+  seed: Int,
+) {
+  set_time_limit(120s)
+  var rng = random.new(seed)
+  report = reports.generate(variance_style(edit rng), seed)
+  marked = report.marked_rows().map(row => Row { ..row, label: "Total", depth: none })
+  expect cut_short_search(marked).details == report.details()
+
+  // Each result of the second statement is one more tree from the row where that begins.
+  shops = statements.generate(Plan { results: 8, shops: 2 }, seed)
+  rows = shops.rows.map(row => Row { ..row, label: "Net" })
+  expect cut_short_search(rows, Options { allows_differences: true }).forest.roots.size == 2
+}
