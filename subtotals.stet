@@ -255,6 +255,17 @@ internal fn search(rows: [Row], rules: Rules, row_hints: Hints) -> Recovery? {
   claim never panics
   claim result is not none or rules.budget is not none
 
+  // This spares `recover` from proving it for each of its searches.
+  claim if result is some(found) {
+    every row, node in found.forest.nodes {
+      every at, child in node.children {
+        rules.side != (if child < row { Side.above } else { Side.below })
+          and (not found.forest.nodes[child].is_subtracted
+            or (row != node.start and at > 0 and rows[child].amount != 0))
+      }
+    }
+  }
+
   candidates = try Chart.of(rows, rules, row_hints)
   openings = reading.best_openings(candidates)
   chosen = reading.choose(candidates, openings)
