@@ -1,8 +1,7 @@
 # Notes
 
 ## Open questions
-- What should happen to a row that's marked as a subtotal, but totals nothing or loses to other marks? Rule 2 outranks the mark, so it comes back as a detail. It's then a `:no_sum` conflict, whatever its label, so that it isn't added up without a warning.
-- Does a row that's marked as a detail still count as the labeled row "just beyond its children", which makes an unlabeled subtotal a conflict (see below)? It's no possible subtotal, but marks change nothing about how labels count for other rows. So it still counts, since that errs toward a warning. Marking the subtotal clears it.
+- Does a report "with positive items in exact sections under a grand total" take in one whose items are at uneven levels, as when some stand between the sections? Finding its tree is a subset sum problem, so rule 22 leaves it out. The search tries hard for it, and README.md says when it still misses.
 
 ## Rules that must always hold
 1. Flattening the forest gives me back my rows, each once, in my order.
@@ -30,6 +29,8 @@
 
 ## Other rules
 - A row that's marked as a detail is no possible subtotal. So it's never a subtotal of subtotals, one of their sections, or a repeat of one.
+- A row that's marked as a subtotal, but totals nothing or loses to other marks, comes back as a detail with a `:no_sum` conflict, whatever its label.
+- A labeled row that's marked as a detail still counts as the row just beyond an unlabeled subtotal's children, and so can make that subtotal a conflict.
 - Where marks can't all be met, each counts the same, and the other rules choose among the readings that meet the most.
 - A mark is no evidence. A marked subtotal with one child explains its rows only if it would without the mark.
 - A difference counts as a subtotal in every rule here. With differences allowed, a net word counts as a total word in every rule but two: rule 6, and that a detail is no conflict for a net word if the forest has one root.
@@ -39,7 +40,7 @@
 - Each subtotal gets a vote from its label and one from its depth. Among the readings that are otherwise equal, those with the most votes are best. A vote for it counts 2, and a vote against it counts -1.
 - A label votes for a subtotal if it has a total word, ignoring case and accents, with no ASCII letter on either side. Otherwise it votes against, unless no label in the table has one.
 - A depth votes against a subtotal that covers a row which isn't deeper. Otherwise it votes for one that covers a deeper row, unless the next row beyond its children is deeper too. Rows without a depth are passed over, and depths that are all the same don't vote.
-- Among equally good readings, a single tree that explains every row is preferred. Next, the one that's returned has the most nonzero subtotals in trees that explain their rows. Where hints are given, that count may include nestings that they rule out. Then it has the shortest tree at each choice, going down the table, and then a total below its rows rather than above. Of readings that differ only in signs, it's the one that adds the earliest row that they differ on.
+- Among equally good readings, a single tree that explains every row is preferred. Next, the one that's returned has the most nonzero subtotals in trees that explain their rows. Where hints are given, that count may include nestings that they rule out. Then it has the shortest tree at each choice, going down the table, and then a total below its rows rather than above. With an allowance, it needn't have either of those two. Of readings that differ only in signs, it's the one that adds the earliest row that they differ on.
 - Unless the caller sets `breadth`, it's 4,000,000 over the square of the number of rows, and at least 32. The sums that meet the most marks are kept ahead of all others. Beyond it, the search still tries each stretch as all details, as exact trees that all have their details at the same level, down to the sixth, with just its marked subtotals, and as the marks and then the hints would best have it.
 - For a mix, the search keeps as many ways to split each stretch into trees as the caller's `breadth`, and beyond it the one with all details and the one that the marks and hints favor. By default that's 300,000,000 over the fourth power of the number of rows, and at least 16.
 - If a limited search without differences leaves the table in pieces, with no conflict on an unmarked row, and the first or last row is further from zero than any other, up to two simpler searches look for one tree. They take totals only on that side, and don't favor subtotals for their number. The first also leaves out one-row sections that no hint backs. Each is given up after 500,000,000 units of work. If one finds a tree, the first search is repeated with that tree among its readings, and is then never cut short.

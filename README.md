@@ -87,9 +87,11 @@ fn main() {
 - **A row that's marked `:subtotal`** is made one if it can be, even if fewer rows are then explained. One child is enough, and so is a difference, if you allow those. It still has to add up. If it can't, or it loses to other marks, it comes back as a detail with a `:no_sum` conflict.
 - **A row that comes back as you marked it is never a conflict,** whatever its label or depth. It can still be uncertain about its parent, span or sign.
 
+Check the conflicts again after each run, since a true mark can bring out another chance sum.
+
 Marks aren't hints. They cast no votes, and a marked row's label and depth count for other rows as they did before.
 
-Marks apply in limited and cut-short searches too, where the sums that meet them are tried first. Those searches can still miss a marked subtotal's children, and you then get a conflict. Without differences, every mark is met if the sums are exact, every subtotal is marked and no mark is wrong.
+Marks apply in limited and cut-short searches too, where the sums that meet them are tried first. Those searches can still miss a marked subtotal's true children. You get a conflict if it's left with none, but **not if it's given the wrong ones.** Without differences, every mark is met if the sums are exact, every subtotal is marked and no mark is wrong.
 
 ## Income statements
 An income statement prints its costs without a sign. Set `allows_differences`, and a subtotal may subtract them.
@@ -125,10 +127,13 @@ A *difference* stands directly below two or more children, so there's none with 
 
 A difference counts as a subtotal, and a net word as a total word, in all that follows. But "Other income" is often a detail, so a net word doesn't make a detail a conflict if the whole table is one tree. If any label has a word from either list, a difference with none is an `:against_hints` conflict, unless you mark it as a subtotal.
 
+**Run statements separately if they follow one another with no grand total.** One can swallow the one before it by chance, and the amounts can't settle that. So an unmarked subtotal below its rows is also an `:against_hints` conflict if it has a nonzero subtotal with a total word or a net word among its children, and would match just the two or more children after that one, as their sum or a difference.
+
 **Its limits:**
 - **Small amounts make chance differences common,** and so does an allowance. With amounts under about 100 and no hints, expect most rows to be uncertain.
-- **Without hints, a total above its rows ties with a difference below them.** 100, 60, 40 comes back as 40 = 100 - 60, with all three rows uncertain. So set the `side` if you know it.
-- **Net words alone don't guarantee a conflict for wrong details.** That promise needs a word from `total_words` on every sum and difference, and no word from either list on any other row.
+- **Without hints, a total above its rows ties with a difference below them.** 100, 60, 40 comes back as 40 = 100 - 60, with all three rows uncertain. So set the `side` if you know it. With no hints or marks, a table that's one tree without differences is one with them too, and that tree's root is still the root or is uncertain, unless the search is cut short.
+- **Without hints, a one-row section can cancel against its own total.** With totals below, 500, 500, 310, 420, 730 comes back as 730 = 500 - 500 + 310 + 420, with no warning.
+- **Net words alone don't guarantee a conflict for wrong details,** so an item can be lost to a chance sum without warning. That promise needs a word from `total_words` on every sum and difference, and no word from either list on any other row.
 - **Fewer mixes are tried than sums,** unless you set `breadth`, which then applies to both. `is_exhaustive` is false if any were left out. A high breadth is slow with small amounts: at 1,000, 60 rows can take 10 s.
 
 ## Which reading is best
@@ -139,16 +144,20 @@ A difference counts as a subtotal, and a net word as a total word, in all that f
 
 Any readings that are left are tied, even if one is closer within the allowance. If one of them is a single tree that explains every row, such a one is returned. **So a table with no grand total can be given one by chance.** With no hints, 2, 2, 4, 8, 7, 15 comes back as one tree under 15, though it could as well be two sections. The rows that differ are marked as uncertain, and labels would settle it.
 
-After that, a reading with more nonzero subtotals is preferred. So with no hints, a row that repeats a subtotal is nested over it, and marked as uncertain if it could as well be a detail. Of readings that differ only in signs, the one that adds the earliest such row is returned.
+After that, a reading with more nonzero subtotals is preferred. So with no hints, a row that repeats a subtotal is nested over it, and marked as uncertain if it could as well be a detail. Of readings that differ only in signs, the one that adds the earliest such row is returned. With an allowance, the tied reading that's returned needn't have the shortest tree, or the total below.
 
-With small amounts and no grand total, a row can equal several sections beside it by chance. It's then taken as their total, and is in `conflicts` if the hints are against that. If your table has totals, all of them and no other rows are labeled as such, and the amounts and any depths and marks are exact, wrong details always come with a conflict. That holds even if some rows have no depth, or a total is indented too far. With depths alone, or a total that stands further out than its level, there may be no conflict.
+With small amounts and no grand total, a row can equal several sections beside it by chance. It's then taken as their total, and is in `conflicts` if the hints are against that. If your table has totals, all of them and no other rows are labeled as such, and the amounts and any depths and marks are exact, wrong details always come with a conflict. That holds even if some rows have no depth, or a total is indented too far. With depths alone, or a total that stands further out than its level, there may be no conflict. A list with no totals can lose an item to a chance sum without warning.
 
-Each subtotal could also be a detail, so the sums to try can double with every section. Under a grand total of more than about ten sections, the search keeps only the most promising, and `is_exhaustive` is false. Every subtotal still adds up, but a better or equal reading could have been missed.
+Each subtotal could also be a detail, so the sums to try can double with every section. Under a grand total of more than about ten sections, the search keeps only the most promising, and `is_exhaustive` is false. Every subtotal still adds up, but a better or equal reading could have been missed, **with no tie or conflict to show it.**
+
+A report of positive items in exact sections under a grand total needs no hints to come back as one tree, even if its amounts are round or repeated. Many of its rows may then be uncertain. That holds after any search if the items are all at the same level, down to the sixth under the grand total.
+
+If they're at uneven levels, as when some stand between the sections, a report of up to about 1,000 rows nearly always does too. But **it can still come back in pieces, and be counted partly twice,** above all if its amounts repeat and it also has one-row sections, or if the search is cut short. So can one with rounded totals. If your report has a grand total, check that `forest.roots` has just one row.
 
 ## When the search is cut short
 Small amounts of both signs, as in a column of variances, add up by chance almost everywhere, and trying those sums would take minutes. So unless you set `breadth`, a search that has done about two seconds' work starts again and tries far fewer readings. A table of more than about 1,700 rows gets longer. The work is counted and not timed, so the answer is the same on every machine.
 
-**A result with `is_cut_short` is a guess unless hints or marks back it, and its uncertain rows may not all be found.** You still get your rows back in order, and every subtotal still adds up within your allowance. With true labels and marks, wrong details still come with a conflict, on the terms above. The search keeps the subtotals that the hints back, so a fully labeled report with a grand total usually comes back whole.
+**A result with `is_cut_short` is a guess unless hints or marks back it, and its uncertain rows may not all be found.** You still get your rows back in order, and every subtotal still adds up within your allowance. With true labels and marks, wrong details still come with a conflict, on the terms above. The search keeps the subtotals that the hints back, so a fully labeled report with a grand total usually comes back whole. But if over three quarters of the rows have a total word, their labels back next to nothing.
 
 ## Speed
 | Table | Rows | Time |
@@ -157,6 +166,7 @@ Small amounts of both signs, as in a column of variances, add up by chance almos
 | Three levels, with totals below | 10,000 | 1.2 s |
 | Three levels, with totals above | 2,000 | 0.8 s |
 | Three levels, with half the amounts negative | 2,000 | 1.6 s |
+| Three levels of round or repeated amounts, with no hints | 1,000 | 0.1 to 3 s |
 | Sections, with no grand total and half the amounts negative | 11,000 | 27 s |
 | Three levels or a flat list, with amounts from -100 to 100, cut short | 1,000 | 2.1 s |
 | The same | 2,000 | 3.7 s |
@@ -176,10 +186,12 @@ Small amounts of both signs, as in a column of variances, add up by chance almos
 | The same, with amounts up to 10 and no depths | 1,000 | 6 s |
 | Statements for 215 shops, many at a loss | 5,000 | 17 s |
 | Sections, with no grand total | 110,000 | 1 s |
+| A flat list with amounts from -100 to 100, each labeled "Net change", cut short | 3,650 | 17 s |
 
 Time grows with the square of the rows if there's a grand total, one very large amount near the top, or a mix of signs that cancels out. That holds for a search that's cut short too. It can still grow with the cube or faster in these cases:
 - **Running totals, and long runs of equal amounts.** A thousand ones take 5 s.
 - **A labeled report in which nearly every stretch matches every total,** since the labels then back all those sums. That takes amounts that are nearly all zero, or about as small as the allowance. With amounts from -3 to 3 and an allowance of 20, 1,000 rows take from 15 to 90 s. Differences match more stretches, so with them, amounts up to 10 and an allowance of 1 take 12 s.
+- **A column of variances with a total word on many rows, but no more than three quarters,** if differences are allowed. With one on half of 2,000 rows, it takes 14 s and not 5.
 - **Many subtotal marks among very small amounts,** for the same reason. With amounts from -10 to 10 and every row marked as a subtotal, 1,000 rows take 9 s, or 26 s with differences.
 - **Any table that's full of chance sums, if you set `breadth`.** A thousand variances can then take minutes, and a low breadth isn't always enough: a flat list of 2,000 takes over a minute at a breadth of 2.
 
@@ -213,9 +225,12 @@ The forest is still checked on every call, and that check is proved to pass.
 | A search that was cut short says so | On drawn tables of up to 18 rows, a search with a small budget of work gives the whole answer or is given up. Long columns of variances have to come back with `is_cut_short` |
 | Columns of variances take seconds, and quick tables aren't cut short | By the scripts in test/, on fixed samples. They allow five times the aim, which is 5 s for 1,000 rows and 15 s for 2,000 |
 | Statements take seconds, and long labeled ones come back with the right details | By test/statements.stet, on fixed samples. It allows 3 s for 60 rows, and 25 s for 1,000 |
+| A word on every row at most about doubles the time | By test/labeled_variances.stet and slow/labeled_columns.stet, on fixed samples. They allow two and a half times. The second has to be run by hand |
+| Positive items in exact sections under a grand total are one tree | With even levels, on generated reports of round or repeated amounts, at the lowest breadth and cut short. With uneven levels, on fixed samples. Both by test/repeated_amounts.stet on fixed samples of about 1,000 rows, which it allows 25 s each |
+| Allowing differences keeps a single tree, and keeps its root or makes it uncertain | On generated reports of up to about 80 rows, at the default breadth and at low ones |
 | Which of several tied readings is returned | Against the model. That a single tree is preferred is checked on all the tables above. The count of subtotals and the roots are checked on tables of up to eight rows with no hints |
 | A full search leaves no detail equal to several loose, nonzero trees beside it, or to a difference of them | On drawn tables of up to 18 rows, or 14 with differences |
 | With true labels, wrong details come with a conflict | On short generated reports and statements with small amounts, with all, some or none of their depths, and with totals indented too far. For a search that's cut short, also on reports of about 100 rows with both signs |
 | True marks hide no wrong details, and marking each conflict in turn ends in the right ones | On short generated reports with true labels. The first is also checked on statements, and after limited and cut-short searches |
 | If every subtotal is marked, a limited or cut-short search meets every mark | On generated reports of about 100 rows with exact sums, and by test/marked_tables.stet on fixed samples of about 1,000 |
-| Long reports come back with their known nesting and ties | On generated reports, with hints and without, after full and limited searches. With no hints, a limited search is only checked to find the whole nesting where amounts are large and varied. It can miss it where they're round or repeated, as REVIEWS.md shows. Where a chance sum overrules true hints, the conflicts have to be exactly the misjudged rows, and in fixed samples each misread stretch is compared with the model |
+| Long reports come back with their known nesting and ties | On generated reports, with hints and without, after full and limited searches. With no hints, a limited search is only checked to find the whole nesting where amounts are large and varied. Where they're round or repeated, it's only checked to find one tree with the right sum. Where a chance sum overrules true hints, the conflicts have to be exactly the misjudged rows, and in fixed samples each misread stretch is compared with the model |
