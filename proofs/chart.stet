@@ -289,8 +289,6 @@ proof fn keeps_children(one: Chart, other: Chart, start: Int, end: Int, tree: Tr
   claim is_found_by(other, tree, start, end)
 
   if tree.end != tree.start + 1 {
-    prove can_total(one, tree, one.children_backing(tree))
-
     // The children are in a column that both charts work out the same.
     columns_agree(one, other, tree.children_start() + 1, tree.children_end())
   }
