@@ -25,7 +25,7 @@
 19. Marks cast no votes, and change nothing about how labels and depths count for other rows.
 20. A table with no marks gets the same answer as if there were no such thing, and as quickly.
 21. With no hints or marks, a table that comes back as one tree without differences does with them too, and the first tree's root is either still the root or uncertain. Only a search that's cut short is excused.
-22. With no hints or marks, positive items in exact sections under a grand total come back as one tree after any search, if they're all equally far under it, and by at most six levels.
+22. With no hints or marks, two or more positive items in exact sections under a grand total come back as one tree after any search, if they're all equally far under it, and by at most six levels.
 
 ## Other rules
 - A row that's marked as a detail is no possible subtotal. So it's never a subtotal of subtotals, one of their sections, or a repeat of one.

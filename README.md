@@ -150,7 +150,7 @@ With small amounts and no grand total, a row can equal several sections beside i
 
 Each subtotal could also be a detail, so the sums to try can double with every section. Under a grand total of more than about ten sections, the search keeps only the most promising, and `is_exhaustive` is false. Every subtotal still adds up, but a better or equal reading could have been missed, **with no tie or conflict to show it.**
 
-A report of positive items in exact sections under a grand total needs no hints to come back as one tree, even if its amounts are round or repeated. Many of its rows may then be uncertain. That holds after any search if the items are all at the same level, down to the sixth under the grand total.
+A report of two or more positive items in exact sections under a grand total needs no hints to come back as one tree, even if its amounts are round or repeated. Many of its rows may then be uncertain. That holds after any search if the items are all at the same level, down to the sixth under the grand total.
 
 If they're at uneven levels, as when some stand between the sections, a report of up to about 1,000 rows nearly always does too. But **it can still come back in pieces, and be counted partly twice,** above all if its amounts repeat and it also has one-row sections, or if the search is cut short. So can one with rounded totals. If your report has a grand total, check that `forest.roots` has just one row.
 
