@@ -1,4 +1,4 @@
-fn rows_of(amounts: [Int]) -> List<Row> { amounts.map(amount => Row { amount }) }
+import ./tests/helpers { rows_of }
 
 fn leaf(row: Int, parent: Int?) -> Node { Node { parent, children: [], start: row, end: row + 1 } }
 

@@ -10,6 +10,7 @@ import ./tests/helpers {
 }
 import ./tests/model { Listing, Run, Span }
 import ./tests/reports { Style }
+import ./tests/samples { subtracting }
 import ./tests/statements { Plan }
 
 fn rules_of(options: Options, breadth: Breadth) -> Rules {
@@ -266,14 +267,14 @@ test "a search that's cut short keeps a chain of marked subtotals that each have
 test "a search that's cut short keeps a long marked statement whole" {
   report = statements.generate(Plan { results: 30 }, each(0..5))
   rows = report.marked_rows().map(row => Row { amount: row.amount, mark: row.mark })
-  found = cut_short_search(rows, Options { allows_differences: true })
+  found = cut_short_search(rows, subtracting)
   expect found.forest.nodes.map(node => node.end - node.start) == report.spans
 }
 
 test "a search that's cut short keeps a long labeled statement whole" {
   report = statements.generate(Plan { results: 30 }, each(0..5))
   rows = report.rows.map(row => Row { ..row, depth: none })
-  found = cut_short_search(rows, Options { allows_differences: true })
+  found = cut_short_search(rows, subtracting)
   expect found.forest.nodes.map(node => node.end - node.start) == report.spans
 }
 
@@ -292,7 +293,7 @@ test "after any search of a statement with true total words, wrong details come 
   }
 
   report = statements.generate(plan, seed)
-  options = Options { allows_differences: true }
+  options = subtracting
   for rows in layouts(report.rows, edit rng) {
     for found in [
       subtotals.recover(rows, options),
@@ -434,5 +435,5 @@ test "with a word on every row, a search that's cut short still follows the dept
   // Each result of the second statement is one more tree from the row where that begins.
   shops = statements.generate(Plan { results: 8, shops: 2 }, seed)
   rows = shops.rows.map(row => Row { ..row, label: "Net" })
-  expect cut_short_search(rows, Options { allows_differences: true }).forest.roots.size == 2
+  expect cut_short_search(rows, subtracting).forest.roots.size == 2
 }

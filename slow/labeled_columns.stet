@@ -2,7 +2,7 @@
 // This takes minutes, so build it and run it by hand.
 import random
 import subtotals { Options, Row, Side }
-import ../tests/samples { variances }
+import ../tests/samples { subtracting, variances }
 import ../tests/timing { check_cost_of_labels }
 
 // Each of the rows that has no label is given one.
@@ -35,8 +35,6 @@ fn check_drawn_column(seed: Int) {
 fn main() {
   for seed in 0..9 { check_drawn_column(seed) }
   for count in [1000, 3650] {
-    check_column(variances(count).map(amount => Row { amount }), Options {
-      allows_differences: true,
-    })
+    check_column(variances(count).map(amount => Row { amount }), subtracting)
   }
 }

@@ -1,6 +1,6 @@
 // Times a column of variances with a plain label, a net word and a total word on every row.
-import subtotals { Options, Row }
-import ../tests/samples { variances }
+import subtotals { Row }
+import ../tests/samples { subtracting, variances }
 import ../tests/timing { check_cost_of_labels }
 
 fn main() {
@@ -8,5 +8,5 @@ fn main() {
     variances(2000).map(amount => Row { label, amount })
   })
 
-  check_cost_of_labels(tables, Options { allows_differences: true })
+  check_cost_of_labels(tables, subtracting)
 }

@@ -1,9 +1,8 @@
 // Runs income statements with differences allowed, and prints how long each took.
 import subtotals { Options, Row }
+import ../tests/samples { subtracting }
 import ../tests/statements { Plan }
 import ../tests/timing { check, promptly }
-
-const subtracting = Options { allows_differences: true }
 
 fn draw(edit state: Int) -> Int {
   state = state * 48271 % 2147483647

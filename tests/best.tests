@@ -5,6 +5,7 @@ import ./helpers {
   with_random_marks, with_random_net_hints,
 }
 import ./model { Listing, Spot }
+import ./samples { subtracting }
 
 fn expect_agreement(rows: [Row], options: Options) {
   expect_full_search_agrees(Listing.new(rows, options))
@@ -74,32 +75,30 @@ fn preference(rows: [Row], reading: [Spot]) -> (Bool, Int, List<(Int, Bool)>) {
   (is_in_pieces, -model.subtotal_count(rows, reading), root_shapes(reading))
 }
 
+fn expect_preferred_reading(rows: [Row], options: Options = Options {}) {
+  best = Listing.new(rows, options).best_readings()
+  chosen = model.reading_of(subtotals.recover(rows, options).forest)
+  expect best.map(reading => preference(rows, reading)).min() == preference(rows, chosen)
+}
+
 test "with no hints, a tie goes to one tree, the most subtotals, shorter trees, then totals below" (
   seed: Int,
 ) {
   var rng = random.new(seed)
   rows = if rng.chance(0.5) { crowded_table(edit rng) } else { nested_table(8, edit rng) }
-  best = Listing.new(rows, Options {}).best_readings()
-  chosen = model.reading_of(subtotals.recover(rows).forest)
-  expect best.map(reading => preference(rows, reading)).min() == preference(rows, chosen)
+  expect_preferred_reading(rows)
 }
 
 test "with differences, a tie is settled by the same preferences" (seed: Int) {
   var rng = random.new(seed)
-  rows = signed_table(7, edit rng)
-  options = Options { allows_differences: true }
-  best = Listing.new(rows, options).best_readings()
-  chosen = model.reading_of(subtotals.recover(rows, options).forest)
-  expect best.map(reading => preference(rows, reading)).min() == preference(rows, chosen)
+  expect_preferred_reading(signed_table(7, edit rng), subtracting)
 }
 
 test "with marks, a tie is settled by the same preferences" (seed: Int) {
   var rng = random.new(seed)
   plain = if rng.chance(0.5) { crowded_table(edit rng) } else { nested_table(8, edit rng) }
   rows = with_random_marks(plain, edit rng)
-  best = Listing.new(rows, Options {}).best_readings()
-  chosen = model.reading_of(subtotals.recover(rows).forest)
-  expect best.map(reading => preference(rows, reading)).min() == preference(rows, chosen)
+  expect_preferred_reading(rows)
 }
 
 test "hints never make fewer rows explained" (seed: Int) {
@@ -146,7 +145,7 @@ test "with differences, every table of up to five rows from -1 to 2 agrees with 
   for size in 0..=5 {
     for code in 0..4.pow(size) {
       amounts = List.filled_by(size, at => code / 4.pow(at) % 4 - 1)
-      expect_agreement(rows_of(amounts), Options { allows_differences: true })
+      expect_agreement(rows_of(amounts), subtracting)
     }
   }
 }

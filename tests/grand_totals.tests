@@ -3,9 +3,7 @@ import random
 import subtotals { Mark, Options, Row, Side }
 import ./helpers { layered_style, rows_of }
 import ./reports { Style }
-import ./samples { draws }
-
-const subtracting = Options { allows_differences: true }
+import ./samples { draws, subtracting }
 
 fn expect_one_tree(rows: [Row], options: Options, root: Int, total: Int) {
   found = subtotals.recover(rows, options)

@@ -5,6 +5,29 @@ import ./reports { Style }
 
 pub fn rows_of(amounts: [Int]) -> List<Row> { amounts.map(amount => Row { amount }) }
 
+pub fn with_labels(rows: [(Str, Int)]) -> List<Row> {
+  rows.map(((label, amount)) => Row { label, amount })
+}
+
+// Totals are labeled and stand at depth 0, and the other rows are items at depth 1.
+pub fn hinted_rows(amounts: [Int], totals: [Int]) -> List<Row> {
+  var rows = amounts.map(amount => Row { label: "Item", amount, depth: 1 })
+  for total in totals {
+    rows[total] = Row { label: "Total", amount: amounts[total], depth: 0 }
+  }
+
+  rows
+}
+
+// The sketch of the forest, then "?" if any row is uncertain, and "!" with each row that's a
+// conflict.
+pub fn outcome(rows: [Row], options: Options = Options {}) -> Text {
+  found = subtotals.recover(rows, options)
+  doubt = if found.ties.is_empty() { "" } else { "?" }
+  warnings = found.conflicts.map(conflict => " !{conflict.row}").join("")
+  "{sketch(found.forest)}{doubt}{warnings}"
+}
+
 // Writes the amounts in the table's order, with each subtotal's children in brackets beside it, as
 // in "[1 2]=3 9=[4 5]". A child that's subtracted comes after "less".
 pub fn sketch(forest: Forest) -> Text { sketch_trees(forest, forest.roots) }

@@ -1,30 +1,20 @@
 import random
 import subtotals { Conflict, Options, Row }
-import ./helpers { layered_style, layouts, sketch }
+import ./helpers { layered_style, layouts, outcome, with_labels }
 import ./reports
-
-// The nesting, with a question mark at the end if any row is uncertain.
-fn nesting(rows: [Row], options: Options = Options {}) -> Text {
-  found = subtotals.recover(rows, options)
-  if found.ties.is_empty() { sketch(found.forest) } else { "{sketch(found.forest)}?" }
-}
 
 fn with_depths(rows: [(Int, Int?)]) -> List<Row> {
   rows.map(((amount, depth)) => Row { amount, depth })
 }
 
-fn with_labels(rows: [(Str, Int)]) -> List<Row> {
-  rows.map(((label, amount)) => Row { label, amount })
-}
-
 test "depths say whether one of two equal rows totals the other" {
-  expect nesting(with_depths([(5, 1), (5, 0)])) == "[5]=5"
-  expect nesting(with_depths([(5, 0), (5, 1)])) == "5=[5]"
-  expect nesting(with_depths([(5, 1), (5, 1), (70, 0)])) == "5 5 70"
+  expect outcome(with_depths([(5, 1), (5, 0)])) == "[5]=5"
+  expect outcome(with_depths([(5, 0), (5, 1)])) == "5=[5]"
+  expect outcome(with_depths([(5, 1), (5, 1), (70, 0)])) == "5 5 70 !2"
 }
 
 test "depths say nothing if they're all the same" {
-  expect nesting(with_depths([(5, 0), (5, 0)])) == "5 5?"
+  expect outcome(with_depths([(5, 0), (5, 0)])) == "5 5?"
 }
 
 test "indentation gives a depth" {
@@ -37,28 +27,28 @@ test "indentation gives a depth" {
 test "a zero goes where its depth puts it" {
   before = with_depths([(1, 2), (2, 2), (3, 1)])
   after = with_depths([(40, 2), (50, 2), (90, 1), (93, 0)])
-  expect nesting(before + with_depths([(0, 2)]) + after) == "[[1 2]=3 [0 40 50]=90]=93"
-  expect nesting(before + with_depths([(0, 1)]) + after) == "[[1 2]=3 0 [40 50]=90]=93"
-  expect nesting(before + with_depths([(0, none)]) + after) == "[[1 2]=3 0 [40 50]=90]=93?"
+  expect outcome(before + with_depths([(0, 2)]) + after) == "[[1 2]=3 [0 40 50]=90]=93"
+  expect outcome(before + with_depths([(0, 1)]) + after) == "[[1 2]=3 0 [40 50]=90]=93"
+  expect outcome(before + with_depths([(0, none)]) + after) == "[[1 2]=3 0 [40 50]=90]=93?"
 }
 
 test "a label is a hint if it has a total word of its own" {
   for label in [
     "Total", "TOTAL rent", "Rent, sub-total:", "Subtotals", "Subtotal", "Totals", "Tótal",
   ] {
-    expect nesting(with_labels([("Rent", 5), (label, 5)])) == "[5]=5"
+    expect outcome(with_labels([("Rent", 5), (label, 5)])) == "[5]=5"
   }
 
   for label in ["", "Totally new", "Teetotal club", "Tota"] {
-    expect nesting(with_labels([("Rent", 5), (label, 5)])) == "5 5?"
+    expect outcome(with_labels([("Rent", 5), (label, 5)])) == "5 5?"
   }
 }
 
 test "the total words can be in any language" {
   options = Options { total_words: ["Итого", "合計", ""] }
-  expect nesting(with_labels([("Аренда", 5), ("ИТОГО:", 5)]), options) == "[5]=5"
-  expect nesting(with_labels([("売上合計", 5), ("売上", 5)]), options) == "5=[5]"
-  expect nesting(with_labels([("Rent", 5), ("Total", 5)]), options) == "5 5?"
+  expect outcome(with_labels([("Аренда", 5), ("ИТОГО:", 5)]), options) == "[5]=5"
+  expect outcome(with_labels([("売上合計", 5), ("売上", 5)]), options) == "5=[5]"
+  expect outcome(with_labels([("Rent", 5), ("Total", 5)]), options) == "5 5?"
 }
 
 test "a label counts even if its row isn't indented differently" {
@@ -68,13 +58,13 @@ test "a label counts even if its row isn't indented differently" {
     Row { label: "Other", amount: 70, depth: 0 },
   ]
 
-  expect nesting(rows) == "[5]=5 70"
+  expect outcome(rows) == "[5]=5 70 !2"
 }
 
 test "a hinted section of one row isn't swallowed by a chance sum" {
   // 40 - 40 + 1 + 2 is 3 as well.
   rows = with_depths([(40, 1), (40, 0), (-40, 1), (-40, 0), (1, 1), (2, 1), (3, 0)])
-  expect nesting(rows) == "[40]=40 [-40]=-40 [1 2]=3"
+  expect outcome(rows) == "[40]=40 [-40]=-40 [1 2]=3"
 }
 
 test "no hint makes a subtotal of a row that doesn't add up" {
@@ -84,13 +74,13 @@ test "no hint makes a subtotal of a row that doesn't add up" {
     Row { label: "Total", amount: 31, depth: 0 },
   ]
 
-  expect nesting(rows) == "10 20 31"
+  expect outcome(rows) == "10 20 31 !2"
 }
 
 test "misleading hints don't hide a sum" {
-  expect nesting(with_depths([(1, 0), (2, 0), (3, 4)])) == "[1 2]=3"
-  expect nesting(with_labels([("a", 1), ("b", 2), ("Total", 3), ("c", 4), ("d", 10)]))
-    == "[1 2 3 4]=10"
+  expect outcome(with_depths([(1, 0), (2, 0), (3, 4)])) == "[1 2]=3 !2"
+  expect outcome(with_labels([("a", 1), ("b", 2), ("Total", 3), ("c", 4), ("d", 10)]))
+    == "[1 2 3 4]=10 !2 !4"
 }
 
 fn conflicts(rows: [Row]) -> List<Conflict> { subtotals.recover(rows).conflicts }
@@ -121,7 +111,7 @@ test "an item that's taken for the total of the section beside it is reported" {
   ]
 
   // Only this reading explains the zero. It leaves the rent out of the details.
-  expect nesting(rows) == "70=[[70]=70 0]"
+  expect outcome(rows) == "70=[[70]=70 0] !2"
   expect conflicts(rows) == [Conflict { row: 2, kind: :against_hints }]
   rows.reverse()
   expect conflicts(rows) == [Conflict { row: 1, kind: :against_hints }]
@@ -136,7 +126,7 @@ test "an item that's taken for the total of a section is reported, though a dept
   ]
 
   // Only this reading explains the rent, and it leaves the rent out of the details.
-  expect nesting(rows) == "[70=[70] 40]=110"
+  expect outcome(rows) == "[70=[70] 40]=110 !0"
   expect conflicts(rows) == [Conflict { row: 0, kind: :against_hints }]
   rows.reverse()
   expect conflicts(rows) == [Conflict { row: 3, kind: :against_hints }]
@@ -150,7 +140,7 @@ test "an item that's put over a section whose total is indented like its rows is
     subtotals.indented_row("  Total travel", 70),
   ]
 
-  expect nesting(rows) == "70=[[30 40]=70]"
+  expect outcome(rows) == "70=[[30 40]=70] !0"
   expect conflicts(rows) == [Conflict { row: 0, kind: :against_hints }]
   rows.reverse()
   expect conflicts(rows) == [Conflict { row: 3, kind: :against_hints }]
@@ -165,7 +155,7 @@ test "an indented section needs no total word, even if it ends at a grand total"
     subtotals.indented_row("Total", 100),
   ]
 
-  expect nesting(rows) == "[70=[70] 30=[30]]=100" and conflicts(rows).is_empty()
+  expect outcome(rows) == "[70=[70] 30=[30]]=100" and conflicts(rows).is_empty()
 }
 
 test "an indented section needs no total word, even if it has a labeled section inside" {
@@ -177,7 +167,7 @@ test "an indented section needs no total word, even if it has a labeled section 
     subtotals.indented_row("  Fees", 5),
   ]
 
-  expect nesting(rows) == "75=[[30 40]=70 5]" and conflicts(rows).is_empty()
+  expect outcome(rows) == "75=[[30 40]=70 5]" and conflicts(rows).is_empty()
 }
 
 test "an unlabeled subtotal is reported if a labeled one under it stops short of its indented rows" {
@@ -189,7 +179,7 @@ test "an unlabeled subtotal is reported if a labeled one under it stops short of
     subtotals.indented_row("  Total travel", 70),
   ]
 
-  expect nesting(rows) == "75=[5 [30 40]=70]"
+  expect outcome(rows) == "75=[5 [30 40]=70] !0"
   expect conflicts(rows) == [Conflict { row: 0, kind: :against_hints }]
 }
 

@@ -2,8 +2,8 @@
 import random
 import subtotals { Conflict, Forest, Options, Row, Side }
 import ./helpers {
-  nested_table, rows_of, signed_table, sketch, totals_several, with_random_hints, with_random_marks,
-  with_random_net_hints,
+  hinted_rows, nested_table, rows_of, signed_table, sketch, totals_several, with_random_hints,
+  with_random_marks, with_random_net_hints,
 }
 import ./model
 
@@ -14,16 +14,6 @@ fn expect_sales_nesting(found: subtotals.Recovery) {
   expect [2, 5, 6, 8].map(row => found.forest.nodes[row].children)
     == [[0, 1], [3, 4], [2, 5], [6, 7]]
   expect found.ties.is_empty()
-}
-
-// Totals are labeled and stand at depth 0, and the other rows are items at depth 1.
-fn hinted_rows(amounts: [Int], totals: [Int]) -> List<Row> {
-  var rows = amounts.map(amount => Row { label: "Item", amount, depth: 1 })
-  for total in totals {
-    rows[total] = Row { label: "Total", amount: amounts[total], depth: 0 }
-  }
-
-  rows
 }
 
 test "a subtotal of subtotals is found, though only the grand total is labeled as a total" {

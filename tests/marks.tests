@@ -1,39 +1,16 @@
 import random
 import subtotals { Conflict, Mark, Options, Placement, Row, Tie }
-import ./helpers { layered_style, rows_of, sketch }
+import ./helpers { hinted_rows, layered_style, outcome, rows_of, with_labels }
 import ./reports { Report, Style }
-
-const subtracting = Options { allows_differences: true }
+import ./samples { subtracting }
 
 fn marked(take rows: List<Row>, row: Int, mark: Mark) -> List<Row> {
   rows[row].mark = mark
   rows
 }
 
-// The nesting, then a question mark if any row is uncertain, and "!" with each row that's a
-// conflict.
-fn outcome(rows: [Row], options: Options = Options {}) -> Text {
-  found = subtotals.recover(rows, options)
-  doubt = if found.ties.is_empty() { "" } else { "?" }
-  warnings = found.conflicts.map(conflict => " !{conflict.row}").join("")
-  "{sketch(found.forest)}{doubt}{warnings}"
-}
-
-fn with_labels(rows: [(Str, Int)]) -> List<Row> {
-  rows.map(((label, amount)) => Row { label, amount })
-}
-
 test "marking an item as a detail corrects a chance sum that overruled the labels" {
-  var rows = [600, 600, 300, 700, 1000, 500, 100, 2600, 3200].map(amount => Row {
-    label: "Item",
-    amount,
-    depth: 1,
-  })
-
-  for total in [1, 4, 8] {
-    rows[total] = Row { ..rows[total], label: "Total", depth: 0 }
-  }
-
+  var rows = hinted_rows([600, 600, 300, 700, 1000, 500, 100, 2600, 3200], [1, 4, 8])
   expect outcome(rows) == "[[600]=600 [300 700 1000 500 100]=2600]=3200 !4 !7"
   expect subtotals.recover(rows).forest.signed_total() == 3200
 

@@ -1,5 +1,9 @@
-// Tables whose amounts come from a fixed sequence, so that they're easy to make again anywhere.
+// Inputs that the tests and the scripts share.
+import subtotals { Options }
 
+pub const subtracting = Options { allows_differences: true }
+
+// A fixed sequence, so that tables made from it are easy to make again anywhere.
 pub fn draws(count: Size) -> List<Int> {
   var all = List<Int>(), state = 1
   for _ in 0..count {

@@ -1,12 +1,9 @@
 // Whole statements, and what their labels say when differences are allowed.
 import random
 import subtotals { Conflict, Options, Recovery, Row, Side, indented_row }
-import ./helpers { rows_of, sketch, with_random_marks, with_random_net_hints }
+import ./helpers { rows_of, sketch, with_labels, with_random_marks, with_random_net_hints }
 import ./model
-
-const subtracting = Options { allows_differences: true }
-
-fn labeled(rows: [(Str, Int)]) -> List<Row> { rows.map(((label, amount)) => Row { label, amount }) }
+import ./samples { subtracting }
 
 fn income_statement() -> List<Row> {
   [
@@ -89,12 +86,12 @@ test "a net word settles the tie between a difference and a total above" {
     "Deficit",
     "Gross profit",
   )
-  found = subtotals.recover(labeled([("Sales", 100), ("Cost", 60), (label, 40)]), subtracting)
+  found = subtotals.recover(with_labels([("Sales", 100), ("Cost", 60), (label, 40)]), subtracting)
   expect equations(found) == ["2 = +0 -1"] and found.ties.is_empty() and found.conflicts.is_empty()
 }
 
 test "the net words can be replaced" {
-  rows = labeled([("Net sales", 100), ("Kosten", 60), ("Gewinn", 40)])
+  rows = with_labels([("Net sales", 100), ("Kosten", 60), ("Gewinn", 40)])
   expect equations(subtotals.recover(rows, subtracting)) == ["0 = +1 +2"]
 
   found = subtotals.recover(rows, Options { ..subtracting, net_words: ["gewinn"] })
@@ -102,7 +99,7 @@ test "the net words can be replaced" {
 }
 
 test "a net word counts for a sum too, but only if differences are allowed" {
-  rows = labeled([("Income", 5), ("Rent", 5)])
+  rows = with_labels([("Income", 5), ("Rent", 5)])
   expect sketch(subtotals.recover(rows, Options { ..subtracting, side: :above }).forest) == "5=[5]"
 
   plain = subtotals.recover(rows)
@@ -111,7 +108,7 @@ test "a net word counts for a sum too, but only if differences are allowed" {
 
 test "a difference with no word is reported if another label has one, whatever the depths" {
   below = Options { ..subtracting, side: :below }
-  flat = labeled([("Net sales", 100), ("Cost", 60), ("EBITDA", 40)])
+  flat = with_labels([("Net sales", 100), ("Cost", 60), ("EBITDA", 40)])
   indented: List<Row> = [
     indented_row(" Net sales", 100),
     indented_row(" Cost", 60),
@@ -169,7 +166,7 @@ test "a subtotal that swallows the statement before it is reported, unless it's 
 }
 
 test "a grand total keeps two statements apart" {
-  rows = two_shops() + labeled([("Total", -2400)])
+  rows = two_shops() + with_labels([("Total", -2400)])
   found = subtotals.recover(rows, Options { ..subtracting, side: :below })
   expect equations(found) == ["2 = +0 -1", "4 = +2 -3", "7 = +5 -6", "9 = +7 -8", "10 = +4 +9"]
   expect found.conflicts.is_empty()
