@@ -9,7 +9,7 @@ import ./tests/helpers {
   rows_of, signed_table, with_random_hints, with_random_marks, with_random_net_hints,
 }
 import ./tests/model { Listing, Run, Span }
-import ./tests/reports { Style }
+import ./tests/reports { Style, without_detail_marks }
 import ./tests/samples { subtracting }
 import ./tests/statements { Plan }
 
@@ -236,9 +236,7 @@ test "however narrow the search, a report's subtotals are all found if they're a
 
   report = reports.generate(style, seed)
   all_marked = report.marked_rows()
-  totals_marked =
-    all_marked.map(row => if row.mark == :detail { Row { ..row, mark: none } } else { row })
-  for plain in [all_marked, totals_marked] {
+  for plain in [all_marked, without_detail_marks(all_marked)] {
     rows = if rng.chance(0.5) { plain } else { with_random_hints(plain, edit rng) }
     for found in [subtotals.recover(rows, Options { breadth: 1 }), cut_short_search(rows)] {
       expect found.details.all(row => rows[row].mark != :subtotal)

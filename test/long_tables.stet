@@ -1,31 +1,28 @@
 // Runs long tables, and prints how long each took. None has enough chance sums to be cut short.
 import subtotals { Options, Recovery, Row }
 import ../tests/reports { Report, Style }
+import ../tests/timing { check, promptly }
 
-data Misread { what: Text }
-
-fn timed(name: Str, rows: [Row], options: Options = Options {}) -> Recovery {
-  start = Clock.monotonic()
-  found = subtotals.recover(rows, options)
-  Console.print("{name}, {rows.size} rows: {Clock.monotonic() - start}")
-  if found.forest.flatten() != rows or found.is_cut_short { fail Misread { what: name } }
+fn without_cutting_short(name: Str, rows: [Row], options: Options = Options {}) -> Recovery {
+  found = promptly(name, rows, options)
+  check(not found.is_cut_short, "it isn't cut short")
   found
 }
 
 fn check_report(name: Str, style: Style) {
   report = reports.generate(Style { ..style, has_hints: true }, 1)
-  check_nesting(name, report, timed(name, report.rows))
+  check_nesting(report, without_cutting_short(name, report.rows))
 }
 
 // Without hints, it takes the side to say which row of a one-row section is its total.
 fn check_report_without_hints(name: Str, style: Style) {
   report = reports.generate(style, 1)
-  check_nesting(name, report, timed(name, report.rows, Options { side: style.side }))
+  check_nesting(report, without_cutting_short(name, report.rows, Options { side: style.side }))
 }
 
-fn check_nesting(name: Str, report: Report, found: Recovery) {
+fn check_nesting(report: Report, found: Recovery) {
   spans = found.forest.nodes.map(node => node.end - node.start)
-  if spans != report.spans or not found.ties.is_empty() { fail Misread { what: name } }
+  check(spans == report.spans and found.ties.is_empty(), "the nesting is right, with no tie")
 }
 
 // Each total is the last one plus an item, so the tree is half as deep as the table is long.
@@ -36,10 +33,8 @@ fn check_running_totals(count: Int) {
     rows.extend([Row { amount: item }, Row { amount: total }])
   }
 
-  found = timed("running totals", rows)
-  if found.details.size != count + 1 or found.forest.roots.size != 1 {
-    fail Misread { what: "running totals" }
-  }
+  found = without_cutting_short("running totals", rows)
+  check(found.details.size == count + 1 and found.forest.roots.size == 1, "every total is nested")
 }
 
 fn main() {
@@ -54,7 +49,6 @@ fn main() {
   })
 
   check_running_totals(500)
-  if timed("all zeros", List.filled(200, Row { amount: 0 })).ties.size != 200 {
-    fail Misread { what: "all zeros" }
-  }
+  zeros = without_cutting_short("all zeros", List.filled(200, Row { amount: 0 }))
+  check(zeros.ties.size == 200, "every zero is uncertain")
 }

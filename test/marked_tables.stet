@@ -1,13 +1,9 @@
 // Runs marked tables of about 1,000 rows that are full of chance sums, and prints how long each
 // took.
-import subtotals { Options, Row }
-import ../tests/reports { Style }
+import ../tests/reports { Style, without_detail_marks }
+import ../tests/samples { subtracting }
 import ../tests/statements { Plan }
 import ../tests/timing { check, promptly }
-
-fn without_detail_marks(rows: [Row]) -> List<Row> {
-  rows.map(row => if row.mark == :detail { Row { ..row, mark: none } } else { row })
-}
 
 fn main() {
   report =
@@ -22,9 +18,7 @@ fn main() {
     Plan { results: 3, shops: 43, has_grand_total: true, largest_amount: 100 },
     1,
   )
-  found = promptly("labeled and marked shops", without_detail_marks(shops.marked_rows()), Options {
-    allows_differences: true,
-  })
-
+  found =
+    promptly("labeled and marked shops", without_detail_marks(shops.marked_rows()), subtracting)
   check(found.details == shops.details() and found.conflicts.is_empty(), "the details are right")
 }

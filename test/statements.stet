@@ -1,21 +1,17 @@
 // Runs income statements with differences allowed, and prints how long each took.
 import subtotals { Options, Row }
-import ../tests/samples { subtracting }
+import ../tests/samples { draws, subtracting }
 import ../tests/statements { Plan }
-import ../tests/timing { check, promptly }
+import ../tests/timing { check, promptly, timed }
 
-fn draw(edit state: Int) -> Int {
-  state = state * 48271 % 2147483647
-  state % 1_000_000
-}
-
-fn shops(count: Int) -> List<Row> {
-  var rows = List<Row>(), state = 1, total = 0
-  for _ in 0..count {
-    sales = 6_000_000 + draw(edit state)
-    cost = 2_000_000 + draw(edit state)
-    wages = 1_000_000 + draw(edit state)
-    rent = draw(edit state)
+fn shops(count: Size) -> List<Row> {
+  extras = draws(4 * count).map(draw => draw % 1_000_000)
+  var rows = List<Row>(), total = 0
+  for extra in extras.chunks(4) {
+    sales = 6_000_000 + extra[0]
+    cost = 2_000_000 + extra[1]
+    wages = 1_000_000 + extra[2]
+    rent = extra[3]
     profit = sales - cost - wages - rent
     total += profit
     rows.extend([
@@ -61,9 +57,8 @@ fn check_shops() {
 
 // The aim is a second. This allows three, for the reasons that `promptly` gives.
 fn check_short(name: Str, rows: [Row], allowance: subtotals.Allowance) {
-  start = Clock.monotonic()
-  found = promptly(name, rows[..60], Options { ..subtracting, allowance })
-  check(Clock.monotonic() - start < 3s and not found.is_cut_short, "60 rows are read quickly")
+  (found, time) = timed(name, rows[..60], Options { ..subtracting, allowance })
+  check(time < 3s and not found.is_cut_short, "60 rows are read quickly")
 }
 
 fn check_long(name: Str, plan: Plan) {

@@ -53,6 +53,10 @@ pub fn Report.marked_rows(self) -> List<Row> {
   })
 }
 
+pub fn without_detail_marks(rows: [Row]) -> List<Row> {
+  rows.map(row => if row.mark == :detail { Row { ..row, mark: none } } else { row })
+}
+
 pub fn generate(style: Style, seed: Int) -> Report {
   var report = Report {}, rng = random.new(seed)
   if style.has_grand_total {
