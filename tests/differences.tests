@@ -1,5 +1,5 @@
 import subtotals { Options, Placement, Tie }
-import ./helpers { outcome, rows_of, sketch }
+import ./helpers { outcome, rows_of, sketch, with_labels }
 import ./samples { subtracting }
 
 const below = Options { ..subtracting, side: :below }
@@ -82,4 +82,15 @@ test "children may cancel out if they're all of a mix, or if it's no mix" {
   expect outcome(rows_of([700, 20, 0, 310, 410, 0]), below) == "[700 20 0 less 310 less 410]=0"
   expect outcome(rows_of([9000, 110, 230, -340, 7, 8993]), below)
     == "[9000 less 110 less 230 less -340 less 7]=8993"
+}
+
+test "a one-row section cancels against its own total, unless that's labeled" {
+  labeled =
+    with_labels([("Rent", 500), ("Total", 500), ("Flights", 310), ("Hotels", 420), ("Total", 730)])
+  expect outcome(labeled, below) == "[500]=500 [310 420]=730"
+  expect subtotals.recover(labeled, below).forest.signed_total() == 1230
+
+  plain = rows_of([500, 500, 310, 420, 730])
+  expect outcome(plain, below) == "[500 less 500 310 420]=730"
+  expect subtotals.recover(plain, below).forest.signed_total() == 730
 }

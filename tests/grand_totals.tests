@@ -99,3 +99,16 @@ test "sample reports of repeated amounts are one tree, though their items are at
   root = report.rows.size - 1
   expect_one_tree(report.rows, Options {}, root, report.rows[root].amount)
 }
+
+// Each five items are followed by their total, and then by an item that's in no section.
+test "a report of refunds at uneven levels is one tree" {
+  set_time_limit(120s)
+  items = draws(240).map(draw => [-999, -1999, -4999][draw % 3])
+  var amounts = List<Int>()
+  for six in items.chunks(6) { amounts += six[..5] + [six[..5].sum(), six[5]] }
+  expect amounts[..7] == [-1999, -999, -999, -1999, -1999, -7995, -4999]
+
+  found = subtotals.recover(rows_of(amounts + [items.sum()]))
+  expect found.forest.roots == [280] and found.forest.signed_total() == -647_760
+  expect found.conflicts.is_empty() and not found.is_exhaustive and not found.is_cut_short
+}

@@ -13,6 +13,11 @@ test "depths say whether one of two equal rows totals the other" {
   expect outcome(with_depths([(5, 1), (5, 1), (70, 0)])) == "5 5 70 !2"
 }
 
+test "depths may be negative" {
+  expect outcome(with_depths([(5, -1), (5, -2)])) == "[5]=5"
+  expect outcome(with_depths([(5, -2), (5, -1)])) == "5=[5]"
+}
+
 test "depths say nothing if they're all the same" {
   expect outcome(with_depths([(5, 0), (5, 0)])) == "5 5?"
 }
@@ -42,6 +47,13 @@ test "a label is a hint if it has a total word of its own" {
   for label in ["", "Totally new", "Teetotal club", "Tota"] {
     expect outcome(with_labels([("Rent", 5), (label, 5)])) == "5 5?"
   }
+}
+
+test "a digit or an underscore ends a total word, but a letter doesn't" {
+  expect outcome(with_labels([("Rent", 5), (each("Total2026", "Q1_total"), 5)])) == "[5]=5"
+
+  found = subtotals.recover(with_labels([("Rent", 5), ("Totalx", 5)]))
+  expect found.details == [0, 1] and found.is_uncertain(0) and found.is_uncertain(1)
 }
 
 test "the total words can be in any language" {

@@ -19,6 +19,36 @@ test "marking an item as a detail corrects a chance sum that overruled the label
   expect subtotals.recover(rows).forest.signed_total() == 4800
 }
 
+test "a true mark can bring out a chance sum, which is reported until it's marked too" {
+  below = Options { side: :below }
+  var rows = hinted_rows([100, 200, 300, 300, 300, 600], [2, 5])
+  expect outcome(rows, below) == "[100 200]=300 [300 300]=600"
+
+  rows[3].mark = :detail
+  expect outcome(rows, below) == "[[100 200]=300 [300]=300]=600 !4"
+  expect subtotals.recover(rows, below).conflicts == [Conflict { row: 4, kind: :against_hints }]
+
+  rows[4].mark = :detail
+  expect outcome(rows, below) == "[100 200]=300 [300 300]=600"
+  expect subtotals.recover(rows, below).forest.signed_total() == 900
+}
+
+test "an item that looks like the heading of a lone section is taken for one, unless it's marked" {
+  var rows = [
+    Row { label: "Rent", amount: 70, depth: 1 },
+    Row { label: "Flights", amount: 30, depth: 2 },
+    Row { label: "Hotels", amount: 40, depth: 2 },
+    Row { label: "Total", amount: 70, depth: 0 },
+  ]
+
+  expect outcome(rows) == "[70=[30 40]]=70"
+  expect subtotals.recover(rows).forest.signed_total() == 70
+
+  rows[0].mark = :detail
+  expect outcome(rows) == "70 [30 40]=70"
+  expect subtotals.recover(rows).forest.signed_total() == 140
+}
+
 test "marking a row as a detail settles a tie" {
   expect outcome(marked(rows_of([2, 2, 4, 8, 7, 15]), 3, :detail)) == "[2 2]=4 [8 7]=15"
 }

@@ -165,6 +165,16 @@ test "a subtotal that swallows the statement before it is reported, unless it's 
   expect subtotals.recover(rows, below).conflicts.is_empty()
 }
 
+test "a subtotal that swallows the statement before it is reported, though it was rounded" {
+  var rows = two_shops()
+  rows[7].amount = 201
+  rows[9].amount = -399
+  found = subtotals.recover(rows, Options { ..subtracting, side: :below, allowance: 1 })
+  expect equations(found) == ["2 = +0 -1", "4 = +2 -3", "7 = +4 +5 +6", "9 = +7 -8"]
+  expect found.conflicts == [Conflict { row: 7, kind: :against_hints }]
+  expect found.forest.signed_total() == -400
+}
+
 test "a grand total keeps two statements apart" {
   rows = two_shops() + with_labels([("Total", -2400)])
   found = subtotals.recover(rows, Options { ..subtracting, side: :below })
