@@ -112,7 +112,7 @@ pub type Chart {
   // `trees[start]` has the trees that begin at that row, shortest first.
   pub readonly trees: List<List<Tree>>,
   // False if some tree may be missing, or lack a reading, because runs or trees were left out.
-  pub readonly is_complete: Bool = true,
+  pub readonly is_exhaustive: Bool = true,
   pub readonly spent: Work = 0,
   pub readonly amounts: List<Int>,
   pub readonly marks: List<Mark?>,
@@ -123,7 +123,7 @@ pub type Chart {
   pub readonly rules: Rules,
   hints: Hints,
 }
-  claim if @rules.is_cut_short { not @is_complete }
+  claim if @rules.is_cut_short { not @is_exhaustive }
   claim @trees.size == @amounts.size and @hints.row_count() == @amounts.size
   claim @bounds.size == @amounts.size + 1 and @earliest_starts.size == @amounts.size + 1
   claim @tree_counts.size == @amounts.size + 1 and @marks.size == @amounts.size
@@ -159,7 +159,7 @@ pub type Column {
   marked_sum: i128 = 0,
   // What those rows contribute in the guide. Without one, it's the same as `flat_sum`.
   guided_sum: i128 = 0,
-  is_complete: Bool = true,
+  is_exhaustive: Bool = true,
   pub readonly spent: Work = 0,
 }
   claim @cells.size > 0 and @cells[0] == [Run {}]
@@ -239,7 +239,7 @@ pub fn Chart.of(rows: [Row], rules: Rules, take hints: Hints) -> Chart? {
     bounds: List.filled(rows.size + 1, Bounds {}),
     earliest_starts: List.filled_by(rows.size + 1, end => end),
     tree_counts: List.filled(rows.size + 1, 0),
-    is_complete: not rules.is_cut_short,
+    is_exhaustive: not rules.is_cut_short,
     rules,
     hints,
   }
@@ -281,7 +281,7 @@ fn Chart.search_column(edit self, end: Int) {
   }
 
   spec before = self
-  if not column.is_complete { @is_complete = false }
+  if not column.is_exhaustive { @is_exhaustive = false }
   @spent = @spent.saturating_add(column.spent)
   proof stays_searched(before, self, 0, end)
 }
@@ -574,7 +574,7 @@ fn Column.extend(
   }
 
   if found.size < useful {
-    @is_complete = false
+    @is_exhaustive = false
     @spent = @spent.saturating_add(work.of_narrowing(useful))
   }
 
@@ -583,7 +583,7 @@ fn Column.extend(
     var leads = differences.leads(firsts, self)
     possible = leads.size
     differences.narrow(edit leads, rules.tail_breadth, @cells.size)
-    if leads.size < possible { @is_complete = false }
+    if leads.size < possible { @is_exhaustive = false }
     @spent = @spent.saturating_add(work.of_tails(possible, leads.size))
     @tails.push(differences.tails_of(firsts, self, leads))
   }

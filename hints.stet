@@ -30,8 +30,8 @@ pub fn Hints.new(rows: [Row], total_words: [Text], net_words: [Text] = []) -> Hi
   claim never panics
   claim result.row_count() == rows.size
   claim every at, row in rows {
-    result.says_total[at] == has_total_word(row.label, total_words)
-      and result.says_net[at] == has_total_word(row.label, net_words)
+    result.says_total[at] == has_any_word(row.label, total_words)
+      and result.says_net[at] == has_any_word(row.label, net_words)
   }
 
   says_total = labels_with(rows, total_words)
@@ -53,20 +53,18 @@ fn Hints.is_labeled(self, row: Int) -> Bool { @says_total[row] or @says_net[row]
 // Whether each row's label has one of the words.
 fn labels_with(rows: [Row], words: [Text]) -> List<Bool> {
   claim result.size == rows.size
-  claim every at, row in rows { result[at] == has_total_word(row.label, words) }
+  claim every at, row in rows { result[at] == has_any_word(row.label, words) }
 
   folded_words = folded(words)
-  rows.map(row => has_any_word(row.label, folded_words))
+  rows.map(row => has_folded_word(row.label, folded_words))
 }
 
 // This is for claims. `labels_with` only folds the words once.
-pub fn has_total_word(label: Str, total_words: [Text]) -> Bool {
-  has_any_word(label, folded(total_words))
-}
+pub fn has_any_word(label: Str, words: [Text]) -> Bool { has_folded_word(label, folded(words)) }
 
 fn folded(words: [Text]) -> List<Text> { words.map(word => text_search.fold(word)) }
 
-fn has_any_word(label: Str, folded_words: [Text]) -> Bool {
+fn has_folded_word(label: Str, folded_words: [Text]) -> Bool {
   if folded_words.is_empty() { return false }
 
   folded_label = text_search.fold(label)

@@ -28,7 +28,7 @@ fn chart_of(listing: Listing, rules: Rules) -> Chart {
     else panic("these rules have no budget")
 }
 
-// This is all that the model takes from a narrow search. It finds the trees and ranks them by
+// This is all that the model takes from a limited search. It finds the trees and ranks them by
 // itself.
 fn tried_runs(searched: Chart) -> Set<Run> {
   var tried = Set<Run>()
@@ -81,7 +81,7 @@ fn last_rules(listing: Listing, breadth: Breadth) -> Rules {
   rules.guided_by(subtotals.missed_tree(listing.rows, options, first) else return rules)
 }
 
-fn expect_narrow_searches_agree(listing: Listing) {
+fn expect_limited_searches_agree(listing: Listing) {
   all_runs = tried_runs(chart_of(listing, rules_of(listing.options, Int.max_value())))
   for breadth in [1, 2, 4] {
     found = subtotals.recover(listing.rows, Options { ..listing.options, breadth })
@@ -90,7 +90,7 @@ fn expect_narrow_searches_agree(listing: Listing) {
     if found.is_exhaustive {
       expect_best_of(listing, found)
     } else {
-      expect_best_of(listing.narrowed_to(tried), found)
+      expect_best_of(listing.limited_to(tried), found)
       expect_real_ties(listing, found)
     }
   }
@@ -108,19 +108,19 @@ fn expect_cut_short_search_agrees(listing: Listing) {
   expect found.is_cut_short and not found.is_exhaustive
 
   searched = chart_of(listing, rules_of(listing.options, 1).cut_short())
-  expect_best_of(listing.narrowed_to(tried_runs(searched), tried_spans(searched)), found)
+  expect_best_of(listing.limited_to(tried_runs(searched), tried_spans(searched)), found)
   expect_real_ties(listing, found)
 }
 
-test "a narrow search of a report agrees with the model, on the readings that it tried" (
+test "a limited search of a report agrees with the model, on the readings that it tried" (
   seed: Int,
 ) {
   set_time_limit(120s)
   var rng = random.new(seed)
-  expect_narrow_searches_agree(layered_listing(edit rng))
+  expect_limited_searches_agree(layered_listing(edit rng))
 }
 
-test "a narrow search of a crowded table agrees with the model, on the readings that it tried" (
+test "a limited search of a crowded table agrees with the model, on the readings that it tried" (
   seed: Int,
 ) {
   set_time_limit(120s)
@@ -128,11 +128,11 @@ test "a narrow search of a crowded table agrees with the model, on the readings 
   plain = nested_table(rng.between(8, 12), edit rng)
   rows = if rng.chance(0.5) { plain } else { with_random_hints(plain, edit rng) }
   if Listing.of_at_most(3000, rows, Options { allowance: rng.below(3) / 2 }) is some(listing) {
-    expect_narrow_searches_agree(listing)
+    expect_limited_searches_agree(listing)
   }
 }
 
-test "a narrow search for differences agrees with the model, on the readings that it tried" (
+test "a limited search for differences agrees with the model, on the readings that it tried" (
   seed: Int,
 ) {
   set_time_limit(120s)
@@ -141,11 +141,11 @@ test "a narrow search for differences agrees with the model, on the readings tha
   rows = if rng.chance(0.5) { plain } else { with_random_net_hints(plain, edit rng) }
   options = Options { allowance: rng.below(3) / 2, allows_differences: true }
   if Listing.of_at_most(2000, rows, options) is some(listing) {
-    expect_narrow_searches_agree(listing)
+    expect_limited_searches_agree(listing)
   }
 }
 
-test "a narrow search of a marked table agrees with the model, on the readings that it tried" (
+test "a limited search of a marked table agrees with the model, on the readings that it tried" (
   seed: Int,
 ) {
   set_time_limit(120s)
@@ -161,13 +161,13 @@ test "a narrow search of a marked table agrees with the model, on the readings t
   rows = if rng.chance(0.5) { plain } else { with_random_hints(plain, edit rng) }
   options = Options { allowance: rng.below(3) / 2, allows_differences }
   if Listing.of_at_most(2000, with_random_marks(rows, edit rng), options) is some(listing) {
-    expect_narrow_searches_agree(listing)
+    expect_limited_searches_agree(listing)
   }
 }
 
 // A zero between two sections could be in the second, or directly under the grand total. A limited
 // search doesn't promise to try both in every report, so these are fixed samples.
-test "a limited search of a long report marks just the zeros between sections, and their totals" {
+test "after a limited search, just the zeros between sections and their totals are uncertain" {
   report = reports.generate(Style { fanouts: [40, 3] }, each(0..10))
   var rows = List<Row>(), zeros = List<(Int, Int)>(), section_start = 0
   for at, row in report.rows[..report.rows.size - 1] {
@@ -222,9 +222,7 @@ test "a search that's cut short finds the details of a labeled report with a gra
   }
 }
 
-test "however narrow the search, a report's subtotals are all found if they're all marked" (
-  seed: Int,
-) {
+test "after any search, a report's subtotals are all found if they're all marked" (seed: Int) {
   set_time_limit(120s)
   var rng = random.new(seed)
   style = Style {
@@ -393,9 +391,7 @@ test "finding the ties counts against the budget" {
   expect subtotals.search(rows, Rules { ..rules, budget: searched.spent }, hints) is none
 }
 
-test "however narrow the search, positive items in levels under a grand total are one tree" (
-  seed: Int,
-) {
+test "after any search, positive items in levels under a grand total are one tree" (seed: Int) {
   set_time_limit(120s)
   var rng = random.new(seed)
   shapes: List<List<Int>> = [

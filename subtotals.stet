@@ -6,7 +6,7 @@ pub module
 import ./chart { Chart, Rules }
 import ./differences
 import ./forest
-import ./hints { Hints, has_total_word }
+import ./hints { Hints, has_any_word }
 import ./reading
 import ./runs
 import ./ties { are_in_order, differs }
@@ -157,14 +157,14 @@ pub fn recover(rows: [Row], options: Options = Options {}) -> Recovery {
   // A row that's labeled as a total is never added up with the details without a warning, unless
   // it's marked as one of them.
   claim every row in result.details {
-    if has_total_word(rows[row].label, options.total_words) and rows[row].mark != :detail {
+    if has_any_word(rows[row].label, options.total_words) and rows[row].mark != :detail {
       result.conflicts.has(Conflict { row, kind: :no_sum })
     }
   }
 
   claim if options.allows_differences and result.forest.roots.size > 1 {
     every row in result.details {
-      if has_total_word(rows[row].label, options.net_words) and rows[row].mark != :detail {
+      if has_any_word(rows[row].label, options.net_words) and rows[row].mark != :detail {
         result.conflicts.has(Conflict { row, kind: :no_sum })
       }
     }
@@ -287,7 +287,7 @@ internal fn search(rows: [Row], rules: Rules, row_hints: Hints) -> Recovery? {
     details: found.details(),
     ties: try ties.find(candidates, openings, found.nodes),
     conflicts: row_hints.conflicts(found, rules.may_subtract()),
-    is_exhaustive: candidates.is_complete,
+    is_exhaustive: candidates.is_exhaustive,
     is_cut_short: rules.is_cut_short,
     forest: found,
   }

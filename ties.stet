@@ -1,7 +1,7 @@
 // Finds the rows that the best readings disagree about.
 //
 // There can be exponentially many such readings, so they aren't listed. This goes down from their
-// roots instead, and marks each tree and run that one of them uses.
+// roots instead, and visits each tree and run that one of them uses.
 
 part proofs/ties
 
@@ -54,39 +54,40 @@ pub fn find(chart: Chart, openings: [List<Int>], chosen: [Node]) -> List<Tie>? {
     are_in_order(found) and every tie in found { differs(tie, chosen) }
   }
 
-  var marks = Marks {
+  var walk = Walk {
     is_used: chart.trees.map(trees => List.filled(trees.size, false)),
     subtotals_by_end: List.filled(chosen.size + 1, List<Tree>()),
     chosen: chosen.map(placement_of),
     others: List.filled(chosen.size, none),
   }
 
-  marks.mark_roots(chart, openings)
+  walk.visit_roots(chart, openings)
   var spent = chart.spent
   for end in reverse 1..chosen.size + 1 {
-    spent = spent.saturating_add(marks.mark_children(chart, end))
+    spent = spent.saturating_add(walk.visit_children(chart, end))
     if not chart.rules.can_afford(spent) { return none }
   }
 
   var ties = List<Tie>()
-  for row, placement in marks.others {
+  for row, placement in walk.others {
     if placement is some(other) { ties.push(Tie { row, other }) }
   }
 
   ties
 }
 
-type Marks {
+// What has been seen so far, on the way down from the roots of the best readings.
+type Walk {
   // This has the same shape as the chart's trees.
   is_used: List<List<Bool>>,
-  // The used subtotals whose children aren't marked yet, by where those children end.
+  // The used subtotals whose children aren't visited yet, by where those children end.
   subtotals_by_end: List<List<Tree>>,
   chosen: List<Placement>,
   others: List<Placement?>,
 }
 
 // Notes that a best reading has `chart.trees[start][index]` under this parent.
-fn Marks.mark(
+fn Walk.visit(
   edit self,
   chart: Chart,
   start: Int,
@@ -116,7 +117,7 @@ fn Marks.mark(
   if not tree.is_leaf() { @subtotals_by_end[tree.children_end()].push(tree) }
 }
 
-fn Marks.mark_roots(edit self, chart: Chart, openings: [List<Int>]) {
+fn Walk.visit_roots(edit self, chart: Chart, openings: [List<Int>]) {
   proved require is_for(self, chart) and are_openings(chart, openings)
   claim never panics
   claim is_for(self, chart)
@@ -125,7 +126,7 @@ fn Marks.mark_roots(edit self, chart: Chart, openings: [List<Int>]) {
   for start, indexes in openings {
     if not is_boundary[start] { continue }
     for index in indexes {
-      @mark(chart, start, index, none)
+      @visit(chart, start, index, none)
       is_boundary[chart.trees[start][index].end] = true
     }
   }
@@ -141,9 +142,9 @@ fn joined(known: Parents?, more: Parents) -> Parents {
   Parents { ..parents, second: if more.first != parents.first { more.first } else { more.second } }
 }
 
-// Marks the children of all the used subtotals whose children end at `end`, in one pass. Returns
+// Visits the children of all the used subtotals whose children end at `end`, in one pass. Returns
 // the work that it took.
-fn Marks.mark_children(edit self, chart: Chart, end: Int) -> Work {
+fn Walk.visit_children(edit self, chart: Chart, end: Int) -> Work {
   proved require is_for(self, chart) and 0 < end <= chart.trees.size
   claim never panics
   claim is_for(self, chart)
@@ -152,7 +153,7 @@ fn Marks.mark_children(edit self, chart: Chart, end: Int) -> Work {
   column = chart.column(top, end)
   var spent: Work = column.spent
   if chart.rules.may_subtract() {
-    spent = spent.saturating_add(@mark_differences(chart, column))
+    spent = spent.saturating_add(@visit_differences(chart, column))
   }
 
   // `reached[start - top]` has the parents of each run from `start`, if it has any.
@@ -198,8 +199,8 @@ fn Marks.mark_children(edit self, chart: Chart, end: Int) -> Work {
         invariant is_for(self, chart) and has_shape(reached, column)
         invariant every tree in @subtotals_by_end[end] { tree.children_start() >= top }
 
-        @mark(chart, start, step.tree, parents.first)
-        if parents.second is some(second) { @mark(chart, start, step.tree, second) }
+        @visit(chart, start, step.tree, parents.first)
+        if parents.second is some(second) { @visit(chart, start, step.tree, second) }
         edit next = reached[chart.trees[start][step.tree].end - top][step.rest]
         next = joined(next, parents)
       }
@@ -209,9 +210,9 @@ fn Marks.mark_children(edit self, chart: Chart, end: Int) -> Work {
   spent
 }
 
-// Marks the children of all the used differences that the row just below the column can be. Returns
-// the work that it took.
-fn Marks.mark_differences(edit self, chart: Chart, column: Column) -> Work {
+// Visits the children of all the used differences that the row just below the column can be.
+// Returns the work that it took.
+fn Walk.visit_differences(edit self, chart: Chart, column: Column) -> Work {
   proved require is_for(self, chart) and column.end <= chart.trees.size
   proved require every row in column.start()..column.end { has_linked_tails(chart, column, row) }
   proved require are_within(self, column)
@@ -238,10 +239,10 @@ fn Marks.mark_differences(edit self, chart: Chart, column: Column) -> Work {
         for at, child in chart.mixed_trees(column, tree.start, step) {
           invariant is_for(self, chart) and are_within(self, column)
 
-          @mark(chart, child.start, child.index, parent, mixes.subtracts(signs, at))
+          @visit(chart, child.start, child.index, parent, mixes.subtracts(signs, at))
         }
       } else {
-        @mark(chart, tree.start, step.tree, parent)
+        @visit(chart, tree.start, step.tree, parent)
         subtracted[chart.trees[tree.start][step.tree].end - top].add(step.rest)
       }
     }
@@ -262,7 +263,7 @@ fn Marks.mark_differences(edit self, chart: Chart, column: Column) -> Work {
         invariant are_runs(subtracted, column)
 
         tree = chart.trees[start][step.tree]
-        @mark(chart, start, step.tree, parent, is_subtracted: tree.amount != 0)
+        @visit(chart, start, step.tree, parent, is_subtracted: tree.amount != 0)
         subtracted[tree.end - top].add(step.rest)
       }
     }

@@ -32,8 +32,8 @@ fn main() {
 
   for index, row in rows {
     label = "  ".repeat(level(found.forest, index)) + row.label
-    mark = if found.is_uncertain(index) { " ?" } else { "" }
-    Console.print("{label.pad_end(14)}{Usd.units(row.amount).text().pad_start(8)}{mark}")
+    doubt = if found.is_uncertain(index) { " ?" } else { "" }
+    Console.print("{label.pad_end(14)}{Usd.units(row.amount).text().pad_start(8)}{doubt}")
   }
 
   Console.print("The whole column adds up to {Usd.units(rows.sum(row => row.amount))}.")

@@ -1,16 +1,16 @@
 // What the search for ties keeps true, so that none of its indexes is out of range.
 part of ties
 
-// The marks have the chart's shape, and hold only its subtotals.
-spec fn is_for(marks: Marks, chart: Chart) -> Bool {
+// The walk has the chart's shape, and holds only its subtotals.
+spec fn is_for(walk: Walk, chart: Chart) -> Bool {
   size = chart.trees.size
-  marks.is_used.size == size
-    and marks.chosen.size == size
-    and marks.others.size == size
-    and marks.subtotals_by_end.size == size + 1
-    and (every row, other in marks.others { other != marks.chosen[row] })
-    and (every start, trees in chart.trees { marks.is_used[start].size == trees.size })
-    and every end, trees in marks.subtotals_by_end {
+  walk.is_used.size == size
+    and walk.chosen.size == size
+    and walk.others.size == size
+    and walk.subtotals_by_end.size == size + 1
+    and (every row, other in walk.others { other != walk.chosen[row] })
+    and (every start, trees in chart.trees { walk.is_used[start].size == trees.size })
+    and every end, trees in walk.subtotals_by_end {
       every tree in trees { is_subtotal_to(chart, tree, end) }
     }
 }
@@ -38,9 +38,9 @@ spec fn has_shape(reached: [List<Parents?>], column: Column) -> Bool {
 }
 
 // The column reaches up to the first child of each subtotal that's waiting for it.
-spec fn are_within(marks: Marks, column: Column) -> Bool {
-  column.end < marks.subtotals_by_end.size
-    and every tree in marks.subtotals_by_end[column.end] { tree.children_start() >= column.start() }
+spec fn are_within(walk: Walk, column: Column) -> Bool {
+  column.end < walk.subtotals_by_end.size
+    and every tree in walk.subtotals_by_end[column.end] { tree.children_start() >= column.start() }
 }
 
 // Each set names some of the column's runs, from its top row down.

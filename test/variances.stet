@@ -52,9 +52,9 @@ fn main() {
     check(found.is_cut_short and not found.is_exhaustive, "it says that it was cut short")
   }
 
-  narrow = check_report(report_of(10), -2951, Options { breadth: 2 })
-  check(not narrow.is_exhaustive, "a narrow search isn't exhaustive")
-  check(not narrow.is_cut_short, "a call that sets the breadth isn't cut short")
+  limited = check_report(report_of(10), -2951, Options { breadth: 2 })
+  check(not limited.is_exhaustive, "a limited search isn't exhaustive")
+  check(not limited.is_cut_short, "a call that sets the breadth isn't cut short")
 
   check_marked_details()
 

@@ -120,14 +120,14 @@ test "hints don't change how many rows are explained, unless neighbors are equal
   expect hinted == plain
 }
 
-test "a narrow search that says it was exhaustive gives the full search's answer" (seed: Int) {
+test "a search that's still full at a low breadth gives the same answer" (seed: Int) {
   var rng = random.new(seed)
   rows = with_random_hints(crowded_table(edit rng), edit rng)
-  narrow = subtotals.recover(rows, Options { breadth: rng.between(1, 4) })
+  found = subtotals.recover(rows, Options { breadth: rng.between(1, 4) })
   full = subtotals.recover(rows)
-  expect narrow.forest.flatten() == rows
-  if narrow.is_exhaustive {
-    expect narrow.forest.nodes == full.forest.nodes and narrow.ties == full.ties
+  expect found.forest.flatten() == rows
+  if found.is_exhaustive {
+    expect found.forest.nodes == full.forest.nodes and found.ties == full.ties
   }
 }
 

@@ -55,7 +55,7 @@ pub fn Listing.of_at_most(limit: Int, rows: [Row], options: Options) -> Listing?
 }
 
 // Leaves out the readings that a limited search didn't try.
-pub fn Listing.narrowed_to(
+pub fn Listing.limited_to(
   self,
   take tried_runs: Set<Run>,
   take tried_spans: Set<Span>? = none,

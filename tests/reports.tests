@@ -79,7 +79,7 @@ fn expect_best_in_each_stretch(report: Report, found: Recovery) {
   }
 }
 
-fn narrow_search(report: Report) -> Recovery {
+fn search_at_low_breadth(report: Report) -> Recovery {
   subtotals.recover(report.rows, Options { breadth: 32 })
 }
 
@@ -91,7 +91,7 @@ test "a report with true hints is recovered exactly, and with no doubts" (
     // With small amounts, a row can equal several loose sections by chance, as in the tests below.
     may_be_overruled = not has_grand_total and style.largest_amount <= 100_000
     report = generate(Style { ..style, has_grand_total }, seed)
-    expect not is_overruled(report, narrow_search(report)) or may_be_overruled
+    expect not is_overruled(report, search_at_low_breadth(report)) or may_be_overruled
   }
 }
 
@@ -113,7 +113,7 @@ test "in sample reports with many chance sums, each misread stretch is a best re
   var overruled = 0
   for seed in 0..1000 {
     report = short_sections(8, seed)
-    found = narrow_search(report)
+    found = search_at_low_breadth(report)
     if is_overruled(report, found) { overruled += 1 }
     expect_best_in_each_stretch(report, found)
   }
@@ -151,16 +151,16 @@ test "in sample reports, true hints are overruled just where a detail equals loo
   style = Style { ..styles(true)[each(2, 3)], has_grand_total: false }
   for seed in 0..1000 {
     report = generate(style, seed)
-    found = narrow_search(report)
+    found = search_at_low_breadth(report)
     expect is_overruled(report, found) == has_chance_total(report)
     expect_best_in_each_stretch(report, found)
   }
 }
 
-// A narrow search doesn't promise this of every report, so these are fixed samples.
-test "without hints, the rows that are misread in sample reports are marked as uncertain" {
+// A limited search doesn't promise this of every report, so these are fixed samples.
+test "without hints, the rows that are misread in sample reports are uncertain" {
   report = generate(styles(false)[each(0..5)], each(0..10))
-  found = narrow_search(report)
+  found = search_at_low_breadth(report)
   expect misread_rows(report, found).all(row => found.is_uncertain(row))
 }
 
@@ -213,14 +213,14 @@ test "a search that leaves sums out says so" {
   expect subtotals.recover(rows).is_exhaustive
 }
 
-test "the narrowest search still finds the total of a list that's full of chance sums" {
+test "the most limited search still finds the total of a list that's full of chance sums" {
   items = List.filled_by(60, at => at % 3 + 1)
   found = subtotals.recover(rows_of([1000, 5000, 6000] + items + [120]), Options { breadth: 1 })
   expect not found.is_exhaustive
   expect found.forest.roots == [2, 63] and found.details.size == 62
 }
 
-test "the narrowest search still tries the reading that the hints give" {
+test "the most limited search still tries the reading that the hints give" {
   // The second section's details have chance sums, and a real subtotal among them.
   amounts = [70_000, 800_000, 870_000, 1, 2, 3, 10, 20, 30, 100, 200, 300, 4000, 5000, 9000, 9666]
   var rows = rows_of(amounts)
