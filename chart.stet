@@ -10,6 +10,7 @@ import ./bounds { Bounds, Range, are_reachable, is_reachable }
 import ./differences { Difference, Tail }
 import ./forest { Allowance, Forest, Mark, Row }
 import ./hints { Hints }
+import ./rules { Rules, Side }
 import ./runs { Backing, Breadth, Few, Run, all_fit, fits, is_rising, most_rows }
 import ./work { Work }
 
@@ -58,55 +59,13 @@ pub fn Tree.as_run(self) -> Run {
   Run { sum: @amount, backing: @backing, subtotals: @subtotals, merit, sections }
 }
 
-// Where a subtotal may stand, in relation to its children.
-pub type Side = above | below | either
-
-pub data Rules {
-  allowance: Allowance,
-  side: Side,
-  breadth: Breadth,
-  allows_differences: Bool = false,
-  // How many tails to keep for each stretch of rows, if a row may be a mix.
-  tail_breadth: Breadth,
-  // Whether to leave out most of the trees, where many begin at the same row.
-  is_cut_short: Bool = false,
-  // The search is given up if it takes more work than this.
-  budget: Work? = none,
-  // A forest's `contributions`. However low the breadth, the search then tries that reading.
-  guide: List<Int> = [],
-  // These two are false only in a search for a guide. Chance sums of repeated amounts have many
-  // subtotals, most of them rows that only equal a neighbor.
-  counts_subtotals: Bool = true,
-  allows_repeats: Bool = true,
-}
-
-// A difference stands below its children.
-pub fn Rules.may_subtract(self) -> Bool { @allows_differences and @side != :above }
-
-pub fn Rules.can_afford(self, spent: Work) -> Bool { @budget is not some(most) or spent <= most }
-
 // These two bound the work for each stretch of rows, in a search that's cut short. On generated
 // reports with small amounts, larger values were slower and misread about as many rows.
-const cut_short_breadth = 2
+pub const cut_short_breadth = 2
 const cut_short_subtotals_per_start = 4
 
 // A result has a tree from each earlier result of its statement, and this leaves room for those.
 const cut_short_trees_per_difference = 12
-
-pub fn Rules.cut_short(self) -> Rules {
-  Rules {
-    ..self,
-    breadth: cut_short_breadth,
-    tail_breadth: cut_short_breadth,
-    is_cut_short: true,
-    budget: none,
-  }
-}
-
-// A guide is only one more sum for each stretch, so a search that was afforded needs no new budget.
-pub fn Rules.guided_by(self, known: Forest) -> Rules {
-  Rules { ..self, guide: known.contributions(), budget: none }
-}
 
 pub type Chart {
   // `trees[start]` has the trees that begin at that row, shortest first.
@@ -123,7 +82,7 @@ pub type Chart {
   pub readonly rules: Rules,
   hints: Hints,
 }
-  claim if @rules.is_cut_short { not @is_exhaustive }
+  claim if @rules.kind is :cut_short { not @is_exhaustive }
   claim @trees.size == @amounts.size and @hints.row_count() == @amounts.size
   claim @bounds.size == @amounts.size + 1 and @earliest_starts.size == @amounts.size + 1
   claim @tree_counts.size == @amounts.size + 1 and @marks.size == @amounts.size
@@ -206,7 +165,7 @@ pub data Step { tree: Int, rest: Int }
 pub fn Chart.of(rows: [Row], rules: Rules, take hints: Hints) -> Chart? {
   proved require hints.row_count() == rows.size
   claim never panics
-  claim result is not none or rules.budget is not none
+  claim result is not none or rules.kind.budget() is not none
   claim if result is some(found) {
     found.amounts == rows.map(row => row.amount)
       and found.marks == rows.map(row => row.mark)
@@ -239,7 +198,7 @@ pub fn Chart.of(rows: [Row], rules: Rules, take hints: Hints) -> Chart? {
     bounds: List.filled(rows.size + 1, Bounds {}),
     earliest_starts: List.filled_by(rows.size + 1, end => end),
     tree_counts: List.filled(rows.size + 1, 0),
-    is_exhaustive: not rules.is_cut_short,
+    is_exhaustive: rules.kind is not :cut_short,
     rules,
     hints,
   }
@@ -359,7 +318,7 @@ fn Chart.add_totals(edit self, column: Column, start: Int, root: Int) {
     }
   }
 
-  if not @rules.allows_repeats { best_repeat = none }
+  if not @rules.kind.allows_repeats() { best_repeat = none }
   if best_evident is none and best_repeat is none { return }
 
   tree = Tree { root, start: min(start, root), end: max(column.end, root + 1), amount }
@@ -411,7 +370,7 @@ fn Chart.keeps(self, tree: Tree, children: Run, column: Column, is_sum: Bool) ->
   proved require column.start() == tree.children_start() + 1
   claim never panics
 
-  if not @rules.is_cut_short { return true }
+  if @rules.kind is not :cut_short { return true }
 
   subtotals_so_far = @trees[tree.start].size - 1
   subtotals_so_far < cut_short_subtotals_per_start
@@ -470,7 +429,7 @@ fn Chart.add(edit self, tree: Tree, children: Run) {
   claim is_searched(self, start, end) and agree_up_to(old self, self, start, end)
 
   backing = children.backing.plus(@own_backing(tree))
-  subtotals = children.subtotals + Int(tree.amount != 0 and @rules.counts_subtotals)
+  subtotals = children.subtotals + Int(tree.amount != 0 and @rules.kind.counts_subtotals())
   added = Tree { ..tree, backing, subtotals, sections: children.sections else 0 }
   @trees[tree.start].push(added)
   @update_bounds(tree)
@@ -567,7 +526,7 @@ fn Column.extend(
 
   flat_sum = @flat_sum + amount
   marked_sum = if mark == :subtotal { @marked_sum } else { @marked_sum + amount }
-  guided_sum = @guided_sum + (rules.guide.get(@start() - 1) else amount)
+  guided_sum = @guided_sum + (rules.kind.contribution(@start() - 1) else amount)
   useful = found.size
   if useful > rules.breadth {
     runs.narrow(edit found, rules.breadth, flat_sum, marked_sum, guided_sum)

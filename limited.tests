@@ -2,8 +2,9 @@
 // These are beside the private modules, since they ask the chart which sums those were.
 import random
 import ./subtotals { Breadth, Options, Placement, Recovery, Row, Side, Tie }
-import ./chart { Chart, Rules, Tree }
-import ./hints { Hints }
+import ./chart { Chart, Tree }
+import ./rules { Rules, SearchKind }
+import ./searches
 import ./tests/helpers {
   expect_best_of, expect_signs_add_up, layered_listing, layered_style, layouts, nested_table,
   rows_of, signed_table, with_random_hints, with_random_marks, with_random_net_hints,
@@ -13,19 +14,21 @@ import ./tests/reports { Style, without_detail_marks }
 import ./tests/samples { subtracting }
 import ./tests/statements { Plan }
 
-fn rules_of(options: Options, breadth: Breadth) -> Rules {
-  Rules {
+fn try_chart(rows: [Row], options: Options, breadth: Breadth, kind: SearchKind) -> Chart? {
+  rules = Rules {
+    kind,
     allowance: options.allowance,
     side: options.side,
-    breadth,
     allows_differences: options.allows_differences,
+    breadth,
     tail_breadth: breadth,
   }
+
+  Chart.of(rows, rules, searches.hints_of(rows, options))
 }
 
-fn chart_of(listing: Listing, rules: Rules) -> Chart {
-  Chart.of(listing.rows, rules, listing.options.hints_of(listing.rows))
-    else panic("these rules have no budget")
+fn chart_of(listing: Listing, breadth: Breadth, kind: SearchKind) -> Chart {
+  try_chart(listing.rows, listing.options, breadth, kind) else panic("this search has no budget")
 }
 
 // This is all that the model takes from a limited search. It finds the trees and ranks them by
@@ -70,22 +73,12 @@ fn expect_real_ties(listing: Listing, found: Recovery) {
   }
 }
 
-// The rules of the search whose answer is returned, which has a guide if the first missed a tree.
-fn last_rules(listing: Listing, breadth: Breadth) -> Rules {
-  options = Options { ..listing.options, breadth }
-  rules = rules_of(options, breadth)
-  first = subtotals.search(listing.rows, rules, options.hints_of(listing.rows))
-    else panic("these rules have no budget")
-  if first.is_exhaustive { return rules }
-
-  rules.guided_by(subtotals.missed_tree(listing.rows, options, first) else return rules)
-}
-
 fn expect_limited_searches_agree(listing: Listing) {
-  all_runs = tried_runs(chart_of(listing, rules_of(listing.options, Int.max_value())))
+  all_runs = tried_runs(chart_of(listing, Int.max_value(), :ordinary(none)))
   for breadth in [1, 2, 4] {
-    found = subtotals.recover(listing.rows, Options { ..listing.options, breadth })
-    tried = tried_runs(chart_of(listing, last_rules(listing, breadth)))
+    options = Options { ..listing.options, breadth }
+    found = subtotals.recover(listing.rows, options)
+    tried = tried_runs(chart_of(listing, breadth, searches.answer(listing.rows, options).kind))
     expect found.is_exhaustive == (tried == all_runs) and not found.is_cut_short
     if found.is_exhaustive {
       expect_best_of(listing, found)
@@ -99,15 +92,14 @@ fn expect_limited_searches_agree(listing: Listing) {
 }
 
 fn cut_short_search(rows: [Row], options: Options = Options {}) -> Recovery {
-  subtotals.search(rows, rules_of(options, 1).cut_short(), options.hints_of(rows))
-    else panic("these rules have no budget")
+  searches.search(rows, options, :cut_short) else panic("this search has no budget")
 }
 
 fn expect_cut_short_search_agrees(listing: Listing) {
   found = cut_short_search(listing.rows, listing.options)
   expect found.is_cut_short and not found.is_exhaustive
 
-  searched = chart_of(listing, rules_of(listing.options, 1).cut_short())
+  searched = chart_of(listing, chart.cut_short_breadth, :cut_short)
   expect_best_of(listing.limited_to(tried_runs(searched), tried_spans(searched)), found)
   expect_real_ties(listing, found)
 }
@@ -369,10 +361,9 @@ test "a search with a budget gives the whole answer or none, so it's never cut s
   plain = nested_table(rng.between(8, 18), edit rng)
   rows = if rng.chance(0.5) { plain } else { with_random_hints(plain, edit rng) }
   options = Options { breadth: 4 }
-  hints = Hints.new(rows, options.total_words)
   whole = subtotals.recover(rows, options)
   for budget in List.filled_by(20, power => 1 << power) {
-    found = subtotals.search(rows, Rules { ..rules_of(options, 4), budget }, hints) else continue
+    found = searches.search(rows, options, :ordinary(budget)) else continue
     expect found.forest.nodes == whole.forest.nodes and found.ties == whole.ties
     expect found.is_exhaustive == whole.is_exhaustive and not found.is_cut_short
     return
@@ -383,12 +374,11 @@ test "a search with a budget gives the whole answer or none, so it's never cut s
 
 test "finding the ties counts against the budget" {
   rows = rows_of(List.filled(10, 0))
-  hints = Hints.new(rows, [])
-  rules = rules_of(Options {}, 32)
-  searched = Chart.of(rows, rules, hints) else panic("these rules have no budget")
-  expect Chart.of(rows, Rules { ..rules, budget: searched.spent - 1 }, hints) is none
-  expect Chart.of(rows, Rules { ..rules, budget: searched.spent }, hints) is not none
-  expect subtotals.search(rows, Rules { ..rules, budget: searched.spent }, hints) is none
+  options = Options { breadth: 32 }
+  spent = try_chart(rows, options, 32, :ordinary(none))?.spent else panic("it has no budget")
+  expect try_chart(rows, options, 32, :ordinary(spent - 1)) is none
+  expect try_chart(rows, options, 32, :ordinary(spent)) is not none
+  expect searches.search(rows, options, :ordinary(spent)) is none
 }
 
 test "after any search, positive items in levels under a grand total are one tree" (seed: Int) {

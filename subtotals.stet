@@ -3,14 +3,12 @@
 
 pub module
 
-import ./chart { Chart, Rules }
-import ./differences
 import ./forest
-import ./hints { Hints, has_any_word }
-import ./reading
+import ./hints { has_any_word }
+import ./rules
 import ./runs
+import ./searches
 import ./ties { are_in_order, differs }
-import ./work
 
 pub type Row = forest.Row
 pub type Mark = forest.Mark
@@ -18,7 +16,7 @@ pub type Allowance = forest.Allowance
 pub type Sign = forest.Sign
 pub type Node = forest.Node
 pub type Forest = forest.Forest
-pub type Side = chart.Side
+pub type Side = rules.Side
 pub type Breadth = runs.Breadth
 pub type Placement = ties.Placement
 pub type Tie = ties.Tie
@@ -63,29 +61,6 @@ pub data Options {
   net_words: List<Text> = [
     "net", "gross", "profit", "loss", "income", "earnings", "margin", "surplus", "deficit",
   ],
-}
-
-internal fn Options.hints_of(self, rows: [Row]) -> Hints {
-  if @allows_differences {
-    Hints.new(rows, @total_words, @net_words)
-  } else {
-    Hints.new(rows, @total_words)
-  }
-}
-
-fn Options.rules_for(self, row_count: Size) -> Rules {
-  Rules {
-    allowance: @allowance,
-    side: @side,
-    breadth: @breadth else runs.default_breadth(row_count),
-    allows_differences: @allows_differences,
-    tail_breadth: @breadth else differences.default_tail_breadth(row_count),
-    budget: if @breadth is none {
-      work.default_budget(row_count, @allows_differences)
-    } else {
-      none
-    },
-  }
 }
 
 pub data Recovery {
@@ -178,117 +153,5 @@ pub fn recover(rows: [Row], options: Options = Options {}) -> Recovery {
 
   claim if result.is_cut_short { options.breadth is none and not result.is_exhaustive }
 
-  settle(rows, options, found => missed_tree(rows, options, found))
-}
-
-// Searches once, and then again if that ran out of budget, or was limited and missed a single tree.
-fn settle(rows: [Row], options: Options, find_missed: pure fn(Recovery) -> Forest?) -> Recovery {
-  rules = options.rules_for(rows.size)
-  row_hints = options.hints_of(rows)
-  second_rules = if search(rows, rules, row_hints) is some(found) {
-    if found.is_exhaustive { return found }
-    rules.guided_by(find_missed(found) else return found)
-  } else {
-    // This starts again, since the chance trees that were found would slow every later column.
-    rules.cut_short()
-  }
-
-  search(rows, second_rules, row_hints) else panic("a search with no budget isn't given up")
-}
-
-// A reading of the whole table as one tree of sums, of which `found` shows no sign. Chance
-// differences can crowd out its runs, so this looks for it without them.
-internal fn missed_tree(rows: [Row], options: Options, found: Recovery) -> Forest? {
-  claim never panics
-
-  if not options.allows_differences { return missed_grand_total(rows, options, found) }
-
-  adding = Options { ..options, allows_differences: false }
-  plain = settle(rows, adding, first => missed_grand_total(rows, adding, first)).forest
-  [root] = plain.roots else return none
-  is_known = found.forest.roots is [own] and (own == root or found.is_uncertain(root))
-  if is_known { none } else { plain }
-}
-
-// If the table is in pieces and its largest row is at one end, this looks for a tree under that
-// row. It does so with far fewer chance sums, first with no sections of one row, and then with
-// them.
-fn missed_grand_total(rows: [Row], options: Options, found: Recovery) -> Forest? {
-  claim never panics
-
-  if found.forest.roots.size == 1 { return none }
-
-  // The hints already point at the trouble, as they do in a mistyped report.
-  if found.conflicts.any(conflict => rows.get(conflict.row)?.mark is none) { return none }
-
-  side = try end_with_largest(rows)
-  if options.side != :either and options.side != side { return none }
-
-  var rules = Rules {
-    ..options.rules_for(rows.size),
-    side,
-    counts_subtotals: false,
-    budget: work.guide_budget,
-  }
-
-  row_hints = options.hints_of(rows)
-  for allows_repeats in [false, true] {
-    rules.allows_repeats = allows_repeats
-    simpler = try search(rows, rules, row_hints)
-    if simpler.forest.roots.size == 1 { return simpler.forest }
-  }
-
-  none
-}
-
-// Which end of the table, if either, has a row that's further from zero than any other.
-fn end_with_largest(rows: [Row]) -> Side? {
-  sizes = rows.map(row => i128(row.amount).abs())
-  largest = try sizes.max()
-  if sizes.find_last_where(size => size == largest) == 0 { return :above }
-  if sizes.find(largest) == rows.size - 1 { :below } else { none }
-}
-
-// Returns none if the budget runs out.
-internal fn search(rows: [Row], rules: Rules, row_hints: Hints) -> Recovery? {
-  proved require row_hints.row_count() == rows.size
-  claim never panics
-  claim result is not none or rules.budget is not none
-
-  // This spares `recover` from proving it for each of its searches.
-  claim if result is some(found) {
-    every row, node in found.forest.nodes {
-      every at, child in node.children {
-        rules.side != (if child < row { Side.above } else { Side.below })
-          and (not found.forest.nodes[child].is_subtracted
-            or (row != node.start and at > 0 and rows[child].amount != 0))
-      }
-    }
-  }
-
-  candidates = try Chart.of(rows, rules, row_hints)
-  openings = reading.best_openings(candidates)
-  chosen = reading.choose(candidates, openings)
-
-  // So the check below always passes.
-  prove forest.is_sound(rows, chosen.nodes, chosen.roots, rules.allowance)
-  prove every row in 0..rows.size { reading.is_on_side(chosen.nodes, row, rules.side) } by {
-    reading.keeps_to_side(candidates, chosen.nodes, row)
-  }
-
-  prove every at, row in rows { chosen.nodes[at].children.is_empty() or row.mark != :detail } by {
-    reading.keeps_to_mark(candidates, chosen.nodes, at)
-  }
-
-  found = forest.checked(rows, chosen.nodes, chosen.roots, rules.allowance)
-    else panic("the search proposed a forest that doesn't add up")
-
-  Recovery {
-    details: found.details(),
-    ties: try ties.find(candidates, openings, found.nodes),
-    conflicts: row_hints.conflicts(found, rules.may_subtract()),
-    is_exhaustive: candidates.is_exhaustive,
-    is_cut_short: rules.is_cut_short,
-    forest: found,
-  }
+  searches.answer(rows, options).found
 }

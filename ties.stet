@@ -49,7 +49,7 @@ pub spec fn differs(tie: Tie, chosen: [Node]) -> Bool {
 pub fn find(chart: Chart, openings: [List<Int>], chosen: [Node]) -> List<Tie>? {
   proved require chosen.size == chart.trees.size and are_openings(chart, openings)
   claim never panics
-  claim result is not none or chart.rules.budget is not none
+  claim result is not none or chart.rules.kind.budget() is not none
   claim if result is some(found) {
     are_in_order(found) and every tie in found { differs(tie, chosen) }
   }

@@ -16,7 +16,7 @@ pub fn default_budget(row_count: Size, allows_differences: Bool) -> Work {
 }
 
 // This is for each search for a missed grand total. It's enough for about 1,000 rows.
-pub const guide_budget = 500_000_000
+pub const simpler_budget = 500_000_000
 
 // The work of putting a tree before each of `rests` runs, which left `merged` runs in all.
 pub fn of_merging(rests: Size, merged: Size) -> Work { 12 + 4 * rests + merged }
