@@ -11,7 +11,7 @@ import ./differences { Difference, Tail }
 import ./forest { Allowance, Forest, Mark, Row }
 import ./hints { Hints }
 import ./rules { Rules, Side }
-import ./runs { Backing, Breadth, Few, Run, all_fit, fits, is_rising, most_rows }
+import ./runs { Backing, Breadth, Few, KeptSums, Run, all_fit, fits, is_rising, most_rows }
 import ./work { Work }
 
 // One way to read the rows `start..end` as a single tree. `backing` and `sections` are the most
@@ -113,20 +113,15 @@ pub type Column {
   pub readonly tails: List<List<Tail>> = [],
   // No run starts further up than this.
   top_run: Int,
-  // What all its rows so far add up to, and the same without those that are marked as subtotals.
-  flat_sum: i128 = 0,
-  marked_sum: i128 = 0,
-  // What those rows contribute in the guide. Without one, it's the same as `flat_sum`.
-  guided_sum: i128 = 0,
+  // These are for all its rows so far.
+  kept: KeptSums = KeptSums {},
   is_exhaustive: Bool = true,
   pub readonly spent: Work = 0,
 }
   claim @cells.size > 0 and @cells[0] == [Run {}]
   claim @cells.size - 1 <= @end <= most_rows
   claim every rows, cell in @cells { is_rising(cell) and all_fit(cell, rows) }
-  claim -(1 << 63) * @cells.size <= @flat_sum <= (1 << 63) * @cells.size
-  claim -(1 << 63) * @cells.size <= @marked_sum <= (1 << 63) * @cells.size
-  claim -(1 << 63) * @cells.size <= @guided_sum <= (1 << 63) * @cells.size
+  claim @kept.fit(@cells.size)
   claim @tails.is_empty() or @tails.size == @cells.size
   claim every rows, cell in @tails {
     every tail in cell {
@@ -385,7 +380,7 @@ fn Chart.is_plain_section(self, tree: Tree, column: Column) -> Bool {
   proved require is_in_table(tree, @amounts, @rules.side) and not tree.is_leaf()
   claim never panics
 
-  runs.has_even_levels(tree.amount, column.flat_sum + @amounts[tree.children_start()])
+  runs.has_even_levels(tree.amount, column.kept.flat + @amounts[tree.children_start()])
     and @amounts[tree.start..tree.end].all(amount => amount > 0)
 }
 
@@ -524,14 +519,9 @@ fn Column.extend(
     found.size > 1 and before.might_use_all(found[0].sum, found[found.size - 1].sum, total)
   if not is_all_useful { found.retain(run => before.might_use(run.sum, total)) }
 
-  flat_sum = @flat_sum + amount
-  marked_sum = if mark == :subtotal { @marked_sum } else { @marked_sum + amount }
-  guided_sum = @guided_sum + (rules.kind.contribution(@start() - 1) else amount)
+  kept = @kept.with_row(amount, mark, rules.kind.contribution(@start() - 1))
   useful = found.size
-  if useful > rules.breadth {
-    runs.narrow(edit found, rules.breadth, flat_sum, marked_sum, guided_sum)
-  }
-
+  if runs.is_crowded(useful, rules.breadth) { runs.narrow(edit found, rules.breadth, kept) }
   if found.size < useful {
     @is_exhaustive = false
     @spent = @spent.saturating_add(work.of_narrowing(useful))
@@ -548,9 +538,7 @@ fn Column.extend(
   }
 
   if not found.is_empty() { @top_run = @end - @cells.size }
-  @flat_sum = flat_sum
-  @marked_sum = marked_sum
-  @guided_sum = guided_sum
+  @kept = kept
   @cells.push(found)
 }
 

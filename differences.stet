@@ -51,13 +51,13 @@ pub fn default_tail_breadth(row_count: Size) -> Breadth {
   max(16, 300_000_000 / side / side / side / side)
 }
 
-// Keeps the same kinds as `runs.narrow` does: the `breadth` with the most marks and then merit, the
-// one that the hints favor, and the one in which each of the rows is a detail.
+// Keeps the `breadth` leads with the most marks and then merit, the one that the hints favor, and
+// the one in which each of the rows is a detail. The other `runs.KeptSums` aren't kept for a mix.
 pub fn narrow(edit all: List<Lead>, breadth: Breadth, rows: Int) {
   claim never panics
   claim every lead in all { (old all).has(lead) }
 
-  if all.size - 2 <= breadth { return }
+  if not runs.is_crowded(all.size, breadth) { return }
 
   all.sort_by_int(lead => lead.merit)
   if all.any(lead => lead.backing.marks > 0) { all.sort_by_int(lead => lead.backing.marks) }

@@ -4,6 +4,7 @@
 // to a total is the subset sum problem. That's why only the most promising are kept.
 
 import sorted
+import ./forest { Mark }
 
 // A count that stops at 2, which stands for two or more.
 pub type Few = u8 where it <= 2
@@ -227,23 +228,53 @@ pub fn has_even_levels(sum: i128, flat_sum: i128) -> Bool {
   false
 }
 
-// Keeps the `breadth` runs with the most merit, taking first those that meet the most marks. Where
-// amounts repeat, chance sums have more merit than true ones, so it also keeps the runs with even
-// levels, and the one that the hints favor. The one with `marked_sum` has just the subtotals that
-// are marked, and the one with `guided_sum` is for a reading that's already known.
-pub fn narrow(
-  edit runs: List<Run>,
-  breadth: Breadth,
-  flat_sum: i128,
-  marked_sum: i128,
-  guided_sum: i128,
-) {
-  proved require all_fit(runs, most_rows)
+// The sums that a stretch of rows has in the readings which must be tried, whatever their merit.
+// Where amounts repeat, chance sums have more merit than true ones, and would crowd these out.
+pub data KeptSums {
+  // Every row is a detail. The readings with even levels follow from this sum too.
+  flat: i128 = 0,
+  // The only subtotals are the rows that are marked as such.
+  marked: i128 = 0,
+  // The rows are read as in the search's guide. Without one, this is the same as `flat`.
+  guided: i128 = 0,
+}
+
+// The sums are no larger than this many rows could make them, which rules out overflow.
+pub spec fn KeptSums.fit(self, rows: Int) -> Bool {
+  most = (1 << 63) * rows
+  -most <= @flat <= most and -most <= @marked <= most and -most <= @guided <= most
+}
+
+// The sums for one more row. `contribution` is what the guide has for it.
+pub fn KeptSums.with_row(self, amount: Int, mark: Mark?, contribution: Int?) -> KeptSums {
+  KeptSums {
+    flat: @flat + amount,
+    marked: if mark == :subtotal { @marked } else { @marked + amount },
+    guided: @guided + (contribution else amount),
+  }
+}
+
+fn KeptSums.has(self, sum: i128) -> Bool {
+  proved require -(1 << 63) * most_rows <= sum <= (1 << 63) * most_rows
+
+  has_even_levels(sum, @flat) or sum == @marked or sum == @guided
+}
+
+// Runs and tails both keep these two beyond the breadth: the one that the hints favor, and the one
+// in which every row is a detail.
+const room_beyond_breadth = 2
+
+// Whether a stretch with this many runs or tails has to be narrowed. If there's room for them all,
+// dropping any would save next to nothing, and the search would no longer be full.
+pub fn is_crowded(count: Size, breadth: Breadth) -> Bool { count - room_beyond_breadth > breadth }
+
+// Keeps the `breadth` runs with the most merit, taking first those that meet the most marks. It
+// also keeps the one that the hints favor, and those with one of the `kept` sums.
+pub fn narrow(edit runs: List<Run>, breadth: Breadth, kept: KeptSums) {
+  proved require is_crowded(runs.size, breadth) and all_fit(runs, most_rows)
   claim never panics
   claim if is_rising(old runs) { is_rising(runs) }
   claim every run in runs { (old runs).has(run) }
-
-  if runs.size - 2 <= breadth { return }
 
   favored = runs.max_by(run => (run.backing.marks, run.backing.votes, run.merit))
     else panic("there are more runs than the breadth")
@@ -256,11 +287,7 @@ pub fn narrow(
     rank = run.rank(most_marks)
     if rank == lowest { room_at_lowest -= 1 }
     is_among_best = rank > lowest or (rank == lowest and room_at_lowest >= 0)
-    is_among_best
-      or has_even_levels(run.sum, flat_sum)
-      or run.sum == marked_sum
-      or run.sum == guided_sum
-      or run.sum == favored_sum
+    is_among_best or kept.has(run.sum) or run.sum == favored_sum
   })
 }
 

@@ -10,20 +10,20 @@ test "narrowing keeps the runs with most merit, the flat one and the one that th
   merits = [0, 5, 0, 9, 5, 1, 5]
   var runs = List.filled_by(merits.size, at => Run { sum: at, merit: merits[at] })
   runs[5].backing.votes = 2
-  narrow(edit runs, 3, flat_sum: 2, marked_sum: 2, guided_sum: 2)
+  narrow(edit runs, 3, KeptSums { flat: 2, marked: 2, guided: 2 })
   expect runs.map(run => run.sum) == [1, 2, 3, 4, 5]
 }
 
 test "narrowing puts marks ahead of merit, and keeps the run that has just the marked subtotals" {
   var runs = List.filled_by(7, at => Run { sum: 10 + at, merit: at })
   for at in 0..3 { runs[at].backing.marks = 1 }
-  narrow(edit runs, 1, flat_sum: 14, marked_sum: 10, guided_sum: 14)
+  narrow(edit runs, 1, KeptSums { flat: 14, marked: 10, guided: 14 })
   expect runs.map(run => run.sum) == [10, 12, 14]
 }
 
 test "narrowing keeps the runs whose rows count each detail from one to six times" {
   var runs = List.filled_by(61, at => Run { sum: at })
-  narrow(edit runs, 1, flat_sum: 60, marked_sum: 60, guided_sum: 41)
+  narrow(edit runs, 1, KeptSums { flat: 60, marked: 60, guided: 41 })
   expect runs.map(run => run.sum) == [0, 10, 12, 15, 20, 30, 41, 60]
 }
 
