@@ -7,57 +7,14 @@
 part proofs/chart
 
 import ./bounds { Bounds, Range, are_reachable, is_reachable }
-import ./differences { Difference, Tail }
-import ./forest { Allowance, Forest, Mark, Row }
+import ./columns { Column, Goal, Step, extension, has_run, is_evidence }
+import ./differences { Difference }
+import ./forest { Allowance, Mark, Row }
 import ./hints { Hints }
 import ./rules { Rules, Side }
-import ./runs { Backing, Breadth, Few, KeptSums, Run, all_fit, fits, is_rising, most_rows }
+import ./runs { Backing, Run, fits, most_rows }
+import ./trees { Tree }
 import ./work { Work }
-
-// One way to read the rows `start..end` as a single tree. `backing` and `sections` are the most
-// that any nesting of its rows has, and `subtotals` is the most of those that meet the most marks.
-pub type Tree {
-  pub readonly root: Int,
-  pub readonly start: Int,
-  pub readonly end: Int,
-  pub readonly amount: Int,
-  // Whether some subtotal in it has several children, or is backed by the hints.
-  pub readonly has_evidence: Bool = false,
-  // Its children that are subtotals other than zero. They only count if all the rest are zeros.
-  pub readonly sections: Few = 0,
-  pub readonly backing: Backing = Backing {},
-  // This leaves out the subtotals that come to zero.
-  pub readonly subtotals: Int = 0,
-}
-  claim 0 <= @start < @end <= most_rows and (@root == @start or @root == @end - 1)
-  claim -4 * (@end - @start) <= @backing.votes <= 4 * (@end - @start)
-  claim 0 <= @backing.marks <= @end - @start and 0 <= @subtotals <= @end - @start
-
-pub fn Tree.is_leaf(self) -> Bool { @end - @start == 1 }
-
-// The children cover `children_start()..children_end()`.
-pub fn Tree.children_start(self) -> Int {
-  if @root == @start { @start + 1 } else { @start }
-}
-
-pub fn Tree.children_end(self) -> Int {
-  if @root == @start { @end } else { @root }
-}
-
-// How many rows the tree explains. Two equal neighbors are too common to be evidence by themselves.
-pub fn Tree.explained(self) -> Int {
-  if @has_evidence { @end - @start } else { 0 }
-}
-
-// A run's merit is the rows that it explains, and this much for each subtotal. Of the weights that
-// were tried on generated reports, those from 3 to 8 best kept the true reading.
-const subtotal_merit = 4
-
-pub fn Tree.as_run(self) -> Run {
-  merit = @explained() + subtotal_merit * @subtotals
-  sections: Few? = if @amount == 0 { 0 } else if @is_leaf() { none } else { 1 }
-  Run { sum: @amount, backing: @backing, subtotals: @subtotals, merit, sections }
-}
 
 // These two bound the work for each stretch of rows, in a search that's cut short. On generated
 // reports with small amounts, larger values were slower and misread about as many rows.
@@ -105,57 +62,6 @@ pub spec fn is_in_table(tree: Tree, amounts: [Int], side: Side) -> Bool {
     and tree.amount == amounts[tree.root]
 }
 
-// The runs that end at `end`. Those from each start are in order of their sums.
-pub type Column {
-  pub readonly end: Int,
-  pub readonly cells: List<List<Run>>,
-  // These are laid out like the cells. The list is empty unless the row at `end` may be a mix.
-  pub readonly tails: List<List<Tail>> = [],
-  // No run starts further up than this.
-  top_run: Int,
-  // These are for all its rows so far.
-  kept: KeptSums = KeptSums {},
-  is_exhaustive: Bool = true,
-  pub readonly spent: Work = 0,
-}
-  claim @cells.size > 0 and @cells[0] == [Run {}]
-  claim @cells.size - 1 <= @end <= most_rows
-  claim every rows, cell in @cells { is_rising(cell) and all_fit(cell, rows) }
-  claim @kept.fit(@cells.size)
-  claim @tails.is_empty() or @tails.size == @cells.size
-  claim every rows, cell in @tails {
-    every tail in cell {
-      fits(tail.run, rows) and (rows > 0 or tail.amounts.is_empty())
-    }
-  }
-
-fn Column.new(end: Size, may_mix: Bool) -> Column {
-  // Most columns of a report with no grand total fit in this, and so never have to grow.
-  var cells = List<List<Run>>()
-  cells.reserve(16)
-  cells.push([Run {}])
-  Column { end, cells, top_run: end, tails: if may_mix { [[Tail.empty()]] } else { [] } }
-}
-
-pub fn Column.start(self) -> Int { @end + 1 - @cells.size }
-
-pub fn Column.runs_from(self, start: Int) -> [Run] { @cells[@end - start] }
-
-pub fn Column.tails_from(self, start: Int) -> [Tail] {
-  if @tails.is_empty() { [] } else { @tails[@end - start] }
-}
-
-// Whether a tree that ends at `start` could go on with a run or a tail.
-fn Column.goes_on_from(self, start: Int) -> Bool {
-  not @runs_from(start).is_empty() or not @tails_from(start).is_empty()
-}
-
-// Asks for a run from `start` to the end of a column, with one of these sums.
-pub data Goal { start: Int, sums: Range, has_evidence: Bool? = none, backing: Backing? = none }
-
-// One way to meet a goal: `trees[start][tree]`, and then `runs_from(its end)[rest]`.
-pub data Step { tree: Int, rest: Int }
-
 // Returns none if the budget runs out.
 pub fn Chart.of(rows: [Row], rules: Rules, take hints: Hints) -> Chart? {
   proved require hints.row_count() == rows.size
@@ -183,7 +89,7 @@ pub fn Chart.of(rows: [Row], rules: Rules, take hints: Hints) -> Chart? {
         and trees[0].amount == rows[start].amount
     }
 
-    leaves.push([Tree { root, start: root, end: root + 1, amount: row.amount }])
+    leaves.push([Tree.new(root, root, root + 1, row.amount)])
   }
 
   var chart = Chart {
@@ -316,7 +222,7 @@ fn Chart.add_totals(edit self, column: Column, start: Int, root: Int) {
   if not @rules.kind.allows_repeats() { best_repeat = none }
   if best_evident is none and best_repeat is none { return }
 
-  tree = Tree { root, start: min(start, root), end: max(column.end, root + 1), amount }
+  tree = Tree.new(root, min(start, root), max(column.end, root + 1), amount)
   if best_repeat is some(children) and @is_hinted(tree) {
     best_evident = children.improved_by(best_evident else children)
     best_repeat = none
@@ -328,7 +234,7 @@ fn Chart.add_totals(edit self, column: Column, start: Int, root: Int) {
     or (best_repeat is some(repeat) and @keeps(tree, repeat, column, is_sum: true))
   if not is_kept { return }
 
-  if best_evident is some(children) { @add(Tree { ..tree, has_evidence: true }, children) }
+  if best_evident is some(children) { @add(tree.with_evidence(), children) }
   proof columns_agree(old self, self, start + 1, column.end)
   spec between = self
   if best_repeat is some(children) { @add(tree, children) }
@@ -423,9 +329,7 @@ fn Chart.add(edit self, tree: Tree, children: Run) {
   claim never panics
   claim is_searched(self, start, end) and agree_up_to(old self, self, start, end)
 
-  backing = children.backing.plus(@own_backing(tree))
-  subtotals = children.subtotals + Int(tree.amount != 0 and @rules.kind.counts_subtotals())
-  added = Tree { ..tree, backing, subtotals, sections: children.sections else 0 }
+  added = tree.over(children, @own_backing(tree), @rules.kind.counts_subtotals())
   @trees[tree.start].push(added)
   @update_bounds(tree)
 
@@ -457,9 +361,6 @@ fn Chart.children_backing(self, tree: Tree) -> Backing {
   tree.backing.minus(@own_backing(tree))
 }
 
-// Whether children that begin with `first` are evidence for their subtotal, with no hint's help.
-fn is_evidence(first: Tree, column: Column) -> Bool { first.end < column.end or first.has_evidence }
-
 // Adds the runs that start one row further up.
 inline fn Chart.extend(self, edit column: Column) {
   proved require column.end <= @amounts.size
@@ -476,70 +377,6 @@ inline fn Chart.extend(self, edit column: Column) {
   firsts = ending_by(@trees[row], column.end)
   total = @matching_sums(column.end, :below)
   column.extend(firsts, @amounts[row], @marks[row], @bounds[row], total, @rules)
-}
-
-// This is given only the parts of the chart that later columns leave alone. So a column comes out
-// the same when it's worked out again, even if it was narrowed.
-fn Column.extend(
-  edit self,
-  firsts: [Tree],
-  amount: Int,
-  mark: Mark?,
-  before: Bounds,
-  total: Range?,
-  rules: Rules,
-) {
-  proved require can_extend(self, firsts, before, total)
-  claim never panics
-  claim @end == old @end
-  claim @cells.size == old @cells.size + 1 and @cells[..@cells.size - 1] == old @cells
-  claim every run in @cells[@cells.size - 1] {
-    has_run(firsts, old self, run.sum, run.sum, none, run.backing)
-  }
-
-  claim @tails.is_empty() == old @tails.is_empty()
-  claim if @tails.last() is some(tails) {
-    @tails[..@tails.size - 1] == old @tails and every tail in tails {
-      differences.has_amounts(firsts, old self, tail.step, tail.amounts)
-    }
-  }
-
-  var found = List<Run>()
-  for first in firsts[firsts.partition_point(tree => tree.end < @top_run)..] {
-    invariant is_rising(found) and all_fit(found, @cells.size)
-    invariant every run in found { has_run(firsts, self, run.sum, run.sum, none, run.backing) }
-
-    rests = @runs_from(first.end)
-    if rests.is_empty() { continue }
-    runs.merge(edit found, first.as_run(), rests, proof_only(@cells.size))
-    @spent = @spent.saturating_add(work.of_merging(rests.size, found.size))
-  }
-
-  is_all_useful =
-    found.size > 1 and before.might_use_all(found[0].sum, found[found.size - 1].sum, total)
-  if not is_all_useful { found.retain(run => before.might_use(run.sum, total)) }
-
-  kept = @kept.with_row(amount, mark, rules.kind.contribution(@start() - 1))
-  useful = found.size
-  if runs.is_crowded(useful, rules.breadth) { runs.narrow(edit found, rules.breadth, kept) }
-  if found.size < useful {
-    @is_exhaustive = false
-    @spent = @spent.saturating_add(work.of_narrowing(useful))
-  }
-
-  if not @tails.is_empty() {
-    @spent = @spent.saturating_add(differences.work_of_finding(firsts, self, total))
-    var leads = differences.leads(firsts, self)
-    possible = leads.size
-    differences.narrow(edit leads, rules.tail_breadth, @cells.size)
-    if leads.size < possible { @is_exhaustive = false }
-    @spent = @spent.saturating_add(work.of_tails(possible, leads.size))
-    @tails.push(differences.tails_of(firsts, self, leads))
-  }
-
-  if not found.is_empty() { @top_run = @end - @cells.size }
-  @kept = kept
-  @cells.push(found)
 }
 
 // Works out the runs within `start..end` again, since it would take too much memory to keep them.
@@ -626,16 +463,6 @@ pub fn Chart.children_goal(self, tree: Tree) -> Goal {
   near = @goal_near(tree.children_start(), tree.amount)
   has_evidence: Bool? = if @is_hinted(tree) { none } else { tree.has_evidence }
   Goal { ..near, has_evidence, backing: @children_backing(tree) }
-}
-
-// The goal that's left after a step whose tree ends at `start`.
-pub fn Column.rest_goal(self, start: Int, rest: Int) -> Goal {
-  proved require @start() <= start <= @end and 0 <= rest < @runs_from(start).size
-  claim never panics
-  claim is_reachable(result.sums, most_rows)
-
-  run = @runs_from(start)[rest]
-  Goal { start, sums: Range { low: run.sum, high: run.sum }, backing: run.backing }
 }
 
 // Each way to meet the goal, beginning with the shortest first tree.

@@ -6,10 +6,11 @@
 part proofs/differences
 
 import ./bounds { Range }
-import ./chart { Column, Step, Tree }
+import ./columns { Column, Step }
 import ./forest { Allowance, is_within }
 import ./mixes { Signs }
 import ./runs { Backing, Breadth, Run, fits }
+import ./trees { Tree }
 import ./work { Work }
 
 // Adjacent trees that go on to the end of a column, and are few enough to follow a mix's first

@@ -4,7 +4,8 @@
 // total. A reading that doesn't leaves that total among the details, where it's counted twice.
 // Putting them under it keeps one more group whole, so such a reading is never a best one.
 
-import ./chart { Chart, Tree }
+import ./chart { Chart }
+import ./trees { Tree }
 
 pub data Group { start: Int, end: Int }
 

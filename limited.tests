@@ -2,9 +2,10 @@
 // These are beside the private modules, since they ask the chart which sums those were.
 import random
 import ./subtotals { Breadth, Options, Placement, Recovery, Row, Side, Tie }
-import ./chart { Chart, Tree }
+import ./chart { Chart }
 import ./rules { Rules, SearchKind }
 import ./searches
+import ./trees { Tree }
 import ./tests/helpers {
   expect_best_of, expect_signs_add_up, layered_listing, layered_style, layouts, nested_table,
   rows_of, signed_table, with_random_hints, with_random_marks, with_random_net_hints,

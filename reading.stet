@@ -4,15 +4,17 @@ part proofs/reading
 
 import ./bounds { is_reachable }
 import ./chart {
-  Chart, Column, Goal, Tree, TreeId, amount_of, are_adjacent, can_meet, end_of, has_children,
-  has_linked_tails, is_difference, is_grounded, is_in_table,
+  Chart, TreeId, amount_of, are_adjacent, can_meet, end_of, has_children, has_linked_tails,
+  is_difference, is_grounded, is_in_table,
 }
+import ./columns { Column, Goal }
 import ./differences { Difference }
 import ./forest { Node, Sign, follow_sign, is_nested, is_nesting, is_within, tiles }
 import ./groups { Group, are_by_start }
 import ./mixes { Signs }
 import ./rules { Side }
 import ./runs { most_rows }
+import ./trees { Tree }
 
 // The fields are compared in order, so nothing makes up for a mark that isn't met. Nor does any
 // number of votes make up for one unexplained row, or for one subtotal of subtotals that's split.

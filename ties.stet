@@ -6,11 +6,13 @@
 part proofs/ties
 
 import ./bounds { is_reachable }
-import ./chart { Chart, Column, Tree, has_linked_tails, is_in_table }
+import ./chart { Chart, has_linked_tails, is_in_table }
+import ./columns { Column }
 import ./forest { Node }
 import ./mixes
 import ./reading { are_openings }
 import ./runs { most_rows }
+import ./trees { Tree }
 import ./work { Work }
 
 // Where a reading puts a row. `start..end` is the row itself and everything under it.
