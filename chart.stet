@@ -4,7 +4,7 @@
 // what the runs of trees that end there can add up to. A row just before or after a run, whose
 // amount matches it, makes a new tree that later runs can use.
 
-part proofs/chart
+part chart/children, chart/cut_short, proofs/chart
 
 import ./bounds { Bounds, Range, are_reachable, is_reachable }
 import ./columns { Column, Goal, Step, extension, has_run, is_evidence }
@@ -15,14 +15,6 @@ import ./rules { Rules, Side }
 import ./runs { Backing, Run, fits, most_rows }
 import ./trees { Tree }
 import ./work { Work }
-
-// These two bound the work for each stretch of rows, in a search that's cut short. On generated
-// reports with small amounts, larger values were slower and misread about as many rows.
-pub const cut_short_breadth = 2
-const cut_short_subtotals_per_start = 4
-
-// A result has a tree from each earlier result of its statement, and this leaves room for those.
-const cut_short_trees_per_difference = 12
 
 pub type Chart {
   // `trees[start]` has the trees that begin at that row, shortest first.
@@ -255,71 +247,6 @@ fn Chart.differences(self, column: Column, start: Int) -> List<Difference> {
   differences.find(firsts, column, @amounts[column.end], @rules.allowance)
 }
 
-pub fn Chart.work_of_differences(self, column: Column, start: Int) -> Work {
-  proved require 0 <= start < @trees.size and column.start() - 1 <= start
-  claim never panics
-
-  firsts = ending_by(@trees[start], column.end)
-  differences.work_of_finding(firsts, column, @matching_sums(column.end, :below))
-}
-
-// Each tree makes new sums, which make more trees, so a low breadth isn't enough to stop chance
-// sums from multiplying. A search that's cut short keeps only the shortest few from each row, any
-// grand total, the sections of a plain report, and those that the hints or a mark back.
-fn Chart.keeps(self, tree: Tree, children: Run, column: Column, is_sum: Bool) -> Bool {
-  proved require is_in_table(tree, @amounts, @rules.side) and not tree.is_leaf()
-  proved require column.start() == tree.children_start() + 1
-  claim never panics
-
-  if @rules.kind is not :cut_short { return true }
-
-  subtotals_so_far = @trees[tree.start].size - 1
-  subtotals_so_far < cut_short_subtotals_per_start
-    or tree.end - tree.start == @amounts.size
-    or @is_plain_section(tree, column)
-    or (@has_room(tree, is_sum) and @is_backed(tree, children, column))
-}
-
-// Whether the tree could total positive items in even levels. A row has only a few such trees,
-// since the rows beside it add up to more with each one.
-fn Chart.is_plain_section(self, tree: Tree, column: Column) -> Bool {
-  proved require is_in_table(tree, @amounts, @rules.side) and not tree.is_leaf()
-  claim never panics
-
-  runs.has_even_levels(tree.amount, column.kept.flat + @amounts[tree.children_start()])
-    and @amounts[tree.start..tree.end].all(amount => amount > 0)
-}
-
-// A labeled or marked total matches many runs by chance, so its own backing says little. No other
-// run of the same rows may have more marks, nor more votes unless the total is marked.
-fn Chart.is_backed(self, tree: Tree, children: Run, column: Column) -> Bool {
-  proved require is_in_table(tree, @amounts, @rules.side) and not tree.is_leaf()
-  proved require column.start() == tree.children_start() + 1
-  claim never panics
-
-  is_marked = @marks[tree.root] == :subtotal
-  if not is_marked and not @is_hinted(tree) { return false }
-
-  ending_by(@trees[tree.children_start()], column.end).all(first => {
-    column.runs_from(first.end).all(rest => {
-      other = first.backing.plus(rest.backing)
-      if is_marked { other.marks <= children.backing.marks } else { other <= children.backing }
-    })
-  })
-}
-
-// With small amounts, a labeled row is a difference of nearly any stretch above it. So a label
-// alone only backs the row's shortest differences, and the one from the top of the table. Where
-// most rows are labeled, it would back chance sums everywhere, and so backs just that last tree.
-fn Chart.has_room(self, tree: Tree, is_sum: Bool) -> Bool {
-  proved require is_in_table(tree, @amounts, @rules.side)
-
-  stands_out = not @hints.is_mostly_labeled or @marks[tree.root] == :subtotal
-  (stands_out and (is_sum or @tree_counts[tree.end] < cut_short_trees_per_difference))
-    or tree.start == 0
-    or @hints.depth_vote(tree.root, tree.start, tree.end) > 0
-}
-
 fn Chart.add(edit self, tree: Tree, children: Run) {
   spec start = tree.children_start()
   spec end = tree.children_end()
@@ -355,12 +282,6 @@ fn Chart.own_backing(self, tree: Tree) -> Backing {
   }
 }
 
-fn Chart.children_backing(self, tree: Tree) -> Backing {
-  proved require is_in_table(tree, @amounts, @rules.side)
-
-  tree.backing.minus(@own_backing(tree))
-}
-
 // Adds the runs that start one row further up.
 inline fn Chart.extend(self, edit column: Column) {
   proved require column.end <= @amounts.size
@@ -379,90 +300,8 @@ inline fn Chart.extend(self, edit column: Column) {
   column.extend(firsts, @amounts[row], @marks[row], @bounds[row], total, @rules)
 }
 
-// Works out the runs within `start..end` again, since it would take too much memory to keep them.
-pub fn Chart.column(self, start: Int, end: Int) -> Column {
-  proved require 0 <= start <= end <= @amounts.size
-  claim never panics
-  claim result.end == end and result.start() == start and is_column(self, start, end, result)
-  claim every row in start..end { is_grounded(self, result, row) }
-  claim every row in start..end { has_linked_tails(self, result, row) }
-
-  var column = Column.new(end, @may_be_difference(end))
-  for row in reverse start..end {
-    invariant column.end == end and column.start() == row and is_column(self, row, end, column)
-    invariant every done in row..end { is_grounded(self, column, done) }
-    invariant every done in row..end { has_linked_tails(self, column, done) }
-
-    @extend(edit column)
-  }
-
-  column
-}
-
 fn Chart.goal_near(self, start: Int, amount: Int) -> Goal {
   Goal { start, sums: Range.around(amount, @rules.allowance) }
-}
-
-// The differences that give a subtotal its backing. The column is the one where its children end.
-pub fn Chart.best_differences(self, column: Column, tree: Tree) -> List<Difference> {
-  proved require is_in_table(tree, @amounts, @rules.side) and not tree.is_leaf()
-  proved require column.end == tree.children_end() and column.start() - 1 <= tree.children_start()
-  claim never panics
-  claim result.is_empty() or (@rules.may_subtract() and tree.root == column.end)
-  claim every difference in result { is_difference(self, column, tree.start, difference) }
-  claim if can_subtract(self, column, tree, @children_backing(tree)) { not result.is_empty() }
-
-  if not @rules.may_subtract() or tree.root != column.end or not tree.has_evidence { return [] }
-
-  backing = @children_backing(tree)
-  var found = @differences(column, tree.start)
-  found.retain(difference => difference.children.backing == backing)
-  found
-}
-
-// Names `trees[start][index]` in a chart.
-pub data TreeId { start: Int, index: Int }
-
-// The children of a mix, which begin at `start` with this step.
-pub fn Chart.mixed_trees(self, column: Column, start: Int, first_step: Step) -> List<TreeId> {
-  proved require 0 <= start < column.end <= @trees.size
-    and can_take(self, column, start, first_step)
-  proved require every row in start + 1..column.end { has_linked_tails(self, column, row) }
-  claim never panics
-  claim terminates
-  claim are_adjacent(self, result, start, column.end)
-  claim result.map(id => amount_of(self, id)) == amounts_from(self, column, start, first_step)
-
-  var found = List<TreeId>(), row = start, step = first_step
-  while row < column.end {
-    invariant start <= row <= column.end and are_adjacent(self, found, start, row)
-    invariant row == column.end or can_take(self, column, row, step)
-    invariant found.map(id => amount_of(self, id)) + amounts_from(self, column, row, step)
-      == amounts_from(self, column, start, first_step)
-    decreases column.end - row
-
-    found.push(TreeId { start: row, index: step.tree })
-    row = @trees[row][step.tree].end
-    step = column.tails_from(row)[step.rest].step
-  }
-
-  found
-}
-
-// The goal that a subtotal's children meet, if it's their sum.
-pub fn Chart.children_goal(self, tree: Tree) -> Goal {
-  proved require is_in_table(tree, @amounts, @rules.side)
-  claim never panics
-  claim result.start == tree.children_start() and is_reachable(result.sums, 2)
-  claim if has_children(self, tree) {
-    column_of(self, tree.children_start() + 1, tree.children_end()) is some(column)
-      and (can_meet(self, column, result)
-        or can_subtract(self, column, tree, @children_backing(tree)))
-  }
-
-  near = @goal_near(tree.children_start(), tree.amount)
-  has_evidence: Bool? = if @is_hinted(tree) { none } else { tree.has_evidence }
-  Goal { ..near, has_evidence, backing: @children_backing(tree) }
 }
 
 // Each way to meet the goal, beginning with the shortest first tree.
@@ -513,14 +352,6 @@ pub fn Chart.steps(self, column: Column, goal: Goal) -> List<Step> {
   }
 
   steps
-}
-
-// How many trees from `start` have a run after them. `steps` passes over the others at little cost.
-pub fn Chart.count_firsts(self, column: Column, start: Int) -> Size {
-  proved require column.start() - 1 <= start and 0 <= start < @trees.size
-  claim never panics
-
-  ending_by(@trees[start], column.end).count(first => not column.runs_from(first.end).is_empty())
 }
 
 // Whether the step meets the goal, where `firsts` are the trees that begin at the goal's start.
