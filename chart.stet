@@ -182,55 +182,75 @@ fn Chart.add_totals(edit self, column: Column, start: Int, root: Int) {
   claim is_searched(self, start, column.end) and is_column(self, start + 1, column.end, column)
   claim @amounts == old @amounts and @marks == old @marks and @rules == old @rules
 
-  amount = @amounts[root]
-  var best_evident: Run? = none, best_repeat: Run? = none
-  spec firsts = fitting(@trees[start], column.end)
-  spec low = amount - @rules.allowance
-  spec high = amount + @rules.allowance
+  sums = @best_sums(column, start, @amounts[root])
+  evident = if root == column.end and @rules.may_subtract() {
+    @improved_by_differences(sums.evident, column, start)
+  } else {
+    sums.evident
+  }
+
+  if evident is none and sums.repeat is none { return }
+
+  tree = Tree.new(root, min(start, root), max(column.end, root + 1), @amounts[root])
+  best = @with_repeat_settled(Choices { ..sums, evident }, tree)
+  if @rules.kind is :cut_short and not @survives_cut(tree, best, sums, column) { return }
+
+  if best.evident is some(children) { @add(tree.with_evidence(), children) }
+  proof columns_agree(old self, self, start + 1, column.end)
+  spec between = self
+  if best.repeat is some(children) { @add(tree, children) }
+  proof columns_agree(between, self, start + 1, column.end)
+}
+
+// A row's best children in some stretch. Those that are evidence for a subtotal make one tree, and
+// a lone child that only repeats the row makes another.
+data Choices { evident: Run? = none, repeat: Run? = none }
+
+fn best_of(known: Run?, children: Run) -> Run { children.improved_by(known else children) }
+
+// The best children that add up to `amount`, from `start` to the end of the column.
+inline fn Chart.best_sums(self, column: Column, start: Int, amount: Int) -> Choices {
+  proved require 0 <= start < column.end <= @amounts.size and column.start() == start + 1
+  claim never panics
+  claim are_sums(self, column, start, amount, result)
+
+  var best = Choices {}
   for step in @steps(column, @goal_near(start, amount)) {
-    invariant best_evident is not some(run) or has_run(firsts, column, low, high, true, run.backing)
-    invariant best_repeat is not some(run) or has_run(firsts, column, low, high, false, run.backing)
-    invariant best_evident is not some(run) or fits(run, column.end - start)
-    invariant best_repeat is not some(run) or fits(run, column.end - start)
+    invariant are_sums(self, column, start, amount, best)
 
     first = @trees[start][step.tree]
     children = first.as_run().followed_by(column.runs_from(first.end)[step.rest])
-    edit best = if is_evidence(first, column) { best_evident } else { best_repeat }
-    best = children.improved_by(best else children)
+    edit choice = if is_evidence(first, column) { best.evident } else { best.repeat }
+    choice = best_of(choice, children)
   }
 
-  sum_backing = (best_evident else best_repeat)?.backing
-  if root == column.end and @rules.may_subtract() {
-    for difference in @differences(column, start) {
-      invariant best_evident is not some(run) or fits(run, column.end - start)
-      invariant best_evident is not some(run)
-        or has_run(firsts, column, low, high, true, run.backing)
-        or has_difference(self, column, start, run.backing)
+  best
+}
 
-      best_evident = difference.children.improved_by(best_evident else difference.children)
-    }
+// A difference has several children, so it's always evidence.
+fn Chart.improved_by_differences(self, evident: Run?, column: Column, start: Int) -> Run? {
+  proved require 0 <= start < column.end < @amounts.size and column.start() == start + 1
+  proved require evident is not some(run) or fits(run, column.end - start)
+  claim never panics
+  claim is_known_or_difference(self, column, start, evident, result)
+
+  var best = evident
+  for difference in @differences(column, start) {
+    invariant is_known_or_difference(self, column, start, evident, best)
+
+    best = best_of(best, difference.children)
   }
 
-  if not @rules.kind.allows_repeats() { best_repeat = none }
-  if best_evident is none and best_repeat is none { return }
+  best
+}
 
-  tree = Tree.new(root, min(start, root), max(column.end, root + 1), amount)
-  if best_repeat is some(children) and @is_hinted(tree) {
-    best_evident = children.improved_by(best_evident else children)
-    best_repeat = none
-  }
+// A repeat is dropped if the search allows none, and is evidence if the hints are for the tree.
+fn Chart.with_repeat_settled(self, best: Choices, tree: Tree) -> Choices {
+  proved require is_in_table(tree, @amounts, @rules.side)
 
-  // The two are kept or left out together, and either may be the one that meets more marks.
-  is_kept = (best_evident is some(evident)
-      and @keeps(tree, evident, column, is_sum: sum_backing == evident.backing))
-    or (best_repeat is some(repeat) and @keeps(tree, repeat, column, is_sum: true))
-  if not is_kept { return }
-
-  if best_evident is some(children) { @add(tree.with_evidence(), children) }
-  proof columns_agree(old self, self, start + 1, column.end)
-  spec between = self
-  if best_repeat is some(children) { @add(tree, children) }
-  proof columns_agree(between, self, start + 1, column.end)
+  repeat = best.repeat else return best
+  if not @rules.kind.allows_repeats() { return Choices { evident: best.evident } }
+  if @is_hinted(tree) { Choices { evident: best_of(best.evident, repeat) } } else { best }
 }
 
 // Each way in which the row just below the column is a difference of trees from `start`.

@@ -1,4 +1,5 @@
-// Says which trees are kept by a search that's cut short.
+// Says which trees are kept by a search that's cut short. Each tree makes new sums, which make
+// more trees, so a low breadth isn't enough to stop chance sums from multiplying.
 part of chart
 
 // These two bound the work for each stretch of rows, in a search that's cut short. On generated
@@ -9,21 +10,24 @@ const cut_short_subtotals_per_start = 4
 // A result has a tree from each earlier result of its statement, and this leaves room for those.
 const cut_short_trees_per_difference = 12
 
-// Each tree makes new sums, which make more trees, so a low breadth isn't enough to stop chance
-// sums from multiplying. A search that's cut short keeps only the shortest few from each row, any
-// grand total, the sections of a plain report, and those that the hints or a mark back.
-fn Chart.keeps(self, tree: Tree, children: Run, column: Column, is_sum: Bool) -> Bool {
+// Keeps the shortest few trees from each row, any grand total, the sections of a plain report, and
+// those that the hints or a mark back. `sums` is what `best` was with plain sums alone.
+fn Chart.survives_cut(self, tree: Tree, best: Choices, sums: Choices, column: Column) -> Bool {
   proved require is_in_table(tree, @amounts, @rules.side) and not tree.is_leaf()
   proved require column.start() == tree.children_start() + 1
   claim never panics
 
-  if @rules.kind is not :cut_short { return true }
+  is_among_shortest = @trees[tree.start].size - 1 < cut_short_subtotals_per_start
+  is_grand_total = tree.end - tree.start == @amounts.size
+  if is_among_shortest or is_grand_total or @is_plain_section(tree, column) { return true }
 
-  subtotals_so_far = @trees[tree.start].size - 1
-  subtotals_so_far < cut_short_subtotals_per_start
-    or tree.end - tree.start == @amounts.size
-    or @is_plain_section(tree, column)
-    or (@has_room(tree, is_sum) and @is_backed(tree, children, column))
+  // The two choices are kept or left out together, and either may be the one that meets more marks.
+  (best.evident is some(evident)
+      and @trusts_backing(tree, counts_as_sum(evident, sums))
+      and @is_backed(tree, evident, column))
+    or (best.repeat is some(repeat)
+      and @trusts_backing(tree, is_sum: true)
+      and @is_backed(tree, repeat, column))
 }
 
 // Whether the tree could total positive items in even levels. A row has only a few such trees,
@@ -34,6 +38,26 @@ fn Chart.is_plain_section(self, tree: Tree, column: Column) -> Bool {
 
   runs.has_even_levels(tree.amount, column.kept.flat + @amounts[tree.children_start()])
     and @amounts[tree.start..tree.end].all(amount => amount > 0)
+}
+
+// The same rows can be both a sum and a difference, and one Run stands for both, with the better
+// backing. It's that backing which would have the tree kept, so the children count as a sum just if
+// the plain sums already had it. A hinted repeat that outdoes them is treated as a difference is.
+fn counts_as_sum(evident: Run, sums: Choices) -> Bool {
+  evident.backing == (sums.evident else sums.repeat)?.backing
+}
+
+// Whether the tree's label or mark is a reason to keep it. Where most rows are labeled, a label
+// would back chance sums everywhere. And with small amounts, a row is a difference of nearly any
+// stretch above it, so only its shortest differences are trusted. Neither doubt applies to a tree
+// from the top of the table, or one that its depth votes for.
+fn Chart.trusts_backing(self, tree: Tree, is_sum: Bool) -> Bool {
+  proved require is_in_table(tree, @amounts, @rules.side)
+
+  stands_out = not @hints.is_mostly_labeled or @marks[tree.root] == :subtotal
+  (stands_out and (is_sum or @tree_counts[tree.end] < cut_short_trees_per_difference))
+    or tree.start == 0
+    or @hints.depth_vote(tree.root, tree.start, tree.end) > 0
 }
 
 // A labeled or marked total matches many runs by chance, so its own backing says little. No other
@@ -52,16 +76,4 @@ fn Chart.is_backed(self, tree: Tree, children: Run, column: Column) -> Bool {
       if is_marked { other.marks <= children.backing.marks } else { other <= children.backing }
     })
   })
-}
-
-// With small amounts, a labeled row is a difference of nearly any stretch above it. So a label
-// alone only backs the row's shortest differences, and the one from the top of the table. Where
-// most rows are labeled, it would back chance sums everywhere, and so backs just that last tree.
-fn Chart.has_room(self, tree: Tree, is_sum: Bool) -> Bool {
-  proved require is_in_table(tree, @amounts, @rules.side)
-
-  stands_out = not @hints.is_mostly_labeled or @marks[tree.root] == :subtotal
-  (stands_out and (is_sum or @tree_counts[tree.end] < cut_short_trees_per_difference))
-    or tree.start == 0
-    or @hints.depth_vote(tree.root, tree.start, tree.end) > 0
 }

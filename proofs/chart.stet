@@ -147,6 +147,30 @@ spec fn has_difference(chart: Chart, column: Column, start: Int, backing: Backin
     and any difference in found { difference.children.backing == backing }
 }
 
+// Each choice has the backing of some children of its kind that add up to `amount`.
+spec fn are_sums(chart: Chart, column: Column, start: Int, amount: Int, best: Choices) -> Bool {
+  if not 0 <= start < chart.trees.size { return false }
+  firsts = fitting(chart.trees[start], column.end)
+  (low, high) = (amount - chart.rules.allowance, amount + chart.rules.allowance)
+  (best.evident is not some(run)
+      or (fits(run, column.end - start) and has_run(firsts, column, low, high, true, run.backing)))
+    and (best.repeat is not some(run)
+      or (fits(run, column.end - start) and has_run(firsts, column, low, high, false, run.backing)))
+}
+
+// The best children have the backing of those that were known, or of some difference.
+spec fn is_known_or_difference(
+  chart: Chart,
+  column: Column,
+  start: Int,
+  known: Run?,
+  best: Run?,
+) -> Bool {
+  run = best else return true
+  fits(run, column.end - start)
+    and (known?.backing == run.backing or has_difference(chart, column, start, run.backing))
+}
+
 // The column has a difference for the tree, with this backing.
 pub spec fn can_subtract(chart: Chart, column: Column, tree: Tree, backing: Backing) -> Bool {
   chart.rules.may_subtract()
