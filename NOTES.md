@@ -32,8 +32,8 @@ These are all the ways to be a conflict. A row with a mark can only be one in th
 | A subtotal | Its votes add up to less than 0. | `:against_hints` |
 | | It may have swallowed a statement. That is, differences are allowed, it's below its rows, one of its children is a nonzero, labeled subtotal, and it also matches just the two or more children after that one, zeros included. | `:against_hints` |
 | An unlabeled subtotal, where some row is labeled | It's a difference. | `:against_hints` |
-| | A row under it, or the row just beyond its children, has no depth. | `:against_hints` |
-| | There's a labeled subtotal anywhere under it whose depth doesn't vote for that subtotal. | `:against_hints` |
+| | The row just beyond its children has no depth. | `:against_hints` |
+| | A row anywhere under it has an unclear depth. That is, it has none, or it's a labeled subtotal whose depth doesn't vote for it. | `:against_hints` |
 | | It has a rival. That is, the row just beyond its children is labeled, has the same depth, and matches those children too, even if it's marked as a detail. | `:against_hints` |
 
 A row *matches* some children if it's their sum or an allowed difference, within the allowance.

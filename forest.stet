@@ -129,16 +129,6 @@ internal fn signed(amount: Int, is_negated: Bool) -> i128 {
   if is_negated { -i128(amount) } else { amount }
 }
 
-// Whether `row` matches the children of `subtotal`, within the allowance.
-internal fn Forest.matches_children(self, row: Int, subtotal: Int) -> Bool {
-  require 0 <= row < @rows.size, 0 <= subtotal < @nodes.size
-
-  var gap = -i128(@rows[row].amount)
-  for child in @nodes[subtotal].children { gap += @rows[child].amount }
-
-  -i128(@allowance) <= gap <= i128(@allowance)
-}
-
 // Each row's amount, less its children's. That's the rounding for a subtotal. If nothing is
 // subtracted, these add up over any whole trees to what their top rows do.
 internal fn Forest.contributions(self) -> List<Int> {

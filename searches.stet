@@ -1,6 +1,7 @@
 // Decides which searches a call makes, and runs them.
 
 import ./chart { Chart }
+import ./conflicts
 import ./differences
 import ./forest { Forest, Row }
 import ./hints { Hints }
@@ -141,7 +142,7 @@ pub fn search(rows: [Row], options: Options, kind: SearchKind) -> Recovery? {
   Recovery {
     details: found.details(),
     ties: try ties.find(candidates, openings, found.nodes),
-    conflicts: row_hints.conflicts(found, rules.may_subtract()),
+    conflicts: conflicts.find(row_hints, found, rules.may_subtract()),
     is_exhaustive: candidates.is_exhaustive,
     is_cut_short: kind is :cut_short,
     forest: found,

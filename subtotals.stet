@@ -3,6 +3,7 @@
 
 pub module
 
+import ./conflicts
 import ./forest
 import ./hints { has_any_word }
 import ./rules
@@ -20,8 +21,8 @@ pub type Side = rules.Side
 pub type Breadth = runs.Breadth
 pub type Placement = ties.Placement
 pub type Tie = ties.Tie
-pub type Conflict = hints.Conflict
-pub type ConflictKind = hints.ConflictKind
+pub type Conflict = conflicts.Conflict
+pub type ConflictKind = conflicts.ConflictKind
 
 const tab_width = 8
 
