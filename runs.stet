@@ -270,7 +270,7 @@ pub fn is_crowded(count: Size, breadth: Breadth) -> Bool { count - room_beyond_b
 
 // Keeps the `breadth` runs with the most merit, taking first those that meet the most marks. It
 // also keeps the one that the hints favor, and those with one of the `kept` sums.
-pub fn narrow(edit runs: List<Run>, breadth: Breadth, kept: KeptSums) {
+pub inline fn narrow(edit runs: List<Run>, breadth: Breadth, kept: KeptSums) {
   proved require is_crowded(runs.size, breadth) and all_fit(runs, most_rows)
   claim never panics
   claim if is_rising(old runs) { is_rising(runs) }
