@@ -70,6 +70,9 @@ fn guided(rows: [Row], options: Options, guide: Forest) -> Answer {
 }
 
 fn without_budget(rows: [Row], options: Options, take kind: SearchKind) -> Answer {
+  proved require kind.budget() is none
+  claim never panics
+
   found = search(rows, options, kind) else panic("a search with no budget isn't given up")
   Answer { kind, found }
 }
@@ -109,7 +112,13 @@ pub fn search(rows: [Row], options: Options, kind: SearchKind) -> Recovery? {
   claim never panics
   claim result is not none or kind.budget() is not none
 
-  // This spares `recover` from proving it for each of its searches.
+  // These spare `recover` from proving them for each of its searches.
+  claim if result is some(found) {
+    every at, row in rows {
+      if row.mark == :detail { found.forest.nodes[at].children.is_empty() }
+    }
+  }
+
   claim if result is some(found) {
     every row, node in found.forest.nodes {
       every at, child in node.children {
@@ -127,6 +136,12 @@ pub fn search(rows: [Row], options: Options, kind: SearchKind) -> Recovery? {
   chosen = reading.choose(candidates, openings)
 
   // So the check below always passes.
+  prove every row, node in chosen.nodes {
+    node.children.is_empty() or forest.adds_up(rows, chosen.nodes, row, rules.allowance)
+  } by {
+    reading.keeps_to_amounts(candidates, rows, chosen.nodes, row)
+  }
+
   prove forest.is_sound(rows, chosen.nodes, chosen.roots, rules.allowance)
   prove every row in 0..rows.size { reading.is_on_side(chosen.nodes, row, rules.side) } by {
     reading.keeps_to_side(candidates, chosen.nodes, row)

@@ -154,6 +154,15 @@ proof fn stays_settled(chart: Chart, before: [Node], after: [Node], parent: Int,
   claim is_settled(chart, after, row)
 }
 
+pub proof fn keeps_to_amounts(chart: Chart, rows: [forest.Row], nodes: [Node], row: Int) {
+  require is_settled(chart, nodes, row), chart.amounts == rows.map(each => each.amount)
+  claim nodes[row].children.is_empty() or forest.adds_up(rows, nodes, row, chart.rules.allowance)
+
+  children = nodes[row].children
+  prove children.sum(child => share_at(chart, nodes, child))
+    == children.sum(child => forest.share_at(rows, nodes, child))
+}
+
 pub spec fn is_on_side(nodes: [Node], row: Int, side: Side) -> Bool {
   0 <= row < nodes.size and every child in nodes[row].children {
     side != if child < row { Side.above } else { Side.below }
