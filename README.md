@@ -1,32 +1,79 @@
 # subtotals
-A Stet package that rebuilds the hidden hierarchy of a flat list of figures. A table that's copied from a report loses its nesting, so summing a column counts the subtotals too. This finds the rows that total their neighbors, and returns the nesting that explains the most, the true detail rows, and the places where another reading fits equally well.
+A table that's copied from a report loses its nesting, so adding up its column counts the subtotals too. This Stet package finds the rows that total their neighbors, rebuilds the nesting, and gives you the total of the *details*, which are the rows that total nothing. The amounts decide what adds up. Labels and indentation are only hints.
 
-Add it with `stet add PATH/TO/THIS/FOLDER reports/subtotals`.
+## A first example
+Make a program, and add the package to it.
+
+```sh
+stet new totals tool empty
+cd totals
+stet add PATH/TO/THIS/FOLDER reports/subtotals
+```
+
+Put this in src/main.stet, and run it with `stet run`.
 
 ```stet
-import reports/subtotals { Options }
+import reports/subtotals
 
 fn main() {
   rows = [
     subtotals.indented_row("    Salaries", 520),
-    subtotals.indented_row("    Benefits", 131),
-    subtotals.indented_row("  People", 652),
+    subtotals.indented_row("    Benefits", 130),
+    subtotals.indented_row("  People", 650),
     subtotals.indented_row("  Rent", 90),
-    subtotals.indented_row("Total", 742),
+    subtotals.indented_row("Total", 740),
   ]
 
-  found = subtotals.recover(rows, Options { allowance: 1 })
-  Console.print("{found.details}")                     // [0, 1, 3]
-  Console.print("{found.forest.nodes[4].children}")    // [2, 3]
+  found = subtotals.recover(rows)
+  for conflict in found.conflicts { Console.print("Check {rows[conflict.row].label}.") }
+  for tie in found.ties { Console.print("{rows[tie.row].label} is uncertain.") }
+  if found.forest.roots.size > 1 { Console.print("No row totals the whole table.") }
+  if not found.is_exhaustive { Console.print("Not every reading was tried.") }
+  if found.is_cut_short { Console.print("There were too many chance sums, so this is a guess.") }
 
-  for tie in found.ties { Console.print("{rows[tie.row].label} is uncertain") }
-  for conflict in found.conflicts { Console.print("check {rows[conflict.row].label}") }
-  if not found.is_exhaustive { Console.print("not every reading was tried") }
-  if found.is_cut_short { Console.print("too many chance sums, so this may be a guess") }
+  Console.print("The column adds up to {rows.sum(row => row.amount)}.")
+  Console.print("The true total is {found.forest.signed_total()}.")
 }
 ```
 
-demo/main.stet is a longer program, with dollars and cents, no hints and a tie.
+It has no warnings to give for this table, so it prints:
+
+```text
+The column adds up to 2130.
+The true total is 740.
+```
+
+demo/main.stet is a longer program, with dollars and cents, a rounded total and a tie.
+
+## Before you trust the total
+A row can equal its neighbors by chance, so a table can often be nested in several ways. Each way is a *reading*, and the package returns the best one that its search finds. There are three kinds of search:
+- A **full** search considers every reading, and `is_exhaustive` is true.
+- A **limited** search tries only the most promising sums, and `is_exhaustive` is false. That's usual under a grand total of more than about ten sections.
+- A search that's **cut short** met so many chance sums that it tried far fewer readings, to save time. `is_cut_short` is true, and `is_exhaustive` is false.
+
+Every subtotal adds up after any of them, but the reading may not be the one that your report meant. So check these:
+1. **Look up each row of `conflicts` in your report.** A *conflict* is a row whose hints were overruled, such as a "Total" that doesn't add up. You can then *mark* it as a detail or a subtotal, as "Correcting a conflict" shows.
+2. **Look at the rows in `ties`.** They're *uncertain*, since an equally good reading places them differently, and that reading may have another total.
+3. **If your report has a grand total, check that it's the only row in `forest.roots`.** Those are the rows that are under no subtotal.
+4. **If the search was cut short, treat the result as a guess,** unless hints or marks back it.
+
+True labels are your best protection. If your table has totals, all of them and no other rows are labeled as such, and the amounts and any depths and marks are exact, wrong details always come with a conflict. That holds after any search, even if some rows have no depth, or a total is indented too far. It's tested, and not proved.
+
+## How the total can be wrong with no warning
+In each of these cases there may be no conflict, and no uncertain row.
+
+**The hints may be too weak to show a chance sum.**
+- A list with no totals can lose an item that happens to equal the rows beside it. With small amounts and no grand total, so can a table in which an item equals several sections.
+- With depths alone, or a total that stands further out than its level, a chance sum can pass for a true one. Rent 70, then Flights 30 and Hotels 40 further in, then Total 70 at the margin, has a total of 70, even if Rent is an item.
+
+**A search that's limited or cut short can miss a better or an equal reading.** Only its flags show that, and they're the same when it's right.
+- A report can come back in pieces, and be counted partly twice, if its totals are rounded, or if its items are at uneven levels, as when some stand between the sections. An uneven one is most at risk if its amounts repeat and it also has one-row sections, or if the search is cut short. "Long tables" says which reports are safe.
+- A row that you've marked as a subtotal can be given the wrong children. You only get a conflict if it's left with none.
+
+**There are more ways if you allow differences,** so that a subtotal may subtract some rows, as in an income statement.
+- Without hints, a one-row section can cancel against its own total. With totals below, 500, 500, 310, 420, 730 comes back as 730 = 500 - 500 + 310 + 420.
+- Net words such as "profit" don't protect you as "total" does, so an item can be lost to a chance sum. The promise about true labels needs a word from `total_words` on every sum and difference, and no word from that list or `net_words` on any other row.
+- If statements follow one another with no grand total, one can swallow the one before it. The amounts can't settle that, and the conflict for it depends on labels. So run such statements separately.
 
 ## What goes in
 A `Row` has an `amount`, and may have a `label` and a `depth` as hints. `indented_row` takes the depth from the space before a label. A row may also have a `mark`, which is `:detail` or `:subtotal`. See "Correcting a conflict". Amounts are whole numbers of the smallest unit, so pass a Decimal's `.units`. Unless you allow differences, children are only ever added, so give a cost that's subtracted a minus sign.
@@ -49,8 +96,8 @@ Rows are named by their positions, from 0.
 | `details` | The rows that total nothing. These are the ones to add up, each with its `sign` |
 | `ties`, `is_uncertain(row)` | Each row that an equally good reading gives another parent, span or `is_subtracted`, with one such placement |
 | `conflicts` | Rows whose hints or marks were overruled: `:no_sum` for a "total" that doesn't add up, and so is among the details, and `:against_hints` for a sum that may be chance |
-| `is_exhaustive` | Whether every reading was considered. It's false for most long reports |
-| `is_cut_short` | Whether there were so many chance sums that far fewer readings were tried, to save time. `is_exhaustive` is then false too |
+| `is_exhaustive` | Whether the search was full |
+| `is_cut_short` | Whether the search was cut short |
 
 ## Correcting a conflict
 A chance sum can overrule your labels. Check the conflicts against the report, mark a row as what it really is, and run the table again.
@@ -91,7 +138,7 @@ Check the conflicts again after each run, since a true mark can bring out anothe
 
 Marks aren't hints. They cast no votes, and a marked row's label and depth count for other rows as they did before.
 
-Marks apply in limited and cut-short searches too, where the sums that meet them are tried first. Those searches can still miss a marked subtotal's true children. You get a conflict if it's left with none, but **not if it's given the wrong ones.** Without differences, every mark is met if the sums are exact, every subtotal is marked and no mark is wrong.
+Marks apply in limited and cut-short searches too, where the sums that meet them are tried first. Without differences, every mark is met if the sums are exact, every subtotal is marked and no mark is wrong.
 
 ## Income statements
 An income statement prints its costs without a sign. Set `allows_differences`, and a subtotal may subtract them.
@@ -127,13 +174,11 @@ A *difference* stands directly below two or more children, so there's none with 
 
 A difference counts as a subtotal, and a net word as a total word, in all that follows. But "Other income" is often a detail, so a net word doesn't make a detail a conflict if the whole table is one tree. If any label has a word from either list, a difference with none is an `:against_hints` conflict, unless you mark it as a subtotal.
 
-**Run statements separately if they follow one another with no grand total.** One can swallow the one before it by chance, and the amounts can't settle that. So an unmarked subtotal below its rows is also an `:against_hints` conflict if it has a nonzero subtotal with a total word or a net word among its children, and would match just the two or more children after that one, as their sum or a difference.
+A subtotal that may have swallowed the statement before it is an `:against_hints` conflict too. That's an unmarked one below its rows, which has a nonzero subtotal with a total word or a net word among its children, and would match just the two or more children after that one, as their sum or a difference.
 
-**Its limits:**
+Differences have three more limits:
 - **Small amounts make chance differences common,** and so does an allowance. With amounts under about 100 and no hints, expect most rows to be uncertain.
 - **Without hints, a total above its rows ties with a difference below them.** 100, 60, 40 comes back as 40 = 100 - 60, with all three rows uncertain. So set the `side` if you know it. With no hints or marks, a table that's one tree without differences is one with them too, and that tree's root is still the root or is uncertain, unless the search is cut short.
-- **Without hints, a one-row section can cancel against its own total.** With totals below, 500, 500, 310, 420, 730 comes back as 730 = 500 - 500 + 310 + 420, with no warning.
-- **Net words alone don't guarantee a conflict for wrong details,** so an item can be lost to a chance sum without warning. That promise needs a word from `total_words` on every sum and difference, and no word from either list on any other row.
 - **Fewer mixes are tried than sums,** unless you set `breadth`, which then applies to both. `is_exhaustive` is false if any were left out. A high breadth is slow with small amounts: at 1,000, 60 rows can take 10 s.
 
 ## Which reading is best
@@ -142,22 +187,18 @@ A difference counts as a subtotal, and a net word as a total word, in all that f
 3. **Then the one that keeps the most subtotals of subtotals whole.** Wherever a row could be the sum of two or more nonzero subtotals beside it, a reading scores for having all those rows in one tree. So Europe goes over France and Germany, rather than leaving them loose and being counted again as a detail. That's no tie, and no hint reverses it. Trees that come to zero are no such evidence, and nor is a row that only repeats one subtotal.
 4. **Then the one that agrees best with the hints.** NOTES.md says how they're weighed.
 
-Any readings that are left are tied, even if one is closer within the allowance. If one of them is a single tree that explains every row, such a one is returned. **So a table with no grand total can be given one by chance.** With no hints, 2, 2, 4, 8, 7, 15 comes back as one tree under 15, though it could as well be two sections. The rows that differ are marked as uncertain, and labels would settle it.
+Any readings that are left are tied, even if one is closer within the allowance. If one of them is a single tree that explains every row, such a one is returned. **So a table with no grand total can be given one by chance.** With no hints, 2, 2, 4, 8, 7, 15 comes back as one tree under 15, though it could as well be two sections. The rows that differ are uncertain, and labels would settle it.
 
-After that, a reading with more nonzero subtotals is preferred. So with no hints, a row that repeats a subtotal is nested over it, and marked as uncertain if it could as well be a detail. Of readings that differ only in signs, the one that adds the earliest such row is returned. With an allowance, the tied reading that's returned needn't have the shortest tree, or the total below.
+After that, a reading with more nonzero subtotals is preferred. So with no hints, a row that repeats a subtotal is nested over it, and is uncertain if it could as well be a detail. Of readings that differ only in signs, the one that adds the earliest such row is returned. With an allowance, the tied reading that's returned needn't have the shortest tree, or the total below.
 
-With small amounts and no grand total, a row can equal several sections beside it by chance. It's then taken as their total, and is in `conflicts` if the hints are against that. If your table has totals, all of them and no other rows are labeled as such, and the amounts and any depths and marks are exact, wrong details always come with a conflict. That holds even if some rows have no depth, or a total is indented too far. With depths alone, or a total that stands further out than its level, there may be no conflict. A list with no totals can lose an item to a chance sum without warning.
+## Long tables
+Each subtotal could also be a detail, so the sums to try can double with every section. That's why most long reports get a limited search.
 
-Each subtotal could also be a detail, so the sums to try can double with every section. Under a grand total of more than about ten sections, the search keeps only the most promising, and `is_exhaustive` is false. Every subtotal still adds up, but a better or equal reading could have been missed, **with no tie or conflict to show it.**
+A report of two or more positive items in exact sections under a grand total needs no hints to come back as one tree, even if its amounts are round or repeated. Many of its rows may then be uncertain. That holds after any search if the items are all at the same level, down to the sixth under the grand total. If they're at uneven levels, a report of up to about 1,000 rows usually comes back as one tree too, but that isn't promised.
 
-A report of two or more positive items in exact sections under a grand total needs no hints to come back as one tree, even if its amounts are round or repeated. Many of its rows may then be uncertain. That holds after any search if the items are all at the same level, down to the sixth under the grand total.
+Small amounts of both signs, as in a column of variances, add up by chance almost everywhere, and trying those sums would take minutes. So unless you set `breadth`, a search that has done about two seconds' work is cut short, which means that it starts again and tries far fewer readings. A table of more than about 1,700 rows gets longer. The work is counted and not timed, so the answer is the same on every machine.
 
-If they're at uneven levels, as when some stand between the sections, a report of up to about 1,000 rows nearly always does too. But **it can still come back in pieces, and be counted partly twice,** above all if its amounts repeat and it also has one-row sections, or if the search is cut short. So can one with rounded totals. If your report has a grand total, check that `forest.roots` has just one row.
-
-## When the search is cut short
-Small amounts of both signs, as in a column of variances, add up by chance almost everywhere, and trying those sums would take minutes. So unless you set `breadth`, a search that has done about two seconds' work starts again and tries far fewer readings. A table of more than about 1,700 rows gets longer. The work is counted and not timed, so the answer is the same on every machine.
-
-**A result with `is_cut_short` is a guess unless hints or marks back it, and its uncertain rows may not all be found.** You still get your rows back in order, and every subtotal still adds up within your allowance. With true labels and marks, wrong details still come with a conflict, on the terms above. The search keeps the subtotals that the hints back, so a fully labeled report with a grand total usually comes back whole. But if over three quarters of the rows have a total word, their labels back next to nothing.
+A search that's cut short may not find all the uncertain rows. It keeps the subtotals that the hints back, so a fully labeled report with a grand total usually comes back whole. But if over three quarters of the rows have a total word, their labels back next to nothing.
 
 ## Speed
 | Table | Rows | Time |
@@ -196,9 +237,7 @@ Time grows with the square of the rows if there's a grand total, one very large 
 - **Any table that's full of chance sums, if you set `breadth`.** A thousand variances can then take minutes, and a low breadth isn't always enough: a flat list of 2,000 takes over a minute at a breadth of 2.
 
 ## What's proved, and what's tested
-A search is *full* if `is_exhaustive` is true, *cut short* if `is_cut_short` is, and otherwise *limited*.
-
-**Proved,** for any rows and options, after any of the three:
+These are **proved,** for any rows and options, after any kind of search:
 - `recover` never panics, and it returns unless memory runs out. There's no bound on how long that takes. `flatten`, `details`, `signed_total`, `is_uncertain` and `indented_row` never panic either.
 - Flattening the forest gives back your rows, in order.
 - Every subtotal equals its children, each added or subtracted as the result says, within your allowance, whatever the hints say. It stands on a side that you allowed.
@@ -213,24 +252,18 @@ A search is *full* if `is_exhaustive` is true, *cut short* if `is_cut_short` is,
 
 The forest is still checked on every call, and that check is proved to pass.
 
-**It isn't proved that the reading is the best one, or that `signed_total` is your report's true total.** A subtotal that the search misses is added up with the details, and one that it finds may have the wrong children. A search that found no subtotals and no ties would satisfy all the proofs, even if rows were marked as subtotals. So the rest is **only tested:**
+**It isn't proved that the reading is the best one, or that `signed_total` is your report's true total.** A subtotal that the search misses is added up with the details, and one that it finds may have the wrong children. A search that found no subtotals and no ties would satisfy all the proofs, even if rows were marked as subtotals.
 
-| What | How |
+So the rest is **only tested.** The model here is a slow, separate program that lists every reading of a small table.
+
+| What's tested | How |
 |-|-|
-| The reading is a best one, exactly the tied rows are uncertain, each tie's other placement is in a best reading, and the conflicts are exactly those in NOTES.md | Against a model that lists every reading, on drawn tables of up to nine rows, and on reports of up to 22 rows in up to five levels that have at most 2,000 readings |
-| All of that with differences, including the limits on a mix, that a plain sum comes first, and which signs win a tie | Against that model on drawn tables of up to 12 rows, after full, limited and cut-short searches |
-| All of that with marks, including that the most subtotal marks are met | Against that model, with random marks, on drawn tables of up to 12 rows after full, limited and cut-short searches, and on those reports after full ones |
-| The same after a limited search, among the readings that it tried, and that `is_exhaustive` is false just when a sum was dropped | Against that model, which is told only which sums were kept, on the same reports and on drawn tables of up to 12 rows. A tie's other reading is checked to explain as many rows with as many votes, but may keep fewer of the subtotals of subtotals that the search missed |
-| The same after a search that's cut short, among the readings that it tried | Against that model on the same tables, which is then told which subtotals were kept too |
-| A search that was cut short says so | On drawn tables of up to 18 rows, a search with a small budget of work gives the whole answer or is given up. Long columns of variances have to come back with `is_cut_short` |
-| Columns of variances take seconds, and quick tables aren't cut short | By the scripts in test/, on fixed samples. They allow five times the aim, which is 5 s for 1,000 rows and 15 s for 2,000 |
-| Statements take seconds, and long labeled ones come back with the right details | By test/statements.stet, on fixed samples. It allows 3 s for 60 rows, and 25 s for 1,000 |
-| A word on every row at most about doubles the time | By test/labeled_variances.stet and slow/labeled_columns.stet, on fixed samples. They allow two and a half times. The second has to be run by hand |
-| Positive items in exact sections under a grand total are one tree | With even levels, on generated reports of round or repeated amounts, at the lowest breadth and cut short. With uneven levels, on fixed samples. Both by test/repeated_amounts.stet on fixed samples of about 1,000 rows, which it allows 25 s each |
-| Allowing differences keeps a single tree, and keeps its root or makes it uncertain | On generated reports of up to about 80 rows, at the default breadth and at low ones |
-| Which of several tied readings is returned | Against the model. That a single tree is preferred is checked on all the tables above. The count of subtotals and the roots are checked on tables of up to eight rows with no hints |
-| A full search leaves no detail equal to several loose, nonzero trees beside it, or to a difference of them | On drawn tables of up to 18 rows, or 14 with differences |
-| With true labels, wrong details come with a conflict | On short generated reports and statements with small amounts, with all, some or none of their depths, and with totals indented too far. For a search that's cut short, also on reports of about 100 rows with both signs |
-| True marks hide no wrong details, and marking each conflict in turn ends in the right ones | On short generated reports with true labels. The first is also checked on statements, and after limited and cut-short searches |
-| If every subtotal is marked, a limited or cut-short search meets every mark | On generated reports of about 100 rows with exact sums, and by test/marked_tables.stet on fixed samples of about 1,000 |
-| Long reports come back with their known nesting and ties | On generated reports, with hints and without, after full and limited searches. With no hints, a limited search is only checked to find the whole nesting where amounts are large and varied. Where they're round or repeated, it's only checked to find one tree with the right sum. Where a chance sum overrules true hints, the conflicts have to be exactly the misjudged rows, and in fixed samples each misread stretch is compared with the model |
+| A full search returns a best reading, with exactly the right ties and conflicts | Against the model, on drawn tables of up to 22 rows, or 12 with differences, with and without hints and marks |
+| So does any other search, among the readings that it tried, and it says which kind it was. But a tie's other reading may keep fewer of the subtotals of subtotals that it missed | Against the model, and on long columns of variances |
+| Which of several tied readings is returned | Against the model, mostly on tables of up to eight rows with no hints |
+| With true labels and marks, wrong details come with a conflict, and marking each conflict in turn corrects them | On generated reports, most of them short |
+| If every subtotal is marked, and is an exact sum, every mark is met | On generated reports of about 100 rows, and fixed samples of about 1,000 |
+| Positive items in exact sections under a grand total are one tree | On generated reports with even levels, and fixed samples with uneven ones |
+| Allowing differences keeps a single tree | On generated reports of up to about 80 rows |
+| Long reports come back with their known nesting. With no hints and round or repeated amounts, only the single tree and its total are checked | On generated reports and statements |
+| Long tables take seconds, and quick ones aren't cut short | On fixed samples, which are allowed 25 s for 1,000 rows and 75 s for 2,000 |
