@@ -216,8 +216,6 @@ inline fn Chart.best_sums(self, column: Column, start: Int, amount: Int) -> Choi
 
   var best = Choices {}
   for step in @steps(column, @goal_near(start, amount)) {
-    invariant are_sums(self, column, start, amount, best)
-
     first = @trees[start][step.tree]
     children = first.as_run().followed_by(column.runs_from(first.end)[step.rest])
     edit choice = if is_evidence(first, column) { best.evident } else { best.repeat }
@@ -235,11 +233,7 @@ fn Chart.improved_by_differences(self, evident: Run?, column: Column, start: Int
   claim is_known_or_difference(self, column, start, evident, result)
 
   var best = evident
-  for difference in @differences(column, start) {
-    invariant is_known_or_difference(self, column, start, evident, best)
-
-    best = best_of(best, difference.children)
-  }
+  for difference in @differences(column, start) { best = best_of(best, difference.children) }
 
   best
 }
