@@ -36,21 +36,21 @@ pub fn answer(rows: [Row], options: Options) -> Answer {
 
   // 3 and 4. If that seems to have missed a grand total, look for it among far fewer chance sums.
   // Where amounts repeat, those have many subtotals, and most are rows that only equal a neighbor.
-  // The second search lets such rows back in, since a report can have sections of one row.
+  // Search 3 leaves those out. Search 4 lets them back in, since a section can have just one row.
   if side_of_missed_total(rows, options, plain) is some(side) {
     one_sided = Options { ..adding, side }
     for kind in [SearchKind.simplest, SearchKind.simpler] {
       tried = search(rows, one_sided, kind) else break
       if tried.forest.roots.size != 1 { continue }
 
-      // 5. Repeat the second search with that tree as a guide, so that it's the caller's own rules
-      // which choose the reading and find its ties.
+      // 5. Repeat search 2 with that tree as a guide, so that it's the caller's own rules which
+      // choose the reading and find its ties.
       plain = guided(rows, adding, tried.forest)
       break
     }
   }
 
-  // 6. If the first search missed the tree that was found without differences, repeat it likewise.
+  // 6. If search 1 missed the tree that was found without differences, repeat it likewise.
   first = with_differences else return plain
   tree = plain.found.forest
   if has_missed(first.found, tree) { guided(rows, options, tree) } else { first }
