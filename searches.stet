@@ -115,7 +115,10 @@ pub fn search(rows: [Row], options: Options, kind: SearchKind) -> Recovery? {
   // These spare `recover` from proving them for each of its searches.
   claim if result is some(found) {
     every at, row in rows {
-      if row.mark == :detail { found.forest.nodes[at].children.is_empty() }
+      is_detail = found.forest.nodes[at].children.is_empty()
+      is_conflict = found.conflicts.any(conflict => conflict.row == at)
+      (row.mark != :detail or (is_detail and not is_conflict))
+        and (row.mark != :subtotal or is_conflict == is_detail)
     }
   }
 
